@@ -1,0 +1,1 @@
+// Two-phase commit for a program that keeps its own disks, sockets and clock.

@@ -1,0 +1,95 @@
+// The node that gathers the stores' promises and makes the final decision.
+import sorted { SortedMap }
+import ./protocol {
+  Action, Message, Outcome, Problem, Record, Seat, check_run, coordinator_address, write,
+}
+
+// How far a run has got at the coordinator.
+pub type Stage =
+  | unknown           // It hasn't begun.
+  | starting          // Its `begun` record is being written, and no store has heard of it.
+  | voting            // Some stores have yet to promise.
+  | saving_commit     // All have promised, and the `committed` record is being written.
+  | decided(Outcome)  // The outcome is final.
+
+data Progress {
+  stage: Stage,
+  // The stores that have yet to vote.
+  waiting_for: Set<Int> = Set(),
+}
+
+pub type Coordinator { seat: Seat, runs: SortedMap<Int, Progress>, last_run: Int }
+
+// Makes the coordinator of stores 1 to `store_count`.
+export fn Coordinator.new(store_count: Int) -> Coordinator fails Problem {
+  seat = Seat.of(coordinator_address, store_count)
+  Coordinator { seat, runs: SortedMap.new(), last_run: 0 }
+}
+
+// Returns how far a run has got.
+export fn Coordinator.stage(self, run: Int) -> Stage { @runs.get(run)?.stage else :unknown }
+
+// Returns the highest run number that has been used, or 0 if none has.
+export fn Coordinator.highest_run(self) -> Int { @last_run }
+
+// Begins a run, whose number has to be above `highest_run`.
+export fn Coordinator.begin(edit self, run: Int) -> List<Action> fails Problem {
+  check_run(run)
+  if run <= @last_run { fail :run_too_low }
+
+  // The number is logged before any store hears it. Otherwise it could be used again after a
+  // crash, and a late vote for this run would count for that one.
+  @last_run = run
+  _ = @runs.put(run, Progress { stage: :starting })
+  [write(:begun, run)]
+}
+
+// Reports that a `write` action's record is safely on disk.
+export fn Coordinator.written(edit self, record: Record) -> List<Action> fails Problem {
+  run = record.run
+  check_run(run)
+  match (record.kind, @stage(run)) {
+    (:begun, :starting) => {
+      @wait_for_stores(run, :voting)
+      @seat.send_to_stores(:prepare, run)
+    }
+    (:committed, :saving_commit) => @decide(run, :commit)
+    else => fail :not_asked
+  }
+}
+
+// Reports that a message has arrived from a store.
+export fn Coordinator.receive(edit self, message: Message) -> List<Action> fails Problem {
+  @seat.check(message)
+  run = message.run
+  match (message.kind, @stage(run)) {
+    (:prepare | :commit | :abort, _) => fail :wrong_role
+    (_, :unknown | :starting) => fail :unknown_run
+    (:yes, :voting) => @count_promise(run, message.from)
+    (:yes, _) | (:no, :decided(:abort)) => []
+    (:no, :voting) => @decide(run, :abort)
+    (:no, :saving_commit | :decided(:commit)) => fail :contradiction
+  }
+}
+
+fn Coordinator.count_promise(edit self, run: Int, store: Int) -> List<Action> {
+  edit progress = @runs.get(run) else panic("a run that's being voted on is open")
+  progress.waiting_for.swap_remove(store)
+  if not progress.waiting_for.is_empty() { return [] }
+
+  progress.stage = :saving_commit
+  [write(:committed, run)]
+}
+
+// An abort needs no record, since that's what a `begun` without a `committed` means.
+fn Coordinator.decide(edit self, run: Int, outcome: Outcome) -> List<Action> {
+  @wait_for_stores(run, :decided(outcome))
+  @seat.send_to_stores(outcome.message_kind(), run) + [outcome.apply(run)]
+}
+
+// Moves a run to a stage that needs an answer from every store.
+fn Coordinator.wait_for_stores(edit self, run: Int, stage: Stage) {
+  var waiting_for = Set<Int>()
+  for store in 1..=@seat.store_count { waiting_for.add(store) }
+  _ = @runs.put(run, Progress { stage, waiting_for })
+}

@@ -1,0 +1,72 @@
+import ./protocol { MessageKind }
+
+fn from(store: Int, kind: MessageKind, run: Int = 7) -> Message {
+  Message { kind, run, from: store, to: 0 }
+}
+
+fn to(store: Int, kind: MessageKind, run: Int = 7) -> Action {
+  :send(Message { kind, run, from: 0, to: store })
+}
+
+// A coordinator of two stores, which has asked them to prepare run 7.
+fn voting() -> Coordinator {
+  var node = Coordinator.new(2)
+  _ = node.begin(7)
+  _ = node.written(Record { kind: :begun, run: 7 })
+  node
+}
+
+fn saving_commit() -> Coordinator {
+  var node = voting()
+  for store in [1, 2] { _ = node.receive(from(store, :yes)) }
+  node
+}
+
+test "no store hears of a run until its number is logged" {
+  var node = Coordinator.new(2)
+  expect node.begin(7) == [write(:begun, 7)]
+  expect node.written(Record { kind: :begun, run: 7 }) == [to(1, :prepare), to(2, :prepare)]
+}
+
+test "a commit needs every store's promise, and is sent only once it's logged" {
+  var node = voting()
+  expect node.receive(from(2, :yes)) == []
+  expect node.receive(from(2, :yes)) == []
+  expect node.receive(from(1, :yes)) == [write(:committed, 7)]
+  expect node.receive(from(1, :yes)) == []
+  expect node.written(Record { kind: :committed, run: 7 })
+    == [to(1, :commit), to(2, :commit), :commit(7)]
+}
+
+test "one refusal abandons the run, whatever votes follow" {
+  var node = voting()
+  expect node.receive(from(1, :no)) == [to(1, :abort), to(2, :abort), :abort(7)]
+  expect node.receive(from(each(1, 2), each(MessageKind.yes, :no))) == []
+  expect node.stage(7) == :decided(:abort)
+}
+
+test "run numbers have to rise" {
+  var node = voting()
+  expect node.begin(each(1, 7)) fails :run_too_low
+  expect node.begin(each(0, -1)) fails :bad_run
+  expect node.begin(Int.max_value()) == [write(:begun, Int.max_value())]
+  expect node.highest_run() == Int.max_value()
+}
+
+test "a write that wasn't asked for decides nothing" {
+  var node = voting()
+  expect node.written(Record { kind: :committed, run: each(7, 8) }) fails :not_asked
+  expect node.stage(7) == :voting
+}
+
+test "a message that no store could have sent is refused" {
+  var node = saving_commit()
+  expect node.receive(from(each(-1, 0, 3), :yes)) fails :bad_address
+  expect node.receive(Message { ..from(1, :yes), to: 2 }) fails :bad_address
+  expect node.receive(from(1, :yes, run: 0)) fails :bad_run
+  expect node.receive(from(1, :yes, run: 8)) fails :unknown_run
+  expect node.receive(from(1, :commit)) fails :wrong_role
+  expect node.receive(from(1, :no)) fails :contradiction
+}
+
+expect Coordinator.new(0) fails :no_stores

@@ -1,0 +1,108 @@
+// What the coordinator and the stores say to each other, and what they ask of their C programs.
+
+// The coordinator's address. The stores' addresses count up from 1.
+export const coordinator_address = 0
+
+pub type Outcome = commit | abort
+
+pub type MessageKind =
+  | prepare  // The coordinator asks a store to promise that it can finish the run.
+  | yes      // A store makes that promise.
+  | no       // A store refuses, and will never make it.
+  | commit   // The run is to be posted everywhere.
+  | abort    // The run is to be abandoned everywhere.
+
+// A message may be lost, delayed, repeated or overtaken, but it has to arrive as it was sent.
+pub data Message { kind: MessageKind, run: Int, from: Int, to: Int }
+
+pub type RecordKind =
+  | begun      // The coordinator has used this run's number.
+  | committed  // The run is to be posted.
+
+// An entry in a node's log.
+pub data Record { kind: RecordKind, run: Int }
+
+// Something for the caller to do.
+pub type Action =
+  // Add this to the node's log. Call `written` once it would survive a power cut.
+  | write(Record)
+  // Send this to the node that it's addressed to.
+  | send(Message)
+  // Post this run.
+  | commit(Int)
+  // Abandon this run.
+  | abort(Int)
+
+// Why a call was refused. A refused call changes nothing.
+pub type Problem =
+  | no_stores
+  | bad_address
+  | bad_run
+  | run_too_low
+  | unknown_run
+  | wrong_role
+  | not_asked
+  | contradiction
+
+// Says what a problem means, for a person to read.
+export table explain(problem: Problem) -> Str {
+  :no_stores     => "a group needs at least one store"
+  :bad_address   => "an address isn't in the group, or the message is for another node"
+  :bad_run       => "a run's number has to be at least 1"
+  :run_too_low   => "a new run's number has to be higher than every earlier one"
+  :unknown_run   => "the coordinator never began this run, or its log was lost"
+  :wrong_role    => "that kind of message or record doesn't belong to that kind of node"
+  :not_asked     => "the node isn't waiting for this report"
+  :contradiction => "this contradicts what the node knows, so a log or a message was damaged"
+}
+
+// Where a node stands in its group.
+pub data Seat { address: Int, store_count: Int }
+  where store_count >= 1 and 0 <= address <= store_count
+
+pub fn Seat.of(address: Int, store_count: Int) -> Seat fails Problem {
+  if store_count < 1 { fail :no_stores }
+  if not 0 <= address <= store_count { fail :bad_address }
+  Seat { address, store_count }
+}
+
+// Refuses a message that no other node of the group could have sent to this one.
+pub fn Seat.check(self, message: Message) fails Problem {
+  check_run(message.run)
+  is_from_another = 0 <= message.from <= @store_count and message.from != @address
+  if message.to != @address or not is_from_another { fail :bad_address }
+}
+
+pub fn Seat.send(self, kind: MessageKind, run: Int, to: Int) -> Action {
+  :send(Message { kind, run, from: @address, to })
+}
+
+// Sends a message to every store other than this node.
+pub fn Seat.send_to_stores(self, kind: MessageKind, run: Int) -> List<Action> {
+  var actions = List<Action>()
+  for store in 1..=@store_count {
+    if store != @address { actions.push(@send(kind, run, store)) }
+  }
+
+  actions
+}
+
+pub fn check_run(run: Int) fails Problem {
+  if run < 1 { fail :bad_run }
+}
+
+pub fn write(kind: RecordKind, run: Int) -> Action { :write(Record { kind, run }) }
+
+// The message that passes this outcome on.
+pub table Outcome.message_kind(self) -> MessageKind {
+  :commit => :commit
+  :abort  => :abort
+}
+
+// The action that has the caller carry this outcome out.
+pub fn Outcome.apply(self, run: Int) -> Action {
+  match self {
+    :commit => :commit(run)
+    :abort => :abort(run)
+  }
+}

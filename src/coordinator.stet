@@ -54,6 +54,7 @@ export fn Coordinator.written(edit self, record: Record) -> List<Action> fails P
       @seat.send_to_stores(:prepare, run)
     }
     (:committed, :saving_commit) => @decide(run, :commit)
+    (:promised | :aborted, _) => fail :wrong_role
     else => fail :not_asked
   }
 }

@@ -17,7 +17,9 @@ pub data Message { kind: MessageKind, run: Int, from: Int, to: Int }
 
 pub type RecordKind =
   | begun      // The coordinator has used this run's number.
+  | promised   // The store can finish the run, and votes yes.
   | committed  // The run is to be posted.
+  | aborted    // The store abandons the run.
 
 // An entry in a node's log.
 pub data Record { kind: RecordKind, run: Int }
@@ -28,6 +30,8 @@ pub type Action =
   | write(Record)
   // Send this to the node that it's addressed to.
   | send(Message)
+  // Stage this run's data in the store, without posting it, and then call `vote`.
+  | prepare(Int)
   // Post this run.
   | commit(Int)
   // Abandon this run.

@@ -1,0 +1,116 @@
+// The node that speaks for one store. It votes on each run, and carries out the decision.
+import sorted { SortedMap }
+import ./protocol {
+  Action, Message, MessageKind, Outcome, Problem, Record, Seat, check_run, coordinator_address,
+  write,
+}
+
+// How far a run has got at a store.
+pub type Phase =
+  | unknown            // The store hasn't heard of it.
+  | preparing          // The caller has been asked for its vote.
+  | refusing           // The store won't promise, and its `aborted` record is being written.
+  | promising          // The caller voted yes, and the `promised` record is being written.
+  | in_doubt           // The store has promised, and only another node can tell it the outcome.
+  | saving(Outcome)    // It has been told the outcome, whose record is being written.
+  | applying(Outcome)  // The outcome is logged, and the caller is carrying it out.
+
+// Whether a store can finish a run.
+pub type Vote = no | yes
+
+pub type Participant { seat: Seat, runs: SortedMap<Int, Phase> }
+
+// Makes the node for the store at `address`, which is from 1 to `store_count`.
+export fn Participant.new(address: Int, store_count: Int) -> Participant fails Problem {
+  seat = Seat.of(address, store_count)
+  if address == coordinator_address { fail :bad_address }
+  Participant { seat, runs: SortedMap.new() }
+}
+
+// Returns how far a run has got.
+export fn Participant.phase(self, run: Int) -> Phase { @runs.get(run) else :unknown }
+
+// Answers a `prepare` action. Vote yes only once the run's data is safely on disk, and nothing but
+// an `abort` action could stop you from posting it. If the run was abandoned in the meantime, the
+// vote is ignored.
+export fn Participant.vote(edit self, run: Int, vote: Vote) -> List<Action> fails Problem {
+  check_run(run)
+  match (vote, @phase(run)) {
+    (:yes, :preparing) => @enter(run, :promising, [write(:promised, run)])
+    (:no, :preparing) => @refuse(run)
+    (_, :saving(:abort) | :applying(:abort)) => []
+    else => fail :not_asked
+  }
+}
+
+// Reports that a `write` action's record is safely on disk.
+export fn Participant.written(edit self, record: Record) -> List<Action> fails Problem {
+  run = record.run
+  check_run(run)
+  match (record.kind, @phase(run)) {
+    (:begun, _) => fail :wrong_role
+    (:promised, :promising) => @enter(run, :in_doubt, [@tell_coordinator(:yes, run)])
+    // An abort overtook the write, so there's no vote to send.
+    (:promised, :saving(:abort) | :applying(:abort)) => []
+    (:committed, :saving(:commit)) => @enter(run, :applying(:commit), [:commit(run)])
+    (:aborted, :saving(:abort)) => @enter(run, :applying(:abort), [:abort(run)])
+    (:aborted, :refusing) => @announce_refusal(run)
+    else => fail :not_asked
+  }
+}
+
+// Reports that a message has arrived from the coordinator or another store.
+export fn Participant.receive(edit self, message: Message) -> List<Action> fails Problem {
+  @seat.check(message)
+  run = message.run
+  match message.kind {
+    :prepare if message.from == coordinator_address => @prepare(run)
+    :commit => @learn(run, :commit)
+    :abort => @learn(run, :abort)
+    :prepare | :yes | :no => fail :wrong_role
+  }
+}
+
+fn Participant.prepare(edit self, run: Int) -> List<Action> {
+  if @phase(run) is not :unknown { return [] }
+  @enter(run, :preparing, [:prepare(run)])
+}
+
+// Nobody is told of a refusal until it's logged. Otherwise a crash could erase it, and a repeated
+// `prepare` could then get a yes.
+fn Participant.refuse(edit self, run: Int) -> List<Action> {
+  @enter(run, :refusing, [write(:aborted, run)])
+}
+
+// A refusal settles the run, so the other stores hear of it too, in case the coordinator is down.
+fn Participant.announce_refusal(edit self, run: Int) -> List<Action> {
+  actions = @seat.send_to_stores(:abort, run) + [@tell_coordinator(:no, run), :abort(run)]
+  @enter(run, :applying(:abort), actions)
+}
+
+fn Participant.learn(edit self, run: Int, outcome: Outcome) -> List<Action> fails Problem {
+  match (outcome, @phase(run)) {
+    (:commit, :in_doubt) => @enter(run, :saving(:commit), [write(:committed, run)])
+    (:abort, :unknown | :preparing | :promising | :in_doubt) => {
+      @enter(run, :saving(:abort), [write(:aborted, run)])
+    }
+    (:abort, :refusing) => []
+    (_, :saving(known) | :applying(known)) if known == outcome => []
+    else => fail :contradiction
+  }
+}
+
+// Moves a run to its next phase, and passes on the actions that go with that.
+fn Participant.enter(
+  edit self,
+  run: Int,
+  phase: Phase,
+  take actions: List<Action>,
+) -> List<Action> {
+  _ = @runs.put(run, phase)
+  actions
+}
+
+fn Participant.tell_coordinator(self, kind: MessageKind, run: Int) -> Action {
+  @seat.send(kind, run, coordinator_address)
+}

@@ -1,0 +1,95 @@
+import ./protocol { RecordKind }
+
+// Every test is of store 1 in a group of three.
+fn from(sender: Int, kind: MessageKind, run: Int = 7) -> Message {
+  Message { kind, run, from: sender, to: 1 }
+}
+
+fn to(address: Int, kind: MessageKind, run: Int = 7) -> Action {
+  :send(Message { kind, run, from: 1, to: address })
+}
+
+fn record(kind: RecordKind, run: Int = 7) -> Record { Record { kind, run } }
+
+fn fresh() -> Participant { Participant.new(1, 3) }
+
+fn preparing() -> Participant {
+  var node = fresh()
+  _ = node.receive(from(0, :prepare))
+  node
+}
+
+fn promising() -> Participant {
+  var node = preparing()
+  _ = node.vote(7, :yes)
+  node
+}
+
+fn in_doubt() -> Participant {
+  var node = promising()
+  _ = node.written(record(:promised))
+  node
+}
+
+test "a yes is sent only once the promise is logged" {
+  var node = fresh()
+  expect node.receive(from(0, :prepare)) == [:prepare(7)]
+  expect node.vote(7, :yes) == [write(:promised, 7)]
+  expect node.receive(from(0, :prepare)) == []
+  expect node.written(record(:promised)) == [to(0, :yes)]
+}
+
+test "a refusal is logged, and then everyone is told" {
+  var node = preparing()
+  expect node.vote(7, :no) == [write(:aborted, 7)]
+  expect node.written(record(:aborted)) == [to(2, :abort), to(3, :abort), to(0, :no), :abort(7)]
+  expect node.receive(from(0, :prepare)) == []
+}
+
+test "a commit is logged before it's carried out" {
+  var node = in_doubt()
+  expect node.receive(from(0, :commit)) == [write(:committed, 7)]
+  expect node.receive(from(0, :commit)) == []
+  expect node.written(record(:committed)) == [:commit(7)]
+}
+
+test "an abort is accepted in any phase before the outcome" {
+  var node = each(fresh(), preparing(), promising(), in_doubt())
+  expect node.receive(from(each(0, 2), :abort)) == [write(:aborted, 7)]
+  expect node.written(record(:aborted)) == [:abort(7)]
+}
+
+test "a vote or a promise that an abort overtook sends nothing" {
+  var node = preparing()
+  _ = node.receive(from(0, :abort))
+  expect node.vote(7, each(Vote.all)) == []
+
+  node = promising()
+  _ = node.receive(from(0, :abort))
+  expect node.written(record(:promised)) == []
+}
+
+test "a yes can't be taken back" {
+  var node = each(promising(), in_doubt())
+  expect node.vote(7, :no) fails :not_asked
+}
+
+test "a store won't commit what it never promised, or abandon what it committed" {
+  var node = each(fresh(), preparing(), promising())
+  expect node.receive(from(0, :commit)) fails :contradiction
+
+  node = in_doubt()
+  _ = node.receive(from(0, :commit))
+  expect node.receive(from(2, :abort)) fails :contradiction
+}
+
+test "reports that make no sense are refused" {
+  var node = preparing()
+  expect node.vote(8, :yes) fails :not_asked
+  expect node.vote(0, :yes) fails :bad_run
+  expect node.written(record(:promised)) fails :not_asked
+  expect node.written(record(:begun)) fails :wrong_role
+  expect node.receive(from(2, :prepare)) fails :wrong_role
+  expect node.receive(from(each(-1, 1, 4), :abort)) fails :bad_address
+  expect Participant.new(each(-1, 0, 4), 3) fails :bad_address
+}

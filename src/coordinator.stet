@@ -51,7 +51,7 @@ export fn Coordinator.written(edit self, record: Record) -> List<Action> fails P
   match (record.kind, @stage(run)) {
     (:begun, :starting) => {
       @wait_for_stores(run, :voting)
-      @seat.send_to_stores(:prepare, run)
+      @seat.send_to_stores(:prepare, run) + [:set_timer(run)]
     }
     (:committed, :saving_commit) => @decide(run, :commit)
     (:promised | :aborted, _) => fail :wrong_role
@@ -70,7 +70,17 @@ export fn Coordinator.receive(edit self, message: Message) -> List<Action> fails
     (:yes, _) | (:no, :decided(:abort)) => []
     (:no, :voting) => @decide(run, :abort)
     (:no, :saving_commit | :decided(:commit)) => fail :contradiction
+    (:ask, :decided(outcome)) => [@seat.send(outcome.message_kind(), run, message.from)]
+    (:ask, _) => []
   }
+}
+
+// Reports that a run's timer has gone off. If some votes are still missing, the run is abandoned.
+export fn Coordinator.timeout(edit self, run: Int) -> List<Action> fails Problem {
+  check_run(run)
+
+  // Once the `committed` record is on its way it may reach the disk, so it's too late to abort.
+  if @stage(run) is :voting { @decide(run, :abort) } else { [] }
 }
 
 fn Coordinator.count_promise(edit self, run: Int, store: Int) -> List<Action> {

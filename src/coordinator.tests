@@ -25,7 +25,8 @@ fn saving_commit() -> Coordinator {
 test "no store hears of a run until its number is logged" {
   var node = Coordinator.new(2)
   expect node.begin(7) == [write(:begun, 7)]
-  expect node.written(Record { kind: :begun, run: 7 }) == [to(1, :prepare), to(2, :prepare)]
+  expect node.written(Record { kind: :begun, run: 7 })
+    == [to(1, :prepare), to(2, :prepare), :set_timer(7)]
 }
 
 test "a commit needs every store's promise, and is sent only once it's logged" {
@@ -43,6 +44,23 @@ test "one refusal abandons the run, whatever votes follow" {
   expect node.receive(from(1, :no)) == [to(1, :abort), to(2, :abort), :abort(7)]
   expect node.receive(from(each(1, 2), each(MessageKind.yes, :no))) == []
   expect node.stage(7) == :decided(:abort)
+}
+
+test "a missing vote abandons the run" {
+  var node = voting()
+  _ = node.receive(from(1, :yes))
+  expect node.timeout(7) == [to(1, :abort), to(2, :abort), :abort(7)]
+  expect node.receive(from(2, :yes)) == []
+  expect node.receive(from(2, :ask)) == [to(2, :abort)]
+}
+
+test "while a commit is being logged, it's neither revealed nor abandoned" {
+  var node = saving_commit()
+  expect node.timeout(7) == []
+  expect node.receive(from(1, :ask)) == []
+
+  _ = node.written(Record { kind: :committed, run: 7 })
+  expect node.receive(from(1, :ask)) == [to(1, :commit)]
 }
 
 test "run numbers have to rise" {

@@ -38,7 +38,7 @@ export fn Participant.vote(edit self, run: Int, vote: Vote) -> List<Action> fail
   match (vote, @phase(run)) {
     (:yes, :preparing) => @enter(run, :promising, [write(:promised, run)])
     (:no, :preparing) => @refuse(run)
-    (_, :saving(:abort) | :applying(:abort)) => []
+    (_, :refusing | :saving(:abort) | :applying(:abort)) => []
     else => fail :not_asked
   }
 }
@@ -49,7 +49,9 @@ export fn Participant.written(edit self, record: Record) -> List<Action> fails P
   check_run(run)
   match (record.kind, @phase(run)) {
     (:begun, _) => fail :wrong_role
-    (:promised, :promising) => @enter(run, :in_doubt, [@tell_coordinator(:yes, run)])
+    (:promised, :promising) => {
+      @enter(run, :in_doubt, [@tell_coordinator(:yes, run), :set_timer(run)])
+    }
     // An abort overtook the write, so there's no vote to send.
     (:promised, :saving(:abort) | :applying(:abort)) => []
     (:committed, :saving(:commit)) => @enter(run, :applying(:commit), [:commit(run)])
@@ -67,13 +69,25 @@ export fn Participant.receive(edit self, message: Message) -> List<Action> fails
     :prepare if message.from == coordinator_address => @prepare(run)
     :commit => @learn(run, :commit)
     :abort => @learn(run, :abort)
-    :prepare | :yes | :no => fail :wrong_role
+    :ask if message.from != coordinator_address => @answer(run, message.from)
+    :prepare | :yes | :no | :ask => fail :wrong_role
+  }
+}
+
+// Reports that a run's timer has gone off. A store that hasn't voted gives up, and one that's in
+// doubt asks every other node for the outcome.
+export fn Participant.timeout(edit self, run: Int) -> List<Action> fails Problem {
+  check_run(run)
+  match @phase(run) {
+    :preparing => @refuse(run)
+    :in_doubt => @ask_everyone(run)
+    :unknown | :refusing | :promising | :saving(_) | :applying(_) => []
   }
 }
 
 fn Participant.prepare(edit self, run: Int) -> List<Action> {
   if @phase(run) is not :unknown { return [] }
-  @enter(run, :preparing, [:prepare(run)])
+  @enter(run, :preparing, [:prepare(run), :set_timer(run)])
 }
 
 // Nobody is told of a refusal until it's logged. Otherwise a crash could erase it, and a repeated
@@ -97,6 +111,19 @@ fn Participant.learn(edit self, run: Int, outcome: Outcome) -> List<Action> fail
     (:abort, :refusing) => []
     (_, :saving(known) | :applying(known)) if known == outcome => []
     else => fail :contradiction
+  }
+}
+
+fn Participant.ask_everyone(self, run: Int) -> List<Action> {
+  @seat.send_to_stores(:ask, run) + [@tell_coordinator(:ask, run), :set_timer(run)]
+}
+
+// Answers a store that's in doubt. If this one hasn't voted, it can end the doubt by refusing.
+fn Participant.answer(edit self, run: Int, asker: Int) -> List<Action> {
+  match @phase(run) {
+    :unknown | :preparing => @refuse(run)
+    :applying(outcome) => [@seat.send(outcome.message_kind(), run, asker)]
+    :refusing | :promising | :in_doubt | :saving(_) => []
   }
 }
 

@@ -33,10 +33,10 @@ fn in_doubt() -> Participant {
 
 test "a yes is sent only once the promise is logged" {
   var node = fresh()
-  expect node.receive(from(0, :prepare)) == [:prepare(7)]
+  expect node.receive(from(0, :prepare)) == [:prepare(7), :set_timer(7)]
   expect node.vote(7, :yes) == [write(:promised, 7)]
   expect node.receive(from(0, :prepare)) == []
-  expect node.written(record(:promised)) == [to(0, :yes)]
+  expect node.written(record(:promised)) == [to(0, :yes), :set_timer(7)]
 }
 
 test "a refusal is logged, and then everyone is told" {
@@ -67,6 +67,42 @@ test "a vote or a promise that an abort overtook sends nothing" {
   node = promising()
   _ = node.receive(from(0, :abort))
   expect node.written(record(:promised)) == []
+}
+
+test "a store that voted yes only asks, however long it waits" {
+  var node = promising()
+  expect node.timeout(7) == []
+
+  _ = node.written(record(:promised))
+  for _ in 0..100 {
+    expect node.timeout(7) == [to(2, :ask), to(3, :ask), to(0, :ask), :set_timer(7)]
+  }
+
+  expect node.phase(7) == :in_doubt
+}
+
+test "a store that's too slow to vote gives up" {
+  var node = preparing()
+  expect node.timeout(7) == [write(:aborted, 7)]
+  expect node.vote(7, :yes) == []
+}
+
+test "a peer that hasn't voted ends the doubt by refusing" {
+  var node = each(fresh(), preparing())
+  expect node.receive(from(2, :ask)) == [write(:aborted, 7)]
+  expect node.receive(from(0, :prepare)) == []
+  expect node.written(record(:aborted)).has(to(2, :abort))
+}
+
+test "a peer that voted yes says nothing until it has logged the outcome" {
+  var node = promising()
+  expect node.receive(from(2, :ask)) == []
+  _ = node.written(record(:promised))
+  expect node.receive(from(2, :ask)) == []
+  _ = node.receive(from(3, :commit))
+  expect node.receive(from(2, :ask)) == []
+  _ = node.written(record(:committed))
+  expect node.receive(from(2, :ask)) == [to(2, :commit)]
 }
 
 test "a yes can't be taken back" {

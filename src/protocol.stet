@@ -11,6 +11,7 @@ pub type MessageKind =
   | no       // A store refuses, and will never make it.
   | commit   // The run is to be posted everywhere.
   | abort    // The run is to be abandoned everywhere.
+  | ask      // A store that's in doubt asks for the outcome.
 
 // A message may be lost, delayed, repeated or overtaken, but it has to arrive as it was sent.
 pub data Message { kind: MessageKind, run: Int, from: Int, to: Int }
@@ -36,6 +37,9 @@ pub type Action =
   | commit(Int)
   // Abandon this run.
   | abort(Int)
+  // Call `timeout` for this run after a delay of your choice. This replaces any timer that the run
+  // has. There's no need to cancel one, since a timeout is safe at any moment.
+  | set_timer(Int)
 
 // Why a call was refused. A refused call changes nothing.
 pub type Problem =

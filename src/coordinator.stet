@@ -14,8 +14,10 @@ pub type Stage =
 
 data Progress {
   stage: Stage,
-  // The stores that have yet to vote.
+  // The stores that have yet to vote or, once the run is decided, to say that they're done.
   waiting_for: Set<Int> = Set(),
+  // Whether the coordinator's own caller has recorded the outcome.
+  is_applied: Bool = false,
 }
 
 pub type Coordinator { seat: Seat, runs: SortedMap<Int, Progress>, last_run: Int }
@@ -69,18 +71,36 @@ export fn Coordinator.receive(edit self, message: Message) -> List<Action> fails
     (:yes, :voting) => @count_promise(run, message.from)
     (:yes, _) | (:no, :decided(:abort)) => []
     (:no, :voting) => @decide(run, :abort)
-    (:no, :saving_commit | :decided(:commit)) => fail :contradiction
+    (:no, :saving_commit | :decided(:commit)) | (:done, :saving_commit) => fail :contradiction
     (:ask, :decided(outcome)) => [@seat.send(outcome.message_kind(), run, message.from)]
     (:ask, _) => []
+    (:done, :decided(_)) => @count_done(run, message.from)
+    // The store's `no` is late or lost. It'll say `done` again when it's told to abort.
+    (:done, :voting) => []
   }
 }
 
+// Reports that a `commit` or `abort` action has been carried out, and would survive a power cut.
+export fn Coordinator.applied(edit self, run: Int) -> List<Action> fails Problem {
+  check_run(run)
+  edit progress = @runs.get(run) else fail :not_asked
+  if progress.stage is not :decided(_) or progress.is_applied { fail :not_asked }
+
+  progress.is_applied = true
+  []
+}
+
 // Reports that a run's timer has gone off. If some votes are still missing, the run is abandoned.
+// If it's decided, the stores that haven't finished it are told again.
 export fn Coordinator.timeout(edit self, run: Int) -> List<Action> fails Problem {
   check_run(run)
-
-  // Once the `committed` record is on its way it may reach the disk, so it's too late to abort.
-  if @stage(run) is :voting { @decide(run, :abort) } else { [] }
+  match @stage(run) {
+    :voting => @decide(run, :abort)
+    :decided(outcome) => @remind(run, outcome)
+    // Once the `committed` record is on its way it may reach the disk, so it's too late to abort.
+    :saving_commit => []
+    :unknown | :starting => []
+  }
 }
 
 fn Coordinator.count_promise(edit self, run: Int, store: Int) -> List<Action> {
@@ -95,7 +115,21 @@ fn Coordinator.count_promise(edit self, run: Int, store: Int) -> List<Action> {
 // An abort needs no record, since that's what a `begun` without a `committed` means.
 fn Coordinator.decide(edit self, run: Int, outcome: Outcome) -> List<Action> {
   @wait_for_stores(run, :decided(outcome))
-  @seat.send_to_stores(outcome.message_kind(), run) + [outcome.apply(run)]
+  @seat.send_to_stores(outcome.message_kind(), run) + [outcome.apply(run), :set_timer(run)]
+}
+
+fn Coordinator.remind(self, run: Int, outcome: Outcome) -> List<Action> {
+  progress = @runs.get(run) else panic("a decided run is open")
+  if progress.waiting_for.is_empty() { return [] }
+
+  progress.waiting_for.map(store => @seat.send(outcome.message_kind(), run, store))
+    + [:set_timer(run)]
+}
+
+fn Coordinator.count_done(edit self, run: Int, store: Int) -> List<Action> {
+  edit progress = @runs.get(run) else panic("a decided run is open")
+  progress.waiting_for.swap_remove(store)
+  []
 }
 
 // Moves a run to a stage that needs an answer from every store.

@@ -22,6 +22,12 @@ fn saving_commit() -> Coordinator {
   node
 }
 
+fn committed() -> Coordinator {
+  var node = saving_commit()
+  _ = node.written(Record { kind: :committed, run: 7 })
+  node
+}
+
 test "no store hears of a run until its number is logged" {
   var node = Coordinator.new(2)
   expect node.begin(7) == [write(:begun, 7)]
@@ -36,12 +42,12 @@ test "a commit needs every store's promise, and is sent only once it's logged" {
   expect node.receive(from(1, :yes)) == [write(:committed, 7)]
   expect node.receive(from(1, :yes)) == []
   expect node.written(Record { kind: :committed, run: 7 })
-    == [to(1, :commit), to(2, :commit), :commit(7)]
+    == [to(1, :commit), to(2, :commit), :commit(7), :set_timer(7)]
 }
 
 test "one refusal abandons the run, whatever votes follow" {
   var node = voting()
-  expect node.receive(from(1, :no)) == [to(1, :abort), to(2, :abort), :abort(7)]
+  expect node.receive(from(1, :no)) == [to(1, :abort), to(2, :abort), :abort(7), :set_timer(7)]
   expect node.receive(from(each(1, 2), each(MessageKind.yes, :no))) == []
   expect node.stage(7) == :decided(:abort)
 }
@@ -49,7 +55,7 @@ test "one refusal abandons the run, whatever votes follow" {
 test "a missing vote abandons the run" {
   var node = voting()
   _ = node.receive(from(1, :yes))
-  expect node.timeout(7) == [to(1, :abort), to(2, :abort), :abort(7)]
+  expect node.timeout(7) == [to(1, :abort), to(2, :abort), :abort(7), :set_timer(7)]
   expect node.receive(from(2, :yes)) == []
   expect node.receive(from(2, :ask)) == [to(2, :abort)]
 }
@@ -61,6 +67,29 @@ test "while a commit is being logged, it's neither revealed nor abandoned" {
 
   _ = node.written(Record { kind: :committed, run: 7 })
   expect node.receive(from(1, :ask)) == [to(1, :commit)]
+}
+
+test "the decision is repeated until every store is done" {
+  var node = committed()
+  _ = node.receive(from(1, :done))
+  expect node.timeout(7) == [to(2, :commit), :set_timer(7)]
+  _ = node.receive(from(2, :done))
+  expect node.timeout(7) == []
+}
+
+test "a `done` isn't a vote" {
+  var node = voting()
+  for store in [1, 2] { expect node.receive(from(store, :done)) == [] }
+  expect node.stage(7) == :voting
+}
+
+test "only a decided run can be applied, and only once" {
+  var node = each(voting(), saving_commit())
+  expect node.applied(each(7, 8)) fails :not_asked
+
+  node = committed()
+  expect node.applied(7) == []
+  expect node.applied(7) fails :not_asked
 }
 
 test "run numbers have to rise" {

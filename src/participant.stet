@@ -14,6 +14,7 @@ pub type Phase =
   | in_doubt           // The store has promised, and only another node can tell it the outcome.
   | saving(Outcome)    // It has been told the outcome, whose record is being written.
   | applying(Outcome)  // The outcome is logged, and the caller is carrying it out.
+  | finished(Outcome)  // The outcome has been carried out.
 
 // Whether a store can finish a run.
 pub type Vote = no | yes
@@ -38,7 +39,7 @@ export fn Participant.vote(edit self, run: Int, vote: Vote) -> List<Action> fail
   match (vote, @phase(run)) {
     (:yes, :preparing) => @enter(run, :promising, [write(:promised, run)])
     (:no, :preparing) => @refuse(run)
-    (_, :refusing | :saving(:abort) | :applying(:abort)) => []
+    (_, :refusing | :saving(:abort) | :applying(:abort) | :finished(:abort)) => []
     else => fail :not_asked
   }
 }
@@ -53,7 +54,7 @@ export fn Participant.written(edit self, record: Record) -> List<Action> fails P
       @enter(run, :in_doubt, [@tell_coordinator(:yes, run), :set_timer(run)])
     }
     // An abort overtook the write, so there's no vote to send.
-    (:promised, :saving(:abort) | :applying(:abort)) => []
+    (:promised, :saving(:abort) | :applying(:abort) | :finished(:abort)) => []
     (:committed, :saving(:commit)) => @enter(run, :applying(:commit), [:commit(run)])
     (:aborted, :saving(:abort)) => @enter(run, :applying(:abort), [:abort(run)])
     (:aborted, :refusing) => @announce_refusal(run)
@@ -70,8 +71,15 @@ export fn Participant.receive(edit self, message: Message) -> List<Action> fails
     :commit => @learn(run, :commit)
     :abort => @learn(run, :abort)
     :ask if message.from != coordinator_address => @answer(run, message.from)
-    :prepare | :yes | :no | :ask => fail :wrong_role
+    :prepare | :yes | :no | :ask | :done => fail :wrong_role
   }
+}
+
+// Reports that a `commit` or `abort` action has been carried out, and would survive a power cut.
+export fn Participant.applied(edit self, run: Int) -> List<Action> fails Problem {
+  check_run(run)
+  :applying(outcome) = @phase(run) else fail :not_asked
+  @enter(run, :finished(outcome), [@tell_coordinator(:done, run), :set_timer(run)])
 }
 
 // Reports that a run's timer has gone off. A store that hasn't voted gives up, and one that's in
@@ -81,6 +89,7 @@ export fn Participant.timeout(edit self, run: Int) -> List<Action> fails Problem
   match @phase(run) {
     :preparing => @refuse(run)
     :in_doubt => @ask_everyone(run)
+    :finished(_) => [@tell_coordinator(:done, run), :set_timer(run)]
     :unknown | :refusing | :promising | :saving(_) | :applying(_) => []
   }
 }
@@ -110,6 +119,7 @@ fn Participant.learn(edit self, run: Int, outcome: Outcome) -> List<Action> fail
     }
     (:abort, :refusing) => []
     (_, :saving(known) | :applying(known)) if known == outcome => []
+    (_, :finished(known)) if known == outcome => [@tell_coordinator(:done, run)]
     else => fail :contradiction
   }
 }
@@ -122,7 +132,7 @@ fn Participant.ask_everyone(self, run: Int) -> List<Action> {
 fn Participant.answer(edit self, run: Int, asker: Int) -> List<Action> {
   match @phase(run) {
     :unknown | :preparing => @refuse(run)
-    :applying(outcome) => [@seat.send(outcome.message_kind(), run, asker)]
+    :applying(outcome) | :finished(outcome) => [@seat.send(outcome.message_kind(), run, asker)]
     :refusing | :promising | :in_doubt | :saving(_) => []
   }
 }

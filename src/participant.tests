@@ -31,6 +31,13 @@ fn in_doubt() -> Participant {
   node
 }
 
+fn committing() -> Participant {
+  var node = in_doubt()
+  _ = node.receive(from(0, :commit))
+  _ = node.written(record(:committed))
+  node
+}
+
 test "a yes is sent only once the promise is logged" {
   var node = fresh()
   expect node.receive(from(0, :prepare)) == [:prepare(7), :set_timer(7)]
@@ -105,6 +112,16 @@ test "a peer that voted yes says nothing until it has logged the outcome" {
   expect node.receive(from(2, :ask)) == [to(2, :commit)]
 }
 
+test "a store says it's done only once the outcome is carried out, and then repeats it" {
+  var node = committing()
+  expect node.receive(from(0, :commit)) == []
+  expect node.timeout(7) == []
+  expect node.applied(7) == [to(0, :done), :set_timer(7)]
+  expect node.receive(from(0, :commit)) == [to(0, :done)]
+  expect node.timeout(7) == [to(0, :done), :set_timer(7)]
+  expect node.receive(from(2, :ask)) == [to(2, :commit)]
+}
+
 test "a yes can't be taken back" {
   var node = each(promising(), in_doubt())
   expect node.vote(7, :no) fails :not_asked
@@ -122,6 +139,7 @@ test "a store won't commit what it never promised, or abandon what it committed"
 test "reports that make no sense are refused" {
   var node = preparing()
   expect node.vote(8, :yes) fails :not_asked
+  expect node.applied(7) fails :not_asked
   expect node.vote(0, :yes) fails :bad_run
   expect node.written(record(:promised)) fails :not_asked
   expect node.written(record(:begun)) fails :wrong_role

@@ -12,6 +12,7 @@ pub type MessageKind =
   | commit   // The run is to be posted everywhere.
   | abort    // The run is to be abandoned everywhere.
   | ask      // A store that's in doubt asks for the outcome.
+  | done     // A store has logged the outcome and carried it out.
 
 // A message may be lost, delayed, repeated or overtaken, but it has to arrive as it was sent.
 pub data Message { kind: MessageKind, run: Int, from: Int, to: Int }
@@ -33,9 +34,9 @@ pub type Action =
   | send(Message)
   // Stage this run's data in the store, without posting it, and then call `vote`.
   | prepare(Int)
-  // Post this run.
+  // Post this run, or at the coordinator record that it's posted, and then call `applied`.
   | commit(Int)
-  // Abandon this run.
+  // Abandon this run, including any `prepare` that's still going, and then call `applied`.
   | abort(Int)
   // Call `timeout` for this run after a delay of your choice. This replaces any timer that the run
   // has. There's no need to cancel one, since a timeout is safe at any moment.

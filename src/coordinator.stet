@@ -1,7 +1,7 @@
 // The node that gathers the stores' promises and makes the final decision.
 import sorted { SortedMap }
 import ./protocol {
-  Action, Message, Outcome, Problem, Record, Seat, check_run, coordinator_address, write,
+  Action, Horizon, Message, Outcome, Problem, Record, Seat, check_run, coordinator_address, write,
 }
 
 // How far a run has got at the coordinator.
@@ -11,6 +11,7 @@ pub type Stage =
   | voting            // Some stores have yet to promise.
   | saving_commit     // All have promised, and the `committed` record is being written.
   | decided(Outcome)  // The outcome is final.
+  | released          // It's over everywhere, or its number was skipped, and it has been forgotten.
 
 data Progress {
   stage: Stage,
@@ -20,16 +21,20 @@ data Progress {
   is_applied: Bool = false,
 }
 
-pub type Coordinator { seat: Seat, runs: SortedMap<Int, Progress>, last_run: Int }
+fn Progress.is_over(self) -> Bool { @is_applied and @waiting_for.is_empty() }
+
+pub type Coordinator { seat: Seat, runs: SortedMap<Int, Progress>, last_run: Int, horizon: Horizon }
 
 // Makes the coordinator of stores 1 to `store_count`.
 export fn Coordinator.new(store_count: Int) -> Coordinator fails Problem {
   seat = Seat.of(coordinator_address, store_count)
-  Coordinator { seat, runs: SortedMap.new(), last_run: 0 }
+  Coordinator { seat, runs: SortedMap.new(), last_run: 0, horizon: Horizon {} }
 }
 
 // Returns how far a run has got.
-export fn Coordinator.stage(self, run: Int) -> Stage { @runs.get(run)?.stage else :unknown }
+export fn Coordinator.stage(self, run: Int) -> Stage {
+  if 1 <= run <= @horizon.closed { :released } else { @runs.get(run)?.stage else :unknown }
+}
 
 // Returns the highest run number that has been used, or 0 if none has.
 export fn Coordinator.highest_run(self) -> Int { @last_run }
@@ -56,6 +61,7 @@ export fn Coordinator.written(edit self, record: Record) -> List<Action> fails P
       @seat.send_to_stores(:prepare, run) + [:set_timer(run)]
     }
     (:committed, :saving_commit) => @decide(run, :commit)
+    (:released, _) => [@horizon.save(run)] + @seat.send_to_stores(:release, @horizon.saved)
     (:promised | :aborted, _) => fail :wrong_role
     else => fail :not_asked
   }
@@ -66,8 +72,14 @@ export fn Coordinator.receive(edit self, message: Message) -> List<Action> fails
   @seat.check(message)
   run = message.run
   match (message.kind, @stage(run)) {
-    (:prepare | :commit | :abort, _) => fail :wrong_role
+    (:prepare | :commit | :abort | :release, _) => fail :wrong_role
     (_, :unknown | :starting) => fail :unknown_run
+    // The store missed the release. It's only sent once it's logged, since after a crash the
+    // coordinator would otherwise wait for answers that the stores could no longer give.
+    (:done, :released) if run <= @horizon.saved => {
+      [@seat.send(:release, @horizon.saved, message.from)]
+    }
+    (_, :released) => []
     (:yes, :voting) => @count_promise(run, message.from)
     (:yes, _) | (:no, :decided(:abort)) => []
     (:no, :voting) => @decide(run, :abort)
@@ -87,7 +99,7 @@ export fn Coordinator.applied(edit self, run: Int) -> List<Action> fails Problem
   if progress.stage is not :decided(_) or progress.is_applied { fail :not_asked }
 
   progress.is_applied = true
-  []
+  @close_old_runs()
 }
 
 // Reports that a run's timer has gone off. If some votes are still missing, the run is abandoned.
@@ -99,7 +111,7 @@ export fn Coordinator.timeout(edit self, run: Int) -> List<Action> fails Problem
     :decided(outcome) => @remind(run, outcome)
     // Once the `committed` record is on its way it may reach the disk, so it's too late to abort.
     :saving_commit => []
-    :unknown | :starting => []
+    :unknown | :starting | :released => []
   }
 }
 
@@ -129,7 +141,18 @@ fn Coordinator.remind(self, run: Int, outcome: Outcome) -> List<Action> {
 fn Coordinator.count_done(edit self, run: Int, store: Int) -> List<Action> {
   edit progress = @runs.get(run) else panic("a decided run is open")
   progress.waiting_for.swap_remove(store)
-  []
+  @close_old_runs()
+}
+
+// Forgets the oldest runs, as far as they're over.
+fn Coordinator.close_old_runs(edit self) -> List<Action> {
+  was_closed = @horizon.closed
+  while @runs.first() is some(oldest) and oldest.value.is_over() {
+    @horizon.closed = oldest.key
+    _ = @runs.pop_first()
+  }
+
+  if @horizon.closed == was_closed { [] } else { [write(:released, @horizon.closed)] }
 }
 
 // Moves a run to a stage that needs an answer from every store.

@@ -77,6 +77,35 @@ test "the decision is repeated until every store is done" {
   expect node.timeout(7) == []
 }
 
+test "a run is released once every store and the caller are done, in any order" {
+  var node = committed()
+  last = each(0, 1, 2)
+  for who in [(last + 1) % 3, (last + 2) % 3, last] {
+    actions = if who == 0 { node.applied(7) } else { node.receive(from(who, :done)) }
+    expect actions == if who == last { [write(:released, 7)] } else { List<Action>() }
+  }
+
+  expect node.receive(from(1, :done)) == []
+  expect node.written(Record { kind: :released, run: 7 })
+    == [:release(7), to(1, :release), to(2, :release)]
+  expect node.receive(from(1, :done)) == [to(1, :release)]
+  expect node.receive(from(1, each(MessageKind.yes, :no, :ask))) == []
+  expect node.begin(7) fails :run_too_low
+}
+
+test "a run that's over waits for the earlier ones to be released" {
+  var node = committed()
+  _ = node.begin(9)
+  _ = node.written(Record { kind: :begun, run: 9 })
+  _ = node.timeout(9)
+  for store in [1, 2] { _ = node.receive(from(store, :done, run: 9)) }
+  expect node.applied(9) == []
+
+  for store in [1, 2] { _ = node.receive(from(store, :done)) }
+  expect node.applied(7) == [write(:released, 9)]
+  expect node.runs.is_empty()
+}
+
 test "a `done` isn't a vote" {
   var node = voting()
   for store in [1, 2] { expect node.receive(from(store, :done)) == [] }
@@ -103,6 +132,7 @@ test "run numbers have to rise" {
 test "a write that wasn't asked for decides nothing" {
   var node = voting()
   expect node.written(Record { kind: :committed, run: each(7, 8) }) fails :not_asked
+  expect node.written(Record { kind: :released, run: 7 }) fails :not_asked
   expect node.stage(7) == :voting
 }
 

@@ -1,35 +1,38 @@
 // The node that speaks for one store. It votes on each run, and carries out the decision.
 import sorted { SortedMap }
 import ./protocol {
-  Action, Message, MessageKind, Outcome, Problem, Record, Seat, check_run, coordinator_address,
-  write,
+  Action, Horizon, Message, MessageKind, Outcome, Problem, Record, Seat, check_run,
+  coordinator_address, write,
 }
 
 // How far a run has got at a store.
 pub type Phase =
-  | unknown            // The store hasn't heard of it.
-  | preparing          // The caller has been asked for its vote.
-  | refusing           // The store won't promise, and its `aborted` record is being written.
-  | promising          // The caller voted yes, and the `promised` record is being written.
-  | in_doubt           // The store has promised, and only another node can tell it the outcome.
-  | saving(Outcome)    // It has been told the outcome, whose record is being written.
+  | unknown  // The store hasn't heard of it.
+  | preparing  // The caller has been asked for its vote.
+  | refusing  // The store won't promise, and its `aborted` record is being written.
+  | promising  // The caller voted yes, and the `promised` record is being written.
+  | in_doubt  // The store has promised, and only another node can tell it the outcome.
+  | saving(Outcome)  // It has been told the outcome, whose record is being written.
   | applying(Outcome)  // The outcome is logged, and the caller is carrying it out.
   | finished(Outcome)  // The outcome has been carried out.
+  | released  // It's over everywhere, or its number was skipped, and it has been forgotten.
 
 // Whether a store can finish a run.
 pub type Vote = no | yes
 
-pub type Participant { seat: Seat, runs: SortedMap<Int, Phase> }
+pub type Participant { seat: Seat, runs: SortedMap<Int, Phase>, horizon: Horizon }
 
 // Makes the node for the store at `address`, which is from 1 to `store_count`.
 export fn Participant.new(address: Int, store_count: Int) -> Participant fails Problem {
   seat = Seat.of(address, store_count)
   if address == coordinator_address { fail :bad_address }
-  Participant { seat, runs: SortedMap.new() }
+  Participant { seat, runs: SortedMap.new(), horizon: Horizon {} }
 }
 
 // Returns how far a run has got.
-export fn Participant.phase(self, run: Int) -> Phase { @runs.get(run) else :unknown }
+export fn Participant.phase(self, run: Int) -> Phase {
+  if 1 <= run <= @horizon.closed { :released } else { @runs.get(run) else :unknown }
+}
 
 // Answers a `prepare` action. Vote yes only once the run's data is safely on disk, and nothing but
 // an `abort` action could stop you from posting it. If the run was abandoned in the meantime, the
@@ -39,7 +42,7 @@ export fn Participant.vote(edit self, run: Int, vote: Vote) -> List<Action> fail
   match (vote, @phase(run)) {
     (:yes, :preparing) => @enter(run, :promising, [write(:promised, run)])
     (:no, :preparing) => @refuse(run)
-    (_, :refusing | :saving(:abort) | :applying(:abort) | :finished(:abort)) => []
+    (_, :refusing | :saving(:abort) | :applying(:abort) | :finished(:abort) | :released) => []
     else => fail :not_asked
   }
 }
@@ -55,9 +58,11 @@ export fn Participant.written(edit self, record: Record) -> List<Action> fails P
     }
     // An abort overtook the write, so there's no vote to send.
     (:promised, :saving(:abort) | :applying(:abort) | :finished(:abort)) => []
+    (:promised, :released) => if run <= @horizon.saved { [:release(@horizon.saved)] } else { [] }
     (:committed, :saving(:commit)) => @enter(run, :applying(:commit), [:commit(run)])
     (:aborted, :saving(:abort)) => @enter(run, :applying(:abort), [:abort(run)])
     (:aborted, :refusing) => @announce_refusal(run)
+    (:released, _) => [@horizon.save(run)]
     else => fail :not_asked
   }
 }
@@ -71,7 +76,8 @@ export fn Participant.receive(edit self, message: Message) -> List<Action> fails
     :commit => @learn(run, :commit)
     :abort => @learn(run, :abort)
     :ask if message.from != coordinator_address => @answer(run, message.from)
-    :prepare | :yes | :no | :ask | :done => fail :wrong_role
+    :release if message.from == coordinator_address => @close_old_runs(run)
+    :prepare | :yes | :no | :ask | :done | :release => fail :wrong_role
   }
 }
 
@@ -90,7 +96,7 @@ export fn Participant.timeout(edit self, run: Int) -> List<Action> fails Problem
     :preparing => @refuse(run)
     :in_doubt => @ask_everyone(run)
     :finished(_) => [@tell_coordinator(:done, run), :set_timer(run)]
-    :unknown | :refusing | :promising | :saving(_) | :applying(_) => []
+    :unknown | :refusing | :promising | :saving(_) | :applying(_) | :released => []
   }
 }
 
@@ -117,7 +123,7 @@ fn Participant.learn(edit self, run: Int, outcome: Outcome) -> List<Action> fail
     (:abort, :unknown | :preparing | :promising | :in_doubt) => {
       @enter(run, :saving(:abort), [write(:aborted, run)])
     }
-    (:abort, :refusing) => []
+    (:abort, :refusing) | (_, :released) => []
     (_, :saving(known) | :applying(known)) if known == outcome => []
     (_, :finished(known)) if known == outcome => [@tell_coordinator(:done, run)]
     else => fail :contradiction
@@ -134,7 +140,21 @@ fn Participant.answer(edit self, run: Int, asker: Int) -> List<Action> {
     :unknown | :preparing => @refuse(run)
     :applying(outcome) | :finished(outcome) => [@seat.send(outcome.message_kind(), run, asker)]
     :refusing | :promising | :in_doubt | :saving(_) => []
+    // Every store has finished a released run, so the question is an old one.
+    :released => []
   }
+}
+
+// Forgets the oldest runs, up to `through`. It stops at one that the caller is still applying,
+// which will ask to be released by saying `done`.
+fn Participant.close_old_runs(edit self, through: Int) -> List<Action> {
+  was_closed = @horizon.closed
+  while @runs.first() is some(oldest) and oldest.key <= through and oldest.value is :finished(_) {
+    @horizon.closed = oldest.key
+    _ = @runs.pop_first()
+  }
+
+  if @horizon.closed == was_closed { [] } else { [write(:released, @horizon.closed)] }
 }
 
 // Moves a run to its next phase, and passes on the actions that go with that.

@@ -122,6 +122,40 @@ test "a store says it's done only once the outcome is carried out, and then repe
   expect node.receive(from(2, :ask)) == [to(2, :commit)]
 }
 
+test "records are released only once the record that stands in for them is logged" {
+  var node = committing()
+  _ = node.applied(7)
+  expect node.receive(from(0, :release, run: 6)) == []
+  expect node.receive(from(0, :release)) == [write(:released, 7)]
+  expect node.written(record(:released)) == [:release(7)]
+  expect node.runs.is_empty()
+}
+
+test "no late message brings a released run back, or gets a wrong answer" {
+  var node = committing()
+  _ = node.applied(7)
+  _ = node.receive(from(0, :release))
+  expect node.receive(from(0, each(MessageKind.prepare, :commit, :abort, :release))) == []
+  expect node.receive(from(2, :ask)) == []
+  expect node.timeout(7) == []
+  expect node.phase(7) == :released
+}
+
+test "a run that isn't finished is never released" {
+  var node = each(preparing(), promising(), in_doubt(), committing())
+  expect node.receive(from(0, :release, run: each(7, 8))) == []
+}
+
+test "a promise that reaches the disk after its run was released is released too" {
+  var node = promising()
+  _ = node.receive(from(0, :abort))
+  _ = node.written(record(:aborted))
+  _ = node.applied(7)
+  _ = node.receive(from(0, :release))
+  _ = node.written(record(:released))
+  expect node.written(record(:promised)) == [:release(7)]
+}
+
 test "a yes can't be taken back" {
   var node = each(promising(), in_doubt())
   expect node.vote(7, :no) fails :not_asked

@@ -13,6 +13,7 @@ pub type MessageKind =
   | abort    // The run is to be abandoned everywhere.
   | ask      // A store that's in doubt asks for the outcome.
   | done     // A store has logged the outcome and carried it out.
+  | release  // Every store is done with this run and all earlier ones.
 
 // A message may be lost, delayed, repeated or overtaken, but it has to arrive as it was sent.
 pub data Message { kind: MessageKind, run: Int, from: Int, to: Int }
@@ -22,9 +23,16 @@ pub type RecordKind =
   | promised   // The store can finish the run, and votes yes.
   | committed  // The run is to be posted.
   | aborted    // The store abandons the run.
+  | released   // This run and all earlier ones are over. It stands in for their records.
 
 // An entry in a node's log.
 pub data Record { kind: RecordKind, run: Int }
+
+// Returns whether the action `release(through)` lets you delete this record. That covers every
+// record up to that run, except for the `released` record that stands in for them.
+export fn Record.is_released_by(self, through: Int) -> Bool {
+  if @kind is :released { @run < through } else { @run <= through }
+}
 
 // Something for the caller to do.
 pub type Action =
@@ -41,6 +49,8 @@ pub type Action =
   // Call `timeout` for this run after a delay of your choice. This replaces any timer that the run
   // has. There's no need to cancel one, since a timeout is safe at any moment.
   | set_timer(Int)
+  // Delete the records for which `is_released_by` is true, whenever it suits you.
+  | release(Int)
 
 // Why a call was refused. A refused call changes nothing.
 pub type Problem =
@@ -94,6 +104,22 @@ pub fn Seat.send_to_stores(self, kind: MessageKind, run: Int) -> List<Action> {
   }
 
   actions
+}
+
+// How far a node has got in forgetting old runs. They're forgotten in order, so one number is
+// enough to recognize a late message about any of them, which would otherwise look like a new run.
+pub data Horizon {
+  // Runs up to this one are over, and are no longer in memory.
+  closed: Int = 0,
+  // A `released` record for this run is on disk, so the records up to it can go.
+  saved: Int = 0,
+} where 0 <= saved <= closed
+
+// Handles the confirmation of a `released` record.
+pub fn Horizon.save(edit self, run: Int) -> Action fails Problem {
+  if run > @closed { fail :not_asked }
+  @saved = max(@saved, run)
+  :release(@saved)
 }
 
 pub fn check_run(run: Int) fails Problem {

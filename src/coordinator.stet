@@ -25,11 +25,44 @@ fn Progress.is_over(self) -> Bool { @is_applied and @waiting_for.is_empty() }
 
 pub type Coordinator { seat: Seat, runs: SortedMap<Int, Progress>, last_run: Int, horizon: Horizon }
 
-// Makes the coordinator of stores 1 to `store_count`.
-export fn Coordinator.new(store_count: Int) -> Coordinator fails Problem {
+// A coordinator, and the first things to do for it.
+pub data StartedCoordinator { node: Coordinator, actions: List<Action> }
+
+// Starts or restarts the coordinator of stores 1 to `store_count`. `log` has the records that are
+// on its disk, in any order, and is empty the first time. Sync the log before you pass it, since a
+// record that's read here counts as confirmed. A run without a `committed` record is abandoned.
+export fn Coordinator.start(store_count: Int, log: [Record]) -> StartedCoordinator fails Problem {
   seat = Seat.of(coordinator_address, store_count)
-  Coordinator { seat, runs: SortedMap.new(), last_run: 0, horizon: Horizon {} }
+  horizon = Horizon.of(log)
+  var node = Coordinator { seat, runs: SortedMap.new(), last_run: horizon.closed, horizon }
+  var actions = horizon.resume()
+  for run, outcome in logged_outcomes(log, horizon.closed) {
+    node.last_run = max(node.last_run, run)
+    actions.append(node.decide(run, outcome))
+  }
+
+  StartedCoordinator { node, actions }
 }
+
+// Returns the outcome of each run in the log that's above `closed`.
+fn logged_outcomes(log: [Record], closed: Int) -> Map<Int, Outcome> fails Problem {
+  var outcomes = Map<Int, Outcome>()
+  for record in log {
+    if record.kind is :promised | :aborted { fail :wrong_role }
+    if record.run <= closed { continue }
+
+    if record.kind is :committed {
+      outcomes[record.run] = :commit
+    } else if not outcomes.has(record.run) {
+      outcomes[record.run] = :abort
+    }
+  }
+
+  outcomes
+}
+
+// Returns the runs that haven't been released, oldest first.
+export fn Coordinator.open_runs(self) -> List<Int> { @runs.keys() }
 
 // Returns how far a run has got.
 export fn Coordinator.stage(self, run: Int) -> Stage {

@@ -10,7 +10,7 @@ fn to(store: Int, kind: MessageKind, run: Int = 7) -> Action {
 
 // A coordinator of two stores, which has asked them to prepare run 7.
 fn voting() -> Coordinator {
-  var node = Coordinator.new(2)
+  var node = Coordinator.start(2, []).node
   _ = node.begin(7)
   _ = node.written(Record { kind: :begun, run: 7 })
   node
@@ -29,7 +29,7 @@ fn committed() -> Coordinator {
 }
 
 test "no store hears of a run until its number is logged" {
-  var node = Coordinator.new(2)
+  var node = Coordinator.start(2, []).node
   expect node.begin(7) == [write(:begun, 7)]
   expect node.written(Record { kind: :begun, run: 7 })
     == [to(1, :prepare), to(2, :prepare), :set_timer(7)]
@@ -103,7 +103,7 @@ test "a run that's over waits for the earlier ones to be released" {
 
   for store in [1, 2] { _ = node.receive(from(store, :done)) }
   expect node.applied(7) == [write(:released, 9)]
-  expect node.runs.is_empty()
+  expect node.open_runs() == []
 }
 
 test "a `done` isn't a vote" {
@@ -146,4 +146,27 @@ test "a message that no store could have sent is refused" {
   expect node.receive(from(1, :no)) fails :contradiction
 }
 
-expect Coordinator.new(0) fails :no_stores
+test "a restart repeats each logged commit, and abandons every other run" {
+  var log = [
+    Record { kind: :begun, run: 7 },
+    Record { kind: :committed, run: 7 },
+    Record { kind: :begun, run: 9 },
+  ]
+  if each(false, true) { log.swap(0, 1) }
+
+  StartedCoordinator { node, actions } = Coordinator.start(1, log)
+  expect actions
+    == [to(1, :commit), :commit(7), :set_timer(7), to(1, :abort, run: 9), :abort(9), :set_timer(9)]
+  expect node.open_runs() == [7, 9] and node.highest_run() == 9
+}
+
+test "a half-deleted commit isn't taken for an abort" {
+  log = [Record { kind: :begun, run: 7 }, Record { kind: :released, run: 7 }]
+  StartedCoordinator { node, actions } = Coordinator.start(2, log)
+  expect actions == [:release(7)]
+  expect node.stage(7) == :released and node.highest_run() == 7
+}
+
+expect Coordinator.start(2, [Record { kind: :promised, run: 7 }]) fails :wrong_role
+expect Coordinator.start(2, [Record { kind: :begun, run: 0 }]) fails :bad_run
+expect Coordinator.start(0, []) fails :no_stores

@@ -22,12 +22,52 @@ pub type Vote = no | yes
 
 pub type Participant { seat: Seat, runs: SortedMap<Int, Phase>, horizon: Horizon }
 
-// Makes the node for the store at `address`, which is from 1 to `store_count`.
-export fn Participant.new(address: Int, store_count: Int) -> Participant fails Problem {
+// A store's node, and the first things to do for it.
+pub data StartedParticipant { node: Participant, actions: List<Action> }
+
+// Starts or restarts the node for the store at `address`, which is from 1 to `store_count`. `log`
+// has the records that are on its disk, in any order, and is empty the first time. Sync the log
+// before you pass it, since a record that's read here counts as confirmed.
+export fn Participant.start(address: Int, store_count: Int, log: [Record]) -> StartedParticipant
+    fails Problem {
   seat = Seat.of(address, store_count)
   if address == coordinator_address { fail :bad_address }
-  Participant { seat, runs: SortedMap.new(), horizon: Horizon {} }
+
+  horizon = Horizon.of(log)
+  var node = Participant { seat, runs: SortedMap.new(), horizon }
+  var actions = horizon.resume()
+  for run, outcome in logged_outcomes(log, horizon.closed) {
+    actions.append(match outcome {
+      some(known) => node.enter(run, :applying(known), [known.apply(run)])
+      none => node.enter(run, :in_doubt, node.ask_everyone(run))
+    })
+  }
+
+  StartedParticipant { node, actions }
 }
+
+// Returns the outcome of each run in the log that's above `closed`, which is none if the log has
+// only a promise.
+fn logged_outcomes(log: [Record], closed: Int) -> Map<Int, Outcome?> fails Problem {
+  var outcomes = Map<Int, Outcome?>()
+  for record in log {
+    if record.kind is :begun { fail :wrong_role }
+    if record.run <= closed { continue }
+
+    earlier: Outcome? = outcomes.get(record.run) else none
+    outcomes[record.run] = match (record.kind, earlier) {
+      (:committed, some(:abort)) | (:aborted, some(:commit)) => fail :contradiction
+      (:committed, _) => some(:commit)
+      (:aborted, _) => some(:abort)
+      else => earlier
+    }
+  }
+
+  outcomes
+}
+
+// Returns the runs that haven't been released, oldest first.
+export fn Participant.open_runs(self) -> List<Int> { @runs.keys() }
 
 // Returns how far a run has got.
 export fn Participant.phase(self, run: Int) -> Phase {

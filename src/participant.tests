@@ -11,7 +11,7 @@ fn to(address: Int, kind: MessageKind, run: Int = 7) -> Action {
 
 fn record(kind: RecordKind, run: Int = 7) -> Record { Record { kind, run } }
 
-fn fresh() -> Participant { Participant.new(1, 3) }
+fn fresh() -> Participant { Participant.start(1, 3, []).node }
 
 fn preparing() -> Participant {
   var node = fresh()
@@ -128,7 +128,7 @@ test "records are released only once the record that stands in for them is logge
   expect node.receive(from(0, :release, run: 6)) == []
   expect node.receive(from(0, :release)) == [write(:released, 7)]
   expect node.written(record(:released)) == [:release(7)]
-  expect node.runs.is_empty()
+  expect node.open_runs() == []
 }
 
 test "no late message brings a released run back, or gets a wrong answer" {
@@ -179,5 +179,28 @@ test "reports that make no sense are refused" {
   expect node.written(record(:begun)) fails :wrong_role
   expect node.receive(from(2, :prepare)) fails :wrong_role
   expect node.receive(from(each(-1, 1, 4), :abort)) fails :bad_address
-  expect Participant.new(each(-1, 0, 4), 3) fails :bad_address
+  expect Participant.start(each(-1, 0, 4), 3, []) fails :bad_address
 }
+
+test "a store that restarts with only a promise asks everyone" {
+  StartedParticipant { node, actions } = Participant.start(1, 3, [record(:promised)])
+  expect actions == [to(2, :ask), to(3, :ask), to(0, :ask), :set_timer(7)]
+  expect node.phase(7) == :in_doubt
+}
+
+test "a store that restarts with an outcome carries it out again" {
+  (kind, action) = each((RecordKind.committed, Action.commit(7)), (:aborted, :abort(7)))
+  log = each([record(:promised), record(kind)], [record(kind), record(:promised)])
+  expect Participant.start(1, 3, log).actions == [action]
+}
+
+test "a half-deleted run doesn't leave a store in doubt" {
+  log = [record(:promised), record(:released), record(:released, run: 3)]
+  StartedParticipant { node, actions } = Participant.start(1, 3, log)
+  expect actions == [:release(7)]
+  expect node.phase(7) == :released
+}
+
+expect Participant.start(1, 3, [record(:committed), record(:aborted)]) fails :contradiction
+expect Participant.start(1, 3, [record(:aborted), record(:committed)]) fails :contradiction
+expect Participant.start(1, 3, [record(:begun)]) fails :wrong_role

@@ -41,10 +41,13 @@ pub type Action =
   // Send this to the node that it's addressed to.
   | send(Message)
   // Stage this run's data in the store, without posting it, and then call `vote`.
+  // A restart may repeat it.
   | prepare(Int)
   // Post this run, or at the coordinator record that it's posted, and then call `applied`.
+  // A restart may repeat it.
   | commit(Int)
   // Abandon this run, including any `prepare` that's still going, and then call `applied`.
+  // A restart may repeat it, and it may be for a run that was never prepared.
   | abort(Int)
   // Call `timeout` for this run after a delay of your choice. This replaces any timer that the run
   // has. There's no need to cancel one, since a timeout is safe at any moment.
@@ -110,10 +113,25 @@ pub fn Seat.send_to_stores(self, kind: MessageKind, run: Int) -> List<Action> {
 // enough to recognize a late message about any of them, which would otherwise look like a new run.
 pub data Horizon {
   // Runs up to this one are over, and are no longer in memory.
-  closed: Int = 0,
+  closed: Int,
   // A `released` record for this run is on disk, so the records up to it can go.
-  saved: Int = 0,
+  saved: Int,
 } where 0 <= saved <= closed
+
+pub fn Horizon.of(log: [Record]) -> Horizon fails Problem {
+  var saved = 0
+  for record in log {
+    check_run(record.run)
+    if record.kind is :released { saved = max(saved, record.run) }
+  }
+
+  Horizon { closed: saved, saved }
+}
+
+// Repeats the last release, which a crash may have cut short.
+pub fn Horizon.resume(self) -> List<Action> {
+  if @saved == 0 { [] } else { [:release(@saved)] }
+}
 
 // Handles the confirmation of a `released` record.
 pub fn Horizon.save(edit self, run: Int) -> Action fails Problem {

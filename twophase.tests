@@ -1,0 +1,250 @@
+// Runs whole groups on simulated machines. Every action is carried out late and in a random order.
+// A call that a node refuses fails the test, since these machines never lie to it.
+import random { Rng }
+import ./src/protocol { Action, Message, Outcome, Record }
+
+type Node = coordinator(Coordinator) | store(Participant)
+
+// What a machine can report to its node.
+type Report = written(Record) | received(Message) | applied(Int) | timeout(Int)
+
+fn Node.report(edit self, report: Report) -> List<Action> {
+  match edit self {
+    :coordinator(node) => match report {
+      :written(record) => node.written(record)
+      :received(message) => node.receive(message)
+      :applied(run) => node.applied(run)
+      :timeout(run) => node.timeout(run)
+    }
+    :store(node) => match report {
+      :written(record) => node.written(record)
+      :received(message) => node.receive(message)
+      :applied(run) => node.applied(run)
+      :timeout(run) => node.timeout(run)
+    }
+  }
+}
+
+data Machine {
+  node: Node,
+  disk: List<Record> = [],
+  // The runs whose outcomes have been carried out, which no crash undoes.
+  finished: Set<Int> = Set(),
+}
+
+// An action that hasn't been carried out yet. A `send` stands for a message on its way.
+data Chore { address: Int, action: Action }
+
+data Group {
+  rng: Rng,
+  store_count: Int,
+  refusal_chance: F64 = 0.0,
+  machines: List<Machine> = [],
+  chores: List<Chore> = [],
+  // The first outcome that any node was given for each run.
+  outcomes: Map<Int, Outcome> = Map(),
+  // Each store that voted yes, with the run.
+  yes_votes: Set<(Int, Int)> = Set(),
+  // The runs that have been in the coordinator's log.
+  logged_runs: Set<Int> = Set(),
+}
+
+fn start_node(address: Int, store_count: Int, log: [Record]) -> (Node, List<Action>) {
+  if address == 0 {
+    started = Coordinator.start(store_count, log)
+    (:coordinator(started.node), started.actions)
+  } else {
+    started = Participant.start(address, store_count, log)
+    (:store(started.node), started.actions)
+  }
+}
+
+fn Group.new(seed: u64, store_count: Int) -> Group {
+  var group = Group { rng: random.new(seed), store_count }
+  for address in 0..=store_count {
+    group.machines.push(Machine { node: start_node(address, store_count, []).0 })
+  }
+
+  group
+}
+
+// Checks a node's actions against the rules, and queues them.
+fn Group.accept(edit self, address: Int, actions: [Action]) {
+  for action in actions {
+    disk = @machines[address].disk
+    match action {
+      :send(Message { kind: :yes, run, .. }) => expect disk.has(Record { kind: :promised, run })
+      :send(Message { kind: :commit, run, .. }) => expect disk.has(Record { kind: :committed, run })
+      :commit(run) => {
+        expect @outcomes.get_or_insert(run, :commit) == :commit
+        for store in 1..=@store_count { expect @yes_votes.has((store, run)) }
+      }
+      :abort(run) => expect @outcomes.get_or_insert(run, :abort) == :abort
+      :release(through) => for run in @logged_runs {
+        expect run > through or @machines.all(machine => machine.finished.has(run))
+      }
+      :set_timer(_) => @chores.retain(chore => chore != Chore { address, action })
+      else => {}
+    }
+
+    @chores.push(Chore { address, action })
+  }
+}
+
+fn Group.report(edit self, address: Int, report: Report) {
+  actions = @machines[address].node.report(report)
+  @accept(address, actions)
+}
+
+fn Group.begin(edit self) {
+  :coordinator(node) = edit @machines[0].node else panic("machine 0 is the coordinator's")
+  actions = node.begin(node.highest_run() + 1 + @rng.below(2))
+  @accept(0, actions)
+}
+
+fn Group.save(edit self, address: Int, record: Record) {
+  @machines[address].disk.push(record)
+  if record.kind is :begun { @logged_runs.add(record.run) }
+}
+
+fn Group.vote(edit self, address: Int, run: Int) {
+  is_yes = not @rng.chance(@refusal_chance)
+  if is_yes { @yes_votes.add((address, run)) }
+  :store(node) = edit @machines[address].node else panic("only a store votes")
+  actions = node.vote(run, if is_yes { :yes } else { :no })
+  @accept(address, actions)
+}
+
+fn Group.carry_out(edit self, at: Int) {
+  Chore { address, action } = @chores.swap_remove(at)
+  match action {
+    :write(record) => {
+      @save(address, record)
+      @report(address, :written(record))
+    }
+    :send(message) => @report(message.to, :received(message))
+    :prepare(run) => @vote(address, run)
+    :commit(run) | :abort(run) => {
+      @machines[address].finished.add(run)
+      @report(address, :applied(run))
+    }
+    :set_timer(run) => @report(address, :timeout(run))
+    :release(through) =>
+      @machines[address].disk.retain(record => not record.is_released_by(through))
+  }
+}
+
+// Cuts a machine's power and restarts it. Each of its writes and deletions may be half done.
+fn Group.crash(edit self, address: Int) {
+  for chore in copy @chores {
+    if chore.address != address { continue }
+    if chore.action is :write(record) and @rng.chance(0.5) { @save(address, record) }
+    if chore.action is :release(through) {
+      @machines[address].disk.retain(
+        record => not record.is_released_by(through) or @rng.chance(0.5)
+      )
+    }
+  }
+
+  @chores.retain(chore => chore.address != address or chore.action is :send(_))
+  @rng.shuffle(edit @machines[address].disk)
+  (node, actions) = start_node(address, @store_count, @machines[address].disk)
+  @machines[address].node = node
+  @accept(address, actions)
+}
+
+// Carries out one chore at random, other than a timer. Returns false if there's none.
+fn Group.work(edit self) -> Bool {
+  @rng.shuffle(edit @chores)
+  at = @chores.find_where(chore => chore.action is not :set_timer(_)) else return false
+  @carry_out(at)
+  true
+}
+
+// Works until there's nothing left to do. A timer only goes off when all else is done.
+fn Group.settle(edit self) {
+  for _ in 0..10_000 {
+    if @chores.is_empty() { return }
+    if not @work() { @carry_out(0) }
+  }
+
+  panic("the group never came to rest")
+}
+
+// Every run has ended everywhere, and each log is down to one record.
+fn Group.expect_all_released(self) {
+  left: List<Record> = match @logged_runs.keys().max() {
+    some(run) => [Record { kind: :released, run }]
+    none => []
+  }
+
+  for machine in @machines {
+    expect machine.finished == @logged_runs
+    expect machine.disk == left
+  }
+}
+
+test "with no faults, every run is posted without waiting for a timer" (seed: u64) {
+  var group = Group.new(seed, each(1, 3))
+  for _ in 0..4 { group.begin() }
+  while group.work() {}
+
+  expect group.outcomes.values() == [:commit, :commit, :commit, :commit]
+  group.expect_all_released()
+}
+
+test "the rules hold through any faults, and every run ends once they stop" (seed: u64) {
+  var group = Group { ..Group.new(seed, each(1, 2, 3)), refusal_chance: 0.05 }
+  fault_chance = each(0.05, 0.2, 0.5)
+
+  // Copies of messages, which may turn up again at any time, even after their runs are released.
+  var echoes = List<Chore>()
+  for _ in 0..300 {
+    if group.chores.all(chore => chore.action is :set_timer(_)) or group.rng.chance(0.02) {
+      if group.logged_runs.size < 12 { group.begin() }
+    }
+
+    for chore in group.chores {
+      if chore.action is :send(_) { echoes.push_unique(chore) }
+    }
+
+    if not group.rng.chance(fault_chance) {
+      _ = group.work()
+      continue
+    }
+
+    match group.rng.below(4) {
+      0 => group.crash(group.rng.below(group.store_count + 1))
+      1 => if group.rng.choice(echoes) is some(echo) { group.chores.push(echo) }
+      2 => if group.chores.find_where(chore => chore.action is :send(_)) is some(at) {
+        _ = group.chores.swap_remove(at)
+      }
+      else => if group.chores.find_where(chore => chore.action is :set_timer(_)) is some(at) {
+        group.carry_out(at)
+      }
+    }
+  }
+
+  group.settle()
+  group.expect_all_released()
+
+  group.chores = echoes
+  group.settle()
+  group.expect_all_released()
+}
+
+test "a store in doubt learns the outcome from a peer while the coordinator is down" (seed: u64) {
+  var group = Group.new(seed, 3)
+  group.begin()
+  while group.outcomes.is_empty() { expect group.work() }
+
+  // The coordinator tells only store 2, and is never heard from again.
+  group.chores.retain(chore => chore.address != 0 or chore.action is :send(Message { to: 2, .. }))
+  for _ in 0..200 {
+    group.chores.retain(chore => chore.action is not :send(Message { to: 0, .. }))
+    if not group.work() { group.carry_out(0) }
+  }
+
+  expect group.outcomes.values() == [:commit]
+  for store in 1..=3 { expect group.machines[store].finished == group.logged_runs }
+}

@@ -1,0 +1,343 @@
+// Posts a payroll run to three stores, after finishing whatever an earlier crash left open.
+//
+// To stay small, it has all four nodes in one process, with a queue in place of sockets, and a
+// timer goes off when the queue is empty. The disk is real. Each node has a folder, in which a log
+// record is an empty file such as log/7.promised, so that a record can't be half written.
+#define _POSIX_C_SOURCE 200809L
+#include "twophase.h"
+
+#include <dirent.h>
+#include <errno.h>
+#include <fcntl.h>
+#include <inttypes.h>
+#include <stdio.h>
+#include <stdlib.h>
+#include <string.h>
+#include <sys/stat.h>
+#include <unistd.h>
+
+enum { STORE_COUNT = 3, NODE_COUNT = 4, COORDINATOR = twophase_coordinator_address };
+
+static const char *const node_names[NODE_COUNT] = {"coordinator", "payslip", "tax", "pension"};
+static const char *const record_names[] = {
+    [twophase_RecordKind_begun] = "begun",         [twophase_RecordKind_promised] = "promised",
+    [twophase_RecordKind_committed] = "committed", [twophase_RecordKind_aborted] = "aborted",
+    [twophase_RecordKind_released] = "released",
+};
+
+static twophase_Coordinator coordinator;
+static twophase_Participant stores[NODE_COUNT];  // By address, so the first isn't used.
+static int folders[NODE_COUNT], logs[NODE_COUNT];
+
+// The faults that the command line asks for.
+static const char *refusing_store = "";
+static bool loses_coordinator, is_coordinator_lost;
+static int64_t actions_until_crash;
+
+// Calls the function of this name for whichever kind of node is at the address.
+#define REPORT(address, event, argument)                                           \
+  ((address) == COORDINATOR ? twophase_Coordinator_##event(&coordinator, argument) \
+                            : twophase_Participant_##event(&stores[address], argument))
+
+// A failed write or sync may still have reached the disk, so the only safe answer is to stop, and
+// to restart from the log.
+static void check(bool is_ok, const char *what) {
+  if (is_ok) return;
+  perror(what);
+  exit(1);
+}
+
+static void stop_for(int address, twophase_Problem problem) {
+  twophase_Str text = twophase_explain(problem);
+  fprintf(stderr, "%s: %.*s\n", node_names[address], (int)text.size, text.data);
+  exit(1);
+}
+
+// ---- Files ----
+
+typedef struct { char text[40]; } FileName;
+
+static FileName file_name(int64_t run, const char *extension) {
+  FileName name;
+  snprintf(name.text, sizeof name.text, "%" PRId64 ".%s", run, extension);
+  return name;
+}
+
+static void sync_file(int file) { check(fsync(file) == 0, "sync"); }
+
+static int open_folder(int parent, const char *name) {
+  check(mkdirat(parent, name, 0777) == 0 || errno == EEXIST, name);
+  int folder = openat(parent, name, O_RDONLY | O_DIRECTORY);
+  check(folder >= 0, name);
+  int above = openat(folder, "..", O_RDONLY | O_DIRECTORY);
+  sync_file(above);
+  close(above);
+  return folder;
+}
+
+static void create_file(int folder, FileName name) {
+  int file = openat(folder, name.text, O_WRONLY | O_CREAT, 0666);
+  check(file >= 0, name.text);
+  sync_file(file);
+  close(file);
+  sync_file(folder);
+}
+
+static twophase_Record parse_record(const char *name) {
+  int64_t run = strtoll(name, NULL, 10);
+  for (size_t kind = 0; kind < sizeof record_names / sizeof *record_names; kind++) {
+    if (strcmp(name, file_name(run, record_names[kind]).text) == 0) {
+      return (twophase_Record){.kind = (twophase_RecordKind)kind, .run = run};
+    }
+  }
+
+  fprintf(stderr, "%s isn't a log record\n", name);
+  exit(1);
+}
+
+// Returns a node's records, for the caller to free.
+static twophase_Record *read_log(int address, size_t *count) {
+  DIR *folder = fdopendir(openat(logs[address], ".", O_RDONLY | O_DIRECTORY));
+  check(folder != NULL, "log");
+
+  twophase_Record *records = NULL;
+  *count = 0;
+  for (struct dirent *entry; errno = 0, (entry = readdir(folder)) != NULL;) {
+    if (entry->d_name[0] == '.') continue;
+    records = realloc(records, (*count + 1) * sizeof *records);
+    check(records != NULL, "log");
+    records[(*count)++] = parse_record(entry->d_name);
+  }
+
+  check(errno == 0, "log");
+  closedir(folder);
+  return records;
+}
+
+static void release_records(int address, int64_t through) {
+  size_t count;
+  twophase_Record *records = read_log(address, &count);
+  for (size_t i = 0; i < count; i++) {
+    if (!twophase_Record_is_released_by(&records[i], through)) continue;
+    FileName name = file_name(records[i].run, record_names[records[i].kind]);
+    check(unlinkat(logs[address], name.text, 0) == 0, name.text);
+  }
+
+  free(records);
+}
+
+// Posts or abandons a run. A restart may ask for this again, so it has to be safe to repeat.
+static void apply(int address, int64_t run, bool is_commit) {
+  int folder = folders[address];
+  const char *outcome = is_commit ? "posted" : "abandoned";
+  FileName staged = file_name(run, "staged"), final = file_name(run, outcome);
+  if (address == COORDINATOR) {
+    create_file(folder, final);
+  } else if (!is_commit) {
+    check(unlinkat(folder, staged.text, 0) == 0 || errno == ENOENT, staged.text);
+  } else if (faccessat(folder, final.text, F_OK, 0) != 0) {
+    check(renameat(folder, staged.text, folder, final.text) == 0, staged.text);
+  }
+
+  sync_file(folder);
+  printf("%s: %s run %" PRId64 "\n", node_names[address], outcome, run);
+}
+
+// ---- Actions ----
+
+typedef struct Job { struct Job *next; int address; twophase_Action action; } Job;
+typedef struct { Job *first, *last; } Queue;
+
+static Queue jobs, timers;
+
+static void push(Queue *queue, int address, twophase_Action action) {
+  Job *job = malloc(sizeof *job);
+  check(job != NULL, "queue");
+  *job = (Job){.address = address, .action = action};
+  if (queue->first) queue->last->next = job; else queue->first = job;
+  queue->last = job;
+}
+
+static bool pop(Queue *queue, Job *job) {
+  if (!queue->first) return false;
+  *job = *queue->first;
+  free(queue->first);
+  queue->first = job->next;
+  return true;
+}
+
+static void set_timer(int address, twophase_Action action) {
+  for (Job *timer = timers.first; timer; timer = timer->next) {
+    if (timer->address == address && timer->action.set_timer == action.set_timer) return;
+  }
+
+  push(&timers, address, action);
+}
+
+static void queue_actions(int address, twophase_ActionList actions) {
+  for (size_t i = 0; i < actions.size; i++) push(&jobs, address, actions.data[i]);
+  twophase_drop_ActionList(&actions);
+}
+
+static void queue_result(int address, twophase_ActionListOrProblem result) {
+  if (result.kind == twophase_ActionListOrProblem_failed) stop_for(address, result.failed);
+  queue_actions(address, result.ok);
+}
+
+static bool is_up(int address) { return address != COORDINATOR || !is_coordinator_lost; }
+
+static void send_message(twophase_Message message) {
+  int to = (int)message.to;
+  if (!is_up(to)) return;
+  if (message.kind == twophase_MessageKind_ask) {
+    printf("%s: asks %s about run %" PRId64 "\n", node_names[message.from], node_names[to],
+           message.run);
+  }
+
+  queue_result(to, REPORT(to, receive, &message));
+  if (loses_coordinator && message.from == COORDINATOR &&
+      message.kind == twophase_MessageKind_commit) {
+    printf("coordinator: lost after telling only %s\n", node_names[to]);
+    is_coordinator_lost = true;
+  }
+}
+
+static void prepare(int address, int64_t run) {
+  bool can_finish = strcmp(node_names[address], refusing_store) != 0;
+  if (can_finish) create_file(folders[address], file_name(run, "staged"));
+  twophase_Vote vote = can_finish ? twophase_Vote_yes : twophase_Vote_no;
+  queue_result(address, twophase_Participant_vote(&stores[address], run, vote));
+}
+
+static void carry_out(int address, twophase_Action action) {
+  switch (action.kind) {
+    case twophase_Action_write:
+      create_file(logs[address], file_name(action.write.run, record_names[action.write.kind]));
+      queue_result(address, REPORT(address, written, &action.write));
+      break;
+    case twophase_Action_send:
+      send_message(action.send);
+      break;
+    case twophase_Action_prepare:
+      prepare(address, action.prepare);
+      break;
+    case twophase_Action_commit:
+      apply(address, action.commit, true);
+      queue_result(address, REPORT(address, applied, action.commit));
+      break;
+    case twophase_Action_abort:
+      apply(address, action.abort, false);
+      queue_result(address, REPORT(address, applied, action.abort));
+      break;
+    case twophase_Action_set_timer:
+      set_timer(address, action);
+      break;
+    case twophase_Action_release:
+      release_records(address, action.release);
+      break;
+  }
+}
+
+// Works until there's nothing left to do. Stores wait forever for a lost coordinator to release
+// their records, so in that case each timer is only allowed to go off once.
+static void work(void) {
+  for (int round = 0;; round++) {
+    for (Job job; pop(&jobs, &job);) {
+      if (is_up(job.address)) carry_out(job.address, job.action);
+      if (actions_until_crash > 0 && --actions_until_crash == 0) _exit(3);
+    }
+
+    if (!timers.first || (is_coordinator_lost && round > 0)) return;
+    for (Job timer; pop(&timers, &timer);) {
+      int address = timer.address;
+      if (is_up(address)) queue_result(address, REPORT(address, timeout, timer.action.set_timer));
+    }
+  }
+}
+
+static void start_node(int root, int address) {
+  folders[address] = open_folder(root, node_names[address]);
+  logs[address] = open_folder(folders[address], "log");
+
+  // The library counts these records as confirmed, and the last process may not have synced them.
+  sync_file(logs[address]);
+  size_t count;
+  twophase_Record *records = read_log(address, &count);
+  twophase_RecordSlice log = {records, count};
+  if (address == COORDINATOR) {
+    twophase_StartedCoordinatorOrProblem started = twophase_Coordinator_start(STORE_COUNT, log);
+    if (started.kind != twophase_StartedCoordinatorOrProblem_ok) stop_for(address, started.failed);
+    coordinator = started.ok.node;
+    queue_actions(address, started.ok.actions);
+  } else {
+    twophase_StartedParticipantOrProblem started =
+        twophase_Participant_start(address, STORE_COUNT, log);
+    if (started.kind != twophase_StartedParticipantOrProblem_ok) stop_for(address, started.failed);
+    stores[address] = started.ok.node;
+    queue_actions(address, started.ok.actions);
+  }
+
+  free(records);
+}
+
+// ---- The command line ----
+
+static void stop_with_usage(void) {
+  fputs("usage: payroll FOLDER [RUN] [--refuse STORE] [--lose-coordinator] [--crash-after N]\n",
+        stderr);
+  exit(2);
+}
+
+static int64_t parse_positive(const char *text) {
+  char *end;
+  errno = 0;
+  int64_t number = strtoll(text, &end, 10);
+  if (errno != 0 || *end != '\0' || number < 1) stop_with_usage();
+  return number;
+}
+
+static const char *parse_store(const char *name) {
+  for (int address = 1; address <= STORE_COUNT; address++) {
+    if (strcmp(name, node_names[address]) == 0) return name;
+  }
+
+  stop_with_usage();
+  return NULL;
+}
+
+int main(int argc, char **argv) {
+  if (argc < 2 || argv[1][0] == '-') stop_with_usage();
+
+  int64_t run = 0;
+  bool asks_to_lose_coordinator = false;
+  for (int i = 2; i < argc; i++) {
+    if (strcmp(argv[i], "--lose-coordinator") == 0) {
+      asks_to_lose_coordinator = true;
+    } else if (strcmp(argv[i], "--refuse") == 0 && i + 1 < argc) {
+      refusing_store = parse_store(argv[++i]);
+    } else if (strcmp(argv[i], "--crash-after") == 0 && i + 1 < argc) {
+      actions_until_crash = parse_positive(argv[++i]);
+    } else if (run == 0) {
+      run = parse_positive(argv[i]);
+    } else {
+      stop_with_usage();
+    }
+  }
+
+  // Two processes on one log would be two nodes with one address.
+  int root = open_folder(AT_FDCWD, argv[1]);
+  int lock = openat(root, "lock", O_WRONLY | O_CREAT, 0666);
+  check(lock >= 0 && fcntl(lock, F_SETLK, &(struct flock){.l_type = F_WRLCK}) == 0, "lock");
+
+  for (int address = 0; address < NODE_COUNT; address++) start_node(root, address);
+  work();
+
+  if (run != 0) {
+    loses_coordinator = asks_to_lose_coordinator;
+    queue_result(COORDINATOR, twophase_Coordinator_begin(&coordinator, run));
+    work();
+  }
+
+  twophase_drop_Coordinator(&coordinator);
+  for (int store = 1; store <= STORE_COUNT; store++) twophase_drop_Participant(&stores[store]);
+}

@@ -1,0 +1,68 @@
+#!/bin/sh
+# Tests the built payroll program. The arguments are that program and a folder to create.
+set -eu
+
+payroll=$1
+mkdir "$2"
+cd "$2"
+
+expect() {
+  if [ "$2" != "$3" ]; then
+    printf '%s\nexpected: %s\nactual:   %s\n' "$1" "$3" "$2" >&2
+    exit 1
+  fi
+}
+
+files() { (cd "$1" && echo $(find . -type f ! -name lock | LC_ALL=C sort)); }
+
+# What a folder holds once run 7 has ended and been released.
+posted="./coordinator/7.posted ./coordinator/log/7.released ./payslip/7.posted"
+posted="$posted ./payslip/log/7.released ./pension/7.posted ./pension/log/7.released"
+posted="$posted ./tax/7.posted ./tax/log/7.released"
+abandoned="./coordinator/7.abandoned ./coordinator/log/7.released ./payslip/log/7.released"
+abandoned="$abandoned ./pension/log/7.released ./tax/log/7.released"
+
+"$payroll" plain 7 >output
+expect "a run is posted everywhere" "$(files plain)" "$posted"
+
+status=0
+"$payroll" plain 7 2>errors || status=$?
+expect "a run can't be posted twice" "$status $(cat errors)" \
+  "1 coordinator: a new run's number has to be higher than every earlier one"
+
+"$payroll" refused 7 --refuse tax >output
+expect "one refusal abandons the run everywhere" "$(files refused)" "$abandoned"
+
+"$payroll" lost 7 --lose-coordinator >output
+expect "the stores finish without the coordinator" "$(echo lost/*/7.*)" \
+  "lost/payslip/7.posted lost/pension/7.posted lost/tax/7.posted"
+expect "their records are kept for it" "$(echo lost/tax/log/*)" \
+  "lost/tax/log/7.committed lost/tax/log/7.promised"
+"$payroll" lost >output
+expect "its return releases them" "$(files lost)" "$posted"
+
+# Crashes after each action in turn, crashes again during the recovery, and then recovers.
+for options in "" "--refuse pension"; do
+  step=1
+  while :; do
+    rm -rf crashed
+    status=0
+    "$payroll" crashed 7 $options --crash-after $step >output || status=$?
+    if [ $status = 0 ]; then break; fi
+    expect "the program crashes when it's asked to" $status 3
+
+    # The coordinator's commit record is what decides the run.
+    if [ -e crashed/coordinator/log/7.committed ] || [ -e crashed/coordinator/7.posted ]; then
+      outcome=$posted
+    else
+      outcome=$abandoned
+    fi
+
+    "$payroll" crashed --crash-after $((step % 11 + 1)) >output || [ $? = 3 ]
+    "$payroll" crashed >output
+    expect "a crash after action $step $options" "$(files crashed)" "$outcome"
+    step=$((step + 1))
+  done
+
+  [ $step -gt 30 ]
+done

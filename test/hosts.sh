@@ -14,3 +14,6 @@ compile() {
 
 compile payroll
 sh hosts/c/payroll_test.sh "$work/payroll" "$work/payroll-data"
+
+compile api_test
+"$work/api_test"

@@ -1,0 +1,135 @@
+// Tests what only the built library shows: bad input from C, and large groups and backlogs.
+#include "twophase.h"
+
+#include <stdio.h>
+#include <stdlib.h>
+#include <time.h>
+
+#define EXPECT(condition)                                             \
+  do {                                                                \
+    if (!(condition)) {                                               \
+      fprintf(stderr, "line %d: failed: %s\n", __LINE__, #condition); \
+      exit(1);                                                        \
+    }                                                                 \
+  } while (0)
+
+static twophase_Coordinator coordinator;
+static twophase_Participant *stores;  // By address, so the first isn't used.
+static int64_t *released_through, commit_count, unreachable_store;
+
+static void carry_out(int64_t address, twophase_ActionList actions);
+
+static void follow(int64_t address, twophase_ActionListOrProblem result) {
+  EXPECT(result.kind == twophase_ActionListOrProblem_ok);
+  carry_out(address, result.ok);
+}
+
+#define REPORT(address, event, argument)                                                \
+  follow(address, (address) == 0 ? twophase_Coordinator_##event(&coordinator, argument) \
+                                 : twophase_Participant_##event(&stores[address], argument))
+
+// Every action succeeds at once, except that the unreachable store is never told of a commit.
+static void carry_out(int64_t address, twophase_ActionList actions) {
+  for (size_t i = 0; i < actions.size; i++) {
+    twophase_Action action = actions.data[i];
+    switch (action.kind) {
+      case twophase_Action_write:
+        REPORT(address, written, &action.write);
+        break;
+      case twophase_Action_send:
+        if (action.send.to != unreachable_store || action.send.kind != twophase_MessageKind_commit) {
+          REPORT(action.send.to, receive, &action.send);
+        }
+        break;
+      case twophase_Action_prepare:
+        follow(address,
+               twophase_Participant_vote(&stores[address], action.prepare, twophase_Vote_yes));
+        break;
+      case twophase_Action_commit:
+        commit_count++;
+        REPORT(address, applied, action.commit);
+        break;
+      case twophase_Action_release:
+        released_through[address] = action.release;
+        break;
+      default:
+        EXPECT(action.kind == twophase_Action_set_timer);
+    }
+  }
+
+  twophase_drop_ActionList(&actions);
+}
+
+static void start_coordinator(int64_t store_count, twophase_RecordSlice log) {
+  twophase_StartedCoordinatorOrProblem started = twophase_Coordinator_start(store_count, log);
+  EXPECT(started.kind == twophase_StartedCoordinatorOrProblem_ok);
+  coordinator = started.ok.node;
+  carry_out(0, started.ok.actions);
+}
+
+// One store misses every commit, so all the runs stay open until the coordinator restarts.
+static void test_backlog(int64_t store_count, int64_t run_count) {
+  clock_t began = clock();
+  stores = calloc(store_count + 1, sizeof *stores);
+  released_through = calloc(store_count + 1, sizeof *released_through);
+  twophase_Record *log = calloc(2 * run_count, sizeof *log);
+  EXPECT(stores && released_through && log);
+
+  commit_count = 0;
+  unreachable_store = store_count;
+  start_coordinator(store_count, (twophase_RecordSlice){log, 0});
+  for (int64_t store = 1; store <= store_count; store++) {
+    twophase_StartedParticipantOrProblem started =
+        twophase_Participant_start(store, store_count, (twophase_RecordSlice){log, 0});
+    EXPECT(started.kind == twophase_StartedParticipantOrProblem_ok);
+    stores[store] = started.ok.node;
+    carry_out(store, started.ok.actions);
+  }
+
+  for (int64_t run = 1; run <= run_count; run++) {
+    follow(0, twophase_Coordinator_begin(&coordinator, run));
+    log[2 * (run_count - run)] = (twophase_Record){.kind = twophase_RecordKind_committed, .run = run};
+    log[2 * (run_count - run) + 1] = (twophase_Record){.kind = twophase_RecordKind_begun, .run = run};
+  }
+
+  EXPECT(commit_count == store_count * run_count);
+  EXPECT(twophase_Participant_phase(&stores[store_count], 1).kind == twophase_Phase_in_doubt);
+  for (int64_t node = 0; node <= store_count; node++) EXPECT(released_through[node] == 0);
+
+  // Only the coordinator's caller and the store that was in doubt have anything to carry out.
+  commit_count = 0;
+  unreachable_store = -1;
+  twophase_drop_Coordinator(&coordinator);
+  start_coordinator(store_count, (twophase_RecordSlice){log, 2 * run_count});
+  EXPECT(commit_count == 2 * run_count);
+  for (int64_t node = 0; node <= store_count; node++) EXPECT(released_through[node] == run_count);
+
+  twophase_drop_Coordinator(&coordinator);
+  for (int64_t store = 1; store <= store_count; store++) twophase_drop_Participant(&stores[store]);
+  free(stores);
+  free(released_through);
+  free(log);
+  printf("%lld stores, %lld runs: %.2f s\n", (long long)store_count, (long long)run_count,
+         (double)(clock() - began) / CLOCKS_PER_SEC);
+}
+
+static void test_bad_messages(void) {
+  start_coordinator(3, (twophase_RecordSlice){NULL, 0});
+
+  twophase_Message message = {.kind = twophase_MessageKind_yes, .run = 1, .from = INT64_MIN};
+  twophase_ActionListOrProblem result = twophase_Coordinator_receive(&coordinator, &message);
+  EXPECT(result.kind == twophase_ActionListOrProblem_failed);
+  EXPECT(result.failed == twophase_Problem_bad_address);
+
+  // A kind that doesn't exist stops the call, which would end the process without twophase_TRY.
+  message = (twophase_Message){.kind = 200, .run = 1, .from = 1};
+  EXPECT(twophase_TRY(NULL, twophase_Coordinator_receive(&coordinator, &message)) !=
+         twophase_RETURNED);
+  twophase_drop_Coordinator(&coordinator);
+}
+
+int main(void) {
+  test_bad_messages();
+  test_backlog(3, 1000000);
+  test_backlog(100000, 10);
+}

@@ -20,7 +20,47 @@ pub type Phase =
 // Whether a store can finish a run.
 pub type Vote = no | yes
 
-pub type Participant { seat: Seat, runs: SortedMap<Int, Phase>, horizon: Horizon }
+pub type Participant {
+  pub readonly seat: Seat,
+  pub readonly horizon: Horizon,
+  runs: SortedMap<Int, Phase>,
+}
+  claim @runs.is_valid()
+  claim every entry in @runs.entries() { entry.key > @horizon.closed and is_open(entry.value) }
+
+spec fn is_open(phase: Phase) -> Bool { phase is not (:unknown | :released) }
+
+// What a store may ask of its caller, given where its runs stand.
+pub spec fn Participant.may_ask(self, action: Action) -> Bool {
+  match action {
+    :write(Record { kind, run }) => match kind {
+      :promised => @phase(run) is :promising
+      :committed => @phase(run) is :saving(:commit)
+      :aborted => @phase(run) is :refusing | :saving(:abort)
+      :released => run <= @horizon.closed
+      :begun => false
+    }
+    :send(Message { kind, run, from, .. }) => from == @seat.address and match kind {
+      :yes | :ask => @phase(run) is :in_doubt
+      :commit => @phase(run) is :applying(:commit) | :finished(:commit)
+      :no | :abort => @phase(run) is :applying(:abort) | :finished(:abort)
+      :done => @phase(run) is :finished(_)
+      :prepare | :release => false
+    }
+    :prepare(run) => @phase(run) is :preparing
+    :commit(run) => @phase(run) is :applying(:commit)
+    :abort(run) => @phase(run) is :applying(:abort)
+    :release(run) => run <= @horizon.saved
+    :set_timer(_) => true
+  }
+}
+
+// Nothing differs from `before`, except perhaps for this run's phase.
+pub spec fn Participant.differs_only_in(self, before: Participant, run: Int) -> Bool {
+  @seat == before.seat
+    and @horizon == before.horizon
+    and every other: Int { other == run or @phase(other) == before.phase(other) }
+}
 
 // A store's node, and the first things to do for it.
 pub data StartedParticipant { node: Participant, actions: List<Action> }
@@ -30,40 +70,42 @@ pub data StartedParticipant { node: Participant, actions: List<Action> }
 // before you pass it, since a record that's read here counts as confirmed.
 export fn Participant.start(address: Int, store_count: Int, log: [Record]) -> StartedParticipant
     fails Problem {
+  claim if succeeds {
+    result.node.seat == Seat { address, store_count } and result.node.horizon.is_read_from(log)
+  }
+
+  claim if succeeds {
+    every run: Int {
+      run <= result.node.horizon.closed or result.node.phase(run) == logged_phase(log, run)
+    }
+  }
+
+  claim if succeeds {
+    every action in result.actions { result.node.may_ask(action) }
+  }
+
   seat = Seat.of(address, store_count)
   if address == coordinator_address { fail :bad_address }
 
   horizon = Horizon.of(log)
   var node = Participant { seat, runs: SortedMap.new(), horizon }
-  var actions = horizon.resume()
-  for run, outcome in logged_outcomes(log, horizon.closed) {
-    actions.append(match outcome {
-      some(known) => node.enter(run, :applying(known), [known.apply(run)])
-      none => node.enter(run, :in_doubt, node.ask_everyone(run))
-    })
+  for at, record in log {
+    invariant node.seat == seat and node.horizon == horizon
+    invariant every run: Int {
+      run <= horizon.closed or node.phase(run) == logged_phase(log[..at], run)
+    }
+
+    node.replay(record)
   }
 
+  actions = node.resume()
   StartedParticipant { node, actions }
 }
 
-// Returns the outcome of each run in the log that's above `closed`, which is none if the log has
-// only a promise.
-fn logged_outcomes(log: [Record], closed: Int) -> Map<Int, Outcome?> fails Problem {
-  var outcomes = Map<Int, Outcome?>()
-  for record in log {
-    if record.kind is :begun { fail :wrong_role }
-    if record.run <= closed { continue }
-
-    earlier: Outcome? = outcomes.get(record.run) else none
-    outcomes[record.run] = match (record.kind, earlier) {
-      (:committed, some(:abort)) | (:aborted, some(:commit)) => fail :contradiction
-      (:committed, _) => some(:commit)
-      (:aborted, _) => some(:abort)
-      else => earlier
-    }
-  }
-
-  outcomes
+pub spec fn logged_phase(log: [Record], run: Int) -> Phase {
+  if log.has(Record { kind: :committed, run }) { return :applying(:commit) }
+  if log.has(Record { kind: :aborted, run }) { return :applying(:abort) }
+  if log.has(Record { kind: :promised, run }) { :in_doubt } else { :unknown }
 }
 
 // Returns the runs that haven't been released, oldest first.
@@ -78,6 +120,18 @@ export fn Participant.phase(self, run: Int) -> Phase {
 // an `abort` action could stop you from posting it. If the run was abandoned in the meantime, the
 // vote is ignored.
 export fn Participant.vote(edit self, run: Int, vote: Vote) -> List<Action> fails Problem {
+  claim if fails { identical(self, old self) }
+  claim if succeeds {
+    every action in result { @may_ask(action) }
+  }
+
+  claim @differs_only_in(old self, run)
+  claim @phase(run) == match (vote, (old self).phase(run)) {
+    (:yes, :preparing) => Phase.promising
+    (:no, :preparing) => :refusing
+    (_, before) => before
+  }
+
   check_run(run)
   match (vote, @phase(run)) {
     (:yes, :preparing) => @enter(run, :promising, [write(:promised, run)])
@@ -89,6 +143,26 @@ export fn Participant.vote(edit self, run: Int, vote: Vote) -> List<Action> fail
 
 // Reports that a `write` action's record is safely on disk.
 export fn Participant.written(edit self, record: Record) -> List<Action> fails Problem {
+  claim if fails { identical(self, old self) }
+  claim if succeeds {
+    every action in result { @may_ask(action) }
+  }
+
+  claim @seat == old @seat and @horizon.closed == old @horizon.closed
+  claim @horizon.saved == old @horizon.saved
+    or record == Record { kind: :released, run: @horizon.saved }
+      and @horizon.saved > old @horizon.saved
+  claim every other: Int {
+    other == record.run or @phase(other) == (old self).phase(other)
+  }
+
+  claim @phase(record.run) == match (record.kind, (old self).phase(record.run)) {
+    (:promised, :promising) => Phase.in_doubt
+    (:committed, :saving(:commit)) => :applying(:commit)
+    (:aborted, :refusing | :saving(:abort)) => :applying(:abort)
+    (_, before) => before
+  }
+
   run = record.run
   check_run(run)
   match (record.kind, @phase(run)) {
@@ -109,6 +183,16 @@ export fn Participant.written(edit self, record: Record) -> List<Action> fails P
 
 // Reports that a message has arrived from the coordinator or another store.
 export fn Participant.receive(edit self, message: Message) -> List<Action> fails Problem {
+  claim if fails { identical(self, old self) }
+  claim if succeeds {
+    every action in result { @may_ask(action) }
+  }
+
+  claim @seat == old @seat
+    and @horizon.saved == old @horizon.saved
+    and @horizon.closed >= old @horizon.closed
+  claim every run: Int { may_move((old self).phase(run), @phase(run), run, message) }
+
   @seat.check(message)
   run = message.run
   match message.kind {
@@ -121,8 +205,33 @@ export fn Participant.receive(edit self, message: Message) -> List<Action> fails
   }
 }
 
+// What a message may do to a run's phase.
+pub spec fn may_move(before: Phase, after: Phase, run: Int, message: Message) -> Bool {
+  after == before or match (message.kind, before, after) {
+    (:prepare, :unknown, :preparing)
+      | (:ask, :unknown | :preparing, :refusing)
+      | (:commit, :in_doubt, :saving(:commit))
+      | (:abort, :unknown | :preparing | :promising | :in_doubt, :saving(:abort)) =>
+        run == message.run
+    (:release, :unknown | :finished(_), :released) => run <= message.run
+    else => false
+  }
+}
+
 // Reports that a `commit` or `abort` action has been carried out, and would survive a power cut.
 export fn Participant.applied(edit self, run: Int) -> List<Action> fails Problem {
+  claim if fails { identical(self, old self) }
+  claim if succeeds {
+    every action in result { @may_ask(action) }
+  }
+
+  claim @differs_only_in(old self, run)
+  claim if (old self).phase(run) is :applying(outcome) {
+    succeeds and @phase(run) == :finished(outcome)
+  } else {
+    fails
+  }
+
   check_run(run)
   :applying(outcome) = @phase(run) else fail :not_asked
   @enter(run, :finished(outcome), [@tell_coordinator(:done, run), :set_timer(run)])
@@ -131,6 +240,20 @@ export fn Participant.applied(edit self, run: Int) -> List<Action> fails Problem
 // Reports that a run's timer has gone off. A store that hasn't voted gives up, and one that's in
 // doubt asks every other node for the outcome.
 export fn Participant.timeout(edit self, run: Int) -> List<Action> fails Problem {
+  claim if fails { identical(self, old self) }
+  claim if succeeds {
+    every action in result { @may_ask(action) }
+  }
+
+  claim @differs_only_in(old self, run)
+
+  // Time only changes a run that the store hasn't voted on.
+  claim if (old self).phase(run) is :preparing {
+    @phase(run) is :refusing
+  } else {
+    identical(self, old self)
+  }
+
   check_run(run)
   match @phase(run) {
     :preparing => @refuse(run)
@@ -140,7 +263,37 @@ export fn Participant.timeout(edit self, run: Int) -> List<Action> fails Problem
   }
 }
 
+fn Participant.replay(edit self, record: Record) fails Problem {
+  if record.kind is :begun { fail :wrong_role }
+  if record.run <= @horizon.closed { return }
+
+  phase: Phase = match (record.kind, @phase(record.run)) {
+    (:committed, :applying(:abort)) | (:aborted, :applying(:commit)) => fail :contradiction
+    (:committed, _) => :applying(:commit)
+    (:aborted, _) => :applying(:abort)
+    (:promised, :unknown) => :in_doubt
+    else => return
+  }
+
+  _ = @runs.put(record.run, phase)
+}
+
+// Picks each open run up from where the log left it.
+fn Participant.resume(self) -> List<Action> {
+  claim every action in result { @may_ask(action) }
+
+  var actions = @horizon.resume()
+  for run in @open_runs() {
+    if @phase(run) is :applying(outcome) { actions.push(outcome.apply(run)) }
+    if @phase(run) is :in_doubt { actions.append(@ask_everyone(run)) }
+  }
+
+  actions
+}
+
 fn Participant.prepare(edit self, run: Int) -> List<Action> {
+  proved require run >= 1
+
   if @phase(run) is not :unknown { return [] }
   @enter(run, :preparing, [:prepare(run), :set_timer(run)])
 }
@@ -148,16 +301,22 @@ fn Participant.prepare(edit self, run: Int) -> List<Action> {
 // Nobody is told of a refusal until it's logged. Otherwise a crash could erase it, and a repeated
 // `prepare` could then get a yes.
 fn Participant.refuse(edit self, run: Int) -> List<Action> {
+  proved require run > @horizon.closed
+
   @enter(run, :refusing, [write(:aborted, run)])
 }
 
 // A refusal settles the run, so the other stores hear of it too, in case the coordinator is down.
 fn Participant.announce_refusal(edit self, run: Int) -> List<Action> {
+  proved require run > @horizon.closed
+
   actions = @seat.send_to_stores(:abort, run) + [@tell_coordinator(:no, run), :abort(run)]
   @enter(run, :applying(:abort), actions)
 }
 
 fn Participant.learn(edit self, run: Int, outcome: Outcome) -> List<Action> fails Problem {
+  proved require run >= 1
+
   match (outcome, @phase(run)) {
     (:commit, :in_doubt) => @enter(run, :saving(:commit), [write(:committed, run)])
     (:abort, :unknown | :preparing | :promising | :in_doubt) => {
@@ -176,6 +335,8 @@ fn Participant.ask_everyone(self, run: Int) -> List<Action> {
 
 // Answers a store that's in doubt. If this one hasn't voted, it can end the doubt by refusing.
 fn Participant.answer(edit self, run: Int, asker: Int) -> List<Action> {
+  proved require run >= 1
+
   match @phase(run) {
     :unknown | :preparing => @refuse(run)
     :applying(outcome) | :finished(outcome) => [@seat.send(outcome.message_kind(), run, asker)]
@@ -204,6 +365,9 @@ fn Participant.enter(
   phase: Phase,
   take actions: List<Action>,
 ) -> List<Action> {
+  proved require run > @horizon.closed and is_open(phase)
+  claim @differs_only_in(old self, run) and @phase(run) == phase and result == old actions
+
   _ = @runs.put(run, phase)
   actions
 }

@@ -101,6 +101,13 @@ pub fn Seat.send(self, kind: MessageKind, run: Int, to: Int) -> Action {
 
 // Sends a message to every store other than this node.
 pub fn Seat.send_to_stores(self, kind: MessageKind, run: Int) -> List<Action> {
+  claim every action in result {
+    action is :send(message)
+      and message.kind == kind
+      and message.run == run
+      and message.from == @address
+  }
+
   var actions = List<Action>()
   for store in 1..=@store_count {
     if store != @address { actions.push(@send(kind, run, store)) }
@@ -119,6 +126,8 @@ pub data Horizon {
 } where 0 <= saved <= closed
 
 pub fn Horizon.of(log: [Record]) -> Horizon fails Problem {
+  claim if succeeds { result.is_read_from(log) }
+
   var saved = 0
   for record in log {
     check_run(record.run)
@@ -126,6 +135,13 @@ pub fn Horizon.of(log: [Record]) -> Horizon fails Problem {
   }
 
   Horizon { closed: saved, saved }
+}
+
+// Both numbers are that of the log's highest `released` record.
+pub spec fn Horizon.is_read_from(self, log: [Record]) -> Bool {
+  @closed == @saved
+    and (@saved == 0 or log.has(Record { kind: :released, run: @saved }))
+    and every record in log { record.kind is not :released or record.run <= @saved }
 }
 
 // Repeats the last release, which a crash may have cut short.

@@ -23,7 +23,103 @@ data Progress {
 
 fn Progress.is_over(self) -> Bool { @is_applied and @waiting_for.is_empty() }
 
-pub type Coordinator { seat: Seat, runs: SortedMap<Int, Progress>, last_run: Int, horizon: Horizon }
+pub type Coordinator {
+  pub readonly seat: Seat,
+  pub readonly horizon: Horizon,
+  runs: SortedMap<Int, Progress>,
+  last_run: Int,
+}
+  claim @runs.is_valid() and @horizon.closed <= @last_run
+  claim every entry in @runs.entries() {
+    @horizon.closed < entry.key <= @last_run and entry.value.stage is not (:unknown | :released)
+  }
+  claim every entry in @runs.entries() {
+    not entry.value.is_applied or entry.value.stage is :decided(_)
+  }
+
+// Whether a run's stage still needs an answer from this node, where 0 is the coordinator's caller.
+pub spec fn Coordinator.awaits(self, run: Int, address: Int) -> Bool {
+  progress = @runs.get(run) else return false
+  if address == coordinator_address {
+    not progress.is_applied
+  } else {
+    progress.waiting_for.has(address)
+  }
+}
+
+pub spec fn Coordinator.has_just_reached(self, run: Int, stage: Stage) -> Bool {
+  @stage(run) == stage and every address in 0..=@seat.store_count { @awaits(run, address) }
+}
+
+// What the coordinator may ask of its caller, given where its runs stand.
+pub spec fn Coordinator.may_ask(self, action: Action) -> Bool {
+  match action {
+    :write(Record { kind, run }) => match kind {
+      :begun => @stage(run) is :starting
+      :committed => @stage(run) is :saving_commit
+      :released => run <= @horizon.closed
+      :promised | :aborted => false
+    }
+    :send(Message { kind, run, .. }) => match kind {
+      :prepare => @stage(run) is :voting
+      :commit => @stage(run) is :decided(:commit)
+      :abort => @stage(run) is :decided(:abort)
+      :release => run <= @horizon.saved
+      :yes | :no | :ask | :done => false
+    }
+    :prepare(_) => false
+    :commit(run) => @stage(run) is :decided(:commit)
+    :abort(run) => @stage(run) is :decided(:abort)
+    :release(run) => run <= @horizon.saved
+    :set_timer(_) => true
+  }
+}
+
+// A run stands exactly where it did in `before`.
+pub spec fn Coordinator.keeps(self, before: Coordinator, run: Int) -> Bool {
+  @stage(run) == before.stage(run) and identical(@runs.get(run), before.runs.get(run))
+}
+
+// No run differs from `before`, except perhaps for this one.
+pub spec fn Coordinator.differs_only_in(self, before: Coordinator, run: Int) -> Bool {
+  @seat == before.seat
+    and @horizon.closed == before.horizon.closed
+    and every other: Int { other == run or @keeps(before, other) }
+}
+
+// A store's yes has been counted. The voting is only over if no other store's was missing.
+pub spec fn Coordinator.has_counted_promise(
+  self,
+  before: Coordinator,
+  run: Int,
+  store: Int,
+) -> Bool {
+  @stage(run) is :voting | :saving_commit and every other in 1..=@seat.store_count {
+    other == store
+      or not before.awaits(run, other)
+      or (@stage(run) is :voting and @awaits(run, other))
+  }
+}
+
+// What may become of `run` when the node at `address` has carried out `finished_run`. It's only
+// released if it was never begun, or it's decided and no other node had yet to carry it out.
+pub spec fn Coordinator.has_counted_done(
+  self,
+  before: Coordinator,
+  run: Int,
+  finished_run: Int,
+  address: Int,
+) -> Bool {
+  if before.stage(run) is :unknown { return @stage(run) is :released }
+
+  before.stage(run) is :decided(_)
+    and (@stage(run) == before.stage(run) or @stage(run) is :released)
+    and every other in 0..=@seat.store_count {
+      (run == finished_run and other == address)
+        or not before.awaits(run, other)
+        or @awaits(run, other)
+    }
+}
 
 // A coordinator, and the first things to do for it.
 pub data StartedCoordinator { node: Coordinator, actions: List<Action> }
@@ -32,33 +128,44 @@ pub data StartedCoordinator { node: Coordinator, actions: List<Action> }
 // on its disk, in any order, and is empty the first time. Sync the log before you pass it, since a
 // record that's read here counts as confirmed. A run without a `committed` record is abandoned.
 export fn Coordinator.start(store_count: Int, log: [Record]) -> StartedCoordinator fails Problem {
-  seat = Seat.of(coordinator_address, store_count)
-  horizon = Horizon.of(log)
-  var node = Coordinator { seat, runs: SortedMap.new(), last_run: horizon.closed, horizon }
-  var actions = horizon.resume()
-  for run, outcome in logged_outcomes(log, horizon.closed) {
-    node.last_run = max(node.last_run, run)
-    actions.append(node.decide(run, outcome))
+  claim if succeeds {
+    result.node.seat == Seat { address: coordinator_address, store_count }
+      and result.node.horizon.is_read_from(log)
   }
 
-  StartedCoordinator { node, actions }
-}
-
-// Returns the outcome of each run in the log that's above `closed`.
-fn logged_outcomes(log: [Record], closed: Int) -> Map<Int, Outcome> fails Problem {
-  var outcomes = Map<Int, Outcome>()
-  for record in log {
-    if record.kind is :promised | :aborted { fail :wrong_role }
-    if record.run <= closed { continue }
-
-    if record.kind is :committed {
-      outcomes[record.run] = :commit
-    } else if not outcomes.has(record.run) {
-      outcomes[record.run] = :abort
+  claim if succeeds {
+    every run: Int {
+      run <= result.node.horizon.closed or result.node.is_restored(log, run)
     }
   }
 
-  outcomes
+  claim if succeeds {
+    every action in result.actions { result.node.may_ask(action) }
+  }
+
+  seat = Seat.of(coordinator_address, store_count)
+  horizon = Horizon.of(log)
+  var node = Coordinator { seat, runs: SortedMap.new(), last_run: horizon.closed, horizon }
+  for at, record in log {
+    invariant node.seat == seat and node.horizon == horizon
+    invariant every run: Int { run <= horizon.closed or node.is_restored(log[..at], run) }
+
+    node.replay(record)
+  }
+
+  actions = node.resume()
+  StartedCoordinator { node, actions }
+}
+
+// The run has the outcome that the log gives it, and nobody is known to have carried that out.
+pub spec fn Coordinator.is_restored(self, log: [Record], run: Int) -> Bool {
+  if log.has(Record { kind: :committed, run }) {
+    @has_just_reached(run, :decided(:commit))
+  } else if log.has(Record { kind: :begun, run }) {
+    @has_just_reached(run, :decided(:abort))
+  } else {
+    @stage(run) is :unknown
+  }
 }
 
 // Returns the runs that haven't been released, oldest first.
@@ -74,6 +181,17 @@ export fn Coordinator.highest_run(self) -> Int { @last_run }
 
 // Begins a run, whose number has to be above `highest_run`.
 export fn Coordinator.begin(edit self, run: Int) -> List<Action> fails Problem {
+  claim if fails { identical(self, old self) }
+  claim if succeeds {
+    every action in result { @may_ask(action) }
+  }
+
+  claim @differs_only_in(old self, run) and @horizon == old @horizon
+  claim succeeds == (run > (old self).highest_run())
+  claim if succeeds {
+    (old self).stage(run) is :unknown and @stage(run) is :starting
+  }
+
   check_run(run)
   if run <= @last_run { fail :run_too_low }
 
@@ -86,6 +204,18 @@ export fn Coordinator.begin(edit self, run: Int) -> List<Action> fails Problem {
 
 // Reports that a `write` action's record is safely on disk.
 export fn Coordinator.written(edit self, record: Record) -> List<Action> fails Problem {
+  claim if fails { identical(self, old self) }
+  claim if succeeds {
+    every action in result { @may_ask(action) }
+  }
+
+  claim @differs_only_in(old self, record.run) and @horizon.follows_write(old @horizon, record)
+  claim match (record.kind, (old self).stage(record.run)) {
+    (:begun, :starting) => @has_just_reached(record.run, :voting)
+    (:committed, :saving_commit) => @has_just_reached(record.run, :decided(:commit))
+    else => @keeps(old self, record.run)
+  }
+
   run = record.run
   check_run(run)
   match (record.kind, @stage(run)) {
@@ -102,6 +232,21 @@ export fn Coordinator.written(edit self, record: Record) -> List<Action> fails P
 
 // Reports that a message has arrived from a store.
 export fn Coordinator.receive(edit self, message: Message) -> List<Action> fails Problem {
+  claim if fails { identical(self, old self) }
+  claim if succeeds {
+    every action in result { @may_ask(action) }
+  }
+
+  claim @seat == old @seat and @horizon.follows_closing(old @horizon)
+  claim every run: Int {
+    @keeps(old self, run) or match (message.kind, (old self).stage(run)) {
+      (:yes, :voting) => run == message.run and @has_counted_promise(old self, run, message.from)
+      (:no, :voting) => run == message.run and @has_just_reached(run, :decided(:abort))
+      (:done, _) => @has_counted_done(old self, run, message.run, message.from)
+      else => false
+    }
+  }
+
   @seat.check(message)
   run = message.run
   match (message.kind, @stage(run)) {
@@ -127,6 +272,16 @@ export fn Coordinator.receive(edit self, message: Message) -> List<Action> fails
 
 // Reports that a `commit` or `abort` action has been carried out, and would survive a power cut.
 export fn Coordinator.applied(edit self, run: Int) -> List<Action> fails Problem {
+  claim if fails { identical(self, old self) }
+  claim if succeeds {
+    every action in result { @may_ask(action) }
+  }
+
+  claim @seat == old @seat and @horizon.follows_closing(old @horizon)
+  claim every other: Int {
+    @keeps(old self, other) or @has_counted_done(old self, other, run, coordinator_address)
+  }
+
   check_run(run)
   edit progress = @runs.get(run) else fail :not_asked
   if progress.stage is not :decided(_) or progress.is_applied { fail :not_asked }
@@ -138,6 +293,20 @@ export fn Coordinator.applied(edit self, run: Int) -> List<Action> fails Problem
 // Reports that a run's timer has gone off. If some votes are still missing, the run is abandoned.
 // If it's decided, the stores that haven't finished it are told again.
 export fn Coordinator.timeout(edit self, run: Int) -> List<Action> fails Problem {
+  claim if fails { identical(self, old self) }
+  claim if succeeds {
+    every action in result { @may_ask(action) }
+  }
+
+  claim @differs_only_in(old self, run) and @horizon == old @horizon
+
+  // Time only changes a run whose votes aren't all in.
+  claim if (old self).stage(run) is :voting {
+    @has_just_reached(run, :decided(:abort))
+  } else {
+    identical(self, old self)
+  }
+
   check_run(run)
   match @stage(run) {
     :voting => @decide(run, :abort)
@@ -148,7 +317,34 @@ export fn Coordinator.timeout(edit self, run: Int) -> List<Action> fails Problem
   }
 }
 
+fn Coordinator.replay(edit self, record: Record) fails Problem {
+  if record.kind is :promised | :aborted { fail :wrong_role }
+  run = record.run
+  if run <= @horizon.closed { return }
+
+  @last_run = max(@last_run, run)
+  if record.kind is :committed {
+    @wait_for_stores(run, :decided(:commit))
+  } else if record.kind is :begun and @stage(run) is :unknown {
+    @wait_for_stores(run, :decided(:abort))
+  }
+}
+
+// Repeats the decision on each open run.
+fn Coordinator.resume(self) -> List<Action> {
+  claim every action in result { @may_ask(action) }
+
+  var actions = @horizon.resume()
+  for run in @open_runs() {
+    if @stage(run) is :decided(outcome) { actions.append(@announce(run, outcome)) }
+  }
+
+  actions
+}
+
 fn Coordinator.count_promise(edit self, run: Int, store: Int) -> List<Action> {
+  proved require @stage(run) is :voting
+
   edit progress = @runs.get(run) else panic("a run that's being voted on is open")
   progress.waiting_for.swap_remove(store)
   if not progress.waiting_for.is_empty() { return [] }
@@ -159,7 +355,13 @@ fn Coordinator.count_promise(edit self, run: Int, store: Int) -> List<Action> {
 
 // An abort needs no record, since that's what a `begun` without a `committed` means.
 fn Coordinator.decide(edit self, run: Int, outcome: Outcome) -> List<Action> {
+  proved require @horizon.closed < run <= @last_run
+
   @wait_for_stores(run, :decided(outcome))
+  @announce(run, outcome)
+}
+
+fn Coordinator.announce(self, run: Int, outcome: Outcome) -> List<Action> {
   @seat.send_to_stores(outcome.message_kind(), run) + [outcome.apply(run), :set_timer(run)]
 }
 
@@ -179,6 +381,13 @@ fn Coordinator.count_done(edit self, run: Int, store: Int) -> List<Action> {
 
 // Forgets the oldest runs, as far as they're over.
 fn Coordinator.close_old_runs(edit self) -> List<Action> {
+  claim every action in result { @may_ask(action) }
+  claim @seat == old @seat and @horizon.follows_closing(old @horizon)
+  claim every run: Int {
+    @keeps(old self, run)
+      or @stage(run) is :released and ((old self).runs.get(run)?.is_over() else true)
+  }
+
   was_closed = @horizon.closed
   while @runs.first() is some(oldest) and oldest.value.is_over() {
     @horizon.closed = oldest.key
@@ -190,6 +399,11 @@ fn Coordinator.close_old_runs(edit self) -> List<Action> {
 
 // Moves a run to a stage that needs an answer from every store.
 fn Coordinator.wait_for_stores(edit self, run: Int, stage: Stage) {
+  proved require @horizon.closed < run <= @last_run and stage is :voting | :decided(_)
+  claim @differs_only_in(old self, run)
+    and @horizon == old @horizon
+    and @has_just_reached(run, stage)
+
   var waiting_for = Set<Int>()
   for store in 1..=@seat.store_count { waiting_for.add(store) }
   _ = @runs.put(run, Progress { stage, waiting_for })

@@ -148,10 +148,7 @@ export fn Participant.written(edit self, record: Record) -> List<Action> fails P
     every action in result { @may_ask(action) }
   }
 
-  claim @seat == old @seat and @horizon.closed == old @horizon.closed
-  claim @horizon.saved == old @horizon.saved
-    or record == Record { kind: :released, run: @horizon.saved }
-      and @horizon.saved > old @horizon.saved
+  claim @seat == old @seat and @horizon.follows_write(old @horizon, record)
   claim every other: Int {
     other == record.run or @phase(other) == (old self).phase(other)
   }
@@ -188,9 +185,7 @@ export fn Participant.receive(edit self, message: Message) -> List<Action> fails
     every action in result { @may_ask(action) }
   }
 
-  claim @seat == old @seat
-    and @horizon.saved == old @horizon.saved
-    and @horizon.closed >= old @horizon.closed
+  claim @seat == old @seat and @horizon.follows_closing(old @horizon)
   claim every run: Int { may_move((old self).phase(run), @phase(run), run, message) }
 
   @seat.check(message)

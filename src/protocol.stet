@@ -144,6 +144,18 @@ pub spec fn Horizon.is_read_from(self, log: [Record]) -> Bool {
     and every record in log { record.kind is not :released or record.run <= @saved }
 }
 
+// Only the confirmation of a `released` record moves `saved`.
+pub spec fn Horizon.follows_write(self, before: Horizon, record: Record) -> Bool {
+  self == before
+    or @closed == before.closed
+      and @saved > before.saved
+      and record == Record { kind: :released, run: @saved }
+}
+
+pub spec fn Horizon.follows_closing(self, before: Horizon) -> Bool {
+  @saved == before.saved and @closed >= before.closed
+}
+
 // Repeats the last release, which a crash may have cut short.
 pub fn Horizon.resume(self) -> List<Action> {
   if @saved == 0 { [] } else { [:release(@saved)] }

@@ -29,6 +29,7 @@ pub type Coordinator {
   runs: SortedMap<Int, Progress>,
   last_run: Int,
 }
+  claim @seat.address == coordinator_address
   claim @runs.is_valid() and @horizon.closed <= @last_run
   claim every entry in @runs.entries() {
     @horizon.closed < entry.key <= @last_run and entry.value.stage is not (:unknown | :released)
@@ -128,6 +129,7 @@ pub data StartedCoordinator { node: Coordinator, actions: List<Action> }
 // on its disk, in any order, and is empty the first time. Sync the log before you pass it, since a
 // record that's read here counts as confirmed. A run without a `committed` record is abandoned.
 export fn Coordinator.start(store_count: Int, log: [Record]) -> StartedCoordinator fails Problem {
+  claim if log.is_empty() { succeeds == (store_count >= 1) }
   claim if succeeds {
     result.node.seat == Seat { address: coordinator_address, store_count }
       and result.node.horizon.is_read_from(log)

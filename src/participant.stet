@@ -70,6 +70,7 @@ pub data StartedParticipant { node: Participant, actions: List<Action> }
 // before you pass it, since a record that's read here counts as confirmed.
 export fn Participant.start(address: Int, store_count: Int, log: [Record]) -> StartedParticipant
     fails Problem {
+  claim if log.is_empty() { succeeds == (1 <= address <= store_count) }
   claim if succeeds {
     result.node.seat == Seat { address, store_count } and result.node.horizon.is_read_from(log)
   }

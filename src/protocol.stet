@@ -126,6 +126,7 @@ pub data Horizon {
 } where 0 <= saved <= closed
 
 pub fn Horizon.of(log: [Record]) -> Horizon fails Problem {
+  claim succeeds == log.all(record => record.run >= 1)
   claim if succeeds { result.is_read_from(log) }
 
   var saved = 0

@@ -1,0 +1,191 @@
+// Why the rules in proved.stet hold. `Group.is_sound` is true at the start, every event keeps it
+// true, and the rules follow from it. It's stated for one run at a time.
+part of proved
+
+// What's true of one run across the group. None of these ever goes back to false.
+spec data Facts {
+  // The coordinator's `committed` record has reached its disk.
+  is_committed: Bool,
+  // That can never happen.
+  is_doomed: Bool,
+  // The coordinator has logged a release that covers the run.
+  is_released: Bool,
+}
+
+// The record is on the disk, or may yet reach it.
+spec fn Machine.may_have(self, kind: RecordKind, run: Int) -> Bool {
+  @has(kind, run) or @recent.has(:write(Record { kind, run }))
+}
+
+// The node's horizon agrees with its disk, so a restart can't bring back a released run.
+spec fn Machine.supports(self, horizon: Horizon) -> Bool {
+  (horizon.saved == 0 or @has(:released, horizon.saved))
+    and (every record in @disk { record.kind is not :released or record.run <= horizon.closed })
+    and (every action in @recent {
+      action is not :write(Record { kind: :released, run }) or run <= horizon.closed
+    })
+    and (every action in @history { action is not :release(run) or run <= horizon.saved })
+}
+
+spec fn is_honest(message: Message, run: Int, facts: Facts) -> Bool {
+  match message.kind {
+    :commit => message.run != run or facts.is_committed
+    :abort => message.run != run or facts.is_doomed
+    :release => message.run < run or facts.is_released
+    else => true
+  }
+}
+
+// The store has logged an abort, and no promise ever has reached its disk or ever will.
+spec fn Store.has_refused(self, run: Int) -> Bool {
+  @machine.has(:aborted, run) and not @machine.may_have(:promised, run)
+}
+
+spec fn Store.extends(self, before: Store, run: Int) -> Bool {
+  @node.seat == before.node.seat
+    and (not before.has_refused(run) or @has_refused(run))
+    and (not before.machine.has(:promised, run) or @machine.has(:promised, run))
+    and (not before.machine.applied.has(run) or @machine.applied.has(run))
+}
+
+spec fn Store.is_sound(self, run: Int, facts: Facts) -> Bool {
+  run >= 1
+    and @machine.supports(@node.horizon)
+    and @has_sound_log(run, facts)
+    and @has_sound_phase(run, facts)
+    and every action in @machine.history { @backs(action, run) }
+}
+
+spec fn Store.has_sound_log(self, run: Int, facts: Facts) -> Bool {
+  (not @machine.may_have(:committed, run) or facts.is_committed)
+    and (not @machine.may_have(:aborted, run)
+      or facts.is_doomed
+      or not @machine.may_have(:promised, run))
+    and (not @machine.has(:aborted, run) or facts.is_doomed)
+}
+
+spec fn Store.has_sound_phase(self, run: Int, facts: Facts) -> Bool {
+  may_promise = @machine.may_have(:promised, run)
+  may_abort = @machine.may_have(:aborted, run)
+  match @node.phase(run) {
+    :unknown | :preparing => not may_promise and not may_abort
+    :refusing => not may_promise
+    :promising => not may_abort
+    :in_doubt => @machine.has(:promised, run)
+    :saving(:commit) => facts.is_committed
+    :saving(:abort) => facts.is_doomed
+    :applying(outcome) => @machine.has(outcome_record(outcome), run)
+    :finished(outcome) => @machine.has(outcome_record(outcome), run) and @machine.applied.has(run)
+    :released => facts.is_released
+  }
+}
+
+spec fn outcome_record(outcome: Outcome) -> RecordKind {
+  if outcome is :commit { :committed } else { :aborted }
+}
+
+// What the store has said about the run is on its disk.
+spec fn Store.backs(self, action: Action, run: Int) -> Bool {
+  match action {
+    :send(message) => message.from == @node.seat.address and match message.kind {
+      :yes => message.run != run or @machine.has(:promised, run)
+      :commit => message.run != run or @machine.has(:committed, run)
+      :abort => message.run != run or @machine.has(:aborted, run)
+      :done => message.run != run or @machine.applied.has(run)
+      :release => false
+      else => true
+    }
+    :commit(posted) => posted != run or @machine.has(:committed, run)
+    :abort(abandoned) => abandoned != run or @machine.has(:aborted, run)
+    else => true
+  }
+}
+
+// The coordinator began the run, and will never log a commit for it.
+spec fn Hub.has_abandoned(self, run: Int) -> Bool {
+  @machine.has(:begun, run)
+    and not @machine.may_have(:committed, run)
+    and @node.stage(run) is :decided(:abort) | :released
+}
+
+spec fn Hub.extends(self, before: Hub, run: Int) -> Bool {
+  @node.seat == before.node.seat
+    and @node.horizon.saved >= before.node.horizon.saved
+    and (not before.has_abandoned(run) or @has_abandoned(run))
+    and (not before.machine.has(:committed, run) or @machine.has(:committed, run))
+}
+
+spec fn Hub.is_sound(self, run: Int, stores: [Store]) -> Bool {
+  run >= 1
+    and @node.seat.store_count == stores.size
+    and @machine.supports(@node.horizon)
+    and @has_sound_stage(run)
+    and (every at, store in stores { @has_sound_view(run, at + 1, store.machine) })
+    and every action in @machine.history { @backs(action, run) }
+}
+
+spec fn Hub.has_sound_stage(self, run: Int) -> Bool {
+  may_begin = @machine.may_have(:begun, run)
+  may_commit = @machine.may_have(:committed, run)
+  is_applied = @machine.applied.has(run)
+  match @node.stage(run) {
+    :unknown => not may_begin and not may_commit
+    :starting => not may_commit
+    :voting => @machine.has(:begun, run) and not may_commit
+    :saving_commit => true
+    :decided(:commit) => @machine.has(:committed, run) and (@node.awaits(run, 0) or is_applied)
+    :decided(:abort) => @has_abandoned(run) and (@node.awaits(run, 0) or is_applied)
+    :released => not may_begin or is_applied
+  }
+}
+
+// What the coordinator believes about a store is true.
+spec fn Hub.has_sound_view(self, run: Int, address: Int, store: Machine) -> Bool {
+  (not @machine.may_have(:committed, run) or store.has(:promised, run)) and match @node.stage(run) {
+    :unknown | :starting => true
+    :voting => @node.awaits(run, address) or store.has(:promised, run)
+    :saving_commit => store.has(:promised, run)
+    :decided(_) => @node.awaits(run, address) or store.applied.has(run)
+    :released => not @machine.may_have(:begun, run) or store.applied.has(run)
+  }
+}
+
+spec fn Hub.backs(self, action: Action, run: Int) -> Bool {
+  match action {
+    :send(message) => match message.kind {
+      :commit => message.run != run or @machine.has(:committed, run)
+      :abort => message.run != run or @has_abandoned(run)
+      :release => message.run <= @node.horizon.saved
+      :prepare => true
+      :yes | :no | :ask | :done => false
+    }
+    :commit(posted) => posted != run or @machine.has(:committed, run)
+    :abort(abandoned) => abandoned != run or @has_abandoned(run)
+    else => true
+  }
+}
+
+// A `yes` or a `done` about the run is true of the store that it names as its sender.
+spec fn is_true_of_sender(message: Message, run: Int, stores: [Store]) -> Bool {
+  every at, store in stores {
+    message.run != run or message.from != at + 1 or match message.kind {
+      :yes => store.machine.has(:promised, run)
+      :done => store.machine.applied.has(run)
+      else => true
+    }
+  }
+}
+
+spec fn Group.facts(self, run: Int) -> Facts {
+  Facts {
+    is_committed: @hub.machine.has(:committed, run),
+    is_doomed: @hub.has_abandoned(run) or any store in @stores { store.has_refused(run) },
+    is_released: @hub.node.horizon.saved >= run,
+  }
+}
+
+spec fn Group.is_sound(self, run: Int) -> Bool {
+  @hub.is_sound(run, @stores) and every at, store in @stores {
+    store.node.seat.address == at + 1 and store.is_sound(run, @facts(run))
+  }
+}

@@ -1,0 +1,251 @@
+// Proves the rules for a whole group, by running the real nodes through any list of events. It
+// isn't part of the built library.
+part proofs/invariant
+
+import ./src/coordinator { Coordinator }
+import ./src/participant { Participant, Vote }
+import ./src/protocol { Action, Horizon, Message, MessageKind, Outcome, Record, RecordKind }
+
+// ---- What's assumed of the machines and the network ----
+
+// Something that happens at one machine. An event that couldn't happen is skipped.
+pub type Event =
+  | begin(Int)
+  | vote(Int, Vote)
+  | apply(Int)
+  // Any timer may go off at any moment.
+  | time_out(Int)
+  // A write that was asked for since the last restart reaches the disk, unknown to the node.
+  | save(Record)
+  // The node is told of a record that has reached the disk.
+  | confirm(Record)
+  // Any message that was ever sent arrives, whether or not it has before.
+  | deliver(Message)
+  // The node loses its memory and its unsaved writes, and starts again from this log.
+  | restart(List<Record>)
+
+pub data Machine {
+  // Every action that the node has ever returned.
+  history: List<Action> = [],
+  // Those since its last restart.
+  recent: List<Action> = [],
+  // Every record that has ever reached the disk, including those that were deleted.
+  disk: List<Record> = [],
+  // The runs whose outcomes have been carried out.
+  applied: List<Int> = [],
+}
+
+// A log has only records that reached the disk, and has all of those that weren't released.
+fn Machine.could_read(self, log: [Record]) -> Bool {
+  log.all(record => @disk.has(record)) and @disk.all(record => {
+    log.has(record)
+      or @history.any(action => action is :release(through) and record.is_released_by(through))
+  })
+}
+
+fn Machine.note(edit self, actions: [Action]) {
+  @history.extend(actions)
+  @recent.extend(actions)
+}
+
+fn Machine.save(edit self, record: Record) {
+  if @recent.has(:write(record)) { @disk.push(record) }
+}
+
+pub data Hub { node: Coordinator, machine: Machine }
+pub data Store { node: Participant, machine: Machine }
+
+fn Store.step(edit self, event: Event, run: ProofOnly<Int>, facts: ProofOnly<Facts>) {
+  proved require @is_sound(run, facts)
+  proved require event is not :deliver(message) or is_honest(message, run, facts)
+  claim @is_sound(run, Facts { ..facts, is_doomed: facts.is_doomed or @has_refused(run) })
+  claim @extends(old self, run)
+
+  actions = match event {
+    :begin(_) => return
+    :vote(voted, vote) => @node.vote(voted, vote)
+    :apply(finished) => {
+      actions = @node.applied(finished)
+      @machine.applied.push(finished)
+      actions
+    }
+    :time_out(late) => @node.timeout(late)
+    :save(record) => {
+      @machine.save(record)
+      return
+    }
+    :confirm(record) => {
+      if not @machine.disk.has(record) { return }
+      @node.written(record)
+    }
+    :deliver(message) => @node.receive(message)
+    :restart(log) => {
+      if not @machine.could_read(log) { return }
+      started = Participant.start(@node.seat.address, @node.seat.store_count, log)
+      @node = started.node
+      @machine.recent = []
+      started.actions
+    }
+  }
+
+  @machine.note(actions)
+}
+
+fn Hub.step(edit self, event: Event, run: ProofOnly<Int>, stores: [Store]) {
+  proved require @is_sound(run, stores)
+  proved require event is not :deliver(message) or is_true_of_sender(message, run, stores)
+  claim @is_sound(run, stores)
+  claim @extends(old self, run)
+
+  actions = match event {
+    :begin(new_run) => @node.begin(new_run)
+    :vote(..) => return
+    :apply(finished) => {
+      actions = @node.applied(finished)
+      @machine.applied.push(finished)
+      actions
+    }
+    :time_out(late) => @node.timeout(late)
+    :save(record) => {
+      @machine.save(record)
+      return
+    }
+    :confirm(record) => {
+      if not @machine.disk.has(record) { return }
+      @node.written(record)
+    }
+    :deliver(message) => @node.receive(message)
+    :restart(log) => {
+      if not @machine.could_read(log) { return }
+      started = Coordinator.start(@node.seat.store_count, log)
+      @node = started.node
+      @machine.recent = []
+      started.actions
+    }
+  }
+
+  @machine.note(actions)
+}
+
+// The store at address n is `stores[n - 1]`.
+pub data Group { hub: Hub, stores: List<Store> }
+
+fn Group.new(store_count: Int, run: ProofOnly<Int>) -> Group {
+  proved require run >= 1
+  claim succeeds == (store_count >= 1)
+  claim if succeeds { result.is_sound(run) }
+
+  started = Coordinator.start(store_count, [])
+  hub = Hub {
+    node: started.node,
+    machine: Machine { history: started.actions, recent: started.actions },
+  }
+
+  var stores = List<Store>()
+  for at in 0..store_count {
+    invariant stores.size == at
+    invariant every i, store in stores {
+      store.node.seat.address == i + 1
+        and store.is_sound(run, Facts { is_committed: false, is_doomed: false, is_released: false })
+        and not store.has_refused(run)
+    }
+
+    joined = Participant.start(at + 1, store_count, [])
+    stores.push(Store {
+      node: joined.node,
+      machine: Machine { history: joined.actions, recent: joined.actions },
+    })
+  }
+
+  Group { hub, stores }
+}
+
+fn Group.has_sent(self, message: Message) -> Bool {
+  @hub.machine.history.has(:send(message))
+    or @stores.any(store => store.machine.history.has(:send(message)))
+}
+
+fn Group.step(edit self, address: Int, event: Event, run: ProofOnly<Int>) {
+  proved require @is_sound(run)
+  claim @is_sound(run)
+
+  if event is :deliver(message) and not @has_sent(message) { return }
+
+  if address == 0 {
+    @hub.step(event, run, @stores)
+  } else if 1 <= address <= @stores.size {
+    spec facts = @facts(run)
+    @stores[address - 1].step(event, run, proof_only(facts))
+  }
+}
+
+// ---- The rules ----
+
+// Runs a new group through a list of events, each with its machine's address. A report that a node
+// refuses has no effect. The claims hold for whichever run you name.
+pub fn live_through(store_count: Int, events: [(Int, Event)], run: Int) -> Group {
+  require run >= 1
+  claim succeeds == (store_count >= 1)
+
+  // No two nodes reach opposite outcomes, and no node reaches both.
+  claim if succeeds {
+    not (result.has_ordered(:commit(run)) and result.has_ordered(:abort(run)))
+  }
+
+  // A run is posted only if every store has logged its promise.
+  claim if succeeds and result.has_ordered(:commit(run)) { result.have_all_promised(run) }
+
+  // A yes or a commit is sent only once its record is on the sender's disk.
+  claim if succeeds {
+    result.hub.machine.logs_before_sending(run)
+      and every store in result.stores { store.machine.logs_before_sending(run) }
+  }
+
+  // Once every store has promised, only the coordinator can decide to abandon the run.
+  claim if succeeds and result.have_all_promised(run) and result.has_ordered(:abort(run)) {
+    result.hub.has_abandoned(run)
+  }
+
+  // No node releases a run until every node has carried out its outcome.
+  claim if succeeds and result.hub.machine.has(:begun, run) and result.has_released(run) {
+    result.hub.machine.applied.has(run)
+      and every store in result.stores { store.machine.applied.has(run) }
+  }
+
+  var group = Group.new(store_count, proof_only(run))
+  for (address, event) in events {
+    invariant group.is_sound(run)
+
+    group.step(address, event, proof_only(run)) catch _ {}
+  }
+
+  group
+}
+
+spec fn Machine.has(self, kind: RecordKind, run: Int) -> Bool { @disk.has(Record { kind, run }) }
+
+spec fn Machine.logs_before_sending(self, run: Int) -> Bool {
+  every action in @history {
+    action is not :send(message) or message.run != run or match message.kind {
+      :yes => @has(:promised, run)
+      :commit => @has(:committed, run)
+      else => true
+    }
+  }
+}
+
+spec fn Machine.has_released(self, run: Int) -> Bool {
+  any action in @history { action is :release(through) and through >= run }
+}
+
+spec fn Group.has_released(self, run: Int) -> Bool {
+  @hub.machine.has_released(run) or any store in @stores { store.machine.has_released(run) }
+}
+
+spec fn Group.has_ordered(self, action: Action) -> Bool {
+  @hub.machine.history.has(action) or any store in @stores { store.machine.history.has(action) }
+}
+
+spec fn Group.have_all_promised(self, run: Int) -> Bool {
+  every store in @stores { store.machine.has(:promised, run) }
+}

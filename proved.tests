@@ -1,0 +1,45 @@
+// The proofs would hold of a model in which nothing could happen, so this shows that things can.
+
+fn record(kind: RecordKind) -> Record { Record { kind, run: 7 } }
+
+fn write(address: Int, kind: RecordKind) -> List<(Int, Event)> {
+  [(address, :save(record(kind))), (address, :confirm(record(kind)))]
+}
+
+fn deliver(kind: MessageKind, from: Int, to: Int) -> List<(Int, Event)> {
+  [(to, :deliver(Message { kind, run: 7, from, to }))]
+}
+
+fn at(address: Int, event: Event) -> List<(Int, Event)> { [(address, event)] }
+
+// Takes a group of two to where the coordinator has asked for its `committed` record.
+fn all_promise() -> List<(Int, Event)> {
+  var events = at(0, :begin(7)) + write(0, :begun)
+  for store in [1, 2] {
+    events += deliver(:prepare, 0, store) + at(store, :vote(7, :yes)) + write(store, :promised)
+    events += deliver(:yes, store, 0)
+  }
+
+  events
+}
+
+test "in the model, a run can be posted, released and deleted" {
+  var events = all_promise() + write(0, :committed) + at(0, :apply(7))
+  for store in [1, 2] {
+    events += deliver(:commit, 0, store) + write(store, :committed) + at(store, :apply(7))
+    events += deliver(:done, store, 0)
+  }
+
+  events += write(0, :released) + deliver(:release, 0, 1) + write(1, :released)
+  events += at(1, :restart([record(:promised), record(:released)]))
+  store = live_through(2, events, 7).stores[0]
+  expect store.machine.history.has(:commit(7))
+  expect store.machine.recent == [:release(7)]
+}
+
+test "in the model, a crash may or may not lose an unconfirmed write" {
+  lost = at(0, :restart([record(:begun)]))
+  kept = at(0, :save(record(:committed))) + at(0, :restart([record(:committed), record(:begun)]))
+  (crash, outcome) = each((lost, Outcome.abort), (kept, Outcome.commit))
+  expect live_through(2, all_promise() + crash, 7).hub.node.stage(7) == :decided(outcome)
+}

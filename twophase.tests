@@ -1,7 +1,6 @@
 // Runs whole groups on simulated machines. Every action is carried out late and in a random order.
 // A call that a node refuses fails the test, since these machines never lie to it.
 import random { Rng }
-import ./src/protocol { Action, Message, Outcome, Record }
 
 type Node = coordinator(Coordinator) | store(Participant)
 

@@ -368,6 +368,8 @@ fn Coordinator.announce(self, run: Int, outcome: Outcome) -> List<Action> {
 }
 
 fn Coordinator.remind(self, run: Int, outcome: Outcome) -> List<Action> {
+  proved require @stage(run) == :decided(outcome)
+
   progress = @runs.get(run) else panic("a decided run is open")
   if progress.waiting_for.is_empty() { return [] }
 
@@ -376,6 +378,8 @@ fn Coordinator.remind(self, run: Int, outcome: Outcome) -> List<Action> {
 }
 
 fn Coordinator.count_done(edit self, run: Int, store: Int) -> List<Action> {
+  proved require @stage(run) is :decided(_)
+
   edit progress = @runs.get(run) else panic("a decided run is open")
   progress.waiting_for.swap_remove(store)
   @close_old_runs()

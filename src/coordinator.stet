@@ -38,90 +38,6 @@ pub type Coordinator {
     not entry.value.is_applied or entry.value.stage is :decided(_)
   }
 
-// Whether a run's stage still needs an answer from this node, where 0 is the coordinator's caller.
-pub spec fn Coordinator.awaits(self, run: Int, address: Int) -> Bool {
-  progress = @runs.get(run) else return false
-  if address == coordinator_address {
-    not progress.is_applied
-  } else {
-    progress.waiting_for.has(address)
-  }
-}
-
-pub spec fn Coordinator.has_just_reached(self, run: Int, stage: Stage) -> Bool {
-  @stage(run) == stage and every address in 0..=@seat.store_count { @awaits(run, address) }
-}
-
-// What the coordinator may ask of its caller, given where its runs stand.
-pub spec fn Coordinator.may_ask(self, action: Action) -> Bool {
-  match action {
-    :write(Record { kind, run }) => match kind {
-      :begun => @stage(run) is :starting
-      :committed => @stage(run) is :saving_commit
-      :released => run <= @horizon.closed
-      :promised | :aborted => false
-    }
-    :send(Message { kind, run, .. }) => match kind {
-      :prepare => @stage(run) is :voting
-      :commit => @stage(run) is :decided(:commit)
-      :abort => @stage(run) is :decided(:abort)
-      :release => run <= @horizon.saved
-      :yes | :no | :ask | :done => false
-    }
-    :prepare(_) => false
-    :commit(run) => @stage(run) is :decided(:commit)
-    :abort(run) => @stage(run) is :decided(:abort)
-    :release(run) => run <= @horizon.saved
-    :set_timer(_) => true
-  }
-}
-
-// A run stands exactly where it did in `before`.
-pub spec fn Coordinator.keeps(self, before: Coordinator, run: Int) -> Bool {
-  @stage(run) == before.stage(run) and identical(@runs.get(run), before.runs.get(run))
-}
-
-// No run differs from `before`, except perhaps for this one.
-pub spec fn Coordinator.differs_only_in(self, before: Coordinator, run: Int) -> Bool {
-  @seat == before.seat
-    and @horizon.closed == before.horizon.closed
-    and every other: Int { other == run or @keeps(before, other) }
-}
-
-// A store's yes has been counted. The voting is only over if no other store's was missing.
-pub spec fn Coordinator.has_counted_promise(
-  self,
-  before: Coordinator,
-  run: Int,
-  store: Int,
-) -> Bool {
-  @stage(run) is :voting | :saving_commit and every other in 1..=@seat.store_count {
-    other == store
-      or not before.awaits(run, other)
-      or (@stage(run) is :voting and @awaits(run, other))
-  }
-}
-
-// What may become of `run` when the node at `address` has carried out `finished_run`. It's only
-// released if it was never begun, or it's decided and no other node had yet to carry it out.
-pub spec fn Coordinator.has_counted_done(
-  self,
-  before: Coordinator,
-  run: Int,
-  finished_run: Int,
-  address: Int,
-) -> Bool {
-  if before.stage(run) is :unknown { return @stage(run) is :released }
-
-  before.stage(run) is :decided(_)
-    and (@stage(run) == before.stage(run) or @stage(run) is :released)
-    and every other in 0..=@seat.store_count {
-      (run == finished_run and other == address)
-        or not before.awaits(run, other)
-        or @awaits(run, other)
-    }
-}
-
 // A coordinator, and the first things to do for it.
 pub data StartedCoordinator { node: Coordinator, actions: List<Action> }
 
@@ -157,17 +73,6 @@ export fn Coordinator.start(store_count: Int, log: [Record]) -> StartedCoordinat
 
   actions = node.resume()
   StartedCoordinator { node, actions }
-}
-
-// The run has the outcome that the log gives it, and nobody is known to have carried that out.
-pub spec fn Coordinator.is_restored(self, log: [Record], run: Int) -> Bool {
-  if log.has(Record { kind: :committed, run }) {
-    @has_just_reached(run, :decided(:commit))
-  } else if log.has(Record { kind: :begun, run }) {
-    @has_just_reached(run, :decided(:abort))
-  } else {
-    @stage(run) is :unknown
-  }
 }
 
 // Returns the runs that haven't been released, oldest first.
@@ -413,4 +318,101 @@ fn Coordinator.wait_for_stores(edit self, run: Int, stage: Stage) {
   var waiting_for = Set<Int>()
   for store in 1..=@seat.store_count { waiting_for.add(store) }
   _ = @runs.put(run, Progress { stage, waiting_for })
+}
+
+// ---- The terms that the claims use ----
+
+// Whether a run's stage still needs an answer from this node, where 0 is the coordinator's caller.
+pub spec fn Coordinator.awaits(self, run: Int, address: Int) -> Bool {
+  progress = @runs.get(run) else return false
+  if address == coordinator_address {
+    not progress.is_applied
+  } else {
+    progress.waiting_for.has(address)
+  }
+}
+
+pub spec fn Coordinator.has_just_reached(self, run: Int, stage: Stage) -> Bool {
+  @stage(run) == stage and every address in 0..=@seat.store_count { @awaits(run, address) }
+}
+
+// What the coordinator may ask of its caller, given where its runs stand.
+pub spec fn Coordinator.may_ask(self, action: Action) -> Bool {
+  match action {
+    :write(Record { kind, run }) => match kind {
+      :begun => @stage(run) is :starting
+      :committed => @stage(run) is :saving_commit
+      :released => run <= @horizon.closed
+      :promised | :aborted => false
+    }
+    :send(Message { kind, run, .. }) => match kind {
+      :prepare => @stage(run) is :voting
+      :commit => @stage(run) is :decided(:commit)
+      :abort => @stage(run) is :decided(:abort)
+      :release => run <= @horizon.saved
+      :yes | :no | :ask | :done => false
+    }
+    :prepare(_) => false
+    :commit(run) => @stage(run) is :decided(:commit)
+    :abort(run) => @stage(run) is :decided(:abort)
+    :release(run) => run <= @horizon.saved
+    :set_timer(_) => true
+  }
+}
+
+// A run stands exactly where it did in `before`.
+pub spec fn Coordinator.keeps(self, before: Coordinator, run: Int) -> Bool {
+  @stage(run) == before.stage(run) and identical(@runs.get(run), before.runs.get(run))
+}
+
+// No run differs from `before`, except perhaps for this one.
+pub spec fn Coordinator.differs_only_in(self, before: Coordinator, run: Int) -> Bool {
+  @seat == before.seat
+    and @horizon.closed == before.horizon.closed
+    and every other: Int { other == run or @keeps(before, other) }
+}
+
+// A store's yes has been counted. The voting is only over if no other store's was missing.
+pub spec fn Coordinator.has_counted_promise(
+  self,
+  before: Coordinator,
+  run: Int,
+  store: Int,
+) -> Bool {
+  @stage(run) is :voting | :saving_commit and every other in 1..=@seat.store_count {
+    other == store
+      or not before.awaits(run, other)
+      or (@stage(run) is :voting and @awaits(run, other))
+  }
+}
+
+// What may become of `run` when the node at `address` has carried out `finished_run`. It's only
+// released if it was never begun, or it's decided and no other node had yet to carry it out.
+pub spec fn Coordinator.has_counted_done(
+  self,
+  before: Coordinator,
+  run: Int,
+  finished_run: Int,
+  address: Int,
+) -> Bool {
+  if before.stage(run) is :unknown { return @stage(run) is :released }
+
+  before.stage(run) is :decided(_)
+    and (@stage(run) == before.stage(run) or @stage(run) is :released)
+    and every other in 0..=@seat.store_count {
+      (run == finished_run and other == address)
+        or not before.awaits(run, other)
+        or @awaits(run, other)
+    }
+}
+
+// The run has the outcome that the log gives it, and nobody is known to have carried that out.
+pub spec fn Coordinator.is_restored(self, log: [Record], run: Int) -> Bool {
+  if log.has(Record { kind: :committed, run }) {
+    @has_just_reached(run, :decided(:commit))
+  } else if log.has(Record { kind: :begun, run }) {
+    @has_just_reached(run, :decided(:abort))
+  } else {
+    @stage(run) is :unknown
+  }
 }

@@ -28,40 +28,6 @@ pub type Participant {
   claim @runs.is_valid()
   claim every entry in @runs.entries() { entry.key > @horizon.closed and is_open(entry.value) }
 
-spec fn is_open(phase: Phase) -> Bool { phase is not (:unknown | :released) }
-
-// What a store may ask of its caller, given where its runs stand.
-pub spec fn Participant.may_ask(self, action: Action) -> Bool {
-  match action {
-    :write(Record { kind, run }) => match kind {
-      :promised => @phase(run) is :promising
-      :committed => @phase(run) is :saving(:commit)
-      :aborted => @phase(run) is :refusing | :saving(:abort)
-      :released => run <= @horizon.closed
-      :begun => false
-    }
-    :send(Message { kind, run, from, .. }) => from == @seat.address and match kind {
-      :yes | :ask => @phase(run) is :in_doubt
-      :commit => @phase(run) is :applying(:commit) | :finished(:commit)
-      :no | :abort => @phase(run) is :applying(:abort) | :finished(:abort)
-      :done => @phase(run) is :finished(_)
-      :prepare | :release => false
-    }
-    :prepare(run) => @phase(run) is :preparing
-    :commit(run) => @phase(run) is :applying(:commit)
-    :abort(run) => @phase(run) is :applying(:abort)
-    :release(run) => run <= @horizon.saved
-    :set_timer(_) => true
-  }
-}
-
-// Nothing differs from `before`, except perhaps for this run's phase.
-pub spec fn Participant.differs_only_in(self, before: Participant, run: Int) -> Bool {
-  @seat == before.seat
-    and @horizon == before.horizon
-    and every other: Int { other == run or @phase(other) == before.phase(other) }
-}
-
 // A store's node, and the first things to do for it.
 pub data StartedParticipant { node: Participant, actions: List<Action> }
 
@@ -101,12 +67,6 @@ export fn Participant.start(address: Int, store_count: Int, log: [Record]) -> St
 
   actions = node.resume()
   StartedParticipant { node, actions }
-}
-
-pub spec fn logged_phase(log: [Record], run: Int) -> Phase {
-  if log.has(Record { kind: :committed, run }) { return :applying(:commit) }
-  if log.has(Record { kind: :aborted, run }) { return :applying(:abort) }
-  if log.has(Record { kind: :promised, run }) { :in_doubt } else { :unknown }
 }
 
 // Returns the runs that haven't been released, oldest first.
@@ -198,19 +158,6 @@ export fn Participant.receive(edit self, message: Message) -> List<Action> fails
     :ask if message.from != coordinator_address => @answer(run, message.from)
     :release if message.from == coordinator_address => @close_old_runs(run)
     :prepare | :yes | :no | :ask | :done | :release => fail :wrong_role
-  }
-}
-
-// What a message may do to a run's phase.
-pub spec fn may_move(before: Phase, after: Phase, run: Int, message: Message) -> Bool {
-  after == before or match (message.kind, before, after) {
-    (:prepare, :unknown, :preparing)
-      | (:ask, :unknown | :preparing, :refusing)
-      | (:commit, :in_doubt, :saving(:commit))
-      | (:abort, :unknown | :preparing | :promising | :in_doubt, :saving(:abort)) =>
-        run == message.run
-    (:release, :unknown | :finished(_), :released) => run <= message.run
-    else => false
   }
 }
 
@@ -370,4 +317,59 @@ fn Participant.enter(
 
 fn Participant.tell_coordinator(self, kind: MessageKind, run: Int) -> Action {
   @seat.send(kind, run, coordinator_address)
+}
+
+// ---- The terms that the claims use ----
+
+spec fn is_open(phase: Phase) -> Bool { phase is not (:unknown | :released) }
+
+// What a store may ask of its caller, given where its runs stand.
+pub spec fn Participant.may_ask(self, action: Action) -> Bool {
+  match action {
+    :write(Record { kind, run }) => match kind {
+      :promised => @phase(run) is :promising
+      :committed => @phase(run) is :saving(:commit)
+      :aborted => @phase(run) is :refusing | :saving(:abort)
+      :released => run <= @horizon.closed
+      :begun => false
+    }
+    :send(Message { kind, run, from, .. }) => from == @seat.address and match kind {
+      :yes | :ask => @phase(run) is :in_doubt
+      :commit => @phase(run) is :applying(:commit) | :finished(:commit)
+      :no | :abort => @phase(run) is :applying(:abort) | :finished(:abort)
+      :done => @phase(run) is :finished(_)
+      :prepare | :release => false
+    }
+    :prepare(run) => @phase(run) is :preparing
+    :commit(run) => @phase(run) is :applying(:commit)
+    :abort(run) => @phase(run) is :applying(:abort)
+    :release(run) => run <= @horizon.saved
+    :set_timer(_) => true
+  }
+}
+
+// Nothing differs from `before`, except perhaps for this run's phase.
+pub spec fn Participant.differs_only_in(self, before: Participant, run: Int) -> Bool {
+  @seat == before.seat
+    and @horizon == before.horizon
+    and every other: Int { other == run or @phase(other) == before.phase(other) }
+}
+
+pub spec fn logged_phase(log: [Record], run: Int) -> Phase {
+  if log.has(Record { kind: :committed, run }) { return :applying(:commit) }
+  if log.has(Record { kind: :aborted, run }) { return :applying(:abort) }
+  if log.has(Record { kind: :promised, run }) { :in_doubt } else { :unknown }
+}
+
+// What a message may do to a run's phase.
+pub spec fn may_move(before: Phase, after: Phase, run: Int, message: Message) -> Bool {
+  after == before or match (message.kind, before, after) {
+    (:prepare, :unknown, :preparing)
+      | (:ask, :unknown | :preparing, :refusing)
+      | (:commit, :in_doubt, :saving(:commit))
+      | (:abort, :unknown | :preparing | :promising | :in_doubt, :saving(:abort)) =>
+        run == message.run
+    (:release, :unknown | :finished(_), :released) => run <= message.run
+    else => false
+  }
 }

@@ -138,25 +138,6 @@ pub fn Horizon.of(log: [Record]) -> Horizon fails Problem {
   Horizon { closed: saved, saved }
 }
 
-// Both numbers are that of the log's highest `released` record.
-pub spec fn Horizon.is_read_from(self, log: [Record]) -> Bool {
-  @closed == @saved
-    and (@saved == 0 or log.has(Record { kind: :released, run: @saved }))
-    and every record in log { record.kind is not :released or record.run <= @saved }
-}
-
-// Only the confirmation of a `released` record moves `saved`.
-pub spec fn Horizon.follows_write(self, before: Horizon, record: Record) -> Bool {
-  self == before
-    or @closed == before.closed
-      and @saved > before.saved
-      and record == Record { kind: :released, run: @saved }
-}
-
-pub spec fn Horizon.follows_closing(self, before: Horizon) -> Bool {
-  @saved == before.saved and @closed >= before.closed
-}
-
 // Repeats the last release, which a crash may have cut short.
 pub fn Horizon.resume(self) -> List<Action> {
   if @saved == 0 { [] } else { [:release(@saved)] }
@@ -187,4 +168,25 @@ pub fn Outcome.apply(self, run: Int) -> Action {
     :commit => :commit(run)
     :abort => :abort(run)
   }
+}
+
+// ---- The terms that the claims use ----
+
+// Both numbers are that of the log's highest `released` record.
+pub spec fn Horizon.is_read_from(self, log: [Record]) -> Bool {
+  @closed == @saved
+    and (@saved == 0 or log.has(Record { kind: :released, run: @saved }))
+    and every record in log { record.kind is not :released or record.run <= @saved }
+}
+
+// Only the confirmation of a `released` record moves `saved`.
+pub spec fn Horizon.follows_write(self, before: Horizon, record: Record) -> Bool {
+  self == before
+    or @closed == before.closed
+      and @saved > before.saved
+      and record == Record { kind: :released, run: @saved }
+}
+
+pub spec fn Horizon.follows_closing(self, before: Horizon) -> Bool {
+  @saved == before.saved and @closed >= before.closed
 }

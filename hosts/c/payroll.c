@@ -244,7 +244,7 @@ static void work(void) {
   for (int round = 0;; round++) {
     for (Job job; pop(&jobs, &job);) {
       if (is_up(job.address)) carry_out(job.address, job.action);
-      if (actions_until_crash > 0 && --actions_until_crash == 0) _exit(3);
+      if (actions_until_crash > 0 && --actions_until_crash == 0) exit(3);
     }
 
     if (!timers.first || (is_coordinator_lost && round > 0)) return;

@@ -14,3 +14,18 @@
 4. A store that voted yes never gives up merely because time has passed.
 5. No record is released while anybody could still need it.
 6. Once the crashes and lost messages stop, every run ends at every store, and its records go.
+
+## Other rules that a user would notice
+- The coordinator asks for each vote once. If its timer goes off before all are in, it abandons the
+  run, so calling `timeout` early is also how to cancel one.
+- A store that hasn't voted gives up when its timer goes off, or when a peer in doubt asks it. A
+  vote that comes after that is ignored.
+- A coordinator that restarts abandons every run that has no `committed` record.
+- If a crash loses a run's `begun` record, no store has heard of the run, and it gets no outcome.
+  Its stage is `unknown` after the restart, and it can be begun again under a new number.
+- Runs are released oldest first, so one that's unfinished anywhere holds back the records of all
+  later ones. It doesn't stop them from being posted. Each log keeps one `released` record for good.
+- The library doesn't remember a released run's outcome. The coordinator's caller has to record it.
+- The coordinator refuses a message about a run that it has no record of, and doesn't answer "abort",
+  so that a lost log gets noticed.
+- Open runs are independent. If two touch the same data, the stores have to keep them apart.

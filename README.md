@@ -1,3 +1,87 @@
 # twophase
 
-Makes several separate stores all accept or all abandon a payroll run. It's a library for C.
+A library for C that makes several separate stores all accept or all abandon a payroll run. Your
+programs keep the disks, sockets and clocks. They report what has happened, and each call returns
+what to log, send or do next.
+
+A coordinator first has every store promise that it can finish, and then orders the decision. A
+store that's left in doubt asks its peers. Once every node is done with a run, its records are
+released. If every store has promised and none has heard the decision, they have to wait for the
+coordinator to come back, as in any two-phase commit.
+
+## Try it
+
+    stet release twophase.stet --lib c -o out
+    cc -O2 -iquote out hosts/c/payroll.c out/twophase_rt.c out/libtwophase.a -pthread -o out/payroll
+
+    out/payroll out/data 1                     # Posts run 1 to the payslip, tax and pension folders.
+    out/payroll out/data 2 --refuse tax        # Every store abandons run 2.
+    out/payroll out/data 3 --lose-coordinator  # Two stores learn the outcome from the third.
+    out/payroll out/data 4 --crash-after 60    # Stops dead, with run 4 half done.
+    out/payroll out/data                       # Restarts from the logs, and finishes it.
+
+[hosts/c/payroll.c](hosts/c/payroll.c) is the caller to start from, and out/twophase.h describes
+each call.
+
+## Calling it
+
+The coordinator's address is 0, and the stores' are 1 to n. Each name below begins with
+`twophase_Coordinator_` or, for a store, `twophase_Participant_`.
+
+| When | Call |
+|-|-|
+| The program starts, for the first time or after a crash | `start`, with the records in its log |
+| There's a run to post (coordinator only) | `begin`, with a number above `highest_run` |
+| A message arrives | `receive` |
+
+Those calls, and the ones below, return a list of actions or a problem. Carry the actions out in
+any order, and free the list with `twophase_drop_ActionList`. `twophase_explain` puts a problem into
+words.
+
+| Action | What to do | Then call |
+|-|-|-|
+| `write` | Add the record to the log, and sync it | `written` |
+| `send` | Send the message. It may be lost, late or repeated | |
+| `prepare` | Stage the run's data on disk, without posting it | `vote` |
+| `commit`, `abort` | Post or abandon the run, and sync that. At the coordinator, record the outcome | `applied` |
+| `set_timer` | Start the run's timer, or start it again | `timeout` |
+| `release` | Delete each record for which `twophase_Record_is_released_by` is true | |
+
+`stage`, `phase` and `open_runs` say where runs stand.
+
+The guarantees depend on your program doing its part:
+- Never lose or alter a confirmed record until it's released, and deliver messages unaltered. The
+  library has no checksums. A `kind` that doesn't exist ends the process, as running out of memory
+  does, unless the call is inside `twophase_TRY`.
+- If a write fails, retry it or restart the node, since it may have reached the disk.
+- Before `start`, make sure that the old process and its writes have ended, and sync the log. Don't
+  report on actions from before the restart.
+- Make `prepare`, `commit` and `abort` safe to repeat. Finish or cancel a run's `prepare` before you
+  report its `abort` as applied.
+- Give every node the same number of stores, and use each node from one thread at a time.
+
+## What's proved
+
+[proved.stet](proved.stet) runs the real nodes in a group of any size, through any series of runs,
+votes, timeouts, crashes, unconfirmed writes, partial deletions, and lost, late or repeated
+messages. It assumes the duties above, and proves that:
+- No two nodes are ever told to carry out opposite outcomes for one run, and no node is told both.
+- A run is posted only if every store has logged its promise.
+- A yes vote or a commit decision is sent only once its record is on the sender's disk.
+- No node releases a run that the coordinator logged until every node has carried out its outcome.
+
+It's also proved of each call that:
+- A store promises only when its caller votes yes.
+- A timeout never changes a run that the store has voted yes on. Only a message ends its doubt.
+- A refused call changes nothing.
+- No index or sum in the library's own code can fail.
+
+## What's only tested
+
+Those proofs say what can't happen. That runs do finish is only tested: that a run with no faults
+is posted, that a peer ends a store's doubt, and that once the faults stop every run ends and its
+records go. The tests simulate groups of one to three stores, with several runs at once.
+
+The C interface and the payroll program are only tested too. That program is crashed after each
+action in turn, though the power is never really cut. The built library is tried with a million
+open runs, and with 100,000 stores.

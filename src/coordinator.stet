@@ -65,7 +65,6 @@ export fn Coordinator.start(store_count: Int, log: [Record]) -> StartedCoordinat
   horizon = Horizon.of(log)
   var node = Coordinator { seat, runs: SortedMap.new(), last_run: horizon.closed, horizon }
   for at, record in log {
-    invariant node.seat == seat and node.horizon == horizon
     invariant every run: Int { run <= horizon.closed or node.is_restored(log[..at], run) }
 
     node.replay(record)

@@ -170,6 +170,32 @@ fn Group.settle(edit self) {
   panic("the group never came to rest")
 }
 
+// Works, lets each timer go off once, and works again, while one machine is cut off.
+fn Group.work_without(edit self, address: Int) {
+  @work_around(address)
+  for timer in replace(edit @chores, []) {
+    :set_timer(run) = timer.action else panic("only timers are left")
+    @report(timer.address, :timeout(run))
+  }
+
+  @work_around(address)
+}
+
+fn Group.work_around(edit self, address: Int) {
+  loop {
+    @chores.retain(chore => {
+      chore.action is not :send(message) or (message.from != address and message.to != address)
+    })
+
+    if not @work() { return }
+  }
+}
+
+fn Group.only_run(self) -> Int {
+  [run] = @logged_runs.keys() else panic("this test has one run")
+  run
+}
+
 // Every run has ended everywhere, and each log is down to one record.
 fn Group.expect_all_released(self) {
   left: List<Record> = match @logged_runs.keys().max() {
@@ -184,7 +210,7 @@ fn Group.expect_all_released(self) {
 }
 
 test "with no faults, every run is posted without waiting for a timer" (seed: u64) {
-  var group = Group.new(seed, each(1, 3))
+  var group = Group.new(seed, each(1, 3, 6))
   for _ in 0..4 { group.begin() }
   while group.work() {}
 
@@ -193,12 +219,12 @@ test "with no faults, every run is posted without waiting for a timer" (seed: u6
 }
 
 test "the rules hold through any faults, and every run ends once they stop" (seed: u64) {
-  var group = Group { ..Group.new(seed, each(1, 2, 3)), refusal_chance: 0.05 }
+  var group = Group { ..Group.new(seed, each(1, 2, 3, 5)), refusal_chance: 0.05 }
   fault_chance = each(0.05, 0.2, 0.5)
 
   // Copies of messages, which may turn up again at any time, even after their runs are released.
   var echoes = List<Chore>()
-  for _ in 0..300 {
+  for _ in 0..max(300, 100 * group.store_count) {
     if group.chores.all(chore => chore.action is :set_timer(_)) or group.rng.chance(0.02) {
       if group.logged_runs.size < 12 { group.begin() }
     }
@@ -233,17 +259,32 @@ test "the rules hold through any faults, and every run ends once they stop" (see
 }
 
 test "a store in doubt learns the outcome from a peer while the coordinator is down" (seed: u64) {
-  var group = Group.new(seed, 3)
+  var group = Group.new(seed, each(3, 6))
   group.begin()
   while group.outcomes.is_empty() { expect group.work() }
 
-  // The coordinator tells only store 2, and is never heard from again.
-  group.chores.retain(chore => chore.address != 0 or chore.action is :send(Message { to: 2, .. }))
-  for _ in 0..200 {
-    group.chores.retain(chore => chore.action is not :send(Message { to: 0, .. }))
-    if not group.work() { group.carry_out(0) }
-  }
+  // The coordinator tells only one store, and is never heard from again.
+  told = each(1..=group.store_count)
+  group.chores.retain(chore => chore.address != 0)
+  commit = Message { kind: :commit, run: group.only_run(), from: 0, to: told }
+  group.report(told, :received(commit))
+  group.work_without(0)
 
   expect group.outcomes.values() == [:commit]
-  for store in 1..=3 { expect group.machines[store].finished == group.logged_runs }
+  for store in 1..=group.store_count { expect group.machines[store].finished == group.logged_runs }
+}
+
+// This store has no timer of its own, so nothing but the coordinator's reminder can reach it.
+test "a store that missed a whole run is told its outcome once it's back" (seed: u64) {
+  var group = Group.new(seed, each(3, 6))
+  absent = each(1..=group.store_count)
+  group.begin()
+  group.work_without(absent)
+  for address, machine in group.machines {
+    expect machine.finished.has(group.only_run()) == (address != absent)
+  }
+
+  group.settle()
+  expect group.outcomes.values() == [:abort]
+  group.expect_all_released()
 }

@@ -152,6 +152,9 @@ test "a promise that reaches the disk after its run was released is released too
   _ = node.written(record(:aborted))
   _ = node.applied(7)
   _ = node.receive(from(0, :release))
+
+  // The `released` record isn't on disk yet, so nothing may be deleted.
+  expect node.written(record(:promised)) == []
   _ = node.written(record(:released))
   expect node.written(record(:promised)) == [:release(7)]
 }

@@ -67,8 +67,10 @@ static void start_coordinator(int64_t store_count, twophase_RecordSlice log) {
   carry_out(0, started.ok.actions);
 }
 
-// One store misses every commit, so all the runs stay open until the coordinator restarts.
-static void test_backlog(int64_t store_count, int64_t run_count) {
+typedef enum { BY_RESTART, BY_COORDINATOR_TIMER, BY_STORE_TIMER } Recovery;
+
+// The last store misses every commit, so all the runs stay open until the recovery.
+static void test_backlog(int64_t store_count, int64_t run_count, Recovery recovery) {
   clock_t began = clock();
   stores = calloc(store_count + 1, sizeof *stores);
   released_through = calloc(store_count + 1, sizeof *released_through);
@@ -96,12 +98,18 @@ static void test_backlog(int64_t store_count, int64_t run_count) {
   EXPECT(twophase_Participant_phase(&stores[store_count], 1).kind == twophase_Phase_in_doubt);
   for (int64_t node = 0; node <= store_count; node++) EXPECT(released_through[node] == 0);
 
-  // Only the coordinator's caller and the store that was in doubt have anything to carry out.
   commit_count = 0;
   unreachable_store = -1;
-  twophase_drop_Coordinator(&coordinator);
-  start_coordinator(store_count, (twophase_RecordSlice){log, 2 * run_count});
-  EXPECT(commit_count == 2 * run_count);
+  if (recovery == BY_RESTART) {
+    twophase_drop_Coordinator(&coordinator);
+    start_coordinator(store_count, (twophase_RecordSlice){log, 2 * run_count});
+  } else {
+    int64_t address = recovery == BY_STORE_TIMER ? store_count : 0;
+    for (int64_t run = 1; run <= run_count; run++) REPORT(address, timeout, run);
+  }
+
+  // Only the store that was in doubt has anything to carry out, and a coordinator that restarted.
+  EXPECT(commit_count == (recovery == BY_RESTART ? 2 : 1) * run_count);
   for (int64_t node = 0; node <= store_count; node++) EXPECT(released_through[node] == run_count);
 
   twophase_drop_Coordinator(&coordinator);
@@ -130,6 +138,8 @@ static void test_bad_messages(void) {
 
 int main(void) {
   test_bad_messages();
-  test_backlog(3, 1000000);
-  test_backlog(100000, 10);
+  test_backlog(3, 1000000, BY_RESTART);
+  test_backlog(100000, 10, BY_RESTART);
+  test_backlog(100000, 2, BY_COORDINATOR_TIMER);
+  test_backlog(100000, 2, BY_STORE_TIMER);
 }

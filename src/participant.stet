@@ -2,7 +2,7 @@
 import sorted { SortedMap }
 import ./protocol {
   Action, Horizon, Message, MessageKind, Outcome, Problem, Record, Seat, check_run,
-  coordinator_address, write,
+  coordinator_address, write, writes,
 }
 
 // How far a run has got at a store.
@@ -25,6 +25,7 @@ pub type Participant {
   pub readonly horizon: Horizon,
   runs: SortedMap<Int, Phase>,
 }
+  claim @seat.address != coordinator_address
   claim @runs.is_valid()
   claim every entry in @runs.entries() { entry.key > @horizon.closed and is_open(entry.value) }
 
@@ -51,6 +52,14 @@ export fn Participant.start(address: Int, store_count: Int, log: [Record]) -> St
     every action in result.actions { result.node.may_ask(action) }
   }
 
+  claim if succeeds {
+    every run: Int { result.node.resumes(run, result.actions) }
+  }
+
+  claim if succeeds and result.node.horizon.saved > 0 {
+    result.actions.has(:release(result.node.horizon.saved))
+  }
+
   seat = Seat.of(address, store_count)
   if address == coordinator_address { fail :bad_address }
 
@@ -70,7 +79,11 @@ export fn Participant.start(address: Int, store_count: Int, log: [Record]) -> St
 }
 
 // Returns the runs that haven't been released, oldest first.
-export fn Participant.open_runs(self) -> List<Int> { @runs.keys() }
+export fn Participant.open_runs(self) -> List<Int> {
+  claim every run: Int { result.has(run) == is_open(@phase(run)) }
+
+  @runs.keys()
+}
 
 // Returns how far a run has got.
 export fn Participant.phase(self, run: Int) -> Phase {
@@ -91,6 +104,15 @@ export fn Participant.vote(edit self, run: Int, vote: Vote) -> List<Action> fail
     (:yes, :preparing) => Phase.promising
     (:no, :preparing) => :refusing
     (_, before) => before
+  }
+
+  claim if succeeds { @follows_up(old self, run, result) }
+
+  // A vote that was asked for is accepted, even if the run has been abandoned since.
+  claim succeeds == match (old self).phase(run) {
+    :preparing | :refusing | :released => true
+    :saving(outcome) | :applying(outcome) | :finished(outcome) => outcome is :abort
+    :unknown | :promising | :in_doubt => false
   }
 
   check_run(run)
@@ -121,6 +143,20 @@ export fn Participant.written(edit self, record: Record) -> List<Action> fails P
     (_, before) => before
   }
 
+  claim succeeds == (old self).accepts_write(record)
+  claim if succeeds { @follows_up(old self, record.run, result) }
+  claim if succeeds {
+    match (record.kind, (old self).phase(record.run)) {
+      (:promised, :promising) => @seat.tells(result, :yes, record.run, coordinator_address)
+      (:aborted, :refusing) => @seat.tells(result, :no, record.run, coordinator_address)
+        and @seat.tells_every_store(result, :abort, record.run)
+      (:released, _) => @horizon.saved >= record.run and result.has(:release(@horizon.saved))
+      // The release may have come too soon to delete this record.
+      (:promised, :released) => record.run > @horizon.saved or result.has(:release(@horizon.saved))
+      else => true
+    }
+  }
+
   run = record.run
   check_run(run)
   match (record.kind, @phase(run)) {
@@ -148,6 +184,10 @@ export fn Participant.receive(edit self, message: Message) -> List<Action> fails
 
   claim @seat == old @seat and @horizon.follows_closing(old @horizon)
   claim every run: Int { may_move((old self).phase(run), @phase(run), run, message) }
+  claim succeeds == (old self).accepts(message)
+  claim if succeeds { @has_handled(old self, message, result) }
+  claim if succeeds { @follows_up(old self, message.run, result) }
+  claim if succeeds { @horizon.logs_closing(old @horizon, result) }
 
   @seat.check(message)
   run = message.run
@@ -175,6 +215,8 @@ export fn Participant.applied(edit self, run: Int) -> List<Action> fails Problem
     fails
   }
 
+  claim if succeeds { @pursues(run, result) }
+
   check_run(run)
   :applying(outcome) = @phase(run) else fail :not_asked
   @enter(run, :finished(outcome), [@tell_coordinator(:done, run), :set_timer(run)])
@@ -195,6 +237,16 @@ export fn Participant.timeout(edit self, run: Int) -> List<Action> fails Problem
     @phase(run) is :refusing
   } else {
     identical(self, old self)
+  }
+
+  // A store goes on asking for the outcome until it hears it, and then for the release.
+  claim succeeds == (run >= 1)
+  claim if succeeds {
+    match (old self).phase(run) {
+      :preparing | :finished(_) => @pursues(run, result)
+      :in_doubt => @resumes(run, result)
+      else => true
+    }
   }
 
   check_run(run)
@@ -224,9 +276,19 @@ fn Participant.replay(edit self, record: Record) fails Problem {
 // Picks each open run up from where the log left it.
 fn Participant.resume(self) -> List<Action> {
   claim every action in result { @may_ask(action) }
+  claim every run: Int {
+    @phase(run) is not (:applying(_) | :in_doubt) or @resumes(run, result)
+  }
+
+  claim @horizon.saved == 0 or result.has(:release(@horizon.saved))
 
   var actions = @horizon.resume()
-  for run in @open_runs() {
+  runs = @open_runs()
+  for at, run in runs {
+    invariant every earlier in runs[..at] {
+      @phase(earlier) is not (:applying(_) | :in_doubt) or @resumes(earlier, actions)
+    }
+
     if @phase(run) is :applying(outcome) { actions.push(outcome.apply(run)) }
     if @phase(run) is :in_doubt { actions.append(@ask_everyone(run)) }
   }
@@ -333,11 +395,11 @@ pub spec fn Participant.may_ask(self, action: Action) -> Bool {
       :released => run <= @horizon.closed
       :begun => false
     }
-    :send(Message { kind, run, from, .. }) => from == @seat.address and match kind {
-      :yes | :ask => @phase(run) is :in_doubt
-      :commit => @phase(run) is :applying(:commit) | :finished(:commit)
-      :no | :abort => @phase(run) is :applying(:abort) | :finished(:abort)
-      :done => @phase(run) is :finished(_)
+    :send(message) => @seat.may_send(message) and match message.kind {
+      :yes | :ask => @phase(message.run) is :in_doubt
+      :commit => @phase(message.run) is :applying(:commit) | :finished(:commit)
+      :no | :abort => @phase(message.run) is :applying(:abort) | :finished(:abort)
+      :done => @phase(message.run) is :finished(_)
       :prepare | :release => false
     }
     :prepare(run) => @phase(run) is :preparing
@@ -346,6 +408,85 @@ pub spec fn Participant.may_ask(self, action: Action) -> Bool {
     :release(run) => run <= @horizon.saved
     :set_timer(_) => true
   }
+}
+
+// The actions include what a run in this phase needs, to be sure of a later report about it.
+pub spec fn Participant.pursues(self, run: Int, actions: [Action]) -> Bool {
+  has_timer = actions.has(:set_timer(run))
+  match @phase(run) {
+    :unknown | :released => true
+    :preparing => actions.has(:prepare(run)) and has_timer
+    :promising => writes(actions, :promised, run)
+    :in_doubt => has_timer
+    :saving(:commit) => writes(actions, :committed, run)
+    :saving(:abort) | :refusing => writes(actions, :aborted, run)
+    :applying(:commit) => actions.has(:commit(run))
+    :applying(:abort) => actions.has(:abort(run))
+    :finished(_) => @seat.tells(actions, :done, run, coordinator_address) and has_timer
+  }
+}
+
+// A run that has entered a new phase is pursued.
+pub spec fn Participant.follows_up(self, before: Participant, run: Int, actions: [Action]) -> Bool {
+  @phase(run) == before.phase(run) or @pursues(run, actions)
+}
+
+// The run is pursued, and if it's in doubt, every other node is asked for its outcome.
+pub spec fn Participant.resumes(self, run: Int, actions: [Action]) -> Bool {
+  @pursues(run, actions)
+    and (@phase(run) is not :in_doubt
+      or @seat.tells(actions, :ask, run, coordinator_address)
+        and @seat.tells_every_store(actions, :ask, run))
+}
+
+pub spec fn Participant.accepts_write(self, record: Record) -> Bool {
+  match (record.kind, @phase(record.run)) {
+    (:promised, :promising | :saving(:abort) | :applying(:abort) | :finished(:abort) | :released)
+      | (:committed, :saving(:commit))
+      | (:aborted, :refusing | :saving(:abort))
+      | (:released, :released) => true
+    else => false
+  }
+}
+
+// A message is only refused if its sender had no business sending it, or if it contradicts the run.
+pub spec fn Participant.accepts(self, message: Message) -> Bool {
+  phase = @phase(message.run)
+  @seat.may_receive(message) and match message.kind {
+    :prepare | :release => message.from == coordinator_address
+    :ask => message.from != coordinator_address
+    :commit =>
+      phase is (:in_doubt | :saving(:commit) | :applying(:commit) | :finished(:commit) | :released)
+    :abort => phase is not (:saving(:commit) | :applying(:commit) | :finished(:commit))
+    :yes | :no | :done => false
+  }
+}
+
+// What a store has to do about a message that it accepts.
+pub spec fn Participant.has_handled(
+  self,
+  before: Participant,
+  message: Message,
+  actions: [Action],
+) -> Bool {
+  Message { kind, run, from, .. } = message
+  match (kind, before.phase(run)) {
+    (:prepare, :unknown) => @phase(run) is :preparing
+    (:commit, :in_doubt) => @phase(run) is :saving(:commit)
+    (:abort, :unknown | :preparing | :promising | :in_doubt) => @phase(run) is :saving(:abort)
+    (:commit | :abort, :finished(_)) => @seat.tells(actions, :done, run, coordinator_address)
+    (:ask, :unknown | :preparing) => @phase(run) is :refusing
+    (:ask, :applying(:commit) | :finished(:commit)) => @seat.tells(actions, :commit, run, from)
+    (:ask, :applying(:abort) | :finished(:abort)) => @seat.tells(actions, :abort, run, from)
+    (:release, _) => @has_closed_through(run)
+    else => true
+  }
+}
+
+// The oldest open run is either unfinished, or later than this one.
+pub spec fn Participant.has_closed_through(self, through: Int) -> Bool {
+  oldest = @runs.first() else return true
+  oldest.key > through or oldest.value is not :finished(_)
 }
 
 // Nothing differs from `before`, except perhaps for this run's phase.

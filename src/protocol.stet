@@ -90,6 +90,8 @@ pub fn Seat.of(address: Int, store_count: Int) -> Seat fails Problem {
 
 // Refuses a message that no other node of the group could have sent to this one.
 pub fn Seat.check(self, message: Message) fails Problem {
+  claim succeeds == @may_receive(message)
+
   check_run(message.run)
   is_from_another = 0 <= message.from <= @store_count and message.from != @address
   if message.to != @address or not is_from_another { fail :bad_address }
@@ -102,11 +104,10 @@ pub fn Seat.send(self, kind: MessageKind, run: Int, to: Int) -> Action {
 // Sends a message to every store other than this node.
 pub fn Seat.send_to_stores(self, kind: MessageKind, run: Int) -> List<Action> {
   claim every action in result {
-    action is :send(message)
-      and message.kind == kind
-      and message.run == run
-      and message.from == @address
+    action is :send(message) and message.kind == kind and message.run == run and @may_send(message)
   }
+
+  claim @tells_every_store(result, kind, run)
 
   var actions = List<Action>()
   for store in 1..=@store_count {
@@ -171,6 +172,37 @@ pub fn Outcome.apply(self, run: Int) -> Action {
 }
 
 // ---- The terms that the claims use ----
+
+pub spec fn Seat.is_peer(self, address: Int) -> Bool {
+  0 <= address <= @store_count and address != @address
+}
+
+pub spec fn Seat.may_send(self, message: Message) -> Bool {
+  message.from == @address and @is_peer(message.to)
+}
+
+pub spec fn Seat.may_receive(self, message: Message) -> Bool {
+  message.run >= 1 and message.to == @address and @is_peer(message.from)
+}
+
+// One of the actions sends this message.
+pub spec fn Seat.tells(self, actions: [Action], kind: MessageKind, run: Int, to: Int) -> Bool {
+  actions.has(:send(Message { kind, run, from: @address, to }))
+}
+
+pub spec fn Seat.tells_every_store(self, actions: [Action], kind: MessageKind, run: Int) -> Bool {
+  every store in 1..=@store_count { store == @address or @tells(actions, kind, run, store) }
+}
+
+// One of the actions writes this record.
+pub spec fn writes(actions: [Action], kind: RecordKind, run: Int) -> Bool {
+  actions.has(:write(Record { kind, run }))
+}
+
+// If more runs have been closed, the actions write the record that will release them.
+pub spec fn Horizon.logs_closing(self, before: Horizon, actions: [Action]) -> Bool {
+  @closed == before.closed or writes(actions, :released, @closed)
+}
 
 // Both numbers are that of the log's highest `released` record.
 pub spec fn Horizon.is_read_from(self, log: [Record]) -> Bool {

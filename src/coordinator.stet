@@ -1,7 +1,8 @@
 // The node that gathers the stores' promises and makes the final decision.
 import sorted { SortedMap }
 import ./protocol {
-  Action, Horizon, Message, Outcome, Problem, Record, Seat, check_run, coordinator_address, write,
+  Action, Horizon, Message, MessageKind, Outcome, Problem, Record, Seat, check_run,
+  coordinator_address, write, writes,
 }
 
 // How far a run has got at the coordinator.
@@ -37,6 +38,13 @@ pub type Coordinator {
   claim every entry in @runs.entries() {
     not entry.value.is_applied or entry.value.stage is :decided(_)
   }
+  // A run only waits for stores that exist, and the voting ends with the last vote.
+  claim every entry in @runs.entries() {
+    every store in entry.value.waiting_for { 1 <= store <= @seat.store_count }
+  }
+  claim every entry in @runs.entries() {
+    entry.value.stage is not :voting or not entry.value.waiting_for.is_empty()
+  }
 
 // A coordinator, and the first things to do for it.
 pub data StartedCoordinator { node: Coordinator, actions: List<Action> }
@@ -45,7 +53,11 @@ pub data StartedCoordinator { node: Coordinator, actions: List<Action> }
 // on its disk, in any order, and is empty the first time. Sync the log before you pass it, since a
 // record that's read here counts as confirmed. A run without a `committed` record is abandoned.
 export fn Coordinator.start(store_count: Int, log: [Record]) -> StartedCoordinator fails Problem {
-  claim if log.is_empty() { succeeds == (store_count >= 1) }
+  claim succeeds
+    == (store_count >= 1 and every record in log {
+      record.run >= 1 and record.kind is not (:promised | :aborted)
+    })
+
   claim if succeeds {
     result.node.seat == Seat { address: coordinator_address, store_count }
       and result.node.horizon.is_read_from(log)
@@ -57,8 +69,17 @@ export fn Coordinator.start(store_count: Int, log: [Record]) -> StartedCoordinat
     }
   }
 
+  claim if succeeds { is_highest_run(result.node.highest_run(), log) }
   claim if succeeds {
     every action in result.actions { result.node.may_ask(action) }
+  }
+
+  claim if succeeds {
+    every run: Int { result.node.pursues(run, result.actions) }
+  }
+
+  claim if succeeds and result.node.horizon.saved > 0 {
+    result.actions.has(:release(result.node.horizon.saved))
   }
 
   seat = Seat.of(coordinator_address, store_count)
@@ -75,7 +96,13 @@ export fn Coordinator.start(store_count: Int, log: [Record]) -> StartedCoordinat
 }
 
 // Returns the runs that haven't been released, oldest first.
-export fn Coordinator.open_runs(self) -> List<Int> { @runs.keys() }
+export fn Coordinator.open_runs(self) -> List<Int> {
+  claim every run: Int {
+    result.has(run) == (@stage(run) is not (:unknown | :released))
+  }
+
+  @runs.keys()
+}
 
 // Returns how far a run has got.
 export fn Coordinator.stage(self, run: Int) -> Stage {
@@ -94,8 +121,9 @@ export fn Coordinator.begin(edit self, run: Int) -> List<Action> fails Problem {
 
   claim @differs_only_in(old self, run) and @horizon == old @horizon
   claim succeeds == (run > (old self).highest_run())
+  claim if succeeds { @highest_run() == run }
   claim if succeeds {
-    (old self).stage(run) is :unknown and @stage(run) is :starting
+    (old self).stage(run) is :unknown and @stage(run) is :starting and @pursues(run, result)
   }
 
   check_run(run)
@@ -120,6 +148,18 @@ export fn Coordinator.written(edit self, record: Record) -> List<Action> fails P
     (:begun, :starting) => @has_just_reached(record.run, :voting)
     (:committed, :saving_commit) => @has_just_reached(record.run, :decided(:commit))
     else => @keeps(old self, record.run)
+  }
+
+  claim succeeds == match (record.kind, (old self).stage(record.run)) {
+    (:begun, :starting) | (:committed, :saving_commit) | (:released, :released) => true
+    else => false
+  }
+
+  claim if succeeds { @follows_up(old self, record.run, result) }
+  claim if succeeds and record.kind is :released {
+    @horizon.saved >= record.run
+      and result.has(:release(@horizon.saved))
+      and @seat.tells_every_store(result, :release, @horizon.saved)
   }
 
   run = record.run
@@ -152,6 +192,11 @@ export fn Coordinator.receive(edit self, message: Message) -> List<Action> fails
       else => false
     }
   }
+
+  claim succeeds == (old self).accepts(message)
+  claim if succeeds { @has_handled(old self, message, result) }
+  claim if succeeds { @follows_up(old self, message.run, result) }
+  claim if succeeds { @horizon.logs_closing(old @horizon, result) }
 
   @seat.check(message)
   run = message.run
@@ -188,6 +233,14 @@ export fn Coordinator.applied(edit self, run: Int) -> List<Action> fails Problem
     @keeps(old self, other) or @has_counted_done(old self, other, run, coordinator_address)
   }
 
+  claim succeeds
+    == ((old self).stage(run) is :decided(_) and (old self).awaits(run, coordinator_address))
+  claim if succeeds {
+    @has_heard(old self, run, coordinator_address) and @has_closed_all_it_can()
+  }
+
+  claim if succeeds { @horizon.logs_closing(old @horizon, result) }
+
   check_run(run)
   edit progress = @runs.get(run) else fail :not_asked
   if progress.stage is not :decided(_) or progress.is_applied { fail :not_asked }
@@ -212,6 +265,12 @@ export fn Coordinator.timeout(edit self, run: Int) -> List<Action> fails Problem
   } else {
     identical(self, old self)
   }
+
+  // The decision is repeated for as long as any store hasn't carried it out.
+  claim succeeds == (run >= 1)
+  claim if succeeds { @follows_up(old self, run, result) }
+  claim if succeeds and @stage(run) is :decided(:commit) { @chases(run, :commit, result) }
+  claim if succeeds and @stage(run) is :decided(:abort) { @chases(run, :abort, result) }
 
   check_run(run)
   match @stage(run) {
@@ -239,9 +298,16 @@ fn Coordinator.replay(edit self, record: Record) fails Problem {
 // Repeats the decision on each open run.
 fn Coordinator.resume(self) -> List<Action> {
   claim every action in result { @may_ask(action) }
+  claim every run: Int { @stage(run) is not :decided(_) or @pursues(run, result) }
+  claim @horizon.saved == 0 or result.has(:release(@horizon.saved))
 
   var actions = @horizon.resume()
-  for run in @open_runs() {
+  runs = @open_runs()
+  for at, run in runs {
+    invariant every earlier in runs[..at] {
+      @stage(earlier) is not :decided(_) or @pursues(earlier, actions)
+    }
+
     if @stage(run) is :decided(outcome) { actions.append(@announce(run, outcome)) }
   }
 
@@ -262,6 +328,8 @@ fn Coordinator.count_promise(edit self, run: Int, store: Int) -> List<Action> {
 // An abort needs no record, since that's what a `begun` without a `committed` means.
 fn Coordinator.decide(edit self, run: Int, outcome: Outcome) -> List<Action> {
   proved require @horizon.closed < run <= @last_run
+  claim every action in result { @may_ask(action) }
+  claim @pursues(run, result)
 
   @wait_for_stores(run, :decided(outcome))
   @announce(run, outcome)
@@ -297,6 +365,8 @@ fn Coordinator.close_old_runs(edit self) -> List<Action> {
     @keeps(old self, run)
       or @stage(run) is :released and ((old self).runs.get(run)?.is_over() else true)
   }
+
+  claim @has_closed_all_it_can() and @horizon.logs_closing(old @horizon, result)
 
   was_closed = @horizon.closed
   while @runs.first() is some(oldest) and oldest.value.is_over() {
@@ -344,11 +414,11 @@ pub spec fn Coordinator.may_ask(self, action: Action) -> Bool {
       :released => run <= @horizon.closed
       :promised | :aborted => false
     }
-    :send(Message { kind, run, .. }) => match kind {
-      :prepare => @stage(run) is :voting
-      :commit => @stage(run) is :decided(:commit)
-      :abort => @stage(run) is :decided(:abort)
-      :release => run <= @horizon.saved
+    :send(message) => @seat.may_send(message) and match message.kind {
+      :prepare => @stage(message.run) is :voting
+      :commit => @stage(message.run) is :decided(:commit)
+      :abort => @stage(message.run) is :decided(:abort)
+      :release => message.run <= @horizon.saved
       :yes | :no | :ask | :done => false
     }
     :prepare(_) => false
@@ -357,6 +427,74 @@ pub spec fn Coordinator.may_ask(self, action: Action) -> Bool {
     :release(run) => run <= @horizon.saved
     :set_timer(_) => true
   }
+}
+
+// The actions include what a run at this stage needs, to be sure of a later report about it.
+pub spec fn Coordinator.pursues(self, run: Int, actions: [Action]) -> Bool {
+  match @stage(run) {
+    :unknown | :released => true
+    :starting => writes(actions, :begun, run)
+    :voting => @chases(run, :prepare, actions)
+    :saving_commit => writes(actions, :committed, run)
+    :decided(:commit) => @chases(run, :commit, actions) and actions.has(:commit(run))
+    :decided(:abort) => @chases(run, :abort, actions) and actions.has(:abort(run))
+  }
+}
+
+// Each store that has yet to answer is sent this message, and the timer is set in case it's lost.
+pub spec fn Coordinator.chases(self, run: Int, kind: MessageKind, actions: [Action]) -> Bool {
+  every store in 1..=@seat.store_count {
+    not @awaits(run, store)
+      or @seat.tells(actions, kind, run, store) and actions.has(:set_timer(run))
+  }
+}
+
+// A run that has reached a new stage is pursued.
+pub spec fn Coordinator.follows_up(self, before: Coordinator, run: Int, actions: [Action]) -> Bool {
+  @stage(run) == before.stage(run) or @pursues(run, actions)
+}
+
+// A message is only refused if no store could have sent it, given how far its run has got.
+pub spec fn Coordinator.accepts(self, message: Message) -> Bool {
+  @seat.may_receive(message) and match (message.kind, @stage(message.run)) {
+    (_, :unknown | :starting) => false
+    (:yes | :ask, _) => true
+    (:no, stage) => stage is :voting | :decided(:abort) | :released
+    (:done, stage) => stage is not :saving_commit
+    (:prepare | :commit | :abort | :release, _) => false
+  }
+}
+
+// What the coordinator has to do about a message that it accepts.
+pub spec fn Coordinator.has_handled(
+  self,
+  before: Coordinator,
+  message: Message,
+  actions: [Action],
+) -> Bool {
+  Message { kind, run, from, .. } = message
+  match (kind, before.stage(run)) {
+    (:yes, :voting) => @has_heard(before, run, from)
+    (:no, :voting) => @stage(run) is :decided(:abort)
+    (:ask, :decided(:commit)) => @seat.tells(actions, :commit, run, from)
+    (:ask, :decided(:abort)) => @seat.tells(actions, :abort, run, from)
+    (:done, :decided(_)) => @has_heard(before, run, from) and @has_closed_all_it_can()
+    (:done, :released) =>
+      run > @horizon.saved or @seat.tells(actions, :release, @horizon.saved, from)
+    else => true
+  }
+}
+
+// The run no longer waits for this node, and hasn't gone back to waiting for any other.
+pub spec fn Coordinator.has_heard(self, before: Coordinator, run: Int, address: Int) -> Bool {
+  not @awaits(run, address)
+    and every other: Int { not @awaits(run, other) or before.awaits(run, other) }
+}
+
+// The oldest open run is still waiting for somebody.
+pub spec fn Coordinator.has_closed_all_it_can(self) -> Bool {
+  oldest = @runs.first() else return true
+  not oldest.value.is_applied or not oldest.value.waiting_for.is_empty()
 }
 
 // A run stands exactly where it did in `before`.
@@ -403,6 +541,12 @@ pub spec fn Coordinator.has_counted_done(
         or not before.awaits(run, other)
         or @awaits(run, other)
     }
+}
+
+// This is the highest number in the log, or 0 if the log is empty.
+pub spec fn is_highest_run(run: Int, log: [Record]) -> Bool {
+  (every record in log { record.run <= run })
+    and (run == 0 or any record in log { record.run == run })
 }
 
 // The run has the outcome that the log gives it, and nobody is known to have carried that out.

@@ -2,8 +2,8 @@
 // isn't part of the built library.
 part proofs/invariant
 
-import ./src/coordinator { Coordinator }
-import ./src/participant { Participant, Vote }
+import ./src/coordinator { Coordinator, fits_coordinator_log }
+import ./src/participant { Participant, Vote, fits_store_log, suits_a_store }
 import ./src/protocol { Action, Horizon, Message, MessageKind, Outcome, Record, RecordKind }
 
 // ---- What's assumed of the machines and the network ----
@@ -146,7 +146,13 @@ fn Group.new(store_count: Int, run: ProofOnly<Int>) -> Group {
     invariant stores.size == at
     invariant every i, store in stores {
       store.node.seat.address == i + 1
-        and store.is_sound(run, Facts { is_committed: false, is_doomed: false, is_released: false })
+        and store.node.seat.store_count == store_count
+        and store.is_sound(run, Facts {
+          is_announced: false,
+          is_committed: false,
+          is_doomed: false,
+          is_released: false,
+        })
         and not store.has_refused(run)
     }
 
@@ -212,6 +218,18 @@ pub fn live_through(store_count: Int, events: [(Int, Event)], run: Int) -> Group
       and every store in result.stores { store.machine.applied.has(run) }
   }
 
+  // No message is ever refused, however late it comes.
+  claim if succeeds {
+    result.accepts_mail_from(result.hub.machine, run)
+      and every store in result.stores { result.accepts_mail_from(store.machine, run) }
+  }
+
+  // No node writes a record that would stop it from restarting.
+  claim if succeeds {
+    (every record in result.hub.machine.disk { fits_coordinator_log(record) })
+      and every store in result.stores { store.has_readable_log(run) }
+  }
+
   var group = Group.new(store_count, proof_only(run))
   for (address, event) in events {
     invariant group.is_sound(run)
@@ -248,4 +266,23 @@ spec fn Group.has_ordered(self, action: Action) -> Bool {
 
 spec fn Group.have_all_promised(self, run: Int) -> Bool {
   every store in @stores { store.machine.has(:promised, run) }
+}
+
+// Each message that this machine has ever sent about the run would be accepted if it arrived now.
+spec fn Group.accepts_mail_from(self, machine: Machine, run: Int) -> Bool {
+  every action in machine.history {
+    action is not :send(message) or message.run != run or @accepts(message)
+  }
+}
+
+spec fn Group.accepts(self, message: Message) -> Bool {
+  if message.to == 0 { return @hub.node.accepts(message) }
+  1 <= message.to <= @stores.size and @stores[message.to - 1].node.accepts(message)
+}
+
+// A number below 1 is no run's, so the claim for each run covers those records too.
+spec fn Store.has_readable_log(self, run: Int) -> Bool {
+  every record in @machine.disk {
+    record.run >= 1 and (record.run != run or fits_store_log(record, @machine.disk))
+  }
 }

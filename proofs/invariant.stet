@@ -4,7 +4,10 @@ part of proved
 
 // What's true of one run across the group. None of these ever goes back to false.
 spec data Facts {
-  // The coordinator's `committed` record has reached its disk.
+  // The coordinator knows that its `begun` record is on its disk, so the stores may hear of the
+  // run.
+  is_announced: Bool,
+  // It knows that its `committed` record is too.
   is_committed: Bool,
   // That can never happen.
   is_doomed: Bool,
@@ -29,10 +32,10 @@ spec fn Machine.supports(self, horizon: Horizon) -> Bool {
 
 spec fn is_honest(message: Message, run: Int, facts: Facts) -> Bool {
   match message.kind {
-    :commit => message.run != run or facts.is_committed
-    :abort => message.run != run or facts.is_doomed
+    :commit => message.run != run or facts.is_announced and facts.is_committed
+    :abort => message.run != run or facts.is_announced and facts.is_doomed
     :release => message.run < run or facts.is_released
-    else => true
+    else => message.run != run or facts.is_announced
   }
 }
 
@@ -41,10 +44,15 @@ spec fn Store.has_refused(self, run: Int) -> Bool {
   @machine.has(:aborted, run) and not @machine.may_have(:promised, run)
 }
 
+// The store knows that its promise is on its disk.
+spec fn Store.has_promised(self, run: Int) -> Bool {
+  @machine.has(:promised, run) and @node.phase(run) is not :promising
+}
+
 spec fn Store.extends(self, before: Store, run: Int) -> Bool {
   @node.seat == before.node.seat
     and (not before.has_refused(run) or @has_refused(run))
-    and (not before.machine.has(:promised, run) or @machine.has(:promised, run))
+    and (not before.has_promised(run) or @has_promised(run))
     and (not before.machine.applied.has(run) or @machine.applied.has(run))
 }
 
@@ -53,7 +61,21 @@ spec fn Store.is_sound(self, run: Int, facts: Facts) -> Bool {
     and @machine.supports(@node.horizon)
     and @has_sound_log(run, facts)
     and @has_sound_phase(run, facts)
+    and (facts.is_announced or not @has_heard_of(run))
+    and (every record in @machine.disk { is_store_record(record) })
+    and (every action in @machine.recent {
+      action is not :write(record) or is_store_record(record)
+    })
     and every action in @machine.history { @backs(action, run) }
+}
+
+spec fn is_store_record(record: Record) -> Bool { record.run >= 1 and record.kind is not :begun }
+
+spec fn Store.has_heard_of(self, run: Int) -> Bool {
+  @node.phase(run) is not (:unknown | :released)
+    or @machine.may_have(:promised, run)
+    or @machine.may_have(:committed, run)
+    or @machine.may_have(:aborted, run)
 }
 
 spec fn Store.has_sound_log(self, run: Int, facts: Facts) -> Bool {
@@ -87,18 +109,28 @@ spec fn outcome_record(outcome: Outcome) -> RecordKind {
 // What the store has said about the run is on its disk.
 spec fn Store.backs(self, action: Action, run: Int) -> Bool {
   match action {
-    :send(message) => message.from == @node.seat.address and match message.kind {
-      :yes => message.run != run or @machine.has(:promised, run)
-      :commit => message.run != run or @machine.has(:committed, run)
-      :abort => message.run != run or @machine.has(:aborted, run)
-      :done => message.run != run or @machine.applied.has(run)
-      :release => false
-      else => true
-    }
+    :send(message) => @node.seat.may_send(message)
+      and suits_a_store(message)
+      and (message.run != run or match message.kind {
+        :yes | :ask => @has_promised(run)
+        :commit => @machine.has(:committed, run)
+        :abort | :no => @machine.has(:aborted, run)
+        :done => @machine.applied.has(run)
+          and (@machine.has(:committed, run) or @machine.has(:aborted, run))
+        :prepare | :release => false
+      })
     :commit(posted) => posted != run or @machine.has(:committed, run)
     :abort(abandoned) => abandoned != run or @machine.has(:aborted, run)
     else => true
   }
+}
+
+spec fn Hub.has_announced(self, run: Int) -> Bool {
+  @machine.has(:begun, run) and @node.stage(run) is not :starting
+}
+
+spec fn Hub.has_committed(self, run: Int) -> Bool {
+  @machine.has(:committed, run) and @node.stage(run) is not :saving_commit
 }
 
 // The coordinator began the run, and will never log a commit for it.
@@ -112,7 +144,8 @@ spec fn Hub.extends(self, before: Hub, run: Int) -> Bool {
   @node.seat == before.node.seat
     and @node.horizon.saved >= before.node.horizon.saved
     and (not before.has_abandoned(run) or @has_abandoned(run))
-    and (not before.machine.has(:committed, run) or @machine.has(:committed, run))
+    and (not before.has_announced(run) or @has_announced(run))
+    and (not before.has_committed(run) or @has_committed(run))
 }
 
 spec fn Hub.is_sound(self, run: Int, stores: [Store]) -> Bool {
@@ -120,7 +153,12 @@ spec fn Hub.is_sound(self, run: Int, stores: [Store]) -> Bool {
     and @node.seat.store_count == stores.size
     and @machine.supports(@node.horizon)
     and @has_sound_stage(run)
-    and (every at, store in stores { @has_sound_view(run, at + 1, store.machine) })
+    and (not @machine.may_have(:committed, run) or @machine.has(:begun, run))
+    and (every record in @machine.disk { fits_coordinator_log(record) })
+    and (every action in @machine.recent {
+      action is not :write(record) or fits_coordinator_log(record)
+    })
+    and (every at, store in stores { @has_sound_view(run, at + 1, store) })
     and every action in @machine.history { @backs(action, run) }
 }
 
@@ -132,7 +170,7 @@ spec fn Hub.has_sound_stage(self, run: Int) -> Bool {
     :unknown => not may_begin and not may_commit
     :starting => not may_commit
     :voting => @machine.has(:begun, run) and not may_commit
-    :saving_commit => true
+    :saving_commit => @machine.has(:begun, run)
     :decided(:commit) => @machine.has(:committed, run) and (@node.awaits(run, 0) or is_applied)
     :decided(:abort) => @has_abandoned(run) and (@node.awaits(run, 0) or is_applied)
     :released => not may_begin or is_applied
@@ -140,23 +178,23 @@ spec fn Hub.has_sound_stage(self, run: Int) -> Bool {
 }
 
 // What the coordinator believes about a store is true.
-spec fn Hub.has_sound_view(self, run: Int, address: Int, store: Machine) -> Bool {
-  (not @machine.may_have(:committed, run) or store.has(:promised, run)) and match @node.stage(run) {
+spec fn Hub.has_sound_view(self, run: Int, address: Int, store: Store) -> Bool {
+  (not @machine.may_have(:committed, run) or store.has_promised(run)) and match @node.stage(run) {
     :unknown | :starting => true
-    :voting => @node.awaits(run, address) or store.has(:promised, run)
-    :saving_commit => store.has(:promised, run)
-    :decided(_) => @node.awaits(run, address) or store.applied.has(run)
-    :released => not @machine.may_have(:begun, run) or store.applied.has(run)
+    :voting => @node.awaits(run, address) or store.has_promised(run)
+    :saving_commit => store.has_promised(run)
+    :decided(_) => @node.awaits(run, address) or store.machine.applied.has(run)
+    :released => not @machine.may_have(:begun, run) or store.machine.applied.has(run)
   }
 }
 
 spec fn Hub.backs(self, action: Action, run: Int) -> Bool {
   match action {
-    :send(message) => match message.kind {
-      :commit => message.run != run or @machine.has(:committed, run)
+    :send(message) => @node.seat.may_send(message) and match message.kind {
+      :commit => message.run != run or @has_committed(run)
       :abort => message.run != run or @has_abandoned(run)
       :release => message.run <= @node.horizon.saved
-      :prepare => true
+      :prepare => message.run != run or @has_announced(run)
       :yes | :no | :ask | :done => false
     }
     :commit(posted) => posted != run or @machine.has(:committed, run)
@@ -169,7 +207,7 @@ spec fn Hub.backs(self, action: Action, run: Int) -> Bool {
 spec fn is_true_of_sender(message: Message, run: Int, stores: [Store]) -> Bool {
   every at, store in stores {
     message.run != run or message.from != at + 1 or match message.kind {
-      :yes => store.machine.has(:promised, run)
+      :yes => store.has_promised(run)
       :done => store.machine.applied.has(run)
       else => true
     }
@@ -178,7 +216,8 @@ spec fn is_true_of_sender(message: Message, run: Int, stores: [Store]) -> Bool {
 
 spec fn Group.facts(self, run: Int) -> Facts {
   Facts {
-    is_committed: @hub.machine.has(:committed, run),
+    is_announced: @hub.has_announced(run),
+    is_committed: @hub.has_committed(run),
     is_doomed: @hub.has_abandoned(run) or any store in @stores { store.has_refused(run) },
     is_released: @hub.node.horizon.saved >= run,
   }
@@ -186,6 +225,8 @@ spec fn Group.facts(self, run: Int) -> Facts {
 
 spec fn Group.is_sound(self, run: Int) -> Bool {
   @hub.is_sound(run, @stores) and every at, store in @stores {
-    store.node.seat.address == at + 1 and store.is_sound(run, @facts(run))
+    store.node.seat.address == at + 1
+      and store.node.seat.store_count == @stores.size
+      and store.is_sound(run, @facts(run))
   }
 }

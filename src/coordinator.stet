@@ -53,11 +53,7 @@ pub data StartedCoordinator { node: Coordinator, actions: List<Action> }
 // on its disk, in any order, and is empty the first time. Sync the log before you pass it, since a
 // record that's read here counts as confirmed. A run without a `committed` record is abandoned.
 export fn Coordinator.start(store_count: Int, log: [Record]) -> StartedCoordinator fails Problem {
-  claim succeeds
-    == (store_count >= 1 and every record in log {
-      record.run >= 1 and record.kind is not (:promised | :aborted)
-    })
-
+  claim succeeds == (store_count >= 1 and every record in log { fits_coordinator_log(record) })
   claim if succeeds {
     result.node.seat == Seat { address: coordinator_address, store_count }
       and result.node.horizon.is_read_from(log)
@@ -411,7 +407,7 @@ pub spec fn Coordinator.may_ask(self, action: Action) -> Bool {
     :write(Record { kind, run }) => match kind {
       :begun => @stage(run) is :starting
       :committed => @stage(run) is :saving_commit
-      :released => run <= @horizon.closed
+      :released => 1 <= run <= @horizon.closed
       :promised | :aborted => false
     }
     :send(message) => @seat.may_send(message) and match message.kind {
@@ -541,6 +537,10 @@ pub spec fn Coordinator.has_counted_done(
         or not before.awaits(run, other)
         or @awaits(run, other)
     }
+}
+
+pub spec fn fits_coordinator_log(record: Record) -> Bool {
+  record.run >= 1 and record.kind is not (:promised | :aborted)
 }
 
 // This is the highest number in the log, or 0 if the log is empty.

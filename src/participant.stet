@@ -37,7 +37,10 @@ pub data StartedParticipant { node: Participant, actions: List<Action> }
 // before you pass it, since a record that's read here counts as confirmed.
 export fn Participant.start(address: Int, store_count: Int, log: [Record]) -> StartedParticipant
     fails Problem {
-  claim if log.is_empty() { succeeds == (1 <= address <= store_count) }
+  claim if every record in log { fits_store_log(record, log) } {
+    succeeds == (1 <= address <= store_count)
+  }
+
   claim if succeeds {
     result.node.seat == Seat { address, store_count } and result.node.horizon.is_read_from(log)
   }
@@ -392,10 +395,10 @@ pub spec fn Participant.may_ask(self, action: Action) -> Bool {
       :promised => @phase(run) is :promising
       :committed => @phase(run) is :saving(:commit)
       :aborted => @phase(run) is :refusing | :saving(:abort)
-      :released => run <= @horizon.closed
+      :released => 1 <= run <= @horizon.closed
       :begun => false
     }
-    :send(message) => @seat.may_send(message) and match message.kind {
+    :send(message) => @seat.may_send(message) and suits_a_store(message) and match message.kind {
       :yes | :ask => @phase(message.run) is :in_doubt
       :commit => @phase(message.run) is :applying(:commit) | :finished(:commit)
       :no | :abort => @phase(message.run) is :applying(:abort) | :finished(:abort)
@@ -407,6 +410,25 @@ pub spec fn Participant.may_ask(self, action: Action) -> Bool {
     :abort(run) => @phase(run) is :applying(:abort)
     :release(run) => run <= @horizon.saved
     :set_timer(_) => true
+  }
+}
+
+// A store may send this kind of message to that kind of node.
+pub spec fn suits_a_store(message: Message) -> Bool {
+  match message.kind {
+    :yes | :no | :done => message.to == coordinator_address
+    :commit | :abort => message.to != coordinator_address
+    :ask => true
+    :prepare | :release => false
+  }
+}
+
+// The record is one that a store could have written, and the log doesn't contradict it.
+pub spec fn fits_store_log(record: Record, log: [Record]) -> Bool {
+  record.run >= 1 and match record.kind {
+    :begun => false
+    :committed => not log.has(Record { kind: :aborted, run: record.run })
+    :promised | :aborted | :released => true
   }
 }
 

@@ -104,7 +104,11 @@ pub fn Seat.send(self, kind: MessageKind, run: Int, to: Int) -> Action {
 // Sends a message to every store other than this node.
 pub fn Seat.send_to_stores(self, kind: MessageKind, run: Int) -> List<Action> {
   claim every action in result {
-    action is :send(message) and message.kind == kind and message.run == run and @may_send(message)
+    action is :send(message)
+      and message.kind == kind
+      and message.run == run
+      and message.to != coordinator_address
+      and @may_send(message)
   }
 
   claim @tells_every_store(result, kind, run)

@@ -24,15 +24,31 @@ pub type Event =
   // The node loses its memory and its unsaved writes, and starts again from this log.
   | restart(List<Record>)
 
+fn Event.reports_on(self, action: Action) -> Bool {
+  match self {
+    :vote(run, _) => action == :prepare(run)
+    :apply(run) => action == :commit(run) or action == :abort(run)
+    :time_out(run) => action == :set_timer(run)
+    :confirm(record) => action == :write(record)
+    :begin(_) | :save(_) | :deliver(_) | :restart(_) => false
+  }
+}
+
 pub data Machine {
   // Every action that the node has ever returned.
   history: List<Action> = [],
   // Those since its last restart.
   recent: List<Action> = [],
+  // Those of the recent ones that the caller hasn't reported on.
+  pending: List<Action> = [],
   // Every record that has ever reached the disk, including those that were deleted.
   disk: List<Record> = [],
   // The runs whose outcomes have been carried out.
   applied: List<Int> = [],
+}
+
+fn Machine.new(actions: List<Action>) -> Machine {
+  Machine { history: actions, recent: actions, pending: actions }
 }
 
 // A log has only records that reached the disk, and has all of those that weren't released.
@@ -46,6 +62,15 @@ fn Machine.could_read(self, log: [Record]) -> Bool {
 fn Machine.note(edit self, actions: [Action]) {
   @history.extend(actions)
   @recent.extend(actions)
+  @pending.extend(actions)
+}
+
+fn Machine.tick_off(edit self, event: Event) {
+  claim identical(self, Machine { ..old self, pending: @pending })
+  claim every action in old @pending { event.reports_on(action) or @pending.has(action) }
+  claim every action in @pending { (old @pending).has(action) and not event.reports_on(action) }
+
+  @pending.retain(action => not event.reports_on(action))
 }
 
 fn Machine.save(edit self, record: Record) {
@@ -60,7 +85,12 @@ fn Store.step(edit self, event: Event, run: ProofOnly<Int>, facts: ProofOnly<Fac
   proved require event is not :deliver(message) or is_honest(message, run, facts)
   claim @is_sound(run, Facts { ..facts, is_doomed: facts.is_doomed or @has_refused(run) })
   claim @extends(old self, run)
+  claim if (old self).is_attended(run) { @is_attended(run) } by { cases event }
+  claim if (old self).accepts_reports(run) { @accepts_reports(run) } by { cases event }
 
+  if event is :confirm(record) and not @machine.disk.has(record) { return }
+
+  @machine.tick_off(event)
   actions = match event {
     :begin(_) => return
     :vote(voted, vote) => @node.vote(voted, vote)
@@ -74,16 +104,14 @@ fn Store.step(edit self, event: Event, run: ProofOnly<Int>, facts: ProofOnly<Fac
       @machine.save(record)
       return
     }
-    :confirm(record) => {
-      if not @machine.disk.has(record) { return }
-      @node.written(record)
-    }
+    :confirm(record) => @node.written(record)
     :deliver(message) => @node.receive(message)
     :restart(log) => {
       if not @machine.could_read(log) { return }
       started = Participant.start(@node.seat.address, @node.seat.store_count, log)
       @node = started.node
       @machine.recent = []
+      @machine.pending = []
       started.actions
     }
   }
@@ -94,9 +122,14 @@ fn Store.step(edit self, event: Event, run: ProofOnly<Int>, facts: ProofOnly<Fac
 fn Hub.step(edit self, event: Event, run: ProofOnly<Int>, stores: [Store]) {
   proved require @is_sound(run, stores)
   proved require event is not :deliver(message) or is_true_of_sender(message, run, stores)
-  claim @is_sound(run, stores)
+  claim @is_sound(run, stores) by { cases event }
   claim @extends(old self, run)
+  claim if (old self).is_attended(run) { @is_attended(run) } by { cases event }
+  claim if (old self).accepts_reports(run) { @accepts_reports(run) } by { cases event }
 
+  if event is :confirm(record) and not @machine.disk.has(record) { return }
+
+  @machine.tick_off(event)
   actions = match event {
     :begin(new_run) => @node.begin(new_run)
     :vote(..) => return
@@ -110,16 +143,14 @@ fn Hub.step(edit self, event: Event, run: ProofOnly<Int>, stores: [Store]) {
       @machine.save(record)
       return
     }
-    :confirm(record) => {
-      if not @machine.disk.has(record) { return }
-      @node.written(record)
-    }
+    :confirm(record) => @node.written(record)
     :deliver(message) => @node.receive(message)
     :restart(log) => {
       if not @machine.could_read(log) { return }
       started = Coordinator.start(@node.seat.store_count, log)
       @node = started.node
       @machine.recent = []
+      @machine.pending = []
       started.actions
     }
   }
@@ -133,13 +164,10 @@ pub data Group { hub: Hub, stores: List<Store> }
 fn Group.new(store_count: Int, run: ProofOnly<Int>) -> Group {
   proved require run >= 1
   claim succeeds == (store_count >= 1)
-  claim if succeeds { result.is_sound(run) }
+  claim if succeeds { result.is_sound(run) and result.keeps_going(run) }
 
   started = Coordinator.start(store_count, [])
-  hub = Hub {
-    node: started.node,
-    machine: Machine { history: started.actions, recent: started.actions },
-  }
+  hub = Hub { node: started.node, machine: Machine.new(started.actions) }
 
   var stores = List<Store>()
   for at in 0..store_count {
@@ -154,13 +182,12 @@ fn Group.new(store_count: Int, run: ProofOnly<Int>) -> Group {
           is_released: false,
         })
         and not store.has_refused(run)
+        and store.is_attended(run)
+        and store.accepts_reports(run)
     }
 
     joined = Participant.start(at + 1, store_count, [])
-    stores.push(Store {
-      node: joined.node,
-      machine: Machine { history: joined.actions, recent: joined.actions },
-    })
+    stores.push(Store { node: joined.node, machine: Machine.new(joined.actions) })
   }
 
   Group { hub, stores }
@@ -174,6 +201,7 @@ fn Group.has_sent(self, message: Message) -> Bool {
 fn Group.step(edit self, address: Int, event: Event, run: ProofOnly<Int>) {
   proved require @is_sound(run)
   claim @is_sound(run)
+  claim if (old self).keeps_going(run) { @keeps_going(run) }
 
   if event is :deliver(message) and not @has_sent(message) { return }
 
@@ -218,6 +246,9 @@ pub fn live_through(store_count: Int, events: [(Int, Event)], run: Int) -> Group
       and every store in result.stores { store.machine.applied.has(run) }
   }
 
+  // No node forgets about an open run, and a report on what it has asked for is never refused.
+  claim if succeeds { result.keeps_going(run) }
+
   // No message is ever refused, however late it comes.
   claim if succeeds {
     result.accepts_mail_from(result.hub.machine, run)
@@ -232,7 +263,7 @@ pub fn live_through(store_count: Int, events: [(Int, Event)], run: Int) -> Group
 
   var group = Group.new(store_count, proof_only(run))
   for (address, event) in events {
-    invariant group.is_sound(run)
+    invariant group.is_sound(run) and group.keeps_going(run)
 
     group.step(address, event, proof_only(run)) catch _ {}
   }
@@ -284,5 +315,73 @@ spec fn Group.accepts(self, message: Message) -> Bool {
 spec fn Store.has_readable_log(self, run: Int) -> Bool {
   every record in @machine.disk {
     record.run >= 1 and (record.run != run or fits_store_log(record, @machine.disk))
+  }
+}
+
+spec fn Group.keeps_going(self, run: Int) -> Bool {
+  @hub.is_attended(run)
+    and @hub.accepts_reports(run)
+    and every store in @stores { store.is_attended(run) and store.accepts_reports(run) }
+}
+
+// Whatever the run is waiting for, the caller has been asked for it, or has a timer running.
+spec fn Store.is_attended(self, run: Int) -> Bool {
+  pending = @machine.pending
+  @machine.is_releasing(@node.horizon) and match @node.phase(run) {
+    :unknown | :released => true
+    :preparing => pending.has(:prepare(run)) and pending.has(:set_timer(run))
+    :promising => @machine.is_writing(:promised, run)
+    :saving(:commit) => @machine.is_writing(:committed, run)
+    :saving(:abort) | :refusing => @machine.is_writing(:aborted, run)
+    :applying(:commit) => pending.has(:commit(run))
+    :applying(:abort) => pending.has(:abort(run))
+    :in_doubt | :finished(_) => pending.has(:set_timer(run))
+  }
+}
+
+spec fn Hub.is_attended(self, run: Int) -> Bool {
+  pending = @machine.pending
+  @machine.is_releasing(@node.horizon) and match @node.stage(run) {
+    :unknown | :released => true
+    :starting => @machine.is_writing(:begun, run)
+    :voting => pending.has(:set_timer(run))
+    :saving_commit => @machine.is_writing(:committed, run)
+    :decided(outcome) => (not @node.awaits(run, 0)
+        or pending.has(if outcome is :commit { :commit(run) } else { :abort(run) }))
+      and every store in 1..=@node.seat.store_count {
+        not @node.awaits(run, store) or pending.has(:set_timer(run))
+      }
+  }
+}
+
+spec fn Machine.is_writing(self, kind: RecordKind, run: Int) -> Bool {
+  @pending.has(:write(Record { kind, run }))
+}
+
+// The runs that the node has closed are released, or their `released` record is being written.
+spec fn Machine.is_releasing(self, horizon: Horizon) -> Bool {
+  horizon.saved == horizon.closed or @is_writing(:released, horizon.closed)
+}
+
+spec fn Store.accepts_reports(self, run: Int) -> Bool {
+  every action in @machine.pending {
+    match action {
+      :write(record) => record.run != run or @node.accepts_write(record)
+      :prepare(asked) => asked != run or @node.accepts_vote(run)
+      :commit(asked) | :abort(asked) => asked != run or @node.phase(run) is :applying(_)
+      :send(_) | :set_timer(_) | :release(_) => true
+    }
+  }
+}
+
+spec fn Hub.accepts_reports(self, run: Int) -> Bool {
+  every action in @machine.pending {
+    match action {
+      :write(record) => record.run != run or @node.accepts_write(record)
+      :prepare(_) => false
+      :commit(asked) | :abort(asked) =>
+        asked != run or @node.stage(run) is :decided(_) and @node.awaits(run, 0)
+      :send(_) | :set_timer(_) | :release(_) => true
+    }
   }
 }

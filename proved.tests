@@ -43,3 +43,20 @@ test "in the model, a crash may or may not lose an unconfirmed write" {
   (crash, outcome) = each((lost, Outcome.abort), (kept, Outcome.commit))
   expect live_through(2, all_promise() + crash, 7).hub.node.stage(7) == :decided(outcome)
 }
+
+test "in the model, an action stops being pending once it's reported on" {
+  var events = at(0, :begin(7)) + write(0, :begun) + deliver(:prepare, 0, 1)
+  expect live_through(1, events, 7).stores[0].machine.pending == [:prepare(7), :set_timer(7)]
+
+  events += at(1, :vote(7, :yes)) + at(1, :time_out(7))
+  expect live_through(1, events, 7).stores[0].machine.pending == [:write(record(:promised))]
+
+  events += at(1, :restart([]))
+  expect live_through(1, events, 7).stores[0].machine.pending == []
+}
+
+test "in the model, a timer may abandon a run, and a store may refuse one" {
+  refusal = deliver(:prepare, 0, 1) + at(1, :vote(7, :no)) + write(1, :aborted) + deliver(:no, 1, 0)
+  events = at(0, :begin(7)) + write(0, :begun) + each(at(0, :time_out(7)), refusal)
+  expect live_through(2, events, 7).hub.node.stage(7) == :decided(:abort)
+}

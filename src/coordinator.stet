@@ -146,11 +146,7 @@ export fn Coordinator.written(edit self, record: Record) -> List<Action> fails P
     else => @keeps(old self, record.run)
   }
 
-  claim succeeds == match (record.kind, (old self).stage(record.run)) {
-    (:begun, :starting) | (:committed, :saving_commit) | (:released, :released) => true
-    else => false
-  }
-
+  claim succeeds == (old self).accepts_write(record)
   claim if succeeds { @follows_up(old self, record.run, result) }
   claim if succeeds and record.kind is :released {
     @horizon.saved >= record.run
@@ -293,6 +289,10 @@ fn Coordinator.replay(edit self, record: Record) fails Problem {
 
 // Repeats the decision on each open run.
 fn Coordinator.resume(self) -> List<Action> {
+  proved require every run: Int {
+    @stage(run) is not :decided(_) or @awaits(run, coordinator_address)
+  }
+
   claim every action in result { @may_ask(action) }
   claim every run: Int { @stage(run) is not :decided(_) or @pursues(run, result) }
   claim @horizon.saved == 0 or result.has(:release(@horizon.saved))
@@ -418,8 +418,8 @@ pub spec fn Coordinator.may_ask(self, action: Action) -> Bool {
       :yes | :no | :ask | :done => false
     }
     :prepare(_) => false
-    :commit(run) => @stage(run) is :decided(:commit)
-    :abort(run) => @stage(run) is :decided(:abort)
+    :commit(run) => @stage(run) is :decided(:commit) and @awaits(run, coordinator_address)
+    :abort(run) => @stage(run) is :decided(:abort) and @awaits(run, coordinator_address)
     :release(run) => run <= @horizon.saved
     :set_timer(_) => true
   }
@@ -430,7 +430,7 @@ pub spec fn Coordinator.pursues(self, run: Int, actions: [Action]) -> Bool {
   match @stage(run) {
     :unknown | :released => true
     :starting => writes(actions, :begun, run)
-    :voting => @chases(run, :prepare, actions)
+    :voting => @chases(run, :prepare, actions) and actions.has(:set_timer(run))
     :saving_commit => writes(actions, :committed, run)
     :decided(:commit) => @chases(run, :commit, actions) and actions.has(:commit(run))
     :decided(:abort) => @chases(run, :abort, actions) and actions.has(:abort(run))
@@ -448,6 +448,13 @@ pub spec fn Coordinator.chases(self, run: Int, kind: MessageKind, actions: [Acti
 // A run that has reached a new stage is pursued.
 pub spec fn Coordinator.follows_up(self, before: Coordinator, run: Int, actions: [Action]) -> Bool {
   @stage(run) == before.stage(run) or @pursues(run, actions)
+}
+
+pub spec fn Coordinator.accepts_write(self, record: Record) -> Bool {
+  match (record.kind, @stage(record.run)) {
+    (:begun, :starting) | (:committed, :saving_commit) | (:released, :released) => true
+    else => false
+  }
 }
 
 // A message is only refused if no store could have sent it, given how far its run has got.
@@ -531,7 +538,7 @@ pub spec fn Coordinator.has_counted_done(
   if before.stage(run) is :unknown { return @stage(run) is :released }
 
   before.stage(run) is :decided(_)
-    and (@stage(run) == before.stage(run) or @stage(run) is :released)
+    and (@stage(run) is :released or run == finished_run and @stage(run) == before.stage(run))
     and every other in 0..=@seat.store_count {
       (run == finished_run and other == address)
         or not before.awaits(run, other)

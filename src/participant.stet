@@ -109,14 +109,8 @@ export fn Participant.vote(edit self, run: Int, vote: Vote) -> List<Action> fail
     (_, before) => before
   }
 
+  claim succeeds == (old self).accepts_vote(run)
   claim if succeeds { @follows_up(old self, run, result) }
-
-  // A vote that was asked for is accepted, even if the run has been abandoned since.
-  claim succeeds == match (old self).phase(run) {
-    :preparing | :refusing | :released => true
-    :saving(outcome) | :applying(outcome) | :finished(outcome) => outcome is :abort
-    :unknown | :promising | :in_doubt => false
-  }
 
   check_run(run)
   match (vote, @phase(run)) {
@@ -459,6 +453,15 @@ pub spec fn Participant.resumes(self, run: Int, actions: [Action]) -> Bool {
     and (@phase(run) is not :in_doubt
       or @seat.tells(actions, :ask, run, coordinator_address)
         and @seat.tells_every_store(actions, :ask, run))
+}
+
+// A vote that was asked for is accepted, even if the run has been abandoned since.
+pub spec fn Participant.accepts_vote(self, run: Int) -> Bool {
+  match @phase(run) {
+    :preparing | :refusing | :released => true
+    :saving(outcome) | :applying(outcome) | :finished(outcome) => outcome is :abort
+    :unknown | :promising | :in_doubt => false
+  }
 }
 
 pub spec fn Participant.accepts_write(self, record: Record) -> Bool {

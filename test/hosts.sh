@@ -15,5 +15,8 @@ compile() {
 compile payroll
 sh hosts/c/payroll_test.sh "$work/payroll" "$work/payroll-data"
 
+compile payroll_disk_test
+"$work/payroll_disk_test" "$work/disk-data"
+
 compile api_test
 "$work/api_test"

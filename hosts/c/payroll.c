@@ -83,6 +83,10 @@ static void create_file(int folder, FileName name) {
   sync_file(folder);
 }
 
+static void write_record(int address, twophase_Record record) {
+  create_file(logs[address], file_name(record.run, record_names[record.kind]));
+}
+
 static twophase_Record parse_record(const char *name) {
   int64_t run = strtoll(name, NULL, 10);
   for (size_t kind = 0; kind < sizeof record_names / sizeof *record_names; kind++) {
@@ -212,7 +216,7 @@ static void prepare(int address, int64_t run) {
 static void carry_out(int address, twophase_Action action) {
   switch (action.kind) {
     case twophase_Action_write:
-      create_file(logs[address], file_name(action.write.run, record_names[action.write.kind]));
+      write_record(address, action.write);
       queue_result(address, REPORT(address, written, &action.write));
       break;
     case twophase_Action_send:
@@ -260,9 +264,11 @@ static void start_node(int root, int address) {
   logs[address] = open_folder(folders[address], "log");
 
   // The library counts these records as confirmed, and the last process may not have synced them.
-  sync_file(logs[address]);
+  // Syncing the folder would only save their names, so each one is written again.
   size_t count;
   twophase_Record *records = read_log(address, &count);
+  for (size_t i = 0; i < count; i++) write_record(address, records[i]);
+
   twophase_RecordSlice log = {records, count};
   if (address == COORDINATOR) {
     twophase_StartedCoordinatorOrProblem started = twophase_Coordinator_start(STORE_COUNT, log);
@@ -340,4 +346,5 @@ int main(int argc, char **argv) {
 
   twophase_drop_Coordinator(&coordinator);
   for (int store = 1; store <= STORE_COUNT; store++) twophase_drop_Participant(&stores[store]);
+  return 0;
 }

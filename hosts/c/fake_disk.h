@@ -104,3 +104,32 @@ static void remove_tree(const char *path) {
 
   must(!exists(path) || remove(path) == 0, path);
 }
+
+// Undoes about this many in a hundred of the unsynced changes in and under a folder. What's left
+// is then safe. In a log, each name fares by itself. Elsewhere they fare together, as the two
+// halves of a rename do.
+static void cut_power(const char *folder, int loss_percent) {
+  bool is_log = strstr(folder, "/log") != NULL, is_lost = rand() % 100 < loss_percent;
+  Names current = list(folder), synced = synced_names(folder);
+  for (int i = 0; i < synced.count; i++) {
+    if (is_log) is_lost = rand() % 100 < loss_percent;
+    if (has_name(current, synced.at[i]) || !is_lost) continue;
+    must(close(creat(join(folder, synced.at[i]).text, 0700)) == 0, synced.at[i]);
+  }
+
+  for (int i = 0; i < current.count; i++) {
+    if (is_log) is_lost = rand() % 100 < loss_percent;
+    Path path = join(folder, current.at[i]);
+    bool is_synced = has_name(synced, current.at[i]) && (mode_of(path.text) & S_IXUSR);
+    if (!is_synced && is_lost) {
+      remove_tree(path.text);
+    } else if (S_ISDIR(mode_of(path.text))) {
+      cut_power(path.text, loss_percent);
+    } else {
+      must(chmod(path.text, 0700) == 0, path.text);
+    }
+  }
+
+  int file = open(folder, O_RDONLY | O_DIRECTORY);
+  must(fake_sync(file) == 0 && close(file) == 0, folder);
+}

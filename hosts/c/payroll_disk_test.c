@@ -187,14 +187,25 @@ static void expect_names(Path folder, const char *expected) {
   expect(strcmp(found, expected) == 0, "the run ends the same way everywhere", detail);
 }
 
-static void expect_ending(Ending ending) {
+static void expect_ending(Ending ending, bool follows_run_6) {
   for (int address = 0; address < NODE_COUNT; address++) {
-    const char *files = ending == POSTED                                ? "7.posted log "
-                        : ending == ABANDONED && address == COORDINATOR ? "7.abandoned log "
-                                                                        : "log ";
+    const char *outcome = ending == POSTED                                ? "7.posted "
+                          : ending == ABANDONED && address == COORDINATOR ? "7.abandoned "
+                                                                          : "";
+    char files[40];
+    snprintf(files, sizeof files, "%s%slog ", follows_run_6 ? "6.posted " : "", outcome);
     expect_names(node_folder(address), files);
-    expect_names(log_folder(address), ending == NEVER_BEGUN ? "" : "7.released ");
+    expect_names(log_folder(address),
+                 ending != NEVER_BEGUN ? "7.released " : follows_run_6 ? "6.released " : "");
   }
+}
+
+static bool is_posted_anywhere(void) {
+  for (int address = 0; address < NODE_COUNT; address++) {
+    if (exists(run_file(address, 7, "posted").text)) return true;
+  }
+
+  return false;
 }
 
 // ---- The tests ----
@@ -207,13 +218,38 @@ static void test_stopping(FaultKind kind, char *refuser) {
     wipe_disk();
     if (!run_into((Fault){kind, at}, "7", refuser)) {
       expect(at > 30, "the program syncs as it goes", "");
-      expect_ending(refuser ? ABANDONED : POSTED);
+      expect_ending(refuser ? ABANDONED : POSTED, false);
       return;
     }
 
     Ending ending = ending_on_disk();
     run_to_end(NULL, NULL);
-    expect_ending(ending);
+    expect_ending(ending, false);
+  }
+}
+
+// Cuts the power at each sync in turn and after the last, and again somewhere in the recovery.
+// After an earlier run, the cut may also bring back records that were deleted.
+static void test_power_cuts(int loss_percent, char *refuser, bool follows_run_6) {
+  bool was_cut_short = true;
+  for (int at = 1; was_cut_short; at++) {
+    snprintf(scenario, sizeof scenario, "a cut at sync %d that loses %d%%, with %s refusing%s", at,
+             loss_percent, refuser ? refuser : "nobody", follows_run_6 ? ", after run 6" : "");
+    srand(at);
+    wipe_disk();
+    if (follows_run_6) run_to_end("6", NULL);
+
+    was_cut_short = run_into((Fault){KILL, at}, "7", refuser);
+    bool was_posted = is_posted_anywhere();
+    cut_power("disk", loss_percent);
+    Ending ending = ending_on_disk();
+    expect(!was_posted || ending == POSTED, "a run that was posted anywhere stays posted", "");
+    expect(was_cut_short || ending == (refuser ? ABANDONED : POSTED), "a finished run is kept", "");
+
+    run_into((Fault){KILL, 1 + rand() % 50}, NULL, NULL);
+    cut_power("disk", loss_percent);
+    run_to_end(NULL, NULL);
+    expect_ending(ending, follows_run_6);
   }
 }
 
@@ -224,5 +260,9 @@ int main(int argc, char **argv) {
   for (int i = 0; i < 2; i++) {
     test_stopping(KILL, refusers[i]);
     test_stopping(SYNC_ERROR, refusers[i]);
+    for (int loss_percent = 50; loss_percent <= 100; loss_percent += 50) {
+      test_power_cuts(loss_percent, refusers[i], false);
+      test_power_cuts(loss_percent, refusers[i], true);
+    }
   }
 }

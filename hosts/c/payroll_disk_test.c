@@ -7,6 +7,7 @@
 #include "fake_disk.h"
 
 #include <errno.h>
+#include <signal.h>
 #include <sys/wait.h>
 
 static int faulty_sync(int file);
@@ -36,7 +37,7 @@ static void check_applied(const void *node, int64_t run);
 #include "payroll.c"
 #undef main
 
-enum { KILLED = 40, TEST_FAILED = 41 };
+enum { KILLED = 40, PAUSED, TEST_FAILED };
 
 static char scenario[200];
 
@@ -99,8 +100,8 @@ static void check_applied(const void *node, int64_t run) {
 
 // ---- Running the program ----
 
-// What goes wrong in place of one sync. They count from 1.
-typedef enum { NO_FAULT, KILL, SYNC_ERROR } FaultKind;
+// What goes wrong at one sync. They count from 1.
+typedef enum { NO_FAULT, KILL, SYNC_ERROR, PAUSE } FaultKind;
 typedef struct { FaultKind kind; int at_sync; } Fault;
 
 static Fault fault;
@@ -108,6 +109,7 @@ static Fault fault;
 static int faulty_sync(int file) {
   if (--fault.at_sync != 0) return fake_sync(file);
   if (fault.kind == KILL) _exit(KILLED);
+  if (fault.kind == PAUSE) return raise(SIGSTOP) == 0 ? fake_sync(file) : -1;
   errno = EIO;
   return -1;
 }
@@ -129,10 +131,11 @@ static pid_t start_payroll(Fault planned, char *run, char *refuser) {
   exit(status);
 }
 
-// Returns the exit status, or -1 for a signal.
+// Returns the exit status, PAUSED, or -1 if a signal ended the child.
 static int wait_for(pid_t child) {
   int status;
-  must(waitpid(child, &status, 0) == child, "wait");
+  must(waitpid(child, &status, WUNTRACED) == child, "wait");
+  if (WIFSTOPPED(status)) return PAUSED;
   return WIFEXITED(status) ? WEXITSTATUS(status) : -1;
 }
 
@@ -253,6 +256,31 @@ static void test_power_cuts(int loss_percent, char *refuser, bool follows_run_6)
   }
 }
 
+// Starts a second process while the first is paused at each sync in turn. Sync 1 is left out, as
+// it's part of making the folder that the lock goes in.
+static void test_second_process(void) {
+  for (int at = 2;; at++) {
+    snprintf(scenario, sizeof scenario, "a second process at sync %d", at);
+    wipe_disk();
+    pid_t first = start_payroll((Fault){PAUSE, at}, "7", NULL);
+    int status = wait_for(first);
+    if (status != PAUSED) {
+      expect(status == 0 && at > 30, "the first process succeeds", last_errors());
+      return;
+    }
+
+    // Nothing is expected until the first has ended, so that a failure can't leave it paused.
+    int second_status = wait_for(start_payroll((Fault){NO_FAULT, 0}, "8", NULL));
+    must(kill(first, SIGCONT) == 0, "continue");
+    status = wait_for(first);
+
+    bool is_locked_out = second_status == 1 && strncmp(last_errors(), "lock: ", 6) == 0;
+    expect(is_locked_out, "the second process is locked out", last_errors());
+    expect(status == 0, "the first process carries on", last_errors());
+    expect_ending(POSTED, false);
+  }
+}
+
 int main(int argc, char **argv) {
   must(argc == 2 && mkdir(argv[1], 0777) == 0 && chdir(argv[1]) == 0, "the test's folder");
 
@@ -265,4 +293,6 @@ int main(int argc, char **argv) {
       test_power_cuts(loss_percent, refusers[i], true);
     }
   }
+
+  test_second_process();
 }

@@ -312,6 +312,7 @@ fn Coordinator.resume(self) -> List<Action> {
 
 fn Coordinator.count_promise(edit self, run: Int, store: Int) -> List<Action> {
   proved require @stage(run) is :voting
+  claim never panics
 
   edit progress = @runs.get(run) else panic("a run that's being voted on is open")
   progress.waiting_for.swap_remove(store)
@@ -337,6 +338,7 @@ fn Coordinator.announce(self, run: Int, outcome: Outcome) -> List<Action> {
 
 fn Coordinator.remind(self, run: Int, outcome: Outcome) -> List<Action> {
   proved require @stage(run) == :decided(outcome)
+  claim never panics
 
   progress = @runs.get(run) else panic("a decided run is open")
   if progress.waiting_for.is_empty() { return [] }
@@ -347,6 +349,7 @@ fn Coordinator.remind(self, run: Int, outcome: Outcome) -> List<Action> {
 
 fn Coordinator.count_done(edit self, run: Int, store: Int) -> List<Action> {
   proved require @stage(run) is :decided(_)
+  claim never panics
 
   edit progress = @runs.get(run) else panic("a decided run is open")
   progress.waiting_for.swap_remove(store)
@@ -355,6 +358,7 @@ fn Coordinator.count_done(edit self, run: Int, store: Int) -> List<Action> {
 
 // Forgets the oldest runs, as far as they're over.
 fn Coordinator.close_old_runs(edit self) -> List<Action> {
+  claim terminates
   claim every action in result { @may_ask(action) }
   claim @seat == old @seat and @horizon.follows_closing(old @horizon)
   claim every run: Int {
@@ -366,6 +370,8 @@ fn Coordinator.close_old_runs(edit self) -> List<Action> {
 
   was_closed = @horizon.closed
   while @runs.first() is some(oldest) and oldest.value.is_over() {
+    decreases @runs.entries().size
+
     @horizon.closed = oldest.key
     _ = @runs.pop_first()
   }

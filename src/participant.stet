@@ -351,8 +351,12 @@ fn Participant.answer(edit self, run: Int, asker: Int) -> List<Action> {
 // Forgets the oldest runs, up to `through`. It stops at one that the caller is still applying,
 // which will ask to be released by saying `done`.
 fn Participant.close_old_runs(edit self, through: Int) -> List<Action> {
+  claim terminates
+
   was_closed = @horizon.closed
   while @runs.first() is some(oldest) and oldest.key <= through and oldest.value is :finished(_) {
+    decreases @runs.entries().size
+
     @horizon.closed = oldest.key
     _ = @runs.pop_first()
   }

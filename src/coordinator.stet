@@ -420,7 +420,7 @@ pub spec fn Coordinator.may_ask(self, action: Action) -> Bool {
       :prepare => @stage(message.run) is :voting
       :commit => @stage(message.run) is :decided(:commit)
       :abort => @stage(message.run) is :decided(:abort)
-      :release => message.run <= @horizon.saved
+      :release => 1 <= message.run <= @horizon.saved
       :yes | :no | :ask | :done => false
     }
     :prepare(_) => false

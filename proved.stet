@@ -85,6 +85,8 @@ fn Store.step(edit self, event: Event, run: ProofOnly<Int>, facts: ProofOnly<Fac
   proved require event is not :deliver(message) or is_honest(message, run, facts)
   claim @is_sound(run, Facts { ..facts, is_doomed: facts.is_doomed or @has_refused(run) })
   claim @extends(old self, run)
+
+  // Taking one kind of event at a time keeps these searches short.
   claim if (old self).is_attended(run) { @is_attended(run) } by { cases event }
   claim if (old self).accepts_reports(run) { @accepts_reports(run) } by { cases event }
 
@@ -122,8 +124,10 @@ fn Store.step(edit self, event: Event, run: ProofOnly<Int>, facts: ProofOnly<Fac
 fn Hub.step(edit self, event: Event, run: ProofOnly<Int>, stores: [Store]) {
   proved require @is_sound(run, stores)
   proved require event is not :deliver(message) or is_true_of_sender(message, run, stores)
-  claim @is_sound(run, stores) by { cases event }
+  claim @is_sound(run, stores)
   claim @extends(old self, run)
+
+  // Taking one kind of event at a time keeps these searches short.
   claim if (old self).is_attended(run) { @is_attended(run) } by { cases event }
   claim if (old self).accepts_reports(run) { @accepts_reports(run) } by { cases event }
 
@@ -156,6 +160,12 @@ fn Hub.step(edit self, event: Event, run: ProofOnly<Int>, stores: [Store]) {
   }
 
   @machine.note(actions)
+
+  // The invariant is much quicker to prove a part at a time.
+  prove @machine.supports(@node.horizon) by { cases event }
+  prove @has_sound_stage(run) by { cases event }
+  prove every at, store in stores { @has_sound_view(run, at + 1, store) } by { cases event }
+  prove every action in @machine.history { @backs(action, run) } by { cases event }
 }
 
 // The store at address n is `stores[n - 1]`.

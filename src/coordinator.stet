@@ -82,6 +82,7 @@ export fn Coordinator.start(store_count: Int, log: [Record]) -> StartedCoordinat
   horizon = Horizon.of(log)
   var node = Coordinator { seat, runs: SortedMap.new(), last_run: horizon.closed, horizon }
   for at, record in log {
+    // Each run stands where the records that have been read so far leave it.
     invariant every run: Int { run <= horizon.closed or node.is_restored(log[..at], run) }
 
     node.replay(record)

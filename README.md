@@ -21,7 +21,7 @@ coordinator to come back, as in any two-phase commit.
     out/payroll out/data                       # Restarts from the logs, and finishes it.
 
 [hosts/c/payroll.c](hosts/c/payroll.c) is the caller to start from, and out/twophase.h describes
-each call.
+each call. That caller locks its folder, so a second process on the same one stops with an error.
 
 ## Calling it
 
@@ -54,8 +54,8 @@ The guarantees depend on your program doing its part:
   library has no checksums. A `kind` that doesn't exist ends the process, as running out of memory
   does, unless the call is inside `twophase_TRY`.
 - If a write fails, retry it or restart the node, since it may have reached the disk.
-- Before `start`, make sure that the old process and its writes have ended, and sync the log. Don't
-  report on actions from before the restart.
+- Before `start`, make sure that the old process and its writes have ended, and sync the log: its
+  files as well as their folder. Don't report on actions from before the restart.
 - Make `prepare`, `commit` and `abort` safe to repeat. Finish or cancel a run's `prepare` before you
   report its `abort` as applied.
 - Give every node the same number of stores, and use each node from one thread at a time.
@@ -69,19 +69,43 @@ messages. It assumes the duties above, and proves that:
 - A run is posted only if every store has logged its promise.
 - A yes vote or a commit decision is sent only once its record is on the sender's disk.
 - No node releases a run that the coordinator logged until every node has carried out its outcome.
+- No message that one node sends another is ever refused, however late it comes, and every node can
+  restart from its log.
+- No node forgets an open run. The write, vote or outcome that it needs from its caller has been
+  asked for, and while it needs an answer from another node, its timer is set. The first report on
+  such an action is never refused.
 
-It's also proved of each call that:
+It's also proved of each call, in a group of any size, that:
 - A store promises only when its caller votes yes.
 - A timeout never changes a run that the store has voted yes on. Only a message ends its doubt.
+- At each timeout and restart, a store in doubt asks every other node, and the coordinator repeats
+  its decision to every store that hasn't said it's done.
+- A store that has logged the outcome of an open run gives it to any peer that asks, and so does
+  the coordinator once it has decided. A store that's told the outcome goes on to log and apply it.
+- The coordinator counts each `yes` and `done` that it's waiting for. The last `yes` starts the
+  commit, and a run is released once it and all earlier ones are over everywhere. A store that
+  missed the release gets it again when it repeats its `done`.
+- Every message is addressed to another node of the group.
 - A refused call changes nothing.
 - No index or sum in the library's own code can fail.
 
+The proofs stop at the Stet source. They take Stet's own libraries as right, and they know where a
+run stands from `stage` and `phase`. They leave out running out of memory, and the C interface,
+which checks each `kind` as the call is made.
+
 ## What's only tested
 
-Those proofs say what can't happen. That runs do finish is only tested: that a run with no faults
-is posted, that a peer ends a store's doubt, and that once the faults stop every run ends and its
-records go. The tests simulate groups of one to three stores, with several runs at once.
+Each step towards the end of a run is proved, but that the steps add up is only tested: that a run
+with no faults is posted, that a peer ends a store's doubt, and that once the faults stop every run
+ends and its records go. So is that no write, vote or outcome is asked for twice between restarts.
+The tests simulate groups of up to five stores under random faults, with several runs at once. In a
+group of six, each store in turn is the only one to hear a decision, or misses a run altogether.
 
-The C interface and the payroll program are only tested too. That program is crashed after each
-action in turn, though the power is never really cut. The built library is tried with a million
-open runs, and with 100,000 stores.
+The C interface is only tested too. The built library is tried with a million open runs, and with
+100,000 stores, the last of which catches up after a restart, and after each kind of timeout.
+
+So is the payroll program, which is crashed after each action in turn.
+[hosts/c/payroll_disk_test.c](hosts/c/payroll_disk_test.c) also runs it on a disk that only keeps
+what was synced, and checks that whatever it reports to the library is safe there. At each sync in
+turn, it kills the program, fails the sync, cuts the power or starts a second process. That disk is
+a model, and no real one has had its power cut.

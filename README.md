@@ -83,8 +83,8 @@ It's also proved of each call, in a group of any size, that:
 - A store that has logged the outcome of an open run gives it to any peer that asks, and so does
   the coordinator once it has decided. A store that's told the outcome goes on to log and apply it.
 - The coordinator counts each `yes` and `done` that it's waiting for. The last `yes` starts the
-  commit, and a run is released once it and all earlier ones are over everywhere. A store that
-  missed the release gets it again when it repeats its `done`.
+  commit. Once every node has reported a run and all earlier ones done, it logs their release, and
+  then tells every store. A store that misses that is told again when it repeats its `done`.
 - Every message is addressed to another node of the group.
 - A refused call changes nothing.
 - No index or sum in the library's own code can fail.
@@ -95,11 +95,12 @@ which checks each `kind` as the call is made.
 
 ## What's only tested
 
-Each step towards the end of a run is proved, but that the steps add up is only tested: that a run
-with no faults is posted, that a peer ends a store's doubt, and that once the faults stop every run
-ends and its records go. So is that no write, vote or outcome is asked for twice between restarts.
-The tests simulate groups of up to five stores under random faults, with several runs at once. In a
-group of six, each store in turn is the only one to hear a decision, or misses a run altogether.
+Those proofs cover single steps towards a run's end. That the steps add up is only tested: that a
+run with no faults is posted, that a peer ends a store's doubt, and that once the faults stop every
+run ends and its records go. So is that no write, vote or outcome is asked for twice between
+restarts. The tests simulate groups of up to five stores under random faults, with several runs at
+once. In a group of six, each store in turn is the only one to hear a decision, or misses a run
+altogether.
 
 The C interface is only tested too. The built library is tried with a million open runs, and with
 100,000 stores, the last of which catches up after a restart, and after each kind of timeout.

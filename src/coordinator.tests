@@ -60,6 +60,14 @@ test "a missing vote abandons the run" {
   expect node.receive(from(2, :ask)) == [to(2, :abort)]
 }
 
+test "a timeout just after `begin` abandons the run, once its number is logged" {
+  var node = Coordinator.start(2, []).node
+  _ = node.begin(7)
+  for _ in 0..each(1, 2) { expect node.timeout(7) == [] }
+  expect node.written(Record { kind: :begun, run: 7 })
+    == [to(1, :abort), to(2, :abort), :abort(7), :set_timer(7)]
+}
+
 test "while a commit is being logged, it's neither revealed nor abandoned" {
   var node = saving_commit()
   expect node.timeout(7) == []

@@ -77,7 +77,13 @@ fn Machine.save(edit self, record: Record) {
   if @recent.has(:write(record)) { @disk.push(record) }
 }
 
-pub data Hub { node: Coordinator, machine: Machine }
+pub data Hub {
+  node: Coordinator,
+  machine: Machine,
+  // The runs that have had a timeout after they were begun, and before their votes were all in.
+  canceled: List<Int> = [],
+}
+
 pub data Store { node: Participant, machine: Machine }
 
 fn Store.step(edit self, event: Event, run: ProofOnly<Int>, facts: ProofOnly<Facts>) {
@@ -135,14 +141,23 @@ fn Hub.step(edit self, event: Event, run: ProofOnly<Int>, stores: [Store]) {
 
   @machine.tick_off(event)
   actions = match event {
-    :begin(new_run) => @node.begin(new_run)
+    :begin(new_run) => {
+      actions = @node.begin(new_run)
+
+      // If a crash loses a run's `begun` record, its number can go to a new run.
+      @canceled.retain(other => other != new_run)
+      actions
+    }
     :vote(..) => return
     :apply(finished) => {
       actions = @node.applied(finished)
       @machine.applied.push(finished)
       actions
     }
-    :time_out(late) => @node.timeout(late)
+    :time_out(late) => {
+      if @node.stage(late) is :starting | :voting { @canceled.push(late) }
+      @node.timeout(late)
+    }
     :save(record) => {
       @machine.save(record)
       return
@@ -164,6 +179,7 @@ fn Hub.step(edit self, event: Event, run: ProofOnly<Int>, stores: [Store]) {
   // The invariant is much quicker to prove a part at a time.
   prove @machine.supports(@node.horizon) by { cases event }
   prove @has_sound_stage(run) by { cases event }
+  prove @honors_cancel(run) by { cases event }
   prove every at, store in stores { @has_sound_view(run, at + 1, store) } by { cases event }
   prove every action in @machine.history { @backs(action, run) } by { cases event }
 }
@@ -238,6 +254,9 @@ pub fn live_through(store_count: Int, events: [(Int, Event)], run: Int) -> Group
 
   // A run is posted only if every store has logged its promise.
   claim if succeeds and result.has_ordered(:commit(run)) { result.have_all_promised(run) }
+
+  // A run that was canceled is never posted.
+  claim if succeeds and result.hub.canceled.has(run) { not result.has_ordered(:commit(run)) }
 
   // A yes or a commit is sent only once its record is on the sender's disk.
   claim if succeeds {

@@ -55,6 +55,13 @@ test "in the model, an action stops being pending once it's reported on" {
   expect live_through(1, events, 7).stores[0].machine.pending == []
 }
 
+test "in the model, a timeout only counts as canceling a run until its votes are in" {
+  begun = at(0, :begin(7))
+  cancel = at(0, :time_out(7))
+  expect live_through(2, each(begun, begun + write(0, :begun)) + cancel, 7).hub.canceled == [7]
+  expect live_through(2, each(cancel + begun, all_promise() + cancel), 7).hub.canceled == []
+}
+
 test "in the model, a timer may abandon a run, and a store may refuse one" {
   refusal = deliver(:prepare, 0, 1) + at(1, :vote(7, :no)) + write(1, :aborted) + deliver(:no, 1, 0)
   events = at(0, :begin(7)) + write(0, :begun) + each(at(0, :time_out(7)), refusal)

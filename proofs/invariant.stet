@@ -153,6 +153,7 @@ spec fn Hub.is_sound(self, run: Int, stores: [Store]) -> Bool {
     and @node.seat.store_count == stores.size
     and @machine.supports(@node.horizon)
     and @has_sound_stage(run)
+    and @honors_cancel(run)
     and (not @machine.may_have(:committed, run) or @machine.has(:begun, run))
     and (every record in @machine.disk { fits_coordinator_log(record) })
     and (every action in @machine.recent {
@@ -175,6 +176,13 @@ spec fn Hub.has_sound_stage(self, run: Int) -> Bool {
     :decided(:abort) => @has_abandoned(run) and (@node.awaits(run, 0) or is_applied)
     :released => not may_begin or is_applied
   }
+}
+
+// A canceled run has no `committed` record, and isn't on its way to one.
+spec fn Hub.honors_cancel(self, run: Int) -> Bool {
+  not @canceled.has(run)
+    or not @machine.may_have(:committed, run)
+      and @node.stage(run) is not (:starting | :voting | :saving_commit)
 }
 
 // What the coordinator believes about a store is true.

@@ -17,7 +17,7 @@
 
 ## Other rules that a user would notice
 - The coordinator asks for each vote once. If its timer goes off before all are in, it abandons the
-  run, so calling `timeout` early is also how to cancel one.
+  run, so calling `timeout` early is also how to cancel one. That works from the moment of `begin`.
 - A store that hasn't voted gives up when its timer goes off, or when a peer in doubt asks it. A
   vote that comes after that is ignored.
 - A coordinator that restarts abandons every run that has no `committed` record.

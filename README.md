@@ -32,6 +32,7 @@ The coordinator's address is 0, and the stores' are 1 to n. Each name below begi
 |-|-|
 | The program starts, for the first time or after a crash | `start`, with the records in its log |
 | There's a run to post (coordinator only) | `begin`, with a number above `highest_run` |
+| A run is to be canceled (coordinator only) | `timeout`, which is too late once every vote is in |
 | A message arrives | `receive` |
 
 Those calls, and the ones below, return a list of actions or a problem. Carry the actions out in
@@ -67,6 +68,7 @@ votes, timeouts, crashes, unconfirmed writes, partial deletions, and lost, late 
 messages. It assumes the duties above, and proves that:
 - No two nodes are ever told to carry out opposite outcomes for one run, and no node is told both.
 - A run is posted only if every store has logged its promise.
+- A run is never posted if the coordinator had a `timeout` for it between `begin` and the last vote.
 - A yes vote or a commit decision is sent only once its record is on the sender's disk.
 - No node releases a run that the coordinator logged until every node has carried out its outcome.
 - No message that one node sends another is ever refused, however late it comes, and every node can

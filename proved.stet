@@ -372,7 +372,7 @@ spec fn Hub.is_attended(self, run: Int) -> Bool {
   pending = @machine.pending
   @machine.is_releasing(@node.horizon) and match @node.stage(run) {
     :unknown | :released => true
-    :starting => @machine.is_writing(:begun, run)
+    :starting | :canceling => @machine.is_writing(:begun, run)
     :voting => pending.has(:set_timer(run))
     :saving_commit => @machine.is_writing(:committed, run)
     :decided(outcome) => (not @node.awaits(run, 0)

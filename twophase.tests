@@ -238,11 +238,16 @@ test "the rules hold through any faults, and every run ends once they stop" (see
       continue
     }
 
-    match group.rng.below(4) {
+    match group.rng.below(5) {
       0 => group.crash(group.rng.below(group.store_count + 1))
       1 => if group.rng.choice(echoes) is some(echo) { group.chores.push(echo) }
       2 => if group.chores.find_where(chore => chore.action is :send(_)) is some(at) {
         _ = group.chores.swap_remove(at)
+      }
+      // A timeout is safe at any moment, even for a run that has no timer or hasn't begun.
+      3 => {
+        run = max(1, (group.logged_runs.keys().max() else 0) + 2 - group.rng.below(4))
+        group.report(group.rng.below(group.store_count + 1), :timeout(run))
       }
       else => if group.chores.find_where(chore => chore.action is :set_timer(_)) is some(at) {
         group.carry_out(at)

@@ -126,7 +126,7 @@ spec fn Store.backs(self, action: Action, run: Int) -> Bool {
 }
 
 spec fn Hub.has_announced(self, run: Int) -> Bool {
-  @machine.has(:begun, run) and @node.stage(run) is not :starting
+  @machine.has(:begun, run) and @node.stage(run) is not (:starting | :canceling)
 }
 
 spec fn Hub.has_committed(self, run: Int) -> Bool {
@@ -169,7 +169,7 @@ spec fn Hub.has_sound_stage(self, run: Int) -> Bool {
   is_applied = @machine.applied.has(run)
   match @node.stage(run) {
     :unknown => not may_begin and not may_commit
-    :starting => not may_commit
+    :starting | :canceling => not may_commit
     :voting => @machine.has(:begun, run) and not may_commit
     :saving_commit => @machine.has(:begun, run)
     :decided(:commit) => @machine.has(:committed, run) and (@node.awaits(run, 0) or is_applied)
@@ -188,7 +188,7 @@ spec fn Hub.honors_cancel(self, run: Int) -> Bool {
 // What the coordinator believes about a store is true.
 spec fn Hub.has_sound_view(self, run: Int, address: Int, store: Store) -> Bool {
   (not @machine.may_have(:committed, run) or store.has_promised(run)) and match @node.stage(run) {
-    :unknown | :starting => true
+    :unknown | :starting | :canceling => true
     :voting => @node.awaits(run, address) or store.has_promised(run)
     :saving_commit => store.has_promised(run)
     :decided(_) => @node.awaits(run, address) or store.machine.applied.has(run)

@@ -9,6 +9,7 @@ import ./protocol {
 pub type Stage =
   | unknown           // It hasn't begun.
   | starting          // Its `begun` record is being written, and no store has heard of it.
+  | canceling         // The same, but it has timed out, so it's abandoned once that's written.
   | voting            // Some stores have yet to promise.
   | saving_commit     // All have promised, and the `committed` record is being written.
   | decided(Outcome)  // The outcome is final.
@@ -143,6 +144,7 @@ export fn Coordinator.written(edit self, record: Record) -> List<Action> fails P
   claim @differs_only_in(old self, record.run) and @horizon.follows_write(old @horizon, record)
   claim match (record.kind, (old self).stage(record.run)) {
     (:begun, :starting) => @has_just_reached(record.run, :voting)
+    (:begun, :canceling) => @has_just_reached(record.run, :decided(:abort))
     (:committed, :saving_commit) => @has_just_reached(record.run, :decided(:commit))
     else => @keeps(old self, record.run)
   }
@@ -162,6 +164,7 @@ export fn Coordinator.written(edit self, record: Record) -> List<Action> fails P
       @wait_for_stores(run, :voting)
       @seat.send_to_stores(:prepare, run) + [:set_timer(run)]
     }
+    (:begun, :canceling) => @decide(run, :abort)
     (:committed, :saving_commit) => @decide(run, :commit)
     (:released, _) => [@horizon.save(run)] + @seat.send_to_stores(:release, @horizon.saved)
     (:promised | :aborted, _) => fail :wrong_role
@@ -195,7 +198,7 @@ export fn Coordinator.receive(edit self, message: Message) -> List<Action> fails
   run = message.run
   match (message.kind, @stage(run)) {
     (:prepare | :commit | :abort | :release, _) => fail :wrong_role
-    (_, :unknown | :starting) => fail :unknown_run
+    (_, :unknown | :starting | :canceling) => fail :unknown_run
     // The store missed the release. It's only sent once it's logged, since after a crash the
     // coordinator would otherwise wait for answers that the stores could no longer give.
     (:done, :released) if run <= @horizon.saved => {
@@ -244,6 +247,9 @@ export fn Coordinator.applied(edit self, run: Int) -> List<Action> fails Problem
 
 // Reports that a run's timer has gone off. If some votes are still missing, the run is abandoned.
 // If it's decided, the stores that haven't finished it are told again.
+//
+// To cancel a run, call this after `begin` and before the last vote is in. If that worked, the
+// run's stage is `canceling` or `decided(abort)`.
 export fn Coordinator.timeout(edit self, run: Int) -> List<Action> fails Problem {
   claim if fails { identical(self, old self) }
   claim if succeeds {
@@ -253,10 +259,10 @@ export fn Coordinator.timeout(edit self, run: Int) -> List<Action> fails Problem
   claim @differs_only_in(old self, run) and @horizon == old @horizon
 
   // Time only changes a run whose votes aren't all in.
-  claim if (old self).stage(run) is :voting {
-    @has_just_reached(run, :decided(:abort))
-  } else {
-    identical(self, old self)
+  claim match (old self).stage(run) {
+    :starting => @stage(run) is :canceling
+    :voting => @has_just_reached(run, :decided(:abort))
+    else => identical(self, old self)
   }
 
   // The decision is repeated for as long as any store hasn't carried it out.
@@ -267,11 +273,16 @@ export fn Coordinator.timeout(edit self, run: Int) -> List<Action> fails Problem
 
   check_run(run)
   match @stage(run) {
+    // No store may hear of the run until its number is logged, so the abort has to wait for that.
+    :starting => {
+      _ = @runs.put(run, Progress { stage: :canceling })
+      []
+    }
     :voting => @decide(run, :abort)
     :decided(outcome) => @remind(run, outcome)
     // Once the `committed` record is on its way it may reach the disk, so it's too late to abort.
     :saving_commit => []
-    :unknown | :starting | :released => []
+    :unknown | :canceling | :released => []
   }
 }
 
@@ -437,6 +448,7 @@ pub spec fn Coordinator.pursues(self, run: Int, actions: [Action]) -> Bool {
   match @stage(run) {
     :unknown | :released => true
     :starting => writes(actions, :begun, run)
+    :canceling => true  // Its `begun` record is already being written.
     :voting => @chases(run, :prepare, actions) and actions.has(:set_timer(run))
     :saving_commit => writes(actions, :committed, run)
     :decided(:commit) => @chases(run, :commit, actions) and actions.has(:commit(run))
@@ -459,7 +471,7 @@ pub spec fn Coordinator.follows_up(self, before: Coordinator, run: Int, actions:
 
 pub spec fn Coordinator.accepts_write(self, record: Record) -> Bool {
   match (record.kind, @stage(record.run)) {
-    (:begun, :starting) | (:committed, :saving_commit) | (:released, :released) => true
+    (:begun, :starting | :canceling) | (:committed, :saving_commit) | (:released, :released) => true
     else => false
   }
 }
@@ -467,7 +479,7 @@ pub spec fn Coordinator.accepts_write(self, record: Record) -> Bool {
 // A message is only refused if no store could have sent it, given how far its run has got.
 pub spec fn Coordinator.accepts(self, message: Message) -> Bool {
   @seat.may_receive(message) and match (message.kind, @stage(message.run)) {
-    (_, :unknown | :starting) => false
+    (_, :unknown | :starting | :canceling) => false
     (:yes | :ask, _) => true
     (:no, stage) => stage is :voting | :decided(:abort) | :released
     (:done, stage) => stage is not :saving_commit

@@ -41,6 +41,19 @@ expect "their records are kept for it" "$(echo lost/tax/log/*)" \
 "$payroll" lost >output
 expect "its return releases them" "$(files lost)" "$posted"
 
+# Runs the program, and prints its status and its errors. The status is 124 if it never ends.
+attempt() {
+  status=0
+  timeout 20 "$payroll" "$@" >/dev/null 2>errors || status=$?
+  echo $status $(cat errors)
+}
+
+"$payroll" unmounted 7 >output
+rm -r unmounted/coordinator
+expect "a coordinator that has lost its log is stopped" "$(attempt unmounted 7)" \
+  "1 coordinator: its log is missing records, so its folder was lost or is an old copy"
+expect "it records no outcome" "$(files unmounted/coordinator)" ""
+
 # Crashes after each action in turn, crashes again during the recovery, and then recovers.
 for options in "" "--refuse pension"; do
   step=1

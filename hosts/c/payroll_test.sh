@@ -79,3 +79,56 @@ for options in "" "--refuse pension"; do
 
   [ $step -gt 30 ]
 done
+
+# Puts back each earlier state of each node's folder, at each point in run 7. The program may stop,
+# but it can't hang, abandon a run that's posted somewhere, or succeed while the nodes disagree.
+try_old_copy() {
+  rm -rf mixed
+  cp -R current mixed
+  rm -r "mixed/$node"
+  cp -R "$1" "mixed/$node"
+  scenario="after action $step $options, with only [$(files "$1")] in $node"
+
+  result=$(attempt mixed)
+  if [ -n "$(find mixed -name 7.posted)" ]; then
+    expect "$scenario" "$(find mixed -name 7.abandoned -o -name 7.aborted)" ""
+  fi
+
+  if [ "$result" != 0 ]; then
+    expect "$scenario" "${result%% *}" 1
+    return
+  fi
+
+  runs=$(cd mixed/coordinator && echo *.posted)
+  for store in payslip tax pension; do
+    expect "$scenario" "$(cd mixed/$store && echo *.posted)" "$runs"
+  done
+}
+
+"$payroll" after_6 6 >output
+for options in "" "--refuse pension"; do
+  rm -rf copies
+  mkdir copies
+  step=0
+  ending=3
+  last=
+  while [ "$ending" = 3 ]; do
+    step=$((step + 1))
+    rm -rf current
+    cp -R after_6 current
+    ending=$(attempt current 7 $options --crash-after $step)
+    if [ "$(files current)" = "$last" ]; then continue; fi
+    last=$(files current)
+
+    for node in coordinator payslip tax pension; do
+      mkdir -p copies/$node/empty
+      for copy in copies/$node/*; do try_old_copy "$copy"; done
+
+      # A copy is named for its contents, so that each state is only kept once.
+      copy=copies/$node/$(files current/$node | cksum | tr ' ' -)
+      [ -e "$copy" ] || cp -R current/$node "$copy"
+    done
+  done
+
+  expect "run 7 gets to its end" "$ending $(files current/tax/log)" "0 ./7.released"
+done

@@ -27,5 +27,6 @@
   later ones. It doesn't stop them from being posted. Each log keeps one `released` record for good.
 - The library doesn't remember a released run's outcome. The coordinator's caller has to record it.
 - The coordinator refuses a message about a run that it has no record of, and doesn't answer "abort",
-  so that a lost log gets noticed.
+  so that a lost log gets noticed while a store has an open run. Messages about released runs are
+  ignored, so after that only the caller can notice, as the payroll program does when it starts.
 - Open runs are independent. If two touch the same data, the stores have to keep them apart.

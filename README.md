@@ -22,6 +22,7 @@ coordinator to come back, as in any two-phase commit.
 
 [hosts/c/payroll.c](hosts/c/payroll.c) is the caller to start from, and out/twophase.h describes
 each call. That caller locks its folder, so a second process on the same one stops with an error.
+It also stops if a node's log has lost a run that another has released, as an old backup would have.
 
 ## Calling it
 
@@ -52,8 +53,9 @@ words.
 
 The guarantees depend on your program doing its part:
 - Never lose or alter a confirmed record until it's released, and deliver messages unaltered. The
-  library has no checksums. A `kind` that doesn't exist ends the process, as running out of memory
-  does, unless the call is inside `twophase_TRY`.
+  library has no checksums, and may not notice a log that's empty or an old copy. A `kind` that
+  doesn't exist ends the process, as running out of memory does, unless the call is inside
+  `twophase_TRY`.
 - If a write fails, retry it or restart the node, since it may have reached the disk.
 - Before `start`, make sure that the old process and its writes have ended, and sync the log: its
   files as well as their folder. Don't report on actions from before the restart.
@@ -107,7 +109,8 @@ altogether.
 The C interface is only tested too. The built library is tried with a million open runs, and with
 100,000 stores, the last of which catches up after a restart, and after each kind of timeout.
 
-So is the payroll program, which is crashed after each action in turn.
+So is the payroll program, which is crashed after each action in turn, and started with each old
+copy of each node's folder.
 [hosts/c/payroll_disk_test.c](hosts/c/payroll_disk_test.c) also runs it on a disk that only keeps
 what was synced, and checks that whatever it reports to the library is safe there. At each sync in
 turn, it kills the program, fails the sync, cuts the power or starts a second process. That disk is

@@ -259,7 +259,8 @@ static void work(void) {
   }
 }
 
-static void start_node(int root, int address) {
+// Returns the last run that the node has released, or 0 if there's none.
+static int64_t start_node(int root, int address) {
   folders[address] = open_folder(root, node_names[address]);
   logs[address] = open_folder(folders[address], "log");
 
@@ -283,7 +284,35 @@ static void start_node(int root, int address) {
     queue_actions(address, started.ok.actions);
   }
 
+  int64_t released = 0;
+  for (size_t i = 0; i < count; i++) {
+    bool is_release = records[i].kind == twophase_RecordKind_released;
+    if (is_release && records[i].run > released) released = records[i].run;
+  }
+
   free(records);
+  return released;
+}
+
+static void stop_for_lost_records(int address) {
+  fprintf(stderr, "%s: its log is missing records, so its folder was lost or is an old copy\n",
+          node_names[address]);
+  exit(1);
+}
+
+// Nodes ignore messages about released runs, so the library can't notice that a log has lost one.
+// But the coordinator releases a run after every store has logged its outcome, and before any
+// store releases it.
+static void start_nodes(int root) {
+  int64_t released = start_node(root, COORDINATOR);
+  for (int store = 1; store <= STORE_COUNT; store++) {
+    if (start_node(root, store) > released) stop_for_lost_records(COORDINATOR);
+
+    twophase_Phase phase = twophase_Participant_phase(&stores[store], released);
+    bool has_outcome =
+        phase.kind == twophase_Phase_applying || phase.kind == twophase_Phase_released;
+    if (released > 0 && !has_outcome) stop_for_lost_records(store);
+  }
 }
 
 // ---- The command line ----
@@ -335,7 +364,7 @@ int main(int argc, char **argv) {
   int lock = openat(root, "lock", O_WRONLY | O_CREAT, 0666);
   check(lock >= 0 && fcntl(lock, F_SETLK, &(struct flock){.l_type = F_WRLCK}) == 0, "lock");
 
-  for (int address = 0; address < NODE_COUNT; address++) start_node(root, address);
+  start_nodes(root);
   work();
 
   if (run != 0) {

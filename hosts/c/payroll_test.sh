@@ -30,6 +30,11 @@ status=0
 expect "a run can't be posted twice" "$status $(cat errors)" \
   "1 coordinator: a new run's number has to be higher than every earlier one"
 
+status=0
+"$payroll" unheard 7 --refuse tax >&- 2>errors || status=$?
+expect "a report that can't be printed is an error" "$status $(cut -d : -f 1 errors)" "1 output"
+expect "the run still ends" "$(files unheard)" "$abandoned"
+
 "$payroll" refused 7 --refuse tax >output
 expect "one refusal abandons the run everywhere" "$(files refused)" "$abandoned"
 

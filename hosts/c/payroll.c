@@ -375,5 +375,6 @@ int main(int argc, char **argv) {
 
   twophase_drop_Coordinator(&coordinator);
   for (int store = 1; store <= STORE_COUNT; store++) twophase_drop_Participant(&stores[store]);
+  check(fflush(stdout) == 0 && !ferror(stdout), "output");
   return 0;
 }

@@ -89,6 +89,8 @@ It's also proved of each call, in a group of any size, that:
 - The coordinator counts each `yes` and `done` that it's waiting for. The last `yes` starts the
   commit. Once every node has reported a run and all earlier ones done, it logs their release, and
   then tells every store. A store that misses that is told again when it repeats its `done`.
+- A report only asks for a write, vote or outcome if it has moved that run on. The same goes for a
+  timer, apart from the one that has just gone off, so repeated messages can't put a timeout off.
 - Every message is addressed to another node of the group.
 - A refused call changes nothing.
 - No index or sum in the library's own code can fail.

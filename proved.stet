@@ -398,7 +398,8 @@ spec fn Store.accepts_reports(self, run: Int) -> Bool {
       :write(record) => record.run != run or @node.accepts_write(record)
       :prepare(asked) => asked != run or @node.accepts_vote(run)
       :commit(asked) | :abort(asked) => asked != run or @node.phase(run) is :applying(_)
-      :send(_) | :set_timer(_) | :release(_) => true
+      :set_timer(timed) => timed >= 1
+      :send(_) | :release(_) => true
     }
   }
 }
@@ -410,7 +411,8 @@ spec fn Hub.accepts_reports(self, run: Int) -> Bool {
       :prepare(_) => false
       :commit(asked) | :abort(asked) =>
         asked != run or @node.stage(run) is :decided(_) and @node.awaits(run, 0)
-      :send(_) | :set_timer(_) | :release(_) => true
+      :set_timer(timed) => timed >= 1
+      :send(_) | :release(_) => true
     }
   }
 }

@@ -29,6 +29,8 @@ data Machine {
   disk: List<Record> = [],
   // The runs whose outcomes have been carried out, which no crash undoes.
   finished: Set<Int> = Set(),
+  // The writes, votes and outcomes that the node has asked for since its last restart.
+  asked: Set<Action> = Set(),
 }
 
 // An action that hasn't been carried out yet. A `send` stands for a message on its way.
@@ -70,6 +72,11 @@ fn Group.new(seed: u64, store_count: Int) -> Group {
 // Checks a node's actions against the rules, and queues them.
 fn Group.accept(edit self, address: Int, actions: [Action]) {
   for action in actions {
+    if action is :write(_) | :prepare(_) | :commit(_) | :abort(_) {
+      expect not @machines[address].asked.has(action)
+      @machines[address].asked.add(action)
+    }
+
     disk = @machines[address].disk
     match action {
       :send(Message { kind: :yes, run, .. }) => expect disk.has(Record { kind: :promised, run })
@@ -149,6 +156,7 @@ fn Group.crash(edit self, address: Int) {
   @rng.shuffle(edit @machines[address].disk)
   (node, actions) = start_node(address, @store_count, @machines[address].disk)
   @machines[address].node = node
+  @machines[address].asked = Set()
   @accept(address, actions)
 }
 

@@ -117,6 +117,10 @@ export fn Coordinator.begin(edit self, run: Int) -> List<Action> fails Problem {
     every action in result { @may_ask(action) }
   }
 
+  claim if succeeds {
+    every action in result { @has_cause_for(old self, action) }
+  }
+
   claim @differs_only_in(old self, run) and @horizon == old @horizon
   claim succeeds == (run > (old self).highest_run())
   claim if succeeds { @highest_run() == run }
@@ -139,6 +143,10 @@ export fn Coordinator.written(edit self, record: Record) -> List<Action> fails P
   claim if fails { identical(self, old self) }
   claim if succeeds {
     every action in result { @may_ask(action) }
+  }
+
+  claim if succeeds {
+    every action in result { @has_cause_for(old self, action) }
   }
 
   claim @differs_only_in(old self, record.run) and @horizon.follows_write(old @horizon, record)
@@ -177,6 +185,10 @@ export fn Coordinator.receive(edit self, message: Message) -> List<Action> fails
   claim if fails { identical(self, old self) }
   claim if succeeds {
     every action in result { @may_ask(action) }
+  }
+
+  claim if succeeds {
+    every action in result { @has_cause_for(old self, action) }
   }
 
   claim @seat == old @seat and @horizon.follows_closing(old @horizon)
@@ -224,6 +236,10 @@ export fn Coordinator.applied(edit self, run: Int) -> List<Action> fails Problem
     every action in result { @may_ask(action) }
   }
 
+  claim if succeeds {
+    every action in result { @has_cause_for(old self, action) }
+  }
+
   claim @seat == old @seat and @horizon.follows_closing(old @horizon)
   claim every other: Int {
     @keeps(old self, other) or @has_counted_done(old self, other, run, coordinator_address)
@@ -254,6 +270,12 @@ export fn Coordinator.timeout(edit self, run: Int) -> List<Action> fails Problem
   claim if fails { identical(self, old self) }
   claim if succeeds {
     every action in result { @may_ask(action) }
+  }
+
+  claim if succeeds {
+    every action in result {
+      action == :set_timer(run) or @has_cause_for(old self, action)
+    }
   }
 
   claim @differs_only_in(old self, run) and @horizon == old @horizon
@@ -439,7 +461,18 @@ pub spec fn Coordinator.may_ask(self, action: Action) -> Bool {
     :commit(run) => @stage(run) is :decided(:commit) and @awaits(run, coordinator_address)
     :abort(run) => @stage(run) is :decided(:abort) and @awaits(run, coordinator_address)
     :release(run) => run <= @horizon.saved
-    :set_timer(_) => true
+    :set_timer(run) => @stage(run) is :voting | :decided(_)
+  }
+}
+
+// Work is only asked for, and a timer only set, for a run that has just moved on. Otherwise the
+// caller would do the work twice, or a stream of messages could keep the timer from going off.
+pub spec fn Coordinator.has_cause_for(self, before: Coordinator, action: Action) -> Bool {
+  match action {
+    :write(Record { kind: :released, run }) => run > before.horizon.closed
+    :write(Record { run, .. }) | :prepare(run) | :commit(run) | :abort(run) | :set_timer(run) =>
+      @stage(run) != before.stage(run)
+    :send(_) | :release(_) => true
   }
 }
 

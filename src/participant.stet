@@ -102,6 +102,10 @@ export fn Participant.vote(edit self, run: Int, vote: Vote) -> List<Action> fail
     every action in result { @may_ask(action) }
   }
 
+  claim if succeeds {
+    every action in result { @has_cause_for(old self, action) }
+  }
+
   claim @differs_only_in(old self, run)
   claim @phase(run) == match (vote, (old self).phase(run)) {
     (:yes, :preparing) => Phase.promising
@@ -126,6 +130,10 @@ export fn Participant.written(edit self, record: Record) -> List<Action> fails P
   claim if fails { identical(self, old self) }
   claim if succeeds {
     every action in result { @may_ask(action) }
+  }
+
+  claim if succeeds {
+    every action in result { @has_cause_for(old self, action) }
   }
 
   claim @seat == old @seat and @horizon.follows_write(old @horizon, record)
@@ -179,6 +187,10 @@ export fn Participant.receive(edit self, message: Message) -> List<Action> fails
     every action in result { @may_ask(action) }
   }
 
+  claim if succeeds {
+    every action in result { @has_cause_for(old self, action) }
+  }
+
   claim @seat == old @seat and @horizon.follows_closing(old @horizon)
   claim every run: Int { may_move((old self).phase(run), @phase(run), run, message) }
   claim succeeds == (old self).accepts(message)
@@ -205,6 +217,10 @@ export fn Participant.applied(edit self, run: Int) -> List<Action> fails Problem
     every action in result { @may_ask(action) }
   }
 
+  claim if succeeds {
+    every action in result { @has_cause_for(old self, action) }
+  }
+
   claim @differs_only_in(old self, run)
   claim if (old self).phase(run) is :applying(outcome) {
     succeeds and @phase(run) == :finished(outcome)
@@ -225,6 +241,12 @@ export fn Participant.timeout(edit self, run: Int) -> List<Action> fails Problem
   claim if fails { identical(self, old self) }
   claim if succeeds {
     every action in result { @may_ask(action) }
+  }
+
+  claim if succeeds {
+    every action in result {
+      action == :set_timer(run) or @has_cause_for(old self, action)
+    }
   }
 
   claim @differs_only_in(old self, run)
@@ -407,7 +429,7 @@ pub spec fn Participant.may_ask(self, action: Action) -> Bool {
     :commit(run) => @phase(run) is :applying(:commit)
     :abort(run) => @phase(run) is :applying(:abort)
     :release(run) => run <= @horizon.saved
-    :set_timer(_) => true
+    :set_timer(run) => @phase(run) is :preparing | :in_doubt | :finished(_)
   }
 }
 
@@ -427,6 +449,17 @@ pub spec fn fits_store_log(record: Record, log: [Record]) -> Bool {
     :begun => false
     :committed => not log.has(Record { kind: :aborted, run: record.run })
     :promised | :aborted | :released => true
+  }
+}
+
+// Work is only asked for, and a timer only set, for a run that has just moved on. Otherwise the
+// caller would do the work twice, or a stream of messages could keep the timer from going off.
+pub spec fn Participant.has_cause_for(self, before: Participant, action: Action) -> Bool {
+  match action {
+    :write(Record { kind: :released, run }) => run > before.horizon.closed
+    :write(Record { run, .. }) | :prepare(run) | :commit(run) | :abort(run) | :set_timer(run) =>
+      @phase(run) != before.phase(run)
+    :send(_) | :release(_) => true
   }
 }
 

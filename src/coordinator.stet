@@ -99,6 +99,8 @@ export fn Coordinator.open_runs(self) -> List<Int> {
     result.has(run) == (@stage(run) is not (:unknown | :released))
   }
 
+  claim every at in 1..result.size { result[at - 1] < result[at] }
+
   @runs.keys()
 }
 
@@ -141,6 +143,7 @@ export fn Coordinator.begin(edit self, run: Int) -> List<Action> fails Problem {
 // Reports that a `write` action's record is safely on disk.
 export fn Coordinator.written(edit self, record: Record) -> List<Action> fails Problem {
   claim if fails { identical(self, old self) }
+  claim @highest_run() == (old self).highest_run()
   claim if succeeds {
     every action in result { @may_ask(action) }
   }
@@ -183,6 +186,7 @@ export fn Coordinator.written(edit self, record: Record) -> List<Action> fails P
 // Reports that a message has arrived from a store.
 export fn Coordinator.receive(edit self, message: Message) -> List<Action> fails Problem {
   claim if fails { identical(self, old self) }
+  claim @highest_run() == (old self).highest_run()
   claim if succeeds {
     every action in result { @may_ask(action) }
   }
@@ -232,6 +236,7 @@ export fn Coordinator.receive(edit self, message: Message) -> List<Action> fails
 // Reports that a `commit` or `abort` action has been carried out, and would survive a power cut.
 export fn Coordinator.applied(edit self, run: Int) -> List<Action> fails Problem {
   claim if fails { identical(self, old self) }
+  claim @highest_run() == (old self).highest_run()
   claim if succeeds {
     every action in result { @may_ask(action) }
   }
@@ -268,6 +273,7 @@ export fn Coordinator.applied(edit self, run: Int) -> List<Action> fails Problem
 // run's stage is `canceling` or `decided(abort)`.
 export fn Coordinator.timeout(edit self, run: Int) -> List<Action> fails Problem {
   claim if fails { identical(self, old self) }
+  claim @highest_run() == (old self).highest_run()
   claim if succeeds {
     every action in result { @may_ask(action) }
   }

@@ -84,6 +84,7 @@ export fn Participant.start(address: Int, store_count: Int, log: [Record]) -> St
 // Returns the runs that haven't been released, oldest first.
 export fn Participant.open_runs(self) -> List<Int> {
   claim every run: Int { result.has(run) == is_open(@phase(run)) }
+  claim every at in 1..result.size { result[at - 1] < result[at] }
 
   @runs.keys()
 }

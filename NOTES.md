@@ -2,10 +2,21 @@
 
 ## Open questions
 - Does every run go to every store? The spec says that each run is posted to all three, so a group
-  has a fixed set of stores, and one with nothing to post votes yes. The log doesn't record how
-  many there are, so the number may only change while no node has an open run.
+  has a fixed set of stores, and one with nothing to post votes yes.
+- Will a store ever be added or removed? The number of stores may only change while no node has an
+  open run, and nothing checks that, or that the nodes agree on it. A mistake breaks rule 1. If the
+  coordinator is told 2 and the stores 3, the third can talk the second into abandoning a run that
+  the first has posted. To refuse that, each message and record would have to carry the number,
+  which changes what callers send and store.
 - Who numbers the runs? The caller does, and each number has to be higher than the last. An
-  abandoned payroll is tried again under a new number.
+  abandoned payroll is tried again under a new number. So one that's mistyped too high uses up all
+  the numbers below it for good. The alternative is for `begin` to choose the number.
+- Should the library notice a lost log, or a message with a damaged `kind`? Both are the caller's
+  job. A coordinator that starts from an empty or old log can abandon a run that every store has
+  posted and released, and a bad `kind` ends the process. The alternatives are a new message, by
+  which a store says what it has released, and a call that decodes a message and checks its sum.
+- Should the payroll program fail if its run is abandoned? It prints the outcome, and exits with 0
+  either way.
 
 ## Rules that must always hold
 1. No two stores ever reach opposite outcomes for one run.

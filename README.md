@@ -55,13 +55,15 @@ The guarantees depend on your program doing its part:
 - Never lose or alter a confirmed record until it's released, and deliver messages unaltered. The
   library has no checksums, and may not notice a log that's empty or an old copy. A `kind` that
   doesn't exist ends the process, as running out of memory does, unless the call is inside
-  `twophase_TRY`.
+  `twophase_TRY`. After a call is stopped there, restart the node from its log.
 - If a write fails, retry it or restart the node, since it may have reached the disk.
 - Before `start`, make sure that the old process and its writes have ended, and sync the log: its
   files as well as their folder. Don't report on actions from before the restart.
 - Make `prepare`, `commit` and `abort` safe to repeat. Finish or cancel a run's `prepare` before you
   report its `abort` as applied.
-- Give every node the same number of stores, and use each node from one thread at a time.
+- Give every node the same number of stores, and only change it while no node has an open run.
+  Nothing checks this, and a mistake can leave two stores with opposite outcomes.
+- Use each node from one thread at a time.
 
 ## What's proved
 

@@ -59,6 +59,40 @@ expect "a coordinator that has lost its log is stopped" "$(attempt unmounted 7)"
   "1 coordinator: its log is missing records, so its folder was lost or is an old copy"
 expect "it records no outcome" "$(files unmounted/coordinator)" ""
 
+expect "a posted run is a success" "$(attempt statuses 1)" 0
+
+status=0
+"$payroll" statuses 2 --refuse tax >output || status=$?
+expect "an abandoned run is reported" "$(cat output)" \
+  "$(printf '%s: abandoned run 2\n' tax coordinator payslip pension)"
+expect "and has a status of its own" $status 4
+
+status=0
+"$payroll" statuses 3 --refuse tax >/dev/full 2>errors || status=$?
+expect "an error comes before that" $status 1
+expect "a run that's posted without the coordinator is a success" \
+  "$(attempt statuses 4 --lose-coordinator)" 0
+
+# These are the folders that a crash left before records had a number of stores.
+mkdir -p begun/coordinator/log
+touch begun/coordinator/log/1.begun
+cp -R begun committed
+touch committed/coordinator/log/1.committed
+for store in payslip tax pension; do
+  mkdir -p begun/$store/log committed/$store/log
+  touch committed/$store/1.staged committed/$store/log/1.promised
+done
+
+expect "abandoning an earlier run isn't a failure" "$(attempt begun 2) $(echo begun/*/1.*)" \
+  "0 begun/coordinator/1.abandoned"
+expect "the new run is posted" "$(echo begun/*/2.*)" \
+  "$(echo $(printf 'begun/%s/2.posted ' coordinator payslip pension tax))"
+
+expect "an earlier run that was committed is finished" "$(attempt committed 2)" 0
+for node in coordinator payslip tax pension; do
+  expect "both runs are posted" "$(files committed/$node)" "./1.posted ./2.posted ./log/2.released"
+done
+
 # Crashes after each action in turn, crashes again during the recovery, and then recovers.
 for options in "" "--refuse pension"; do
   step=1

@@ -114,6 +114,9 @@ static int faulty_sync(int file) {
   return -1;
 }
 
+// The status of a program that gets to its end.
+static int final_status(char *refuser) { return refuser ? 4 : 0; }
+
 // With no run, the program only finishes what's open.
 static pid_t start_payroll(Fault planned, char *run, char *refuser) {
   pid_t child = fork();
@@ -150,13 +153,13 @@ static const char *last_errors(void) {
 
 static void run_to_end(char *run, char *refuser) {
   int status = wait_for(start_payroll((Fault){NO_FAULT, 0}, run, refuser));
-  expect(status == 0, "the program succeeds", last_errors());
+  expect(status == final_status(refuser), "the program gets to its end", last_errors());
 }
 
 // Returns false if the program finished before it came to the fault.
 static bool run_into(Fault planned, char *run, char *refuser) {
   int status = wait_for(start_payroll(planned, run, refuser));
-  if (status == 0) return false;
+  if (status == final_status(refuser)) return false;
   expect(status == (planned.kind == KILL ? KILLED : 1), "only the fault stops it", last_errors());
   return true;
 }

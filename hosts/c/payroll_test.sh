@@ -35,8 +35,9 @@ status=0
 expect "a report that can't be printed is an error" "$status $(cut -d : -f 1 errors)" "1 output"
 expect "the run still ends" "$(files unheard)" "$abandoned"
 
-"$payroll" refused 7 --refuse tax >output
-expect "one refusal abandons the run everywhere" "$(files refused)" "$abandoned"
+status=0
+"$payroll" refused 7 --refuse tax >output || status=$?
+expect "one refusal abandons the run everywhere" "$status $(files refused)" "4 $abandoned"
 
 "$payroll" lost 7 --lose-coordinator >output
 expect "the stores finish without the coordinator" "$(echo lost/*/7.*)" \
@@ -93,6 +94,12 @@ for node in coordinator payslip tax pension; do
   expect "both runs are posted" "$(files committed/$node)" "./1.posted ./2.posted ./log/2.released"
 done
 
+# Prints the status that a folder calls for, once the program has ended this run in it.
+status_for() {
+  if [ -e "$1/payslip/$2.posted" ] && [ -e "$1/tax/$2.posted" ] && [ -e "$1/pension/$2.posted" ]
+  then echo 0; else echo 4; fi
+}
+
 # Crashes after each action in turn, crashes again during the recovery, and then recovers.
 for options in "" "--refuse pension"; do
   step=1
@@ -100,8 +107,18 @@ for options in "" "--refuse pension"; do
     rm -rf crashed
     status=0
     "$payroll" crashed 7 $options --crash-after $step >output || status=$?
-    if [ $status = 0 ]; then break; fi
-    expect "the program crashes when it's asked to" $status 3
+    if [ $status != 3 ]; then
+      expect "the status gives the outcome $options" $status "$(status_for crashed 7)"
+      break
+    fi
+
+    # Whatever the recovery does with run 7, the status is that of the run that's named.
+    for next in "" "--refuse tax" --lose-coordinator "--refuse payslip --lose-coordinator"; do
+      rm -rf later
+      cp -R crashed later
+      result=$(attempt later 8 $next)
+      expect "run 8 $next, after action $step $options" "$result" "$(status_for later 8)"
+    done
 
     # The coordinator's commit record is what decides the run.
     if [ -e crashed/coordinator/log/7.committed ] || [ -e crashed/coordinator/7.posted ]; then
@@ -169,5 +186,6 @@ for options in "" "--refuse pension"; do
     done
   done
 
-  expect "run 7 gets to its end" "$ending $(files current/tax/log)" "0 ./7.released"
+  expect "run 7 gets to its end" "$ending $(files current/tax/log)" \
+    "$(status_for current 7) ./7.released"
 done

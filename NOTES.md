@@ -15,8 +15,6 @@
   job. A coordinator that starts from an empty or old log can abandon a run that every store has
   posted and released, and a bad `kind` ends the process. The alternatives are a new message, by
   which a store says what it has released, and a call that decodes a message and checks its sum.
-- Should the payroll program fail if its run is abandoned? It prints the outcome, and exits with 0
-  either way.
 
 ## Rules that must always hold
 1. No two stores ever reach opposite outcomes for one run.

@@ -24,6 +24,17 @@ coordinator to come back, as in any two-phase commit.
 each call. That caller locks its folder, so a second process on the same one stops with an error.
 It also stops if a node's log has lost a run that another has released, as an old backup would have.
 
+| Exit status | Meaning |
+|-|-|
+| 0 | The run on the command line was posted. If none was named, the recovery finished |
+| 1 | An error stopped the program, or it couldn't print its report |
+| 2 | Bad usage |
+| 3 | `--crash-after` stopped it |
+| 4 | The run on the command line was abandoned |
+
+1, 2 and 3 come before 4, and don't say how the run ends. An earlier run that's abandoned during the
+recovery doesn't affect the status.
+
 ## Calling it
 
 The coordinator's address is 0, and the stores' are 1 to n. Each name below begins with

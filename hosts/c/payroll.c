@@ -17,6 +17,7 @@
 #include <unistd.h>
 
 enum { STORE_COUNT = 3, NODE_COUNT = 4, COORDINATOR = twophase_coordinator_address };
+enum { STATUS_OK, STATUS_ERROR, STATUS_USAGE, STATUS_CRASHED, STATUS_ABANDONED };
 
 static const char *const node_names[NODE_COUNT] = {"coordinator", "payslip", "tax", "pension"};
 static const char *const record_names[] = {
@@ -28,6 +29,10 @@ static const char *const record_names[] = {
 static twophase_Coordinator coordinator;
 static twophase_Participant stores[NODE_COUNT];  // By address, so the first isn't used.
 static int folders[NODE_COUNT], logs[NODE_COUNT];
+
+// The run that the command line names, or 0 if it names none.
+static int64_t named_run;
+static bool is_named_run_abandoned;
 
 // The faults that the command line asks for.
 static const char *refusing_store = "";
@@ -44,13 +49,13 @@ static int64_t actions_until_crash;
 static void check(bool is_ok, const char *what) {
   if (is_ok) return;
   perror(what);
-  exit(1);
+  exit(STATUS_ERROR);
 }
 
 static void stop_for(int address, twophase_Problem problem) {
   twophase_Str text = twophase_explain(problem);
   fprintf(stderr, "%s: %.*s\n", node_names[address], (int)text.size, text.data);
-  exit(1);
+  exit(STATUS_ERROR);
 }
 
 // ---- Files ----
@@ -96,7 +101,7 @@ static twophase_Record parse_record(const char *name) {
   }
 
   fprintf(stderr, "%s isn't a log record\n", name);
-  exit(1);
+  exit(STATUS_ERROR);
 }
 
 // Returns a node's records, for the caller to free.
@@ -231,6 +236,7 @@ static void carry_out(int address, twophase_Action action) {
       break;
     case twophase_Action_abort:
       apply(address, action.abort, false);
+      if (action.abort == named_run) is_named_run_abandoned = true;
       queue_result(address, REPORT(address, applied, action.abort));
       break;
     case twophase_Action_set_timer:
@@ -248,7 +254,7 @@ static void work(void) {
   for (int round = 0;; round++) {
     for (Job job; pop(&jobs, &job);) {
       if (is_up(job.address)) carry_out(job.address, job.action);
-      if (actions_until_crash > 0 && --actions_until_crash == 0) exit(3);
+      if (actions_until_crash > 0 && --actions_until_crash == 0) exit(STATUS_CRASHED);
     }
 
     if (!timers.first || (is_coordinator_lost && round > 0)) return;
@@ -297,7 +303,7 @@ static int64_t start_node(int root, int address) {
 static void stop_for_lost_records(int address) {
   fprintf(stderr, "%s: its log is missing records, so its folder was lost or is an old copy\n",
           node_names[address]);
-  exit(1);
+  exit(STATUS_ERROR);
 }
 
 // Nodes ignore messages about released runs, so the library can't notice that a log has lost one.
@@ -320,7 +326,7 @@ static void start_nodes(int root) {
 static void stop_with_usage(void) {
   fputs("usage: payroll FOLDER [RUN] [--refuse STORE] [--lose-coordinator] [--crash-after N]\n",
         stderr);
-  exit(2);
+  exit(STATUS_USAGE);
 }
 
 static int64_t parse_positive(const char *text) {
@@ -343,7 +349,6 @@ static const char *parse_store(const char *name) {
 int main(int argc, char **argv) {
   if (argc < 2 || argv[1][0] == '-') stop_with_usage();
 
-  int64_t run = 0;
   bool asks_to_lose_coordinator = false;
   for (int i = 2; i < argc; i++) {
     if (strcmp(argv[i], "--lose-coordinator") == 0) {
@@ -352,8 +357,8 @@ int main(int argc, char **argv) {
       refusing_store = parse_store(argv[++i]);
     } else if (strcmp(argv[i], "--crash-after") == 0 && i + 1 < argc) {
       actions_until_crash = parse_positive(argv[++i]);
-    } else if (run == 0) {
-      run = parse_positive(argv[i]);
+    } else if (named_run == 0) {
+      named_run = parse_positive(argv[i]);
     } else {
       stop_with_usage();
     }
@@ -367,14 +372,14 @@ int main(int argc, char **argv) {
   start_nodes(root);
   work();
 
-  if (run != 0) {
+  if (named_run != 0) {
     loses_coordinator = asks_to_lose_coordinator;
-    queue_result(COORDINATOR, twophase_Coordinator_begin(&coordinator, run));
+    queue_result(COORDINATOR, twophase_Coordinator_begin(&coordinator, named_run));
     work();
   }
 
   twophase_drop_Coordinator(&coordinator);
   for (int store = 1; store <= STORE_COUNT; store++) twophase_drop_Participant(&stores[store]);
   check(fflush(stdout) == 0 && !ferror(stdout), "output");
-  return 0;
+  return is_named_run_abandoned ? STATUS_ABANDONED : STATUS_OK;
 }

@@ -24,6 +24,13 @@ fn Node.report(edit self, report: Report) -> List<Action> {
   }
 }
 
+fn Node.open_runs(self) -> List<Int> {
+  match self {
+    :coordinator(node) => node.open_runs()
+    :store(node) => node.open_runs()
+  }
+}
+
 data Machine {
   node: Node,
   disk: List<Record> = [],
@@ -38,10 +45,15 @@ data Chore { address: Int, action: Action }
 
 data Group {
   rng: Rng,
+  // The number that the coordinator was last started with.
   store_count: Int,
   refusal_chance: F64 = 0.0,
   machines: List<Machine> = [],
   chores: List<Chore> = [],
+  // Every message that has been sent, whether or not it arrived.
+  sent: List<Message> = [],
+  // The number that the coordinator had when it began each run.
+  store_counts: Map<Int, Int> = Map(),
   // The first outcome that any node was given for each run.
   outcomes: Map<Int, Outcome> = Map(),
   // Each store that voted yes, with the run.
@@ -69,6 +81,20 @@ fn Group.new(seed: u64, store_count: Int) -> Group {
   group
 }
 
+fn Group.add_store(edit self) {
+  address = @machines.size
+  @machines.push(Machine { node: start_node(address, address, []).0 })
+}
+
+fn Group.stores_in(self, run: Int) -> Int {
+  @store_counts.get(run) else panic("nobody began run {run}")
+}
+
+// The logged runs that this node takes part in.
+fn Group.runs_of(self, address: Int) -> List<Int> {
+  @logged_runs.keys().filter(run => address <= @stores_in(run))
+}
+
 // Checks a node's actions against the rules, and queues them.
 fn Group.accept(edit self, address: Int, actions: [Action]) {
   for action in actions {
@@ -83,16 +109,18 @@ fn Group.accept(edit self, address: Int, actions: [Action]) {
       :send(Message { kind: :commit, run, .. }) => expect disk.has(Record { kind: :committed, run })
       :commit(run) => {
         expect @outcomes.get_or_insert(run, :commit) == :commit
-        for store in 1..=@store_count { expect @yes_votes.has((store, run)) }
+        for store in 1..=@stores_in(run) { expect @yes_votes.has((store, run)) }
       }
       :abort(run) => expect @outcomes.get_or_insert(run, :abort) == :abort
       :release(through) => for run in @logged_runs {
-        expect run > through or @machines.all(machine => machine.finished.has(run))
+        if run > through { continue }
+        for node in 0..=@stores_in(run) { expect @machines[node].finished.has(run) }
       }
       :set_timer(_) => @chores.retain(chore => chore != Chore { address, action })
       else => {}
     }
 
+    if action is :send(message) { @sent.push(message) }
     @chores.push(Chore { address, action })
   }
 }
@@ -103,8 +131,14 @@ fn Group.report(edit self, address: Int, report: Report) {
 }
 
 fn Group.begin(edit self) {
+  :coordinator(node) = @machines[0].node else panic("machine 0 is the coordinator's")
+  @begin_run(node.highest_run() + 1 + @rng.below(2))
+}
+
+fn Group.begin_run(edit self, run: Int) {
   :coordinator(node) = edit @machines[0].node else panic("machine 0 is the coordinator's")
-  actions = node.begin(node.highest_run() + 1 + @rng.below(2))
+  actions = node.begin(run)
+  @store_counts[run] = @store_count
   @accept(0, actions)
 }
 
@@ -128,7 +162,7 @@ fn Group.carry_out(edit self, at: Int) {
       @save(address, record)
       @report(address, :written(record))
     }
-    :send(message) => @report(message.to, :received(message))
+    :send(message) => if message.to < @machines.size { @report(message.to, :received(message)) }
     :prepare(run) => @vote(address, run)
     :commit(run) | :abort(run) => {
       @machines[address].finished.add(run)
@@ -154,10 +188,16 @@ fn Group.crash(edit self, address: Int) {
 
   @chores.retain(chore => chore.address != address or chore.action is :send(_))
   @rng.shuffle(edit @machines[address].disk)
-  (node, actions) = start_node(address, @store_count, @machines[address].disk)
+  store_count = if address == 0 { @store_count } else { @machines.size - 1 }
+  (node, actions) = start_node(address, store_count, @machines[address].disk)
   @machines[address].node = node
   @machines[address].asked = Set()
   @accept(address, actions)
+}
+
+fn Group.restart_with(edit self, store_count: Int) {
+  @store_count = store_count
+  @crash(0)
 }
 
 // Carries out one chore at random, other than a timer. Returns false if there's none.
@@ -190,11 +230,12 @@ fn Group.work_without(edit self, address: Int) {
 }
 
 fn Group.work_around(edit self, address: Int) {
-  loop {
-    @chores.retain(chore => {
-      chore.action is not :send(message) or (message.from != address and message.to != address)
-    })
+  @work_losing(message => message.from == address or message.to == address)
+}
 
+fn Group.work_losing(edit self, is_lost: fn(Message) -> Bool) {
+  loop {
+    @chores.retain(chore => chore.action is not :send(message) or not is_lost(message))
     if not @work() { return }
   }
 }
@@ -204,16 +245,18 @@ fn Group.only_run(self) -> Int {
   run
 }
 
-// Every run has ended everywhere, and each log is down to one record.
+// Every run has ended at its own stores and no others, and each log is down to one record.
 fn Group.expect_all_released(self) {
-  left: List<Record> = match @logged_runs.keys().max() {
-    some(run) => [Record { kind: :released, run }]
-    none => []
-  }
+  for address, machine in @machines {
+    runs = @runs_of(address)
+    left: List<(RecordKind, Int)> = match runs.max() {
+      some(run) => [(:released, run)]
+      none => []
+    }
 
-  for machine in @machines {
-    expect machine.finished == @logged_runs
-    expect machine.disk == left
+    expect machine.finished == Set.of(runs)
+    expect machine.disk.map(record => (record.kind, record.run)) == left
+    expect machine.node.open_runs() == []
   }
 }
 
@@ -300,4 +343,136 @@ test "a store that missed a whole run is told its outcome once it's back" (seed:
   group.settle()
   expect group.outcomes.values() == [:abort]
   group.expect_all_released()
+}
+
+// ---- When the number of stores changes ----
+
+fn Group.sent_by(self, from: Int, kind: MessageKind, run: Int) -> List<Message> {
+  @sent.filter(message => message.from == from and message.kind == kind and message.run == run)
+}
+
+fn Group.recipients(self, from: Int, kind: MessageKind, run: Int) -> List<Int> {
+  @sent_by(from, kind, run).map(message => message.to).sorted()
+}
+
+fn Group.has_asked_to_write(self, address: Int, kind: RecordKind) -> Bool {
+  @machines[address].asked.any(action => action is :write(record) and record.kind == kind)
+}
+
+// Three stores have promised run 1, and it's committed, but none has heard.
+fn three_in_doubt(seed: u64) -> Group {
+  var group = Group.new(seed, 3)
+  group.begin_run(1)
+  group.work_losing(message => message.kind is :commit)
+  group.sent.clear()
+  group
+}
+
+test "a store in doubt doesn't ask a store that isn't in the run" (seed: u64) {
+  var group = Group.new(seed, 2)
+  group.add_store()
+  for store in 1..=2 { group.crash(store) }
+  group.begin_run(1)
+  group.work_losing(message => message.kind is :commit and message.to == 2)
+  if each(false, true) { group.crash(2) } else { group.report(2, :timeout(1)) }
+  expect group.recipients(2, :ask, 1) == [0, 1]
+
+  group.settle()
+  expect group.outcomes.values() == [:commit]
+  group.expect_all_released()
+  expect group.machines[3].asked.is_empty()
+}
+
+test "a retired store finishes the run that it promised, and has no part in the next" (seed: u64) {
+  var group = three_in_doubt(seed)
+  group.restart_with(2)
+  expect group.recipients(0, :commit, 1) == [1, 2, 3]
+
+  group.begin_run(2)
+  group.work_around(3)
+  for store in 1..=2 { expect group.machines[store].finished == Set.of([1, 2]) }
+  for address in 0..=3 { expect not group.has_asked_to_write(address, :released) }
+
+  group.settle()
+  expect group.outcomes.values() == [:commit, :commit]
+  expect group.machines[3].finished == Set.of([1])
+  group.expect_all_released()
+}
+
+test "a new store has no part in an open run, and a full part in the next" (seed: u64) {
+  var group = three_in_doubt(seed)
+  group.restart_with(4)
+  while group.work() {}
+  group.expect_all_released()
+  expect group.sent.all(message => message.to != 4)
+
+  group.add_store()
+  group.begin_run(2)
+  late = each(1..=4)
+  group.work_losing(message => message.kind is :yes and message.from == late)
+  expect group.recipients(0, :prepare, 2) == [1, 2, 3, 4]
+  expect not group.has_asked_to_write(0, :committed)
+
+  group.report(1, :timeout(2))
+  expect group.recipients(1, :ask, 2) == [0, 2, 3, 4]
+
+  group.report(0, :received(group.sent_by(late, :yes, 2)[0]))
+  group.settle()
+  expect group.outcomes.values() == [:commit, :commit]
+  group.expect_all_released()
+}
+
+test "a restart with fewer stores abandons an open run at all of its own" (seed: u64) {
+  var group = Group.new(seed, 3)
+  group.begin_run(1)
+  group.work_losing(message => message.kind is :prepare and message.to != 3)
+  expect group.has_asked_to_write(3, :promised)
+
+  group.restart_with(1)
+  late = each(1..=3)
+  group.work_losing(message => message.kind is :done and message.from == late)
+  for machine in group.machines { expect machine.finished.has(1) }
+  expect not group.has_asked_to_write(0, :released)
+
+  group.settle()
+  expect group.outcomes.values() == [:abort]
+  group.expect_all_released()
+}
+
+test "a retired store is told of a release that it missed, and can come back" (seed: u64) {
+  var group = Group.new(seed, 3)
+  group.begin_run(1)
+  group.work_losing(message => message.kind is :release and message.to == 3)
+  group.restart_with(2)
+  group.begin_run(2)
+  while group.work() {}
+  expect group.machines[0].node.open_runs() == [] and group.machines[3].node.open_runs() == [1]
+
+  group.report(3, :timeout(1))
+  while group.work() {}
+  group.expect_all_released()
+
+  if each(false, true) { group.crash(3) }
+  group.restart_with(3)
+  group.begin_run(3)
+  while group.work() {}
+  expect group.outcomes.values() == [:commit, :commit, :commit]
+  group.expect_all_released()
+
+  late_copy = group.sent_by(0, :prepare, 1)[2]
+  expect late_copy.to == 3
+  expect group.machines[3].node.report(:received(late_copy)) == []
+}
+
+test "a run whose `begun` record was lost can be begun again with other stores" (seed: u64) {
+  var group = Group.new(seed, 3)
+  group.begin_run(1)
+  group.chores.clear()
+  group.restart_with(2)
+  group.begin_run(1)
+  group.work_around(3)
+
+  expect group.outcomes.values() == [:commit]
+  group.expect_all_released()
+  expect group.sent.all(message => message.to != 3)
 }

@@ -21,8 +21,9 @@ pub type Event =
   | confirm(Record)
   // Any message that was ever sent arrives, whether or not it has before.
   | deliver(Message)
-  // The node loses its memory and its unsaved writes, and starts again from this log.
-  | restart(List<Record>)
+  // The node loses its memory and its unsaved writes, and starts again from this log. The
+  // coordinator is given this number of stores.
+  | restart(List<Record>, Int)
 
 fn Event.reports_on(self, action: Action) -> Bool {
   match self {
@@ -30,7 +31,7 @@ fn Event.reports_on(self, action: Action) -> Bool {
     :apply(run) => action == :commit(run) or action == :abort(run)
     :time_out(run) => action == :set_timer(run)
     :confirm(record) => action == :write(record)
-    :begin(_) | :save(_) | :deliver(_) | :restart(_) => false
+    :begin(_) | :save(_) | :deliver(_) | :restart(..) => false
   }
 }
 
@@ -80,6 +81,10 @@ fn Machine.save(edit self, record: Record) {
 pub data Hub {
   node: Coordinator,
   machine: Machine,
+  // The number of stores that it was last started with.
+  store_count: Int,
+  // What that number was when each run was last begun.
+  store_counts: Map<Int, Int> = Map(),
   // The runs that have had a timeout after they were begun, and before their votes were all in.
   canceled: List<Int> = [],
 }
@@ -114,7 +119,7 @@ fn Store.step(edit self, event: Event, run: ProofOnly<Int>, facts: ProofOnly<Fac
     }
     :confirm(record) => @node.written(record)
     :deliver(message) => @node.receive(message)
-    :restart(log) => {
+    :restart(log, _) => {
       if not @machine.could_read(log) { return }
       started = Participant.start(@node.seat.address, @node.seat.store_count, log)
       @node = started.node
@@ -146,6 +151,7 @@ fn Hub.step(edit self, event: Event, run: ProofOnly<Int>, stores: [Store]) {
 
       // If a crash loses a run's `begun` record, its number can go to a new run.
       @canceled.retain(other => other != new_run)
+      @store_counts[new_run] = @store_count
       actions
     }
     :vote(..) => return
@@ -164,9 +170,10 @@ fn Hub.step(edit self, event: Event, run: ProofOnly<Int>, stores: [Store]) {
     }
     :confirm(record) => @node.written(record)
     :deliver(message) => @node.receive(message)
-    :restart(log) => {
-      if not @machine.could_read(log) { return }
-      started = Coordinator.start(@node.seat.store_count, log)
+    :restart(log, store_count) => {
+      if not @machine.could_read(log) or store_count > stores.size { return }
+      started = Coordinator.start(store_count, log)
+      @store_count = store_count
       @node = started.node
       @machine.recent = []
       @machine.pending = []
@@ -184,7 +191,8 @@ fn Hub.step(edit self, event: Event, run: ProofOnly<Int>, stores: [Store]) {
   prove every action in @machine.history { @backs(action, run) } by { cases event }
 }
 
-// The store at address n is `stores[n - 1]`.
+// The store at address n is `stores[n - 1]`. These are all the stores that there will ever be, and
+// nothing happens at one while it isn't running.
 pub data Group { hub: Hub, stores: List<Store> }
 
 fn Group.new(store_count: Int, run: ProofOnly<Int>) -> Group {
@@ -193,7 +201,7 @@ fn Group.new(store_count: Int, run: ProofOnly<Int>) -> Group {
   claim if succeeds { result.is_sound(run) and result.keeps_going(run) }
 
   started = Coordinator.start(store_count, [])
-  hub = Hub { node: started.node, machine: Machine.new(started.actions) }
+  hub = Hub { node: started.node, machine: Machine.new(started.actions), store_count }
 
   var stores = List<Store>()
   for at in 0..store_count {
@@ -242,7 +250,8 @@ fn Group.step(edit self, address: Int, event: Event, run: ProofOnly<Int>) {
 // ---- The rules ----
 
 // Runs a new group through a list of events, each with its machine's address. A report that a node
-// refuses has no effect. The claims hold for whichever run you name.
+// refuses has no effect. The coordinator can be restarted at any time, including first of all, with
+// any number of stores up to `store_count`. The claims hold for whichever run you name.
 pub fn live_through(store_count: Int, events: [(Int, Event)], run: Int) -> Group {
   require run >= 1
   claim succeeds == (store_count >= 1)
@@ -252,8 +261,15 @@ pub fn live_through(store_count: Int, events: [(Int, Event)], run: Int) -> Group
     not (result.has_ordered(:commit(run)) and result.has_ordered(:abort(run)))
   }
 
-  // A run is posted only if every store has logged its promise.
+  // A run is posted only if each of its own stores has logged its promise.
   claim if succeeds and result.has_ordered(:commit(run)) { result.have_all_promised(run) }
+
+  // No other store is asked about a run, votes on it, logs it or carries it out.
+  claim if succeeds {
+    result.keeps_to_its_stores(result.hub.machine, 0, run) and every at, store in result.stores {
+      result.keeps_to_its_stores(store.machine, at + 1, run)
+    }
+  }
 
   // A run that was canceled is never posted.
   claim if succeeds and result.hub.canceled.has(run) { not result.has_ordered(:commit(run)) }
@@ -264,15 +280,16 @@ pub fn live_through(store_count: Int, events: [(Int, Event)], run: Int) -> Group
       and every store in result.stores { store.machine.logs_before_sending(run) }
   }
 
-  // Once every store has promised, only the coordinator can decide to abandon the run.
+  // Once its stores have all promised, only the coordinator can decide to abandon the run.
   claim if succeeds and result.have_all_promised(run) and result.has_ordered(:abort(run)) {
     result.hub.has_abandoned(run)
   }
 
-  // No node releases a run until every node has carried out its outcome.
+  // No node releases a run until the coordinator and the run's stores have carried out its outcome.
   claim if succeeds and result.hub.machine.has(:begun, run) and result.has_released(run) {
-    result.hub.machine.applied.has(run)
-      and every store in result.stores { store.machine.applied.has(run) }
+    result.hub.machine.applied.has(run) and every at, store in result.stores {
+      at >= result.hub.stores_in(run) or store.machine.applied.has(run)
+    }
   }
 
   // No node forgets about an open run, and a report on what it has asked for is never refused.
@@ -325,7 +342,26 @@ spec fn Group.has_ordered(self, action: Action) -> Bool {
 }
 
 spec fn Group.have_all_promised(self, run: Int) -> Bool {
-  every store in @stores { store.machine.has(:promised, run) }
+  1 <= @hub.stores_in(run) <= @stores.size and every at, store in @stores {
+    at >= @hub.stores_in(run) or store.machine.has(:promised, run)
+  }
+}
+
+// The run's own stores are 1 to this. It's 0 for a run that was never begun.
+spec fn Hub.stores_in(self, run: Int) -> Int { @store_counts.get(run) else 0 }
+
+// A release is left out, since it stands for all the earlier runs too.
+spec fn Group.keeps_to_its_stores(self, machine: Machine, address: Int, run: Int) -> Bool {
+  last = @hub.stores_in(run)
+  every action in machine.history {
+    match action {
+      :send(message) =>
+        message.run != run or message.kind is :release or address <= last and message.to <= last
+      :write(record) => record.run != run or record.kind is :released or address <= last
+      :prepare(asked) | :commit(asked) | :abort(asked) => asked != run or address <= last
+      :set_timer(_) | :release(_) => true
+    }
+  }
 }
 
 // Each message that this machine has ever sent about the run would be accepted if it arrived now.

@@ -31,15 +31,15 @@ test "in the model, a run can be posted, released and deleted" {
   }
 
   events += write(0, :released) + deliver(:release, 0, 1) + write(1, :released)
-  events += at(1, :restart([record(:promised), record(:released)]))
+  events += at(1, :restart([record(:promised), record(:released)], 2))
   store = live_through(2, events, 7).stores[0]
   expect store.machine.history.has(:commit(7))
   expect store.machine.recent == [:release(7)]
 }
 
 test "in the model, a crash may or may not lose an unconfirmed write" {
-  lost = at(0, :restart([record(:begun)]))
-  kept = at(0, :save(record(:committed))) + at(0, :restart([record(:committed), record(:begun)]))
+  lost = at(0, :restart([record(:begun)], 2))
+  kept = at(0, :save(record(:committed))) + at(0, :restart([record(:committed), record(:begun)], 2))
   (crash, outcome) = each((lost, Outcome.abort), (kept, Outcome.commit))
   expect live_through(2, all_promise() + crash, 7).hub.node.stage(7) == :decided(outcome)
 }
@@ -51,7 +51,7 @@ test "in the model, an action stops being pending once it's reported on" {
   events += at(1, :vote(7, :yes)) + at(1, :time_out(7))
   expect live_through(1, events, 7).stores[0].machine.pending == [:write(record(:promised))]
 
-  events += at(1, :restart([]))
+  events += at(1, :restart([], 1))
   expect live_through(1, events, 7).stores[0].machine.pending == []
 }
 

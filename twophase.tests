@@ -38,6 +38,8 @@ data Machine {
   finished: Set<Int> = Set(),
   // The writes, votes and outcomes that the node has asked for since its last restart.
   asked: Set<Action> = Set(),
+  // It has been retired and switched off.
+  is_stopped: Bool = false,
 }
 
 // An action that hasn't been carried out yet. A `send` stands for a message on its way.
@@ -47,6 +49,8 @@ data Group {
   rng: Rng,
   // The number that the coordinator was last started with.
   store_count: Int,
+  // If this is set, the faults include changing that number to any up to this.
+  most_stores: Int? = none,
   refusal_chance: F64 = 0.0,
   machines: List<Machine> = [],
   chores: List<Chore> = [],
@@ -86,6 +90,10 @@ fn Group.add_store(edit self) {
   @machines.push(Machine { node: start_node(address, address, []).0 })
 }
 
+fn Group.is_running(self, address: Int) -> Bool {
+  address < @machines.size and not @machines[address].is_stopped
+}
+
 fn Group.stores_in(self, run: Int) -> Int {
   @store_counts.get(run) else panic("nobody began run {run}")
 }
@@ -103,6 +111,7 @@ fn Group.accept(edit self, address: Int, actions: [Action]) {
       @machines[address].asked.add(action)
     }
 
+    @expect_own_stores(address, action)
     disk = @machines[address].disk
     match action {
       :send(Message { kind: :yes, run, .. }) => expect disk.has(Record { kind: :promised, run })
@@ -122,6 +131,21 @@ fn Group.accept(edit self, address: Int, actions: [Action]) {
 
     if action is :send(message) { @sent.push(message) }
     @chores.push(Chore { address, action })
+  }
+}
+
+// Only a run's own stores hear of it or work on it. A release is for the stores of any run up to
+// it.
+fn Group.expect_own_stores(self, address: Int, action: Action) {
+  match action {
+    :send(Message { kind: :release, run, to, .. }) => expect @runs_of(to).any(own => own <= run)
+    :send(Message { run, to, .. }) => expect max(address, to) <= @stores_in(run)
+    :write(Record { run, .. })
+      | :prepare(run)
+      | :commit(run)
+      | :abort(run)
+      | :set_timer(run)
+      | :release(run) => expect address <= @stores_in(run)
   }
 }
 
@@ -162,7 +186,7 @@ fn Group.carry_out(edit self, at: Int) {
       @save(address, record)
       @report(address, :written(record))
     }
-    :send(message) => if message.to < @machines.size { @report(message.to, :received(message)) }
+    :send(message) => if @is_running(message.to) { @report(message.to, :received(message)) }
     :prepare(run) => @vote(address, run)
     :commit(run) | :abort(run) => {
       @machines[address].finished.add(run)
@@ -192,6 +216,7 @@ fn Group.crash(edit self, address: Int) {
   (node, actions) = start_node(address, store_count, @machines[address].disk)
   @machines[address].node = node
   @machines[address].asked = Set()
+  @machines[address].is_stopped = false
   @accept(address, actions)
 }
 
@@ -260,6 +285,83 @@ fn Group.expect_all_released(self) {
   }
 }
 
+// Works through random faults, and then expects every run to end once they've stopped.
+fn Group.endure_faults(edit self, fault_chance: F64) {
+  // Copies of messages, which may turn up again at any time, even after their runs are released.
+  var echoes = List<Chore>()
+  for _ in 0..max(300, 100 * (@most_stores else @store_count)) {
+    if @chores.all(chore => chore.action is :set_timer(_)) or @rng.chance(0.02) {
+      if @logged_runs.size < 12 { @begin() }
+    }
+
+    for chore in @chores {
+      if chore.action is :send(_) { echoes.push_unique(chore) }
+    }
+
+    if @most_stores is some(most) { @change_stores(most) }
+    if not @rng.chance(fault_chance) {
+      _ = @work()
+      continue
+    }
+
+    match @rng.below(5) {
+      0 => @crash(@rng.below(@machines.size))
+      1 => if @rng.choice(echoes) is some(echo) { @chores.push(echo) }
+      2 => if @chores.find_where(chore => chore.action is :send(_)) is some(at) {
+        _ = @chores.swap_remove(at)
+      }
+      // A timeout is safe at any moment, even for a run that has no timer or hasn't begun.
+      3 => {
+        run = max(1, (@logged_runs.keys().max() else 0) + 2 - @rng.below(4))
+        address = @rng.below(@machines.size)
+        if @is_running(address) { @report(address, :timeout(run)) }
+      }
+      else => if @chores.find_where(chore => chore.action is :set_timer(_)) is some(at) {
+        @carry_out(at)
+      }
+    }
+  }
+
+  @start_needed_stores()
+  @settle()
+  @expect_all_released()
+
+  @chores = echoes
+  @settle()
+  @expect_all_released()
+}
+
+// Now and then, changes the coordinator's number. Stores are started and stopped some time later.
+fn Group.change_stores(edit self, most: Int) {
+  if @rng.chance(0.01) { @restart_with(1 + @rng.below(most)) }
+  if @rng.chance(0.1) { @start_needed_stores() }
+  for store in 1..@machines.size {
+    if @rng.chance(0.2) and @may_stop(store) {
+      @chores.retain(chore => chore.address != store or chore.action is :send(_))
+      @machines[store].is_stopped = true
+    }
+  }
+}
+
+// Whether the coordinator has an open run with this store, or would give it the next one.
+fn Group.needs(self, store: Int) -> Bool {
+  store <= @store_count or @machines[0].node.open_runs().any(run => store <= @stores_in(run))
+}
+
+// A retired store may be stopped once neither it nor the coordinator has one of its runs open.
+fn Group.may_stop(self, store: Int) -> Bool {
+  not @needs(store)
+    and @machines[store].node.open_runs().is_empty()
+    and @chores.all(chore => chore.address != store or chore.action is :send(_) | :set_timer(_))
+}
+
+fn Group.start_needed_stores(edit self) {
+  while @needs(@machines.size) { @add_store() }
+  for store in 1..@machines.size {
+    if @machines[store].is_stopped and @needs(store) { @crash(store) }
+  }
+}
+
 test "with no faults, every run is posted without waiting for a timer" (seed: u64) {
   var group = Group.new(seed, each(1, 3, 6))
   for _ in 0..4 { group.begin() }
@@ -271,47 +373,12 @@ test "with no faults, every run is posted without waiting for a timer" (seed: u6
 
 test "the rules hold through any faults, and every run ends once they stop" (seed: u64) {
   var group = Group { ..Group.new(seed, each(1, 2, 3, 5)), refusal_chance: 0.05 }
-  fault_chance = each(0.05, 0.2, 0.5)
+  group.endure_faults(each(0.05, 0.2, 0.5))
+}
 
-  // Copies of messages, which may turn up again at any time, even after their runs are released.
-  var echoes = List<Chore>()
-  for _ in 0..max(300, 100 * group.store_count) {
-    if group.chores.all(chore => chore.action is :set_timer(_)) or group.rng.chance(0.02) {
-      if group.logged_runs.size < 12 { group.begin() }
-    }
-
-    for chore in group.chores {
-      if chore.action is :send(_) { echoes.push_unique(chore) }
-    }
-
-    if not group.rng.chance(fault_chance) {
-      _ = group.work()
-      continue
-    }
-
-    match group.rng.below(5) {
-      0 => group.crash(group.rng.below(group.store_count + 1))
-      1 => if group.rng.choice(echoes) is some(echo) { group.chores.push(echo) }
-      2 => if group.chores.find_where(chore => chore.action is :send(_)) is some(at) {
-        _ = group.chores.swap_remove(at)
-      }
-      // A timeout is safe at any moment, even for a run that has no timer or hasn't begun.
-      3 => {
-        run = max(1, (group.logged_runs.keys().max() else 0) + 2 - group.rng.below(4))
-        group.report(group.rng.below(group.store_count + 1), :timeout(run))
-      }
-      else => if group.chores.find_where(chore => chore.action is :set_timer(_)) is some(at) {
-        group.carry_out(at)
-      }
-    }
-  }
-
-  group.settle()
-  group.expect_all_released()
-
-  group.chores = echoes
-  group.settle()
-  group.expect_all_released()
+test "they hold while stores are added, retired and brought back" (seed: u64) {
+  var group = Group { ..Group.new(seed, each(1, 3)), refusal_chance: 0.05, most_stores: 5 }
+  group.endure_faults(each(0.05, 0.2, 0.5))
 }
 
 test "a store in doubt learns the outcome from a peer while the coordinator is down" (seed: u64) {

@@ -4,7 +4,10 @@ part proofs/invariant
 
 import ./src/coordinator { Coordinator, fits_coordinator_log }
 import ./src/participant { Participant, Vote, fits_store_log, suits_a_store }
-import ./src/protocol { Action, Horizon, Message, MessageKind, Outcome, Record, RecordKind }
+import ./src/protocol {
+  Action, Horizon, Message, MessageKind, Outcome, Record, RecordKind, agrees_with_log, has_record,
+  is_sent_by, writes,
+}
 
 // ---- What's assumed of the machines and the network ----
 
@@ -121,7 +124,7 @@ fn Store.step(edit self, event: Event, run: ProofOnly<Int>, facts: ProofOnly<Fac
     :deliver(message) => @node.receive(message)
     :restart(log, _) => {
       if not @machine.could_read(log) { return }
-      started = Participant.start(@node.seat.address, @node.seat.store_count, log)
+      started = Participant.start(@node.address, log)
       @node = started.node
       @machine.recent = []
       @machine.pending = []
@@ -207,8 +210,7 @@ fn Group.new(store_count: Int, run: ProofOnly<Int>) -> Group {
   for at in 0..store_count {
     invariant stores.size == at
     invariant every i, store in stores {
-      store.node.seat.address == i + 1
-        and store.node.seat.store_count == store_count
+      store.node.address == i + 1
         and store.is_sound(run, Facts {
           is_announced: false,
           is_committed: false,
@@ -220,7 +222,7 @@ fn Group.new(store_count: Int, run: ProofOnly<Int>) -> Group {
         and store.accepts_reports(run)
     }
 
-    joined = Participant.start(at + 1, store_count, [])
+    joined = Participant.start(at + 1, [])
     stores.push(Store { node: joined.node, machine: Machine.new(joined.actions) })
   }
 
@@ -303,7 +305,7 @@ pub fn live_through(store_count: Int, events: [(Int, Event)], run: Int) -> Group
 
   // No node writes a record that would stop it from restarting.
   claim if succeeds {
-    (every record in result.hub.machine.disk { fits_coordinator_log(record) })
+    result.hub.has_readable_log(run)
       and every store in result.stores { store.has_readable_log(run) }
   }
 
@@ -317,7 +319,7 @@ pub fn live_through(store_count: Int, events: [(Int, Event)], run: Int) -> Group
   group
 }
 
-spec fn Machine.has(self, kind: RecordKind, run: Int) -> Bool { @disk.has(Record { kind, run }) }
+spec fn Machine.has(self, kind: RecordKind, run: Int) -> Bool { has_record(@disk, kind, run) }
 
 spec fn Machine.logs_before_sending(self, run: Int) -> Bool {
   every action in @history {
@@ -376,10 +378,16 @@ spec fn Group.accepts(self, message: Message) -> Bool {
   1 <= message.to <= @stores.size and @stores[message.to - 1].node.accepts(message)
 }
 
+spec fn Hub.has_readable_log(self, run: Int) -> Bool {
+  every record in @machine.disk {
+    fits_coordinator_log(record) and (record.run != run or agrees_with_log(record, @machine.disk))
+  }
+}
+
 // A number below 1 is no run's, so the claim for each run covers those records too.
 spec fn Store.has_readable_log(self, run: Int) -> Bool {
   every record in @machine.disk {
-    record.run >= 1 and (record.run != run or fits_store_log(record, @machine.disk))
+    record.run >= 1 and (record.run != run or fits_store_log(record, @node.address, @machine.disk))
   }
 }
 
@@ -413,15 +421,13 @@ spec fn Hub.is_attended(self, run: Int) -> Bool {
     :saving_commit => @machine.is_writing(:committed, run)
     :decided(outcome) => (not @node.awaits(run, 0)
         or pending.has(if outcome is :commit { :commit(run) } else { :abort(run) }))
-      and every store in 1..=@node.seat.store_count {
+      and every store in 1..=@stores_in(run) {
         not @node.awaits(run, store) or pending.has(:set_timer(run))
       }
   }
 }
 
-spec fn Machine.is_writing(self, kind: RecordKind, run: Int) -> Bool {
-  @pending.has(:write(Record { kind, run }))
-}
+spec fn Machine.is_writing(self, kind: RecordKind, run: Int) -> Bool { writes(@pending, kind, run) }
 
 // The runs that the node has closed are released, or their `released` record is being written.
 spec fn Machine.is_releasing(self, horizon: Horizon) -> Bool {

@@ -1,13 +1,13 @@
 // The proofs would hold of a model in which nothing could happen, so this shows that things can.
 
-fn record(kind: RecordKind) -> Record { Record { kind, run: 7 } }
+fn record(kind: RecordKind) -> Record { Record { kind, run: 7, store_count: 2 } }
 
 fn write(address: Int, kind: RecordKind) -> List<(Int, Event)> {
   [(address, :save(record(kind))), (address, :confirm(record(kind)))]
 }
 
 fn deliver(kind: MessageKind, from: Int, to: Int) -> List<(Int, Event)> {
-  [(to, :deliver(Message { kind, run: 7, from, to }))]
+  [(to, :deliver(Message { kind, run: 7, from, to, store_count: 2 }))]
 }
 
 fn at(address: Int, event: Event) -> List<(Int, Event)> { [(address, event)] }
@@ -46,13 +46,13 @@ test "in the model, a crash may or may not lose an unconfirmed write" {
 
 test "in the model, an action stops being pending once it's reported on" {
   var events = at(0, :begin(7)) + write(0, :begun) + deliver(:prepare, 0, 1)
-  expect live_through(1, events, 7).stores[0].machine.pending == [:prepare(7), :set_timer(7)]
+  expect live_through(2, events, 7).stores[0].machine.pending == [:prepare(7), :set_timer(7)]
 
   events += at(1, :vote(7, :yes)) + at(1, :time_out(7))
-  expect live_through(1, events, 7).stores[0].machine.pending == [:write(record(:promised))]
+  expect live_through(2, events, 7).stores[0].machine.pending == [:write(record(:promised))]
 
-  events += at(1, :restart([], 1))
-  expect live_through(1, events, 7).stores[0].machine.pending == []
+  events += at(1, :restart([], 2))
+  expect live_through(2, events, 7).stores[0].machine.pending == []
 }
 
 test "in the model, a timeout only counts as canceling a run until its votes are in" {
@@ -66,4 +66,12 @@ test "in the model, a timer may abandon a run, and a store may refuse one" {
   refusal = deliver(:prepare, 0, 1) + at(1, :vote(7, :no)) + write(1, :aborted) + deliver(:no, 1, 0)
   events = at(0, :begin(7)) + write(0, :begun) + each(at(0, :time_out(7)), refusal)
   expect live_through(2, events, 7).hub.node.stage(7) == :decided(:abort)
+}
+
+test "in the model, a run keeps its stores when the coordinator is restarted with another number" {
+  restart = at(0, :restart([record(:begun), record(:committed)], each(1, 3)))
+  events = at(0, :restart([], 2)) + all_promise() + write(0, :committed) + restart
+  group = live_through(3, events + deliver(:commit, 0, 2) + at(0, :begin(8)), 7)
+  expect group.stores.map(store => store.node.phase(7)) == [:in_doubt, :saving(:commit), :unknown]
+  expect group.hub.store_counts.get(7) == 2 and group.hub.store_counts.get(8) is some(1 | 3)
 }

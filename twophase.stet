@@ -26,6 +26,5 @@ pub type Problem = protocol.Problem
 pub type Record = protocol.Record
 pub type RecordKind = protocol.RecordKind
 
-// Each node has these as read-only fields, which the group's proof reads. C never sees them.
+// Each node has this as a read-only field, which the group's proof reads. C never sees it.
 pub type Horizon = protocol.Horizon
-pub type Seat = protocol.Seat

@@ -71,7 +71,7 @@ fn start_node(address: Int, store_count: Int, log: [Record]) -> (Node, List<Acti
     started = Coordinator.start(store_count, log)
     (:coordinator(started.node), started.actions)
   } else {
-    started = Participant.start(address, store_count, log)
+    started = Participant.start(address, log)
     (:store(started.node), started.actions)
   }
 }
@@ -87,7 +87,7 @@ fn Group.new(seed: u64, store_count: Int) -> Group {
 
 fn Group.add_store(edit self) {
   address = @machines.size
-  @machines.push(Machine { node: start_node(address, address, []).0 })
+  @machines.push(Machine { node: start_node(address, @store_count, []).0 })
 }
 
 fn Group.is_running(self, address: Int) -> Bool {
@@ -114,8 +114,10 @@ fn Group.accept(edit self, address: Int, actions: [Action]) {
     @expect_own_stores(address, action)
     disk = @machines[address].disk
     match action {
-      :send(Message { kind: :yes, run, .. }) => expect disk.has(Record { kind: :promised, run })
-      :send(Message { kind: :commit, run, .. }) => expect disk.has(Record { kind: :committed, run })
+      :send(Message { kind: :yes, run, .. }) =>
+        expect disk.has(Record { kind: :promised, run, store_count: @stores_in(run) })
+      :send(Message { kind: :commit, run, .. }) =>
+        expect disk.has(Record { kind: :committed, run, store_count: @stores_in(run) })
       :commit(run) => {
         expect @outcomes.get_or_insert(run, :commit) == :commit
         for store in 1..=@stores_in(run) { expect @yes_votes.has((store, run)) }
@@ -212,8 +214,7 @@ fn Group.crash(edit self, address: Int) {
 
   @chores.retain(chore => chore.address != address or chore.action is :send(_))
   @rng.shuffle(edit @machines[address].disk)
-  store_count = if address == 0 { @store_count } else { @machines.size - 1 }
-  (node, actions) = start_node(address, store_count, @machines[address].disk)
+  (node, actions) = start_node(address, @store_count, @machines[address].disk)
   @machines[address].node = node
   @machines[address].asked = Set()
   @machines[address].is_stopped = false
@@ -389,7 +390,14 @@ test "a store in doubt learns the outcome from a peer while the coordinator is d
   // The coordinator tells only one store, and is never heard from again.
   told = each(1..=group.store_count)
   group.chores.retain(chore => chore.address != 0)
-  commit = Message { kind: :commit, run: group.only_run(), from: 0, to: told }
+  commit = Message {
+    kind: :commit,
+    run: group.only_run(),
+    from: 0,
+    to: told,
+    store_count: group.store_count,
+  }
+
   group.report(told, :received(commit))
   group.work_without(0)
 
@@ -438,7 +446,6 @@ fn three_in_doubt(seed: u64) -> Group {
 test "a store in doubt doesn't ask a store that isn't in the run" (seed: u64) {
   var group = Group.new(seed, 2)
   group.add_store()
-  for store in 1..=2 { group.crash(store) }
   group.begin_run(1)
   group.work_losing(message => message.kind is :commit and message.to == 2)
   if each(false, true) { group.crash(2) } else { group.report(2, :timeout(1)) }

@@ -17,7 +17,7 @@ spec data Facts {
 
 // The record is on the disk, or may yet reach it.
 spec fn Machine.may_have(self, kind: RecordKind, run: Int) -> Bool {
-  @has(kind, run) or @recent.has(:write(Record { kind, run }))
+  @has(kind, run) or writes(@recent, kind, run)
 }
 
 // The node's horizon agrees with its disk, so a restart can't bring back a released run.
@@ -25,7 +25,7 @@ spec fn Machine.supports(self, horizon: Horizon) -> Bool {
   (horizon.saved == 0 or @has(:released, horizon.saved))
     and (every record in @disk { record.kind is not :released or record.run <= horizon.closed })
     and (every action in @recent {
-      action is not :write(Record { kind: :released, run }) or run <= horizon.closed
+      action is not :write(Record { kind: :released, run, .. }) or run <= horizon.closed
     })
     and (every action in @history { action is not :release(run) or run <= horizon.saved })
 }
@@ -50,7 +50,7 @@ spec fn Store.has_promised(self, run: Int) -> Bool {
 }
 
 spec fn Store.extends(self, before: Store, run: Int) -> Bool {
-  @node.seat == before.node.seat
+  @node.address == before.node.address
     and (not before.has_refused(run) or @has_refused(run))
     and (not before.has_promised(run) or @has_promised(run))
     and (not before.machine.applied.has(run) or @machine.applied.has(run))
@@ -109,7 +109,7 @@ spec fn outcome_record(outcome: Outcome) -> RecordKind {
 // What the store has said about the run is on its disk.
 spec fn Store.backs(self, action: Action, run: Int) -> Bool {
   match action {
-    :send(message) => @node.seat.may_send(message)
+    :send(message) => is_sent_by(message, @node.address)
       and suits_a_store(message)
       and (message.run != run or match message.kind {
         :yes | :ask => @has_promised(run)
@@ -141,8 +141,7 @@ spec fn Hub.has_abandoned(self, run: Int) -> Bool {
 }
 
 spec fn Hub.extends(self, before: Hub, run: Int) -> Bool {
-  @node.seat == before.node.seat
-    and @node.horizon.saved >= before.node.horizon.saved
+  @node.horizon.saved >= before.node.horizon.saved
     and (not before.has_abandoned(run) or @has_abandoned(run))
     and (not before.has_announced(run) or @has_announced(run))
     and (not before.has_committed(run) or @has_committed(run))
@@ -150,7 +149,7 @@ spec fn Hub.extends(self, before: Hub, run: Int) -> Bool {
 
 spec fn Hub.is_sound(self, run: Int, stores: [Store]) -> Bool {
   run >= 1
-    and @node.seat.store_count == stores.size
+    and @node.store_count == @store_count
     and @machine.supports(@node.horizon)
     and @has_sound_stage(run)
     and @honors_cancel(run)
@@ -198,7 +197,7 @@ spec fn Hub.has_sound_view(self, run: Int, address: Int, store: Store) -> Bool {
 
 spec fn Hub.backs(self, action: Action, run: Int) -> Bool {
   match action {
-    :send(message) => @node.seat.may_send(message) and match message.kind {
+    :send(message) => is_sent_by(message, 0) and match message.kind {
       :commit => message.run != run or @has_committed(run)
       :abort => message.run != run or @has_abandoned(run)
       :release => message.run <= @node.horizon.saved
@@ -233,8 +232,6 @@ spec fn Group.facts(self, run: Int) -> Facts {
 
 spec fn Group.is_sound(self, run: Int) -> Bool {
   @hub.is_sound(run, @stores) and every at, store in @stores {
-    store.node.seat.address == at + 1
-      and store.node.seat.store_count == @stores.size
-      and store.is_sound(run, @facts(run))
+    store.node.address == at + 1 and store.is_sound(run, @facts(run))
   }
 }

@@ -1,8 +1,8 @@
 // The node that gathers the stores' promises and makes the final decision.
 import sorted { SortedMap }
 import ./protocol {
-  Action, Horizon, Message, MessageKind, Outcome, Problem, Record, Seat, check_run,
-  coordinator_address, write, writes,
+  Action, Horizon, Message, MessageKind, Outcome, Problem, Record, Seat, agrees_with_log, check_run,
+  coordinator_address, has_record, is_addressed_to, is_sent_by, tells_every_store, writes,
 }
 
 // How far a run has got at the coordinator.
@@ -16,6 +16,8 @@ pub type Stage =
   | released          // It's over everywhere, or its number was skipped, and it has been forgotten.
 
 data Progress {
+  // This gives the run's stores, which never change.
+  seat: Seat,
   stage: Stage,
   // The stores that have yet to vote or, once the run is decided, to say that they're done.
   waiting_for: Set<Int> = Set(),
@@ -26,12 +28,14 @@ data Progress {
 fn Progress.is_over(self) -> Bool { @is_applied and @waiting_for.is_empty() }
 
 pub type Coordinator {
-  pub readonly seat: Seat,
+  // The number of stores for the runs that it begins. An open run may have another.
+  pub readonly store_count: Int,
   pub readonly horizon: Horizon,
   runs: SortedMap<Int, Progress>,
   last_run: Int,
 }
-  claim @seat.address == coordinator_address
+  claim @store_count >= 1
+  claim every entry in @runs.entries() { entry.value.seat.address == coordinator_address }
   claim @runs.is_valid() and @horizon.closed <= @last_run
   claim every entry in @runs.entries() {
     @horizon.closed < entry.key <= @last_run and entry.value.stage is not (:unknown | :released)
@@ -39,9 +43,9 @@ pub type Coordinator {
   claim every entry in @runs.entries() {
     not entry.value.is_applied or entry.value.stage is :decided(_)
   }
-  // A run only waits for stores that exist, and the voting ends with the last vote.
+  // A run only waits for its own stores, and the voting ends with the last vote.
   claim every entry in @runs.entries() {
-    every store in entry.value.waiting_for { 1 <= store <= @seat.store_count }
+    every store in entry.value.waiting_for { 1 <= store <= entry.value.seat.store_count }
   }
   claim every entry in @runs.entries() {
     entry.value.stage is not :voting or not entry.value.waiting_for.is_empty()
@@ -50,14 +54,21 @@ pub type Coordinator {
 // A coordinator, and the first things to do for it.
 pub data StartedCoordinator { node: Coordinator, actions: List<Action> }
 
-// Starts or restarts the coordinator of stores 1 to `store_count`. `log` has the records that are
+// Starts or restarts the coordinator. The runs that it begins from now on have stores 1 to
+// `store_count`, and those in the log keep the stores that they had. `log` has the records that are
 // on its disk, in any order, and is empty the first time. Sync the log before you pass it, since a
 // record that's read here counts as confirmed. A run without a `committed` record is abandoned.
 export fn Coordinator.start(store_count: Int, log: [Record]) -> StartedCoordinator fails Problem {
-  claim succeeds == (store_count >= 1 and every record in log { fits_coordinator_log(record) })
+  spec is_valid = store_count >= 1 and every record in log { fits_coordinator_log(record) }
+
+  claim if succeeds { is_valid }
+  claim if is_valid and every record in log { agrees_with_log(record, log) } { succeeds }
   claim if succeeds {
-    result.node.seat == Seat { address: coordinator_address, store_count }
-      and result.node.horizon.is_read_from(log)
+    result.node.store_count == store_count and result.node.horizon.is_read_from(log)
+  }
+
+  claim if succeeds {
+    every record in log { result.node.has_stores_of(record) }
   }
 
   claim if succeeds {
@@ -79,9 +90,9 @@ export fn Coordinator.start(store_count: Int, log: [Record]) -> StartedCoordinat
     result.actions.has(:release(result.node.horizon.saved))
   }
 
-  seat = Seat.of(coordinator_address, store_count)
+  if store_count < 1 { fail :no_stores }
   horizon = Horizon.of(log)
-  var node = Coordinator { seat, runs: SortedMap.new(), last_run: horizon.closed, horizon }
+  var node = Coordinator { store_count, runs: SortedMap.new(), last_run: horizon.closed, horizon }
   for at, record in log {
     // Each run stands where the records that have been read so far leave it.
     invariant every run: Int { run <= horizon.closed or node.is_restored(log[..at], run) }
@@ -112,7 +123,8 @@ export fn Coordinator.stage(self, run: Int) -> Stage {
 // Returns the highest run number that has been used, or 0 if none has.
 export fn Coordinator.highest_run(self) -> Int { @last_run }
 
-// Begins a run, whose number has to be above `highest_run`.
+// Begins a run, whose number has to be above `highest_run`. Its stores are 1 to the number that
+// `start` was given.
 export fn Coordinator.begin(edit self, run: Int) -> List<Action> fails Problem {
   claim if fails { identical(self, old self) }
   claim if succeeds {
@@ -125,7 +137,7 @@ export fn Coordinator.begin(edit self, run: Int) -> List<Action> fails Problem {
 
   claim @differs_only_in(old self, run) and @horizon == old @horizon
   claim succeeds == (run > (old self).highest_run())
-  claim if succeeds { @highest_run() == run }
+  claim if succeeds { @highest_run() == run and @stores_in(run) == @store_count }
   claim if succeeds {
     (old self).stage(run) is :unknown and @stage(run) is :starting and @pursues(run, result)
   }
@@ -136,14 +148,15 @@ export fn Coordinator.begin(edit self, run: Int) -> List<Action> fails Problem {
   // The number is logged before any store hears it. Otherwise it could be used again after a
   // crash, and a late vote for this run would count for that one.
   @last_run = run
-  _ = @runs.put(run, Progress { stage: :starting })
-  [write(:begun, run)]
+  seat = Seat { address: coordinator_address, store_count: @store_count }
+  _ = @runs.put(run, Progress { seat, stage: :starting })
+  [seat.write(:begun, run)]
 }
 
 // Reports that a `write` action's record is safely on disk.
 export fn Coordinator.written(edit self, record: Record) -> List<Action> fails Problem {
   claim if fails { identical(self, old self) }
-  claim @highest_run() == (old self).highest_run()
+  claim @highest_run() == (old self).highest_run() and @keeps_stores(old self)
   claim if succeeds {
     every action in result { @may_ask(action) }
   }
@@ -165,19 +178,26 @@ export fn Coordinator.written(edit self, record: Record) -> List<Action> fails P
   claim if succeeds and record.kind is :released {
     @horizon.saved >= record.run
       and result.has(:release(@horizon.saved))
-      and @seat.tells_every_store(result, :release, @horizon.saved)
+      and tells_every_store(
+        result, :release, @horizon.saved, coordinator_address, record.store_count,
+      )
+  }
+
+  claim if succeeds {
+    every action in result { action is not :send(sent) or sent.to <= record.store_count }
   }
 
   run = record.run
   check_run(run)
-  match (record.kind, @stage(run)) {
+  seat = Seat.of(coordinator_address, record.store_count)
+  match (record.kind, @checked_stage(seat, run)) {
     (:begun, :starting) => {
-      @wait_for_stores(run, :voting)
-      @seat.send_to_stores(:prepare, run) + [:set_timer(run)]
+      @wait_for_stores(seat, run, :voting)
+      seat.send_to_stores(:prepare, run) + [:set_timer(run)]
     }
-    (:begun, :canceling) => @decide(run, :abort)
-    (:committed, :saving_commit) => @decide(run, :commit)
-    (:released, _) => [@horizon.save(run)] + @seat.send_to_stores(:release, @horizon.saved)
+    (:begun, :canceling) => @decide(seat, run, :abort)
+    (:committed, :saving_commit) => @decide(seat, run, :commit)
+    (:released, _) => [@horizon.save(run)] + seat.send_to_stores(:release, @horizon.saved)
     (:promised | :aborted, _) => fail :wrong_role
     else => fail :not_asked
   }
@@ -186,7 +206,7 @@ export fn Coordinator.written(edit self, record: Record) -> List<Action> fails P
 // Reports that a message has arrived from a store.
 export fn Coordinator.receive(edit self, message: Message) -> List<Action> fails Problem {
   claim if fails { identical(self, old self) }
-  claim @highest_run() == (old self).highest_run()
+  claim @highest_run() == (old self).highest_run() and @keeps_stores(old self)
   claim if succeeds {
     every action in result { @may_ask(action) }
   }
@@ -195,7 +215,7 @@ export fn Coordinator.receive(edit self, message: Message) -> List<Action> fails
     every action in result { @has_cause_for(old self, action) }
   }
 
-  claim @seat == old @seat and @horizon.follows_closing(old @horizon)
+  claim @horizon.follows_closing(old @horizon)
   claim every run: Int {
     @keeps(old self, run) or match (message.kind, (old self).stage(run)) {
       (:yes, :voting) => run == message.run and @has_counted_promise(old self, run, message.from)
@@ -209,23 +229,28 @@ export fn Coordinator.receive(edit self, message: Message) -> List<Action> fails
   claim if succeeds { @has_handled(old self, message, result) }
   claim if succeeds { @follows_up(old self, message.run, result) }
   claim if succeeds { @horizon.logs_closing(old @horizon, result) }
+  claim if succeeds {
+    every action in result {
+      action is not :send(sent) or sent.kind is not :release or sent.to == message.from
+    }
+  }
 
-  @seat.check(message)
+  seat = Seat.of_message(coordinator_address, message)
   run = message.run
-  match (message.kind, @stage(run)) {
+  match (message.kind, @checked_stage(seat, run)) {
     (:prepare | :commit | :abort | :release, _) => fail :wrong_role
     (_, :unknown | :starting | :canceling) => fail :unknown_run
     // The store missed the release. It's only sent once it's logged, since after a crash the
     // coordinator would otherwise wait for answers that the stores could no longer give.
     (:done, :released) if run <= @horizon.saved => {
-      [@seat.send(:release, @horizon.saved, message.from)]
+      [seat.send(:release, @horizon.saved, message.from)]
     }
     (_, :released) => []
     (:yes, :voting) => @count_promise(run, message.from)
     (:yes, _) | (:no, :decided(:abort)) => []
-    (:no, :voting) => @decide(run, :abort)
+    (:no, :voting) => @decide(seat, run, :abort)
     (:no, :saving_commit | :decided(:commit)) | (:done, :saving_commit) => fail :contradiction
-    (:ask, :decided(outcome)) => [@seat.send(outcome.message_kind(), run, message.from)]
+    (:ask, :decided(outcome)) => [seat.send(outcome.message_kind(), run, message.from)]
     (:ask, _) => []
     (:done, :decided(_)) => @count_done(run, message.from)
     // The store's `no` is late or lost. It'll say `done` again when it's told to abort.
@@ -236,7 +261,7 @@ export fn Coordinator.receive(edit self, message: Message) -> List<Action> fails
 // Reports that a `commit` or `abort` action has been carried out, and would survive a power cut.
 export fn Coordinator.applied(edit self, run: Int) -> List<Action> fails Problem {
   claim if fails { identical(self, old self) }
-  claim @highest_run() == (old self).highest_run()
+  claim @highest_run() == (old self).highest_run() and @keeps_stores(old self)
   claim if succeeds {
     every action in result { @may_ask(action) }
   }
@@ -245,7 +270,7 @@ export fn Coordinator.applied(edit self, run: Int) -> List<Action> fails Problem
     every action in result { @has_cause_for(old self, action) }
   }
 
-  claim @seat == old @seat and @horizon.follows_closing(old @horizon)
+  claim @horizon.follows_closing(old @horizon)
   claim every other: Int {
     @keeps(old self, other) or @has_counted_done(old self, other, run, coordinator_address)
   }
@@ -273,7 +298,7 @@ export fn Coordinator.applied(edit self, run: Int) -> List<Action> fails Problem
 // run's stage is `canceling` or `decided(abort)`.
 export fn Coordinator.timeout(edit self, run: Int) -> List<Action> fails Problem {
   claim if fails { identical(self, old self) }
-  claim @highest_run() == (old self).highest_run()
+  claim @highest_run() == (old self).highest_run() and @keeps_stores(old self)
   claim if succeeds {
     every action in result { @may_ask(action) }
   }
@@ -303,10 +328,10 @@ export fn Coordinator.timeout(edit self, run: Int) -> List<Action> fails Problem
   match @stage(run) {
     // No store may hear of the run until its number is logged, so the abort has to wait for that.
     :starting => {
-      _ = @runs.put(run, Progress { stage: :canceling })
+      _ = @runs.put(run, Progress { seat: @seat(run), stage: :canceling })
       []
     }
-    :voting => @decide(run, :abort)
+    :voting => @decide(@seat(run), run, :abort)
     :decided(outcome) => @remind(run, outcome)
     // Once the `committed` record is on its way it may reach the disk, so it's too late to abort.
     :saving_commit => []
@@ -319,11 +344,13 @@ fn Coordinator.replay(edit self, record: Record) fails Problem {
   run = record.run
   if run <= @horizon.closed { return }
 
+  seat = Seat.of(coordinator_address, record.store_count)
+  stage = @checked_stage(seat, run)
   @last_run = max(@last_run, run)
   if record.kind is :committed {
-    @wait_for_stores(run, :decided(:commit))
-  } else if record.kind is :begun and @stage(run) is :unknown {
-    @wait_for_stores(run, :decided(:abort))
+    @wait_for_stores(seat, run, :decided(:commit))
+  } else if record.kind is :begun and stage is :unknown {
+    @wait_for_stores(seat, run, :decided(:abort))
   }
 }
 
@@ -344,7 +371,7 @@ fn Coordinator.resume(self) -> List<Action> {
       @stage(earlier) is not :decided(_) or @pursues(earlier, actions)
     }
 
-    if @stage(run) is :decided(outcome) { actions.append(@announce(run, outcome)) }
+    if @stage(run) is :decided(outcome) { actions.append(announce(@seat(run), run, outcome)) }
   }
 
   actions
@@ -359,21 +386,21 @@ fn Coordinator.count_promise(edit self, run: Int, store: Int) -> List<Action> {
   if not progress.waiting_for.is_empty() { return [] }
 
   progress.stage = :saving_commit
-  [write(:committed, run)]
+  [progress.seat.write(:committed, run)]
 }
 
 // An abort needs no record, since that's what a `begun` without a `committed` means.
-fn Coordinator.decide(edit self, run: Int, outcome: Outcome) -> List<Action> {
-  proved require @horizon.closed < run <= @last_run
+fn Coordinator.decide(edit self, seat: Seat, run: Int, outcome: Outcome) -> List<Action> {
+  proved require @horizon.closed < run <= @last_run and seat.address == coordinator_address
   claim every action in result { @may_ask(action) }
   claim @pursues(run, result)
 
-  @wait_for_stores(run, :decided(outcome))
-  @announce(run, outcome)
+  @wait_for_stores(seat, run, :decided(outcome))
+  announce(seat, run, outcome)
 }
 
-fn Coordinator.announce(self, run: Int, outcome: Outcome) -> List<Action> {
-  @seat.send_to_stores(outcome.message_kind(), run) + [outcome.apply(run), :set_timer(run)]
+fn announce(seat: Seat, run: Int, outcome: Outcome) -> List<Action> {
+  seat.send_to_stores(outcome.message_kind(), run) + [outcome.apply(run), :set_timer(run)]
 }
 
 fn Coordinator.remind(self, run: Int, outcome: Outcome) -> List<Action> {
@@ -383,7 +410,7 @@ fn Coordinator.remind(self, run: Int, outcome: Outcome) -> List<Action> {
   progress = @runs.get(run) else panic("a decided run is open")
   if progress.waiting_for.is_empty() { return [] }
 
-  progress.waiting_for.map(store => @seat.send(outcome.message_kind(), run, store))
+  progress.waiting_for.map(store => progress.seat.send(outcome.message_kind(), run, store))
     + [:set_timer(run)]
 }
 
@@ -396,42 +423,94 @@ fn Coordinator.count_done(edit self, run: Int, store: Int) -> List<Action> {
   @close_old_runs()
 }
 
-// Forgets the oldest runs, as far as they're over.
+// Forgets the oldest runs, as far as they're over. Their `released` record has the most stores that
+// any of them had, since those are the stores to tell once it's written.
 fn Coordinator.close_old_runs(edit self) -> List<Action> {
   claim terminates
   claim every action in result { @may_ask(action) }
-  claim @seat == old @seat and @horizon.follows_closing(old @horizon)
+  claim @keeps_stores(old self) and @horizon.follows_closing(old @horizon)
   claim every run: Int {
     @keeps(old self, run)
       or @stage(run) is :released and ((old self).runs.get(run)?.is_over() else true)
   }
 
   claim @has_closed_all_it_can() and @horizon.logs_closing(old @horizon, result)
+  claim every action in result { @has_cause_for(old self, action) }
 
   was_closed = @horizon.closed
+  var store_count = 0
   while @runs.first() is some(oldest) and oldest.value.is_over() {
     decreases @runs.entries().size
 
+    store_count = max(store_count, oldest.value.seat.store_count)
     @horizon.closed = oldest.key
     _ = @runs.pop_first()
   }
 
-  if @horizon.closed == was_closed { [] } else { [write(:released, @horizon.closed)] }
+  if @horizon.closed == was_closed { return [] }
+  [:write(Record { kind: :released, run: @horizon.closed, store_count })]
 }
 
-// Moves a run to a stage that needs an answer from every store.
-fn Coordinator.wait_for_stores(edit self, run: Int, stage: Stage) {
+// Moves a run to a stage that needs an answer from each of its stores.
+fn Coordinator.wait_for_stores(edit self, seat: Seat, run: Int, stage: Stage) {
   proved require @horizon.closed < run <= @last_run and stage is :voting | :decided(_)
+  proved require seat.address == coordinator_address
   claim @differs_only_in(old self, run)
     and @horizon == old @horizon
     and @has_just_reached(run, stage)
+    and @stores_in(run) == seat.store_count
 
   var waiting_for = Set<Int>()
-  for store in 1..=@seat.store_count { waiting_for.add(store) }
-  _ = @runs.put(run, Progress { stage, waiting_for })
+  for store in 1..=seat.store_count { waiting_for.add(store) }
+  _ = @runs.put(run, Progress { seat, stage, waiting_for })
+}
+
+fn Coordinator.seat(self, run: Int) -> Seat {
+  proved require @stage(run) is not (:unknown | :released)
+  claim never panics
+
+  @runs.get(run)?.seat else panic("an open run has a seat")
+}
+
+// Returns a run's stage, for a record or a message that gives this seat. It's refused if the run is
+// open with other stores.
+fn Coordinator.checked_stage(self, seat: Seat, run: Int) -> Stage fails Problem {
+  progress = @runs.get(run) else return @stage(run)
+  if progress.seat != seat { fail :contradiction }
+  progress.stage
 }
 
 // ---- The terms that the claims use ----
+
+// An open run's stores are 1 to this. It's 0 for any other run.
+pub spec fn Coordinator.stores_in(self, run: Int) -> Int {
+  progress = @runs.get(run) else return 0
+  progress.seat.store_count
+}
+
+// Every run has the stores that it had in `before`, unless it has been released.
+pub spec fn Coordinator.keeps_stores(self, before: Coordinator) -> Bool {
+  @store_count == before.store_count and every run: Int {
+    @stage(run) is :released or @stores_in(run) == before.stores_in(run)
+  }
+}
+
+// The record's run has the stores that the record gives it, unless it has been released.
+pub spec fn Coordinator.has_stores_of(self, record: Record) -> Bool {
+  record.run <= @horizon.closed or @stores_in(record.run) == record.store_count
+}
+
+// One of the actions sends this message about an open run.
+pub spec fn Coordinator.tells(
+  self,
+  actions: [Action],
+  kind: MessageKind,
+  run: Int,
+  to: Int,
+) -> Bool {
+  store_count = @stores_in(run)
+  actions.has(:send(Message { kind, run, from: coordinator_address, to, store_count }))
+}
 
 // Whether a run's stage still needs an answer from this node, where 0 is the coordinator's caller.
 pub spec fn Coordinator.awaits(self, run: Int, address: Int) -> Bool {
@@ -444,25 +523,27 @@ pub spec fn Coordinator.awaits(self, run: Int, address: Int) -> Bool {
 }
 
 pub spec fn Coordinator.has_just_reached(self, run: Int, stage: Stage) -> Bool {
-  @stage(run) == stage and every address in 0..=@seat.store_count { @awaits(run, address) }
+  @stage(run) == stage and every address in 0..=@stores_in(run) { @awaits(run, address) }
 }
 
 // What the coordinator may ask of its caller, given where its runs stand.
 pub spec fn Coordinator.may_ask(self, action: Action) -> Bool {
   match action {
-    :write(Record { kind, run }) => match kind {
-      :begun => @stage(run) is :starting
-      :committed => @stage(run) is :saving_commit
-      :released => 1 <= run <= @horizon.closed
+    :write(Record { kind, run, store_count }) => match kind {
+      :begun => @stage(run) is :starting and store_count == @stores_in(run)
+      :committed => @stage(run) is :saving_commit and store_count == @stores_in(run)
+      :released => 1 <= run <= @horizon.closed and store_count >= 1
       :promised | :aborted => false
     }
-    :send(message) => @seat.may_send(message) and match message.kind {
-      :prepare => @stage(message.run) is :voting
-      :commit => @stage(message.run) is :decided(:commit)
-      :abort => @stage(message.run) is :decided(:abort)
-      :release => 1 <= message.run <= @horizon.saved
-      :yes | :no | :ask | :done => false
-    }
+    :send(message) => is_sent_by(message, coordinator_address)
+      and (message.kind is :release or message.store_count == @stores_in(message.run))
+      and match message.kind {
+        :prepare => @stage(message.run) is :voting
+        :commit => @stage(message.run) is :decided(:commit)
+        :abort => @stage(message.run) is :decided(:abort)
+        :release => 1 <= message.run <= @horizon.saved
+        :yes | :no | :ask | :done => false
+      }
     :prepare(_) => false
     :commit(run) => @stage(run) is :decided(:commit) and @awaits(run, coordinator_address)
     :abort(run) => @stage(run) is :decided(:abort) and @awaits(run, coordinator_address)
@@ -475,11 +556,18 @@ pub spec fn Coordinator.may_ask(self, action: Action) -> Bool {
 // caller would do the work twice, or a stream of messages could keep the timer from going off.
 pub spec fn Coordinator.has_cause_for(self, before: Coordinator, action: Action) -> Bool {
   match action {
-    :write(Record { kind: :released, run }) => run > before.horizon.closed
+    :write(Record { kind: :released, run, store_count }) =>
+      run > before.horizon.closed and before.has_at_most(store_count, through: run)
     :write(Record { run, .. }) | :prepare(run) | :commit(run) | :abort(run) | :set_timer(run) =>
       @stage(run) != before.stage(run)
     :send(_) | :release(_) => true
   }
+}
+
+// This is the most stores that any open run has, up to `through`.
+pub spec fn Coordinator.has_at_most(self, store_count: Int, through: Int) -> Bool {
+  (every run: Int { run > through or @stores_in(run) <= store_count })
+    and any run: Int { run <= through and @stores_in(run) == store_count }
 }
 
 // The actions include what a run at this stage needs, to be sure of a later report about it.
@@ -497,9 +585,8 @@ pub spec fn Coordinator.pursues(self, run: Int, actions: [Action]) -> Bool {
 
 // Each store that has yet to answer is sent this message, and the timer is set in case it's lost.
 pub spec fn Coordinator.chases(self, run: Int, kind: MessageKind, actions: [Action]) -> Bool {
-  every store in 1..=@seat.store_count {
-    not @awaits(run, store)
-      or @seat.tells(actions, kind, run, store) and actions.has(:set_timer(run))
+  every store in 1..=@stores_in(run) {
+    not @awaits(run, store) or @tells(actions, kind, run, store) and actions.has(:set_timer(run))
   }
 }
 
@@ -509,7 +596,7 @@ pub spec fn Coordinator.follows_up(self, before: Coordinator, run: Int, actions:
 }
 
 pub spec fn Coordinator.accepts_write(self, record: Record) -> Bool {
-  match (record.kind, @stage(record.run)) {
+  record.store_count >= 1 and @has_stores_of(record) and match (record.kind, @stage(record.run)) {
     (:begun, :starting | :canceling) | (:committed, :saving_commit) | (:released, :released) => true
     else => false
   }
@@ -517,13 +604,15 @@ pub spec fn Coordinator.accepts_write(self, record: Record) -> Bool {
 
 // A message is only refused if no store could have sent it, given how far its run has got.
 pub spec fn Coordinator.accepts(self, message: Message) -> Bool {
-  @seat.may_receive(message) and match (message.kind, @stage(message.run)) {
-    (_, :unknown | :starting | :canceling) => false
-    (:yes | :ask, _) => true
-    (:no, stage) => stage is :voting | :decided(:abort) | :released
-    (:done, stage) => stage is not :saving_commit
-    (:prepare | :commit | :abort | :release, _) => false
-  }
+  is_addressed_to(message, coordinator_address)
+    and (@stage(message.run) is :released or message.store_count == @stores_in(message.run))
+    and match (message.kind, @stage(message.run)) {
+      (_, :unknown | :starting | :canceling) => false
+      (:yes | :ask, _) => true
+      (:no, stage) => stage is :voting | :decided(:abort) | :released
+      (:done, stage) => stage is not :saving_commit
+      (:prepare | :commit | :abort | :release, _) => false
+    }
 }
 
 // What the coordinator has to do about a message that it accepts.
@@ -533,15 +622,20 @@ pub spec fn Coordinator.has_handled(
   message: Message,
   actions: [Action],
 ) -> Bool {
-  Message { kind, run, from, .. } = message
+  Message { kind, run, from, store_count, .. } = message
   match (kind, before.stage(run)) {
     (:yes, :voting) => @has_heard(before, run, from)
     (:no, :voting) => @stage(run) is :decided(:abort)
-    (:ask, :decided(:commit)) => @seat.tells(actions, :commit, run, from)
-    (:ask, :decided(:abort)) => @seat.tells(actions, :abort, run, from)
+    (:ask, :decided(:commit)) => @tells(actions, :commit, run, from)
+    (:ask, :decided(:abort)) => @tells(actions, :abort, run, from)
     (:done, :decided(_)) => @has_heard(before, run, from) and @has_closed_all_it_can()
-    (:done, :released) =>
-      run > @horizon.saved or @seat.tells(actions, :release, @horizon.saved, from)
+    (:done, :released) => run > @horizon.saved or actions.has(:send(Message {
+      kind: :release,
+      run: @horizon.saved,
+      from: coordinator_address,
+      to: from,
+      store_count,
+    }))
     else => true
   }
 }
@@ -565,7 +659,7 @@ pub spec fn Coordinator.keeps(self, before: Coordinator, run: Int) -> Bool {
 
 // No run differs from `before`, except perhaps for this one.
 pub spec fn Coordinator.differs_only_in(self, before: Coordinator, run: Int) -> Bool {
-  @seat == before.seat
+  @store_count == before.store_count
     and @horizon.closed == before.horizon.closed
     and every other: Int { other == run or @keeps(before, other) }
 }
@@ -577,7 +671,7 @@ pub spec fn Coordinator.has_counted_promise(
   run: Int,
   store: Int,
 ) -> Bool {
-  @stage(run) is :voting | :saving_commit and every other in 1..=@seat.store_count {
+  @stage(run) is :voting | :saving_commit and every other in 1..=before.stores_in(run) {
     other == store
       or not before.awaits(run, other)
       or (@stage(run) is :voting and @awaits(run, other))
@@ -597,7 +691,7 @@ pub spec fn Coordinator.has_counted_done(
 
   before.stage(run) is :decided(_)
     and (@stage(run) is :released or run == finished_run and @stage(run) == before.stage(run))
-    and every other in 0..=@seat.store_count {
+    and every other in 0..=before.stores_in(run) {
       (run == finished_run and other == address)
         or not before.awaits(run, other)
         or @awaits(run, other)
@@ -605,7 +699,7 @@ pub spec fn Coordinator.has_counted_done(
 }
 
 pub spec fn fits_coordinator_log(record: Record) -> Bool {
-  record.run >= 1 and record.kind is not (:promised | :aborted)
+  record.run >= 1 and record.store_count >= 1 and record.kind is not (:promised | :aborted)
 }
 
 // This is the highest number in the log, or 0 if the log is empty.
@@ -616,9 +710,9 @@ pub spec fn is_highest_run(run: Int, log: [Record]) -> Bool {
 
 // The run has the outcome that the log gives it, and nobody is known to have carried that out.
 pub spec fn Coordinator.is_restored(self, log: [Record], run: Int) -> Bool {
-  if log.has(Record { kind: :committed, run }) {
+  if has_record(log, :committed, run) {
     @has_just_reached(run, :decided(:commit))
-  } else if log.has(Record { kind: :begun, run }) {
+  } else if has_record(log, :begun, run) {
     @has_just_reached(run, :decided(:abort))
   } else {
     @stage(run) is :unknown

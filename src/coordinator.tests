@@ -1,18 +1,27 @@
-import ./protocol { MessageKind }
+import ./protocol { MessageKind, RecordKind }
 
-fn from(store: Int, kind: MessageKind, run: Int = 7) -> Message {
-  Message { kind, run, from: store, to: 0 }
+// A run has two stores, unless a test says otherwise.
+fn from(store: Int, kind: MessageKind, run: Int = 7, store_count: Int = 2) -> Message {
+  Message { kind, run, from: store, to: 0, store_count }
 }
 
-fn to(store: Int, kind: MessageKind, run: Int = 7) -> Action {
-  :send(Message { kind, run, from: 0, to: store })
+fn to(store: Int, kind: MessageKind, run: Int = 7, store_count: Int = 2) -> Action {
+  :send(Message { kind, run, from: 0, to: store, store_count })
+}
+
+fn record(kind: RecordKind, run: Int = 7, store_count: Int = 2) -> Record {
+  Record { kind, run, store_count }
+}
+
+fn write(kind: RecordKind, run: Int, store_count: Int = 2) -> Action {
+  :write(Record { kind, run, store_count })
 }
 
 // A coordinator of two stores, which has asked them to prepare run 7.
 fn voting() -> Coordinator {
   var node = Coordinator.start(2, []).node
   _ = node.begin(7)
-  _ = node.written(Record { kind: :begun, run: 7 })
+  _ = node.written(record(:begun))
   node
 }
 
@@ -24,15 +33,14 @@ fn saving_commit() -> Coordinator {
 
 fn committed() -> Coordinator {
   var node = saving_commit()
-  _ = node.written(Record { kind: :committed, run: 7 })
+  _ = node.written(record(:committed))
   node
 }
 
 test "no store hears of a run until its number is logged" {
   var node = Coordinator.start(2, []).node
   expect node.begin(7) == [write(:begun, 7)]
-  expect node.written(Record { kind: :begun, run: 7 })
-    == [to(1, :prepare), to(2, :prepare), :set_timer(7)]
+  expect node.written(record(:begun)) == [to(1, :prepare), to(2, :prepare), :set_timer(7)]
 }
 
 test "a commit needs every store's promise, and is sent only once it's logged" {
@@ -41,7 +49,7 @@ test "a commit needs every store's promise, and is sent only once it's logged" {
   expect node.receive(from(2, :yes)) == []
   expect node.receive(from(1, :yes)) == [write(:committed, 7)]
   expect node.receive(from(1, :yes)) == []
-  expect node.written(Record { kind: :committed, run: 7 })
+  expect node.written(record(:committed))
     == [to(1, :commit), to(2, :commit), :commit(7), :set_timer(7)]
 }
 
@@ -64,8 +72,7 @@ test "a timeout just after `begin` abandons the run, once its number is logged" 
   var node = Coordinator.start(2, []).node
   _ = node.begin(7)
   for _ in 0..each(1, 2) { expect node.timeout(7) == [] }
-  expect node.written(Record { kind: :begun, run: 7 })
-    == [to(1, :abort), to(2, :abort), :abort(7), :set_timer(7)]
+  expect node.written(record(:begun)) == [to(1, :abort), to(2, :abort), :abort(7), :set_timer(7)]
 }
 
 test "while a commit is being logged, it's neither revealed nor abandoned" {
@@ -73,7 +80,7 @@ test "while a commit is being logged, it's neither revealed nor abandoned" {
   expect node.timeout(7) == []
   expect node.receive(from(1, :ask)) == []
 
-  _ = node.written(Record { kind: :committed, run: 7 })
+  _ = node.written(record(:committed))
   expect node.receive(from(1, :ask)) == [to(1, :commit)]
 }
 
@@ -94,8 +101,7 @@ test "a run is released once every store and the caller are done, in any order" 
   }
 
   expect node.receive(from(1, :done)) == []
-  expect node.written(Record { kind: :released, run: 7 })
-    == [:release(7), to(1, :release), to(2, :release)]
+  expect node.written(record(:released)) == [:release(7), to(1, :release), to(2, :release)]
   expect node.receive(from(1, :done)) == [to(1, :release)]
   expect node.receive(from(1, each(MessageKind.yes, :no, :ask))) == []
   expect node.begin(7) fails :run_too_low
@@ -104,7 +110,7 @@ test "a run is released once every store and the caller are done, in any order" 
 test "a run that's over waits for the earlier ones to be released" {
   var node = committed()
   _ = node.begin(9)
-  _ = node.written(Record { kind: :begun, run: 9 })
+  _ = node.written(record(:begun, run: 9))
   _ = node.timeout(9)
   for store in [1, 2] { _ = node.receive(from(store, :done, run: 9)) }
   expect node.applied(9) == []
@@ -139,8 +145,8 @@ test "run numbers have to rise" {
 
 test "a write that wasn't asked for decides nothing" {
   var node = voting()
-  expect node.written(Record { kind: :committed, run: each(7, 8) }) fails :not_asked
-  expect node.written(Record { kind: :released, run: 7 }) fails :not_asked
+  expect node.written(record(:committed, run: each(7, 8))) fails :not_asked
+  expect node.written(record(:released)) fails :not_asked
   expect node.stage(7) == :voting
 }
 
@@ -154,27 +160,67 @@ test "a message that no store could have sent is refused" {
   expect node.receive(from(1, :no)) fails :contradiction
 }
 
-test "a restart repeats each logged commit, and abandons every other run" {
-  var log = [
-    Record { kind: :begun, run: 7 },
-    Record { kind: :committed, run: 7 },
-    Record { kind: :begun, run: 9 },
-  ]
+test "a restart repeats each logged commit, and abandons every other run, at the run's own stores" {
+  var log = [record(:begun), record(:committed), record(:begun, run: 9, store_count: 1)]
   if each(false, true) { log.swap(0, 1) }
 
-  StartedCoordinator { node, actions } = Coordinator.start(1, log)
-  expect actions
-    == [to(1, :commit), :commit(7), :set_timer(7), to(1, :abort, run: 9), :abort(9), :set_timer(9)]
+  StartedCoordinator { node, actions } = Coordinator.start(each(1, 2, 3), log)
+  expect actions == [
+    to(1, :commit),
+    to(2, :commit),
+    :commit(7),
+    :set_timer(7),
+    to(1, :abort, run: 9, store_count: 1),
+    :abort(9),
+    :set_timer(9),
+  ]
   expect node.open_runs() == [7, 9] and node.highest_run() == 9
 }
 
+test "one release of several runs goes to the stores of all of them, and to no others" {
+  (first, second) = each((1, 2), (2, 1))
+  log = [record(:begun, run: 7, store_count: first), record(:begun, run: 9, store_count: second)]
+  var node = Coordinator.start(each(1, 3), log).node
+  for store in 1..=second {
+    _ = node.receive(from(store, :done, run: 9, store_count: second))
+  }
+
+  _ = node.applied(9)
+  for store in 1..=first { _ = node.receive(from(store, :done, store_count: first)) }
+
+  expect node.applied(7) == [write(:released, 9)]
+  expect node.written(record(:released, run: 9))
+    == [:release(9), to(1, :release, run: 9), to(2, :release, run: 9)]
+}
+
+test "a store that's been retired is still told of a release" {
+  var node = Coordinator.start(1, [record(:released, run: 9, store_count: 1)]).node
+  expect node.receive(from(2, :done)) == [to(2, :release, run: 9)]
+}
+
+test "a report that gives an open run other stores is refused" {
+  var node = voting()
+  expect node.receive(from(1, :yes, store_count: each(1, 3))) fails :contradiction
+  expect node.receive(from(3, :no, store_count: 3)) fails :contradiction
+  expect node.receive(from(1, :yes, store_count: 0)) fails :no_stores
+
+  node = saving_commit()
+  expect node.written(record(:committed, store_count: 1)) fails :contradiction
+}
+
 test "a half-deleted commit isn't taken for an abort" {
-  log = [Record { kind: :begun, run: 7 }, Record { kind: :released, run: 7 }]
+  log = [record(:begun), record(:released)]
   StartedCoordinator { node, actions } = Coordinator.start(2, log)
   expect actions == [:release(7)]
   expect node.stage(7) == :released and node.highest_run() == 7
 }
 
-expect Coordinator.start(2, [Record { kind: :promised, run: 7 }]) fails :wrong_role
-expect Coordinator.start(2, [Record { kind: :begun, run: 0 }]) fails :bad_run
+expect Coordinator.start(2, [record(:promised)]) fails :wrong_role
+expect Coordinator.start(2, [record(:begun, run: 0)]) fails :bad_run
 expect Coordinator.start(0, []) fails :no_stores
+expect Coordinator.start(2, [record(:begun, store_count: 0)]) fails :no_stores
+
+expect Coordinator.start(2, [
+  record(:begun),
+  record(:committed, store_count: 1),
+]) fails :contradiction

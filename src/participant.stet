@@ -1,8 +1,8 @@
 // The node that speaks for one store. It votes on each run, and carries out the decision.
 import sorted { SortedMap }
 import ./protocol {
-  Action, Horizon, Message, MessageKind, Outcome, Problem, Record, Seat, check_run,
-  coordinator_address, write, writes,
+  Action, Horizon, Message, MessageKind, Outcome, Problem, Record, Seat, agrees_with_log, check_run,
+  coordinator_address, has_record, is_addressed_to, is_sent_by, tells_every_store, writes,
 }
 
 // How far a run has got at a store.
@@ -15,34 +15,44 @@ pub type Phase =
   | saving(Outcome)  // It has been told the outcome, whose record is being written.
   | applying(Outcome)  // The outcome is logged, and the caller is carrying it out.
   | finished(Outcome)  // The outcome has been carried out.
-  | released  // It's over everywhere, or its number was skipped, and it has been forgotten.
+  | released  // It's over everywhere, or it was never this store's, and it has been forgotten.
 
 // Whether a store can finish a run.
 pub type Vote = no | yes
 
+// The seat gives the run's stores. It comes from the first message or record about the run.
+data Progress { seat: Seat, phase: Phase }
+
 pub type Participant {
-  pub readonly seat: Seat,
+  pub readonly address: Int,
   pub readonly horizon: Horizon,
-  runs: SortedMap<Int, Phase>,
+  runs: SortedMap<Int, Progress>,
 }
-  claim @seat.address != coordinator_address
+  claim @address > coordinator_address
   claim @runs.is_valid()
-  claim every entry in @runs.entries() { entry.key > @horizon.closed and is_open(entry.value) }
+  claim every entry in @runs.entries() {
+    entry.key > @horizon.closed
+      and is_open(entry.value.phase)
+      and entry.value.seat.address == @address
+  }
 
 // A store's node, and the first things to do for it.
 pub data StartedParticipant { node: Participant, actions: List<Action> }
 
-// Starts or restarts the node for the store at `address`, which is from 1 to `store_count`. `log`
-// has the records that are on its disk, in any order, and is empty the first time. Sync the log
-// before you pass it, since a record that's read here counts as confirmed.
-export fn Participant.start(address: Int, store_count: Int, log: [Record]) -> StartedParticipant
-    fails Problem {
-  claim if every record in log { fits_store_log(record, log) } {
-    succeeds == (1 <= address <= store_count)
+// Starts or restarts the node for the store at `address`, which is 1 or more. `log` has the records
+// that are on its disk, in any order, and is empty the first time. Sync the log before you pass it,
+// since a record that's read here counts as confirmed.
+export fn Participant.start(address: Int, log: [Record]) -> StartedParticipant fails Problem {
+  claim if every record in log { fits_store_log(record, address, log) } {
+    succeeds == (address >= 1)
   }
 
   claim if succeeds {
-    result.node.seat == Seat { address, store_count } and result.node.horizon.is_read_from(log)
+    result.node.address == address and result.node.horizon.is_read_from(log)
+  }
+
+  claim if succeeds {
+    every record in log { result.node.has_stores_of(record) }
   }
 
   claim if succeeds {
@@ -63,13 +73,12 @@ export fn Participant.start(address: Int, store_count: Int, log: [Record]) -> St
     result.actions.has(:release(result.node.horizon.saved))
   }
 
-  seat = Seat.of(address, store_count)
-  if address == coordinator_address { fail :bad_address }
+  if address <= coordinator_address { fail :bad_address }
 
   horizon = Horizon.of(log)
-  var node = Participant { seat, runs: SortedMap.new(), horizon }
+  var node = Participant { address, runs: SortedMap.new(), horizon }
   for at, record in log {
-    invariant node.seat == seat and node.horizon == horizon
+    invariant node.address == address and node.horizon == horizon
     invariant every run: Int {
       run <= horizon.closed or node.phase(run) == logged_phase(log[..at], run)
     }
@@ -91,7 +100,7 @@ export fn Participant.open_runs(self) -> List<Int> {
 
 // Returns how far a run has got.
 export fn Participant.phase(self, run: Int) -> Phase {
-  if 1 <= run <= @horizon.closed { :released } else { @runs.get(run) else :unknown }
+  if 1 <= run <= @horizon.closed { :released } else { @runs.get(run)?.phase else :unknown }
 }
 
 // Answers a `prepare` action. Vote yes only once the run's data is safely on disk, and nothing but
@@ -99,6 +108,7 @@ export fn Participant.phase(self, run: Int) -> Phase {
 // vote is ignored.
 export fn Participant.vote(edit self, run: Int, vote: Vote) -> List<Action> fails Problem {
   claim if fails { identical(self, old self) }
+  claim @keeps_stores(old self)
   claim if succeeds {
     every action in result { @may_ask(action) }
   }
@@ -119,8 +129,11 @@ export fn Participant.vote(edit self, run: Int, vote: Vote) -> List<Action> fail
 
   check_run(run)
   match (vote, @phase(run)) {
-    (:yes, :preparing) => @enter(run, :promising, [write(:promised, run)])
-    (:no, :preparing) => @refuse(run)
+    (:yes, :preparing) => {
+      seat = @seat(run)
+      @enter(seat, run, :promising, [seat.write(:promised, run)])
+    }
+    (:no, :preparing) => @refuse(@seat(run), run)
     (_, :refusing | :saving(:abort) | :applying(:abort) | :finished(:abort) | :released) => []
     else => fail :not_asked
   }
@@ -129,6 +142,7 @@ export fn Participant.vote(edit self, run: Int, vote: Vote) -> List<Action> fail
 // Reports that a `write` action's record is safely on disk.
 export fn Participant.written(edit self, record: Record) -> List<Action> fails Problem {
   claim if fails { identical(self, old self) }
+  claim @keeps_stores(old self)
   claim if succeeds {
     every action in result { @may_ask(action) }
   }
@@ -137,7 +151,7 @@ export fn Participant.written(edit self, record: Record) -> List<Action> fails P
     every action in result { @has_cause_for(old self, action) }
   }
 
-  claim @seat == old @seat and @horizon.follows_write(old @horizon, record)
+  claim @horizon.follows_write(old @horizon, record)
   claim every other: Int {
     other == record.run or @phase(other) == (old self).phase(other)
   }
@@ -153,9 +167,9 @@ export fn Participant.written(edit self, record: Record) -> List<Action> fails P
   claim if succeeds { @follows_up(old self, record.run, result) }
   claim if succeeds {
     match (record.kind, (old self).phase(record.run)) {
-      (:promised, :promising) => @seat.tells(result, :yes, record.run, coordinator_address)
-      (:aborted, :refusing) => @seat.tells(result, :no, record.run, coordinator_address)
-        and @seat.tells_every_store(result, :abort, record.run)
+      (:promised, :promising) => @tells(result, :yes, record.run, coordinator_address)
+      (:aborted, :refusing) => @tells(result, :no, record.run, coordinator_address)
+        and @tells_peers(result, :abort, record.run)
       (:released, _) => @horizon.saved >= record.run and result.has(:release(@horizon.saved))
       // The release may have come too soon to delete this record.
       (:promised, :released) => record.run > @horizon.saved or result.has(:release(@horizon.saved))
@@ -165,17 +179,18 @@ export fn Participant.written(edit self, record: Record) -> List<Action> fails P
 
   run = record.run
   check_run(run)
-  match (record.kind, @phase(run)) {
+  seat = Seat.of(@address, record.store_count)
+  match (record.kind, @checked_phase(seat, run)) {
     (:begun, _) => fail :wrong_role
     (:promised, :promising) => {
-      @enter(run, :in_doubt, [@tell_coordinator(:yes, run), :set_timer(run)])
+      @enter(seat, run, :in_doubt, [tell_coordinator(seat, :yes, run), :set_timer(run)])
     }
     // An abort overtook the write, so there's no vote to send.
     (:promised, :saving(:abort) | :applying(:abort) | :finished(:abort)) => []
     (:promised, :released) => if run <= @horizon.saved { [:release(@horizon.saved)] } else { [] }
-    (:committed, :saving(:commit)) => @enter(run, :applying(:commit), [:commit(run)])
-    (:aborted, :saving(:abort)) => @enter(run, :applying(:abort), [:abort(run)])
-    (:aborted, :refusing) => @announce_refusal(run)
+    (:committed, :saving(:commit)) => @enter(seat, run, :applying(:commit), [:commit(run)])
+    (:aborted, :saving(:abort)) => @enter(seat, run, :applying(:abort), [:abort(run)])
+    (:aborted, :refusing) => @announce_refusal(seat, run)
     (:released, _) => [@horizon.save(run)]
     else => fail :not_asked
   }
@@ -184,6 +199,7 @@ export fn Participant.written(edit self, record: Record) -> List<Action> fails P
 // Reports that a message has arrived from the coordinator or another store.
 export fn Participant.receive(edit self, message: Message) -> List<Action> fails Problem {
   claim if fails { identical(self, old self) }
+  claim @keeps_stores(old self)
   claim if succeeds {
     every action in result { @may_ask(action) }
   }
@@ -192,21 +208,25 @@ export fn Participant.receive(edit self, message: Message) -> List<Action> fails
     every action in result { @has_cause_for(old self, action) }
   }
 
-  claim @seat == old @seat and @horizon.follows_closing(old @horizon)
+  claim @horizon.follows_closing(old @horizon)
   claim every run: Int { may_move((old self).phase(run), @phase(run), run, message) }
+  claim if (old self).phase(message.run) is :unknown and is_open(@phase(message.run)) {
+    @stores_in(message.run) == message.store_count
+  }
+
   claim succeeds == (old self).accepts(message)
   claim if succeeds { @has_handled(old self, message, result) }
   claim if succeeds { @follows_up(old self, message.run, result) }
   claim if succeeds { @horizon.logs_closing(old @horizon, result) }
 
-  @seat.check(message)
+  seat = Seat.of_message(@address, message)
   run = message.run
   match message.kind {
-    :prepare if message.from == coordinator_address => @prepare(run)
-    :commit => @learn(run, :commit)
-    :abort => @learn(run, :abort)
-    :ask if message.from != coordinator_address => @answer(run, message.from)
-    :release if message.from == coordinator_address => @close_old_runs(run)
+    :prepare if message.from == coordinator_address => @prepare(seat, run)
+    :commit => @learn(seat, run, :commit)
+    :abort => @learn(seat, run, :abort)
+    :ask if message.from != coordinator_address => @answer(seat, run, message.from)
+    :release if message.from == coordinator_address => @close_old_runs(seat, run)
     :prepare | :yes | :no | :ask | :done | :release => fail :wrong_role
   }
 }
@@ -214,6 +234,7 @@ export fn Participant.receive(edit self, message: Message) -> List<Action> fails
 // Reports that a `commit` or `abort` action has been carried out, and would survive a power cut.
 export fn Participant.applied(edit self, run: Int) -> List<Action> fails Problem {
   claim if fails { identical(self, old self) }
+  claim @keeps_stores(old self)
   claim if succeeds {
     every action in result { @may_ask(action) }
   }
@@ -232,14 +253,16 @@ export fn Participant.applied(edit self, run: Int) -> List<Action> fails Problem
   claim if succeeds { @pursues(run, result) }
 
   check_run(run)
-  :applying(outcome) = @phase(run) else fail :not_asked
-  @enter(run, :finished(outcome), [@tell_coordinator(:done, run), :set_timer(run)])
+  Progress { seat, phase } = @runs.get(run) else fail :not_asked
+  :applying(outcome) = phase else fail :not_asked
+  @enter(seat, run, :finished(outcome), [tell_coordinator(seat, :done, run), :set_timer(run)])
 }
 
 // Reports that a run's timer has gone off. A store that hasn't voted gives up, and one that's in
-// doubt asks every other node for the outcome.
+// doubt asks the coordinator and the run's other stores for the outcome.
 export fn Participant.timeout(edit self, run: Int) -> List<Action> fails Problem {
   claim if fails { identical(self, old self) }
+  claim @keeps_stores(old self)
   claim if succeeds {
     every action in result { @may_ask(action) }
   }
@@ -271,9 +294,9 @@ export fn Participant.timeout(edit self, run: Int) -> List<Action> fails Problem
 
   check_run(run)
   match @phase(run) {
-    :preparing => @refuse(run)
-    :in_doubt => @ask_everyone(run)
-    :finished(_) => [@tell_coordinator(:done, run), :set_timer(run)]
+    :preparing => @refuse(@seat(run), run)
+    :in_doubt => ask_everyone(@seat(run), run)
+    :finished(_) => [tell_coordinator(@seat(run), :done, run), :set_timer(run)]
     :unknown | :refusing | :promising | :saving(_) | :applying(_) | :released => []
   }
 }
@@ -282,7 +305,8 @@ fn Participant.replay(edit self, record: Record) fails Problem {
   if record.kind is :begun { fail :wrong_role }
   if record.run <= @horizon.closed { return }
 
-  phase: Phase = match (record.kind, @phase(record.run)) {
+  seat = Seat.of(@address, record.store_count)
+  phase: Phase = match (record.kind, @checked_phase(seat, record.run)) {
     (:committed, :applying(:abort)) | (:aborted, :applying(:commit)) => fail :contradiction
     (:committed, _) => :applying(:commit)
     (:aborted, _) => :applying(:abort)
@@ -290,7 +314,7 @@ fn Participant.replay(edit self, record: Record) fails Problem {
     else => return
   }
 
-  _ = @runs.put(record.run, phase)
+  _ = @runs.put(record.run, Progress { seat, phase })
 }
 
 // Picks each open run up from where the log left it.
@@ -310,61 +334,62 @@ fn Participant.resume(self) -> List<Action> {
     }
 
     if @phase(run) is :applying(outcome) { actions.push(outcome.apply(run)) }
-    if @phase(run) is :in_doubt { actions.append(@ask_everyone(run)) }
+    if @phase(run) is :in_doubt { actions.append(ask_everyone(@seat(run), run)) }
   }
 
   actions
 }
 
-fn Participant.prepare(edit self, run: Int) -> List<Action> {
-  proved require run >= 1
+fn Participant.prepare(edit self, seat: Seat, run: Int) -> List<Action> fails Problem {
+  proved require run >= 1 and seat.address == @address
 
-  if @phase(run) is not :unknown { return [] }
-  @enter(run, :preparing, [:prepare(run), :set_timer(run)])
+  if @checked_phase(seat, run) is not :unknown { return [] }
+  @enter(seat, run, :preparing, [:prepare(run), :set_timer(run)])
 }
 
 // Nobody is told of a refusal until it's logged. Otherwise a crash could erase it, and a repeated
 // `prepare` could then get a yes.
-fn Participant.refuse(edit self, run: Int) -> List<Action> {
-  proved require run > @horizon.closed
+fn Participant.refuse(edit self, seat: Seat, run: Int) -> List<Action> {
+  proved require run > @horizon.closed and seat.address == @address
 
-  @enter(run, :refusing, [write(:aborted, run)])
+  @enter(seat, run, :refusing, [seat.write(:aborted, run)])
 }
 
 // A refusal settles the run, so the other stores hear of it too, in case the coordinator is down.
-fn Participant.announce_refusal(edit self, run: Int) -> List<Action> {
-  proved require run > @horizon.closed
+fn Participant.announce_refusal(edit self, seat: Seat, run: Int) -> List<Action> {
+  proved require run > @horizon.closed and seat.address == @address
 
-  actions = @seat.send_to_stores(:abort, run) + [@tell_coordinator(:no, run), :abort(run)]
-  @enter(run, :applying(:abort), actions)
+  actions = seat.send_to_stores(:abort, run) + [tell_coordinator(seat, :no, run), :abort(run)]
+  @enter(seat, run, :applying(:abort), actions)
 }
 
-fn Participant.learn(edit self, run: Int, outcome: Outcome) -> List<Action> fails Problem {
-  proved require run >= 1
+fn Participant.learn(edit self, seat: Seat, run: Int, outcome: Outcome) -> List<Action>
+    fails Problem {
+  proved require run >= 1 and seat.address == @address
 
-  match (outcome, @phase(run)) {
-    (:commit, :in_doubt) => @enter(run, :saving(:commit), [write(:committed, run)])
+  match (outcome, @checked_phase(seat, run)) {
+    (:commit, :in_doubt) => @enter(seat, run, :saving(:commit), [seat.write(:committed, run)])
     (:abort, :unknown | :preparing | :promising | :in_doubt) => {
-      @enter(run, :saving(:abort), [write(:aborted, run)])
+      @enter(seat, run, :saving(:abort), [seat.write(:aborted, run)])
     }
     (:abort, :refusing) | (_, :released) => []
     (_, :saving(known) | :applying(known)) if known == outcome => []
-    (_, :finished(known)) if known == outcome => [@tell_coordinator(:done, run)]
+    (_, :finished(known)) if known == outcome => [tell_coordinator(seat, :done, run)]
     else => fail :contradiction
   }
 }
 
-fn Participant.ask_everyone(self, run: Int) -> List<Action> {
-  @seat.send_to_stores(:ask, run) + [@tell_coordinator(:ask, run), :set_timer(run)]
+fn ask_everyone(seat: Seat, run: Int) -> List<Action> {
+  seat.send_to_stores(:ask, run) + [tell_coordinator(seat, :ask, run), :set_timer(run)]
 }
 
 // Answers a store that's in doubt. If this one hasn't voted, it can end the doubt by refusing.
-fn Participant.answer(edit self, run: Int, asker: Int) -> List<Action> {
-  proved require run >= 1
+fn Participant.answer(edit self, seat: Seat, run: Int, asker: Int) -> List<Action> fails Problem {
+  proved require run >= 1 and seat.address == @address
 
-  match @phase(run) {
-    :unknown | :preparing => @refuse(run)
-    :applying(outcome) | :finished(outcome) => [@seat.send(outcome.message_kind(), run, asker)]
+  match @checked_phase(seat, run) {
+    :unknown | :preparing => @refuse(seat, run)
+    :applying(outcome) | :finished(outcome) => [seat.send(outcome.message_kind(), run, asker)]
     :refusing | :promising | :in_doubt | :saving(_) => []
     // Every store has finished a released run, so the question is an old one.
     :released => []
@@ -373,59 +398,118 @@ fn Participant.answer(edit self, run: Int, asker: Int) -> List<Action> {
 
 // Forgets the oldest runs, up to `through`. It stops at one that the caller is still applying,
 // which will ask to be released by saying `done`.
-fn Participant.close_old_runs(edit self, through: Int) -> List<Action> {
+fn Participant.close_old_runs(edit self, seat: Seat, through: Int) -> List<Action> {
   claim terminates
 
   was_closed = @horizon.closed
-  while @runs.first() is some(oldest) and oldest.key <= through and oldest.value is :finished(_) {
+  while @runs.first() is some(oldest)
+      and oldest.key <= through
+      and oldest.value.phase is :finished(_) {
     decreases @runs.entries().size
 
     @horizon.closed = oldest.key
     _ = @runs.pop_first()
   }
 
-  if @horizon.closed == was_closed { [] } else { [write(:released, @horizon.closed)] }
+  if @horizon.closed == was_closed { [] } else { [seat.write(:released, @horizon.closed)] }
 }
 
 // Moves a run to its next phase, and passes on the actions that go with that.
 fn Participant.enter(
   edit self,
+  seat: Seat,
   run: Int,
   phase: Phase,
   take actions: List<Action>,
 ) -> List<Action> {
-  proved require run > @horizon.closed and is_open(phase)
+  proved require run > @horizon.closed and is_open(phase) and seat.address == @address
   claim @differs_only_in(old self, run) and @phase(run) == phase and result == old actions
+  claim @stores_in(run) == seat.store_count
 
-  _ = @runs.put(run, phase)
+  _ = @runs.put(run, Progress { seat, phase })
   actions
 }
 
-fn Participant.tell_coordinator(self, kind: MessageKind, run: Int) -> Action {
-  @seat.send(kind, run, coordinator_address)
+fn Participant.seat(self, run: Int) -> Seat {
+  proved require is_open(@phase(run))
+  claim never panics
+
+  @runs.get(run)?.seat else panic("an open run has a seat")
+}
+
+// Returns a run's phase, for a record or a message that gives this seat. It's refused if the run is
+// open with other stores.
+fn Participant.checked_phase(self, seat: Seat, run: Int) -> Phase fails Problem {
+  progress = @runs.get(run) else return @phase(run)
+  if progress.seat != seat { fail :contradiction }
+  progress.phase
+}
+
+fn tell_coordinator(seat: Seat, kind: MessageKind, run: Int) -> Action {
+  seat.send(kind, run, coordinator_address)
 }
 
 // ---- The terms that the claims use ----
 
 spec fn is_open(phase: Phase) -> Bool { phase is not (:unknown | :released) }
 
+// An open run's stores are 1 to this. It's 0 for any other run.
+pub spec fn Participant.stores_in(self, run: Int) -> Int {
+  progress = @runs.get(run) else return 0
+  progress.seat.store_count
+}
+
+// Every run that was open in `before` has the stores that it had, unless it has been released.
+pub spec fn Participant.keeps_stores(self, before: Participant) -> Bool {
+  @address == before.address and every run: Int {
+    before.phase(run) is :unknown
+      or @phase(run) is :released
+      or @stores_in(run) == before.stores_in(run)
+  }
+}
+
+// The record's run has the stores that the record gives it, unless it has been released.
+pub spec fn Participant.has_stores_of(self, record: Record) -> Bool {
+  record.run <= @horizon.closed or @stores_in(record.run) == record.store_count
+}
+
+// One of the actions sends this message about an open run.
+pub spec fn Participant.tells(
+  self,
+  actions: [Action],
+  kind: MessageKind,
+  run: Int,
+  to: Int,
+) -> Bool {
+  actions.has(:send(Message { kind, run, from: @address, to, store_count: @stores_in(run) }))
+}
+
+pub spec fn Participant.tells_peers(self, actions: [Action], kind: MessageKind, run: Int) -> Bool {
+  tells_every_store(actions, kind, run, @address, @stores_in(run))
+}
+
 // What a store may ask of its caller, given where its runs stand.
 pub spec fn Participant.may_ask(self, action: Action) -> Bool {
   match action {
-    :write(Record { kind, run }) => match kind {
-      :promised => @phase(run) is :promising
-      :committed => @phase(run) is :saving(:commit)
-      :aborted => @phase(run) is :refusing | :saving(:abort)
-      :released => 1 <= run <= @horizon.closed
-      :begun => false
-    }
-    :send(message) => @seat.may_send(message) and suits_a_store(message) and match message.kind {
-      :yes | :ask => @phase(message.run) is :in_doubt
-      :commit => @phase(message.run) is :applying(:commit) | :finished(:commit)
-      :no | :abort => @phase(message.run) is :applying(:abort) | :finished(:abort)
-      :done => @phase(message.run) is :finished(_)
-      :prepare | :release => false
-    }
+    :write(Record { kind, run, store_count }) => @address <= store_count
+      and (kind is :released or store_count == @stores_in(run))
+      and match kind {
+        :promised => @phase(run) is :promising
+        :committed => @phase(run) is :saving(:commit)
+        :aborted => @phase(run) is :refusing | :saving(:abort)
+        :released => 1 <= run <= @horizon.closed
+        :begun => false
+      }
+    :send(message) => is_sent_by(message, @address)
+      and message.store_count == @stores_in(message.run)
+      and suits_a_store(message)
+      and match message.kind {
+        :yes | :ask => @phase(message.run) is :in_doubt
+        :commit => @phase(message.run) is :applying(:commit) | :finished(:commit)
+        :no | :abort => @phase(message.run) is :applying(:abort) | :finished(:abort)
+        :done => @phase(message.run) is :finished(_)
+        :prepare | :release => false
+      }
     :prepare(run) => @phase(run) is :preparing
     :commit(run) => @phase(run) is :applying(:commit)
     :abort(run) => @phase(run) is :applying(:abort)
@@ -444,20 +528,24 @@ pub spec fn suits_a_store(message: Message) -> Bool {
   }
 }
 
-// The record is one that a store could have written, and the log doesn't contradict it.
-pub spec fn fits_store_log(record: Record, log: [Record]) -> Bool {
-  record.run >= 1 and match record.kind {
-    :begun => false
-    :committed => not log.has(Record { kind: :aborted, run: record.run })
-    :promised | :aborted | :released => true
-  }
+// The record is one that this store could have written, and the log doesn't contradict it.
+pub spec fn fits_store_log(record: Record, address: Int, log: [Record]) -> Bool {
+  record.run >= 1
+    and record.store_count >= 1
+    and agrees_with_log(record, log)
+    and match record.kind {
+      :begun => false
+      :committed => address <= record.store_count and not has_record(log, :aborted, record.run)
+      :promised | :aborted => address <= record.store_count
+      :released => true
+    }
 }
 
 // Work is only asked for, and a timer only set, for a run that has just moved on. Otherwise the
 // caller would do the work twice, or a stream of messages could keep the timer from going off.
 pub spec fn Participant.has_cause_for(self, before: Participant, action: Action) -> Bool {
   match action {
-    :write(Record { kind: :released, run }) => run > before.horizon.closed
+    :write(Record { kind: :released, run, .. }) => run > before.horizon.closed
     :write(Record { run, .. }) | :prepare(run) | :commit(run) | :abort(run) | :set_timer(run) =>
       @phase(run) != before.phase(run)
     :send(_) | :release(_) => true
@@ -476,7 +564,7 @@ pub spec fn Participant.pursues(self, run: Int, actions: [Action]) -> Bool {
     :saving(:abort) | :refusing => writes(actions, :aborted, run)
     :applying(:commit) => actions.has(:commit(run))
     :applying(:abort) => actions.has(:abort(run))
-    :finished(_) => @seat.tells(actions, :done, run, coordinator_address) and has_timer
+    :finished(_) => @tells(actions, :done, run, coordinator_address) and has_timer
   }
 }
 
@@ -485,12 +573,11 @@ pub spec fn Participant.follows_up(self, before: Participant, run: Int, actions:
   @phase(run) == before.phase(run) or @pursues(run, actions)
 }
 
-// The run is pursued, and if it's in doubt, every other node is asked for its outcome.
+// The run is pursued, and if it's in doubt, its other nodes are asked for its outcome.
 pub spec fn Participant.resumes(self, run: Int, actions: [Action]) -> Bool {
   @pursues(run, actions)
     and (@phase(run) is not :in_doubt
-      or @seat.tells(actions, :ask, run, coordinator_address)
-        and @seat.tells_every_store(actions, :ask, run))
+      or @tells(actions, :ask, run, coordinator_address) and @tells_peers(actions, :ask, run))
 }
 
 // A vote that was asked for is accepted, even if the run has been abandoned since.
@@ -503,26 +590,35 @@ pub spec fn Participant.accepts_vote(self, run: Int) -> Bool {
 }
 
 pub spec fn Participant.accepts_write(self, record: Record) -> Bool {
-  match (record.kind, @phase(record.run)) {
-    (:promised, :promising | :saving(:abort) | :applying(:abort) | :finished(:abort) | :released)
-      | (:committed, :saving(:commit))
-      | (:aborted, :refusing | :saving(:abort))
-      | (:released, :released) => true
-    else => false
-  }
+  @address <= record.store_count
+    and @has_stores_of(record)
+    and match (record.kind, @phase(record.run)) {
+      (:promised, :promising | :saving(:abort) | :applying(:abort) | :finished(:abort) | :released)
+        | (:committed, :saving(:commit))
+        | (:aborted, :refusing | :saving(:abort))
+        | (:released, :released) => true
+      else => false
+    }
 }
 
 // A message is only refused if its sender had no business sending it, or if it contradicts the run.
 pub spec fn Participant.accepts(self, message: Message) -> Bool {
   phase = @phase(message.run)
-  @seat.may_receive(message) and match message.kind {
-    :prepare | :release => message.from == coordinator_address
-    :ask => message.from != coordinator_address
-    :commit =>
-      phase is (:in_doubt | :saving(:commit) | :applying(:commit) | :finished(:commit) | :released)
-    :abort => phase is not (:saving(:commit) | :applying(:commit) | :finished(:commit))
-    :yes | :no | :done => false
-  }
+  is_addressed_to(message, @address)
+    and (message.kind is :release
+      or not is_open(phase)
+      or message.store_count == @stores_in(message.run))
+    and match message.kind {
+      :prepare | :release => message.from == coordinator_address
+      :ask => message.from != coordinator_address
+      :commit => phase is (:in_doubt
+        | :saving(:commit)
+        | :applying(:commit)
+        | :finished(:commit)
+        | :released)
+      :abort => phase is not (:saving(:commit) | :applying(:commit) | :finished(:commit))
+      :yes | :no | :done => false
+    }
 }
 
 // What a store has to do about a message that it accepts.
@@ -537,10 +633,10 @@ pub spec fn Participant.has_handled(
     (:prepare, :unknown) => @phase(run) is :preparing
     (:commit, :in_doubt) => @phase(run) is :saving(:commit)
     (:abort, :unknown | :preparing | :promising | :in_doubt) => @phase(run) is :saving(:abort)
-    (:commit | :abort, :finished(_)) => @seat.tells(actions, :done, run, coordinator_address)
+    (:commit | :abort, :finished(_)) => @tells(actions, :done, run, coordinator_address)
     (:ask, :unknown | :preparing) => @phase(run) is :refusing
-    (:ask, :applying(:commit) | :finished(:commit)) => @seat.tells(actions, :commit, run, from)
-    (:ask, :applying(:abort) | :finished(:abort)) => @seat.tells(actions, :abort, run, from)
+    (:ask, :applying(:commit) | :finished(:commit)) => @tells(actions, :commit, run, from)
+    (:ask, :applying(:abort) | :finished(:abort)) => @tells(actions, :abort, run, from)
     (:release, _) => @has_closed_through(run)
     else => true
   }
@@ -549,20 +645,21 @@ pub spec fn Participant.has_handled(
 // The oldest open run is either unfinished, or later than this one.
 pub spec fn Participant.has_closed_through(self, through: Int) -> Bool {
   oldest = @runs.first() else return true
-  oldest.key > through or oldest.value is not :finished(_)
+  oldest.key > through or oldest.value.phase is not :finished(_)
 }
 
-// Nothing differs from `before`, except perhaps for this run's phase.
+// Nothing differs from `before`, except perhaps for this run.
 pub spec fn Participant.differs_only_in(self, before: Participant, run: Int) -> Bool {
-  @seat == before.seat
-    and @horizon == before.horizon
-    and every other: Int { other == run or @phase(other) == before.phase(other) }
+  @address == before.address and @horizon == before.horizon and every other: Int {
+    other == run
+      or @phase(other) == before.phase(other) and @stores_in(other) == before.stores_in(other)
+  }
 }
 
 pub spec fn logged_phase(log: [Record], run: Int) -> Phase {
-  if log.has(Record { kind: :committed, run }) { return :applying(:commit) }
-  if log.has(Record { kind: :aborted, run }) { return :applying(:abort) }
-  if log.has(Record { kind: :promised, run }) { :in_doubt } else { :unknown }
+  if has_record(log, :committed, run) { return :applying(:commit) }
+  if has_record(log, :aborted, run) { return :applying(:abort) }
+  if has_record(log, :promised, run) { :in_doubt } else { :unknown }
 }
 
 // What a message may do to a run's phase.

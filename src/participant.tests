@@ -1,17 +1,21 @@
 import ./protocol { RecordKind }
 
-// Every test is of store 1 in a group of three.
-fn from(sender: Int, kind: MessageKind, run: Int = 7) -> Message {
-  Message { kind, run, from: sender, to: 1 }
+// Every test is of store 1, and a run has three stores unless it says otherwise.
+fn from(sender: Int, kind: MessageKind, run: Int = 7, store_count: Int = 3) -> Message {
+  Message { kind, run, from: sender, to: 1, store_count }
 }
 
-fn to(address: Int, kind: MessageKind, run: Int = 7) -> Action {
-  :send(Message { kind, run, from: 1, to: address })
+fn to(address: Int, kind: MessageKind, run: Int = 7, store_count: Int = 3) -> Action {
+  :send(Message { kind, run, from: 1, to: address, store_count })
 }
 
-fn record(kind: RecordKind, run: Int = 7) -> Record { Record { kind, run } }
+fn record(kind: RecordKind, run: Int = 7, store_count: Int = 3) -> Record {
+  Record { kind, run, store_count }
+}
 
-fn fresh() -> Participant { Participant.start(1, 3, []).node }
+fn write(kind: RecordKind, run: Int) -> Action { :write(record(kind, run)) }
+
+fn fresh() -> Participant { Participant.start(1, []).node }
 
 fn preparing() -> Participant {
   var node = fresh()
@@ -182,11 +186,32 @@ test "reports that make no sense are refused" {
   expect node.written(record(:begun)) fails :wrong_role
   expect node.receive(from(2, :prepare)) fails :wrong_role
   expect node.receive(from(each(-1, 1, 4), :abort)) fails :bad_address
-  expect Participant.start(each(-1, 0, 4), 3, []) fails :bad_address
+  expect Participant.start(each(-1, 0), []) fails :bad_address
+  expect Participant.start(4, [record(:promised)]) fails :bad_address
+}
+
+test "a report that gives an open run other stores is refused" {
+  var node = promising()
+  expect node.receive(
+    from(2, each(MessageKind.ask, :abort), store_count: each(2, 4))
+  ) fails :contradiction
+  expect node.written(record(:promised, store_count: 2)) fails :contradiction
+}
+
+test "a store that first hears of a run from a peer learns its stores from the question" {
+  var node = fresh()
+  aborted = record(:aborted, store_count: 2)
+  expect node.receive(from(2, :ask, store_count: 2)) == [:write(aborted)]
+  expect node.written(aborted)
+    == [to(2, :abort, store_count: 2), to(0, :no, store_count: 2), :abort(7)]
+}
+
+test "a `released` record needn't be from a run with this store in it" {
+  expect Participant.start(4, [record(:promised), record(:released)]).actions == [:release(7)]
 }
 
 test "a store that restarts with only a promise asks everyone" {
-  StartedParticipant { node, actions } = Participant.start(1, 3, [record(:promised)])
+  StartedParticipant { node, actions } = Participant.start(1, [record(:promised)])
   expect actions == [to(2, :ask), to(3, :ask), to(0, :ask), :set_timer(7)]
   expect node.phase(7) == :in_doubt
 }
@@ -194,16 +219,22 @@ test "a store that restarts with only a promise asks everyone" {
 test "a store that restarts with an outcome carries it out again" {
   (kind, action) = each((RecordKind.committed, Action.commit(7)), (:aborted, :abort(7)))
   log = each([record(:promised), record(kind)], [record(kind), record(:promised)])
-  expect Participant.start(1, 3, log).actions == [action]
+  expect Participant.start(1, log).actions == [action]
 }
 
 test "a half-deleted run doesn't leave a store in doubt" {
   log = [record(:promised), record(:released), record(:released, run: 3)]
-  StartedParticipant { node, actions } = Participant.start(1, 3, log)
+  StartedParticipant { node, actions } = Participant.start(1, log)
   expect actions == [:release(7)]
   expect node.phase(7) == :released
 }
 
-expect Participant.start(1, 3, [record(:committed), record(:aborted)]) fails :contradiction
-expect Participant.start(1, 3, [record(:aborted), record(:committed)]) fails :contradiction
-expect Participant.start(1, 3, [record(:begun)]) fails :wrong_role
+expect Participant.start(1, [record(:committed), record(:aborted)]) fails :contradiction
+expect Participant.start(1, [record(:aborted), record(:committed)]) fails :contradiction
+expect Participant.start(1, [record(:begun)]) fails :wrong_role
+expect Participant.start(1, [record(:promised, store_count: 0)]) fails :no_stores
+
+expect Participant.start(1, [
+  record(:promised),
+  record(:aborted, store_count: 2),
+]) fails :contradiction

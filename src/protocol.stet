@@ -13,10 +13,17 @@ pub type MessageKind =
   | abort    // The run is to be abandoned everywhere.
   | ask      // A store that's in doubt asks for the outcome.
   | done     // A store has logged the outcome and carried it out.
-  | release  // Every store is done with this run and all earlier ones.
+  | release  // This run and all earlier ones are over at all of their stores.
 
 // A message may be lost, delayed, repeated or overtaken, but it has to arrive as it was sent.
-pub data Message { kind: MessageKind, run: Int, from: Int, to: Int }
+pub data Message {
+  kind: MessageKind,
+  run: Int,
+  from: Int,
+  to: Int,
+  // The run's stores are 1 to this. In a `release`, it's that of one of the runs that are over.
+  store_count: Int,
+}
 
 pub type RecordKind =
   | begun      // The coordinator has used this run's number.
@@ -25,8 +32,13 @@ pub type RecordKind =
   | aborted    // The store abandons the run.
   | released   // This run and all earlier ones are over. It stands in for their records.
 
-// An entry in a node's log.
-pub data Record { kind: RecordKind, run: Int }
+// An entry in a node's log. Save all of its fields.
+pub data Record {
+  kind: RecordKind,
+  run: Int,
+  // The run's stores are 1 to this. In `released`, it's that of one of the runs that are over.
+  store_count: Int,
+}
 
 // Returns whether the action `release(through)` lets you delete this record. That covers every
 // record up to that run, except for the `released` record that stands in for them.
@@ -68,8 +80,8 @@ pub type Problem =
 
 // Says what a problem means, for a person to read.
 export table explain(problem: Problem) -> Str {
-  :no_stores     => "a group needs at least one store"
-  :bad_address   => "an address isn't in the group, or the message is for another node"
+  :no_stores     => "a run needs at least one store"
+  :bad_address   => "an address isn't among the run's nodes, or the message is for another node"
   :bad_run       => "a run's number has to be at least 1"
   :run_too_low   => "a new run's number has to be higher than every earlier one"
   :unknown_run   => "the coordinator never began this run, or its log was lost"
@@ -78,7 +90,7 @@ export table explain(problem: Problem) -> Str {
   :contradiction => "this contradicts what the node knows, so a log or a message was damaged"
 }
 
-// Where a node stands in its group.
+// Where a node stands among the nodes of one run. Two open runs may have different stores.
 pub data Seat { address: Int, store_count: Int }
   where store_count >= 1 and 0 <= address <= store_count
 
@@ -88,30 +100,39 @@ pub fn Seat.of(address: Int, store_count: Int) -> Seat fails Problem {
   Seat { address, store_count }
 }
 
-// Refuses a message that no other node of the group could have sent to this one.
-pub fn Seat.check(self, message: Message) fails Problem {
-  claim succeeds == @may_receive(message)
+// Returns the seat that a message gives the node at this address. Refuses a message that no other
+// node of the run could have sent to that one.
+pub fn Seat.of_message(address: Int, message: Message) -> Seat fails Problem {
+  claim succeeds == is_addressed_to(message, address)
+  claim if succeeds { result == Seat { address, store_count: message.store_count } }
 
   check_run(message.run)
-  is_from_another = 0 <= message.from <= @store_count and message.from != @address
-  if message.to != @address or not is_from_another { fail :bad_address }
+  seat = Seat.of(address, message.store_count)
+  is_from_another = 0 <= message.from <= seat.store_count and message.from != address
+  if message.to != address or not is_from_another { fail :bad_address }
+  seat
+}
+
+pub fn Seat.write(self, kind: RecordKind, run: Int) -> Action {
+  :write(Record { kind, run, store_count: @store_count })
 }
 
 pub fn Seat.send(self, kind: MessageKind, run: Int, to: Int) -> Action {
-  :send(Message { kind, run, from: @address, to })
+  :send(Message { kind, run, from: @address, to, store_count: @store_count })
 }
 
-// Sends a message to every store other than this node.
+// Sends a message to each of the run's stores, other than this node.
 pub fn Seat.send_to_stores(self, kind: MessageKind, run: Int) -> List<Action> {
   claim every action in result {
     action is :send(message)
       and message.kind == kind
       and message.run == run
       and message.to != coordinator_address
-      and @may_send(message)
+      and message.store_count == @store_count
+      and is_sent_by(message, @address)
   }
 
-  claim @tells_every_store(result, kind, run)
+  claim tells_every_store(result, kind, run, @address, @store_count)
 
   var actions = List<Action>()
   for store in 1..=@store_count {
@@ -131,12 +152,13 @@ pub data Horizon {
 } where 0 <= saved <= closed
 
 pub fn Horizon.of(log: [Record]) -> Horizon fails Problem {
-  claim succeeds == log.all(record => record.run >= 1)
+  claim succeeds == log.all(record => record.run >= 1 and record.store_count >= 1)
   claim if succeeds { result.is_read_from(log) }
 
   var saved = 0
   for record in log {
     check_run(record.run)
+    if record.store_count < 1 { fail :no_stores }
     if record.kind is :released { saved = max(saved, record.run) }
   }
 
@@ -159,8 +181,6 @@ pub fn check_run(run: Int) fails Problem {
   if run < 1 { fail :bad_run }
 }
 
-pub fn write(kind: RecordKind, run: Int) -> Action { :write(Record { kind, run }) }
-
 // The message that passes this outcome on.
 pub table Outcome.message_kind(self) -> MessageKind {
   :commit => :commit
@@ -177,30 +197,50 @@ pub fn Outcome.apply(self, run: Int) -> Action {
 
 // ---- The terms that the claims use ----
 
-pub spec fn Seat.is_peer(self, address: Int) -> Bool {
-  0 <= address <= @store_count and address != @address
+// The message passes between two of the nodes that it says its run has.
+spec fn stays_in_run(message: Message) -> Bool {
+  Message { from, to, store_count, .. } = message
+  from != to and 0 <= from <= store_count and 0 <= to <= store_count
 }
 
-pub spec fn Seat.may_send(self, message: Message) -> Bool {
-  message.from == @address and @is_peer(message.to)
+pub spec fn is_sent_by(message: Message, address: Int) -> Bool {
+  message.from == address and stays_in_run(message)
 }
 
-pub spec fn Seat.may_receive(self, message: Message) -> Bool {
-  message.run >= 1 and message.to == @address and @is_peer(message.from)
+pub spec fn is_addressed_to(message: Message, address: Int) -> Bool {
+  message.run >= 1 and message.to == address and stays_in_run(message)
 }
 
-// One of the actions sends this message.
-pub spec fn Seat.tells(self, actions: [Action], kind: MessageKind, run: Int, to: Int) -> Bool {
-  actions.has(:send(Message { kind, run, from: @address, to }))
+// The actions send this message to stores 1 to `store_count`, apart from its sender.
+pub spec fn tells_every_store(
+  actions: [Action],
+  kind: MessageKind,
+  run: Int,
+  from: Int,
+  store_count: Int,
+) -> Bool {
+  every to in 1..=store_count {
+    to == from or actions.has(:send(Message { kind, run, from, to, store_count }))
+  }
 }
 
-pub spec fn Seat.tells_every_store(self, actions: [Action], kind: MessageKind, run: Int) -> Bool {
-  every store in 1..=@store_count { store == @address or @tells(actions, kind, run, store) }
-}
-
-// One of the actions writes this record.
+// One of the actions writes a record of this kind for the run.
 pub spec fn writes(actions: [Action], kind: RecordKind, run: Int) -> Bool {
-  actions.has(:write(Record { kind, run }))
+  any action in actions {
+    action is :write(record) and record.kind == kind and record.run == run
+  }
+}
+
+// One of the records is of this kind, and for this run.
+pub spec fn has_record(log: [Record], kind: RecordKind, run: Int) -> Bool {
+  any record in log { record.kind == kind and record.run == run }
+}
+
+// The log's other records of this run give it the same stores.
+pub spec fn agrees_with_log(record: Record, log: [Record]) -> Bool {
+  record.kind is :released or every other in log {
+    other.run != record.run or other.kind is :released or other.store_count == record.store_count
+  }
 }
 
 // If more runs have been closed, the actions write the record that will release them.
@@ -211,7 +251,7 @@ pub spec fn Horizon.logs_closing(self, before: Horizon, actions: [Action]) -> Bo
 // Both numbers are that of the log's highest `released` record.
 pub spec fn Horizon.is_read_from(self, log: [Record]) -> Bool {
   @closed == @saved
-    and (@saved == 0 or log.has(Record { kind: :released, run: @saved }))
+    and (@saved == 0 or has_record(log, :released, @saved))
     and every record in log { record.kind is not :released or record.run <= @saved }
 }
 
@@ -220,7 +260,8 @@ pub spec fn Horizon.follows_write(self, before: Horizon, record: Record) -> Bool
   self == before
     or @closed == before.closed
       and @saved > before.saved
-      and record == Record { kind: :released, run: @saved }
+      and record.kind is :released
+      and record.run == @saved
 }
 
 pub spec fn Horizon.follows_closing(self, before: Horizon) -> Bool {

@@ -82,7 +82,7 @@ static void test_backlog(int64_t store_count, int64_t run_count, Recovery recove
   start_coordinator(store_count, (twophase_RecordSlice){log, 0});
   for (int64_t store = 1; store <= store_count; store++) {
     twophase_StartedParticipantOrProblem started =
-        twophase_Participant_start(store, store_count, (twophase_RecordSlice){log, 0});
+        twophase_Participant_start(store, (twophase_RecordSlice){log, 0});
     EXPECT(started.kind == twophase_StartedParticipantOrProblem_ok);
     stores[store] = started.ok.node;
     carry_out(store, started.ok.actions);
@@ -90,8 +90,10 @@ static void test_backlog(int64_t store_count, int64_t run_count, Recovery recove
 
   for (int64_t run = 1; run <= run_count; run++) {
     follow(0, twophase_Coordinator_begin(&coordinator, run));
-    log[2 * (run_count - run)] = (twophase_Record){.kind = twophase_RecordKind_committed, .run = run};
-    log[2 * (run_count - run) + 1] = (twophase_Record){.kind = twophase_RecordKind_begun, .run = run};
+    twophase_Record *pair = &log[2 * (run_count - run)];
+    pair[0] = pair[1] = (twophase_Record){.run = run, .store_count = store_count};
+    pair[0].kind = twophase_RecordKind_committed;
+    pair[1].kind = twophase_RecordKind_begun;
   }
 
   EXPECT(commit_count == store_count * run_count);
@@ -101,8 +103,9 @@ static void test_backlog(int64_t store_count, int64_t run_count, Recovery recove
   commit_count = 0;
   unreachable_store = -1;
   if (recovery == BY_RESTART) {
+    // The last store is retired too, which makes no difference to the runs that it's in.
     twophase_drop_Coordinator(&coordinator);
-    start_coordinator(store_count, (twophase_RecordSlice){log, 2 * run_count});
+    start_coordinator(store_count - 1, (twophase_RecordSlice){log, 2 * run_count});
   } else {
     int64_t address = recovery == BY_STORE_TIMER ? store_count : 0;
     for (int64_t run = 1; run <= run_count; run++) REPORT(address, timeout, run);
@@ -124,13 +127,20 @@ static void test_backlog(int64_t store_count, int64_t run_count, Recovery recove
 static void test_bad_messages(void) {
   start_coordinator(3, (twophase_RecordSlice){NULL, 0});
 
-  twophase_Message message = {.kind = twophase_MessageKind_yes, .run = 1, .from = INT64_MIN};
+  twophase_Message message = {
+      .kind = twophase_MessageKind_yes, .run = 1, .from = INT64_MIN, .store_count = 3};
   twophase_ActionListOrProblem result = twophase_Coordinator_receive(&coordinator, &message);
   EXPECT(result.kind == twophase_ActionListOrProblem_failed);
   EXPECT(result.failed == twophase_Problem_bad_address);
 
+  // A caller that was written before there was a `store_count` leaves it as 0.
+  message = (twophase_Message){.kind = twophase_MessageKind_yes, .run = 1, .from = 1};
+  result = twophase_Coordinator_receive(&coordinator, &message);
+  EXPECT(result.kind == twophase_ActionListOrProblem_failed);
+  EXPECT(result.failed == twophase_Problem_no_stores);
+
   // A kind that doesn't exist stops the call, which would end the process without twophase_TRY.
-  message = (twophase_Message){.kind = 200, .run = 1, .from = 1};
+  message = (twophase_Message){.kind = 200, .run = 1, .from = 1, .store_count = 3};
   EXPECT(twophase_TRY(NULL, twophase_Coordinator_receive(&coordinator, &message)) !=
          twophase_RETURNED);
   twophase_drop_Coordinator(&coordinator);

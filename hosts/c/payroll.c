@@ -88,6 +88,8 @@ static void create_file(int folder, FileName name) {
   sync_file(folder);
 }
 
+// Every run here has the same three stores, so a record's `store_count` isn't saved. A program
+// whose number of stores may change has to save it, and give each record its own number back.
 static void write_record(int address, twophase_Record record) {
   create_file(logs[address], file_name(record.run, record_names[record.kind]));
 }
@@ -96,7 +98,8 @@ static twophase_Record parse_record(const char *name) {
   int64_t run = strtoll(name, NULL, 10);
   for (size_t kind = 0; kind < sizeof record_names / sizeof *record_names; kind++) {
     if (strcmp(name, file_name(run, record_names[kind]).text) == 0) {
-      return (twophase_Record){.kind = (twophase_RecordKind)kind, .run = run};
+      return (twophase_Record){
+          .kind = (twophase_RecordKind)kind, .run = run, .store_count = STORE_COUNT};
     }
   }
 
@@ -283,8 +286,7 @@ static int64_t start_node(int root, int address) {
     coordinator = started.ok.node;
     queue_actions(address, started.ok.actions);
   } else {
-    twophase_StartedParticipantOrProblem started =
-        twophase_Participant_start(address, STORE_COUNT, log);
+    twophase_StartedParticipantOrProblem started = twophase_Participant_start(address, log);
     if (started.kind != twophase_StartedParticipantOrProblem_ok) stop_for(address, started.failed);
     stores[address] = started.ok.node;
     queue_actions(address, started.ok.actions);
@@ -308,7 +310,7 @@ static void stop_for_lost_records(int address) {
 
 // Nodes ignore messages about released runs, so the library can't notice that a log has lost one.
 // But the coordinator releases a run after every store has logged its outcome, and before any
-// store releases it.
+// store releases it. The check of the stores relies on every store being in every run.
 static void start_nodes(int root) {
   int64_t released = start_node(root, COORDINATOR);
   for (int store = 1; store <= STORE_COUNT; store++) {

@@ -19,8 +19,8 @@ static void check_applied(const void *node, int64_t run);
 // A macro isn't expanded inside itself, so each of these goes on to the real function.
 #define twophase_Coordinator_start(count, log) \
   (check_log(0, log), twophase_Coordinator_start(count, log))
-#define twophase_Participant_start(address, count, log) \
-  (check_log(address, log), twophase_Participant_start(address, count, log))
+#define twophase_Participant_start(address, log) \
+  (check_log(address, log), twophase_Participant_start(address, log))
 #define twophase_Coordinator_written(node, record) \
   (check_written(node, record), twophase_Coordinator_written(node, record))
 #define twophase_Participant_written(node, record) \

@@ -137,7 +137,8 @@ fn Store.step(edit self, event: Event, run: ProofOnly<Int>, facts: ProofOnly<Fac
 
 fn Hub.step(edit self, event: Event, run: ProofOnly<Int>, stores: [Store]) {
   proved require @is_sound(run, stores)
-  proved require event is not :deliver(message) or is_true_of_sender(message, run, stores)
+  proved require event is not :deliver(message)
+    or message.from <= stores.size and is_true_of_sender(message, run, stores)
   claim @is_sound(run, stores)
   claim @extends(old self, run)
 
@@ -188,9 +189,19 @@ fn Hub.step(edit self, event: Event, run: ProofOnly<Int>, stores: [Store]) {
 
   // The invariant is much quicker to prove a part at a time.
   prove @machine.supports(@node.horizon) by { cases event }
+  prove @has_sound_counts(run, stores.size) by { cases event }
   prove @has_sound_stage(run) by { cases event }
   prove @honors_cancel(run) by { cases event }
-  prove every at, store in stores { @has_sound_view(run, at + 1, store) } by { cases event }
+  prove every at, store in stores {
+    at >= @stores_in(run) or @has_sound_view(run, at + 1, store)
+  } by {
+    cases event
+  }
+
+  prove every action in @machine.history { @stays_in_run(action, run, stores.size) } by {
+    cases event
+  }
+
   prove every action in @machine.history { @backs(action, run) } by { cases event }
 }
 
@@ -212,7 +223,7 @@ fn Group.new(store_count: Int, run: ProofOnly<Int>) -> Group {
     invariant every i, store in stores {
       store.node.address == i + 1
         and store.is_sound(run, Facts {
-          is_announced: false,
+          store_count: 0,
           is_committed: false,
           is_doomed: false,
           is_released: false,

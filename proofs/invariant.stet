@@ -2,11 +2,11 @@
 // true, and the rules follow from it. It's stated for one run at a time.
 part of proved
 
-// What's true of one run across the group. None of these ever goes back to false.
+// What's true of one run across the group. Once one of these is set, it never changes.
 spec data Facts {
-  // The coordinator knows that its `begun` record is on its disk, so the stores may hear of the
-  // run.
-  is_announced: Bool,
+  // The stores from 1 to this may hear of the run. It's 0 until the coordinator knows that its
+  // `begun` record is on its disk.
+  store_count: Int,
   // It knows that its `committed` record is too.
   is_committed: Bool,
   // That can never happen.
@@ -31,12 +31,19 @@ spec fn Machine.supports(self, horizon: Horizon) -> Bool {
 }
 
 spec fn is_honest(message: Message, run: Int, facts: Facts) -> Bool {
-  match message.kind {
-    :commit => message.run != run or facts.is_announced and facts.is_committed
-    :abort => message.run != run or facts.is_announced and facts.is_doomed
-    :release => message.run < run or facts.is_released
-    else => message.run != run or facts.is_announced
-  }
+  if message.kind is :release { return message.run < run or facts.is_released }
+
+  message.run != run
+    or message.store_count == facts.store_count and match message.kind {
+      :commit => facts.is_committed
+      :abort => facts.is_doomed
+      else => true
+    }
+}
+
+// If the record belongs to this run, it has the run's number of stores.
+spec fn has_store_count(record: Record, run: Int, store_count: Int) -> Bool {
+  record.run != run or record.kind is :released or record.store_count == store_count
 }
 
 // The store has logged an abort, and no promise ever has reached its disk or ever will.
@@ -61,21 +68,31 @@ spec fn Store.is_sound(self, run: Int, facts: Facts) -> Bool {
     and @machine.supports(@node.horizon)
     and @has_sound_log(run, facts)
     and @has_sound_phase(run, facts)
-    and (facts.is_announced or not @has_heard_of(run))
-    and (every record in @machine.disk { is_store_record(record) })
+    and (@node.phase(run) is :unknown | :released or @node.stores_in(run) == facts.store_count)
+    and (every record in @machine.disk { @may_write(record, run, facts) })
     and (every action in @machine.recent {
-      action is not :write(record) or is_store_record(record)
+      action is not :write(record) or @may_write(record, run, facts)
     })
+    and (every action in @machine.history { @stays_in_run(action, run, facts) })
     and every action in @machine.history { @backs(action, run) }
 }
 
-spec fn is_store_record(record: Record) -> Bool { record.run >= 1 and record.kind is not :begun }
+spec fn Store.may_write(self, record: Record, run: Int, facts: Facts) -> Bool {
+  record.run >= 1
+    and record.kind is not :begun
+    and record.store_count >= @node.address
+    and has_store_count(record, run, facts.store_count)
+}
 
-spec fn Store.has_heard_of(self, run: Int) -> Bool {
-  @node.phase(run) is not (:unknown | :released)
-    or @machine.may_have(:promised, run)
-    or @machine.may_have(:committed, run)
-    or @machine.may_have(:aborted, run)
+// The store only acts on a run that it's in, and passes on the right number of stores.
+spec fn Store.stays_in_run(self, action: Action, run: Int, facts: Facts) -> Bool {
+  match action {
+    :send(message) => message.run != run or message.store_count == facts.store_count
+    :write(record) => @may_write(record, run, facts)
+    :prepare(asked) | :commit(asked) | :abort(asked) =>
+      asked != run or @node.address <= facts.store_count
+    :set_timer(_) | :release(_) => true
+  }
 }
 
 spec fn Store.has_sound_log(self, run: Int, facts: Facts) -> Bool {
@@ -143,23 +160,48 @@ spec fn Hub.has_abandoned(self, run: Int) -> Bool {
 spec fn Hub.extends(self, before: Hub, run: Int) -> Bool {
   @node.horizon.saved >= before.node.horizon.saved
     and (not before.has_abandoned(run) or @has_abandoned(run))
-    and (not before.has_announced(run) or @has_announced(run))
+    and (not before.has_announced(run)
+      or @has_announced(run) and @stores_in(run) == before.stores_in(run))
     and (not before.has_committed(run) or @has_committed(run))
 }
 
 spec fn Hub.is_sound(self, run: Int, stores: [Store]) -> Bool {
   run >= 1
-    and @node.store_count == @store_count
+    and @has_sound_counts(run, stores.size)
     and @machine.supports(@node.horizon)
     and @has_sound_stage(run)
     and @honors_cancel(run)
     and (not @machine.may_have(:committed, run) or @machine.has(:begun, run))
-    and (every record in @machine.disk { fits_coordinator_log(record) })
+    and (every record in @machine.disk { @may_write(record, run, stores.size) })
     and (every action in @machine.recent {
-      action is not :write(record) or fits_coordinator_log(record)
+      action is not :write(record) or @may_write(record, run, stores.size)
     })
-    and (every at, store in stores { @has_sound_view(run, at + 1, store) })
+    and (every at, store in stores { at >= @stores_in(run) or @has_sound_view(run, at + 1, store) })
+    and (every action in @machine.history { @stays_in_run(action, run, stores.size) })
     and every action in @machine.history { @backs(action, run) }
+}
+
+// The run has the stores that it was begun with, and no run has more than there are.
+spec fn Hub.has_sound_counts(self, run: Int, most: Int) -> Bool {
+  @node.store_count == @store_count
+    and @store_count <= most
+    and 0 <= @stores_in(run) <= most
+    and (@node.stage(run) is :unknown | :released or @node.stores_in(run) == @stores_in(run))
+    and every other: Int { @node.stores_in(other) <= most }
+}
+
+spec fn Hub.may_write(self, record: Record, run: Int, most: Int) -> Bool {
+  fits_coordinator_log(record)
+    and record.store_count <= most
+    and has_store_count(record, run, @stores_in(run))
+}
+
+spec fn Hub.stays_in_run(self, action: Action, run: Int, most: Int) -> Bool {
+  action is not :send(message)
+    or message.to <= most
+      and (message.run != run
+        or message.kind is :release
+        or message.store_count == @stores_in(run) and @has_announced(run))
 }
 
 spec fn Hub.has_sound_stage(self, run: Int) -> Bool {
@@ -201,7 +243,7 @@ spec fn Hub.backs(self, action: Action, run: Int) -> Bool {
       :commit => message.run != run or @has_committed(run)
       :abort => message.run != run or @has_abandoned(run)
       :release => message.run <= @node.horizon.saved
-      :prepare => message.run != run or @has_announced(run)
+      :prepare => true
       :yes | :no | :ask | :done => false
     }
     :commit(posted) => posted != run or @machine.has(:committed, run)
@@ -223,7 +265,7 @@ spec fn is_true_of_sender(message: Message, run: Int, stores: [Store]) -> Bool {
 
 spec fn Group.facts(self, run: Int) -> Facts {
   Facts {
-    is_announced: @hub.has_announced(run),
+    store_count: if @hub.has_announced(run) { @hub.stores_in(run) } else { 0 },
     is_committed: @hub.has_committed(run),
     is_doomed: @hub.has_abandoned(run) or any store in @stores { store.has_refused(run) },
     is_released: @hub.node.horizon.saved >= run,

@@ -166,11 +166,13 @@ export fn Coordinator.written(edit self, record: Record) -> List<Action> fails P
   }
 
   claim @differs_only_in(old self, record.run) and @horizon.follows_write(old @horizon, record)
-  claim match (record.kind, (old self).stage(record.run)) {
-    (:begun, :starting) => @has_just_reached(record.run, :voting)
-    (:begun, :canceling) => @has_just_reached(record.run, :decided(:abort))
-    (:committed, :saving_commit) => @has_just_reached(record.run, :decided(:commit))
-    else => @keeps(old self, record.run)
+  claim if succeeds {
+    match (record.kind, (old self).stage(record.run)) {
+      (:begun, :starting) => @has_just_reached(record.run, :voting)
+      (:begun, :canceling) => @has_just_reached(record.run, :decided(:abort))
+      (:committed, :saving_commit) => @has_just_reached(record.run, :decided(:commit))
+      else => @keeps(old self, record.run)
+    }
   }
 
   claim succeeds == (old self).accepts_write(record)
@@ -435,13 +437,19 @@ fn Coordinator.close_old_runs(edit self) -> List<Action> {
   }
 
   claim @has_closed_all_it_can() and @horizon.logs_closing(old @horizon, result)
-  claim every action in result { @has_cause_for(old self, action) }
+  claim every action in result { action is :write(_) and @has_cause_for(old self, action) }
 
   was_closed = @horizon.closed
   var store_count = 0
+  spec var widest = 0
   while @runs.first() is some(oldest) and oldest.value.is_over() {
     decreases @runs.entries().size
+    invariant widest <= @horizon.closed and (old self).stores_in(widest) == store_count
+    invariant every run: Int {
+      run > @horizon.closed or (old self).stores_in(run) <= store_count
+    }
 
+    spec widest = if oldest.value.seat.store_count > store_count { oldest.key } else { widest }
     store_count = max(store_count, oldest.value.seat.store_count)
     @horizon.closed = oldest.key
     _ = @runs.pop_first()
@@ -461,7 +469,13 @@ fn Coordinator.wait_for_stores(edit self, seat: Seat, run: Int, stage: Stage) {
     and @stores_in(run) == seat.store_count
 
   var waiting_for = Set<Int>()
-  for store in 1..=seat.store_count { waiting_for.add(store) }
+  for at in 0..seat.store_count {
+    invariant every store: Int { waiting_for.has(store) == (1 <= store <= at) }
+
+    waiting_for.add(at + 1)
+  }
+
+  prove waiting_for.has(1)
   _ = @runs.put(run, Progress { seat, stage, waiting_for })
 }
 

@@ -156,11 +156,13 @@ export fn Participant.written(edit self, record: Record) -> List<Action> fails P
     other == record.run or @phase(other) == (old self).phase(other)
   }
 
-  claim @phase(record.run) == match (record.kind, (old self).phase(record.run)) {
-    (:promised, :promising) => Phase.in_doubt
-    (:committed, :saving(:commit)) => :applying(:commit)
-    (:aborted, :refusing | :saving(:abort)) => :applying(:abort)
-    (_, before) => before
+  claim if succeeds {
+    @phase(record.run) == match (record.kind, (old self).phase(record.run)) {
+      (:promised, :promising) => Phase.in_doubt
+      (:committed, :saving(:commit)) => :applying(:commit)
+      (:aborted, :refusing | :saving(:abort)) => :applying(:abort)
+      (_, before) => before
+    }
   }
 
   claim succeeds == (old self).accepts_write(record)

@@ -175,13 +175,11 @@ fn Hub.step(edit self, event: Event, run: ProofOnly<Int>, stores: [Store]) {
     :confirm(record) => @node.written(record)
     :deliver(message) => @node.receive(message)
     :restart(log, store_count) => {
-      if not @machine.could_read(log) or store_count > stores.size { return }
-      started = Coordinator.start(store_count, log)
-      @store_count = store_count
-      @node = started.node
-      @machine.recent = []
-      @machine.pending = []
-      started.actions
+      if @machine.could_read(log) and store_count <= stores.size {
+        @restart(log, store_count, run, stores)
+      }
+
+      return
     }
   }
 
@@ -203,6 +201,31 @@ fn Hub.step(edit self, event: Event, run: ProofOnly<Int>, stores: [Store]) {
   }
 
   prove every action in @machine.history { @backs(action, run) } by { cases event }
+}
+
+fn Hub.restart(edit self, log: [Record], store_count: Int, run: ProofOnly<Int>, stores: [Store]) {
+  proved require @is_sound(run, stores) and @machine.could_read(log) and store_count <= stores.size
+  claim if fails { identical(self, old self) }
+  claim @is_sound(run, stores)
+  claim @extends(old self, run)
+  claim if succeeds { @is_attended(run) and @accepts_reports(run) }
+
+  started = Coordinator.start(store_count, log)
+  @store_count = store_count
+  @node = started.node
+  @machine.recent = []
+  @machine.pending = []
+  @machine.note(started.actions)
+
+  prove every other: Int {
+    @node.stage(other) is :unknown | :released
+      or has_record(log, :begun, other)
+      or has_record(log, :committed, other)
+  }
+
+  prove every other: Int { @node.stores_in(other) <= stores.size }
+  prove @has_sound_counts(run, stores.size)
+  prove every action in @machine.history { @stays_in_run(action, run, stores.size) }
 }
 
 // The store at address n is `stores[n - 1]`. These are all the stores that there will ever be, and

@@ -79,7 +79,7 @@ export fn Coordinator.start(store_count: Int, log: [Record]) -> StartedCoordinat
 
   claim if succeeds { is_highest_run(result.node.highest_run(), log) }
   claim if succeeds {
-    every action in result.actions { result.node.may_ask(action) }
+    every action in result.actions { result.node.may_ask(action) and may_repeat(action) }
   }
 
   claim if succeeds {
@@ -362,7 +362,7 @@ fn Coordinator.resume(self) -> List<Action> {
     @stage(run) is not :decided(_) or @awaits(run, coordinator_address)
   }
 
-  claim every action in result { @may_ask(action) }
+  claim every action in result { @may_ask(action) and may_repeat(action) }
   claim every run: Int { @stage(run) is not :decided(_) or @pursues(run, result) }
   claim @horizon.saved == 0 or result.has(:release(@horizon.saved))
 
@@ -564,6 +564,11 @@ pub spec fn Coordinator.may_ask(self, action: Action) -> Bool {
     :release(run) => run <= @horizon.saved
     :set_timer(run) => @stage(run) is :voting | :decided(_)
   }
+}
+
+// A restart writes nothing, and only sends the stores its decisions.
+pub spec fn may_repeat(action: Action) -> Bool {
+  action is not :write(_) and (action is not :send(message) or message.kind is :commit | :abort)
 }
 
 // Work is only asked for, and a timer only set, for a run that has just moved on. Otherwise the

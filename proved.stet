@@ -97,10 +97,13 @@ pub data Store { node: Participant, machine: Machine }
 fn Store.step(edit self, event: Event, run: ProofOnly<Int>, facts: ProofOnly<Facts>) {
   proved require @is_sound(run, facts)
   proved require event is not :deliver(message) or is_honest(message, run, facts)
-  claim @is_sound(run, Facts { ..facts, is_doomed: facts.is_doomed or @has_refused(run) })
   claim @extends(old self, run)
 
   // Taking one kind of event at a time keeps these searches short.
+  claim @is_sound(run, Facts { ..facts, is_doomed: facts.is_doomed or @has_refused(run) }) by {
+    cases event
+  }
+
   claim if (old self).is_attended(run) { @is_attended(run) } by { cases event }
   claim if (old self).accepts_reports(run) { @accepts_reports(run) } by { cases event }
 
@@ -217,6 +220,7 @@ fn Hub.restart(edit self, log: [Record], store_count: Int, run: ProofOnly<Int>, 
   @machine.pending = []
   @machine.note(started.actions)
 
+  // Each open run comes from a record, so it has no more stores than that record does.
   prove every other: Int {
     @node.stage(other) is :unknown | :released
       or has_record(log, :begun, other)

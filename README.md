@@ -37,7 +37,9 @@ recovery doesn't affect the status.
 
 ## Calling it
 
-The coordinator's address is 0, and the stores' are 1 to n. Each name below begins with
+The coordinator's address is 0. A run's stores are 1 to n, where n is the number that the
+coordinator had been started with when it began the run. Each message and record carries that as its
+`store_count`, so a store is only told its own address. Each name below begins with
 `twophase_Coordinator_` or, for a store, `twophase_Participant_`.
 
 | When | Call |
@@ -63,29 +65,65 @@ words.
 `stage`, `phase` and `open_runs` say where runs stand.
 
 The guarantees depend on your program doing its part:
-- Never lose or alter a confirmed record until it's released, and deliver messages unaltered. The
-  library has no checksums, and may not notice a log that's empty or an old copy. A `kind` that
-  doesn't exist ends the process, as running out of memory does, unless the call is inside
-  `twophase_TRY`. After a call is stopped there, restart the node from its log.
+- Never lose or alter a confirmed record until it's released, and deliver messages unaltered. That
+  includes their `store_count`. The library has no checksums, and may not notice a log that's empty
+  or an old copy. A `kind` that doesn't exist ends the process, as running out of memory does,
+  unless the call is inside `twophase_TRY`. After a call is stopped there, restart the node from its
+  log.
 - If a write fails, retry it or restart the node, since it may have reached the disk.
 - Before `start`, make sure that the old process and its writes have ended, and sync the log: its
   files as well as their folder. Don't report on actions from before the restart.
 - Make `prepare`, `commit` and `abort` safe to repeat. Finish or cancel a run's `prepare` before you
   report its `abort` as applied.
-- Give every node the same number of stores, and only change it while no node has an open run.
-  Nothing checks this, and a mistake can leave two stores with opposite outcomes.
+- Keep a retired store's log for whichever store has its address next.
 - Use each node from one thread at a time.
+
+## Adding and retiring a store
+
+The coordinator may be restarted with another number at any moment. Open runs keep their stores, and
+no other store needs a restart.
+
+To add a store, start it at the next address with an empty log, and restart the coordinator with the
+higher number. Either can come first, but a run that the new store doesn't vote on is abandoned.
+
+To retire the highest store:
+1. Restart the coordinator with the lower number, and note its `highest_run`.
+2. Keep the store running until the coordinator's `open_runs` has none up to that one. The store's
+   own list isn't enough, since it may not yet have heard of a run that's waiting for it.
+3. Then wait until the store's `open_runs` is empty and its actions are carried out, and stop it.
+4. Keep its log, which is down to one `released` record.
+
+To bring it back, add it with that log. Give the log to a different store too, if one takes over the
+address. With an empty log, it would take a late message to the old store for a new run.
+
+## Carrying over an older log
+
+Before runs had their own stores, a record or a message had no `store_count`, and every node was
+started with the same number. Call that number n.
+- Give each old record a `store_count` of n when you pass it to `start`. That goes for open runs and
+  `released` records alike, and it stays n whatever number the coordinator has later. Save the
+  `store_count` of each new record.
+- The nodes can be upgraded one at a time, with runs open. Give a `store_count` of n to each message
+  that comes without one, and leave it out of those to a node that has the older library.
+- Only change the number once every node has been upgraded.
+
+A `store_count` that's left as 0 is refused, with `no_stores`. If the old nodes didn't all have the
+same number for a run that's still open, it may be half posted already, and has to be checked by
+hand. The payroll program always has three stores, so its folders need no change.
 
 ## What's proved
 
 [proved.stet](proved.stet) runs the real nodes in a group of any size, through any series of runs,
 votes, timeouts, crashes, unconfirmed writes, partial deletions, and lost, late or repeated
-messages. It assumes the duties above, and proves that:
+messages. The coordinator may have any number of stores at each start, and a run's own stores are
+those that it had at `begin`. The proof assumes the duties above, and shows that:
 - No two nodes are ever told to carry out opposite outcomes for one run, and no node is told both.
-- A run is posted only if every store has logged its promise.
+- A run is posted only if each of its own stores has logged its promise.
+- No other store is asked about a run, votes on it, or is told to post or abandon it.
 - A run is never posted if the coordinator had a `timeout` for it between `begin` and the last vote.
 - A yes vote or a commit decision is sent only once its record is on the sender's disk.
-- No node releases a run that the coordinator logged until every node has carried out its outcome.
+- No node releases a run that the coordinator logged until the coordinator and the run's stores have
+  carried out its outcome.
 - No message that one node sends another is ever refused, however late it comes, and every node can
   restart from its log.
 - No node forgets an open run. The write, vote or outcome that it needs from its caller has been
@@ -95,16 +133,17 @@ messages. It assumes the duties above, and proves that:
 It's also proved of each call, in a group of any size, that:
 - A store promises only when its caller votes yes.
 - A timeout never changes a run that the store has voted yes on. Only a message ends its doubt.
-- At each timeout and restart, a store in doubt asks every other node, and the coordinator repeats
-  its decision to every store that hasn't said it's done.
+- At each timeout and restart, a store in doubt asks the coordinator and the run's other stores, and
+  the coordinator repeats its decision to each of the run's stores that hasn't said it's done.
 - A store that has logged the outcome of an open run gives it to any peer that asks, and so does
   the coordinator once it has decided. A store that's told the outcome goes on to log and apply it.
-- The coordinator counts each `yes` and `done` that it's waiting for. The last `yes` starts the
-  commit. Once every node has reported a run and all earlier ones done, it logs their release, and
-  then tells every store. A store that misses that is told again when it repeats its `done`.
+- The coordinator only waits for a run's own stores, and counts each `yes` and `done` that it's
+  waiting for. The last `yes` starts the commit. Once a run and all earlier ones have been reported
+  done, it logs their release, and then tells the stores of those runs, and no others. A store that
+  misses that is told again when it repeats its `done`, even if it has been retired.
 - A report only asks for a write, vote or outcome if it has moved that run on. The same goes for a
   timer, apart from the one that has just gone off, so repeated messages can't put a timeout off.
-- Every message is addressed to another node of the group.
+- Every message is addressed to another node, and all but a release to one of the run's own.
 - A refused call changes nothing.
 - No index or sum in the library's own code can fail.
 
@@ -118,14 +157,17 @@ Those proofs cover single steps towards a run's end. That the steps add up is on
 run with no faults is posted, that a peer ends a store's doubt, and that once the faults stop every
 run ends and its records go. So is that no write, vote or outcome is asked for twice between
 restarts. The tests simulate groups of up to five stores under random faults, with several runs at
-once. In a group of six, each store in turn is the only one to hear a decision, or misses a run
-altogether.
+once, both with a fixed number and while stores are added, retired, stopped and brought back. In a
+group of six, each store in turn is the only one to hear a decision, or misses a run altogether. The
+steps above for retiring a store and for carrying over a log are only tested too.
 
-The C interface is only tested too. The built library is tried with a million open runs, and with
-100,000 stores, the last of which catches up after a restart, and after each kind of timeout.
+The C interface is only tested. The built library is tried with a million open runs, and with
+100,000 stores, the last of which catches up after a restart that retires it, and after each kind of
+timeout.
 
 So is the payroll program, which is crashed after each action in turn, and started with each old
-copy of each node's folder.
+copy of each node's folder. After each crash, a further run's exit status is checked against what
+the stores did.
 [hosts/c/payroll_disk_test.c](hosts/c/payroll_disk_test.c) also runs it on a disk that only keeps
 what was synced, and checks that whatever it reports to the library is safe there. At each sync in
 turn, it kills the program, fails the sync, cuts the power or starts a second process. That disk is

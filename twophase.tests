@@ -349,7 +349,8 @@ fn Group.needs(self, store: Int) -> Bool {
   store <= @store_count or @machines[0].node.open_runs().any(run => store <= @stores_in(run))
 }
 
-// A retired store may be stopped once neither it nor the coordinator has one of its runs open.
+// As README.md says, a retired store may be stopped once neither it nor the coordinator has one of
+// its runs open.
 fn Group.may_stop(self, store: Int) -> Bool {
   not @needs(store)
     and @machines[store].node.open_runs().is_empty()
@@ -375,6 +376,9 @@ test "with no faults, every run is posted without waiting for a timer" (seed: u6
 test "the rules hold through any faults, and every run ends once they stop" (seed: u64) {
   var group = Group { ..Group.new(seed, each(1, 2, 3, 5)), refusal_chance: 0.05 }
   group.endure_faults(each(0.05, 0.2, 0.5))
+
+  // So filling that number in is all it takes to understand a node that has the older library.
+  expect group.sent.all(message => message.store_count == group.store_count)
 }
 
 test "they hold while stores are added, retired and brought back" (seed: u64) {
@@ -549,4 +553,44 @@ test "a run whose `begun` record was lost can be begun again with other stores" 
   expect group.outcomes.values() == [:commit]
   group.expect_all_released()
   expect group.sent.all(message => message.to != 3)
+}
+
+test "a retired store that never heard of its run is still needed to release it" (seed: u64) {
+  var group = Group.new(seed, 3)
+  group.begin_run(1)
+  group.work_around(3)
+  group.restart_with(2)
+  group.work_around(3)
+  expect group.machines[3].node.open_runs() == [] and group.machines[0].node.open_runs() == [1]
+
+  group.settle()
+  group.expect_all_released()
+}
+
+test "logs from before records had a number of stores can be carried over" (seed: u64) {
+  // Run 1 is released, though store 3 missed that. Run 2 is committed, and only store 1 has heard.
+  // Only store 3 has promised run 3.
+  old_logs: List<List<(RecordKind, Int)>> = [
+    [(:released, 1), (:begun, 2), (:committed, 2), (:begun, 3)],
+    [(:released, 1), (:promised, 2), (:committed, 2)],
+    [(:committed, 1), (:released, 1), (:promised, 2)],
+    [(:promised, 1), (:committed, 1), (:promised, 2), (:promised, 3)],
+  ]
+
+  var group = Group.new(seed, 3)
+  for address, log in old_logs {
+    group.machines[address].finished.add(1)
+    for (kind, run) in log {
+      group.machines[address].disk.push(Record { kind, run, store_count: 3 })
+      group.store_counts[run] = 3
+      group.logged_runs.add(run)
+      if address > 0 and run < 3 { group.yes_votes.add((address, run)) }
+    }
+  }
+
+  group.restart_with(each(2, 3, 4))
+  for store in 1..=3 { group.crash(store) }
+  group.settle()
+  expect group.outcomes == Map.of_pairs([(1, Outcome.commit), (2, :commit), (3, :abort)])
+  group.expect_all_released()
 }

@@ -1,18 +1,15 @@
 # Notes
 
 ## Open questions
-- May a different store take a retired store's address with an empty log? The library can't tell
-  that from a lost log. A late `prepare` for the old store would leave the new one in doubt for
-  good, or have it abandon a run that the others posted. So the log goes with the address, and only
-  an address that has never been used starts empty. The alternative is for each store to have an
-  identity besides its address, which every message and record would carry.
-- When may a retired store be stopped? The ticket says once it has no open run, but a store that
-  missed a run's `prepare` has none, and the run's release still waits for it. Stopping it then
-  holds back every later release until it's started again. So its runs count as open for as long as
-  either it or the coordinator lists them.
+- Should there be a call that cancels a patient run at once? Rule 8 leaves no room for one, so a run
+  with a patience of p is canceled by its timeout number p + 1, and a large p makes that slow.
+- What's the cause when a store that still has the older library says no? Its `no` doesn't say
+  whether it refused or gave up, and a guess could break rule 9. So the run is abandoned as it is
+  today, with a fifth cause, `said_no`, which never comes up once every store has been upgraded.
 
 ## Rules that must always hold
-These hold whatever number of stores the coordinator is given at each start.
+These hold whatever number of stores the coordinator is given at each start, and whatever a run's
+patience is.
 1. No two stores ever reach opposite outcomes for one run.
 2. A run is posted only if all of its own stores have promised that they can finish it.
 3. A yes vote or a commit decision is sent only after its log write is confirmed.
@@ -22,15 +19,31 @@ These hold whatever number of stores the coordinator is given at each start.
    records go. Its release waits for all of those stores, and for no other.
 7. A run's own stores are 1 to the number that the coordinator had when it began the run, through
    every restart of any node. Only they vote on it, are asked about it, or are told its outcome.
+8. A run with a patience p above 0 is abandoned only if a store's program votes no, the coordinator
+   restarts, or some node has had more than p timeouts for it.
+9. A store that's named as having refused or given up did just that.
 
 ## Other rules that a user would notice
 - A run goes to every one of its stores, and one with nothing to post votes yes.
 - The caller numbers the runs, and each number has to be higher than the last. An abandoned payroll
   is tried again under a new number. One that's mistyped too high uses up all those below it.
-- The coordinator asks for each vote once. If its timer goes off before all are in, it abandons the
-  run, so calling `timeout` early is also how to cancel one. That works from the moment of `begin`.
-- A store that hasn't voted gives up when its timer goes off, or when a peer in doubt asks it. A
-  vote that comes after that is ignored.
+- A run has a patience p of 0 or more, which its stores learn from the run. Each node counts its own
+  timeouts for each open run, whatever the run is doing, and the first p are patient. A store that
+  restarts keeps the patience of a run that it has promised, and counts from zero again.
+- While votes are missing, the coordinator asks for just those again at a patient timeout, and
+  abandons the run at a later one. Its count starts at `begin`, but it asks nobody until `begun` is
+  confirmed.
+- A store that hasn't voted gives up at a timeout that isn't patient, or when a peer in doubt asks
+  it. A question from a patient timeout, or from a restart when p is above 0, has no effect on it. A
+  vote that comes after it has given up is ignored.
+- A store that's asked for its vote again repeats its yes if it's in doubt, and its no if it has
+  logged its own refusal or giving up. One that was only told the outcome never says no. No store
+  stages a run twice between restarts.
+- A run waits for the stores whose votes are missing, and once it's decided, for those that haven't
+  said `done`. A `done` from before the decision, or before the coordinator's restart, has to be
+  said again.
+- An abandoned run has a cause from its decision until its release. It's the first that the
+  coordinator learned of, but a restart replaces it.
 - A coordinator that restarts abandons every run that has no `committed` record.
 - If a crash loses a run's `begun` record, no store has heard of the run, and it gets no outcome.
   Its stage is `unknown` after the restart, and it can be begun again, under the same number if
@@ -39,6 +52,8 @@ These hold whatever number of stores the coordinator is given at each start.
   later ones. It doesn't stop them from being posted. Each log keeps one `released` record for good.
 - A record or a message that gives an open run another number of stores is refused, as a
   `contradiction`. A store won't start from a log with an open run that it isn't in.
+- A store refuses a `prepare` or a `promised` record whose patience is negative.
+- A log goes with its address, and a retired store is stopped by README.md's steps.
 - The library doesn't remember a released run's outcome. The coordinator's caller has to record it.
 - The coordinator refuses a message about a run that it has no record of, and doesn't answer
   "abort", so that a lost log gets noticed while a store has an open run. Messages about released

@@ -120,6 +120,14 @@ export fn Coordinator.stage(self, run: Int) -> Stage {
   if 1 <= run <= @horizon.closed { :released } else { @runs.get(run)?.stage else :unknown }
 }
 
+// Returns the stores that a run is waiting for, lowest first. During the voting, they're those
+// whose vote is missing, and once it's decided, those that haven't said `done`. At any other stage
+// there are none.
+export fn Coordinator.waiting_for(self, run: Int) -> List<Int> {
+  progress = @runs.get(run) else return []
+  progress.waiting_for.keys().sorted()
+}
+
 // Returns the highest run number that has been used, or 0 if none has.
 export fn Coordinator.highest_run(self) -> Int { @last_run }
 

@@ -120,6 +120,26 @@ test "a run that's over waits for the earlier ones to be released" {
   expect node.open_runs() == []
 }
 
+test "a run waits for the missing votes, and then for the stores that aren't done, lowest first" {
+  var node = Coordinator.start(4, []).node
+  expect node.waiting_for(7) == []
+  _ = node.begin(7)
+  expect node.waiting_for(7) == []
+  _ = node.written(record(:begun, store_count: 4))
+  expect node.waiting_for(7) == [1, 2, 3, 4]
+  _ = node.receive(from(1, :yes, store_count: 4))
+  expect node.waiting_for(7) == [2, 3, 4]
+  for store in 2..=4 { _ = node.receive(from(store, :yes, store_count: 4)) }
+  expect node.waiting_for(7) == []
+
+  _ = node.written(record(:committed, store_count: 4))
+  expect node.waiting_for(7) == [1, 2, 3, 4]
+  _ = node.receive(from(2, :done, store_count: 4))
+  expect node.waiting_for(7) == [1, 3, 4]
+  for store in [1, 3, 4] { _ = node.receive(from(store, :done, store_count: 4)) }
+  expect node.waiting_for(each(7, 0, -1)) == []
+}
+
 test "a `done` isn't a vote" {
   var node = voting()
   for store in [1, 2] { expect node.receive(from(store, :done)) == [] }

@@ -63,7 +63,10 @@ test "in the model, a timeout only counts as canceling a run until its votes are
 }
 
 test "in the model, a timer may abandon a run, and a store may refuse one" {
-  refusal = deliver(:prepare, 0, 1) + at(1, :vote(7, :no)) + write(1, :aborted) + deliver(:no, 1, 0)
+  aborted = Record { ..record(:aborted), refusal: :voted_no }
+  no = Message { kind: :no, run: 7, from: 1, to: 0, store_count: 2, refusal: :voted_no }
+  var refusal = deliver(:prepare, 0, 1) + at(1, :vote(7, :no))
+  refusal += at(1, :save(aborted)) + at(1, :confirm(aborted)) + at(0, :deliver(no))
   events = at(0, :begin(7)) + write(0, :begun) + each(at(0, :time_out(7)), refusal)
   expect live_through(2, events, 7).hub.node.stage(7) == :decided(:abort)
 }

@@ -25,6 +25,7 @@ pub type Outcome = protocol.Outcome
 pub type Problem = protocol.Problem
 pub type Record = protocol.Record
 pub type RecordKind = protocol.RecordKind
+pub type Refusal = protocol.Refusal
 
 // Each node has this as a read-only field, which the group's proof reads. C never sees it.
 pub type Horizon = protocol.Horizon

@@ -551,7 +551,7 @@ pub spec fn Coordinator.has_just_reached(self, run: Int, stage: Stage) -> Bool {
 // What the coordinator may ask of its caller, given where its runs stand.
 pub spec fn Coordinator.may_ask(self, action: Action) -> Bool {
   match action {
-    :write(Record { kind, run, store_count }) => match kind {
+    :write(Record { kind, run, store_count, .. }) => match kind {
       :begun => @stage(run) is :starting and store_count == @stores_in(run)
       :committed => @stage(run) is :saving_commit and store_count == @stores_in(run)
       :released => 1 <= run <= @horizon.closed and store_count >= 1
@@ -583,7 +583,7 @@ pub spec fn may_repeat(action: Action) -> Bool {
 // caller would do the work twice, or a stream of messages could keep the timer from going off.
 pub spec fn Coordinator.has_cause_for(self, before: Coordinator, action: Action) -> Bool {
   match action {
-    :write(Record { kind: :released, run, store_count }) =>
+    :write(Record { kind: :released, run, store_count, .. }) =>
       run > before.horizon.closed and before.has_at_most(store_count, through: run)
     :write(Record { run, .. }) | :prepare(run) | :commit(run) | :abort(run) | :set_timer(run) =>
       @stage(run) != before.stage(run)

@@ -1,8 +1,9 @@
 // The node that speaks for one store. It votes on each run, and carries out the decision.
 import sorted { SortedMap }
 import ./protocol {
-  Action, Horizon, Message, MessageKind, Outcome, Problem, Record, Seat, agrees_with_log, check_run,
-  coordinator_address, has_record, is_addressed_to, is_sent_by, tells_every_store, writes,
+  Action, Horizon, Message, MessageKind, Outcome, Problem, Record, Refusal, Seat, agrees_with_log,
+  check_run, coordinator_address, has_record, is_addressed_to, is_sent_by, tells_every_store,
+  writes,
 }
 
 // How far a run has got at a store.
@@ -20,8 +21,13 @@ pub type Phase =
 // Whether a store can finish a run.
 pub type Vote = no | yes
 
-// The seat gives the run's stores. It comes from the first message or record about the run.
-data Progress { seat: Seat, phase: Phase }
+data Progress {
+  // This gives the run's stores. It comes from the first message or record about the run.
+  seat: Seat,
+  phase: Phase,
+  // It's `unstated` unless the store itself has refused the run or given up on it.
+  refusal: Refusal = :unstated,
+}
 
 pub type Participant {
   pub readonly address: Int,
@@ -133,7 +139,7 @@ export fn Participant.vote(edit self, run: Int, vote: Vote) -> List<Action> fail
       seat = @seat(run)
       @enter(seat, run, :promising, [seat.write(:promised, run)])
     }
-    (:no, :preparing) => @refuse(@seat(run), run)
+    (:no, :preparing) => @refuse(@seat(run), run, :voted_no)
     (_, :refusing | :saving(:abort) | :applying(:abort) | :finished(:abort) | :released) => []
     else => fail :not_asked
   }
@@ -255,7 +261,7 @@ export fn Participant.applied(edit self, run: Int) -> List<Action> fails Problem
   claim if succeeds { @pursues(run, result) }
 
   check_run(run)
-  Progress { seat, phase } = @runs.get(run) else fail :not_asked
+  Progress { seat, phase, .. } = @runs.get(run) else fail :not_asked
   :applying(outcome) = phase else fail :not_asked
   @enter(seat, run, :finished(outcome), [tell_coordinator(seat, :done, run), :set_timer(run)])
 }
@@ -296,7 +302,7 @@ export fn Participant.timeout(edit self, run: Int) -> List<Action> fails Problem
 
   check_run(run)
   match @phase(run) {
-    :preparing => @refuse(@seat(run), run)
+    :preparing => @refuse(@seat(run), run, :gave_up)
     :in_doubt => ask_everyone(@seat(run), run)
     :finished(_) => [tell_coordinator(@seat(run), :done, run), :set_timer(run)]
     :unknown | :refusing | :promising | :saving(_) | :applying(_) | :released => []
@@ -316,7 +322,8 @@ fn Participant.replay(edit self, record: Record) fails Problem {
     else => return
   }
 
-  _ = @runs.put(record.run, Progress { seat, phase })
+  refusal = if record.kind is :aborted { record.refusal } else { :unstated }
+  _ = @runs.put(record.run, Progress { seat, phase, refusal })
 }
 
 // Picks each open run up from where the log left it.
@@ -342,27 +349,37 @@ fn Participant.resume(self) -> List<Action> {
   actions
 }
 
+// Answers a request for the store's vote. The coordinator may have missed one that it has given.
 fn Participant.prepare(edit self, seat: Seat, run: Int) -> List<Action> fails Problem {
   proved require run >= 1 and seat.address == @address
 
-  if @checked_phase(seat, run) is not :unknown { return [] }
-  @enter(seat, run, :preparing, [:prepare(run), :set_timer(run)])
+  match @checked_phase(seat, run) {
+    :unknown => @enter(seat, run, :preparing, [:prepare(run), :set_timer(run)])
+    :in_doubt => [tell_coordinator(seat, :yes, run)]
+    :applying(:abort) | :finished(:abort) if @refusal(run) is not :unstated => [@say_no(seat, run)]
+    :preparing | :refusing | :promising | :saving(_) | :applying(_) | :finished(_) | :released => []
+  }
 }
 
 // Nobody is told of a refusal until it's logged. Otherwise a crash could erase it, and a repeated
 // `prepare` could then get a yes.
-fn Participant.refuse(edit self, seat: Seat, run: Int) -> List<Action> {
+fn Participant.refuse(edit self, seat: Seat, run: Int, refusal: Refusal) -> List<Action> {
   proved require run > @horizon.closed and seat.address == @address
 
-  @enter(seat, run, :refusing, [seat.write(:aborted, run)])
+  _ = @runs.put(run, Progress { seat, phase: :refusing, refusal })
+  [:write(Record { ..seat.record(:aborted, run), refusal })]
 }
 
 // A refusal settles the run, so the other stores hear of it too, in case the coordinator is down.
 fn Participant.announce_refusal(edit self, seat: Seat, run: Int) -> List<Action> {
   proved require run > @horizon.closed and seat.address == @address
 
-  actions = seat.send_to_stores(:abort, run) + [tell_coordinator(seat, :no, run), :abort(run)]
+  actions = seat.send_to_stores(:abort, run) + [@say_no(seat, run), :abort(run)]
   @enter(seat, run, :applying(:abort), actions)
+}
+
+fn Participant.say_no(self, seat: Seat, run: Int) -> Action {
+  :send(Message { ..seat.message(:no, run, coordinator_address), refusal: @refusal(run) })
 }
 
 fn Participant.learn(edit self, seat: Seat, run: Int, outcome: Outcome) -> List<Action>
@@ -390,7 +407,7 @@ fn Participant.answer(edit self, seat: Seat, run: Int, asker: Int) -> List<Actio
   proved require run >= 1 and seat.address == @address
 
   match @checked_phase(seat, run) {
-    :unknown | :preparing => @refuse(seat, run)
+    :unknown | :preparing => @refuse(seat, run, :gave_up)
     :applying(outcome) | :finished(outcome) => [seat.send(outcome.message_kind(), run, asker)]
     :refusing | :promising | :in_doubt | :saving(_) => []
     // Every store has finished a released run, so the question is an old one.
@@ -428,7 +445,12 @@ fn Participant.enter(
   claim @differs_only_in(old self, run) and @phase(run) == phase and result == old actions
   claim @stores_in(run) == seat.store_count
 
-  _ = @runs.put(run, Progress { seat, phase })
+  if edit @runs.get(run) is some(progress) {
+    progress.phase = phase
+  } else {
+    _ = @runs.put(run, Progress { seat, phase })
+  }
+
   actions
 }
 
@@ -438,6 +460,8 @@ fn Participant.seat(self, run: Int) -> Seat {
 
   @runs.get(run)?.seat else panic("an open run has a seat")
 }
+
+fn Participant.refusal(self, run: Int) -> Refusal { @runs.get(run)?.refusal else :unstated }
 
 // Returns a run's phase, for a record or a message that gives this seat. It's refused if the run is
 // open with other stores.
@@ -493,7 +517,7 @@ pub spec fn Participant.tells_peers(self, actions: [Action], kind: MessageKind, 
 // What a store may ask of its caller, given where its runs stand.
 pub spec fn Participant.may_ask(self, action: Action) -> Bool {
   match action {
-    :write(Record { kind, run, store_count }) => @address <= store_count
+    :write(Record { kind, run, store_count, .. }) => @address <= store_count
       and (kind is :released or store_count == @stores_in(run))
       and match kind {
         :promised => @phase(run) is :promising

@@ -15,6 +15,14 @@ fn record(kind: RecordKind, run: Int = 7, store_count: Int = 3) -> Record {
 
 fn write(kind: RecordKind, run: Int) -> Action { :write(record(kind, run)) }
 
+fn aborted(refusal: Refusal, store_count: Int = 3) -> Record {
+  Record { ..record(:aborted, store_count: store_count), refusal }
+}
+
+fn no(refusal: Refusal, store_count: Int = 3) -> Action {
+  :send(Message { kind: :no, run: 7, from: 1, to: 0, store_count, refusal })
+}
+
 fn fresh() -> Participant { Participant.start(1, []).node }
 
 fn preparing() -> Participant {
@@ -52,8 +60,43 @@ test "a yes is sent only once the promise is logged" {
 
 test "a refusal is logged, and then everyone is told" {
   var node = preparing()
-  expect node.vote(7, :no) == [write(:aborted, 7)]
-  expect node.written(record(:aborted)) == [to(2, :abort), to(3, :abort), to(0, :no), :abort(7)]
+  expect node.vote(7, :no) == [:write(aborted(:voted_no))]
+  expect node.receive(from(0, :prepare)) == []
+  expect node.written(aborted(:voted_no))
+    == [to(2, :abort), to(3, :abort), no(:voted_no), :abort(7)]
+}
+
+test "a store that's asked again repeats its yes only while it's in doubt" {
+  var node = each(in_doubt(), Participant.start(1, [record(:promised)]).node)
+  expect node.receive(from(0, :prepare)) == [to(0, :yes)]
+
+  node = each(preparing(), promising(), committing())
+  expect node.receive(from(0, :prepare)) == []
+}
+
+test "a store that's asked again repeats its own no, even after a restart" {
+  var node = preparing()
+  refusal = each(Refusal.voted_no, :gave_up)
+  _ = if refusal is :voted_no { node.vote(7, :no) } else { node.timeout(7) }
+
+  // Neither a late vote nor a peer's abort changes its reason.
+  _ = node.vote(7, :no)
+  _ = node.receive(from(2, :abort))
+  _ = node.written(aborted(refusal))
+  if each(false, true) { node = Participant.start(1, [aborted(refusal)]).node }
+  expect node.receive(from(0, :prepare)) == [no(refusal)]
+  _ = node.applied(7)
+  expect node.receive(from(0, :prepare)) == [no(refusal)]
+}
+
+test "a store that was only told the outcome never says no" {
+  var node = preparing()
+  _ = node.receive(from(2, :abort))
+  expect node.vote(7, :no) == []
+  _ = node.written(record(:aborted))
+  if each(false, true) { node = Participant.start(1, [record(:aborted)]).node }
+  expect node.receive(from(0, :prepare)) == []
+  _ = node.applied(7)
   expect node.receive(from(0, :prepare)) == []
 }
 
@@ -94,15 +137,15 @@ test "a store that voted yes only asks, however long it waits" {
 
 test "a store that's too slow to vote gives up" {
   var node = preparing()
-  expect node.timeout(7) == [write(:aborted, 7)]
+  expect node.timeout(7) == [:write(aborted(:gave_up))]
   expect node.vote(7, :yes) == []
 }
 
 test "a peer that hasn't voted ends the doubt by refusing" {
   var node = each(fresh(), preparing())
-  expect node.receive(from(2, :ask)) == [write(:aborted, 7)]
+  expect node.receive(from(2, :ask)) == [:write(aborted(:gave_up))]
   expect node.receive(from(0, :prepare)) == []
-  expect node.written(record(:aborted)).has(to(2, :abort))
+  expect node.written(aborted(:gave_up)).has(to(2, :abort))
 }
 
 test "a peer that voted yes says nothing until it has logged the outcome" {
@@ -200,10 +243,10 @@ test "a report that gives an open run other stores is refused" {
 
 test "a store that first hears of a run from a peer learns its stores from the question" {
   var node = fresh()
-  aborted = record(:aborted, store_count: 2)
-  expect node.receive(from(2, :ask, store_count: 2)) == [:write(aborted)]
-  expect node.written(aborted)
-    == [to(2, :abort, store_count: 2), to(0, :no, store_count: 2), :abort(7)]
+  gave_up = aborted(:gave_up, store_count: 2)
+  expect node.receive(from(2, :ask, store_count: 2)) == [:write(gave_up)]
+  expect node.written(gave_up)
+    == [to(2, :abort, store_count: 2), no(:gave_up, store_count: 2), :abort(7)]
 }
 
 test "a `released` record needn't be from a run with this store in it" {

@@ -15,6 +15,12 @@ pub type MessageKind =
   | done     // A store has logged the outcome and carried it out.
   | release  // This run and all earlier ones are over at all of their stores.
 
+// Why a store won't promise a run.
+pub type Refusal =
+  | unstated  // This is for any other message or record, and for one from the older library.
+  | voted_no  // Its program voted no.
+  | gave_up   // It stopped waiting before it had voted, at its own timeout or a peer's question.
+
 // A message may be lost, delayed, repeated or overtaken, but it has to arrive as it was sent.
 pub data Message {
   kind: MessageKind,
@@ -23,6 +29,8 @@ pub data Message {
   to: Int,
   // The run's stores are 1 to this. In a `release`, it's that of one of the runs that are over.
   store_count: Int,
+  // In a `no`, this says why.
+  refusal: Refusal = :unstated,
 }
 
 pub type RecordKind =
@@ -38,6 +46,8 @@ pub data Record {
   run: Int,
   // The run's stores are 1 to this. In `released`, it's that of one of the runs that are over.
   store_count: Int,
+  // In `aborted`, this is the store's own refusal. It's `unstated` if it was told the outcome.
+  refusal: Refusal = :unstated,
 }
 
 // Returns whether the action `release(through)` lets you delete this record. That covers every
@@ -113,12 +123,18 @@ pub fn Seat.of_message(address: Int, message: Message) -> Seat fails Problem {
   seat
 }
 
-pub fn Seat.write(self, kind: RecordKind, run: Int) -> Action {
-  :write(Record { kind, run, store_count: @store_count })
+pub fn Seat.record(self, kind: RecordKind, run: Int) -> Record {
+  Record { kind, run, store_count: @store_count }
+}
+
+pub fn Seat.write(self, kind: RecordKind, run: Int) -> Action { :write(@record(kind, run)) }
+
+pub fn Seat.message(self, kind: MessageKind, run: Int, to: Int) -> Message {
+  Message { kind, run, from: @address, to, store_count: @store_count }
 }
 
 pub fn Seat.send(self, kind: MessageKind, run: Int, to: Int) -> Action {
-  :send(Message { kind, run, from: @address, to, store_count: @store_count })
+  :send(@message(kind, run, to))
 }
 
 // Sends a message to each of the run's stores, other than this node.

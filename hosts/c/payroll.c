@@ -25,6 +25,11 @@ static const char *const record_names[] = {
     [twophase_RecordKind_committed] = "committed", [twophase_RecordKind_aborted] = "aborted",
     [twophase_RecordKind_released] = "released",
 };
+static const char *const refusal_suffixes[] = {
+    [twophase_Refusal_unstated] = "",
+    [twophase_Refusal_voted_no] = ".voted_no",
+    [twophase_Refusal_gave_up] = ".gave_up",
+};
 
 static twophase_Coordinator coordinator;
 static twophase_Participant stores[NODE_COUNT];  // By address, so the first isn't used.
@@ -38,6 +43,8 @@ static bool is_named_run_abandoned;
 static const char *refusing_store = "";
 static bool loses_coordinator, is_coordinator_lost;
 static int64_t actions_until_crash;
+
+#define COUNT_OF(array) (sizeof(array) / sizeof *(array))
 
 // Calls the function of this name for whichever kind of node is at the address.
 #define REPORT(address, event, argument)                                           \
@@ -60,7 +67,7 @@ static void stop_for(int address, twophase_Problem problem) {
 
 // ---- Files ----
 
-typedef struct { char text[40]; } FileName;
+typedef struct { char text[64]; } FileName;
 
 static FileName file_name(int64_t run, const char *extension) {
   FileName name;
@@ -88,18 +95,25 @@ static void create_file(int folder, FileName name) {
   sync_file(folder);
 }
 
+// A refusal goes at the end of the name, as in 7.aborted.voted_no.
+//
 // Every run here has the same three stores, so a record's `store_count` isn't saved. A program
 // whose number of stores may change has to save it, and give each record its own number back.
+static FileName record_name(twophase_Record record) {
+  FileName name = file_name(record.run, record_names[record.kind]);
+  strcat(name.text, refusal_suffixes[record.refusal]);
+  return name;
+}
+
 static void write_record(int address, twophase_Record record) {
-  create_file(logs[address], file_name(record.run, record_names[record.kind]));
+  create_file(logs[address], record_name(record));
 }
 
 static twophase_Record parse_record(const char *name) {
-  int64_t run = strtoll(name, NULL, 10);
-  for (size_t kind = 0; kind < sizeof record_names / sizeof *record_names; kind++) {
-    if (strcmp(name, file_name(run, record_names[kind]).text) == 0) {
-      return (twophase_Record){
-          .kind = (twophase_RecordKind)kind, .run = run, .store_count = STORE_COUNT};
+  twophase_Record record = {.run = strtoll(name, NULL, 10), .store_count = STORE_COUNT};
+  for (record.kind = 0; record.kind < COUNT_OF(record_names); record.kind++) {
+    for (record.refusal = 0; record.refusal < COUNT_OF(refusal_suffixes); record.refusal++) {
+      if (strcmp(name, record_name(record).text) == 0) return record;
     }
   }
 
@@ -131,7 +145,7 @@ static void release_records(int address, int64_t through) {
   twophase_Record *records = read_log(address, &count);
   for (size_t i = 0; i < count; i++) {
     if (!twophase_Record_is_released_by(&records[i], through)) continue;
-    FileName name = file_name(records[i].run, record_names[records[i].kind]);
+    FileName name = record_name(records[i]);
     check(unlinkat(logs[address], name.text, 0) == 0, name.text);
   }
 

@@ -61,6 +61,10 @@ static Path log_file(int64_t address, int64_t run, const char *extension) {
   return join(log_folder(address).text, file_name(run, extension).text);
 }
 
+static Path record_file(int64_t address, twophase_Record record) {
+  return join(log_folder(address).text, record_name(record).text);
+}
+
 static int64_t address_of(const void *node) {
   return node == &coordinator ? COORDINATOR : (const twophase_Participant *)node - stores;
 }
@@ -71,14 +75,12 @@ static void check_log(int64_t address, twophase_RecordSlice log) {
   Path folder = log_folder(address);
   expect((int)log.size == list(folder.text).count, "`start` gets the whole log", folder.text);
   for (size_t i = 0; i < log.size; i++) {
-    expect_safe(log_file(address, log.data[i].run, record_names[log.data[i].kind]),
-                "the log is synced before `start`");
+    expect_safe(record_file(address, log.data[i]), "the log is synced before `start`");
   }
 }
 
 static void check_written(const void *node, const twophase_Record *record) {
-  expect_safe(log_file(address_of(node), record->run, record_names[record->kind]),
-              "a record is synced before `written`");
+  expect_safe(record_file(address_of(node), *record), "a record is synced before `written`");
 }
 
 static void check_vote(const void *node, int64_t run, twophase_Vote vote) {

@@ -94,6 +94,28 @@ for node in coordinator payslip tax pension; do
   expect "both runs are posted" "$(files committed/$node)" "./1.posted ./2.posted ./log/2.released"
 done
 
+# Crashes the program after each action in turn, until it leaves this file in the folder `stopped`.
+crash_at_file() {
+  file=$1
+  shift
+  step=0
+  rm -rf stopped
+  until [ -e "stopped/$file" ]; do
+    step=$((step + 1))
+    rm -rf stopped
+    expect "a crash leaves $file" "$(attempt stopped "$@" --crash-after $step)" 3
+  done
+}
+
+crash_at_file tax/log/7.aborted.voted_no 7 --refuse tax
+expect "a record's refusal is saved and read back" "$(attempt stopped) $(files stopped)" \
+  "0 $abandoned"
+
+# This is what a crash left before records said who had refused.
+mkdir -p aborted/coordinator/log aborted/tax/log
+touch aborted/coordinator/log/7.begun aborted/tax/log/7.aborted
+expect "an older refusal is read too" "$(attempt aborted) $(files aborted)" "0 $abandoned"
+
 # Prints the status that a folder calls for, once the program has ended this run in it.
 status_for() {
   if [ -e "$1/payslip/$2.posted" ] && [ -e "$1/tax/$2.posted" ] && [ -e "$1/pension/$2.posted" ]
@@ -147,7 +169,7 @@ try_old_copy() {
 
   result=$(attempt mixed)
   if [ -n "$(find mixed -name 7.posted)" ]; then
-    expect "$scenario" "$(find mixed -name 7.abandoned -o -name 7.aborted)" ""
+    expect "$scenario" "$(find mixed -name 7.abandoned -o -name '7.aborted*')" ""
   fi
 
   if [ "$result" != 0 ]; then

@@ -12,6 +12,7 @@ import ./src/protocol
 pub type Coordinator = coordinator.Coordinator
 pub type StartedCoordinator = coordinator.StartedCoordinator
 pub type Stage = coordinator.Stage
+pub type Cause = coordinator.Cause
 
 pub type Participant = participant.Participant
 pub type StartedParticipant = participant.StartedParticipant

@@ -1,8 +1,9 @@
 // The node that gathers the stores' promises and makes the final decision.
 import sorted { SortedMap }
 import ./protocol {
-  Action, Horizon, Message, MessageKind, Outcome, Problem, Record, Seat, agrees_with_log, check_run,
-  coordinator_address, has_record, is_addressed_to, is_sent_by, tells_every_store, writes,
+  Action, Horizon, Message, MessageKind, Outcome, Problem, Record, Refusal, Seat, agrees_with_log,
+  check_run, coordinator_address, has_record, is_addressed_to, is_sent_by, tells_every_store,
+  writes,
 }
 
 // How far a run has got at the coordinator.
@@ -15,6 +16,22 @@ pub type Stage =
   | decided(Outcome)  // The outcome is final.
   | released          // It's over everywhere, or its number was skipped, and it has been forgotten.
 
+// Why a run was abandoned.
+pub type Cause =
+  | refused(Int)          // This store's program voted no.
+  | given_up(Int)         // This store stopped waiting before it had voted.
+  | timed_out(List<Int>)  // These stores were asked, and their votes were missing. Lowest first.
+  | restart               // The coordinator found the run in its log, with no `committed` record.
+  | said_no(Int)          // This store has the older library, whose `no` doesn't say why.
+
+fn cause_of_no(refusal: Refusal, store: Int) -> Cause {
+  match refusal {
+    :voted_no => :refused(store)
+    :gave_up => :given_up(store)
+    :unstated => :said_no(store)
+  }
+}
+
 data Progress {
   // This gives the run's stores, which never change.
   seat: Seat,
@@ -23,6 +40,7 @@ data Progress {
   waiting_for: Set<Int> = Set(),
   // Whether the coordinator's own caller has recorded the outcome.
   is_applied: Bool = false,
+  cause: Cause? = none,
 }
 
 fn Progress.is_over(self) -> Bool { @is_applied and @waiting_for.is_empty() }
@@ -128,6 +146,10 @@ export fn Coordinator.waiting_for(self, run: Int) -> List<Int> {
   progress.waiting_for.keys().sorted()
 }
 
+// Returns why a run was abandoned, from the decision until its release. Any other run has no cause.
+// It's the first that the coordinator learned of, but after a restart it's always `restart`.
+export fn Coordinator.cause(self, run: Int) -> Cause? { @runs.get(run)?.cause }
+
 // Returns the highest run number that has been used, or 0 if none has.
 export fn Coordinator.highest_run(self) -> Int { @last_run }
 
@@ -202,11 +224,11 @@ export fn Coordinator.written(edit self, record: Record) -> List<Action> fails P
   seat = Seat.of(coordinator_address, record.store_count)
   match (record.kind, @checked_stage(seat, run)) {
     (:begun, :starting) => {
-      @wait_for_stores(seat, run, :voting)
+      @wait_for_stores(run, Progress { seat, stage: :voting })
       seat.send_to_stores(:prepare, run) + [:set_timer(run)]
     }
-    (:begun, :canceling) => @decide(seat, run, :abort)
-    (:committed, :saving_commit) => @decide(seat, run, :commit)
+    (:begun, :canceling) => @decide(seat, run, :abort, :timed_out([]))
+    (:committed, :saving_commit) => @decide(seat, run, :commit, none)
     (:released, _) => [@horizon.save(run)] + seat.send_to_stores(:release, @horizon.saved)
     (:promised | :aborted, _) => fail :wrong_role
     else => fail :not_asked
@@ -258,7 +280,7 @@ export fn Coordinator.receive(edit self, message: Message) -> List<Action> fails
     (_, :released) => []
     (:yes, :voting) => @count_promise(run, message.from)
     (:yes, _) | (:no, :decided(:abort)) => []
-    (:no, :voting) => @decide(seat, run, :abort)
+    (:no, :voting) => @decide(seat, run, :abort, cause_of_no(message.refusal, message.from))
     (:no, :saving_commit | :decided(:commit)) | (:done, :saving_commit) => fail :contradiction
     (:ask, :decided(outcome)) => [seat.send(outcome.message_kind(), run, message.from)]
     (:ask, _) => []
@@ -341,7 +363,7 @@ export fn Coordinator.timeout(edit self, run: Int) -> List<Action> fails Problem
       _ = @runs.put(run, Progress { seat: @seat(run), stage: :canceling })
       []
     }
-    :voting => @decide(@seat(run), run, :abort)
+    :voting => @decide(@seat(run), run, :abort, :timed_out(@waiting_for(run)))
     :decided(outcome) => @remind(run, outcome)
     // Once the `committed` record is on its way it may reach the disk, so it's too late to abort.
     :saving_commit => []
@@ -358,9 +380,9 @@ fn Coordinator.replay(edit self, record: Record) fails Problem {
   stage = @checked_stage(seat, run)
   @last_run = max(@last_run, run)
   if record.kind is :committed {
-    @wait_for_stores(seat, run, :decided(:commit))
+    @wait_for_stores(run, Progress { seat, stage: :decided(:commit) })
   } else if record.kind is :begun and stage is :unknown {
-    @wait_for_stores(seat, run, :decided(:abort))
+    @wait_for_stores(run, Progress { seat, stage: :decided(:abort), cause: :restart })
   }
 }
 
@@ -400,12 +422,18 @@ fn Coordinator.count_promise(edit self, run: Int, store: Int) -> List<Action> {
 }
 
 // An abort needs no record, since that's what a `begun` without a `committed` means.
-fn Coordinator.decide(edit self, seat: Seat, run: Int, outcome: Outcome) -> List<Action> {
+fn Coordinator.decide(
+  edit self,
+  seat: Seat,
+  run: Int,
+  outcome: Outcome,
+  take cause: Cause?,
+) -> List<Action> {
   proved require @horizon.closed < run <= @last_run and seat.address == coordinator_address
   claim every action in result { @may_ask(action) }
   claim @pursues(run, result)
 
-  @wait_for_stores(seat, run, :decided(outcome))
+  @wait_for_stores(run, Progress { seat, stage: :decided(outcome), cause })
   announce(seat, run, outcome)
 }
 
@@ -468,23 +496,23 @@ fn Coordinator.close_old_runs(edit self) -> List<Action> {
 }
 
 // Moves a run to a stage that needs an answer from each of its stores.
-fn Coordinator.wait_for_stores(edit self, seat: Seat, run: Int, stage: Stage) {
-  proved require @horizon.closed < run <= @last_run and stage is :voting | :decided(_)
-  proved require seat.address == coordinator_address
+fn Coordinator.wait_for_stores(edit self, run: Int, take progress: Progress) {
+  proved require @horizon.closed < run <= @last_run and progress.stage is :voting | :decided(_)
+  proved require progress.seat.address == coordinator_address and not progress.is_applied
   claim @differs_only_in(old self, run)
     and @horizon == old @horizon
-    and @has_just_reached(run, stage)
-    and @stores_in(run) == seat.store_count
+    and @has_just_reached(run, old progress.stage)
+    and @stores_in(run) == old progress.seat.store_count
 
   var waiting_for = Set<Int>()
-  for at in 0..seat.store_count {
+  for at in 0..progress.seat.store_count {
     invariant every store: Int { waiting_for.has(store) == (1 <= store <= at) }
 
     waiting_for.add(at + 1)
   }
 
   prove waiting_for.has(1)
-  _ = @runs.put(run, Progress { seat, stage, waiting_for })
+  _ = @runs.put(run, Progress { ..progress, waiting_for })
 }
 
 fn Coordinator.seat(self, run: Int) -> Seat {

@@ -140,6 +140,53 @@ test "a run waits for the missing votes, and then for the stores that aren't don
   expect node.waiting_for(each(7, 0, -1)) == []
 }
 
+test "a run keeps the first cause that the coordinator learned of, until its release" {
+  var node = voting()
+  expect node.cause(7) == none
+
+  (refusal, cause) =
+    each((Refusal.voted_no, Cause.refused(2)), (:gave_up, :given_up(2)), (:unstated, :said_no(2)))
+
+  _ = node.receive(Message { ..from(2, :no), refusal })
+  _ = node.receive(Message { ..from(1, :no), refusal: :voted_no })
+  _ = node.timeout(7)
+  for store in [1, 2] { _ = node.receive(from(store, :done)) }
+  expect node.cause(7) == cause
+
+  _ = node.applied(7)
+  expect node.cause(7) == none
+}
+
+test "a run that times out names the stores whose votes were missing then, lowest first" {
+  var node = Coordinator.start(4, []).node
+  _ = node.begin(7)
+  _ = node.written(record(:begun, store_count: 4))
+  _ = node.receive(from(1, :yes, store_count: 4))
+  _ = node.timeout(7)
+  _ = node.receive(from(2, each(MessageKind.yes, :no, :done), store_count: 4))
+  expect node.cause(7) == :timed_out([2, 3, 4])
+}
+
+test "a run that times out before any store is asked names none" {
+  var node = Coordinator.start(2, []).node
+  _ = node.begin(7)
+  _ = node.timeout(7)
+  expect node.cause(7) == none
+  _ = node.written(record(:begun))
+  expect node.cause(7) == :timed_out([])
+}
+
+test "a restart is the cause of each run that it abandons, and a posted run has none" {
+  var log = [record(:begun), record(:committed), record(:begun, run: 9)]
+  if each(false, true) { log.swap(0, 1) }
+
+  var node = Coordinator.start(2, log).node
+  _ = node.receive(Message { ..from(1, :no, run: 9), refusal: :voted_no })
+  expect node.cause(9) == :restart
+  expect node.cause(each(7, 8, 0)) == none
+  expect each(saving_commit(), committed()).cause(7) == none
+}
+
 test "a `done` isn't a vote" {
   var node = voting()
   for store in [1, 2] { expect node.receive(from(store, :done)) == [] }

@@ -1,9 +1,9 @@
 // The node that gathers the stores' promises and makes the final decision.
 import sorted { SortedMap }
 import ./protocol {
-  Action, Horizon, Message, MessageKind, Outcome, Problem, Record, Refusal, Seat, agrees_with_log,
-  check_run, coordinator_address, has_record, is_addressed_to, is_sent_by, tells_every_store,
-  writes,
+  Action, Horizon, Message, MessageKind, Outcome, Patience, Problem, Record, Refusal, Seat,
+  agrees_with_log, check_run, coordinator_address, has_record, is_addressed_to, is_sent_by,
+  tells_every_store, writes,
 }
 
 // How far a run has got at the coordinator.
@@ -40,7 +40,16 @@ data Progress {
   waiting_for: Set<Int> = Set(),
   // Whether the coordinator's own caller has recorded the outcome.
   is_applied: Bool = false,
+  // This only matters until the votes are in.
+  patience: Patience = Patience {},
   cause: Cause? = none,
+}
+
+// Asks each store whose vote is missing, and sets the timer.
+fn Progress.ask_for_votes(self, run: Int) -> List<Action> {
+  @waiting_for.map(store => {
+    Action.send(Message { ..@seat.message(:prepare, run, store), patience: @patience.limit })
+  }) + [:set_timer(run)]
 }
 
 fn Progress.is_over(self) -> Bool { @is_applied and @waiting_for.is_empty() }
@@ -154,8 +163,15 @@ export fn Coordinator.cause(self, run: Int) -> Cause? { @runs.get(run)?.cause }
 export fn Coordinator.highest_run(self) -> Int { @last_run }
 
 // Begins a run, whose number has to be above `highest_run`. Its stores are 1 to the number that
-// `start` was given.
+// `start` was given, and its patience is 0.
 export fn Coordinator.begin(edit self, run: Int) -> List<Action> fails Problem {
+  @begin_with_patience(run, 0)
+}
+
+// Begins a run as `begin` does, with a patience of 0 or more. That's how many timeouts each node
+// waits through before one of them can abandon the run.
+export fn Coordinator.begin_with_patience(edit self, run: Int, patience: Int) -> List<Action>
+    fails Problem {
   claim if fails { identical(self, old self) }
   claim if succeeds {
     every action in result { @may_ask(action) }
@@ -175,11 +191,13 @@ export fn Coordinator.begin(edit self, run: Int) -> List<Action> fails Problem {
   check_run(run)
   if run <= @last_run { fail :run_too_low }
 
+  seat = Seat { address: coordinator_address, store_count: @store_count }
+  progress = Progress { seat, stage: :starting, patience: Patience.of(patience) }
+
   // The number is logged before any store hears it. Otherwise it could be used again after a
   // crash, and a late vote for this run would count for that one.
   @last_run = run
-  seat = Seat { address: coordinator_address, store_count: @store_count }
-  _ = @runs.put(run, Progress { seat, stage: :starting })
+  _ = @runs.put(run, progress)
   [seat.write(:begun, run)]
 }
 
@@ -224,8 +242,9 @@ export fn Coordinator.written(edit self, record: Record) -> List<Action> fails P
   seat = Seat.of(coordinator_address, record.store_count)
   match (record.kind, @checked_stage(seat, run)) {
     (:begun, :starting) => {
-      @wait_for_stores(run, Progress { seat, stage: :voting })
-      seat.send_to_stores(:prepare, run) + [:set_timer(run)]
+      patience = @progress(run).patience
+      @wait_for_stores(run, Progress { seat, stage: :voting, patience })
+      @progress(run).ask_for_votes(run)
     }
     (:begun, :canceling) => @decide(seat, run, :abort, :timed_out([]))
     (:committed, :saving_commit) => @decide(seat, run, :commit, none)
@@ -323,11 +342,12 @@ export fn Coordinator.applied(edit self, run: Int) -> List<Action> fails Problem
   @close_old_runs()
 }
 
-// Reports that a run's timer has gone off. If some votes are still missing, the run is abandoned.
-// If it's decided, the stores that haven't finished it are told again.
+// Reports that a run's timer has gone off. If some votes are still missing, a patient timeout asks
+// for those again, and a later one abandons the run. If it's decided, the stores that haven't
+// finished it are told again.
 //
-// To cancel a run, call this after `begin` and before the last vote is in. If that worked, the
-// run's stage is `canceling` or `decided(abort)`.
+// To cancel a run, call this after `begin` and before the last vote is in, once more than its
+// patience. If that worked, the run's stage is `canceling` or `decided(abort)`.
 export fn Coordinator.timeout(edit self, run: Int) -> List<Action> fails Problem {
   claim if fails { identical(self, old self) }
   claim @highest_run() == (old self).highest_run() and @keeps_stores(old self)
@@ -357,13 +377,19 @@ export fn Coordinator.timeout(edit self, run: Int) -> List<Action> fails Problem
   claim if succeeds and @stage(run) is :decided(:abort) { @chases(run, :abort, result) }
 
   check_run(run)
-  match @stage(run) {
+  edit progress = @runs.get(run) else return []
+  Progress { seat, stage, .. } = progress
+  match stage {
     // No store may hear of the run until its number is logged, so the abort has to wait for that.
     :starting => {
-      _ = @runs.put(run, Progress { seat: @seat(run), stage: :canceling })
+      if not progress.patience.spend() { progress.stage = :canceling }
       []
     }
-    :voting => @decide(@seat(run), run, :abort, :timed_out(@waiting_for(run)))
+    :voting => if progress.patience.spend() {
+      progress.ask_for_votes(run)
+    } else {
+      @decide(seat, run, :abort, :timed_out(@waiting_for(run)))
+    }
     :decided(outcome) => @remind(run, outcome)
     // Once the `committed` record is on its way it may reach the disk, so it's too late to abort.
     :saving_commit => []
@@ -403,7 +429,8 @@ fn Coordinator.resume(self) -> List<Action> {
       @stage(earlier) is not :decided(_) or @pursues(earlier, actions)
     }
 
-    if @stage(run) is :decided(outcome) { actions.append(announce(@seat(run), run, outcome)) }
+    Progress { seat, stage, .. } = @progress(run)
+    if stage is :decided(outcome) { actions.append(announce(seat, run, outcome)) }
   }
 
   actions
@@ -515,11 +542,11 @@ fn Coordinator.wait_for_stores(edit self, run: Int, take progress: Progress) {
   _ = @runs.put(run, Progress { ..progress, waiting_for })
 }
 
-fn Coordinator.seat(self, run: Int) -> Seat {
+fn Coordinator.progress(self, run: Int) -> read Progress {
   proved require @stage(run) is not (:unknown | :released)
   claim never panics
 
-  @runs.get(run)?.seat else panic("an open run has a seat")
+  @runs.get(run) else panic("an open run is in the map")
 }
 
 // Returns a run's stage, for a record or a message that gives this seat. It's refused if the run is

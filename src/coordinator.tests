@@ -75,6 +75,50 @@ test "a timeout just after `begin` abandons the run, once its number is logged" 
   expect node.written(record(:begun)) == [to(1, :abort), to(2, :abort), :abort(7), :set_timer(7)]
 }
 
+fn ask_vote(store: Int, patience: Int) -> Action {
+  :send(Message { kind: :prepare, run: 7, from: 0, to: store, store_count: 2, patience })
+}
+
+test "a patient timeout asks for just the missing votes, and a later one abandons the run" {
+  var node = Coordinator.start(2, []).node
+  patience = each(1, 3)
+  expect node.begin_with_patience(7, patience) == [write(:begun, 7)]
+  expect node.written(record(:begun))
+    == [ask_vote(1, patience), ask_vote(2, patience), :set_timer(7)]
+
+  _ = node.receive(from(1, :yes))
+  for _ in 0..patience {
+    expect node.timeout(7) == [ask_vote(2, patience), :set_timer(7)]
+  }
+
+  expect node.cause(7) == none
+  expect node.timeout(7) == [to(1, :abort), to(2, :abort), :abort(7), :set_timer(7)]
+  expect node.cause(7) == :timed_out([2])
+}
+
+test "a timeout before `begun` is confirmed is counted, and only for its own run" {
+  var node = Coordinator.start(2, []).node
+  for run in [7, 8] {
+    _ = node.begin_with_patience(run, 1)
+    expect node.timeout(run) == []
+  }
+
+  expect node.written(record(:begun)) == [ask_vote(1, 1), ask_vote(2, 1), :set_timer(7)]
+  _ = node.timeout(7)
+  expect node.cause(7) == :timed_out([1, 2])
+
+  expect node.timeout(8) == []
+  expect node.written(record(:begun, run: 8))
+    == [to(1, :abort, run: 8), to(2, :abort, run: 8), :abort(8), :set_timer(8)]
+  expect node.cause(8) == :timed_out([])
+}
+
+test "a negative patience is refused, and doesn't use up the run's number" {
+  var node = Coordinator.start(2, []).node
+  expect node.begin_with_patience(7, each(-1, Int.min_value())) fails :bad_patience
+  expect node.begin_with_patience(7, each(0, Int.max_value())) == [write(:begun, 7)]
+}
+
 test "while a commit is being logged, it's neither revealed nor abandoned" {
   var node = saving_commit()
   expect node.timeout(7) == []

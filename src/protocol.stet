@@ -29,6 +29,8 @@ pub data Message {
   to: Int,
   // The run's stores are 1 to this. In a `release`, it's that of one of the runs that are over.
   store_count: Int,
+  // In a `prepare`, this is the run's patience.
+  patience: Int = 0,
   // In a `no`, this says why.
   refusal: Refusal = :unstated,
 }
@@ -87,6 +89,7 @@ pub type Problem =
   | wrong_role
   | not_asked
   | contradiction
+  | bad_patience
 
 // Says what a problem means, for a person to read.
 export table explain(problem: Problem) -> Str {
@@ -98,6 +101,7 @@ export table explain(problem: Problem) -> Str {
   :wrong_role    => "that kind of message or record doesn't belong to that kind of node"
   :not_asked     => "the node isn't waiting for this report"
   :contradiction => "this contradicts what the node knows, so a log or a message was damaged"
+  :bad_patience  => "a run's patience can't be negative"
 }
 
 // Where a node stands among the nodes of one run. Two open runs may have different stores.
@@ -156,6 +160,21 @@ pub fn Seat.send_to_stores(self, kind: MessageKind, run: Int) -> List<Action> {
   }
 
   actions
+}
+
+// A run's patience, and how many more of its timeouts will be patient at this node.
+pub data Patience { limit: Int = 0, left: Int = 0 } where 0 <= left <= limit
+
+pub fn Patience.of(limit: Int) -> Patience fails Problem {
+  if limit < 0 { fail :bad_patience }
+  Patience { limit, left: limit }
+}
+
+// Counts a timeout, and returns whether it's a patient one.
+pub fn Patience.spend(edit self) -> Bool {
+  if @left == 0 { return false }
+  @left -= 1
+  true
 }
 
 // How far a node has got in forgetting old runs. They're forgotten in order, so one number is

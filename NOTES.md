@@ -52,7 +52,7 @@ patience is.
   later ones. It doesn't stop them from being posted. Each log keeps one `released` record for good.
 - A record or a message that gives an open run another number of stores is refused, as a
   `contradiction`. A store won't start from a log with an open run that it isn't in.
-- A store refuses a `prepare` or a `promised` record whose patience is negative.
+- A store refuses a `prepare`, or an open run's record, whose patience is negative.
 - A log goes with its address, and a retired store is stopped by README.md's steps.
 - The library doesn't remember a released run's outcome. The coordinator's caller has to record it.
 - The coordinator refuses a message about a run that it has no record of, and doesn't answer

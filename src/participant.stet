@@ -1,9 +1,9 @@
 // The node that speaks for one store. It votes on each run, and carries out the decision.
 import sorted { SortedMap }
 import ./protocol {
-  Action, Horizon, Message, MessageKind, Outcome, Problem, Record, Refusal, Seat, agrees_with_log,
-  check_run, coordinator_address, has_record, is_addressed_to, is_sent_by, tells_every_store,
-  writes,
+  Action, Horizon, Message, MessageKind, Outcome, Patience, Problem, Record, Refusal, Seat,
+  agrees_with_log, check_run, coordinator_address, has_record, is_addressed_to, is_sent_by,
+  tells_every_store, writes,
 }
 
 // How far a run has got at a store.
@@ -25,6 +25,8 @@ data Progress {
   // This gives the run's stores. It comes from the first message or record about the run.
   seat: Seat,
   phase: Phase,
+  // This comes from the `prepare` or the `promised` record, and only matters until the outcome.
+  patience: Patience = Patience {},
   // It's `unstated` unless the store itself has refused the run or given up on it.
   refusal: Refusal = :unstated,
 }
@@ -137,7 +139,8 @@ export fn Participant.vote(edit self, run: Int, vote: Vote) -> List<Action> fail
   match (vote, @phase(run)) {
     (:yes, :preparing) => {
       seat = @seat(run)
-      @enter(seat, run, :promising, [seat.write(:promised, run)])
+      promise = Record { ..seat.record(:promised, run), patience: @patience(run).limit }
+      @enter(seat, run, :promising, [:write(promise)])
     }
     (:no, :preparing) => @refuse(@seat(run), run, :voted_no)
     (_, :refusing | :saving(:abort) | :applying(:abort) | :finished(:abort) | :released) => []
@@ -230,10 +233,11 @@ export fn Participant.receive(edit self, message: Message) -> List<Action> fails
   seat = Seat.of_message(@address, message)
   run = message.run
   match message.kind {
-    :prepare if message.from == coordinator_address => @prepare(seat, run)
+    :prepare if message.from == coordinator_address =>
+      @prepare(seat, run, Patience.of(message.patience))
     :commit => @learn(seat, run, :commit)
     :abort => @learn(seat, run, :abort)
-    :ask if message.from != coordinator_address => @answer(seat, run, message.from)
+    :ask if message.from != coordinator_address => @answer(seat, message)
     :release if message.from == coordinator_address => @close_old_runs(seat, run)
     :prepare | :yes | :no | :ask | :done | :release => fail :wrong_role
   }
@@ -266,8 +270,9 @@ export fn Participant.applied(edit self, run: Int) -> List<Action> fails Problem
   @enter(seat, run, :finished(outcome), [tell_coordinator(seat, :done, run), :set_timer(run)])
 }
 
-// Reports that a run's timer has gone off. A store that hasn't voted gives up, and one that's in
-// doubt asks the coordinator and the run's other stores for the outcome.
+// Reports that a run's timer has gone off. A store that hasn't voted gives up, unless the timeout
+// is a patient one. One that's in doubt asks the coordinator and the run's other stores for the
+// outcome.
 export fn Participant.timeout(edit self, run: Int) -> List<Action> fails Problem {
   claim if fails { identical(self, old self) }
   claim @keeps_stores(old self)
@@ -301,10 +306,13 @@ export fn Participant.timeout(edit self, run: Int) -> List<Action> fails Problem
   }
 
   check_run(run)
-  match @phase(run) {
-    :preparing => @refuse(@seat(run), run, :gave_up)
-    :in_doubt => ask_everyone(@seat(run), run)
-    :finished(_) => [tell_coordinator(@seat(run), :done, run), :set_timer(run)]
+  edit progress = @runs.get(run) else return []
+  Progress { seat, phase, .. } = progress
+  is_patient = progress.patience.spend()
+  match phase {
+    :preparing => if is_patient { [:set_timer(run)] } else { @refuse(seat, run, :gave_up) }
+    :in_doubt => ask_everyone(seat, run, is_patient)
+    :finished(_) => [tell_coordinator(seat, :done, run), :set_timer(run)]
     :unknown | :refusing | :promising | :saving(_) | :applying(_) | :released => []
   }
 }
@@ -314,6 +322,7 @@ fn Participant.replay(edit self, record: Record) fails Problem {
   if record.run <= @horizon.closed { return }
 
   seat = Seat.of(@address, record.store_count)
+  patience = Patience.of(record.patience)
   phase: Phase = match (record.kind, @checked_phase(seat, record.run)) {
     (:committed, :applying(:abort)) | (:aborted, :applying(:commit)) => fail :contradiction
     (:committed, _) => :applying(:commit)
@@ -323,7 +332,7 @@ fn Participant.replay(edit self, record: Record) fails Problem {
   }
 
   refusal = if record.kind is :aborted { record.refusal } else { :unstated }
-  _ = @runs.put(record.run, Progress { seat, phase, refusal })
+  _ = @runs.put(record.run, Progress { seat, phase, patience, refusal })
 }
 
 // Picks each open run up from where the log left it.
@@ -343,18 +352,24 @@ fn Participant.resume(self) -> List<Action> {
     }
 
     if @phase(run) is :applying(outcome) { actions.push(outcome.apply(run)) }
-    if @phase(run) is :in_doubt { actions.append(ask_everyone(@seat(run), run)) }
+    if @phase(run) is :in_doubt {
+      actions.append(ask_everyone(@seat(run), run, is_patient: @patience(run).limit > 0))
+    }
   }
 
   actions
 }
 
 // Answers a request for the store's vote. The coordinator may have missed one that it has given.
-fn Participant.prepare(edit self, seat: Seat, run: Int) -> List<Action> fails Problem {
+fn Participant.prepare(edit self, seat: Seat, run: Int, patience: Patience) -> List<Action>
+    fails Problem {
   proved require run >= 1 and seat.address == @address
 
   match @checked_phase(seat, run) {
-    :unknown => @enter(seat, run, :preparing, [:prepare(run), :set_timer(run)])
+    :unknown => {
+      _ = @runs.put(run, Progress { seat, phase: :preparing, patience })
+      [:prepare(run), :set_timer(run)]
+    }
     :in_doubt => [tell_coordinator(seat, :yes, run)]
     :applying(:abort) | :finished(:abort) if @refusal(run) is not :unstated => [@say_no(seat, run)]
     :preparing | :refusing | :promising | :saving(_) | :applying(_) | :finished(_) | :released => []
@@ -398,17 +413,20 @@ fn Participant.learn(edit self, seat: Seat, run: Int, outcome: Outcome) -> List<
   }
 }
 
-fn ask_everyone(seat: Seat, run: Int) -> List<Action> {
-  seat.send_to_stores(:ask, run) + [tell_coordinator(seat, :ask, run), :set_timer(run)]
+fn ask_everyone(seat: Seat, run: Int, is_patient: Bool) -> List<Action> {
+  question = Message { ..seat.message(:ask, run, coordinator_address), is_patient }
+  seat.send_to_stores(:ask, run, is_patient) + [:send(question), :set_timer(run)]
 }
 
-// Answers a store that's in doubt. If this one hasn't voted, it can end the doubt by refusing.
-fn Participant.answer(edit self, seat: Seat, run: Int, asker: Int) -> List<Action> fails Problem {
-  proved require run >= 1 and seat.address == @address
+// Answers a store that's in doubt. If this one hasn't voted, it can end the doubt by giving up,
+// once the asker has run out of patience.
+fn Participant.answer(edit self, seat: Seat, question: Message) -> List<Action> fails Problem {
+  proved require question.run >= 1 and seat.address == @address
 
+  Message { run, from, is_patient, .. } = question
   match @checked_phase(seat, run) {
-    :unknown | :preparing => @refuse(seat, run, :gave_up)
-    :applying(outcome) | :finished(outcome) => [seat.send(outcome.message_kind(), run, asker)]
+    :unknown | :preparing => if is_patient { [] } else { @refuse(seat, run, :gave_up) }
+    :applying(outcome) | :finished(outcome) => [seat.send(outcome.message_kind(), run, from)]
     :refusing | :promising | :in_doubt | :saving(_) => []
     // Every store has finished a released run, so the question is an old one.
     :released => []
@@ -460,6 +478,8 @@ fn Participant.seat(self, run: Int) -> Seat {
 
   @runs.get(run)?.seat else panic("an open run has a seat")
 }
+
+fn Participant.patience(self, run: Int) -> Patience { @runs.get(run)?.patience else Patience {} }
 
 fn Participant.refusal(self, run: Int) -> Refusal { @runs.get(run)?.refusal else :unstated }
 

@@ -148,6 +148,74 @@ test "a peer that hasn't voted ends the doubt by refusing" {
   expect node.written(aborted(:gave_up)).has(to(2, :abort))
 }
 
+fn prepare(patience: Int) -> Message { Message { ..from(0, :prepare), patience } }
+
+fn promised(patience: Int) -> Record { Record { ..record(:promised), patience } }
+
+fn questions(is_patient: Bool) -> List<Action> {
+  [2, 3, 0].map(to => Action.send(Message {
+    kind: :ask,
+    run: 7,
+    from: 1,
+    to,
+    store_count: 3,
+    is_patient,
+  })) + [:set_timer(7)]
+}
+
+test "a store that's staging waits through its patient timeouts, however often it's asked" {
+  var node = fresh()
+  patience = each(1, 3)
+  expect node.receive(prepare(patience)) == [:prepare(7), :set_timer(7)]
+  for _ in 0..patience {
+    expect node.timeout(7) == [:set_timer(7)]
+    expect node.receive(prepare(patience)) == []
+  }
+
+  expect node.timeout(7) == [:write(aborted(:gave_up))]
+}
+
+test "a store counts its timeouts for a run from the `prepare` on, and no other run's" {
+  var node = fresh()
+  expect node.timeout(7) == []
+  _ = node.receive(prepare(3))
+  _ = node.receive(Message { ..prepare(3), run: 8 })
+  _ = node.timeout(8)
+  _ = node.timeout(7)
+  expect node.vote(7, :yes) == [:write(promised(3))]
+  expect node.timeout(7) == []
+  _ = node.written(promised(3))
+  expect node.timeout(7) == questions(is_patient: true)
+  expect node.timeout(7) == questions(is_patient: false)
+}
+
+test "a store that restarts keeps the patience of its promise, and counts from zero again" {
+  patience = each(1, 3)
+  started = Participant.start(1, [promised(patience)])
+  expect started.actions == questions(is_patient: true)
+
+  var node = started.node
+  for _ in 0..patience { expect node.timeout(7) == questions(is_patient: true) }
+  expect node.timeout(7) == questions(is_patient: false)
+}
+
+test "a patient question only gets an answer from a store that knows the outcome" {
+  question = Message { ..from(2, :ask), is_patient: true }
+  var node = each(fresh(), preparing(), in_doubt())
+  before = node.phase(7)
+  expect node.receive(question) == []
+  expect node.phase(7) == before
+
+  node = committing()
+  expect node.receive(question) == [to(2, :commit)]
+}
+
+test "a store refuses a negative patience" {
+  var node = fresh()
+  expect node.receive(prepare(-1)) fails :bad_patience
+  expect Participant.start(1, [promised(-1)]) fails :bad_patience
+}
+
 test "a peer that voted yes says nothing until it has logged the outcome" {
   var node = promising()
   expect node.receive(from(2, :ask)) == []

@@ -33,6 +33,8 @@ pub data Message {
   patience: Int = 0,
   // In a `no`, this says why.
   refusal: Refusal = :unstated,
+  // In an `ask`, this says that a store that hasn't voted may go on waiting.
+  is_patient: Bool = false,
 }
 
 pub type RecordKind =
@@ -48,6 +50,8 @@ pub data Record {
   run: Int,
   // The run's stores are 1 to this. In `released`, it's that of one of the runs that are over.
   store_count: Int,
+  // In `promised`, this is the run's patience.
+  patience: Int = 0,
   // In `aborted`, this is the store's own refusal. It's `unstated` if it was told the outcome.
   refusal: Refusal = :unstated,
 }
@@ -142,7 +146,12 @@ pub fn Seat.send(self, kind: MessageKind, run: Int, to: Int) -> Action {
 }
 
 // Sends a message to each of the run's stores, other than this node.
-pub fn Seat.send_to_stores(self, kind: MessageKind, run: Int) -> List<Action> {
+pub fn Seat.send_to_stores(
+  self,
+  kind: MessageKind,
+  run: Int,
+  is_patient: Bool = false,
+) -> List<Action> {
   claim every action in result {
     action is :send(message)
       and message.kind == kind
@@ -156,7 +165,9 @@ pub fn Seat.send_to_stores(self, kind: MessageKind, run: Int) -> List<Action> {
 
   var actions = List<Action>()
   for store in 1..=@store_count {
-    if store != @address { actions.push(@send(kind, run, store)) }
+    if store != @address {
+      actions.push(:send(Message { ..@message(kind, run, store), is_patient }))
+    }
   }
 
   actions

@@ -52,6 +52,8 @@ data Group {
   // If this is set, the faults include changing that number to any up to this.
   most_stores: Int? = none,
   refusal_chance: F64 = 0.0,
+  // `begin` gives each run a patience of up to this.
+  most_patience: Int = 0,
   machines: List<Machine> = [],
   chores: List<Chore> = [],
   // Every message that has been sent, whether or not it arrived.
@@ -64,6 +66,13 @@ data Group {
   yes_votes: Set<(Int, Int)> = Set(),
   // The runs that have been in the coordinator's log.
   logged_runs: Set<Int> = Set(),
+  patiences: Map<Int, Int> = Map(),
+  // How many timeouts each node has had for each run.
+  timeouts: Map<(Int, Int), Int> = Map(),
+  // The runs that a store's program has voted against.
+  refused_runs: Set<Int> = Set(),
+  // What last made each store ask for an `aborted` record of each run.
+  refusals: Map<(Int, Int), Refusal> = Map(),
 }
 
 fn start_node(address: Int, store_count: Int, log: [Record]) -> (Node, List<Action>) {
@@ -114,15 +123,21 @@ fn Group.accept(edit self, address: Int, actions: [Action]) {
     @expect_own_stores(address, action)
     disk = @machines[address].disk
     match action {
-      :send(Message { kind: :yes, run, .. }) =>
-        expect disk.has(Record { kind: :promised, run, store_count: @stores_in(run) })
+      :send(Message { kind: :yes, run, .. }) => {
+        patience = @patiences.get(run) else panic("nobody began run {run}")
+        expect disk.has(Record { kind: :promised, run, store_count: @stores_in(run), patience })
+      }
       :send(Message { kind: :commit, run, .. }) =>
         expect disk.has(Record { kind: :committed, run, store_count: @stores_in(run) })
       :commit(run) => {
         expect @outcomes.get_or_insert(run, :commit) == :commit
         for store in 1..=@stores_in(run) { expect @yes_votes.has((store, run)) }
       }
-      :abort(run) => expect @outcomes.get_or_insert(run, :abort) == :abort
+      :abort(run) => {
+        expect @outcomes.get_or_insert(run, :abort) == :abort
+        expect @may_abandon(run)
+        if address == 0 { @expect_true_cause(run) }
+      }
       :release(through) => for run in @logged_runs {
         if run > through { continue }
         for node in 0..=@stores_in(run) { expect @machines[node].finished.has(run) }
@@ -151,19 +166,64 @@ fn Group.expect_own_stores(self, address: Int, action: Action) {
   }
 }
 
+fn Group.coordinator(self) -> read Coordinator {
+  :coordinator(node) = @machines[0].node else panic("machine 0 is the coordinator's")
+  node
+}
+
+fn Group.has_restarted_since(self, run: Int) -> Bool {
+  not @machines[0].asked.has(:write(Record { kind: :begun, run, store_count: @stores_in(run) }))
+}
+
+fn Group.has_run_out(self, address: Int, run: Int) -> Bool {
+  (@timeouts.get((address, run)) else 0) > (@patiences.get(run) else 0)
+}
+
+fn Group.may_abandon(self, run: Int) -> Bool {
+  @patiences.get(run) == 0
+    or @refused_runs.has(run)
+    or @has_restarted_since(run)
+    or @timeouts.any((key, _) => key.1 == run and @has_run_out(key.0, run))
+}
+
+fn Group.expect_true_cause(self, run: Int) {
+  cause = @coordinator().cause(run) else panic("run {run} was abandoned with no cause")
+  expect (cause is :restart) == @has_restarted_since(run)
+  match cause {
+    :refused(store) => expect @refusals.get((store, run)) == :voted_no
+    :given_up(store) => expect @refusals.get((store, run)) == :gave_up
+    :timed_out(stores) => {
+      expect @has_run_out(0, run) and stores.is_sorted()
+      expect stores.is_empty() == @sent_by(0, :prepare, run).is_empty()
+    }
+    :restart => {}
+    :said_no(_) => panic("every store here says why")
+  }
+}
+
+fn Group.note_refusals(edit self, address: Int, actions: [Action], refusal: Refusal) {
+  for action in actions {
+    if action is :write(Record { kind: :aborted, run, .. }) { @refusals[(address, run)] = refusal }
+  }
+}
+
 fn Group.report(edit self, address: Int, report: Report) {
+  if report is :timeout(run) { @timeouts.increment((address, run)) }
   actions = @machines[address].node.report(report)
+  may_give_up = report is :timeout(_) | :received(Message { kind: :ask, .. })
+  @note_refusals(address, actions, if may_give_up { :gave_up } else { :unstated })
   @accept(address, actions)
 }
 
 fn Group.begin(edit self) {
-  :coordinator(node) = @machines[0].node else panic("machine 0 is the coordinator's")
-  @begin_run(node.highest_run() + 1 + @rng.below(2))
+  run = @coordinator().highest_run() + 1 + @rng.below(2)
+  @begin_run(run, @rng.below(@most_patience + 1))
 }
 
-fn Group.begin_run(edit self, run: Int) {
+fn Group.begin_run(edit self, run: Int, patience: Int = 0) {
   :coordinator(node) = edit @machines[0].node else panic("machine 0 is the coordinator's")
-  actions = node.begin(run)
+  actions = if patience == 0 { node.begin(run) } else { node.begin_with_patience(run, patience) }
+  @patiences[run] = patience
   @store_counts[run] = @store_count
   @accept(0, actions)
 }
@@ -175,9 +235,10 @@ fn Group.save(edit self, address: Int, record: Record) {
 
 fn Group.vote(edit self, address: Int, run: Int) {
   is_yes = not @rng.chance(@refusal_chance)
-  if is_yes { @yes_votes.add((address, run)) }
+  if is_yes { @yes_votes.add((address, run)) } else { @refused_runs.add(run) }
   :store(node) = edit @machines[address].node else panic("only a store votes")
   actions = node.vote(run, if is_yes { :yes } else { :no })
+  @note_refusals(address, actions, :voted_no)
   @accept(address, actions)
 }
 
@@ -384,6 +445,32 @@ test "the rules hold through any faults, and every run ends once they stop" (see
 test "they hold while stores are added, retired and brought back" (seed: u64) {
   var group = Group { ..Group.new(seed, each(1, 3)), refusal_chance: 0.05, most_stores: 5 }
   group.endure_faults(each(0.05, 0.2, 0.5))
+}
+
+test "they hold whatever patience each run has" (seed: u64) {
+  var group = Group { ..Group.new(seed, each(1, 3)), refusal_chance: 0.05, most_patience: 3 }
+  if each(false, true) { group.most_stores = 4 }
+  group.endure_faults(each(0.2, 0.5))
+}
+
+test "lost messages and stores' restarts don't abandon runs that have the patience" (seed: u64) {
+  var group = Group.new(seed, 3)
+  for run in 1..=3 { group.begin_run(run, Int.max_value()) }
+  for _ in 0..300 {
+    if group.chores.is_empty() { break }
+    if group.rng.chance(0.05) { group.crash(1 + group.rng.below(3)) }
+
+    at = group.rng.below(group.chores.size)
+    if group.chores[at].action is :send(_) and group.rng.chance(0.3) {
+      _ = group.chores.swap_remove(at)
+    } else {
+      group.carry_out(at)
+    }
+  }
+
+  group.settle()
+  expect group.outcomes.values() == [:commit, :commit, :commit]
+  group.expect_all_released()
 }
 
 test "a store in doubt learns the outcome from a peer while the coordinator is down" (seed: u64) {

@@ -321,8 +321,12 @@ fn Group.work_around(edit self, address: Int) {
 }
 
 fn Group.work_losing(edit self, is_lost: fn(Message) -> Bool) {
+  @work_skipping(chore => chore.action is :send(message) and is_lost(message))
+}
+
+fn Group.work_skipping(edit self, is_skipped: fn(Chore) -> Bool) {
   loop {
-    @chores.retain(chore => chore.action is not :send(message) or not is_lost(message))
+    @chores.retain(chore => not is_skipped(chore))
     if not @work() { return }
   }
 }
@@ -680,4 +684,170 @@ test "logs from before records had a number of stores can be carried over" (seed
   group.settle()
   expect group.outcomes == Map.of_pairs([(1, Outcome.commit), (2, :commit), (3, :abort)])
   group.expect_all_released()
+}
+
+// ---- Patience, and why a run was abandoned ----
+
+fn three_stores(seed: u64, patience: Int) -> Group {
+  var group = Group.new(seed, 3)
+  group.begin_run(1, patience)
+  group
+}
+
+// Lets a node's timer for run 1 go off, and returns what the node asks for.
+fn Group.time_out(edit self, address: Int) -> List<Action> {
+  @chores.retain(chore => chore != Chore { address, action: :set_timer(1) })
+  earlier = @chores.size
+  @report(address, :timeout(1))
+  @chores[earlier..].map(chore => chore.action)
+}
+
+fn asks_for_votes(stores: [Int], patience: Int) -> List<Action> {
+  stores.map(to => {
+    Action.send(Message { kind: :prepare, run: 1, from: 0, to, store_count: 3, patience })
+  }) + [:set_timer(1)]
+}
+
+fn Group.expect_untouched(self, store: Int) {
+  expect @machines[store].node.open_runs() == [] and @machines[store].asked.is_empty()
+  expect @sent.all(message => message.from != store)
+}
+
+fn Group.expect_ending(edit self, outcome: Outcome) {
+  @settle()
+  expect @outcomes.values() == [outcome]
+  @expect_all_released()
+  expect @coordinator().cause(1) == none and @coordinator().waiting_for(1) == []
+}
+
+test "a store that missed its `prepare` ignores a patient question, and is asked again" (
+  seed: u64,
+) {
+  var group = three_stores(seed, 2)
+  group.work_around(3)
+  expect group.coordinator().waiting_for(1) == [3]
+
+  _ = group.time_out(1)
+  while group.work() {}
+  expect group.recipients(1, :ask, 1) == [0, 2, 3]
+  group.expect_untouched(3)
+
+  expect group.time_out(0) == asks_for_votes([3], 2)
+  while group.work() { expect group.coordinator().cause(1) == none }
+  group.expect_all_released()
+  group.expect_ending(:commit)
+}
+
+test "a run outlasts a lost yes, and a store that restarts while it's staging" (seed: u64) {
+  var group = three_stores(seed, 2)
+  group.work_skipping(chore => {
+    chore == Chore { address: 3, action: :prepare(1) }
+      or chore.action is :send(Message { kind: :yes, from: 1, .. })
+  })
+
+  for _ in 0..2 { expect group.time_out(3) == [:set_timer(1)] }
+  expect group.time_out(0) == asks_for_votes([1, 3], 2)
+
+  // The group fails the test if a store asks for the same write or staging twice.
+  group.sent.clear()
+  while group.work() {}
+  expect group.sent == [Message { kind: :yes, run: 1, from: 1, to: 0, store_count: 3 }]
+
+  group.crash(3)
+  expect group.time_out(0) == asks_for_votes([3], 2)
+  while group.work() {}
+  group.expect_all_released()
+  group.expect_ending(:commit)
+}
+
+test "a run times out once its patience is spent, and a restart replaces that cause" (seed: u64) {
+  var group = three_stores(seed, 2)
+  for _ in 0..2 {
+    group.work_losing(message => message.to > 1)
+    expect group.time_out(0) == asks_for_votes([2, 3], 2)
+    expect group.coordinator().cause(1) == none
+  }
+
+  _ = group.time_out(0)
+  expect group.coordinator().cause(1) == :timed_out([2, 3])
+  expect group.coordinator().waiting_for(1) == [1, 2, 3]
+  group.work_losing(message => message.to > 1)
+  expect group.coordinator().waiting_for(1) == [2, 3]
+
+  group.crash(0)
+  expect group.coordinator().cause(1) == :restart
+  expect group.coordinator().waiting_for(1) == [1, 2, 3]
+  group.expect_ending(:abort)
+}
+
+test "a store gives up only at the question of a peer that's out of patience" (seed: u64) {
+  var group = three_stores(seed, 1)
+  group.work_around(3)
+  for question in 1..=3 {
+    if question == 2 { group.crash(1) } else { _ = group.time_out(1) }
+    group.work_around(0)
+    expect group.recipients(1, :ask, 1).count(to => to == 3) == question
+    group.expect_untouched(3)
+  }
+
+  _ = group.time_out(1)
+  group.work_around(0)
+  for store in 1..=3 { expect group.machines[store].finished.has(1) }
+
+  expect group.time_out(0) == asks_for_votes([3], 1)
+  group.work_losing(message => message.kind is :done)
+  expect group.coordinator().cause(1) == :given_up(3)
+  group.expect_ending(:abort)
+}
+
+test "after every store restarts, only the one that refused says no" (seed: u64) {
+  var group = three_stores(seed, 5)
+  group.work_skipping(chore => {
+    chore == Chore { address: 2, action: :prepare(1) }
+      or chore.action is :send(Message { to: 0 | 3, .. })
+  })
+
+  expect group.has_asked_to_write(1, :promised)
+  group.refusal_chance = 1.0
+  group.vote(2, 1)
+  group.work_around(0)
+  for store in 1..=3 {
+    expect group.machines[store].finished.has(1)
+    group.crash(store)
+  }
+
+  group.sent.clear()
+  expect group.time_out(0) == asks_for_votes([1, 2, 3], 5)
+  group.work_losing(message => message.kind is :done)
+  expect group.sent.filter(message => message.kind is :yes | :no)
+    == [Message { kind: :no, run: 1, from: 2, to: 0, store_count: 3, refusal: :voted_no }]
+  expect group.coordinator().cause(1) == :refused(2)
+  group.expect_ending(:abort)
+}
+
+test "timeouts before `begun` is confirmed use up a run's patience" (seed: u64) {
+  var group = three_stores(seed, 1)
+  expect group.time_out(0) == []
+  while group.work() {}
+  expect group.recipients(0, :prepare, 1) == [1, 2, 3]
+
+  group.begin_run(2, 1)
+  for _ in 0..2 { group.report(0, :timeout(2)) }
+  expect group.coordinator().cause(2) == none and group.work()
+  expect group.coordinator().cause(2) == :timed_out([])
+
+  expect group.begin_run(3, -1) fails :bad_patience
+  group.begin_run(3, 0)
+  group.settle()
+  expect group.outcomes == Map.of_pairs([(1, Outcome.commit), (2, :abort), (3, :commit)])
+}
+
+test "with no patience, a store that's staging gives up at the first question" (seed: u64) {
+  var group = three_stores(seed, 0)
+  group.work_skipping(chore => chore == Chore { address: 3, action: :prepare(1) })
+  _ = group.time_out(1)
+  group.work_losing(message => message.kind is :done)
+  expect group.coordinator().cause(1) == :given_up(3)
+  expect group.coordinator().cause(2) == none
+  group.expect_ending(:abort)
 }

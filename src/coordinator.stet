@@ -45,9 +45,11 @@ data Progress {
   cause: Cause? = none,
 }
 
+fn Progress.awaited_stores(self) -> List<Int> { @waiting_for.keys().sorted() }
+
 // Asks each store whose vote is missing, and sets the timer.
 fn Progress.ask_for_votes(self, run: Int) -> List<Action> {
-  @waiting_for.map(store => {
+  @awaited_stores().map(store => {
     Action.send(Message { ..@seat.message(:prepare, run, store), patience: @patience.limit })
   }) + [:set_timer(run)]
 }
@@ -152,7 +154,7 @@ export fn Coordinator.stage(self, run: Int) -> Stage {
 // there are none.
 export fn Coordinator.waiting_for(self, run: Int) -> List<Int> {
   progress = @runs.get(run) else return []
-  progress.waiting_for.keys().sorted()
+  progress.awaited_stores()
 }
 
 // Returns why a run was abandoned, from the decision until its release. Any other run has no cause.

@@ -37,7 +37,7 @@ static int folders[NODE_COUNT], logs[NODE_COUNT];
 
 // The run that the command line names, or 0 if it names none.
 static int64_t named_run;
-static bool is_named_run_abandoned;
+static twophase_CauseOrNone named_run_cause;  // Why it was abandoned, if it was.
 
 // The faults that the command line asks for.
 static const char *refusing_store = "";
@@ -253,7 +253,11 @@ static void carry_out(int address, twophase_Action action) {
       break;
     case twophase_Action_abort:
       apply(address, action.abort, false);
-      if (action.abort == named_run) is_named_run_abandoned = true;
+      // The cause goes when the run is released, which can't be until this has been reported.
+      if (address == COORDINATOR && action.abort == named_run) {
+        named_run_cause = twophase_Coordinator_cause(&coordinator, named_run);
+      }
+
       queue_result(address, REPORT(address, applied, action.abort));
       break;
     case twophase_Action_set_timer:
@@ -339,6 +343,32 @@ static void start_nodes(int root) {
 
 // ---- The command line ----
 
+static void print_cause(twophase_Cause cause) {
+  fprintf(stderr, "run %" PRId64 " was abandoned: ", named_run);
+  switch (cause.kind) {
+    case twophase_Cause_refused:
+      fprintf(stderr, "%s refused", node_names[cause.refused]);
+      break;
+    case twophase_Cause_given_up:
+      fprintf(stderr, "%s gave up", node_names[cause.given_up]);
+      break;
+    case twophase_Cause_timed_out:
+      fputs("it timed out", stderr);
+      for (size_t i = 0; i < cause.timed_out.size; i++) {
+        fprintf(stderr, "%s%s", i == 0 ? " waiting for " : ", ", node_names[cause.timed_out.data[i]]);
+      }
+      break;
+    case twophase_Cause_restart:
+      fputs("a restart cut it short", stderr);
+      break;
+    case twophase_Cause_said_no:
+      fprintf(stderr, "%s said no", node_names[cause.said_no]);
+      break;
+  }
+
+  fputc('\n', stderr);
+}
+
 static void stop_with_usage(void) {
   fputs("usage: payroll FOLDER [RUN] [--refuse STORE] [--lose-coordinator] [--crash-after N]\n",
         stderr);
@@ -397,5 +427,9 @@ int main(int argc, char **argv) {
   twophase_drop_Coordinator(&coordinator);
   for (int store = 1; store <= STORE_COUNT; store++) twophase_drop_Participant(&stores[store]);
   check(fflush(stdout) == 0 && !ferror(stdout), "output");
-  return is_named_run_abandoned ? STATUS_ABANDONED : STATUS_OK;
+  if (!named_run_cause.is_some) return STATUS_OK;
+
+  print_cause(named_run_cause.value);
+  twophase_drop_CauseOrNone(&named_run_cause);
+  return STATUS_ABANDONED;
 }

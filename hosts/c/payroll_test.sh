@@ -36,7 +36,8 @@ expect "a report that can't be printed is an error" "$status $(cut -d : -f 1 err
 expect "the run still ends" "$(files unheard)" "$abandoned"
 
 status=0
-"$payroll" refused 7 --refuse tax >output || status=$?
+"$payroll" refused 7 --refuse tax >output 2>errors || status=$?
+expect "the cause is given" "$(cat errors)" "run 7 was abandoned: tax refused"
 expect "one refusal abandons the run everywhere" "$status $(files refused)" "4 $abandoned"
 
 "$payroll" lost 7 --lose-coordinator >output
@@ -63,14 +64,14 @@ expect "it records no outcome" "$(files unmounted/coordinator)" ""
 expect "a posted run is a success" "$(attempt statuses 1)" 0
 
 status=0
-"$payroll" statuses 2 --refuse tax >output || status=$?
+"$payroll" statuses 2 --refuse tax >output 2>errors || status=$?
 expect "an abandoned run is reported" "$(cat output)" \
   "$(printf '%s: abandoned run 2\n' tax coordinator payslip pension)"
 expect "and has a status of its own" $status 4
 
 status=0
 "$payroll" statuses 3 --refuse tax >/dev/full 2>errors || status=$?
-expect "an error comes before that" $status 1
+expect "an error comes before that" "$status $(cut -d : -f 1 errors)" "1 output"
 expect "a run that's posted without the coordinator is a success" \
   "$(attempt statuses 4 --lose-coordinator)" 0
 
@@ -116,10 +117,15 @@ mkdir -p aborted/coordinator/log aborted/tax/log
 touch aborted/coordinator/log/7.begun aborted/tax/log/7.aborted
 expect "an older refusal is read too" "$(attempt aborted) $(files aborted)" "0 $abandoned"
 
-# Prints the status that a folder calls for, once the program has ended this run in it.
-status_for() {
+# Prints what `attempt` should, once the program has ended this run in this folder. The last
+# argument is the options that it had.
+result_for() {
   if [ -e "$1/payslip/$2.posted" ] && [ -e "$1/tax/$2.posted" ] && [ -e "$1/pension/$2.posted" ]
-  then echo 0; else echo 4; fi
+  then
+    echo 0
+  else
+    echo "4 run $2 was abandoned: $(echo "$3" | cut -d ' ' -f 2) refused"
+  fi
 }
 
 # Crashes after each action in turn, crashes again during the recovery, and then recovers.
@@ -127,10 +133,9 @@ for options in "" "--refuse pension"; do
   step=1
   while :; do
     rm -rf crashed
-    status=0
-    "$payroll" crashed 7 $options --crash-after $step >output || status=$?
-    if [ $status != 3 ]; then
-      expect "the status gives the outcome $options" $status "$(status_for crashed 7)"
+    result=$(attempt crashed 7 $options --crash-after $step)
+    if [ "$result" != 3 ]; then
+      expect "the status gives the outcome $options" "$result" "$(result_for crashed 7 "$options")"
       break
     fi
 
@@ -139,7 +144,7 @@ for options in "" "--refuse pension"; do
       rm -rf later
       cp -R crashed later
       result=$(attempt later 8 $next)
-      expect "run 8 $next, after action $step $options" "$result" "$(status_for later 8)"
+      expect "run 8 $next, after action $step $options" "$result" "$(result_for later 8 "$next")"
     done
 
     # The coordinator's commit record is what decides the run.
@@ -209,5 +214,5 @@ for options in "" "--refuse pension"; do
   done
 
   expect "run 7 gets to its end" "$ending $(files current/tax/log)" \
-    "$(status_for current 7) ./7.released"
+    "$(result_for current 7 "$options") ./7.released"
 done

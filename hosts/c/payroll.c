@@ -43,6 +43,7 @@ static twophase_CauseOrNone named_run_cause;  // Why it was abandoned, if it was
 static const char *refusing_store = "";
 static bool loses_coordinator, is_coordinator_lost;
 static int64_t actions_until_crash;
+static int64_t requests_to_miss[NODE_COUNT];  // By address.
 
 #define COUNT_OF(array) (sizeof(array) / sizeof *(array))
 
@@ -95,13 +96,18 @@ static void create_file(int folder, FileName name) {
   sync_file(folder);
 }
 
-// A refusal goes at the end of the name, as in 7.aborted.voted_no.
+// A refusal or a patience goes at the end of the name, as in 7.aborted.voted_no or 7.promised.2.
 //
 // Every run here has the same three stores, so a record's `store_count` isn't saved. A program
 // whose number of stores may change has to save it, and give each record its own number back.
 static FileName record_name(twophase_Record record) {
   FileName name = file_name(record.run, record_names[record.kind]);
   strcat(name.text, refusal_suffixes[record.refusal]);
+  size_t size = strlen(name.text);
+  if (record.patience != 0) {
+    snprintf(name.text + size, sizeof name.text - size, ".%" PRId64, record.patience);
+  }
+
   return name;
 }
 
@@ -111,6 +117,8 @@ static void write_record(int address, twophase_Record record) {
 
 static twophase_Record parse_record(const char *name) {
   twophase_Record record = {.run = strtoll(name, NULL, 10), .store_count = STORE_COUNT};
+  const char *last_dot = strrchr(name, '.');
+  if (last_dot) record.patience = strtoll(last_dot + 1, NULL, 10);
   for (record.kind = 0; record.kind < COUNT_OF(record_names); record.kind++) {
     for (record.refusal = 0; record.refusal < COUNT_OF(refusal_suffixes); record.refusal++) {
       if (strcmp(name, record_name(record).text) == 0) return record;
@@ -215,6 +223,11 @@ static bool is_up(int address) { return address != COORDINATOR || !is_coordinato
 static void send_message(twophase_Message message) {
   int to = (int)message.to;
   if (!is_up(to)) return;
+  if (message.kind == twophase_MessageKind_prepare && requests_to_miss[to] > 0) {
+    requests_to_miss[to]--;
+    return;
+  }
+
   if (message.kind == twophase_MessageKind_ask) {
     printf("%s: asks %s about run %" PRId64 "\n", node_names[message.from], node_names[to],
            message.run);
@@ -270,15 +283,16 @@ static void carry_out(int address, twophase_Action action) {
 }
 
 // Works until there's nothing left to do. Stores wait forever for a lost coordinator to release
-// their records, so in that case each timer is only allowed to go off once.
+// their records, so once it's lost, each timer is only allowed to go off once more.
 static void work(void) {
-  for (int round = 0;; round++) {
+  for (bool is_last_round = false;;) {
     for (Job job; pop(&jobs, &job);) {
       if (is_up(job.address)) carry_out(job.address, job.action);
       if (actions_until_crash > 0 && --actions_until_crash == 0) exit(STATUS_CRASHED);
     }
 
-    if (!timers.first || (is_coordinator_lost && round > 0)) return;
+    if (!timers.first || is_last_round) return;
+    is_last_round = is_coordinator_lost;
     for (Job timer; pop(&timers, &timer);) {
       int address = timer.address;
       if (is_up(address)) queue_result(address, REPORT(address, timeout, timer.action.set_timer));
@@ -355,7 +369,8 @@ static void print_cause(twophase_Cause cause) {
     case twophase_Cause_timed_out:
       fputs("it timed out", stderr);
       for (size_t i = 0; i < cause.timed_out.size; i++) {
-        fprintf(stderr, "%s%s", i == 0 ? " waiting for " : ", ", node_names[cause.timed_out.data[i]]);
+        fputs(i == 0 ? " waiting for " : ", ", stderr);
+        fputs(node_names[cause.timed_out.data[i]], stderr);
       }
       break;
     case twophase_Cause_restart:
@@ -370,41 +385,48 @@ static void print_cause(twophase_Cause cause) {
 }
 
 static void stop_with_usage(void) {
-  fputs("usage: payroll FOLDER [RUN] [--refuse STORE] [--lose-coordinator] [--crash-after N]\n",
+  fputs("usage: payroll FOLDER [RUN] [--patience P] [--refuse STORE] [--miss STORE N]\n"
+        "               [--lose-coordinator] [--crash-after N]\n",
         stderr);
   exit(STATUS_USAGE);
 }
 
-static int64_t parse_positive(const char *text) {
+static int64_t parse_at_least(int64_t least, const char *text) {
   char *end;
   errno = 0;
   int64_t number = strtoll(text, &end, 10);
-  if (errno != 0 || *end != '\0' || number < 1) stop_with_usage();
+  if (errno != 0 || end == text || *end != '\0' || number < least) stop_with_usage();
   return number;
 }
 
-static const char *parse_store(const char *name) {
+static int parse_store(const char *name) {
   for (int address = 1; address <= STORE_COUNT; address++) {
-    if (strcmp(name, node_names[address]) == 0) return name;
+    if (strcmp(name, node_names[address]) == 0) return address;
   }
 
   stop_with_usage();
-  return NULL;
+  return 0;
 }
 
 int main(int argc, char **argv) {
   if (argc < 2 || argv[1][0] == '-') stop_with_usage();
 
   bool asks_to_lose_coordinator = false;
+  int64_t patience = 0;
   for (int i = 2; i < argc; i++) {
     if (strcmp(argv[i], "--lose-coordinator") == 0) {
       asks_to_lose_coordinator = true;
     } else if (strcmp(argv[i], "--refuse") == 0 && i + 1 < argc) {
-      refusing_store = parse_store(argv[++i]);
+      refusing_store = node_names[parse_store(argv[++i])];
+    } else if (strcmp(argv[i], "--patience") == 0 && i + 1 < argc) {
+      patience = parse_at_least(0, argv[++i]);
+    } else if (strcmp(argv[i], "--miss") == 0 && i + 2 < argc) {
+      int store = parse_store(argv[++i]);
+      requests_to_miss[store] = parse_at_least(0, argv[++i]);
     } else if (strcmp(argv[i], "--crash-after") == 0 && i + 1 < argc) {
-      actions_until_crash = parse_positive(argv[++i]);
+      actions_until_crash = parse_at_least(1, argv[++i]);
     } else if (named_run == 0) {
-      named_run = parse_positive(argv[i]);
+      named_run = parse_at_least(1, argv[i]);
     } else {
       stop_with_usage();
     }
@@ -420,7 +442,8 @@ int main(int argc, char **argv) {
 
   if (named_run != 0) {
     loses_coordinator = asks_to_lose_coordinator;
-    queue_result(COORDINATOR, twophase_Coordinator_begin(&coordinator, named_run));
+    queue_result(COORDINATOR,
+                 twophase_Coordinator_begin_with_patience(&coordinator, named_run, patience));
     work();
   }
 

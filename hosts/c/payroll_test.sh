@@ -75,6 +75,28 @@ expect "an error comes before that" "$status $(cut -d : -f 1 errors)" "1 output"
 expect "a run that's posted without the coordinator is a success" \
   "$(attempt statuses 4 --lose-coordinator)" 0
 
+expect "a run outlasts as many lost requests as its patience" \
+  "$(attempt d 1 --patience 2 --miss pension 2) $(echo d/*/1.*)" \
+  "0 $(echo $(printf 'd/%s/1.posted ' coordinator payslip pension tax))"
+expect "one more abandons it" "$(attempt d 2 --patience 2 --miss pension 3)" \
+  "4 run 2 was abandoned: it timed out waiting for pension"
+expect "no patience outlasts a refusal" "$(attempt d 3 --patience 9 --refuse tax)" \
+  "4 run 3 was abandoned: tax refused"
+for options in "--patience -1" --patience "--patience 1x" "--miss tax" "--miss tax -1" \
+  "--miss coordinator 1"; do
+  expect "$options is bad usage" "$(attempt d 4 $options | cut -d : -f 1)" "2 usage"
+done
+
+expect "so is an empty patience" "$(attempt d 4 --patience '' | cut -d : -f 1)" "2 usage"
+expect "every missing store is named" \
+  "$(attempt d 4 --miss pension 1 --miss tax 0 --miss payslip 1)" \
+  "4 run 4 was abandoned: it timed out waiting for payslip, pension"
+expect "a store can refuse when it's asked again" \
+  "$(attempt d 5 --patience 1 --miss tax 1 --refuse tax)" "4 run 5 was abandoned: tax refused"
+expect "the stores finish without a coordinator that's lost after some timeouts" \
+  "$(attempt d 6 --patience 2 --miss tax 2 --lose-coordinator) $(echo d/*/6.*)" \
+  "0 d/payslip/6.posted d/pension/6.posted d/tax/6.posted"
+
 # These are the folders that a crash left before records had a number of stores.
 mkdir -p begun/coordinator/log
 touch begun/coordinator/log/1.begun
@@ -112,6 +134,11 @@ crash_at_file tax/log/7.aborted.voted_no 7 --refuse tax
 expect "a record's refusal is saved and read back" "$(attempt stopped) $(files stopped)" \
   "0 $abandoned"
 
+most=9223372036854775807
+crash_at_file tax/log/$most.promised.$most $most --patience $most --miss payslip 1 --miss pension 1
+expect "the longest record is read back" "$(attempt stopped) $(files stopped/tax)" \
+  "0 ./log/$most.released"
+
 # This is what a crash left before records said who had refused.
 mkdir -p aborted/coordinator/log aborted/tax/log
 touch aborted/coordinator/log/7.begun aborted/tax/log/7.aborted
@@ -129,7 +156,7 @@ result_for() {
 }
 
 # Crashes after each action in turn, crashes again during the recovery, and then recovers.
-for options in "" "--refuse pension"; do
+for options in "" "--refuse pension" "--patience 1 --miss tax 1"; do
   step=1
   while :; do
     rm -rf crashed

@@ -45,13 +45,16 @@ data Progress {
   cause: Cause? = none,
 }
 
-fn Progress.awaited_stores(self) -> List<Int> { @waiting_for.keys().sorted() }
-
 // Asks each store whose vote is missing, and sets the timer.
 fn Progress.ask_for_votes(self, run: Int) -> List<Action> {
-  @awaited_stores().map(store => {
-    Action.send(Message { ..@seat.message(:prepare, run, store), patience: @patience.limit })
-  }) + [:set_timer(run)]
+  var actions = List<Action>()
+  for store in 1..=@seat.store_count {
+    request = Message { ..@seat.message(:prepare, run, store), patience: @patience.limit }
+    if @waiting_for.has(store) { actions.push(:send(request)) }
+  }
+
+  actions.push(:set_timer(run))
+  actions
 }
 
 fn Progress.is_over(self) -> Bool { @is_applied and @waiting_for.is_empty() }
@@ -154,7 +157,7 @@ export fn Coordinator.stage(self, run: Int) -> Stage {
 // there are none.
 export fn Coordinator.waiting_for(self, run: Int) -> List<Int> {
   progress = @runs.get(run) else return []
-  progress.awaited_stores()
+  progress.waiting_for.keys().sorted()
 }
 
 // Returns why a run was abandoned, from the decision until its release. Any other run has no cause.
@@ -243,11 +246,7 @@ export fn Coordinator.written(edit self, record: Record) -> List<Action> fails P
   check_run(run)
   seat = Seat.of(coordinator_address, record.store_count)
   match (record.kind, @checked_stage(seat, run)) {
-    (:begun, :starting) => {
-      patience = @progress(run).patience
-      @wait_for_stores(run, Progress { seat, stage: :voting, patience })
-      @progress(run).ask_for_votes(run)
-    }
+    (:begun, :starting) => @start_voting(run)
     (:begun, :canceling) => @decide(seat, run, :abort, :timed_out([]))
     (:committed, :saving_commit) => @decide(seat, run, :commit, none)
     (:released, _) => [@horizon.save(run)] + seat.send_to_stores(:release, @horizon.saved)
@@ -408,9 +407,9 @@ fn Coordinator.replay(edit self, record: Record) fails Problem {
   stage = @checked_stage(seat, run)
   @last_run = max(@last_run, run)
   if record.kind is :committed {
-    @wait_for_stores(run, Progress { seat, stage: :decided(:commit) })
+    @wait_for_stores(seat, run, :commit, none)
   } else if record.kind is :begun and stage is :unknown {
-    @wait_for_stores(run, Progress { seat, stage: :decided(:abort), cause: :restart })
+    @wait_for_stores(seat, run, :abort, :restart)
   }
 }
 
@@ -438,6 +437,16 @@ fn Coordinator.resume(self) -> List<Action> {
   actions
 }
 
+fn Coordinator.start_voting(edit self, run: Int) -> List<Action> {
+  proved require @stage(run) is :starting
+  claim never panics
+
+  edit progress = @runs.get(run) else panic("a run that's starting is open")
+  progress.waiting_for = all_stores(progress.seat)
+  progress.stage = :voting
+  progress.ask_for_votes(run)
+}
+
 fn Coordinator.count_promise(edit self, run: Int, store: Int) -> List<Action> {
   proved require @stage(run) is :voting
   claim never panics
@@ -462,7 +471,7 @@ fn Coordinator.decide(
   claim every action in result { @may_ask(action) }
   claim @pursues(run, result)
 
-  @wait_for_stores(run, Progress { seat, stage: :decided(outcome), cause })
+  @wait_for_stores(seat, run, outcome, cause)
   announce(seat, run, outcome)
 }
 
@@ -524,24 +533,41 @@ fn Coordinator.close_old_runs(edit self) -> List<Action> {
   [:write(Record { kind: :released, run: @horizon.closed, store_count })]
 }
 
-// Moves a run to a stage that needs an answer from each of its stores.
-fn Coordinator.wait_for_stores(edit self, run: Int, take progress: Progress) {
-  proved require @horizon.closed < run <= @last_run and progress.stage is :voting | :decided(_)
-  proved require progress.seat.address == coordinator_address and not progress.is_applied
+// Gives a run its outcome, which each of its stores has yet to carry out.
+fn Coordinator.wait_for_stores(
+  edit self,
+  seat: Seat,
+  run: Int,
+  outcome: Outcome,
+  take cause: Cause?,
+) {
+  proved require @horizon.closed < run <= @last_run and seat.address == coordinator_address
   claim @differs_only_in(old self, run)
     and @horizon == old @horizon
-    and @has_just_reached(run, old progress.stage)
-    and @stores_in(run) == old progress.seat.store_count
+    and @has_just_reached(run, :decided(outcome))
+    and @stores_in(run) == seat.store_count
 
-  var waiting_for = Set<Int>()
-  for at in 0..progress.seat.store_count {
-    invariant every store: Int { waiting_for.has(store) == (1 <= store <= at) }
+  _ = @runs.put(run, Progress {
+    seat,
+    stage: :decided(outcome),
+    waiting_for: all_stores(seat),
+    cause,
+  })
+}
 
-    waiting_for.add(at + 1)
+fn all_stores(seat: Seat) -> Set<Int> {
+  claim every store: Int { result.has(store) == (1 <= store <= seat.store_count) }
+  claim not result.is_empty()
+
+  var stores = Set<Int>()
+  for at in 0..seat.store_count {
+    invariant every store: Int { stores.has(store) == (1 <= store <= at) }
+
+    stores.add(at + 1)
   }
 
-  prove waiting_for.has(1)
-  _ = @runs.put(run, Progress { ..progress, waiting_for })
+  prove stores.has(1)
+  stores
 }
 
 fn Coordinator.progress(self, run: Int) -> read Progress {

@@ -25,10 +25,10 @@ data Progress {
   // This gives the run's stores. It comes from the first message or record about the run.
   seat: Seat,
   phase: Phase,
-  // This comes from the `prepare` or the `promised` record, and only matters until the outcome.
-  patience: Patience = Patience {},
   // It's `unstated` unless the store itself has refused the run or given up on it.
   refusal: Refusal = :unstated,
+  // This comes from the `prepare` or the `promised` record, and only matters until the outcome.
+  patience: Patience = Patience {},
 }
 
 pub type Participant {
@@ -138,11 +138,11 @@ export fn Participant.vote(edit self, run: Int, vote: Vote) -> List<Action> fail
   check_run(run)
   match (vote, @phase(run)) {
     (:yes, :preparing) => {
-      seat = @seat(run)
-      promise = Record { ..seat.record(:promised, run), patience: @patience(run).limit }
+      Progress { seat, patience, .. } = @progress(run)
+      promise = Record { ..seat.record(:promised, run), patience: patience.limit }
       @enter(seat, run, :promising, [:write(promise)])
     }
-    (:no, :preparing) => @refuse(@seat(run), run, :voted_no)
+    (:no, :preparing) => @refuse(@progress(run).seat, run, :voted_no)
     (_, :refusing | :saving(:abort) | :applying(:abort) | :finished(:abort) | :released) => []
     else => fail :not_asked
   }
@@ -351,9 +351,10 @@ fn Participant.resume(self) -> List<Action> {
       @phase(earlier) is not (:applying(_) | :in_doubt) or @resumes(earlier, actions)
     }
 
-    if @phase(run) is :applying(outcome) { actions.push(outcome.apply(run)) }
-    if @phase(run) is :in_doubt {
-      actions.append(ask_everyone(@seat(run), run, is_patient: @patience(run).limit > 0))
+    Progress { seat, phase, patience, .. } = @progress(run)
+    if phase is :applying(outcome) { actions.push(outcome.apply(run)) }
+    if phase is :in_doubt {
+      actions.append(ask_everyone(seat, run, is_patient: patience.limit > 0))
     }
   }
 
@@ -472,14 +473,12 @@ fn Participant.enter(
   actions
 }
 
-fn Participant.seat(self, run: Int) -> Seat {
+fn Participant.progress(self, run: Int) -> Progress {
   proved require is_open(@phase(run))
   claim never panics
 
-  @runs.get(run)?.seat else panic("an open run has a seat")
+  @runs.get(run) else panic("an open run is in the map")
 }
-
-fn Participant.patience(self, run: Int) -> Patience { @runs.get(run)?.patience else Patience {} }
 
 fn Participant.refusal(self, run: Int) -> Refusal { @runs.get(run)?.refusal else :unstated }
 

@@ -21,9 +21,14 @@ pub type Refusal =
   | voted_no  // Its program voted no.
   | gave_up   // It stopped waiting before it had voted, at its own timeout or a peer's question.
 
-// A message may be lost, delayed, repeated or overtaken, but it has to arrive as it was sent.
+// A message may be lost, delayed, repeated or overtaken, but it has to arrive as it was sent. The
+// small fields are together, which keeps a long list of actions smaller.
 pub data Message {
   kind: MessageKind,
+  // In a `no`, this says why.
+  refusal: Refusal = :unstated,
+  // In an `ask`, this says that a store that hasn't voted may go on waiting.
+  is_patient: Bool = false,
   run: Int,
   from: Int,
   to: Int,
@@ -31,10 +36,6 @@ pub data Message {
   store_count: Int,
   // In a `prepare`, this is the run's patience.
   patience: Int = 0,
-  // In a `no`, this says why.
-  refusal: Refusal = :unstated,
-  // In an `ask`, this says that a store that hasn't voted may go on waiting.
-  is_patient: Bool = false,
 }
 
 pub type RecordKind =
@@ -47,13 +48,13 @@ pub type RecordKind =
 // An entry in a node's log. Save all of its fields.
 pub data Record {
   kind: RecordKind,
+  // In `aborted`, this is the store's own refusal. It's `unstated` if it was told the outcome.
+  refusal: Refusal = :unstated,
   run: Int,
   // The run's stores are 1 to this. In `released`, it's that of one of the runs that are over.
   store_count: Int,
   // In `promised`, this is the run's patience.
   patience: Int = 0,
-  // In `aborted`, this is the store's own refusal. It's `unstated` if it was told the outcome.
-  refusal: Refusal = :unstated,
 }
 
 // Returns whether the action `release(through)` lets you delete this record. That covers every

@@ -16,6 +16,7 @@
 static twophase_Coordinator coordinator;
 static twophase_Participant *stores;  // By address, so the first isn't used.
 static int64_t *released_through, commit_count, unreachable_store;
+static twophase_MessageKind lost_kind;
 
 static void carry_out(int64_t address, twophase_ActionList actions);
 
@@ -28,7 +29,7 @@ static void follow(int64_t address, twophase_ActionListOrProblem result) {
   follow(address, (address) == 0 ? twophase_Coordinator_##event(&coordinator, argument) \
                                  : twophase_Participant_##event(&stores[address], argument))
 
-// Every action succeeds at once, except that the unreachable store is never told of a commit.
+// Every action succeeds at once, except that the unreachable store misses one kind of message.
 static void carry_out(int64_t address, twophase_ActionList actions) {
   for (size_t i = 0; i < actions.size; i++) {
     twophase_Action action = actions.data[i];
@@ -37,7 +38,7 @@ static void carry_out(int64_t address, twophase_ActionList actions) {
         REPORT(address, written, &action.write);
         break;
       case twophase_Action_send:
-        if (action.send.to != unreachable_store || action.send.kind != twophase_MessageKind_commit) {
+        if (action.send.to != unreachable_store || action.send.kind != lost_kind) {
           REPORT(action.send.to, receive, &action.send);
         }
         break;
@@ -48,6 +49,9 @@ static void carry_out(int64_t address, twophase_ActionList actions) {
       case twophase_Action_commit:
         commit_count++;
         REPORT(address, applied, action.commit);
+        break;
+      case twophase_Action_abort:
+        REPORT(address, applied, action.abort);
         break;
       case twophase_Action_release:
         released_through[address] = action.release;
@@ -67,27 +71,46 @@ static void start_coordinator(int64_t store_count, twophase_RecordSlice log) {
   carry_out(0, started.ok.actions);
 }
 
+// Starts a group whose last store misses this kind of message.
+static void start_group(int64_t store_count, twophase_MessageKind kind) {
+  stores = calloc(store_count + 1, sizeof *stores);
+  released_through = calloc(store_count + 1, sizeof *released_through);
+  EXPECT(stores && released_through);
+
+  commit_count = 0;
+  unreachable_store = store_count;
+  lost_kind = kind;
+  start_coordinator(store_count, (twophase_RecordSlice){NULL, 0});
+  for (int64_t store = 1; store <= store_count; store++) {
+    twophase_StartedParticipantOrProblem started =
+        twophase_Participant_start(store, (twophase_RecordSlice){NULL, 0});
+    EXPECT(started.kind == twophase_StartedParticipantOrProblem_ok);
+    stores[store] = started.ok.node;
+    carry_out(store, started.ok.actions);
+  }
+}
+
+// Expects every run to have been released, and frees the group.
+static void end_group(int64_t store_count, int64_t run_count, clock_t began) {
+  for (int64_t node = 0; node <= store_count; node++) EXPECT(released_through[node] == run_count);
+
+  twophase_drop_Coordinator(&coordinator);
+  for (int64_t store = 1; store <= store_count; store++) twophase_drop_Participant(&stores[store]);
+  free(stores);
+  free(released_through);
+  printf("%lld stores, %lld runs: %.2f s\n", (long long)store_count, (long long)run_count,
+         (double)(clock() - began) / CLOCKS_PER_SEC);
+}
+
 typedef enum { BY_RESTART, BY_COORDINATOR_TIMER, BY_STORE_TIMER } Recovery;
 
 // The last store misses every commit, so all the runs stay open until the recovery.
 static void test_backlog(int64_t store_count, int64_t run_count, Recovery recovery) {
   clock_t began = clock();
-  stores = calloc(store_count + 1, sizeof *stores);
-  released_through = calloc(store_count + 1, sizeof *released_through);
   twophase_Record *log = calloc(2 * run_count, sizeof *log);
-  EXPECT(stores && released_through && log);
+  EXPECT(log);
 
-  commit_count = 0;
-  unreachable_store = store_count;
-  start_coordinator(store_count, (twophase_RecordSlice){log, 0});
-  for (int64_t store = 1; store <= store_count; store++) {
-    twophase_StartedParticipantOrProblem started =
-        twophase_Participant_start(store, (twophase_RecordSlice){log, 0});
-    EXPECT(started.kind == twophase_StartedParticipantOrProblem_ok);
-    stores[store] = started.ok.node;
-    carry_out(store, started.ok.actions);
-  }
-
+  start_group(store_count, twophase_MessageKind_commit);
   for (int64_t run = 1; run <= run_count; run++) {
     follow(0, twophase_Coordinator_begin(&coordinator, run));
     twophase_Record *pair = &log[2 * (run_count - run)];
@@ -113,15 +136,33 @@ static void test_backlog(int64_t store_count, int64_t run_count, Recovery recove
 
   // Only the store that was in doubt has anything to carry out, and a coordinator that restarted.
   EXPECT(commit_count == (recovery == BY_RESTART ? 2 : 1) * run_count);
-  for (int64_t node = 0; node <= store_count; node++) EXPECT(released_through[node] == run_count);
-
-  twophase_drop_Coordinator(&coordinator);
-  for (int64_t store = 1; store <= store_count; store++) twophase_drop_Participant(&stores[store]);
-  free(stores);
-  free(released_through);
   free(log);
-  printf("%lld stores, %lld runs: %.2f s\n", (long long)store_count, (long long)run_count,
-         (double)(clock() - began) / CLOCKS_PER_SEC);
+  end_group(store_count, run_count, began);
+}
+
+// The last store misses every request for its vote, until the last run has run out of patience.
+static void test_patience(int64_t store_count, int64_t run_count) {
+  clock_t began = clock();
+  start_group(store_count, twophase_MessageKind_prepare);
+  for (int64_t run = 1; run <= run_count; run++) {
+    follow(0, twophase_Coordinator_begin_with_patience(&coordinator, run, 1));
+    twophase_IntList missing = twophase_Coordinator_waiting_for(&coordinator, run);
+    EXPECT(missing.size == 1 && missing.data[0] == store_count);
+    twophase_drop_IntList(&missing);
+  }
+
+  REPORT(0, timeout, run_count);
+  EXPECT(!twophase_Coordinator_cause(&coordinator, run_count).is_some);
+  REPORT(0, timeout, run_count);
+  twophase_CauseOrNone cause = twophase_Coordinator_cause(&coordinator, run_count);
+  EXPECT(cause.is_some && cause.value.kind == twophase_Cause_timed_out);
+  EXPECT(cause.value.timed_out.size == 1 && cause.value.timed_out.data[0] == store_count);
+  twophase_drop_CauseOrNone(&cause);
+
+  unreachable_store = -1;
+  for (int64_t run = 1; run < run_count; run++) REPORT(0, timeout, run);
+  EXPECT(commit_count == (store_count + 1) * (run_count - 1));
+  end_group(store_count, run_count, began);
 }
 
 static void test_bad_messages(void) {
@@ -152,4 +193,6 @@ int main(void) {
   test_backlog(100000, 10, BY_RESTART);
   test_backlog(100000, 2, BY_COORDINATOR_TIMER);
   test_backlog(100000, 2, BY_STORE_TIMER);
+  test_patience(3, 1000000);
+  test_patience(100000, 3);
 }

@@ -13,7 +13,8 @@ import ./src/protocol {
 
 // Something that happens at one machine. An event that couldn't happen is skipped.
 pub type Event =
-  | begin(Int)
+  // A run is begun with this patience.
+  | begin(Int, Int)
   | vote(Int, Vote)
   | apply(Int)
   // Any timer may go off at any moment.
@@ -34,7 +35,7 @@ fn Event.reports_on(self, action: Action) -> Bool {
     :apply(run) => action == :commit(run) or action == :abort(run)
     :time_out(run) => action == :set_timer(run)
     :confirm(record) => action == :write(record)
-    :begin(_) | :save(_) | :deliver(_) | :restart(..) => false
+    :begin(..) | :save(_) | :deliver(_) | :restart(..) => false
   }
 }
 
@@ -111,7 +112,7 @@ fn Store.step(edit self, event: Event, run: ProofOnly<Int>, facts: ProofOnly<Fac
 
   @machine.tick_off(event)
   actions = match event {
-    :begin(_) => return
+    :begin(..) => return
     :vote(voted, vote) => @node.vote(voted, vote)
     :apply(finished) => {
       actions = @node.applied(finished)
@@ -153,8 +154,8 @@ fn Hub.step(edit self, event: Event, run: ProofOnly<Int>, stores: [Store]) {
 
   @machine.tick_off(event)
   actions = match event {
-    :begin(new_run) => {
-      actions = @node.begin(new_run)
+    :begin(new_run, patience) => {
+      actions = @node.begin_with_patience(new_run, patience)
 
       // If a crash loses a run's `begun` record, its number can go to a new run.
       @canceled.retain(other => other != new_run)

@@ -14,7 +14,7 @@ fn at(address: Int, event: Event) -> List<(Int, Event)> { [(address, event)] }
 
 // Takes a group of two to where the coordinator has asked for its `committed` record.
 fn all_promise() -> List<(Int, Event)> {
-  var events = at(0, :begin(7)) + write(0, :begun)
+  var events = at(0, :begin(7, 0)) + write(0, :begun)
   for store in [1, 2] {
     events += deliver(:prepare, 0, store) + at(store, :vote(7, :yes)) + write(store, :promised)
     events += deliver(:yes, store, 0)
@@ -45,7 +45,7 @@ test "in the model, a crash may or may not lose an unconfirmed write" {
 }
 
 test "in the model, an action stops being pending once it's reported on" {
-  var events = at(0, :begin(7)) + write(0, :begun) + deliver(:prepare, 0, 1)
+  var events = at(0, :begin(7, 0)) + write(0, :begun) + deliver(:prepare, 0, 1)
   expect live_through(2, events, 7).stores[0].machine.pending == [:prepare(7), :set_timer(7)]
 
   events += at(1, :vote(7, :yes)) + at(1, :time_out(7))
@@ -56,7 +56,7 @@ test "in the model, an action stops being pending once it's reported on" {
 }
 
 test "in the model, a timeout only counts as canceling a run until its votes are in" {
-  begun = at(0, :begin(7))
+  begun = at(0, :begin(7, 0))
   cancel = at(0, :time_out(7))
   expect live_through(2, each(begun, begun + write(0, :begun)) + cancel, 7).hub.canceled == [7]
   expect live_through(2, each(cancel + begun, all_promise() + cancel), 7).hub.canceled == []
@@ -67,14 +67,14 @@ test "in the model, a timer may abandon a run, and a store may refuse one" {
   no = Message { kind: :no, run: 7, from: 1, to: 0, store_count: 2, refusal: :voted_no }
   var refusal = deliver(:prepare, 0, 1) + at(1, :vote(7, :no))
   refusal += at(1, :save(aborted)) + at(1, :confirm(aborted)) + at(0, :deliver(no))
-  events = at(0, :begin(7)) + write(0, :begun) + each(at(0, :time_out(7)), refusal)
+  events = at(0, :begin(7, 0)) + write(0, :begun) + each(at(0, :time_out(7)), refusal)
   expect live_through(2, events, 7).hub.node.stage(7) == :decided(:abort)
 }
 
 test "in the model, a run keeps its stores when the coordinator is restarted with another number" {
   restart = at(0, :restart([record(:begun), record(:committed)], each(1, 3)))
   events = at(0, :restart([], 2)) + all_promise() + write(0, :committed) + restart
-  group = live_through(3, events + deliver(:commit, 0, 2) + at(0, :begin(8)), 7)
+  group = live_through(3, events + deliver(:commit, 0, 2) + at(0, :begin(8, 0)), 7)
   expect group.stores.map(store => store.node.phase(7)) == [:in_doubt, :saving(:commit), :unknown]
   expect group.hub.store_counts.get(7) == 2 and group.hub.store_counts.get(8) is some(1 | 3)
 }

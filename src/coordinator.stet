@@ -45,18 +45,6 @@ data Progress {
   cause: Cause? = none,
 }
 
-// Asks each store whose vote is missing, and sets the timer.
-fn Progress.ask_for_votes(self, run: Int) -> List<Action> {
-  var actions = List<Action>()
-  for store in 1..=@seat.store_count {
-    request = Message { ..@seat.message(:prepare, run, store), patience: @patience.limit }
-    if @waiting_for.has(store) { actions.push(:send(request)) }
-  }
-
-  actions.push(:set_timer(run))
-  actions
-}
-
 fn Progress.is_over(self) -> Bool { @is_applied and @waiting_for.is_empty() }
 
 pub type Coordinator {
@@ -81,6 +69,12 @@ pub type Coordinator {
   }
   claim every entry in @runs.entries() {
     entry.value.stage is not :voting or not entry.value.waiting_for.is_empty()
+  }
+  claim every entry in @runs.entries() {
+    entry.value.stage is :voting | :decided(_) or entry.value.waiting_for.is_empty()
+  }
+  claim every entry in @runs.entries() {
+    (entry.value.cause is not none) == (entry.value.stage is :decided(:abort))
   }
 
 // A coordinator, and the first things to do for it.
@@ -156,13 +150,22 @@ export fn Coordinator.stage(self, run: Int) -> Stage {
 // whose vote is missing, and once it's decided, those that haven't said `done`. At any other stage
 // there are none.
 export fn Coordinator.waiting_for(self, run: Int) -> List<Int> {
+  claim every store: Int { result.has(store) == (store >= 1 and @awaits(run, store)) }
+  claim @stage(run) is :voting | :decided(_) or result.is_empty()
+  claim every at in 1..result.size { result[at - 1] < result[at] }
+
   progress = @runs.get(run) else return []
   progress.waiting_for.keys().sorted()
 }
 
 // Returns why a run was abandoned, from the decision until its release. Any other run has no cause.
 // It's the first that the coordinator learned of, but after a restart it's always `restart`.
-export fn Coordinator.cause(self, run: Int) -> Cause? { @runs.get(run)?.cause }
+export fn Coordinator.cause(self, run: Int) -> Cause? {
+  claim (result is not none) == (@stage(run) is :decided(:abort))
+  claim result == @cause_in(run)
+
+  @runs.get(run)?.cause
+}
 
 // Returns the highest run number that has been used, or 0 if none has.
 export fn Coordinator.highest_run(self) -> Int { @last_run }
@@ -170,6 +173,24 @@ export fn Coordinator.highest_run(self) -> Int { @last_run }
 // Begins a run, whose number has to be above `highest_run`. Its stores are 1 to the number that
 // `start` was given, and its patience is 0.
 export fn Coordinator.begin(edit self, run: Int) -> List<Action> fails Problem {
+  claim if fails { identical(self, old self) }
+  claim if succeeds {
+    every action in result { @may_ask(action) }
+  }
+
+  claim if succeeds {
+    every action in result { @has_cause_for(old self, action) }
+  }
+
+  claim @differs_only_in(old self, run) and @horizon == old @horizon
+  claim succeeds == (run > (old self).highest_run())
+  claim if succeeds { @highest_run() == run and @stores_in(run) == @store_count }
+  claim if succeeds {
+    (old self).stage(run) is :unknown and @stage(run) is :starting and @pursues(run, result)
+  }
+
+  claim if succeeds { @patience_in(run).is_fresh(0) }
+
   @begin_with_patience(run, 0)
 }
 
@@ -187,11 +208,13 @@ export fn Coordinator.begin_with_patience(edit self, run: Int, patience: Int) ->
   }
 
   claim @differs_only_in(old self, run) and @horizon == old @horizon
-  claim succeeds == (run > (old self).highest_run())
+  claim succeeds == (run > (old self).highest_run() and patience >= 0)
   claim if succeeds { @highest_run() == run and @stores_in(run) == @store_count }
   claim if succeeds {
     (old self).stage(run) is :unknown and @stage(run) is :starting and @pursues(run, result)
   }
+
+  claim if succeeds { @patience_in(run).is_fresh(patience) }
 
   check_run(run)
   if run <= @last_run { fail :run_too_low }
@@ -223,18 +246,20 @@ export fn Coordinator.written(edit self, record: Record) -> List<Action> fails P
     match (record.kind, (old self).stage(record.run)) {
       (:begun, :starting) => @has_just_reached(record.run, :voting)
       (:begun, :canceling) => @has_just_reached(record.run, :decided(:abort))
+        and @cause_in(record.run) is some(:timed_out([]))
       (:committed, :saving_commit) => @has_just_reached(record.run, :decided(:commit))
       else => @keeps(old self, record.run)
     }
   }
 
+  claim @keeps_patience(old self) and @keeps_causes(old self)
   claim succeeds == (old self).accepts_write(record)
   claim if succeeds { @follows_up(old self, record.run, result) }
   claim if succeeds and record.kind is :released {
     @horizon.saved >= record.run
       and result.has(:release(@horizon.saved))
       and tells_every_store(
-        result, :release, @horizon.saved, coordinator_address, record.store_count,
+        result, :release, @horizon.saved, coordinator_address, record.store_count, false,
       )
   }
 
@@ -271,12 +296,15 @@ export fn Coordinator.receive(edit self, message: Message) -> List<Action> fails
   claim every run: Int {
     @keeps(old self, run) or match (message.kind, (old self).stage(run)) {
       (:yes, :voting) => run == message.run and @has_counted_promise(old self, run, message.from)
-      (:no, :voting) => run == message.run and @has_just_reached(run, :decided(:abort))
+      (:no, :voting) => run == message.run
+        and @has_just_reached(run, :decided(:abort))
+        and @blames(run, message.from, message.refusal)
       (:done, _) => @has_counted_done(old self, run, message.run, message.from)
       else => false
     }
   }
 
+  claim @keeps_patience(old self) and @keeps_causes(old self)
   claim succeeds == (old self).accepts(message)
   claim if succeeds { @has_handled(old self, message, result) }
   claim if succeeds { @follows_up(old self, message.run, result) }
@@ -327,6 +355,7 @@ export fn Coordinator.applied(edit self, run: Int) -> List<Action> fails Problem
     @keeps(old self, other) or @has_counted_done(old self, other, run, coordinator_address)
   }
 
+  claim @keeps_causes(old self)
   claim succeeds
     == ((old self).stage(run) is :decided(_) and (old self).awaits(run, coordinator_address))
   claim if succeeds {
@@ -365,11 +394,16 @@ export fn Coordinator.timeout(edit self, run: Int) -> List<Action> fails Problem
   claim @differs_only_in(old self, run) and @horizon == old @horizon
 
   // Time only changes a run whose votes aren't all in.
+  spec is_patient = (old self).patience_in(run).left > 0
   claim match (old self).stage(run) {
+    :starting | :voting if is_patient => @has_only_counted(old self, run)
     :starting => @stage(run) is :canceling
-    :voting => @has_just_reached(run, :decided(:abort))
+    :voting => @has_just_reached(run, :decided(:abort)) and @has_timed_out(old self, run)
     else => identical(self, old self)
   }
+
+  claim if succeeds and @stage(run) is :voting { @pursues(run, result) }
+  claim if succeeds and (old self).stage(run) is :starting { result.is_empty() }
 
   // The decision is repeated for as long as any store hasn't carried it out.
   claim succeeds == (run >= 1)
@@ -378,18 +412,19 @@ export fn Coordinator.timeout(edit self, run: Int) -> List<Action> fails Problem
   claim if succeeds and @stage(run) is :decided(:abort) { @chases(run, :abort, result) }
 
   check_run(run)
-  edit progress = @runs.get(run) else return []
-  Progress { seat, stage, .. } = progress
-  match stage {
+  match @stage(run) {
     // No store may hear of the run until its number is logged, so the abort has to wait for that.
     :starting => {
-      if not progress.patience.spend() { progress.stage = :canceling }
+      if not @count_timeout(run) {
+        _ = @runs.put(run, Progress { seat: @progress(run).seat, stage: :canceling })
+      }
+
       []
     }
-    :voting => if progress.patience.spend() {
-      progress.ask_for_votes(run)
+    :voting => if @count_timeout(run) {
+      @progress(run).ask_for_votes(run)
     } else {
-      @decide(seat, run, :abort, :timed_out(@waiting_for(run)))
+      @decide(@progress(run).seat, run, :abort, :timed_out(@waiting_for(run)))
     }
     :decided(outcome) => @remind(run, outcome)
     // Once the `committed` record is on its way it may reach the disk, so it's too late to abort.
@@ -440,11 +475,54 @@ fn Coordinator.resume(self) -> List<Action> {
 fn Coordinator.start_voting(edit self, run: Int) -> List<Action> {
   proved require @stage(run) is :starting
   claim never panics
+  claim @differs_only_in(old self, run) and @horizon == old @horizon
+  claim @has_just_reached(run, :voting) and @stores_in(run) == (old self).stores_in(run)
+  claim @patience_in(run) == (old self).patience_in(run)
+  claim @pursues(run, result)
+    and every action in result { @may_ask(action) and is_for_votes(action, run) }
 
   edit progress = @runs.get(run) else panic("a run that's starting is open")
   progress.waiting_for = all_stores(progress.seat)
   progress.stage = :voting
   progress.ask_for_votes(run)
+}
+
+// Asks each store whose vote is missing, and sets the timer.
+fn Progress.ask_for_votes(self, run: Int) -> List<Action> {
+  claim result.has(:set_timer(run))
+  claim every store in 1..=@seat.store_count {
+    not @waiting_for.has(store) or result.has(:send(@request(run, store)))
+  }
+
+  claim every action in result {
+    action == :set_timer(run)
+      or action is :send(sent) and @waiting_for.has(sent.to) and sent == @request(run, sent.to)
+  }
+
+  var actions = List<Action>()
+  for store in 1..=@seat.store_count {
+    if @waiting_for.has(store) { actions.push(:send(@request(run, store))) }
+  }
+
+  actions.push(:set_timer(run))
+  actions
+}
+
+fn Progress.request(self, run: Int, store: Int) -> Message {
+  Message { ..@seat.message(:prepare, run, store), patience: @patience.limit }
+}
+
+// Counts a timeout for a run whose votes aren't all in, and returns whether it's a patient one.
+fn Coordinator.count_timeout(edit self, run: Int) -> Bool {
+  proved require @stage(run) is :starting | :voting
+  claim never panics
+  claim result == ((old self).patience_in(run).left > 0)
+  claim @differs_only_in(old self, run) and @horizon == old @horizon
+  claim @stores_in(run) == (old self).stores_in(run)
+  claim if result { @has_only_counted(old self, run) } else { identical(self, old self) }
+
+  edit progress = @runs.get(run) else panic("a run that's waiting for votes is open")
+  progress.patience.spend()
 }
 
 fn Coordinator.count_promise(edit self, run: Int, store: Int) -> List<Action> {
@@ -468,6 +546,7 @@ fn Coordinator.decide(
   take cause: Cause?,
 ) -> List<Action> {
   proved require @horizon.closed < run <= @last_run and seat.address == coordinator_address
+  proved require (cause is not none) == (outcome is :abort)
   claim every action in result { @may_ask(action) }
   claim @pursues(run, result)
 
@@ -542,8 +621,10 @@ fn Coordinator.wait_for_stores(
   take cause: Cause?,
 ) {
   proved require @horizon.closed < run <= @last_run and seat.address == coordinator_address
+  proved require (cause is not none) == (outcome is :abort)
   claim @differs_only_in(old self, run)
     and @horizon == old @horizon
+    and @cause_in(run) == old cause
     and @has_just_reached(run, :decided(outcome))
     and @stores_in(run) == seat.store_count
 
@@ -593,6 +674,58 @@ pub spec fn Coordinator.stores_in(self, run: Int) -> Int {
   progress.seat.store_count
 }
 
+pub spec fn Coordinator.patience_in(self, run: Int) -> Patience {
+  progress = @runs.get(run) else return Patience {}
+  progress.patience
+}
+
+pub spec fn Coordinator.cause_in(self, run: Int) -> Cause? {
+  progress = @runs.get(run) else return none
+  progress.cause
+}
+
+// No run whose votes aren't all in has gained or lost any patience.
+pub spec fn Coordinator.keeps_patience(self, before: Coordinator) -> Bool {
+  every run: Int {
+    @stage(run) is not (:starting | :voting) or @patience_in(run) == before.patience_in(run)
+  }
+}
+
+// Every run that had a cause has the same one, unless it has been released.
+pub spec fn Coordinator.keeps_causes(self, before: Coordinator) -> Bool {
+  every run: Int {
+    before.stage(run) is not :decided(:abort)
+      or @stage(run) is :released
+      or @cause_in(run) == before.cause_in(run)
+  }
+}
+
+// The run's cause is that this store said no, for this reason.
+pub spec fn Coordinator.blames(self, run: Int, store: Int, refusal: Refusal) -> Bool {
+  match @cause_in(run) {
+    some(:refused(named)) => named == store and refusal is :voted_no
+    some(:given_up(named)) => named == store and refusal is :gave_up
+    some(:said_no(named)) => named == store and refusal is :unstated
+    else => false
+  }
+}
+
+// The run's cause is a timeout, with the stores that it was waiting for in `before`, lowest first.
+pub spec fn Coordinator.has_timed_out(self, before: Coordinator, run: Int) -> Bool {
+  @cause_in(run) is some(:timed_out(stores))
+    and (every store: Int {
+      stores.has(store) == (store >= 1 and before.awaits(run, store))
+    })
+    and every at in 1..stores.size { stores[at - 1] < stores[at] }
+}
+
+// The run has had a patient timeout, and is otherwise as it was.
+pub spec fn Coordinator.has_only_counted(self, before: Coordinator, run: Int) -> Bool {
+  @patience_in(run).is_next_after(before.patience_in(run))
+    and @stage(run) == before.stage(run)
+    and every address: Int { @awaits(run, address) == before.awaits(run, address) }
+}
+
 // Every run has the stores that it had in `before`, unless it has been released.
 pub spec fn Coordinator.keeps_stores(self, before: Coordinator) -> Bool {
   @store_count == before.store_count and every run: Int {
@@ -614,7 +747,8 @@ pub spec fn Coordinator.tells(
   to: Int,
 ) -> Bool {
   store_count = @stores_in(run)
-  actions.has(:send(Message { kind, run, from: coordinator_address, to, store_count }))
+  patience = if kind is :prepare { @patience_in(run).limit } else { 0 }
+  actions.has(:send(Message { kind, run, from: coordinator_address, to, store_count, patience }))
 }
 
 // Whether a run's stage still needs an answer from this node, where 0 is the coordinator's caller.
@@ -644,6 +778,8 @@ pub spec fn Coordinator.may_ask(self, action: Action) -> Bool {
       and (message.kind is :release or message.store_count == @stores_in(message.run))
       and match message.kind {
         :prepare => @stage(message.run) is :voting
+          and @awaits(message.run, message.to)
+          and message.patience == @patience_in(message.run).limit
         :commit => @stage(message.run) is :decided(:commit)
         :abort => @stage(message.run) is :decided(:abort)
         :release => 1 <= message.run <= @horizon.saved
@@ -655,6 +791,10 @@ pub spec fn Coordinator.may_ask(self, action: Action) -> Bool {
     :release(run) => run <= @horizon.saved
     :set_timer(run) => @stage(run) is :voting | :decided(_)
   }
+}
+
+spec fn is_for_votes(action: Action, run: Int) -> Bool {
+  action == :set_timer(run) or action is :send(sent) and sent.kind is :prepare and sent.run == run
 }
 
 // A restart writes nothing, and only sends the stores its decisions.
@@ -823,7 +963,7 @@ pub spec fn Coordinator.is_restored(self, log: [Record], run: Int) -> Bool {
   if has_record(log, :committed, run) {
     @has_just_reached(run, :decided(:commit))
   } else if has_record(log, :begun, run) {
-    @has_just_reached(run, :decided(:abort))
+    @has_just_reached(run, :decided(:abort)) and @cause_in(run) is some(:restart)
   } else {
     @stage(run) is :unknown
   }

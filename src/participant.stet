@@ -43,6 +43,7 @@ pub type Participant {
       and is_open(entry.value.phase)
       and entry.value.seat.address == @address
   }
+  claim every entry in @runs.entries() { may_have_refusal(entry.value.phase, entry.value.refusal) }
 
 // A store's node, and the first things to do for it.
 pub data StartedParticipant { node: Participant, actions: List<Action> }
@@ -70,11 +71,19 @@ export fn Participant.start(address: Int, log: [Record]) -> StartedParticipant f
   }
 
   claim if succeeds {
-    every action in result.actions { result.node.may_ask(action) }
+    every run: Int { result.node.recalls(log, run) }
   }
 
   claim if succeeds {
-    every run: Int { result.node.resumes(run, result.actions) }
+    every action in result.actions {
+      result.node.may_ask(action) and result.node.asks_afresh(action)
+    }
+  }
+
+  claim if succeeds {
+    every run: Int {
+      result.node.resumes(run, result.actions, result.node.is_patient(run))
+    }
   }
 
   claim if succeeds and result.node.horizon.saved > 0 {
@@ -90,6 +99,8 @@ export fn Participant.start(address: Int, log: [Record]) -> StartedParticipant f
     invariant every run: Int {
       run <= horizon.closed or node.phase(run) == logged_phase(log[..at], run)
     }
+
+    invariant every run: Int { node.recalls(log, run) }
 
     node.replay(record)
   }
@@ -132,6 +143,8 @@ export fn Participant.vote(edit self, run: Int, vote: Vote) -> List<Action> fail
     (_, before) => before
   }
 
+  claim @keeps_patience(old self) and @notes_refusals(old self, :voted_no)
+  claim if succeeds { asks_nobody(result) }
   claim succeeds == (old self).accepts_vote(run)
   claim if succeeds { @follows_up(old self, run, result) }
 
@@ -174,6 +187,8 @@ export fn Participant.written(edit self, record: Record) -> List<Action> fails P
     }
   }
 
+  claim @keeps_patience(old self) and @notes_refusals(old self, :unstated)
+  claim if succeeds { asks_nobody(result) }
   claim succeeds == (old self).accepts_write(record)
   claim if succeeds { @follows_up(old self, record.run, result) }
   claim if succeeds {
@@ -225,6 +240,8 @@ export fn Participant.receive(edit self, message: Message) -> List<Action> fails
     @stores_in(message.run) == message.store_count
   }
 
+  claim @keeps_patience(old self) and @notes_refusals(old self, :gave_up)
+  claim if succeeds { asks_nobody(result) }
   claim succeeds == (old self).accepts(message)
   claim if succeeds { @has_handled(old self, message, result) }
   claim if succeeds { @follows_up(old self, message.run, result) }
@@ -262,7 +279,8 @@ export fn Participant.applied(edit self, run: Int) -> List<Action> fails Problem
     fails
   }
 
-  claim if succeeds { @pursues(run, result) }
+  claim @keeps_patience(old self) and @notes_refusals(old self, :unstated)
+  claim if succeeds { @pursues(run, result) and asks_nobody(result) }
 
   check_run(run)
   Progress { seat, phase, .. } = @runs.get(run) else fail :not_asked
@@ -288,19 +306,37 @@ export fn Participant.timeout(edit self, run: Int) -> List<Action> fails Problem
 
   claim @differs_only_in(old self, run)
 
-  // Time only changes a run that the store hasn't voted on.
-  claim if (old self).phase(run) is :preparing {
+  // Time only moves a run that the store hasn't voted on, and only once its patience is spent.
+  spec was_patient = (old self).is_patient(run)
+  claim if (old self).phase(run) is :preparing and not was_patient {
     @phase(run) is :refusing
+  } else if was_patient {
+    @phase(run) == (old self).phase(run)
+      and @patience_in(run).is_next_after((old self).patience_in(run))
   } else {
     identical(self, old self)
+  }
+
+  claim @notes_refusals(old self, :gave_up)
+  claim every other: Int {
+    other == run or @patience_in(other) == (old self).patience_in(other)
+  }
+
+  claim if succeeds {
+    every action in result {
+      action is not :send(sent)
+        or sent.kind is not :ask
+        or sent.run == run and sent.is_patient == was_patient
+    }
   }
 
   // A store goes on asking for the outcome until it hears it, and then for the release.
   claim succeeds == (run >= 1)
   claim if succeeds {
     match (old self).phase(run) {
+      :preparing if was_patient => result == [:set_timer(run)]
       :preparing | :finished(_) => @pursues(run, result)
-      :in_doubt => @resumes(run, result)
+      :in_doubt => @resumes(run, result, was_patient)
       else => true
     }
   }
@@ -337,9 +373,10 @@ fn Participant.replay(edit self, record: Record) fails Problem {
 
 // Picks each open run up from where the log left it.
 fn Participant.resume(self) -> List<Action> {
-  claim every action in result { @may_ask(action) }
+  claim every action in result { @may_ask(action) and @asks_afresh(action) }
   claim every run: Int {
-    @phase(run) is not (:applying(_) | :in_doubt) or @resumes(run, result)
+    @phase(run) is not (:applying(_) | :in_doubt)
+      or @resumes(run, result, @patience_in(run).limit > 0)
   }
 
   claim @horizon.saved == 0 or result.has(:release(@horizon.saved))
@@ -348,7 +385,8 @@ fn Participant.resume(self) -> List<Action> {
   runs = @open_runs()
   for at, run in runs {
     invariant every earlier in runs[..at] {
-      @phase(earlier) is not (:applying(_) | :in_doubt) or @resumes(earlier, actions)
+      @phase(earlier) is not (:applying(_) | :in_doubt)
+        or @resumes(earlier, actions, @patience_in(earlier).limit > 0)
     }
 
     Progress { seat, phase, patience, .. } = @progress(run)
@@ -380,7 +418,7 @@ fn Participant.prepare(edit self, seat: Seat, run: Int, patience: Patience) -> L
 // Nobody is told of a refusal until it's logged. Otherwise a crash could erase it, and a repeated
 // `prepare` could then get a yes.
 fn Participant.refuse(edit self, seat: Seat, run: Int, refusal: Refusal) -> List<Action> {
-  proved require run > @horizon.closed and seat.address == @address
+  proved require run > @horizon.closed and seat.address == @address and refusal is not :unstated
 
   _ = @runs.put(run, Progress { seat, phase: :refusing, refusal })
   [:write(Record { ..seat.record(:aborted, run), refusal })]
@@ -389,6 +427,7 @@ fn Participant.refuse(edit self, seat: Seat, run: Int, refusal: Refusal) -> List
 // A refusal settles the run, so the other stores hear of it too, in case the coordinator is down.
 fn Participant.announce_refusal(edit self, seat: Seat, run: Int) -> List<Action> {
   proved require run > @horizon.closed and seat.address == @address
+  proved require @stores_in(run) == seat.store_count
 
   actions = seat.send_to_stores(:abort, run) + [@say_no(seat, run), :abort(run)]
   @enter(seat, run, :applying(:abort), actions)
@@ -461,8 +500,14 @@ fn Participant.enter(
   take actions: List<Action>,
 ) -> List<Action> {
   proved require run > @horizon.closed and is_open(phase) and seat.address == @address
+  proved require not is_open(@phase(run)) or @stores_in(run) == seat.store_count
+  proved require may_have_refusal(phase, @refusal_in(run))
   claim @differs_only_in(old self, run) and @phase(run) == phase and result == old actions
   claim @stores_in(run) == seat.store_count
+  claim every any_run: Int {
+    @patience_in(any_run) == (old self).patience_in(any_run)
+      and @refusal_in(any_run) == (old self).refusal_in(any_run)
+  }
 
   if edit @runs.get(run) is some(progress) {
     progress.phase = phase
@@ -504,6 +549,71 @@ pub spec fn Participant.stores_in(self, run: Int) -> Int {
   progress.seat.store_count
 }
 
+pub spec fn Participant.patience_in(self, run: Int) -> Patience {
+  progress = @runs.get(run) else return Patience {}
+  progress.patience
+}
+
+// The run's next timeout will be a patient one.
+pub spec fn Participant.is_patient(self, run: Int) -> Bool { @patience_in(run).left > 0 }
+
+pub spec fn Participant.refusal_in(self, run: Int) -> Refusal {
+  progress = @runs.get(run) else return :unstated
+  progress.refusal
+}
+
+spec fn may_have_refusal(phase: Phase, refusal: Refusal) -> Bool {
+  match phase {
+    :refusing => refusal is not :unstated
+    :applying(:abort) | :finished(:abort) => true
+    else => refusal is :unstated
+  }
+}
+
+// No run that's still waiting for its outcome has gained or lost any patience.
+pub spec fn Participant.keeps_patience(self, before: Participant) -> Bool {
+  every run: Int {
+    before.phase(run) is :unknown
+      or @phase(run) is not (:preparing | :promising | :in_doubt)
+      or @patience_in(run) == before.patience_in(run)
+  }
+}
+
+// A run that the store has just begun to refuse has this reason, and every other keeps its own.
+pub spec fn Participant.notes_refusals(self, before: Participant, refusal: Refusal) -> Bool {
+  every run: Int {
+    if @phase(run) is :refusing and before.phase(run) is not :refusing {
+      @refusal_in(run) == refusal
+    } else {
+      @phase(run) is :released or @refusal_in(run) == before.refusal_in(run)
+    }
+  }
+}
+
+// A run that's in doubt has all the patience that its promise gives it, and an abandoned one has
+// the refusal that was logged.
+pub spec fn Participant.recalls(self, log: [Record], run: Int) -> Bool {
+  match @phase(run) {
+    :in_doubt => any record in log {
+      record.kind is :promised and record.run == run and @patience_in(run).is_fresh(record.patience)
+    }
+    :applying(:abort) => any record in log {
+      record.kind is :aborted and record.run == run and record.refusal == @refusal_in(run)
+    }
+    else => true
+  }
+}
+
+pub spec fn asks_nobody(actions: [Action]) -> Bool {
+  every action in actions { action is not :send(Message { kind: :ask, .. }) }
+}
+
+// A question from a restart is a patient one, unless the run's patience is 0.
+pub spec fn Participant.asks_afresh(self, action: Action) -> Bool {
+  action is not :send(Message { kind: :ask, run, is_patient, .. })
+    or is_patient == (@patience_in(run).limit > 0)
+}
+
 // Every run that was open in `before` has the stores that it had, unless it has been released.
 pub spec fn Participant.keeps_stores(self, before: Participant) -> Bool {
   @address == before.address and every run: Int {
@@ -526,22 +636,41 @@ pub spec fn Participant.tells(
   run: Int,
   to: Int,
 ) -> Bool {
-  actions.has(:send(Message { kind, run, from: @address, to, store_count: @stores_in(run) }))
+  refusal = if kind is :no { @refusal_in(run) } else { :unstated }
+  store_count = @stores_in(run)
+  actions.has(:send(Message { kind, refusal, run, from: @address, to, store_count }))
 }
 
 pub spec fn Participant.tells_peers(self, actions: [Action], kind: MessageKind, run: Int) -> Bool {
-  tells_every_store(actions, kind, run, @address, @stores_in(run))
+  tells_every_store(actions, kind, run, @address, @stores_in(run), false)
+}
+
+// The actions ask the coordinator and the run's other stores for its outcome.
+pub spec fn Participant.asks_all(self, actions: [Action], run: Int, is_patient: Bool) -> Bool {
+  store_count = @stores_in(run)
+  question = Message {
+    kind: :ask,
+    is_patient,
+    run,
+    from: @address,
+    to: coordinator_address,
+    store_count,
+  }
+
+  actions.has(:send(question))
+    and tells_every_store(actions, :ask, run, @address, store_count, is_patient)
 }
 
 // What a store may ask of its caller, given where its runs stand.
 pub spec fn Participant.may_ask(self, action: Action) -> Bool {
   match action {
-    :write(Record { kind, run, store_count, .. }) => @address <= store_count
+    :write(Record { kind, refusal, run, store_count, patience }) => @address <= store_count
+      and patience >= 0
       and (kind is :released or store_count == @stores_in(run))
       and match kind {
-        :promised => @phase(run) is :promising
+        :promised => @phase(run) is :promising and patience == @patience_in(run).limit
         :committed => @phase(run) is :saving(:commit)
-        :aborted => @phase(run) is :refusing | :saving(:abort)
+        :aborted => @phase(run) is :refusing | :saving(:abort) and refusal == @refusal_in(run)
         :released => 1 <= run <= @horizon.closed
         :begun => false
       }
@@ -551,7 +680,10 @@ pub spec fn Participant.may_ask(self, action: Action) -> Bool {
       and match message.kind {
         :yes | :ask => @phase(message.run) is :in_doubt
         :commit => @phase(message.run) is :applying(:commit) | :finished(:commit)
-        :no | :abort => @phase(message.run) is :applying(:abort) | :finished(:abort)
+        :abort => @phase(message.run) is :applying(:abort) | :finished(:abort)
+        :no => @phase(message.run) is :applying(:abort) | :finished(:abort)
+          and message.refusal == @refusal_in(message.run)
+          and message.refusal is not :unstated
         :done => @phase(message.run) is :finished(_)
         :prepare | :release => false
       }
@@ -577,6 +709,7 @@ pub spec fn suits_a_store(message: Message) -> Bool {
 pub spec fn fits_store_log(record: Record, address: Int, log: [Record]) -> Bool {
   record.run >= 1
     and record.store_count >= 1
+    and record.patience >= 0
     and agrees_with_log(record, log)
     and match record.kind {
       :begun => false
@@ -619,10 +752,8 @@ pub spec fn Participant.follows_up(self, before: Participant, run: Int, actions:
 }
 
 // The run is pursued, and if it's in doubt, its other nodes are asked for its outcome.
-pub spec fn Participant.resumes(self, run: Int, actions: [Action]) -> Bool {
-  @pursues(run, actions)
-    and (@phase(run) is not :in_doubt
-      or @tells(actions, :ask, run, coordinator_address) and @tells_peers(actions, :ask, run))
+pub spec fn Participant.resumes(self, run: Int, actions: [Action], is_patient: Bool) -> Bool {
+  @pursues(run, actions) and (@phase(run) is not :in_doubt or @asks_all(actions, run, is_patient))
 }
 
 // A vote that was asked for is accepted, even if the run has been abandoned since.
@@ -654,7 +785,8 @@ pub spec fn Participant.accepts(self, message: Message) -> Bool {
       or not is_open(phase)
       or message.store_count == @stores_in(message.run))
     and match message.kind {
-      :prepare | :release => message.from == coordinator_address
+      :prepare => message.from == coordinator_address and message.patience >= 0
+      :release => message.from == coordinator_address
       :ask => message.from != coordinator_address
       :commit => phase is (:in_doubt
         | :saving(:commit)
@@ -675,10 +807,16 @@ pub spec fn Participant.has_handled(
 ) -> Bool {
   Message { kind, run, from, .. } = message
   match (kind, before.phase(run)) {
-    (:prepare, :unknown) => @phase(run) is :preparing
+    (:prepare, :unknown) =>
+      @phase(run) is :preparing and @patience_in(run).is_fresh(message.patience)
+    (:prepare, :in_doubt) => @tells(actions, :yes, run, coordinator_address)
+    (:prepare, :applying(:abort) | :finished(:abort)) =>
+      @refusal_in(run) is :unstated or @tells(actions, :no, run, coordinator_address)
     (:commit, :in_doubt) => @phase(run) is :saving(:commit)
     (:abort, :unknown | :preparing | :promising | :in_doubt) => @phase(run) is :saving(:abort)
     (:commit | :abort, :finished(_)) => @tells(actions, :done, run, coordinator_address)
+    (:ask, :unknown | :preparing) if message.is_patient =>
+      identical(self, before) and actions.is_empty()
     (:ask, :unknown | :preparing) => @phase(run) is :refusing
     (:ask, :applying(:commit) | :finished(:commit)) => @tells(actions, :commit, run, from)
     (:ask, :applying(:abort) | :finished(:abort)) => @tells(actions, :abort, run, from)
@@ -711,10 +849,10 @@ pub spec fn logged_phase(log: [Record], run: Int) -> Phase {
 pub spec fn may_move(before: Phase, after: Phase, run: Int, message: Message) -> Bool {
   after == before or match (message.kind, before, after) {
     (:prepare, :unknown, :preparing)
-      | (:ask, :unknown | :preparing, :refusing)
       | (:commit, :in_doubt, :saving(:commit))
       | (:abort, :unknown | :preparing | :promising | :in_doubt, :saving(:abort)) =>
         run == message.run
+    (:ask, :unknown | :preparing, :refusing) => run == message.run and not message.is_patient
     (:release, :unknown | :finished(_), :released) => run <= message.run
     else => false
   }

@@ -159,10 +159,11 @@ pub fn Seat.send_to_stores(
       and message.run == run
       and message.to != coordinator_address
       and message.store_count == @store_count
+      and message.is_patient == is_patient
       and is_sent_by(message, @address)
   }
 
-  claim tells_every_store(result, kind, run, @address, @store_count)
+  claim tells_every_store(result, kind, run, @address, @store_count, is_patient)
 
   var actions = List<Action>()
   for store in 1..=@store_count {
@@ -244,6 +245,14 @@ pub fn Outcome.apply(self, run: Int) -> Action {
 
 // ---- The terms that the claims use ----
 
+// None of the patience has been used up.
+pub spec fn Patience.is_fresh(self, limit: Int) -> Bool { @limit == limit and @left == limit }
+
+// One more timeout has been counted, and it was a patient one.
+pub spec fn Patience.is_next_after(self, before: Patience) -> Bool {
+  @limit == before.limit and @left == before.left - 1
+}
+
 // The message passes between two of the nodes that it says its run has.
 spec fn stays_in_run(message: Message) -> Bool {
   Message { from, to, store_count, .. } = message
@@ -265,9 +274,10 @@ pub spec fn tells_every_store(
   run: Int,
   from: Int,
   store_count: Int,
+  is_patient: Bool,
 ) -> Bool {
   every to in 1..=store_count {
-    to == from or actions.has(:send(Message { kind, run, from, to, store_count }))
+    to == from or actions.has(:send(Message { kind, run, from, to, store_count, is_patient }))
   }
 }
 

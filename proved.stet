@@ -3,10 +3,10 @@
 part proofs/invariant
 
 import ./src/coordinator { Coordinator, fits_coordinator_log }
-import ./src/participant { Participant, Vote, fits_store_log, suits_a_store }
+import ./src/participant { Participant, Phase, Vote, fits_store_log, suits_a_store }
 import ./src/protocol {
-  Action, Horizon, Message, MessageKind, Outcome, Record, RecordKind, agrees_with_log, has_record,
-  is_sent_by, writes,
+  Action, Horizon, Message, MessageKind, Outcome, Record, RecordKind, Refusal, agrees_with_log,
+  has_record, is_sent_by, writes,
 }
 
 // ---- What's assumed of the machines and the network ----
@@ -89,21 +89,52 @@ pub data Hub {
   store_count: Int,
   // What that number was when each run was last begun.
   store_counts: Map<Int, Int> = Map(),
-  // The runs that have had a timeout after they were begun, and before their votes were all in.
-  canceled: List<Int> = [],
+  // The patience that the claims' run was last begun with.
+  patience: Int = 0,
+  // How many timeouts it has had since then, before its voting ended.
+  timeouts: Int = 0,
+  // Whether the coordinator has restarted since then.
+  has_restarted: Bool = false,
 }
 
-pub data Store { node: Participant, machine: Machine }
+// The run has had more timeouts than its patience, before its votes were all in.
+fn Hub.is_canceled(self) -> Bool { @timeouts > @patience }
 
-fn Store.step(edit self, event: Event, run: ProofOnly<Int>, facts: ProofOnly<Facts>) {
+// What a store has done about the claims' run.
+pub data Conduct {
+  // How many timeouts it has had while the run was open there.
+  timeouts: Int = 0,
+  // Whether its program has voted no, while it was being asked.
+  has_voted_no: Bool = false,
+  // How it last came to abandon the run. It's `unstated` if it was told to.
+  refusal: Refusal = :unstated,
+}
+
+// Notes an event, given the run's phase before and after it.
+fn Conduct.note(edit self, event: Event, run: Int, before: Phase, after: Phase) {
+  is_timeout = event == :time_out(run)
+  is_question = event is :deliver(message) and message.kind is :ask and message.run == run
+  if is_timeout and before is not (:unknown | :released) { @timeouts += 1 }
+
+  if event == :vote(run, :no) and before is :preparing {
+    @has_voted_no = true
+    @refusal = :voted_no
+  } else if (is_timeout or is_question) and before is :unknown | :preparing and after is :refusing {
+    @refusal = :gave_up
+  } else if after is :saving(:abort) {
+    @refusal = :unstated
+  }
+}
+
+pub data Store { node: Participant, machine: Machine, conduct: Conduct = Conduct {} }
+
+fn Store.step(edit self, event: Event, run: Int, facts: ProofOnly<Facts>) {
   proved require @is_sound(run, facts)
   proved require event is not :deliver(message) or is_honest(message, run, facts)
   claim @extends(old self, run)
 
   // Taking one kind of event at a time keeps these searches short.
-  claim @is_sound(run, Facts { ..facts, is_doomed: facts.is_doomed or @has_refused(run) }) by {
-    cases event
-  }
+  claim @is_sound(run, facts.with_news_from(self, run)) by { cases event }
 
   claim if (old self).is_attended(run) { @is_attended(run) } by { cases event }
   claim if (old self).accepts_reports(run) { @accepts_reports(run) } by { cases event }
@@ -111,6 +142,7 @@ fn Store.step(edit self, event: Event, run: ProofOnly<Int>, facts: ProofOnly<Fac
   if event is :confirm(record) and not @machine.disk.has(record) { return }
 
   @machine.tick_off(event)
+  before = @node.phase(run)
   actions = match event {
     :begin(..) => return
     :vote(voted, vote) => @node.vote(voted, vote)
@@ -137,16 +169,44 @@ fn Store.step(edit self, event: Event, run: ProofOnly<Int>, facts: ProofOnly<Fac
   }
 
   @machine.note(actions)
+  @conduct.note(event, run, before, @node.phase(run))
+
+  // The invariant is much quicker to prove a part at a time.
+  spec news = facts.with_news_from(self, run)
+  prove @machine.supports(@node.horizon) by { cases event }
+  prove @has_sound_phase(run, news) by { cases event }
+  prove @has_sound_log(run, news) by { cases event }
+  prove @node.phase(run) is :unknown | :released or @node.stores_in(run) == facts.store_count by {
+    cases event
+  }
+
+  prove @counts_timeouts(run, news) by { cases event }
+  prove @has_sound_refusal(run, news) by { cases event }
+  prove every record in @machine.disk { @may_write(record, run, news) } by { cases event }
+  prove every action in @machine.recent {
+    action is not :write(record) or @may_write(record, run, news)
+  } by {
+    cases event
+  }
+
+  prove @logs_true_details(run, news) by { cases event }
+  prove every action in @machine.history { @stays_in_run(action, run, news) } by { cases event }
+  prove every action in @machine.history { @backs(action, run) } by { cases event }
+  prove every action in @machine.history { @has_grounds_for(action, run, news) } by { cases event }
 }
 
-fn Hub.step(edit self, event: Event, run: ProofOnly<Int>, stores: [Store]) {
+fn Hub.step(edit self, event: Event, run: Int, stores: [Store]) {
   proved require @is_sound(run, stores)
   proved require event is not :deliver(message)
     or message.from <= stores.size and is_true_of_sender(message, run, stores)
-  claim @is_sound(run, stores)
-  claim @extends(old self, run)
+  proved require event is not :deliver(message)
+    or message.kind is not :no
+    or message.run != run
+    or @may_abandon(stores) and is_done_by(message.from, message.refusal, run, stores)
 
   // Taking one kind of event at a time keeps these searches short.
+  claim @is_sound(run, stores) by { cases event }
+  claim @extends(old self, run) by { cases event }
   claim if (old self).is_attended(run) { @is_attended(run) } by { cases event }
   claim if (old self).accepts_reports(run) { @accepts_reports(run) } by { cases event }
 
@@ -158,8 +218,11 @@ fn Hub.step(edit self, event: Event, run: ProofOnly<Int>, stores: [Store]) {
       actions = @node.begin_with_patience(new_run, patience)
 
       // If a crash loses a run's `begun` record, its number can go to a new run.
-      @canceled.retain(other => other != new_run)
       @store_counts[new_run] = @store_count
+      if new_run == run {
+        (@patience, @timeouts, @has_restarted) = (patience, 0, false)
+      }
+
       actions
     }
     :vote(..) => return
@@ -169,7 +232,7 @@ fn Hub.step(edit self, event: Event, run: ProofOnly<Int>, stores: [Store]) {
       actions
     }
     :time_out(late) => {
-      if @node.stage(late) is :starting | :voting { @canceled.push(late) }
+      if late == run and @node.stage(run) is :starting | :voting { @timeouts += 1 }
       @node.timeout(late)
     }
     :save(record) => {
@@ -180,7 +243,7 @@ fn Hub.step(edit self, event: Event, run: ProofOnly<Int>, stores: [Store]) {
     :deliver(message) => @node.receive(message)
     :restart(log, store_count) => {
       if @machine.could_read(log) and store_count <= stores.size {
-        @restart(log, store_count, run, stores)
+        @restart(log, store_count, proof_only(run), stores)
       }
 
       return
@@ -193,7 +256,22 @@ fn Hub.step(edit self, event: Event, run: ProofOnly<Int>, stores: [Store]) {
   prove @machine.supports(@node.horizon) by { cases event }
   prove @has_sound_counts(run, stores.size) by { cases event }
   prove @has_sound_stage(run) by { cases event }
+  prove @counts_timeouts(run) by { cases event }
   prove @honors_cancel(run) by { cases event }
+  prove @abandons_fairly(run, stores) by { cases event }
+  prove @node.stage(run) is :decided(:abort) or @node.cause_in(run) is none
+  prove @has_true_cause(run, stores) by {
+    cases event
+    cases (old self).node.stage(run)
+  }
+
+  prove every record in @machine.disk { @may_write(record, run, stores.size) } by { cases event }
+  prove every action in @machine.recent {
+    action is not :write(record) or @may_write(record, run, stores.size)
+  } by {
+    cases event
+  }
+
   prove every at, store in stores {
     at >= @stores_in(run) or @has_sound_view(run, at + 1, store)
   } by {
@@ -216,6 +294,7 @@ fn Hub.restart(edit self, log: [Record], store_count: Int, run: ProofOnly<Int>, 
 
   started = Coordinator.start(store_count, log)
   @store_count = store_count
+  @has_restarted = true
   @node = started.node
   @machine.recent = []
   @machine.pending = []
@@ -255,6 +334,8 @@ fn Group.new(store_count: Int, run: ProofOnly<Int>) -> Group {
           is_committed: false,
           is_doomed: false,
           is_released: false,
+          patience: 0,
+          is_excused: false,
         })
         and not store.has_refused(run)
         and store.is_attended(run)
@@ -273,7 +354,7 @@ fn Group.has_sent(self, message: Message) -> Bool {
     or @stores.any(store => store.machine.history.has(:send(message)))
 }
 
-fn Group.step(edit self, address: Int, event: Event, run: ProofOnly<Int>) {
+fn Group.step(edit self, address: Int, event: Event, run: Int) {
   proved require @is_sound(run)
   claim @is_sound(run)
   claim if (old self).keeps_going(run) { @keeps_going(run) }
@@ -313,7 +394,32 @@ pub fn live_through(store_count: Int, events: [(Int, Event)], run: Int) -> Group
   }
 
   // A run that was canceled is never posted.
-  claim if succeeds and result.hub.canceled.has(run) { not result.has_ordered(:commit(run)) }
+  claim if succeeds and result.hub.is_canceled() { not result.has_ordered(:commit(run)) }
+
+  // A run with some patience is abandoned only if a store's program votes no, the coordinator
+  // restarts, or some node has had more timeouts for it than that.
+  claim if succeeds and result.hub.patience > 0 and result.has_ordered(:abort(run)) {
+    result.hub.has_restarted
+      or result.hub.timeouts > result.hub.patience
+      or any store in result.stores {
+        store.conduct.has_voted_no or store.conduct.timeouts > result.hub.patience
+      }
+  }
+
+  // A run's cause did happen. A store that it names has done just that, and never promised the run.
+  claim if succeeds { result.hub.has_true_cause(run, result.stores) }
+
+  // A store only says no if it refused or gave up by itself, and it says which.
+  claim if succeeds {
+    every store in result.stores {
+      every action in store.machine.history {
+        action is not :send(message)
+          or message.run != run
+          or message.kind is not :no
+          or store.has_done(message.refusal, run)
+      }
+    }
+  }
 
   // A yes or a commit is sent only once its record is on the sender's disk.
   claim if succeeds {
@@ -352,13 +458,33 @@ pub fn live_through(store_count: Int, events: [(Int, Event)], run: Int) -> Group
   for (address, event) in events {
     invariant group.is_sound(run) and group.keeps_going(run)
 
-    group.step(address, event, proof_only(run)) catch _ {}
+    group.step(address, event, run) catch _ {}
   }
 
   group
 }
 
 spec fn Machine.has(self, kind: RecordKind, run: Int) -> Bool { has_record(@disk, kind, run) }
+
+// The store refused the run in this way, has logged that, and has no promise on or near its disk.
+spec fn Store.has_done(self, refusal: Refusal, run: Int) -> Bool {
+  refusal is not :unstated and @conduct.refusal == refusal and @has_refused(run)
+}
+
+spec fn Hub.has_true_cause(self, run: Int, stores: [Store]) -> Bool {
+  match @node.cause_in(run) {
+    none => true
+    some(:refused(named)) => is_done_by(named, :voted_no, run, stores)
+    some(:given_up(named)) => is_done_by(named, :gave_up, run, stores)
+    some(:timed_out(_)) => @timeouts > @patience
+    some(:restart) => @has_restarted
+    some(:said_no(_)) => false
+  }
+}
+
+spec fn is_done_by(address: Int, refusal: Refusal, run: Int, stores: [Store]) -> Bool {
+  1 <= address <= stores.size and stores[address - 1].has_done(refusal, run)
+}
 
 spec fn Machine.logs_before_sending(self, run: Int) -> Bool {
   every action in @history {
@@ -476,7 +602,8 @@ spec fn Machine.is_releasing(self, horizon: Horizon) -> Bool {
 spec fn Store.accepts_reports(self, run: Int) -> Bool {
   every action in @machine.pending {
     match action {
-      :write(record) => record.run != run or @node.accepts_write(record)
+      :write(record) =>
+        record.run != run or @node.accepts_write(record) and @machine.recent.has(action)
       :prepare(asked) => asked != run or @node.accepts_vote(run)
       :commit(asked) | :abort(asked) => asked != run or @node.phase(run) is :applying(_)
       :set_timer(timed) => timed >= 1
@@ -488,7 +615,7 @@ spec fn Store.accepts_reports(self, run: Int) -> Bool {
 spec fn Hub.accepts_reports(self, run: Int) -> Bool {
   every action in @machine.pending {
     match action {
-      :write(record) => record.run != run or @node.accepts_write(record)
+      :write(record) => record.run != run or @node.accepts_write(record) and record.is_bare()
       :prepare(_) => false
       :commit(asked) | :abort(asked) =>
         asked != run or @node.stage(run) is :decided(_) and @node.awaits(run, 0)

@@ -1,4 +1,5 @@
 // The proofs would hold of a model in which nothing could happen, so this shows that things can.
+import ./src/coordinator { Cause }
 
 fn record(kind: RecordKind) -> Record { Record { kind, run: 7, store_count: 2 } }
 
@@ -58,8 +59,14 @@ test "in the model, an action stops being pending once it's reported on" {
 test "in the model, a timeout only counts as canceling a run until its votes are in" {
   begun = at(0, :begin(7, 0))
   cancel = at(0, :time_out(7))
-  expect live_through(2, each(begun, begun + write(0, :begun)) + cancel, 7).hub.canceled == [7]
-  expect live_through(2, each(cancel + begun, all_promise() + cancel), 7).hub.canceled == []
+  expect live_through(2, each(begun, begun + write(0, :begun)) + cancel, 7).hub.is_canceled()
+  expect not live_through(2, each(cancel + begun, all_promise() + cancel), 7).hub.is_canceled()
+}
+
+test "in the model, only a timeout beyond a run's patience cancels it" {
+  patient = at(0, :begin(7, 2)) + at(0, :time_out(7)) + write(0, :begun) + at(0, :time_out(7))
+  expect not live_through(2, patient, 7).hub.is_canceled()
+  expect live_through(2, patient + at(0, :time_out(7)), 7).hub.is_canceled()
 }
 
 test "in the model, a timer may abandon a run, and a store may refuse one" {
@@ -69,6 +76,32 @@ test "in the model, a timer may abandon a run, and a store may refuse one" {
   refusal += at(1, :save(aborted)) + at(1, :confirm(aborted)) + at(0, :deliver(no))
   events = at(0, :begin(7, 0)) + write(0, :begun) + each(at(0, :time_out(7)), refusal)
   expect live_through(2, events, 7).hub.node.stage(7) == :decided(:abort)
+}
+
+test "in the model, a store's conduct is noted, and can become a run's cause" {
+  request = Message { kind: :prepare, run: 7, from: 0, to: 1, store_count: 2, patience: 1 }
+  var events = at(0, :begin(7, 1)) + write(0, :begun) + at(1, :deliver(request))
+  (last, conduct, cause) = each(
+    (
+      Event.vote(7, :no),
+      Conduct { timeouts: 1, has_voted_no: true, refusal: :voted_no },
+      Cause.refused(1),
+    ),
+    (Event.time_out(7), Conduct { timeouts: 2, refusal: :gave_up }, Cause.given_up(1)),
+  )
+
+  aborted = Record { ..record(:aborted), refusal: conduct.refusal }
+  no = Message { kind: :no, refusal: conduct.refusal, run: 7, from: 1, to: 0, store_count: 2 }
+  events += at(1, :time_out(7)) + at(1, last) + at(1, :save(aborted)) + at(1, :confirm(aborted))
+  group = live_through(2, events + at(0, :deliver(no)), 7)
+  expect group.stores[0].conduct == conduct and group.stores[1].conduct == Conduct {}
+  expect group.hub.node.cause(7) == cause
+}
+
+test "in the model, only a restart since a run was begun counts against it" {
+  restart = at(0, :restart([], 2))
+  expect not live_through(2, restart + at(0, :begin(7, 1)), 7).hub.has_restarted
+  expect live_through(2, at(0, :begin(7, 1)) + restart, 7).hub.has_restarted
 }
 
 test "in the model, a run keeps its stores when the coordinator is restarted with another number" {

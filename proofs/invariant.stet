@@ -13,6 +13,23 @@ spec data Facts {
   is_doomed: Bool,
   // The coordinator has logged a release that covers the run.
   is_released: Bool,
+  // The patience that it was begun with. It's 0 for as long as `store_count` is.
+  patience: Int,
+  // Something has happened that lets the run be abandoned.
+  is_excused: Bool,
+}
+
+// The facts once this store has moved on.
+spec fn Facts.with_news_from(self, store: Store, run: Int) -> Facts {
+  Facts {
+    ..self,
+    is_doomed: @is_doomed or store.has_refused(run),
+    is_excused: @is_excused or @store_count > 0 and store.conduct.excuses(@patience),
+  }
+}
+
+spec fn Conduct.excuses(self, patience: Int) -> Bool {
+  patience == 0 or @has_voted_no or @timeouts > patience
 }
 
 // The record is on the disk, or may yet reach it.
@@ -36,7 +53,9 @@ spec fn is_honest(message: Message, run: Int, facts: Facts) -> Bool {
   message.run != run
     or message.store_count == facts.store_count and match message.kind {
       :commit => facts.is_committed
-      :abort => facts.is_doomed
+      :abort => facts.is_doomed and facts.is_excused
+      :prepare => message.patience == facts.patience
+      :ask => message.is_patient or facts.is_excused
       else => true
     }
 }
@@ -59,6 +78,9 @@ spec fn Store.has_promised(self, run: Int) -> Bool {
 spec fn Store.extends(self, before: Store, run: Int) -> Bool {
   @node.address == before.node.address
     and (not before.has_refused(run) or @has_refused(run))
+    and (not before.machine.has(:aborted, run) or @conduct.refusal == before.conduct.refusal)
+    and (not before.conduct.has_voted_no or @conduct.has_voted_no)
+    and @conduct.timeouts >= before.conduct.timeouts
     and (not before.has_promised(run) or @has_promised(run))
     and (not before.machine.applied.has(run) or @machine.applied.has(run))
 }
@@ -68,18 +90,64 @@ spec fn Store.is_sound(self, run: Int, facts: Facts) -> Bool {
     and @machine.supports(@node.horizon)
     and @has_sound_log(run, facts)
     and @has_sound_phase(run, facts)
+    and @counts_timeouts(run, facts)
+    and @has_sound_refusal(run, facts)
+    and @logs_true_details(run, facts)
     and (@node.phase(run) is :unknown | :released or @node.stores_in(run) == facts.store_count)
     and (every record in @machine.disk { @may_write(record, run, facts) })
     and (every action in @machine.recent {
       action is not :write(record) or @may_write(record, run, facts)
     })
     and (every action in @machine.history { @stays_in_run(action, run, facts) })
+    and (every action in @machine.history { @has_grounds_for(action, run, facts) })
     and every action in @machine.history { @backs(action, run) }
+}
+
+// The store has the run's patience, and only its own timeouts have used any up.
+spec fn Store.counts_timeouts(self, run: Int, facts: Facts) -> Bool {
+  patience = @node.patience_in(run)
+  @conduct.timeouts >= 0
+    and (@node.phase(run) is not (:preparing | :promising | :in_doubt)
+      or patience.limit == facts.patience and patience.limit - patience.left <= @conduct.timeouts)
+}
+
+// A store only abandons a run that may be abandoned, and remembers how it came to.
+spec fn Store.has_sound_refusal(self, run: Int, facts: Facts) -> Bool {
+  (@node.phase(run) is not (:refusing | :saving(:abort) | :applying(:abort) | :finished(:abort))
+      or facts.is_excused and @node.refusal_in(run) == @conduct.refusal)
+    and (not @machine.may_have(:aborted, run)
+      or facts.is_excused
+        and (@conduct.refusal is :unstated or not @machine.may_have(:promised, run)))
+}
+
+// So there's only one version of each of the run's records.
+spec fn Store.logs_true_details(self, run: Int, facts: Facts) -> Bool {
+  (every record in @machine.disk { @has_true_details(record, run, facts) })
+    and every action in @machine.recent {
+      action is not :write(record) or @has_true_details(record, run, facts)
+    }
+}
+
+spec fn Store.has_true_details(self, record: Record, run: Int, facts: Facts) -> Bool {
+  record.run != run or match record.kind {
+    :promised => record.patience == facts.patience and record.refusal is :unstated
+    :aborted => record.patience == 0 and record.refusal == @conduct.refusal
+    :begun | :committed | :released => record.is_bare()
+  }
+}
+
+spec fn Store.has_grounds_for(self, action: Action, run: Int, facts: Facts) -> Bool {
+  action is not :send(message) or message.run != run or match message.kind {
+    :no => @has_done(message.refusal, run)
+    :ask => message.is_patient or facts.is_excused
+    else => true
+  }
 }
 
 spec fn Store.may_write(self, record: Record, run: Int, facts: Facts) -> Bool {
   record.run >= 1
     and record.kind is not :begun
+    and record.patience >= 0
     and record.store_count >= @node.address
     and has_store_count(record, run, facts.store_count)
 }
@@ -110,7 +178,7 @@ spec fn Store.has_sound_phase(self, run: Int, facts: Facts) -> Bool {
     :unknown | :preparing => not may_promise and not may_abort
     :refusing => not may_promise
     :promising => not may_abort
-    :in_doubt => @machine.has(:promised, run)
+    :in_doubt => @machine.has(:promised, run) and not may_abort
     :saving(:commit) => facts.is_committed
     :saving(:abort) => facts.is_doomed
     :applying(outcome) => @machine.has(outcome_record(outcome), run)
@@ -161,7 +229,11 @@ spec fn Hub.extends(self, before: Hub, run: Int) -> Bool {
   @node.horizon.saved >= before.node.horizon.saved
     and (not before.has_abandoned(run) or @has_abandoned(run))
     and (not before.has_announced(run)
-      or @has_announced(run) and @stores_in(run) == before.stores_in(run))
+      or @has_announced(run)
+        and @stores_in(run) == before.stores_in(run)
+        and @patience == before.patience
+        and @timeouts >= before.timeouts
+        and (@has_restarted or not before.has_restarted))
     and (not before.has_committed(run) or @has_committed(run))
 }
 
@@ -170,7 +242,10 @@ spec fn Hub.is_sound(self, run: Int, stores: [Store]) -> Bool {
     and @has_sound_counts(run, stores.size)
     and @machine.supports(@node.horizon)
     and @has_sound_stage(run)
+    and @counts_timeouts(run)
     and @honors_cancel(run)
+    and @abandons_fairly(run, stores)
+    and @has_true_cause(run, stores)
     and (not @machine.may_have(:committed, run) or @machine.has(:begun, run))
     and (every record in @machine.disk { @may_write(record, run, stores.size) })
     and (every action in @machine.recent {
@@ -192,6 +267,7 @@ spec fn Hub.has_sound_counts(self, run: Int, most: Int) -> Bool {
 
 spec fn Hub.may_write(self, record: Record, run: Int, most: Int) -> Bool {
   fits_coordinator_log(record)
+    and record.is_bare()
     and record.store_count <= most
     and has_store_count(record, run, @stores_in(run))
 }
@@ -219,9 +295,32 @@ spec fn Hub.has_sound_stage(self, run: Int) -> Bool {
   }
 }
 
+// Until the voting ends, the run has what its timeouts have left of the patience that it was given.
+spec fn Hub.counts_timeouts(self, run: Int) -> Bool {
+  patience = @node.patience_in(run)
+  @node.stage(run) is not (:starting | :voting)
+    or patience.limit == @patience and patience.left == @patience - @timeouts
+}
+
+spec fn Hub.may_abandon(self, stores: [Store]) -> Bool {
+  @has_restarted
+    or @timeouts > @patience
+    or any store in stores { store.conduct.excuses(@patience) }
+}
+
+spec fn Hub.abandons_fairly(self, run: Int, stores: [Store]) -> Bool {
+  match @node.stage(run) {
+    :canceling => @timeouts > @patience
+    :decided(:abort) => @may_abandon(stores)
+    :released =>
+      not @machine.may_have(:begun, run) or @machine.has(:committed, run) or @may_abandon(stores)
+    else => true
+  }
+}
+
 // A canceled run has no `committed` record, and isn't on its way to one.
 spec fn Hub.honors_cancel(self, run: Int) -> Bool {
-  not @canceled.has(run)
+  not @is_canceled()
     or not @machine.may_have(:committed, run)
       and @node.stage(run) is not (:starting | :voting | :saving_commit)
 }
@@ -243,7 +342,7 @@ spec fn Hub.backs(self, action: Action, run: Int) -> Bool {
       :commit => message.run != run or @has_committed(run)
       :abort => message.run != run or @has_abandoned(run)
       :release => message.run <= @node.horizon.saved
-      :prepare => true
+      :prepare => message.patience >= 0 and (message.run != run or message.patience == @patience)
       :yes | :no | :ask | :done => false
     }
     :commit(posted) => posted != run or @machine.has(:committed, run)
@@ -269,6 +368,8 @@ spec fn Group.facts(self, run: Int) -> Facts {
     is_committed: @hub.has_committed(run),
     is_doomed: @hub.has_abandoned(run) or any store in @stores { store.has_refused(run) },
     is_released: @hub.node.horizon.saved >= run,
+    patience: if @hub.has_announced(run) { @hub.patience } else { 0 },
+    is_excused: @hub.has_announced(run) and @hub.may_abandon(@stores),
   }
 }
 

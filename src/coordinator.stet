@@ -356,6 +356,10 @@ export fn Coordinator.applied(edit self, run: Int) -> List<Action> fails Problem
   }
 
   claim @keeps_causes(old self)
+  claim if succeeds {
+    every action in result { action is :write(_) }
+  }
+
   claim succeeds
     == ((old self).stage(run) is :decided(_) and (old self).awaits(run, coordinator_address))
   claim if succeeds {
@@ -404,6 +408,11 @@ export fn Coordinator.timeout(edit self, run: Int) -> List<Action> fails Problem
 
   claim if succeeds and @stage(run) is :voting { @pursues(run, result) }
   claim if succeeds and (old self).stage(run) is :starting { result.is_empty() }
+  claim if succeeds {
+    every action in result {
+      action is not :send(sent) or sent.run == run and sent.kind is not :release
+    }
+  }
 
   // The decision is repeated for as long as any store hasn't carried it out.
   claim succeeds == (run >= 1)
@@ -768,12 +777,14 @@ pub spec fn Coordinator.has_just_reached(self, run: Int, stage: Stage) -> Bool {
 // What the coordinator may ask of its caller, given where its runs stand.
 pub spec fn Coordinator.may_ask(self, action: Action) -> Bool {
   match action {
-    :write(Record { kind, run, store_count, .. }) => match kind {
-      :begun => @stage(run) is :starting and store_count == @stores_in(run)
-      :committed => @stage(run) is :saving_commit and store_count == @stores_in(run)
-      :released => 1 <= run <= @horizon.closed and store_count >= 1
-      :promised | :aborted => false
-    }
+    :write(Record { kind, run, store_count, patience, refusal }) => patience == 0
+      and refusal is :unstated
+      and match kind {
+        :begun => @stage(run) is :starting and store_count == @stores_in(run)
+        :committed => @stage(run) is :saving_commit and store_count == @stores_in(run)
+        :released => 1 <= run <= @horizon.closed and store_count >= 1
+        :promised | :aborted => false
+      }
     :send(message) => is_sent_by(message, coordinator_address)
       and (message.kind is :release or message.store_count == @stores_in(message.run))
       and match message.kind {

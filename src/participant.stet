@@ -665,12 +665,13 @@ pub spec fn Participant.asks_all(self, actions: [Action], run: Int, is_patient: 
 pub spec fn Participant.may_ask(self, action: Action) -> Bool {
   match action {
     :write(Record { kind, refusal, run, store_count, patience }) => @address <= store_count
-      and patience >= 0
+      and patience == (if kind is :promised { @patience_in(run).limit } else { 0 })
+      and refusal == (if kind is :aborted { @refusal_in(run) } else { :unstated })
       and (kind is :released or store_count == @stores_in(run))
       and match kind {
-        :promised => @phase(run) is :promising and patience == @patience_in(run).limit
+        :promised => @phase(run) is :promising
         :committed => @phase(run) is :saving(:commit)
-        :aborted => @phase(run) is :refusing | :saving(:abort) and refusal == @refusal_in(run)
+        :aborted => @phase(run) is :refusing | :saving(:abort)
         :released => 1 <= run <= @horizon.closed
         :begun => false
       }

@@ -245,6 +245,9 @@ pub fn Outcome.apply(self, run: Int) -> Action {
 
 // ---- The terms that the claims use ----
 
+// The record has neither a patience nor a refusal.
+pub spec fn Record.is_bare(self) -> Bool { @patience == 0 and @refusal is :unstated }
+
 // None of the patience has been used up.
 pub spec fn Patience.is_fresh(self, limit: Int) -> Bool { @limit == limit and @left == limit }
 

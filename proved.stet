@@ -132,12 +132,9 @@ fn Store.step(edit self, event: Event, run: Int, facts: ProofOnly<Facts>) {
   proved require @is_sound(run, facts)
   proved require event is not :deliver(message) or is_honest(message, run, facts)
   claim @extends(old self, run)
-
-  // Taking one kind of event at a time keeps these searches short.
-  claim @is_sound(run, facts.with_news_from(self, run)) by { cases event }
-
-  claim if (old self).is_attended(run) { @is_attended(run) } by { cases event }
-  claim if (old self).accepts_reports(run) { @accepts_reports(run) } by { cases event }
+  claim @is_sound(run, facts.with_news_from(self, run))
+  claim if (old self).is_attended(run) { @is_attended(run) }
+  claim if (old self).accepts_reports(run) { @accepts_reports(run) }
 
   if event is :confirm(record) and not @machine.disk.has(record) { return }
 
@@ -173,26 +170,21 @@ fn Store.step(edit self, event: Event, run: Int, facts: ProofOnly<Facts>) {
 
   // The invariant is much quicker to prove a part at a time.
   spec news = facts.with_news_from(self, run)
-  prove @machine.supports(@node.horizon) by { cases event }
-  prove @has_sound_phase(run, news) by { cases event }
-  prove @has_sound_log(run, news) by { cases event }
-  prove @node.phase(run) is :unknown | :released or @node.stores_in(run) == facts.store_count by {
-    cases event
-  }
-
-  prove @counts_timeouts(run, news) by { cases event }
-  prove @has_sound_refusal(run, news) by { cases event }
-  prove every record in @machine.disk { @may_write(record, run, news) } by { cases event }
+  prove @machine.supports(@node.horizon)
+  prove @has_sound_phase(run, news)
+  prove @has_sound_log(run, news)
+  prove @node.phase(run) is :unknown | :released or @node.stores_in(run) == facts.store_count
+  prove @counts_timeouts(run, news)
+  prove @has_sound_refusal(run, news)
+  prove every record in @machine.disk { @may_write(record, run, news) }
   prove every action in @machine.recent {
     action is not :write(record) or @may_write(record, run, news)
-  } by {
-    cases event
   }
 
-  prove @logs_true_details(run, news) by { cases event }
-  prove every action in @machine.history { @stays_in_run(action, run, news) } by { cases event }
-  prove every action in @machine.history { @backs(action, run) } by { cases event }
-  prove every action in @machine.history { @has_grounds_for(action, run, news) } by { cases event }
+  prove @logs_true_details(run, news)
+  prove every action in @machine.history { @stays_in_run(action, run, news) }
+  prove every action in @machine.history { @backs(action, run) }
+  prove every action in @machine.history { @has_grounds_for(action, run, news) }
 }
 
 fn Hub.step(edit self, event: Event, run: Int, stores: [Store]) {

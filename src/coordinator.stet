@@ -650,13 +650,8 @@ fn all_stores(seat: Seat) -> Set<Int> {
   claim not result.is_empty()
 
   var stores = Set<Int>()
-  for at in 0..seat.store_count {
-    invariant every store: Int { stores.has(store) == (1 <= store <= at) }
+  for at in 0..seat.store_count { stores.add(at + 1) }
 
-    stores.add(at + 1)
-  }
-
-  prove stores.has(1)
   stores
 }
 

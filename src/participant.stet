@@ -95,7 +95,6 @@ export fn Participant.start(address: Int, log: [Record]) -> StartedParticipant f
   horizon = Horizon.of(log)
   var node = Participant { address, runs: SortedMap.new(), horizon }
   for at, record in log {
-    invariant node.address == address and node.horizon == horizon
     invariant every run: Int {
       run <= horizon.closed or node.phase(run) == logged_phase(log[..at], run)
     }

@@ -2,7 +2,7 @@
 
 ## Open questions
 - Should there be a call that cancels a patient run at once? Rule 8 leaves no room for one, so a run
-  with a patience of p is canceled by its timeout number p + 1, and a large p makes that slow.
+  with a patience of p takes up to p + 1 calls of `timeout` to cancel, which is slow if p is large.
 - What's the cause when a store that still has the older library says no? Its `no` doesn't say
   whether it refused or gave up, and a guess could break rule 9. So the run is abandoned as it is
   today, with a fifth cause, `said_no`, which never comes up once every store has been upgraded.
@@ -59,4 +59,5 @@ patience is.
   "abort", so that a lost log gets noticed while a store has an open run. Messages about released
   runs are ignored, so after that only the caller can notice, as the payroll program does when it
   starts.
+- The payroll program's `--miss` may be given once for each store, and its N may be 0.
 - Open runs are independent. If two touch the same data, the stores have to keep them apart.

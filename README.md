@@ -20,6 +20,12 @@ coordinator to come back, as in any two-phase commit.
     out/payroll out/data 4 --crash-after 60    # Stops dead, with run 4 half done.
     out/payroll out/data                       # Restarts from the logs, and finishes it.
 
+    out/payroll out/data 5 --patience 2 --miss pension 2  # Asks pension three times, and posts.
+    out/payroll out/data 6 --patience 2 --miss pension 3  # Times out waiting for pension.
+
+`--patience P` gives the run a patience, and `--miss STORE N` loses the first N requests for that
+store's vote.
+
 [hosts/c/payroll.c](hosts/c/payroll.c) is the caller to start from, and out/twophase.h describes
 each call. That caller locks its folder, so a second process on the same one stops with an error.
 It also stops if a node's log has lost a run that another has released, as an old backup would have.
@@ -30,7 +36,7 @@ It also stops if a node's log has lost a run that another has released, as an ol
 | 1 | An error stopped the program, or it couldn't print its report |
 | 2 | Bad usage |
 | 3 | `--crash-after` stopped it |
-| 4 | The run on the command line was abandoned |
+| 4 | The run on the command line was abandoned. Standard error has the cause, and the stores' names |
 
 1, 2 and 3 come before 4, and don't say how the run ends. An earlier run that's abandoned during the
 recovery doesn't affect the status.
@@ -45,8 +51,8 @@ coordinator had been started with when it began the run. Each message and record
 | When | Call |
 |-|-|
 | The program starts, for the first time or after a crash | `start`, with the records in its log |
-| There's a run to post (coordinator only) | `begin`, with a number above `highest_run` |
-| A run is to be canceled (coordinator only) | `timeout`, which is too late once every vote is in |
+| There's a run to post (coordinator only) | `begin` or `begin_with_patience`, with a number above `highest_run` |
+| A run is to be canceled (coordinator only) | `timeout`, up to once more than its patience, until its stage is `canceling` or `decided`. It's too late once every vote is in |
 | A message arrives | `receive` |
 
 Those calls, and the ones below, return a list of actions or a problem. Carry the actions out in
@@ -62,14 +68,26 @@ words.
 | `set_timer` | Start the run's timer, or start it again | `timeout` |
 | `release` | Delete each record for which `twophase_Record_is_released_by` is true | |
 
-`stage`, `phase` and `open_runs` say where runs stand.
+`stage`, `phase` and `open_runs` say where runs stand. The coordinator also has `waiting_for`, which
+lists the stores whose vote is missing or, once the run is decided, those that haven't said `done`.
+Its `cause` says why a run was abandoned. Ask before you report the `abort` as applied, since the
+cause goes when the run is released. Free the answers with `twophase_drop_IntList` and
+`twophase_drop_CauseOrNone`.
+
+| Cause | Meaning | Before you try again |
+|-|-|-|
+| `refused` | This store's program voted no | Find out why, or it may refuse again |
+| `given_up` | This store stopped waiting before it had voted, at its own timeout or a peer's question | Allow more time |
+| `timed_out` | These stores were asked, and their votes were missing. There are none if `begun` wasn't confirmed in time | Check that they can be reached, or allow more time |
+| `restart` | The coordinator restarted before it had logged a commit. Any earlier cause is lost | |
+| `said_no` | This store has the older library, and didn't say whether it refused or gave up | Upgrade it |
 
 The guarantees depend on your program doing its part:
 - Never lose or alter a confirmed record until it's released, and deliver messages unaltered. That
-  includes their `store_count`. The library has no checksums, and may not notice a log that's empty
-  or an old copy. A `kind` that doesn't exist ends the process, as running out of memory does,
-  unless the call is inside `twophase_TRY`. After a call is stopped there, restart the node from its
-  log.
+  goes for every field. The library has no checksums, and may not notice a log that's empty or an
+  old copy. A `kind` or a `refusal` that doesn't exist ends the process, as running out of memory
+  does, unless the call is inside `twophase_TRY`. After a call is stopped there, restart the node
+  from its log.
 - If a write fails, retry it or restart the node, since it may have reached the disk.
 - Before `start`, make sure that the old process and its writes have ended, and sync the log: its
   files as well as their folder. Don't report on actions from before the restart.
@@ -77,6 +95,25 @@ The guarantees depend on your program doing its part:
   report its `abort` as applied.
 - Keep a retired store's log for whichever store has its address next.
 - Use each node from one thread at a time.
+
+## Choosing timers and a patience
+
+A run's patience p is 0 or more, and `begin` gives it 0. Its stores learn it from the run. Each node
+counts its own timeouts for the run, and the first p are patient: the coordinator asks again for the
+votes that are missing, a store that's staging carries on, and a store in doubt asks for the outcome
+without making a peer give up. The next timeout at any node can abandon the run. A store that
+restarts counts from zero again, but a restart of the coordinator abandons the run whatever p is.
+
+- Set the coordinator's timer a little above the time that a vote usually takes. That's how long a
+  lost message holds a run up.
+- Make the stores' timers at least as long. A run is only sure of p + 1 times the shortest timer of
+  any node, and if the coordinator runs out first, the cause names every store that was missing.
+- Choose p so that this time covers the slowest staging that you'll accept, a store's restart, and
+  that staging over again. With timers of 10 seconds, a patience of 11 waits for two minutes.
+- Each vote is asked for up to p + 1 times. If 1% of messages are lost, a request or its answer is
+  lost 2% of the time, so with three stores a patience of 2 loses about 1 run in 40,000 that way.
+- Don't make p larger than you need. While a store is down, the others keep the run staged for all
+  that time, and later runs keep their records. No patience delays a refusal that gets through.
 
 ## Adding and retiring a store
 
@@ -98,8 +135,22 @@ address. With an empty log, it would take a late message to the old store for a 
 
 ## Carrying over an older log
 
-Before runs had their own stores, a record or a message had no `store_count`, and every node was
-started with the same number. Call that number n.
+Before runs had a patience, a record had no `patience` or `refusal`, and a message had neither of
+those nor `is_patient`.
+- Leave those fields as 0 in each old record, and in each message that comes without them. Save and
+  send them from now on. An old `aborted` record then counts as an outcome that the store was told,
+  so it doesn't say no again.
+- Compile against the new header, and name the fields in your initializers, since their order has
+  changed.
+- The nodes can be upgraded one at a time, with runs open. Leave the new fields out of messages to a
+  node that has the older library. Its `no` still abandons a run, with the cause `said_no`.
+- Only give a run a patience once every node has been upgraded, since an older store won't wait.
+
+The payroll program's folders need no change. It adds a patience or a refusal to the end of a new
+record's name, as in log/7.promised.2, which the older program can't read.
+
+Further back, before runs had their own stores, a record or a message had no `store_count`, and
+every node was started with the same number. Call that number n.
 - Give each old record a `store_count` of n when you pass it to `start`. That goes for open runs and
   `released` records alike, and it stays n whatever number the coordinator has later. Save the
   `store_count` of each new record.
@@ -116,11 +167,18 @@ hand. The payroll program always has three stores, so its folders need no change
 [proved.stet](proved.stet) runs the real nodes in a group of any size, through any series of runs,
 votes, timeouts, crashes, unconfirmed writes, partial deletions, and lost, late or repeated
 messages. The coordinator may have any number of stores at each start, and a run's own stores are
-those that it had at `begin`. The proof assumes the duties above, and shows that:
+those that it had at `begin`. A run may have any patience. The proof assumes the duties above, and
+that every node has this library. It shows that:
 - No two nodes are ever told to carry out opposite outcomes for one run, and no node is told both.
 - A run is posted only if each of its own stores has logged its promise.
 - No other store is asked about a run, votes on it, or is told to post or abandon it.
-- A run is never posted if the coordinator had a `timeout` for it between `begin` and the last vote.
+- A run is never posted if the coordinator had more timeouts for it than its patience, between
+  `begin` and the last vote.
+- A run with a patience above 0 is abandoned only if a store's program voted no, the coordinator
+  restarted after beginning it, or some node had more timeouts for it than that.
+- A store that's named as having refused or given up did just that, has logged it, and has no
+  promise in its log. No other store ever says no. The cause is `timed_out` only if the coordinator
+  ran out of patience, and `restart` only if it restarted.
 - A yes vote or a commit decision is sent only once its record is on the sender's disk.
 - No node releases a run that the coordinator logged until the coordinator and the run's stores have
   carried out its outcome.
@@ -132,7 +190,15 @@ those that it had at `begin`. The proof assumes the duties above, and shows that
 
 It's also proved of each call, in a group of any size, that:
 - A store promises only when its caller votes yes.
-- A timeout never changes a run that the store has voted yes on. Only a message ends its doubt.
+- A timeout never moves a run that the store has voted yes on. Only a message ends its doubt.
+- At a patient timeout, a coordinator that's gathering votes asks just the stores whose yes it lacks
+  and sets its timer, and a store that's staging only sets its timer. A patient question does
+  nothing to a store that hasn't voted.
+- A store that's asked for its vote again repeats its yes if it's in doubt, and its no if it has
+  logged its own refusal. A restart reads the refusal, or the promise's patience, from the log.
+- A run has a cause just while it's abandoned and unreleased, and only a restart changes it.
+  `waiting_for` and `timed_out` list just the stores that the coordinator hadn't heard from, lowest
+  first.
 - At each timeout and restart, a store in doubt asks the coordinator and the run's other stores, and
   the coordinator repeats its decision to each of the run's stores that hasn't said it's done.
 - A store that has logged the outcome of an open run gives it to any peer that asks, and so does
@@ -149,25 +215,28 @@ It's also proved of each call, in a group of any size, that:
 
 The proofs stop at the Stet source. They take Stet's own libraries as right, and they know where a
 run stands from `stage` and `phase`. They leave out running out of memory, and the C interface,
-which checks each `kind` as the call is made.
+which checks each `kind` and `refusal` as the call is made.
 
 ## What's only tested
 
 Those proofs cover single steps towards a run's end. That the steps add up is only tested: that a
 run with no faults is posted, that a peer ends a store's doubt, and that once the faults stop every
-run ends and its records go. So is that no write, vote or outcome is asked for twice between
-restarts. The tests simulate groups of up to five stores under random faults, with several runs at
-once, both with a fixed number and while stores are added, retired, stopped and brought back. In a
-group of six, each store in turn is the only one to hear a decision, or misses a run altogether. The
-steps above for retiring a store and for carrying over a log are only tested too.
+run ends and its records go. So is that a run with enough patience is posted despite lost messages
+and stores' restarts, and that no write, staging or outcome is asked for twice between restarts.
+
+The tests simulate groups of up to five stores under random faults, with several runs at once, both
+with a fixed number and while stores are added, retired, stopped and brought back, and with and
+without patience. In a group of six, each store in turn is the only one to hear a decision, or
+misses a run altogether. The steps above for retiring a store and for carrying over a log are only
+tested too. No test runs the older library itself: its records and its `no` are written out by hand.
 
 The C interface is only tested. The built library is tried with a million open runs, and with
 100,000 stores, the last of which catches up after a restart that retires it, and after each kind of
-timeout.
+timeout. Both sizes are also tried with runs that wait for a store that missed its `prepare`.
 
 So is the payroll program, which is crashed after each action in turn, and started with each old
-copy of each node's folder. After each crash, a further run's exit status is checked against what
-the stores did.
+copy of each node's folder. After each crash, a further run's exit status and cause are checked
+against what the stores did.
 [hosts/c/payroll_disk_test.c](hosts/c/payroll_disk_test.c) also runs it on a disk that only keeps
 what was synced, and checks that whatever it reports to the library is safe there. At each sync in
 turn, it kills the program, fails the sync, cuts the power or starts a second process. That disk is

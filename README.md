@@ -197,8 +197,8 @@ It's also proved of each call, in a group of any size, that:
 - A store that's asked for its vote again repeats its yes if it's in doubt, and its no if it has
   logged its own refusal. A restart reads the refusal, or the promise's patience, from the log.
 - A run has a cause just while it's abandoned and unreleased, and only a restart changes it.
-  `waiting_for` and `timed_out` list just the stores that the coordinator hadn't heard from, lowest
-  first.
+  `waiting_for` and `timed_out` list just the stores whose answer the coordinator hasn't counted,
+  lowest first, and `timed_out` keeps the list as it was at the decision.
 - At each timeout and restart, a store in doubt asks the coordinator and the run's other stores, and
   the coordinator repeats its decision to each of the run's stores that hasn't said it's done.
 - A store that has logged the outcome of an open run gives it to any peer that asks, and so does

@@ -1,11 +1,10 @@
 # Notes
 
 ## Open questions
-- Should there be a call that cancels a patient run at once? Rule 8 leaves no room for one, so a run
-  with a patience of p takes up to p + 1 calls of `timeout` to cancel, which is slow if p is large.
-- What's the cause when a store that still has the older library says no? Its `no` doesn't say
-  whether it refused or gave up, and a guess could break rule 9. So the run is abandoned as it is
-  today, with a fifth cause, `said_no`, which never comes up once every store has been upgraded.
+- Should a store that's in doubt be able to ask the coordinator to cancel? The ticket cancels any
+  run "that hasn't been posted yet", but once a store's yes may have gone out, or the coordinator's
+  `committed` record is being written, that would break rules 1 and 10. So those cancels are
+  refused, and such a store's staff have to get the run canceled at the coordinator.
 
 ## Rules that must always hold
 These hold whatever number of stores the coordinator is given at each start, and whatever a run's
@@ -20,8 +19,10 @@ patience is.
 7. A run's own stores are 1 to the number that the coordinator had when it began the run, through
    every restart of any node. Only they vote on it, are asked about it, or are told its outcome.
 8. A run with a patience p above 0 is abandoned only if a store's program votes no, the coordinator
-   restarts, or some node has had more than p timeouts for it.
-9. A store that's named as having refused or given up did just that.
+   restarts, some node has had more than p timeouts for it, or it's canceled.
+9. A node that's named as having refused, given up or canceled did just that.
+10. A run whose cancel has succeeded is never posted. At a store, that counts from when its
+    `aborted` record is confirmed.
 
 ## Other rules that a user would notice
 - A run goes to every one of its stores, and one with nothing to post votes yes.
@@ -37,17 +38,27 @@ patience is.
   it. A question from a patient timeout, or from a restart when p is above 0, has no effect on it. A
   vote that comes after it has given up is ignored.
 - A store that's asked for its vote again repeats its yes if it's in doubt, and its no if it has
-  logged its own refusal or giving up. One that was only told the outcome never says no. No store
-  stages a run twice between restarts.
+  logged its own refusal, giving up or cancel. One that was only told the outcome never says no. No
+  store stages a run twice between restarts.
+- The coordinator can cancel a run from `begin` until the last yes arrives. A store can from the
+  `prepare` until its `promised` record is confirmed, even if its program has voted yes. The run is
+  then abandoned at all of its stores, with no timeout. If `begun` isn't confirmed yet, that waits
+  until it is, and no store is asked for its vote.
+- A store tells nobody of its cancel until that's logged, and then tells the coordinator and its
+  peers. A vote, or the confirmation of a promise, that comes after the cancel is ignored.
+- Canceling an open run that the node is abandoning, or has abandoned, succeeds and changes nothing.
+  Any other cancel that can't be carried out is refused, as is one for a run that isn't open there.
 - A run waits for the stores whose votes are missing, and once it's decided, for those that haven't
   said `done`. A `done` from before the decision, or before the coordinator's restart, has to be
   said again.
 - An abandoned run has a cause from its decision until its release. It's the first that the
-  coordinator learned of, but a restart replaces it.
+  coordinator learned of, but a restart replaces it. A `no` from a store whose library is too old to
+  say why gives the cause `said_no`.
 - A coordinator that restarts abandons every run that has no `committed` record.
 - If a crash loses a run's `begun` record, no store has heard of the run, and it gets no outcome.
   Its stage is `unknown` after the restart, and it can be begun again, under the same number if
-  that's above `highest_run`. It then has the stores that the coordinator has at that time.
+  that's above `highest_run`. That's a new run, which no earlier cancel applies to, and it has the
+  stores that the coordinator has at that time.
 - Runs are released oldest first, so one that's unfinished anywhere holds back the records of all
   later ones. It doesn't stop them from being posted. Each log keeps one `released` record for good.
 - A record or a message that gives an open run another number of stores is refused, as a

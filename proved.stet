@@ -470,7 +470,7 @@ spec fn Hub.has_true_cause(self, run: Int, stores: [Store]) -> Bool {
     some(:given_up(named)) => is_done_by(named, :gave_up, run, stores)
     some(:timed_out(_)) => @timeouts > @patience
     some(:restart) => @has_restarted
-    some(:said_no(_)) => false
+    some(:said_no(_) | :canceled(_)) => false
   }
 }
 

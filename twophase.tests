@@ -198,6 +198,7 @@ fn Group.expect_true_cause(self, run: Int) {
     }
     :restart => {}
     :said_no(_) => panic("every store here says why")
+    :canceled(_) => panic("nobody here cancels a run")
   }
 }
 

@@ -10,7 +10,7 @@ import ./protocol {
 pub type Stage =
   | unknown           // It hasn't begun.
   | starting          // Its `begun` record is being written, and no store has heard of it.
-  | canceling         // The same, but it has timed out, so it's abandoned once that's written.
+  | canceling         // The same, but it's canceled or timed out, and is abandoned after the write.
   | voting            // Some stores have yet to promise.
   | saving_commit     // All have promised, and the `committed` record is being written.
   | decided(Outcome)  // The outcome is final.
@@ -23,6 +23,7 @@ pub type Cause =
   | timed_out(List<Int>)  // These stores were asked, and their votes were missing. Lowest first.
   | restart               // The coordinator found the run in its log, with no `committed` record.
   | said_no(Int)          // This store has the older library, whose `no` doesn't say why.
+  | canceled(Int)         // It was canceled at the node with this address.
 
 fn cause_of_no(refusal: Refusal, store: Int) -> Cause {
   match refusal {
@@ -42,6 +43,7 @@ data Progress {
   is_applied: Bool = false,
   // This only matters until the votes are in.
   patience: Patience = Patience {},
+  // A run that's `canceling` already has the cause that it will be abandoned for.
   cause: Cause? = none,
 }
 
@@ -74,7 +76,7 @@ pub type Coordinator {
     entry.value.stage is :voting | :decided(_) or entry.value.waiting_for.is_empty()
   }
   claim every entry in @runs.entries() {
-    (entry.value.cause is not none) == (entry.value.stage is :decided(:abort))
+    (entry.value.cause is not none) == (entry.value.stage is :canceling | :decided(:abort))
   }
 
 // A coordinator, and the first things to do for it.
@@ -162,9 +164,10 @@ export fn Coordinator.waiting_for(self, run: Int) -> List<Int> {
 // It's the first that the coordinator learned of, but after a restart it's always `restart`.
 export fn Coordinator.cause(self, run: Int) -> Cause? {
   claim (result is not none) == (@stage(run) is :decided(:abort))
-  claim result == @cause_in(run)
+  claim result is none or result == @cause_in(run)
 
-  @runs.get(run)?.cause
+  progress = try @runs.get(run)
+  if progress.stage is :canceling { none } else { progress.cause }
 }
 
 // Returns the highest run number that has been used, or 0 if none has.
@@ -229,6 +232,45 @@ export fn Coordinator.begin_with_patience(edit self, run: Int, patience: Int) ->
   [seat.write(:begun, run)]
 }
 
+// Cancels a run, whatever its patience. If this succeeds, the run is never posted. One that's
+// already being abandoned keeps its cause. It's too late once every store's yes has arrived.
+export fn Coordinator.cancel(edit self, run: Int) -> List<Action> fails Problem {
+  claim if fails { identical(self, old self) }
+  claim @highest_run() == (old self).highest_run() and @keeps_stores(old self)
+  claim if succeeds {
+    every action in result { @may_ask(action) }
+  }
+
+  claim if succeeds {
+    every action in result { @has_cause_for(old self, action) }
+  }
+
+  claim @differs_only_in(old self, run) and @horizon == old @horizon
+  claim match (old self).stage(run) {
+    :starting => succeeds and result.is_empty() and @stage(run) is :canceling
+    :voting => succeeds and @has_just_reached(run, :decided(:abort))
+    :canceling | :decided(:abort) => succeeds and result.is_empty() and identical(self, old self)
+    :saving_commit | :decided(:commit) | :unknown | :released => fails
+  }
+
+  claim if (old self).stage(run) is :starting | :voting { @cause_in(run) is some(:canceled(0)) }
+  claim if succeeds { @follows_up(old self, run, result) }
+  claim if succeeds {
+    every action in result {
+      action is not :send(sent) or sent.run == run and sent.kind is :abort
+    }
+  }
+
+  check_run(run)
+  match @stage(run) {
+    :starting | :voting => @abandon(run, :canceled(coordinator_address))
+    :canceling | :decided(:abort) => []
+    // A `committed` record that's on its way may reach the disk, and a restart would then post it.
+    :saving_commit | :decided(:commit) => fail :too_late
+    :unknown | :released => fail :not_open
+  }
+}
+
 // Reports that a `write` action's record is safely on disk.
 export fn Coordinator.written(edit self, record: Record) -> List<Action> fails Problem {
   claim if fails { identical(self, old self) }
@@ -246,7 +288,6 @@ export fn Coordinator.written(edit self, record: Record) -> List<Action> fails P
     match (record.kind, (old self).stage(record.run)) {
       (:begun, :starting) => @has_just_reached(record.run, :voting)
       (:begun, :canceling) => @has_just_reached(record.run, :decided(:abort))
-        and @cause_in(record.run) is some(:timed_out([]))
       (:committed, :saving_commit) => @has_just_reached(record.run, :decided(:commit))
       else => @keeps(old self, record.run)
     }
@@ -272,7 +313,7 @@ export fn Coordinator.written(edit self, record: Record) -> List<Action> fails P
   seat = Seat.of(coordinator_address, record.store_count)
   match (record.kind, @checked_stage(seat, run)) {
     (:begun, :starting) => @start_voting(run)
-    (:begun, :canceling) => @decide(seat, run, :abort, :timed_out([]))
+    (:begun, :canceling) => @decide(seat, run, :abort, @progress(run).cause)
     (:committed, :saving_commit) => @decide(seat, run, :commit, none)
     (:released, _) => [@horizon.save(run)] + seat.send_to_stores(:release, @horizon.saved)
     (:promised | :aborted, _) => fail :wrong_role
@@ -379,9 +420,6 @@ export fn Coordinator.applied(edit self, run: Int) -> List<Action> fails Problem
 // Reports that a run's timer has gone off. If some votes are still missing, a patient timeout asks
 // for those again, and a later one abandons the run. If it's decided, the stores that haven't
 // finished it are told again.
-//
-// To cancel a run, call this after `begin` and before the last vote is in, once more than its
-// patience. If that worked, the run's stage is `canceling` or `decided(abort)`.
 export fn Coordinator.timeout(edit self, run: Int) -> List<Action> fails Problem {
   claim if fails { identical(self, old self) }
   claim @highest_run() == (old self).highest_run() and @keeps_stores(old self)
@@ -401,7 +439,7 @@ export fn Coordinator.timeout(edit self, run: Int) -> List<Action> fails Problem
   spec is_patient = (old self).patience_in(run).left > 0
   claim match (old self).stage(run) {
     :starting | :voting if is_patient => @has_only_counted(old self, run)
-    :starting => @stage(run) is :canceling
+    :starting => @stage(run) is :canceling and @cause_in(run) is some(:timed_out([]))
     :voting => @has_just_reached(run, :decided(:abort)) and @has_timed_out(old self, run)
     else => identical(self, old self)
   }
@@ -422,18 +460,11 @@ export fn Coordinator.timeout(edit self, run: Int) -> List<Action> fails Problem
 
   check_run(run)
   match @stage(run) {
-    // No store may hear of the run until its number is logged, so the abort has to wait for that.
-    :starting => {
-      if not @count_timeout(run) {
-        _ = @runs.put(run, Progress { seat: @progress(run).seat, stage: :canceling })
-      }
-
-      []
-    }
+    :starting => if @count_timeout(run) { [] } else { @abandon(run, :timed_out([])) }
     :voting => if @count_timeout(run) {
       @progress(run).ask_for_votes(run)
     } else {
-      @decide(@progress(run).seat, run, :abort, :timed_out(@waiting_for(run)))
+      @abandon(run, :timed_out(@waiting_for(run)))
     }
     :decided(outcome) => @remind(run, outcome)
     // Once the `committed` record is on its way it may reach the disk, so it's too late to abort.
@@ -544,6 +575,18 @@ fn Coordinator.count_promise(edit self, run: Int, store: Int) -> List<Action> {
 
   progress.stage = :saving_commit
   [progress.seat.write(:committed, run)]
+}
+
+// Abandons a run whose votes aren't all in.
+fn Coordinator.abandon(edit self, run: Int, take cause: Cause) -> List<Action> {
+  proved require @stage(run) is :starting | :voting
+
+  Progress { seat, stage, .. } = @progress(run)
+  if stage is :voting { return @decide(seat, run, :abort, cause) }
+
+  // No store may hear of the run until its number is logged, so the abort has to wait for that.
+  _ = @runs.put(run, Progress { seat, stage: :canceling, cause })
+  []
 }
 
 // An abort needs no record, since that's what a `begun` without a `committed` means.
@@ -698,7 +741,7 @@ pub spec fn Coordinator.keeps_patience(self, before: Coordinator) -> Bool {
 // Every run that had a cause has the same one, unless it has been released.
 pub spec fn Coordinator.keeps_causes(self, before: Coordinator) -> Bool {
   every run: Int {
-    before.stage(run) is not :decided(:abort)
+    before.stage(run) is not (:canceling | :decided(:abort))
       or @stage(run) is :released
       or @cause_in(run) == before.cause_in(run)
   }

@@ -231,6 +231,59 @@ test "a restart is the cause of each run that it abandons, and a posted run has 
   expect each(saving_commit(), committed()).cause(7) == none
 }
 
+// A coordinator that has begun run 7, and is waiting for its `begun` record.
+fn starting(patience: Int) -> Coordinator {
+  var node = Coordinator.start(2, []).node
+  _ = node.begin_with_patience(7, patience)
+  node
+}
+
+test "one cancel abandons a run whatever its patience, and whatever votes follow" {
+  var node = starting(each(0, 1, Int.max_value()))
+  _ = node.written(record(:begun))
+  _ = node.receive(from(1, :yes))
+  expect node.cancel(7) == [to(1, :abort), to(2, :abort), :abort(7), :set_timer(7)]
+  expect node.cancel(7) == []
+  expect node.receive(from(2, each(MessageKind.yes, :no))) == []
+  expect node.cause(7) == :canceled(0)
+}
+
+test "a cancel before `begun` is confirmed waits for that, and no timeout replaces it" {
+  var node = starting(each(0, 1))
+  expect node.cancel(7) == []
+  for _ in 0..each(0, 2) { expect node.timeout(7) == [] }
+  expect node.stage(7) == :canceling and node.cause(7) == none
+  expect node.written(record(:begun)) == [to(1, :abort), to(2, :abort), :abort(7), :set_timer(7)]
+  expect node.cause(7) == :canceled(0)
+}
+
+test "canceling a run that's already being abandoned leaves its cause" {
+  var node = starting(0)
+  _ = node.timeout(7)
+  expect node.cancel(7) == []
+  _ = node.written(record(:begun))
+  expect node.cancel(7) == []
+  expect node.cause(7) == :timed_out([])
+
+  node = Coordinator.start(2, [record(:begun)]).node
+  expect node.cancel(7) == []
+  expect node.cause(7) == :restart
+}
+
+test "it's too late to cancel once the `committed` record is being written" {
+  var node = saving_commit()
+  expect node.cancel(7) fails :too_late
+  expect node.written(record(:committed)).has(:commit(7))
+  expect node.cancel(7) fails :too_late
+}
+
+test "only an open run can be canceled" {
+  var node = Coordinator.start(2, [record(:released), record(:begun, run: 9)]).node
+  expect node.cancel(each(0, Int.min_value())) fails :bad_run
+  expect node.cancel(each(1, 7, 8, 10, Int.max_value())) fails :not_open
+  expect node.begin(10) == [write(:begun, 10)]
+}
+
 test "a `done` isn't a vote" {
   var node = voting()
   for store in [1, 2] { expect node.receive(from(store, :done)) == [] }

@@ -95,6 +95,8 @@ pub type Problem =
   | not_asked
   | contradiction
   | bad_patience
+  | not_open
+  | too_late
 
 // Says what a problem means, for a person to read.
 export table explain(problem: Problem) -> Str {
@@ -107,6 +109,8 @@ export table explain(problem: Problem) -> Str {
   :not_asked     => "the node isn't waiting for this report"
   :contradiction => "this contradicts what the node knows, so a log or a message was damaged"
   :bad_patience  => "a run's patience can't be negative"
+  :not_open      => "the node hasn't heard of this run, or has released it"
+  :too_late      => "it's too late to cancel this run, since every store has voted to post it"
 }
 
 // Where a node stands among the nodes of one run. Two open runs may have different stores.

@@ -379,6 +379,9 @@ static void print_cause(twophase_Cause cause) {
     case twophase_Cause_said_no:
       fprintf(stderr, "%s said no", node_names[cause.said_no]);
       break;
+    case twophase_Cause_canceled:
+      fprintf(stderr, "%s canceled it", node_names[cause.canceled]);
+      break;
   }
 
   fputc('\n', stderr);

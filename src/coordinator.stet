@@ -29,6 +29,7 @@ fn cause_of_no(refusal: Refusal, store: Int) -> Cause {
   match refusal {
     :voted_no => :refused(store)
     :gave_up => :given_up(store)
+    :canceled => :canceled(store)
     :unstated => :said_no(store)
   }
 }
@@ -753,6 +754,7 @@ pub spec fn Coordinator.blames(self, run: Int, store: Int, refusal: Refusal) -> 
     some(:refused(named)) => named == store and refusal is :voted_no
     some(:given_up(named)) => named == store and refusal is :gave_up
     some(:said_no(named)) => named == store and refusal is :unstated
+    some(:canceled(named)) => named == store and refusal is :canceled
     else => false
   }
 }

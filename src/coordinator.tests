@@ -188,8 +188,12 @@ test "a run keeps the first cause that the coordinator learned of, until its rel
   var node = voting()
   expect node.cause(7) == none
 
-  (refusal, cause) =
-    each((Refusal.voted_no, Cause.refused(2)), (:gave_up, :given_up(2)), (:unstated, :said_no(2)))
+  (refusal, cause) = each(
+    (Refusal.voted_no, Cause.refused(2)),
+    (:gave_up, :given_up(2)),
+    (:unstated, :said_no(2)),
+    (:canceled, :canceled(2)),
+  )
 
   _ = node.receive(Message { ..from(2, :no), refusal })
   _ = node.receive(Message { ..from(1, :no), refusal: :voted_no })

@@ -10,7 +10,7 @@ import ./protocol {
 pub type Phase =
   | unknown  // The store hasn't heard of it.
   | preparing  // The caller has been asked for its vote.
-  | refusing  // The store won't promise, and its `aborted` record is being written.
+  | refusing  // The store won't say yes, and its `aborted` record is being written.
   | promising  // The caller voted yes, and the `promised` record is being written.
   | in_doubt  // The store has promised, and only another node can tell it the outcome.
   | saving(Outcome)  // It has been told the outcome, whose record is being written.
@@ -25,7 +25,7 @@ data Progress {
   // This gives the run's stores. It comes from the first message or record about the run.
   seat: Seat,
   phase: Phase,
-  // It's `unstated` unless the store itself has refused the run or given up on it.
+  // It's `unstated` unless the store itself has refused the run, given up on it or canceled it.
   refusal: Refusal = :unstated,
   // This comes from the `prepare` or the `promised` record, and only matters until the outcome.
   patience: Patience = Patience {},
@@ -160,6 +160,47 @@ export fn Participant.vote(edit self, run: Int, vote: Vote) -> List<Action> fail
   }
 }
 
+// Cancels a run, whatever its patience. If this succeeds, the run is never posted once its
+// `aborted` record is confirmed, but a crash before that may lose the cancel. A run that's already
+// being abandoned is left as it is. The store can't cancel once its promise is confirmed.
+export fn Participant.cancel(edit self, run: Int) -> List<Action> fails Problem {
+  claim if fails { identical(self, old self) }
+  claim @keeps_stores(old self)
+  claim if succeeds {
+    every action in result { @may_ask(action) }
+  }
+
+  claim if succeeds {
+    every action in result { @has_cause_for(old self, action) }
+  }
+
+  claim @differs_only_in(old self, run)
+  claim match (old self).phase(run) {
+    :preparing | :promising => succeeds and @phase(run) is :refusing
+    :refusing | :saving(:abort) | :applying(:abort) | :finished(:abort) =>
+      succeeds and result.is_empty() and identical(self, old self)
+    else => fails
+  }
+
+  claim @keeps_patience(old self) and @notes_refusals(old self, :canceled)
+  claim if succeeds {
+    every action in result { action is :write(_) }
+  }
+
+  claim if succeeds { @follows_up(old self, run, result) }
+
+  check_run(run)
+  match @phase(run) {
+    // No yes goes out until the promise is confirmed, so until then nobody can be relying on it.
+    :preparing | :promising => @refuse(@progress(run).seat, run, :canceled)
+    :refusing | :saving(:abort) | :applying(:abort) | :finished(:abort) => []
+    // Its yes may have been the last that the coordinator needed.
+    :in_doubt => fail :in_doubt
+    :saving(:commit) | :applying(:commit) | :finished(:commit) => fail :too_late
+    :unknown | :released => fail :not_open
+  }
+}
+
 // Reports that a `write` action's record is safely on disk.
 export fn Participant.written(edit self, record: Record) -> List<Action> fails Problem {
   claim if fails { identical(self, old self) }
@@ -210,8 +251,8 @@ export fn Participant.written(edit self, record: Record) -> List<Action> fails P
     (:promised, :promising) => {
       @enter(seat, run, :in_doubt, [tell_coordinator(seat, :yes, run), :set_timer(run)])
     }
-    // An abort overtook the write, so there's no vote to send.
-    (:promised, :saving(:abort) | :applying(:abort) | :finished(:abort)) => []
+    // A cancel or an abort overtook the write, so there's no vote to send.
+    (:promised, :refusing | :saving(:abort) | :applying(:abort) | :finished(:abort)) => []
     (:promised, :released) => if run <= @horizon.saved { [:release(@horizon.saved)] } else { [] }
     (:committed, :saving(:commit)) => @enter(seat, run, :applying(:commit), [:commit(run)])
     (:aborted, :saving(:abort)) => @enter(seat, run, :applying(:abort), [:abort(run)])
@@ -769,7 +810,8 @@ pub spec fn Participant.accepts_write(self, record: Record) -> Bool {
   @address <= record.store_count
     and @has_stores_of(record)
     and match (record.kind, @phase(record.run)) {
-      (:promised, :promising | :saving(:abort) | :applying(:abort) | :finished(:abort) | :released)
+      (:promised, :promising | :refusing | :released)
+        | (:promised, :saving(:abort) | :applying(:abort) | :finished(:abort))
         | (:committed, :saving(:commit))
         | (:aborted, :refusing | :saving(:abort))
         | (:released, :released) => true

@@ -274,6 +274,70 @@ test "a promise that reaches the disk after its run was released is released too
   expect node.written(record(:promised)) == [:release(7)]
 }
 
+test "a cancel is logged, and then everyone is told, whatever vote follows it" {
+  var node = fresh()
+  _ = node.receive(prepare(each(0, Int.max_value())))
+  expect node.cancel(7) == [:write(aborted(:canceled))]
+  expect node.vote(7, each(Vote.all)) == []
+  expect node.receive(from(0, :prepare)) == [] and node.receive(from(2, :ask)) == []
+  expect node.written(aborted(:canceled))
+    == [to(2, :abort), to(3, :abort), no(:canceled), :abort(7)]
+
+  if each(false, true) { node = Participant.start(1, [aborted(:canceled)]).node }
+  expect node.receive(from(0, :prepare)) == [no(:canceled)]
+}
+
+test "a cancel that overtakes a promise stops the yes, whichever is confirmed first" {
+  var node = promising()
+  expect node.cancel(7) == [:write(aborted(:canceled))]
+
+  var actions = List<Action>()
+  log = each([record(:promised), aborted(:canceled)], [aborted(:canceled), record(:promised)])
+  for confirmed in log { actions += node.written(confirmed) }
+  expect actions == [to(2, :abort), to(3, :abort), no(:canceled), :abort(7)]
+
+  if each(false, true) { node = Participant.start(1, log).node }
+  expect node.receive(from(0, :prepare)) == [no(:canceled)]
+}
+
+test "canceling a run that the store is abandoning does nothing, and leaves its reason" {
+  var node = preparing()
+  refusal = each(Refusal.all)
+  _ = match refusal {
+    :unstated => node.receive(from(2, :abort))
+    :voted_no => node.vote(7, :no)
+    :gave_up => node.timeout(7)
+    :canceled => node.cancel(7)
+  }
+
+  expect node.cancel(7) == []
+  _ = node.written(aborted(refusal))
+  expect node.cancel(7) == []
+  _ = node.applied(7)
+  expect node.cancel(7) == []
+
+  answer: List<Action> = if refusal is :unstated { [] } else { [no(refusal)] }
+  expect node.receive(from(0, :prepare)) == answer
+}
+
+test "a store can't cancel once its promise is confirmed" {
+  var node = each(in_doubt(), Participant.start(1, [record(:promised)]).node)
+  expect node.cancel(7) fails :in_doubt
+  expect node.receive(from(0, :commit)) == [write(:committed, 7)]
+  expect node.cancel(7) fails :too_late
+  _ = node.written(record(:committed))
+  expect node.cancel(7) fails :too_late
+  _ = node.applied(7)
+  expect node.cancel(7) fails :too_late
+}
+
+test "a store can only cancel a run that it has open" {
+  var node = Participant.start(1, [record(:released, run: 5)]).node
+  expect node.cancel(each(0, Int.min_value())) fails :bad_run
+  expect node.cancel(each(1, 5, 7, Int.max_value())) fails :not_open
+  expect node.receive(from(0, :prepare)) == [:prepare(7), :set_timer(7)]
+}
+
 test "a yes can't be taken back" {
   var node = each(promising(), in_doubt())
   expect node.vote(7, :no) fails :not_asked

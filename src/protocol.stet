@@ -20,6 +20,7 @@ pub type Refusal =
   | unstated  // This is for any other message or record, and for one from the older library.
   | voted_no  // Its program voted no.
   | gave_up   // It stopped waiting before it had voted, at its own timeout or a peer's question.
+  | canceled  // The run was canceled there, before any yes had been sent.
 
 // A message may be lost, delayed, repeated or overtaken, but it has to arrive as it was sent. The
 // small fields are together, which keeps a long list of actions smaller.
@@ -97,6 +98,7 @@ pub type Problem =
   | bad_patience
   | not_open
   | too_late
+  | in_doubt
 
 // Says what a problem means, for a person to read.
 export table explain(problem: Problem) -> Str {
@@ -111,6 +113,7 @@ export table explain(problem: Problem) -> Str {
   :bad_patience  => "a run's patience can't be negative"
   :not_open      => "the node hasn't heard of this run, or has released it"
   :too_late      => "it's too late to cancel this run, since every store has voted to post it"
+  :in_doubt      => "the store has promised this run and can't cancel it, but the coordinator may"
 }
 
 // Where a node stands among the nodes of one run. Two open runs may have different stores.

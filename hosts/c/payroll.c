@@ -29,6 +29,7 @@ static const char *const refusal_suffixes[] = {
     [twophase_Refusal_unstated] = "",
     [twophase_Refusal_voted_no] = ".voted_no",
     [twophase_Refusal_gave_up] = ".gave_up",
+    [twophase_Refusal_canceled] = ".canceled",
 };
 
 static twophase_Coordinator coordinator;

@@ -144,6 +144,12 @@ mkdir -p aborted/coordinator/log aborted/tax/log
 touch aborted/coordinator/log/7.begun aborted/tax/log/7.aborted
 expect "an older refusal is read too" "$(attempt aborted) $(files aborted)" "0 $abandoned"
 
+# The program never cancels a run, but one that's started from it has to be able to log that.
+mkdir -p canceled/coordinator/log canceled/tax/log
+touch canceled/coordinator/log/7.begun canceled/tax/7.staged
+touch canceled/tax/log/7.promised canceled/tax/log/7.aborted.canceled
+expect "so is a cancel" "$(attempt canceled) $(files canceled)" "0 $abandoned"
+
 # Prints what `attempt` should, once the program has ended this run in this folder. The last
 # argument is the options that it had.
 result_for() {

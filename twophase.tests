@@ -1,11 +1,12 @@
 // Runs whole groups on simulated machines. Every action is carried out late and in a random order.
-// A call that a node refuses fails the test, since these machines never lie to it.
+// A call that a node refuses fails the test, since these machines never lie to it. Only a cancel
+// may come at the wrong time.
 import random { Rng }
 
 type Node = coordinator(Coordinator) | store(Participant)
 
 // What a machine can report to its node.
-type Report = written(Record) | received(Message) | applied(Int) | timeout(Int)
+type Report = written(Record) | received(Message) | applied(Int) | timeout(Int) | cancel(Int)
 
 fn Node.report(edit self, report: Report) -> List<Action> {
   match edit self {
@@ -14,12 +15,14 @@ fn Node.report(edit self, report: Report) -> List<Action> {
       :received(message) => node.receive(message)
       :applied(run) => node.applied(run)
       :timeout(run) => node.timeout(run)
+      :cancel(run) => node.cancel(run)
     }
     :store(node) => match report {
       :written(record) => node.written(record)
       :received(message) => node.receive(message)
       :applied(run) => node.applied(run)
       :timeout(run) => node.timeout(run)
+      :cancel(run) => node.cancel(run)
     }
   }
 }
@@ -52,6 +55,8 @@ data Group {
   // If this is set, the faults include changing that number to any up to this.
   most_stores: Int? = none,
   refusal_chance: F64 = 0.0,
+  // The chance at each step that somebody tries to cancel a run.
+  cancel_chance: F64 = 0.0,
   // `begin` gives each run a patience of up to this.
   most_patience: Int = 0,
   machines: List<Machine> = [],
@@ -73,6 +78,8 @@ data Group {
   refused_runs: Set<Int> = Set(),
   // What last made each store ask for an `aborted` record of each run.
   refusals: Map<(Int, Int), Refusal> = Map(),
+  // Each node at which a cancel has succeeded, with the run.
+  cancels: Set<(Int, Int)> = Set(),
 }
 
 fn start_node(address: Int, store_count: Int, log: [Record]) -> (Node, List<Action>) {
@@ -132,6 +139,7 @@ fn Group.accept(edit self, address: Int, actions: [Action]) {
       :commit(run) => {
         expect @outcomes.get_or_insert(run, :commit) == :commit
         for store in 1..=@stores_in(run) { expect @yes_votes.has((store, run)) }
+        expect not @is_canceled(run)
       }
       :abort(run) => {
         expect @outcomes.get_or_insert(run, :abort) == :abort
@@ -179,8 +187,20 @@ fn Group.has_run_out(self, address: Int, run: Int) -> Bool {
   (@timeouts.get((address, run)) else 0) > (@patiences.get(run) else 0)
 }
 
+fn Group.has_logged(self, address: Int, kind: RecordKind, run: Int) -> Bool {
+  @machines[address].disk.any(record => record.kind == kind and record.run == run)
+}
+
+// A cancel has succeeded, and if that was at a store, its record is on the disk.
+fn Group.is_canceled(self, run: Int) -> Bool {
+  @cancels.any(((address, canceled)) => {
+    canceled == run and (address == 0 or @has_logged(address, :aborted, run))
+  })
+}
+
 fn Group.may_abandon(self, run: Int) -> Bool {
   @patiences.get(run) == 0
+    or @cancels.any(cancel => cancel.1 == run)
     or @refused_runs.has(run)
     or @has_restarted_since(run)
     or @timeouts.any((key, _) => key.1 == run and @has_run_out(key.0, run))
@@ -198,7 +218,10 @@ fn Group.expect_true_cause(self, run: Int) {
     }
     :restart => {}
     :said_no(_) => panic("every store here says why")
-    :canceled(_) => panic("nobody here cancels a run")
+    :canceled(address) => {
+      expect @cancels.has((address, run))
+      expect address == 0 or @refusals.get((address, run)) == :canceled
+    }
   }
 }
 
@@ -226,7 +249,38 @@ fn Group.begin_run(edit self, run: Int, patience: Int = 0) {
   actions = if patience == 0 { node.begin(run) } else { node.begin_with_patience(run, patience) }
   @patiences[run] = patience
   @store_counts[run] = @store_count
+
+  // The number may have been used before, for a run whose `begun` record was lost.
+  @cancels.swap_remove((0, run))
   @accept(0, actions)
+}
+
+// Cancels a run at a node, and returns what the node asks for.
+fn Group.cancel(edit self, address: Int, run: Int) -> List<Action> {
+  actions = @machines[address].node.report(:cancel(run))
+  expect @outcomes.get(run) != :commit
+  @cancels.add((address, run))
+  @note_refusals(address, actions, :canceled)
+  @accept(address, actions)
+  actions
+}
+
+// Tries to cancel one of the latest runs, or the next, at any node. It may only be refused if the
+// run isn't open there, or if the node can no longer stop it from being posted.
+fn Group.try_to_cancel(edit self) {
+  run = max(1, @coordinator().highest_run() + 1 - @rng.below(4))
+  address = @rng.below(@machines.size)
+  if not @is_running(address) { return }
+
+  _ = @cancel(address, run) catch problem {
+    expect (problem is :not_open) == not @machines[address].node.open_runs().has(run)
+    expect match problem {
+      :not_open => true
+      :in_doubt => @has_logged(address, :promised, run) and not @has_logged(address, :aborted, run)
+      :too_late => @yes_votes.count(vote => vote.1 == run) == @stores_in(run)
+      else => false
+    }
+  }
 }
 
 fn Group.save(edit self, address: Int, record: Record) {
@@ -366,6 +420,7 @@ fn Group.endure_faults(edit self, fault_chance: F64) {
     }
 
     if @most_stores is some(most) { @change_stores(most) }
+    if @cancel_chance > 0.0 and @rng.chance(@cancel_chance) { @try_to_cancel() }
     if not @rng.chance(fault_chance) {
       _ = @work()
       continue
@@ -456,6 +511,33 @@ test "they hold whatever patience each run has" (seed: u64) {
   var group = Group { ..Group.new(seed, each(1, 3)), refusal_chance: 0.05, most_patience: 3 }
   if each(false, true) { group.most_stores = 4 }
   group.endure_faults(each(0.2, 0.5))
+}
+
+test "they hold while runs are canceled at any node, at any moment" (seed: u64) {
+  var group = Group { ..Group.new(seed, each(1, 3)), cancel_chance: 0.2, most_patience: 3 }
+  if each(false, true) { (group.most_stores, group.refusal_chance) = (4, 0.05) }
+  group.endure_faults(each(0.2, 0.5))
+}
+
+test "one cancel ends its run at every node without a timer, and no other run" (seed: u64) {
+  var group = Group.new(seed, 3)
+  for run in 1..=2 { group.begin_run(run, Int.max_value()) }
+  address = each(0..=3)
+  while not group.machines[address].node.open_runs().has(1) { expect group.work() }
+
+  // It may come at any moment until the coordinator has every yes, or the store has sent its own.
+  for _ in 0..group.rng.below(40) { _ = group.work() }
+  is_late = if address == 0 {
+    group.machines[0].asked.has(:write(Record { kind: :committed, run: 1, store_count: 3 }))
+  } else {
+    not group.sent_by(address, :yes, 1).is_empty()
+  }
+
+  if is_late { expect group.cancel(address, 1) fails _ } else { _ = group.cancel(address, 1) }
+  while group.work() {}
+  outcome: Outcome = if is_late { :commit } else { :abort }
+  expect group.outcomes == Map.of_pairs([(1, outcome), (2, :commit)])
+  group.expect_all_released()
 }
 
 test "lost messages and stores' restarts don't abandon runs that have the patience" (seed: u64) {

@@ -934,3 +934,127 @@ test "with no patience, a store that's staging gives up at the first question" (
   expect group.coordinator().cause(2) == none
   group.expect_ending(:abort)
 }
+
+// ---- Canceling ----
+
+fn abandons_at_three_stores() -> List<Action> {
+  [1, 2, 3].map(to => Action.send(Message { kind: :abort, run: 1, from: 0, to, store_count: 3 }))
+    + [:abort(1), :set_timer(1)]
+}
+
+test "one cancel abandons a patient run that's waiting for a store that's cut off" (seed: u64) {
+  var group = three_stores(seed, 359)
+  group.work_around(3)
+  expect group.coordinator().waiting_for(1) == [3]
+
+  group.sent.clear()
+  expect group.cancel(0, 1) == abandons_at_three_stores()
+  expect group.coordinator().cause(1) == :canceled(0)
+  group.work_around(3)
+  for store in 1..=3 { expect group.machines[store].finished.has(1) == (store != 3) }
+
+  group.expect_ending(:abort)
+  expect group.sent_by(0, :prepare, 1) == []
+}
+
+test "a run that's canceled before `begun` is confirmed asks for no vote" (seed: u64) {
+  var group = three_stores(seed, 5)
+  expect group.cancel(0, 1) == []
+  expect group.work()
+  expect group.chores.map(chore => chore.action) == abandons_at_three_stores()
+  expect group.coordinator().cause(1) == :canceled(0)
+
+  group.crash(0)
+  expect group.coordinator().cause(1) == :restart
+  group.expect_ending(:abort)
+  expect group.sent_by(0, :prepare, 1) == []
+}
+
+// The coordinator has the yes of stores 1 and 3. Store 2 was staging, and has canceled the run.
+fn canceled_at_store_2(seed: u64) -> Group {
+  var group = three_stores(seed, 5)
+  group.work_skipping(chore => chore == Chore { address: 2, action: :prepare(1) })
+  expect group.coordinator().waiting_for(1) == [2]
+  expect group.cancel(2, 1)
+    == [:write(Record { kind: :aborted, refusal: :canceled, run: 1, store_count: 3 })]
+
+  // Its program votes yes before the record is confirmed.
+  chores = group.chores
+  group.vote(2, 1)
+  expect group.chores == chores and group.sent.all(message => message.from != 2)
+  group
+}
+
+test "a store that's staging cancels a run, and the cause names it" (seed: u64) {
+  var group = canceled_at_store_2(seed)
+  group.work_losing(message => message.kind is :done)
+  for store in 1..=3 { expect group.machines[store].finished.has(1) }
+  expect group.coordinator().cause(1) == :canceled(2)
+  group.expect_ending(:abort)
+}
+
+test "a store's cancel reaches its peers, and is repeated after a restart" (seed: u64) {
+  var group = canceled_at_store_2(seed)
+  group.work_around(0)
+  for store in 1..=3 { expect group.machines[store].finished.has(1) }
+
+  group.crash(2)
+  group.sent.clear()
+  expect group.time_out(0) == asks_for_votes([2], 5)
+  group.work_losing(message => message.kind is :done)
+  expect group.sent.filter(message => message.kind is :yes | :no)
+    == [Message { kind: :no, run: 1, from: 2, to: 0, store_count: 3, refusal: :canceled }]
+  expect group.coordinator().cause(1) == :canceled(2)
+  group.expect_ending(:abort)
+}
+
+test "canceling a run that a store has refused does nothing, and leaves its cause" (seed: u64) {
+  var group = three_stores(seed, each(0, 5))
+  group.work_skipping(chore => {
+    chore == Chore { address: 2, action: :prepare(1) }
+      or chore.action is :send(Message { to: 3, .. })
+  })
+
+  group.refusal_chance = 1.0
+  group.vote(2, 1)
+  group.work_around(3)
+  for address in 0..=2 {
+    expect group.machines[address].finished.has(1)
+    expect group.cancel(address, 1) == []
+  }
+
+  expect group.coordinator().cause(1) == :refused(2)
+  group.expect_ending(:abort)
+}
+
+test "a cancel of a run that a node doesn't have open is refused, and leaves no trace" (seed: u64) {
+  var group = three_stores(seed, 0)
+  group.expect_ending(:commit)
+  for address in 0..=1 {
+    expect group.cancel(address, 0) fails :bad_run
+    for run in [1, 2] { expect group.cancel(address, run) fails :not_open }
+  }
+
+  group.begin_run(2, 1)
+  group.work_around(3)
+  expect group.cancel(3, 2) fails :not_open
+
+  group.report(0, :timeout(2))
+  expect group.recipients(0, :prepare, 2) == [1, 2, 3, 3]
+  while group.work() {}
+  expect group.outcomes.values() == [:commit, :commit]
+  group.expect_all_released()
+}
+
+test "canceling one run leaves another that's waiting for the same store" (seed: u64) {
+  var group = three_stores(seed, 2)
+  group.begin_run(2, 2)
+  group.work_skipping(chore => chore.address == 3 and chore.action is :prepare(_))
+  for run in [1, 2] { expect group.coordinator().waiting_for(run) == [3] }
+
+  expect group.cancel(0, 1) == abandons_at_three_stores()
+  group.vote(3, 2)
+  while group.work() {}
+  expect group.outcomes == Map.of_pairs([(1, Outcome.abort), (2, :commit)])
+  group.expect_all_released()
+}

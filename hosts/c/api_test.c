@@ -15,7 +15,7 @@
 
 static twophase_Coordinator coordinator;
 static twophase_Participant *stores;  // By address, so the first isn't used.
-static int64_t *released_through, commit_count, unreachable_store;
+static int64_t *released_through, commit_count, unreachable_store, slow_store;
 static twophase_MessageKind lost_kind;
 
 static void carry_out(int64_t address, twophase_ActionList actions);
@@ -29,7 +29,8 @@ static void follow(int64_t address, twophase_ActionListOrProblem result) {
   follow(address, (address) == 0 ? twophase_Coordinator_##event(&coordinator, argument) \
                                  : twophase_Participant_##event(&stores[address], argument))
 
-// Every action succeeds at once, except that the unreachable store misses one kind of message.
+// Every action succeeds at once, except that the unreachable store misses one kind of message, and
+// the slow one never finishes staging.
 static void carry_out(int64_t address, twophase_ActionList actions) {
   for (size_t i = 0; i < actions.size; i++) {
     twophase_Action action = actions.data[i];
@@ -43,6 +44,7 @@ static void carry_out(int64_t address, twophase_ActionList actions) {
         }
         break;
       case twophase_Action_prepare:
+        if (address == slow_store) break;
         follow(address,
                twophase_Participant_vote(&stores[address], action.prepare, twophase_Vote_yes));
         break;
@@ -79,6 +81,7 @@ static void start_group(int64_t store_count, twophase_MessageKind kind) {
 
   commit_count = 0;
   unreachable_store = store_count;
+  slow_store = -1;
   lost_kind = kind;
   start_coordinator(store_count, (twophase_RecordSlice){NULL, 0});
   for (int64_t store = 1; store <= store_count; store++) {
@@ -165,6 +168,36 @@ static void test_patience(int64_t store_count, int64_t run_count) {
   end_group(store_count, run_count, began);
 }
 
+static void expect_problem(twophase_ActionListOrProblem result, twophase_Problem problem) {
+  EXPECT(result.kind == twophase_ActionListOrProblem_failed && result.failed == problem);
+}
+
+// The last store is still staging every run, and each is canceled at this address, newest first.
+static void test_cancel(int64_t store_count, int64_t run_count, int64_t address) {
+  clock_t began = clock();
+  start_group(store_count, twophase_MessageKind_prepare);
+  slow_store = store_count;
+  unreachable_store = -1;
+  for (int64_t run = 1; run <= run_count; run++) {
+    follow(0, twophase_Coordinator_begin_with_patience(&coordinator, run, INT64_MAX));
+  }
+
+  expect_problem(twophase_Participant_cancel(&stores[1], 1), twophase_Problem_in_doubt);
+  for (int64_t run = run_count; run > 1; run--) {
+    REPORT(address, cancel, run);
+    twophase_CauseOrNone cause = twophase_Coordinator_cause(&coordinator, run);
+    EXPECT(cause.is_some && cause.value.kind == twophase_Cause_canceled);
+    EXPECT(cause.value.canceled == address);
+    twophase_drop_CauseOrNone(&cause);
+  }
+
+  // The oldest run has held back the release of all the others.
+  REPORT(address, cancel, 1);
+  expect_problem(twophase_Coordinator_cancel(&coordinator, 1), twophase_Problem_not_open);
+  EXPECT(commit_count == 0);
+  end_group(store_count, run_count, began);
+}
+
 static void test_bad_messages(void) {
   start_coordinator(3, (twophase_RecordSlice){NULL, 0});
 
@@ -195,4 +228,8 @@ int main(void) {
   test_backlog(100000, 2, BY_STORE_TIMER);
   test_patience(3, 1000000);
   test_patience(100000, 3);
+  test_cancel(3, 1000000, 0);
+  test_cancel(3, 1000000, 3);
+  test_cancel(100000, 2, 0);
+  test_cancel(100000, 2, 100000);
 }

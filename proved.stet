@@ -16,6 +16,8 @@ pub type Event =
   // A run is begun with this patience.
   | begin(Int, Int)
   | vote(Int, Vote)
+  // Anybody may try to cancel any run at any moment.
+  | cancel(Int)
   | apply(Int)
   // Any timer may go off at any moment.
   | time_out(Int)
@@ -35,7 +37,7 @@ fn Event.reports_on(self, action: Action) -> Bool {
     :apply(run) => action == :commit(run) or action == :abort(run)
     :time_out(run) => action == :set_timer(run)
     :confirm(record) => action == :write(record)
-    :begin(..) | :save(_) | :deliver(_) | :restart(..) => false
+    :begin(..) | :cancel(_) | :save(_) | :deliver(_) | :restart(..) => false
   }
 }
 
@@ -95,10 +97,12 @@ pub data Hub {
   timeouts: Int = 0,
   // Whether the coordinator has restarted since then.
   has_restarted: Bool = false,
+  // Whether a cancel of the run has succeeded here since then.
+  has_canceled: Bool = false,
 }
 
 // The run has had more timeouts than its patience, before its votes were all in.
-fn Hub.is_canceled(self) -> Bool { @timeouts > @patience }
+fn Hub.has_run_out(self) -> Bool { @timeouts > @patience }
 
 // What a store has done about the claims' run.
 pub data Conduct {
@@ -106,6 +110,8 @@ pub data Conduct {
   timeouts: Int = 0,
   // Whether its program has voted no, while it was being asked.
   has_voted_no: Bool = false,
+  // Whether the run has been canceled there, while it was staging or logging its promise.
+  has_canceled: Bool = false,
   // How it last came to abandon the run. It's `unstated` if it was told to.
   refusal: Refusal = :unstated,
 }
@@ -119,6 +125,9 @@ fn Conduct.note(edit self, event: Event, run: Int, before: Phase, after: Phase) 
   if event == :vote(run, :no) and before is :preparing {
     @has_voted_no = true
     @refusal = :voted_no
+  } else if event == :cancel(run) and before is :preparing | :promising {
+    @has_canceled = true
+    @refusal = :canceled
   } else if (is_timeout or is_question) and before is :unknown | :preparing and after is :refusing {
     @refusal = :gave_up
   } else if after is :saving(:abort) {
@@ -143,6 +152,7 @@ fn Store.step(edit self, event: Event, run: Int, facts: ProofOnly<Facts>) {
   actions = match event {
     :begin(..) => return
     :vote(voted, vote) => @node.vote(voted, vote)
+    :cancel(canceled) => @node.cancel(canceled)
     :apply(finished) => {
       actions = @node.applied(finished)
       @machine.applied.push(finished)
@@ -212,12 +222,17 @@ fn Hub.step(edit self, event: Event, run: Int, stores: [Store]) {
       // If a crash loses a run's `begun` record, its number can go to a new run.
       @store_counts[new_run] = @store_count
       if new_run == run {
-        (@patience, @timeouts, @has_restarted) = (patience, 0, false)
+        (@patience, @timeouts, @has_restarted, @has_canceled) = (patience, 0, false, false)
       }
 
       actions
     }
     :vote(..) => return
+    :cancel(canceled) => {
+      actions = @node.cancel(canceled)
+      if canceled == run { @has_canceled = true }
+      actions
+    }
     :apply(finished) => {
       actions = @node.applied(finished)
       @machine.applied.push(finished)
@@ -251,7 +266,7 @@ fn Hub.step(edit self, event: Event, run: Int, stores: [Store]) {
   prove @counts_timeouts(run) by { cases event }
   prove @honors_cancel(run) by { cases event }
   prove @abandons_fairly(run, stores) by { cases event }
-  prove @node.stage(run) is :decided(:abort) or @node.cause_in(run) is none
+  prove @node.stage(run) is :canceling | :decided(:abort) or @node.cause_in(run) is none
   prove @has_true_cause(run, stores) by {
     cases event
     cases (old self).node.stage(run)
@@ -385,23 +400,42 @@ pub fn live_through(store_count: Int, events: [(Int, Event)], run: Int) -> Group
     }
   }
 
-  // A run that was canceled is never posted.
-  claim if succeeds and result.hub.is_canceled() { not result.has_ordered(:commit(run)) }
+  // A run is never posted if the coordinator ran out of patience with it, or canceled it.
+  claim if succeeds and (result.hub.has_run_out() or result.hub.has_canceled) {
+    not result.has_ordered(:commit(run))
+  }
+
+  // Nor is it once any store has an `aborted` record, which a cancel there writes or relies on.
+  claim if succeeds and any store in result.stores { store.machine.has(:aborted, run) } {
+    not result.has_ordered(:commit(run))
+  }
+
+  // A store that has logged its own cancel has never said yes, even if its promise is on its disk.
+  claim if succeeds {
+    every store in result.stores {
+      not store.has_logged_cancel(run) or every action in store.machine.history {
+        action is not :send(message) or message.run != run or message.kind is not :yes
+      }
+    }
+  }
 
   // A run with some patience is abandoned only if a store's program votes no, the coordinator
-  // restarts, or some node has had more timeouts for it than that.
+  // restarts, some node has had more timeouts for it than that, or it's canceled.
   claim if succeeds and result.hub.patience > 0 and result.has_ordered(:abort(run)) {
     result.hub.has_restarted
+      or result.hub.has_canceled
       or result.hub.timeouts > result.hub.patience
       or any store in result.stores {
-        store.conduct.has_voted_no or store.conduct.timeouts > result.hub.patience
+        store.conduct.has_voted_no
+          or store.conduct.has_canceled
+          or store.conduct.timeouts > result.hub.patience
       }
   }
 
-  // A run's cause did happen. A store that it names has done just that, and never promised the run.
+  // A run's cause did happen. A node that it names has done just that.
   claim if succeeds { result.hub.has_true_cause(run, result.stores) }
 
-  // A store only says no if it refused or gave up by itself, and it says which.
+  // A store only says no if it refused, gave up or canceled by itself, and it says which.
   claim if succeeds {
     every store in result.stores {
       every action in store.machine.history {
@@ -419,9 +453,10 @@ pub fn live_through(store_count: Int, events: [(Int, Event)], run: Int) -> Group
       and every store in result.stores { store.machine.logs_before_sending(run) }
   }
 
-  // Once its stores have all promised, only the coordinator can decide to abandon the run.
+  // Once its stores have all logged their promises, only the coordinator can decide to abandon the
+  // run, unless a store's cancel overtook its promise.
   claim if succeeds and result.have_all_promised(run) and result.has_ordered(:abort(run)) {
-    result.hub.has_abandoned(run)
+    result.hub.has_abandoned(run) or any store in result.stores { store.has_logged_cancel(run) }
   }
 
   // No node releases a run until the coordinator and the run's stores have carried out its outcome.
@@ -453,12 +488,22 @@ pub fn live_through(store_count: Int, events: [(Int, Event)], run: Int) -> Group
     group.step(address, event, run) catch _ {}
   }
 
+  // Only one of the run's own stores can have refused it.
+  prove every at, store in group.stores {
+    at < group.hub.stores_in(run) or not store.machine.has(:aborted, run)
+  }
+
   group
 }
 
 spec fn Machine.has(self, kind: RecordKind, run: Int) -> Bool { has_record(@disk, kind, run) }
 
-// The store refused the run in this way, has logged that, and has no promise on or near its disk.
+spec fn Store.has_logged_cancel(self, run: Int) -> Bool {
+  @machine.has(:aborted, run) and @conduct.refusal is :canceled
+}
+
+// The store refused the run in this way, and has logged that. Unless it canceled the run, it has no
+// promise on or near its disk.
 spec fn Store.has_done(self, refusal: Refusal, run: Int) -> Bool {
   refusal is not :unstated and @conduct.refusal == refusal and @has_refused(run)
 }
@@ -470,7 +515,9 @@ spec fn Hub.has_true_cause(self, run: Int, stores: [Store]) -> Bool {
     some(:given_up(named)) => is_done_by(named, :gave_up, run, stores)
     some(:timed_out(_)) => @timeouts > @patience
     some(:restart) => @has_restarted
-    some(:said_no(_) | :canceled(_)) => false
+    some(:said_no(_)) => false
+    some(:canceled(0)) => @has_canceled
+    some(:canceled(named)) => is_done_by(named, :canceled, run, stores)
   }
 }
 

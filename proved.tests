@@ -56,17 +56,17 @@ test "in the model, an action stops being pending once it's reported on" {
   expect live_through(2, events, 7).stores[0].machine.pending == []
 }
 
-test "in the model, a timeout only counts as canceling a run until its votes are in" {
+test "in the model, a timeout only counts against a run until its votes are in" {
   begun = at(0, :begin(7, 0))
-  cancel = at(0, :time_out(7))
-  expect live_through(2, each(begun, begun + write(0, :begun)) + cancel, 7).hub.is_canceled()
-  expect not live_through(2, each(cancel + begun, all_promise() + cancel), 7).hub.is_canceled()
+  timeout = at(0, :time_out(7))
+  expect live_through(2, each(begun, begun + write(0, :begun)) + timeout, 7).hub.has_run_out()
+  expect not live_through(2, each(timeout + begun, all_promise() + timeout), 7).hub.has_run_out()
 }
 
-test "in the model, only a timeout beyond a run's patience cancels it" {
+test "in the model, a run only runs out at a timeout beyond its patience" {
   patient = at(0, :begin(7, 2)) + at(0, :time_out(7)) + write(0, :begun) + at(0, :time_out(7))
-  expect not live_through(2, patient, 7).hub.is_canceled()
-  expect live_through(2, patient + at(0, :time_out(7)), 7).hub.is_canceled()
+  expect not live_through(2, patient, 7).hub.has_run_out()
+  expect live_through(2, patient + at(0, :time_out(7)), 7).hub.has_run_out()
 }
 
 test "in the model, a timer may abandon a run, and a store may refuse one" {
@@ -96,6 +96,32 @@ test "in the model, a store's conduct is noted, and can become a run's cause" {
   group = live_through(2, events + at(0, :deliver(no)), 7)
   expect group.stores[0].conduct == conduct and group.stores[1].conduct == Conduct {}
   expect group.hub.node.cause(7) == cause
+}
+
+test "in the model, a cancel at the coordinator only counts if it succeeds, and only for that run" {
+  begun = at(0, :begin(7, 0))
+  cancel = at(0, :cancel(7))
+  in_time = begun + each(cancel + write(0, :begun), write(0, :begun) + cancel)
+  hub = live_through(2, in_time, 7).hub
+  expect hub.has_canceled and hub.node.cause(7) == :canceled(0)
+
+  begun_again = begun + cancel + at(0, :restart([], 2)) + begun
+  events = each(cancel + begun, all_promise() + cancel, begun_again)
+  expect not live_through(2, events, 7).hub.has_canceled
+}
+
+test "in the model, a store's cancel may overtake its promise, and a crash may lose the cancel" {
+  var events = at(0, :begin(7, 0)) + write(0, :begun) + deliver(:prepare, 0, 1)
+  events += at(1, :vote(7, :yes)) + at(1, :cancel(7)) + write(1, :promised)
+  crash = at(1, :restart([record(:promised)], 2))
+  expect live_through(2, events + crash, 7).stores[0].node.phase(7) == :in_doubt
+
+  aborted = Record { ..record(:aborted), refusal: :canceled }
+  no = Message { kind: :no, refusal: :canceled, run: 7, from: 1, to: 0, store_count: 2 }
+  events += at(1, :save(aborted)) + at(1, :confirm(aborted)) + at(0, :deliver(no))
+  group = live_through(2, events, 7)
+  expect group.stores[0].conduct == Conduct { has_canceled: true, refusal: :canceled }
+  expect group.hub.node.cause(7) == :canceled(1)
 }
 
 test "in the model, only a restart since a run was begun counts against it" {

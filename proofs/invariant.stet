@@ -29,7 +29,7 @@ spec fn Facts.with_news_from(self, store: Store, run: Int) -> Facts {
 }
 
 spec fn Conduct.excuses(self, patience: Int) -> Bool {
-  patience == 0 or @has_voted_no or @timeouts > patience
+  patience == 0 or @has_voted_no or @has_canceled or @timeouts > patience
 }
 
 // The record is on the disk, or may yet reach it.
@@ -65,14 +65,17 @@ spec fn has_store_count(record: Record, run: Int, store_count: Int) -> Bool {
   record.run != run or record.kind is :released or record.store_count == store_count
 }
 
-// The store has logged an abort, and no promise ever has reached its disk or ever will.
+// The store has logged an abort. No promise ever has reached its disk or ever will, unless it's one
+// that a cancel overtook.
 spec fn Store.has_refused(self, run: Int) -> Bool {
-  @machine.has(:aborted, run) and not @machine.may_have(:promised, run)
+  @machine.has(:aborted, run) and not @machine.may_have(:promised, run) or @has_logged_cancel(run)
 }
 
-// The store knows that its promise is on its disk.
+// The store knows that its promise is on its disk, and no cancel overtook it.
 spec fn Store.has_promised(self, run: Int) -> Bool {
-  @machine.has(:promised, run) and @node.phase(run) is not :promising
+  @machine.has(:promised, run)
+    and @node.phase(run) is not (:promising | :refusing)
+    and not @has_logged_cancel(run)
 }
 
 spec fn Store.extends(self, before: Store, run: Int) -> Bool {
@@ -80,6 +83,7 @@ spec fn Store.extends(self, before: Store, run: Int) -> Bool {
     and (not before.has_refused(run) or @has_refused(run))
     and (not before.machine.has(:aborted, run) or @conduct.refusal == before.conduct.refusal)
     and (not before.conduct.has_voted_no or @conduct.has_voted_no)
+    and (not before.conduct.has_canceled or @conduct.has_canceled)
     and @conduct.timeouts >= before.conduct.timeouts
     and (not before.has_promised(run) or @has_promised(run))
     and (not before.machine.applied.has(run) or @machine.applied.has(run))
@@ -117,7 +121,7 @@ spec fn Store.has_sound_refusal(self, run: Int, facts: Facts) -> Bool {
       or facts.is_excused and @node.refusal_in(run) == @conduct.refusal)
     and (not @machine.may_have(:aborted, run)
       or facts.is_excused
-        and (@conduct.refusal is :unstated or not @machine.may_have(:promised, run)))
+        and (@conduct.refusal is :unstated | :canceled or not @machine.may_have(:promised, run)))
 }
 
 // So there's only one version of each of the run's records.
@@ -166,8 +170,8 @@ spec fn Store.stays_in_run(self, action: Action, run: Int, facts: Facts) -> Bool
 spec fn Store.has_sound_log(self, run: Int, facts: Facts) -> Bool {
   (not @machine.may_have(:committed, run) or facts.is_committed)
     and (not @machine.may_have(:aborted, run)
-      or facts.is_doomed
-      or not @machine.may_have(:promised, run))
+      or @machine.has(:aborted, run)
+      or @node.phase(run) is :refusing | :saving(:abort))
     and (not @machine.has(:aborted, run) or facts.is_doomed)
 }
 
@@ -176,7 +180,7 @@ spec fn Store.has_sound_phase(self, run: Int, facts: Facts) -> Bool {
   may_abort = @machine.may_have(:aborted, run)
   match @node.phase(run) {
     :unknown | :preparing => not may_promise and not may_abort
-    :refusing => not may_promise
+    :refusing => not may_promise or @conduct.refusal is :canceled
     :promising => not may_abort
     :in_doubt => @machine.has(:promised, run) and not may_abort
     :saving(:commit) => facts.is_committed
@@ -233,7 +237,8 @@ spec fn Hub.extends(self, before: Hub, run: Int) -> Bool {
         and @stores_in(run) == before.stores_in(run)
         and @patience == before.patience
         and @timeouts >= before.timeouts
-        and (@has_restarted or not before.has_restarted))
+        and (@has_restarted or not before.has_restarted)
+        and (@has_canceled or not before.has_canceled))
     and (not before.has_committed(run) or @has_committed(run))
 }
 
@@ -304,13 +309,14 @@ spec fn Hub.counts_timeouts(self, run: Int) -> Bool {
 
 spec fn Hub.may_abandon(self, stores: [Store]) -> Bool {
   @has_restarted
+    or @has_canceled
     or @timeouts > @patience
     or any store in stores { store.conduct.excuses(@patience) }
 }
 
 spec fn Hub.abandons_fairly(self, run: Int, stores: [Store]) -> Bool {
   match @node.stage(run) {
-    :canceling => @timeouts > @patience
+    :canceling => @has_canceled or @timeouts > @patience
     :decided(:abort) => @may_abandon(stores)
     :released =>
       not @machine.may_have(:begun, run) or @machine.has(:committed, run) or @may_abandon(stores)
@@ -318,9 +324,9 @@ spec fn Hub.abandons_fairly(self, run: Int, stores: [Store]) -> Bool {
   }
 }
 
-// A canceled run has no `committed` record, and isn't on its way to one.
+// A run that's canceled or out of patience has no `committed` record, and isn't on its way to one.
 spec fn Hub.honors_cancel(self, run: Int) -> Bool {
-  not @is_canceled()
+  not (@has_canceled or @has_run_out())
     or not @machine.may_have(:committed, run)
       and @node.stage(run) is not (:starting | :voting | :saving_commit)
 }

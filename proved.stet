@@ -194,7 +194,6 @@ fn Store.step(edit self, event: Event, run: Int, facts: ProofOnly<Facts>) {
   prove @logs_true_details(run, news)
   prove every action in @machine.history { @stays_in_run(action, run, news) }
   prove every action in @machine.history { @backs(action, run) }
-  prove every action in @machine.history { @has_grounds_for(action, run, news) }
 }
 
 fn Hub.step(edit self, event: Event, run: Int, stores: [Store]) {

@@ -52,7 +52,7 @@ coordinator had been started with when it began the run. Each message and record
 |-|-|
 | The program starts, for the first time or after a crash | `start`, with the records in its log |
 | There's a run to post (coordinator only) | `begin` or `begin_with_patience`, with a number above `highest_run` |
-| A run is to be canceled (coordinator only) | `timeout`, up to once more than its patience, until its stage is `canceling` or `decided`. It's too late once every vote is in |
+| A run is to be canceled | `cancel`, which may be too late. See [Canceling a run](#canceling-a-run) |
 | A message arrives | `receive` |
 
 Those calls, and the ones below, return a list of actions or a problem. Carry the actions out in
@@ -81,6 +81,7 @@ cause goes when the run is released. Free the answers with `twophase_drop_IntLis
 | `timed_out` | These stores were asked, and their votes were missing. There are none if `begun` wasn't confirmed in time | Check that they can be reached, or allow more time |
 | `restart` | The coordinator restarted before it had logged a commit. Any earlier cause is lost | |
 | `said_no` | This store has the older library, and didn't say whether it refused or gave up | Upgrade it |
+| `canceled` | The run was canceled at the node with this address, which is 0 for the coordinator | Ask what was wrong with it |
 
 The guarantees depend on your program doing its part:
 - Never lose or alter a confirmed record until it's released, and deliver messages unaltered. That
@@ -95,6 +96,30 @@ The guarantees depend on your program doing its part:
   report its `abort` as applied.
 - Keep a retired store's log for whichever store has its address next.
 - Use each node from one thread at a time.
+
+## Canceling a run
+
+Call `cancel` with the run's number, at the coordinator or at any of the run's stores, and carry out
+its actions as usual. The run is then abandoned at all of its stores, whatever its patience, and no
+timeout is needed unless a message is lost.
+
+- The coordinator can cancel from `begin` until the last yes arrives. Once the call has succeeded,
+  the run is never posted. If `begun` isn't confirmed yet, there are no actions until it is, and no
+  store is asked for its vote. A crash that loses `begun` frees the run's number, so if you begin
+  such runs again after a restart, leave out those that were canceled.
+- A store can cancel from its `prepare` until its promise is confirmed, even if its program has
+  voted yes. It logs the cancel, and then tells the coordinator and its peers. A crash before then
+  may lose the cancel, and the run may still be posted. So only tell your staff that it's canceled
+  once the store has been given the run's `abort` action.
+- Canceling a run that the node is already abandoning, or has abandoned but not released, succeeds
+  with no actions, and the cause stays as it was. At a store, that too is only sure from the `abort`.
+
+| Problem | Why the cancel was refused |
+|-|-|
+| `in_doubt` | This store has promised, and its yes may have been counted. Try the coordinator |
+| `too_late` | Every store has voted yes, and the commit is logged or being logged |
+| `not_open` | This node hasn't heard of the run, or has released it. Try the coordinator if it's new |
+| `bad_run` | The number is below 1 |
 
 ## Choosing timers and a patience
 
@@ -135,6 +160,11 @@ address. With an empty log, it would take a late message to the old store for a 
 
 ## Carrying over an older log
 
+Logs from before runs could be canceled need no change. Compile against the new header, save and
+send the new `refusal`, `canceled`, and handle the cause of that name. The coordinator can cancel as
+soon as it has been upgraded. Only cancel at a store once the coordinator has been upgraded too,
+since that `refusal` doesn't exist in the earlier library, and would end its process.
+
 Before runs had a patience, a record had no `patience` or `refusal`, and a message had neither of
 those nor `is_patient`.
 - Leave those fields as 0 in each old record, and in each message that comes without them. Save and
@@ -165,7 +195,7 @@ hand. The payroll program always has three stores, so its folders need no change
 ## What's proved
 
 [proved.stet](proved.stet) runs the real nodes in a group of any size, through any series of runs,
-votes, timeouts, crashes, unconfirmed writes, partial deletions, and lost, late or repeated
+votes, cancels, timeouts, crashes, unconfirmed writes, partial deletions, and lost, late or repeated
 messages. The coordinator may have any number of stores at each start, and a run's own stores are
 those that it had at `begin`. A run may have any patience. The proof assumes the duties above, and
 that every node has this library. It shows that:
@@ -174,11 +204,14 @@ that every node has this library. It shows that:
 - No other store is asked about a run, votes on it, or is told to post or abandon it.
 - A run is never posted if the coordinator had more timeouts for it than its patience, between
   `begin` and the last vote.
+- A run is never posted if a cancel has succeeded at the coordinator since it was begun, or if any
+  store has its `aborted` record on disk. A store that has logged its own cancel never says yes.
 - A run with a patience above 0 is abandoned only if a store's program voted no, the coordinator
-  restarted after beginning it, or some node had more timeouts for it than that.
-- A store that's named as having refused or given up did just that, has logged it, and has no
-  promise in its log. No other store ever says no. The cause is `timed_out` only if the coordinator
-  ran out of patience, and `restart` only if it restarted.
+  restarted after beginning it, some node had more timeouts for it than that, or it was canceled.
+- A store that's named as having refused, given up or canceled did just that, and has logged it.
+  Unless it canceled, it has no promise in its log. No other store ever says no. The cause is
+  `timed_out` only if the coordinator ran out of patience, `restart` only if it restarted, and
+  `canceled` with address 0 only if the run was canceled there.
 - A yes vote or a commit decision is sent only once its record is on the sender's disk.
 - No node releases a run that the coordinator logged until the coordinator and the run's stores have
   carried out its outcome.
@@ -190,12 +223,16 @@ that every node has this library. It shows that:
 
 It's also proved of each call, in a group of any size, that:
 - A store promises only when its caller votes yes.
+- A cancel succeeds just when "Canceling a run" says that it can, and moves no other run. The
+  coordinator then tells each store to abandon the run, as soon as `begun` is confirmed, and asks
+  for no vote. A store only writes its record, and tells the coordinator and its peers once that's
+  confirmed. If the node was already abandoning the run, nothing changes.
 - A timeout never moves a run that the store has voted yes on. Only a message ends its doubt.
 - At a patient timeout, a coordinator that's gathering votes asks just the stores whose yes it lacks
   and sets its timer, and a store that's staging only sets its timer. A patient question does
   nothing to a store that hasn't voted.
 - A store that's asked for its vote again repeats its yes if it's in doubt, and its no if it has
-  logged its own refusal. A restart reads the refusal, or the promise's patience, from the log.
+  logged its own refusal or cancel. A restart reads which, or the promise's patience, from the log.
 - A run has a cause just while it's abandoned and unreleased, and only a restart changes it.
   `waiting_for` and `timed_out` list just the stores whose answer the coordinator hasn't counted,
   lowest first, and `timed_out` keeps the list as it was at the decision.
@@ -222,17 +259,21 @@ which checks each `kind` and `refusal` as the call is made.
 Those proofs cover single steps towards a run's end. That the steps add up is only tested: that a
 run with no faults is posted, that a peer ends a store's doubt, and that once the faults stop every
 run ends and its records go. So is that a run with enough patience is posted despite lost messages
-and stores' restarts, and that no write, staging or outcome is asked for twice between restarts.
+and stores' restarts, that a canceled run ends everywhere without a timeout, and that no write,
+staging or outcome is asked for twice between restarts. Which problem a refused cancel gives is only
+tested too.
 
 The tests simulate groups of up to five stores under random faults, with several runs at once, both
 with a fixed number and while stores are added, retired, stopped and brought back, and with and
-without patience. In a group of six, each store in turn is the only one to hear a decision, or
-misses a run altogether. The steps above for retiring a store and for carrying over a log are only
-tested too. No test runs the older library itself: its records and its `no` are written out by hand.
+without patience and cancels. In a group of six, each store in turn is the only one to hear a
+decision, or misses a run altogether. The steps above for retiring a store and for carrying over a
+log are only tested too. No test runs the older library itself: its records and its `no` are written
+out by hand.
 
 The C interface is only tested. The built library is tried with a million open runs, and with
 100,000 stores, the last of which catches up after a restart that retires it, and after each kind of
-timeout. Both sizes are also tried with runs that wait for a store that missed its `prepare`.
+timeout. Both sizes are also tried with runs that wait for a store that missed its `prepare`, and
+with runs that are canceled at the coordinator or at a store.
 
 So is the payroll program, which is crashed after each action in turn, and started with each old
 copy of each node's folder. After each crash, a further run's exit status and cause are checked

@@ -112,7 +112,8 @@ timeout is needed unless a message is lost.
   may lose the cancel, and the run may still be posted. So only tell your staff that it's canceled
   once the store has been given the run's `abort` action.
 - Canceling a run that the node is already abandoning, or has abandoned but not released, succeeds
-  with no actions, and the cause stays as it was. At a store, that too is only sure from the `abort`.
+  with no actions, and the cause stays as it was. At a store, that too can be lost in a crash
+  before the `abort` action.
 
 | Problem | Why the cancel was refused |
 |-|-|

@@ -111,6 +111,8 @@ timeout is needed unless a message is lost.
   voted yes. It logs the cancel, and then tells the coordinator and its peers. A crash before then
   may lose the cancel, and the run may still be posted. So only tell your staff that it's canceled
   once the store has been given the run's `abort` action.
+- A store that restarts before it has logged anything for a run forgets the run. It can't cancel it
+  until the coordinator asks for its vote again, so cancel at the coordinator.
 - Canceling a run that the node is already abandoning, or has abandoned but not released, succeeds
   with no actions, and the cause stays as it was. At a store, that too can be lost in a crash
   before the `abort` action.
@@ -119,7 +121,7 @@ timeout is needed unless a message is lost.
 |-|-|
 | `in_doubt` | This store has promised, and its yes may have been counted. Try the coordinator |
 | `too_late` | Every store has voted yes, and the commit is logged or being logged |
-| `not_open` | This node hasn't heard of the run, or has released it. Try the coordinator if it's new |
+| `not_open` | This node hasn't heard of the run, forgot it in a restart, or has released it. Try the coordinator |
 | `bad_run` | The number is below 1 |
 
 ## Choosing timers and a patience
@@ -199,55 +201,65 @@ hand. The payroll program always has three stores, so its folders need no change
 votes, cancels, timeouts, crashes, unconfirmed writes, partial deletions, and lost, late or repeated
 messages. The coordinator may have any number of stores at each start, and a run's own stores are
 those that it had at `begin`. A run may have any patience. The proof assumes the duties above, and
-that every node has this library. It shows that:
+that every node has this library.
+
+A node that restarts forgets any run that it has no record of, along with any cancel of it there. A
+store may then be asked to vote afresh. At the coordinator, the run's number can be begun again, and
+the rules below count that as a new run.
+
+It's proved of the whole group that:
 - No two nodes are ever told to carry out opposite outcomes for one run, and no node is told both.
 - A run is posted only if each of its own stores has logged its promise.
 - No other store is asked about a run, votes on it, or is told to post or abandon it.
-- A run is never posted if the coordinator had more timeouts for it than its patience, between
-  `begin` and the last vote.
-- A run is never posted if a cancel has succeeded at the coordinator since it was begun, or if any
-  store has its `aborted` record on disk. A store that has logged its own cancel never says yes.
+- A run is never posted if the coordinator ran out of patience before the last vote came in.
+- A run is never posted once a cancel has succeeded at the coordinator, or once any store's
+  `aborted` record for it is on disk. A store that has logged its own cancel never says yes.
 - A run with a patience above 0 is abandoned only if a store's program voted no, the coordinator
-  restarted after beginning it, some node had more timeouts for it than that, or it was canceled.
-- A store that's named as having refused, given up or canceled did just that, and has logged it.
-  Unless it canceled, it has no promise in its log. No other store ever says no. The cause is
-  `timed_out` only if the coordinator ran out of patience, `restart` only if it restarted, and
-  `canceled` with address 0 only if the run was canceled there.
+  restarted, some node had more timeouts for it than its patience, or it was canceled.
+- A store only says no if it has refused, given up or canceled the run itself, and has logged that.
+  Unless it canceled, it has no promise in its log.
+- A run's cause did happen. A node that's named as having refused, given up or canceled did just
+  that. The cause is `timed_out` only if the coordinator ran out of patience, and `restart` only if
+  it restarted. Several stores may say no, but the cause names one at most.
 - A yes vote or a commit decision is sent only once its record is on the sender's disk.
-- No node releases a run that the coordinator logged until the coordinator and the run's stores have
-  carried out its outcome.
+- Once the coordinator has logged a run, no node releases it until the coordinator and all of the
+  run's stores have carried out its outcome.
 - No message that one node sends another is ever refused, however late it comes, and every node can
   restart from its log.
-- No node forgets an open run. The write, vote or outcome that it needs from its caller has been
-  asked for, and while it needs an answer from another node, its timer is set. The first report on
-  such an action is never refused.
+- No open run is left unattended. If a node needs a write, a vote or an outcome from your program,
+  it has asked for it. If it needs an answer from another node, it has asked for a timer. Your first
+  report on any of those actions is never refused.
 
 It's also proved of each call, in a group of any size, that:
 - A store promises only when its caller votes yes.
-- A cancel succeeds just when "Canceling a run" says that it can, and moves no other run. The
-  coordinator then tells each store to abandon the run, as soon as `begun` is confirmed, and asks
-  for no vote. A store only writes its record, and tells the coordinator and its peers once that's
-  confirmed. If the node was already abandoning the run, nothing changes.
+- A cancel succeeds just when "Canceling a run" says that it can, and affects no other run. If the
+  node was already abandoning the run, nothing changes.
+- A coordinator that cancels a run asks for no more votes. It tells each store to abandon the run as
+  soon as `begun` is confirmed. A store that cancels tells the coordinator and its peers once its
+  record is confirmed, and not before.
 - A timeout never moves a run that the store has voted yes on. Only a message ends its doubt.
 - At a patient timeout, a coordinator that's gathering votes asks just the stores whose yes it lacks
   and sets its timer, and a store that's staging only sets its timer. A patient question does
   nothing to a store that hasn't voted.
 - A store that's asked for its vote again repeats its yes if it's in doubt, and its no if it has
-  logged its own refusal or cancel. A restart reads which, or the promise's patience, from the log.
-- A run has a cause just while it's abandoned and unreleased, and only a restart changes it.
-  `waiting_for` and `timed_out` list just the stores whose answer the coordinator hasn't counted,
-  lowest first, and `timed_out` keeps the list as it was at the decision.
+  logged that it refused, gave up or canceled. Its reason, or the patience of a run that it has
+  promised, survives a restart.
+- A run has a cause from when it's abandoned until it's released, and only a restart changes it.
+- `waiting_for` lists just the stores whose answer the coordinator still lacks, lowest first.
+  `timed_out` has that list as it was when the run timed out.
 - At each timeout and restart, a store in doubt asks the coordinator and the run's other stores, and
   the coordinator repeats its decision to each of the run's stores that hasn't said it's done.
 - A store that has logged the outcome of an open run gives it to any peer that asks, and so does
   the coordinator once it has decided. A store that's told the outcome goes on to log and apply it.
 - The coordinator only waits for a run's own stores, and counts each `yes` and `done` that it's
-  waiting for. The last `yes` starts the commit. Once a run and all earlier ones have been reported
-  done, it logs their release, and then tells the stores of those runs, and no others. A store that
-  misses that is told again when it repeats its `done`, even if it has been retired.
-- A report only asks for a write, vote or outcome if it has moved that run on. The same goes for a
-  timer, apart from the one that has just gone off, so repeated messages can't put a timeout off.
-- Every message is addressed to another node, and all but a release to one of the run's own.
+  waiting for. The last `yes` starts the commit.
+- Once a run and all earlier ones have been reported done, the coordinator logs their release, and
+  then tells just the stores of those runs. A store that misses that is told again when it repeats
+  its `done`, even if it has been retired.
+- Apart from `start`, a call only asks for a write, a vote or an outcome when a run moves on. It
+  only sets a timer then, or when that timer has just gone off. So repeated messages can't delay a
+  timeout.
+- No node sends a message to itself. Only a release can go to a store that isn't in the run.
 - A refused call changes nothing.
 - No index or sum in the library's own code can fail.
 
@@ -261,7 +273,7 @@ Those proofs cover single steps towards a run's end. That the steps add up is on
 run with no faults is posted, that a peer ends a store's doubt, and that once the faults stop every
 run ends and its records go. So is that a run with enough patience is posted despite lost messages
 and stores' restarts, that a canceled run ends everywhere without a timeout, and that no write,
-staging or outcome is asked for twice between restarts. Which problem a refused cancel gives is only
+staging or outcome is asked for twice between restarts. Which problem a refused call gives is only
 tested too.
 
 The tests simulate groups of up to five stores under random faults, with several runs at once, both

@@ -1,10 +1,7 @@
 # Notes
 
 ## Open questions
-- Should a store that's in doubt be able to ask the coordinator to cancel? The ticket cancels any
-  run "that hasn't been posted yet", but once a store's yes may have gone out, or the coordinator's
-  `committed` record is being written, that would break rules 1 and 10. So those cancels are
-  refused, and such a store's staff have to get the run canceled at the coordinator.
+None.
 
 ## Rules that must always hold
 These hold whatever number of stores the coordinator is given at each start, and whatever a run's
@@ -44,6 +41,8 @@ patience is.
   `prepare` until its `promised` record is confirmed, even if its program has voted yes. The run is
   then abandoned at all of its stores, with no timeout. If `begun` isn't confirmed yet, that waits
   until it is, and no store is asked for its vote.
+- A store in doubt refuses a cancel, and doesn't ask the coordinator for one. Nor can a store cancel
+  a run that it has forgotten in a restart.
 - A store tells nobody of its cancel until that's logged, and then tells the coordinator and its
   peers. A vote, or the confirmation of a promise, that comes after the cancel is ignored.
 - Canceling an open run that the node is abandoning, or has abandoned, succeeds and changes nothing.

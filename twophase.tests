@@ -80,6 +80,8 @@ data Group {
   refusals: Map<(Int, Int), Refusal> = Map(),
   // Each node at which a cancel has succeeded, with the run.
   cancels: Set<(Int, Int)> = Set(),
+  // The cause that the coordinator last gave for each run that it abandoned.
+  causes: Map<Int, Cause> = Map(),
 }
 
 fn start_node(address: Int, store_count: Int, log: [Record]) -> (Node, List<Action>) {
@@ -144,7 +146,7 @@ fn Group.accept(edit self, address: Int, actions: [Action]) {
       :abort(run) => {
         expect @outcomes.get_or_insert(run, :abort) == :abort
         expect @may_abandon(run)
-        if address == 0 { @expect_true_cause(run) }
+        if address == 0 { @causes[run] = @expect_true_cause(run) }
       }
       :release(through) => for run in @logged_runs {
         if run > through { continue }
@@ -206,7 +208,7 @@ fn Group.may_abandon(self, run: Int) -> Bool {
     or @timeouts.any((key, _) => key.1 == run and @has_run_out(key.0, run))
 }
 
-fn Group.expect_true_cause(self, run: Int) {
+fn Group.expect_true_cause(self, run: Int) -> Cause {
   cause = @coordinator().cause(run) else panic("run {run} was abandoned with no cause")
   expect (cause is :restart) == @has_restarted_since(run)
   match cause {
@@ -223,6 +225,8 @@ fn Group.expect_true_cause(self, run: Int) {
       expect address == 0 or @refusals.get((address, run)) == :canceled
     }
   }
+
+  cause
 }
 
 fn Group.note_refusals(edit self, address: Int, actions: [Action], refusal: Refusal) {
@@ -972,9 +976,7 @@ test "a run that's canceled before `begun` is confirmed asks for no vote" (seed:
 
 // The coordinator has the yes of stores 1 and 3. Store 2 was staging, and has canceled the run.
 fn canceled_at_store_2(seed: u64) -> Group {
-  var group = three_stores(seed, 5)
-  group.work_skipping(chore => chore == Chore { address: 2, action: :prepare(1) })
-  expect group.coordinator().waiting_for(1) == [2]
+  var group = staging_at_store_2(seed, 5)
   expect group.cancel(2, 1)
     == [:write(Record { kind: :aborted, refusal: :canceled, run: 1, store_count: 3 })]
 
@@ -1056,5 +1058,56 @@ test "canceling one run leaves another that's waiting for the same store" (seed:
   group.vote(3, 2)
   while group.work() {}
   expect group.outcomes == Map.of_pairs([(1, Outcome.abort), (2, :commit)])
+  group.expect_all_released()
+}
+
+// ---- How the news of a refusal gets around ----
+
+// Has a store that's staging run 1 refuse it, and returns the cause that names that.
+fn Group.refuse(edit self, store: Int, refusal: Refusal) -> Cause {
+  match refusal {
+    :canceled => {
+      _ = @cancel(store, 1)
+      :canceled(store)
+    }
+    :voted_no => {
+      chance = replace(edit @refusal_chance, 1.0)
+      @vote(store, 1)
+      @refusal_chance = chance
+      :refused(store)
+    }
+    :gave_up => {
+      while not @has_run_out(store, 1) { _ = @time_out(store) }
+      :given_up(store)
+    }
+    :unstated => panic("a store knows why it refuses")
+  }
+}
+
+// The coordinator has the yes of stores 1 and 3, and store 2 is staging.
+fn staging_at_store_2(seed: u64, patience: Int) -> Group {
+  var group = three_stores(seed, patience)
+  group.work_skipping(chore => chore == Chore { address: 2, action: :prepare(1) })
+  expect group.coordinator().waiting_for(1) == [2]
+  group
+}
+
+// Restarts a store whose writes have all reached its disk, and which hasn't sent what it was to.
+fn Group.crash_after_writing(edit self, store: Int) {
+  for chore in copy @chores {
+    if chore.address == store and chore.action is :write(record) { @save(store, record) }
+  }
+
+  @chores.retain(chore => chore.address != store)
+  @crash(store)
+}
+
+test "a store that restarts with its refusal unconfirmed ends the run with no timeout" (seed: u64) {
+  var group = staging_at_store_2(seed, 0)
+  cause = group.refuse(2, each(Refusal.canceled, :voted_no, :gave_up))
+  group.crash_after_writing(2)
+  while group.work() {}
+
+  expect group.causes.get(1) == cause
   group.expect_all_released()
 }

@@ -446,6 +446,18 @@ pub fn live_through(store_count: Int, events: [(Int, Event)], run: Int) -> Group
     }
   }
 
+  // Once a store's own refusal is on its disk, it's waiting to be told of that, or it has told the
+  // coordinator and its peers since it last restarted.
+  claim if succeeds {
+    every store in result.stores {
+      not store.has_done(store.conduct.refusal, run)
+        or store.machine.is_writing(:aborted, run)
+        or store.node.phase(run) is :released
+        or store.node.tells(store.machine.recent, :no, run, 0)
+          and store.node.tells_peers(store.machine.recent, :abort, run)
+    }
+  }
+
   // A yes or a commit is sent only once its record is on the sender's disk.
   claim if succeeds {
     result.hub.machine.logs_before_sending(run)
@@ -600,10 +612,12 @@ spec fn Group.keeps_going(self, run: Int) -> Bool {
     and every store in @stores { store.is_attended(run) and store.accepts_reports(run) }
 }
 
-// Whatever the run is waiting for, the caller has been asked for it, or has a timer running.
+// Whatever the run is waiting for, the caller has been asked for it, or has a timer running. A
+// store that has refused it has said so.
 spec fn Store.is_attended(self, run: Int) -> Bool {
   pending = @machine.pending
-  @machine.is_releasing(@node.horizon) and match @node.phase(run) {
+  is_announced = @node.announces(run, @machine.recent)
+  @machine.is_releasing(@node.horizon) and is_announced and match @node.phase(run) {
     :unknown | :released => true
     :preparing => pending.has(:prepare(run)) and pending.has(:set_timer(run))
     :promising => @machine.is_writing(:promised, run)

@@ -1111,3 +1111,25 @@ test "a store that restarts with its refusal unconfirmed ends the run with no ti
   expect group.causes.get(1) == cause
   group.expect_all_released()
 }
+
+test "a refusal on a store's disk needs no timeout, however that store restarts" (seed: u64) {
+  var group = Group.new(seed, each(1, 3, 5))
+  group.begin_run(1, each(0, 2))
+  store = 1 + group.rng.below(group.store_count)
+  staging = Chore { address: store, action: :prepare(1) }
+  while not group.chores.has(staging) { expect group.work() }
+
+  group.chores.retain(chore => chore != staging)
+  for _ in 0..group.rng.below(20) { _ = group.work() }
+  cause = group.refuse(store, each(Refusal.canceled, :voted_no, :gave_up))
+
+  // Each crash may come at any point from the write to the release.
+  for _ in 0..1 + group.rng.below(3) {
+    for _ in 0..group.rng.below(12) { _ = group.work() }
+    group.crash_after_writing(store)
+  }
+
+  while group.work() {}
+  expect group.causes.get(1) == cause
+  group.expect_all_released()
+}

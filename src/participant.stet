@@ -792,9 +792,19 @@ pub spec fn Participant.follows_up(self, before: Participant, run: Int, actions:
   @phase(run) == before.phase(run) or @pursues(run, actions)
 }
 
-// The run is pursued, and if it's in doubt, its other nodes are asked for its outcome.
+// If the store has logged its own refusal, the actions tell all of the run's other nodes.
+pub spec fn Participant.announces(self, run: Int, actions: [Action]) -> Bool {
+  @refusal_in(run) is :unstated
+    or @phase(run) is :refusing
+    or @tells(actions, :no, run, coordinator_address) and @tells_peers(actions, :abort, run)
+}
+
+// The run is pursued. Its other nodes are asked for its outcome if it's in doubt, and are told if
+// the store has refused it.
 pub spec fn Participant.resumes(self, run: Int, actions: [Action], is_patient: Bool) -> Bool {
-  @pursues(run, actions) and (@phase(run) is not :in_doubt or @asks_all(actions, run, is_patient))
+  @pursues(run, actions)
+    and (@phase(run) is not :in_doubt or @asks_all(actions, run, is_patient))
+    and @announces(run, actions)
 }
 
 // A vote that was asked for is accepted, even if the run has been abandoned since.

@@ -20,6 +20,8 @@ patience is.
 9. A node that's named as having refused, given up or canceled did just that.
 10. A run whose cancel has succeeded is never posted. At a store, that counts from when its
     `aborted` record is confirmed.
+11. If no message is lost and the coordinator stays up, a cancel on a store's disk abandons the run
+    everywhere with no timeout, however that store restarts.
 
 ## Other rules that a user would notice
 - A run goes to every one of its stores, and one with nothing to post votes yes.
@@ -44,7 +46,9 @@ patience is.
 - A store in doubt refuses a cancel, and doesn't ask the coordinator for one. Nor can a store cancel
   a run that it has forgotten in a restart.
 - A store tells nobody of its cancel until that's logged, and then tells the coordinator and its
-  peers. A vote, or the confirmation of a promise, that comes after the cancel is ignored.
+  peers. It tells them again at each restart until the run is released, and does the same for a
+  refusal or giving up. A vote, or the confirmation of a promise, that comes after the cancel is
+  ignored.
 - Canceling an open run that the node is abandoning, or has abandoned, succeeds and changes nothing.
   Any other cancel that can't be carried out is refused, as is one for a run that isn't open there.
 - A run waits for the stores whose votes are missing, and once it's decided, for those that haven't

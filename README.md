@@ -101,16 +101,17 @@ The guarantees depend on your program doing its part:
 
 Call `cancel` with the run's number, at the coordinator or at any of the run's stores, and carry out
 its actions as usual. The run is then abandoned at all of its stores, whatever its patience, and no
-timeout is needed unless a message is lost.
+timeout is needed unless a message is lost, or a node other than the one that canceled crashes.
 
 - The coordinator can cancel from `begin` until the last yes arrives. Once the call has succeeded,
   the run is never posted. If `begun` isn't confirmed yet, there are no actions until it is, and no
   store is asked for its vote. A crash that loses `begun` frees the run's number, so if you begin
   such runs again after a restart, leave out those that were canceled.
 - A store can cancel from its `prepare` until its promise is confirmed, even if its program has
-  voted yes. It logs the cancel, and then tells the coordinator and its peers. A crash before then
-  may lose the cancel, and the run may still be posted. So only tell your staff that it's canceled
-  once the store has been given the run's `abort` action.
+  voted yes. It logs the cancel, and then tells the coordinator and its peers, as it does again at
+  each restart. A crash before the record is on disk loses the cancel, and the run may still be
+  posted. So only tell your staff that it's canceled once the store has been given the run's `abort`
+  action.
 - A store that restarts before it has logged anything for a run forgets the run. It can't cancel it
   until the coordinator asks for its vote again, so cancel at the coordinator.
 - Canceling a run that the node is already abandoning, or has abandoned but not released, succeeds
@@ -272,9 +273,9 @@ which checks each `kind` and `refusal` as the call is made.
 Those proofs cover single steps towards a run's end. That the steps add up is only tested: that a
 run with no faults is posted, that a peer ends a store's doubt, and that once the faults stop every
 run ends and its records go. So is that a run with enough patience is posted despite lost messages
-and stores' restarts, that a canceled run ends everywhere without a timeout, and that no write,
-staging or outcome is asked for twice between restarts. Which problem a refused call gives is only
-tested too.
+and stores' restarts, that a canceled run ends everywhere without a timeout, however the store that
+canceled it restarts, and that no write, staging or outcome is asked for twice between restarts.
+Which problem a refused call gives is only tested too.
 
 The tests simulate groups of up to five stores under random faults, with several runs at once, both
 with a fixed number and while stores are added, retired, stopped and brought back, and with and

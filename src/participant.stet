@@ -256,7 +256,9 @@ export fn Participant.written(edit self, record: Record) -> List<Action> fails P
     (:promised, :released) => if run <= @horizon.saved { [:release(@horizon.saved)] } else { [] }
     (:committed, :saving(:commit)) => @enter(seat, run, :applying(:commit), [:commit(run)])
     (:aborted, :saving(:abort)) => @enter(seat, run, :applying(:abort), [:abort(run)])
-    (:aborted, :refusing) => @announce_refusal(seat, run)
+    (:aborted, :refusing) => {
+      @enter(seat, run, :applying(:abort), @announce_refusal(seat, run) + [:abort(run)])
+    }
     (:released, _) => [@horizon.save(run)]
     else => fail :not_asked
   }
@@ -429,8 +431,13 @@ fn Participant.resume(self) -> List<Action> {
         or @resumes(earlier, actions, @patience_in(earlier).limit > 0)
     }
 
-    Progress { seat, phase, patience, .. } = @progress(run)
-    if phase is :applying(outcome) { actions.push(outcome.apply(run)) }
+    Progress { seat, phase, patience, refusal } = @progress(run)
+    if phase is :applying(outcome) {
+      // The crash may have come before anybody was told of the store's refusal.
+      if refusal is not :unstated { actions.append(@announce_refusal(seat, run)) }
+      actions.push(outcome.apply(run))
+    }
+
     if phase is :in_doubt {
       actions.append(ask_everyone(seat, run, is_patient: patience.limit > 0))
     }
@@ -465,12 +472,8 @@ fn Participant.refuse(edit self, seat: Seat, run: Int, refusal: Refusal) -> List
 }
 
 // A refusal settles the run, so the other stores hear of it too, in case the coordinator is down.
-fn Participant.announce_refusal(edit self, seat: Seat, run: Int) -> List<Action> {
-  proved require run > @horizon.closed and seat.address == @address
-  proved require @stores_in(run) == seat.store_count
-
-  actions = seat.send_to_stores(:abort, run) + [@say_no(seat, run), :abort(run)]
-  @enter(seat, run, :applying(:abort), actions)
+fn Participant.announce_refusal(self, seat: Seat, run: Int) -> List<Action> {
+  seat.send_to_stores(:abort, run) + [@say_no(seat, run)]
 }
 
 fn Participant.say_no(self, seat: Seat, run: Int) -> Action {

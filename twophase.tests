@@ -1133,3 +1133,49 @@ test "a refusal on a store's disk needs no timeout, however that store restarts"
   expect group.causes.get(1) == cause
   group.expect_all_released()
 }
+
+test "the coordinator learns of a refusal from the peers of a store that's down" (seed: u64) {
+  (patience, refusal) = each((359, Refusal.canceled), (0, :voted_no), (0, :gave_up))
+  var group = staging_at_store_2(seed, patience)
+  cause = group.refuse(2, refusal)
+  group.work_losing(message => message.to == 2 or message.from == 2 and message.to == 0)
+  expect group.coordinator().cause(1) == cause
+
+  for store in [1, 3] { _ = group.time_out(store) }
+  group.work_around(2)
+  expect group.coordinator().waiting_for(1) == [2]
+
+  group.crash(2)
+  while group.work() {}
+  group.expect_all_released()
+}
+
+test "a coordinator that was cut off learns of a cancel at a peer's next timeout" (seed: u64) {
+  var group = staging_at_store_2(seed, 359)
+  _ = group.cancel(2, 1)
+  group.work_around(0)
+  for store in [1, 3] { expect group.machines[store].finished.has(1) }
+  expect group.coordinator().stage(1) == :voting
+
+  _ = group.time_out(1)
+  group.work_around(2)
+  expect group.coordinator().cause(1) == :canceled(2)
+  group.expect_ending(:abort)
+}
+
+test "stores that pass on the coordinator's cancel aren't blamed for it" (seed: u64) {
+  var group = three_stores(seed, 5)
+  group.work_skipping(chore => chore == Chore { address: 3, action: :prepare(1) })
+  _ = group.cancel(0, 1)
+  group.work_losing(message => message.to > 1)
+
+  _ = group.time_out(2)
+  group.work_losing(message => message.to == 3 or message.from == 2 and message.to == 0)
+  expect group.machines[2].finished.has(1) and not group.machines[3].finished.has(1)
+
+  group.crash(2)
+  group.work_around(3)
+  expect group.coordinator().cause(1) == :canceled(0)
+  group.expect_ending(:abort)
+  for store in [1, 2] { expect group.sent_by(store, :no, 1) == [] }
+}

@@ -41,6 +41,8 @@ data Machine {
   finished: Set<Int> = Set(),
   // The writes, votes and outcomes that the node has asked for since its last restart.
   asked: Set<Action> = Set(),
+  // The runs for which some `news` has reached it since then.
+  heard: Set<Int> = Set(),
   // It has been retired and switched off.
   is_stopped: Bool = false,
 }
@@ -82,6 +84,8 @@ data Group {
   cancels: Set<(Int, Int)> = Set(),
   // The cause that the coordinator last gave for each run that it abandoned.
   causes: Map<Int, Cause> = Map(),
+  // The messages that stores have sent while they knew who had refused the run.
+  news: Set<Message> = Set(),
 }
 
 fn start_node(address: Int, store_count: Int, log: [Record]) -> (Node, List<Action>) {
@@ -156,7 +160,11 @@ fn Group.accept(edit self, address: Int, actions: [Action]) {
       else => {}
     }
 
-    if action is :send(message) { @sent.push(message) }
+    if action is :send(message) {
+      @sent.push(message)
+      if @knows_who_refused(address, message.run) { @news.add(message) }
+    }
+
     @chores.push(Chore { address, action })
   }
 }
@@ -200,6 +208,11 @@ fn Group.is_canceled(self, run: Int) -> Bool {
   })
 }
 
+fn Group.knows_who_refused(self, address: Int, run: Int) -> Bool {
+  has_refused = (@refusals.get((address, run)) else :unstated) is not :unstated
+  @machines[address].heard.has(run) or has_refused and @has_logged(address, :aborted, run)
+}
+
 fn Group.may_abandon(self, run: Int) -> Bool {
   @patiences.get(run) == 0
     or @cancels.any(cancel => cancel.1 == run)
@@ -235,9 +248,20 @@ fn Group.note_refusals(edit self, address: Int, actions: [Action], refusal: Refu
   }
 }
 
+// The coordinator never goes on waiting once it has heard from a store that knows who refused.
+fn Group.note_news(edit self, message: Message) {
+  if message.to == 0 {
+    expect @coordinator().stage(message.run) is :decided(:abort) | :released
+  } else {
+    @machines[message.to].heard.add(message.run)
+  }
+}
+
 fn Group.report(edit self, address: Int, report: Report) {
   if report is :timeout(run) { @timeouts.increment((address, run)) }
   actions = @machines[address].node.report(report)
+  if report is :received(message) and @news.has(message) { @note_news(message) }
+
   may_give_up = report is :timeout(_) | :received(Message { kind: :ask, .. })
   @note_refusals(address, actions, if may_give_up { :gave_up } else { :unstated })
   @accept(address, actions)
@@ -337,6 +361,7 @@ fn Group.crash(edit self, address: Int) {
   (node, actions) = start_node(address, @store_count, @machines[address].disk)
   @machines[address].node = node
   @machines[address].asked = Set()
+  @machines[address].heard = Set()
   @machines[address].is_stopped = false
   @accept(address, actions)
 }
@@ -1178,4 +1203,28 @@ test "stores that pass on the coordinator's cancel aren't blamed for it" (seed: 
   expect group.coordinator().cause(1) == :canceled(0)
   group.expect_ending(:abort)
   for store in [1, 2] { expect group.sent_by(store, :no, 1) == [] }
+}
+
+test "the news of a refusal reaches the coordinator by any route" (seed: u64) {
+  var group = Group.new(seed, 4)
+  group.begin_run(1, each(0, 2))
+
+  // It only passes from each of these to the next, and from the last to the coordinator.
+  var route: List<Int> = [1, 2, 3, 4]
+  group.rng.shuffle(edit route)
+  route.truncate(each(1..=4))
+  group.work_skipping(chore => chore == Chore { address: route[0], action: :prepare(1) })
+  cause = group.refuse(route[0], each(Refusal.canceled, :voted_no, :gave_up))
+  group.work_losing(_ => true)
+
+  for at in 1..route.size {
+    _ = group.time_out(route[at])
+    link = [route[at - 1], route[at]]
+    group.work_losing(message => not link.has(message.from) or not link.has(message.to))
+  }
+
+  _ = group.time_out(route[route.size - 1])
+  group.work_losing(message => message.to != 0)
+  expect group.coordinator().cause(1) == cause
+  group.expect_ending(:abort)
 }

@@ -17,7 +17,8 @@ patience is.
    every restart of any node. Only they vote on it, are asked about it, or are told its outcome.
 8. A run with a patience p above 0 is abandoned only if a store's program votes no, the coordinator
    restarts, some node has had more than p timeouts for it, or it's canceled.
-9. A node that's named as having refused, given up or canceled did just that.
+9. A node that's named as having refused, given up or canceled did just that, whoever brought the
+   news.
 10. A run whose cancel has succeeded is never posted. At a store, that counts from when its
     `aborted` record is confirmed.
 11. If no message is lost and the coordinator stays up, a cancel on a store's disk abandons the run
@@ -49,6 +50,10 @@ patience is.
   peers. It tells them again at each restart until the run is released, and does the same for a
   refusal or giving up. A vote, or the confirmation of a promise, that comes after the cancel is
   ignored.
+- A store that knows who refused, gave up or canceled says so in each `abort` and `done`, until it
+  restarts. It names itself if it did, and otherwise the first store that it heard of. Such a `done`
+  abandons a run that's waiting for votes, and one that names nobody doesn't. A message that blames
+  a store outside the run is refused, as a `bad_address`.
 - Canceling an open run that the node is abandoning, or has abandoned, succeeds and changes nothing.
   Any other cancel that can't be carried out is refused, as is one for a run that isn't open there.
 - A run waits for the stores whose votes are missing, and once it's decided, for those that haven't

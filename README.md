@@ -83,12 +83,17 @@ cause goes when the run is released. Free the answers with `twophase_drop_IntLis
 | `said_no` | This store has the older library, and didn't say whether it refused or gave up | Upgrade it |
 | `canceled` | The run was canceled at the node with this address, which is 0 for the coordinator | Ask what was wrong with it |
 
+`timed_out` and `restart` can still hide a cancel, so check with your staff before you try again.
+The stores pass on who refused, gave up or canceled, and the coordinator abandons the run as soon as
+any of them tells it. But the news may not get through in time, and a peer forgets it at a restart.
+A cause is only the first that the coordinator learned of, so another store's can hide a cancel too.
+
 The guarantees depend on your program doing its part:
 - Never lose or alter a confirmed record until it's released, and deliver messages unaltered. That
   goes for every field. The library has no checksums, and may not notice a log that's empty or an
-  old copy. A `kind` or a `refusal` that doesn't exist ends the process, as running out of memory
-  does, unless the call is inside `twophase_TRY`. After a call is stopped there, restart the node
-  from its log.
+  old copy. A `kind`, `refusal` or `blamed_for` that doesn't exist ends the process, as running out
+  of memory does, unless the call is inside `twophase_TRY`. After a call is stopped there, restart
+  the node from its log.
 - If a write fails, retry it or restart the node, since it may have reached the disk.
 - Before `start`, make sure that the old process and its writes have ended, and sync the log: its
   files as well as their folder. Don't report on actions from before the restart.
@@ -164,9 +169,18 @@ address. With an empty log, it would take a late message to the old store for a 
 
 ## Carrying over an older log
 
-Logs from before runs could be canceled need no change. Compile against the new header, save and
-send the new `refusal`, `canceled`, and handle the cause of that name. The coordinator can cancel as
-soon as it has been upgraded. Only cancel at a store once the coordinator has been upgraded too,
+Logs from before messages said who had refused need no change. A message has two new fields,
+`blamed_store` and `blamed_for`, and no record has any.
+- Compile against the new header, and send both fields from now on. Leave them as 0 in each message
+  that comes without them.
+- The nodes can be upgraded one at a time, in any order, with runs open. Leave both fields out of
+  messages to a node that has an older library.
+- The news only passes between upgraded nodes, starting with the store that refused, and only an
+  upgraded store announces its refusal at a restart. Until then a run may wait for a timeout.
+
+Logs from before runs could be canceled need no change either. Compile against the new header, save
+and send the new `refusal`, `canceled`, and handle the cause of that name. The coordinator can
+cancel as soon as it has been upgraded. Only cancel at a store once the coordinator has been too,
 since that `refusal` doesn't exist in the earlier library, and would end its process.
 
 Before runs had a patience, a record had no `patience` or `refusal`, and a message had neither of
@@ -266,7 +280,7 @@ It's also proved of each call, in a group of any size, that:
 
 The proofs stop at the Stet source. They take Stet's own libraries as right, and they know where a
 run stands from `stage` and `phase`. They leave out running out of memory, and the C interface,
-which checks each `kind` and `refusal` as the call is made.
+which checks each `kind`, `refusal` and `blamed_for` as the call is made.
 
 ## What's only tested
 

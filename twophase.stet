@@ -31,5 +31,6 @@ pub type Refusal = protocol.Refusal
 // Each node has this as a read-only field, which the group's proof reads. C never sees it.
 pub type Horizon = protocol.Horizon
 
-// Each open run has this, which the group's proof reads too.
+// Each open run has these, which the group's proof reads too.
+pub type Blame = protocol.Blame
 pub type Patience = protocol.Patience

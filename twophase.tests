@@ -45,6 +45,8 @@ data Machine {
   heard: Set<Int> = Set(),
   // It has been retired and switched off.
   is_stopped: Bool = false,
+  // Until its next restart, its messages are those of the library from before they had a blame.
+  is_older: Bool = false,
 }
 
 // An action that hasn't been carried out yet. A `send` stands for a message on its way.
@@ -325,6 +327,11 @@ fn Group.vote(edit self, address: Int, run: Int) {
   @accept(address, actions)
 }
 
+fn Group.deliver(edit self, message: Message) {
+  loses_blame = @machines[message.from].is_older or @machines[message.to].is_older
+  @report(message.to, :received(if loses_blame { message.blaming(Blame {}) } else { message }))
+}
+
 fn Group.carry_out(edit self, at: Int) {
   Chore { address, action } = @chores.swap_remove(at)
   match action {
@@ -332,7 +339,7 @@ fn Group.carry_out(edit self, at: Int) {
       @save(address, record)
       @report(address, :written(record))
     }
-    :send(message) => if @is_running(message.to) { @report(message.to, :received(message)) }
+    :send(message) => if @is_running(message.to) { @deliver(message) }
     :prepare(run) => @vote(address, run)
     :commit(run) | :abort(run) => {
       @machines[address].finished.add(run)
@@ -363,6 +370,7 @@ fn Group.crash(edit self, address: Int) {
   @machines[address].asked = Set()
   @machines[address].heard = Set()
   @machines[address].is_stopped = false
+  @machines[address].is_older = false
   @accept(address, actions)
 }
 
@@ -546,6 +554,13 @@ test "they hold while runs are canceled at any node, at any moment" (seed: u64) 
   var group = Group { ..Group.new(seed, each(1, 3)), cancel_chance: 0.2, most_patience: 3 }
   if each(false, true) { (group.most_stores, group.refusal_chance) = (4, 0.05) }
   group.endure_faults(each(0.2, 0.5))
+}
+
+test "they hold while nodes are upgraded one at a time to say who refused" (seed: u64) {
+  var group = Group { ..Group.new(seed, 3), cancel_chance: 0.2, refusal_chance: 0.05 }
+  group.most_patience = 3
+  for edit machine in group.machines { machine.is_older = true }
+  group.endure_faults(0.2)
 }
 
 test "one cancel ends its run at every node without a timer, and no other run" (seed: u64) {

@@ -1,7 +1,7 @@
 // The node that gathers the stores' promises and makes the final decision.
 import sorted { SortedMap }
 import ./protocol {
-  Action, Horizon, Message, MessageKind, Outcome, Patience, Problem, Record, Refusal, Seat,
+  Action, Blame, Horizon, Message, MessageKind, Outcome, Patience, Problem, Record, Refusal, Seat,
   agrees_with_log, check_run, coordinator_address, has_record, is_addressed_to, is_sent_by,
   tells_every_store, writes,
 }
@@ -301,7 +301,13 @@ export fn Coordinator.written(edit self, record: Record) -> List<Action> fails P
     @horizon.saved >= record.run
       and result.has(:release(@horizon.saved))
       and tells_every_store(
-        result, :release, @horizon.saved, coordinator_address, record.store_count, false,
+        result,
+        :release,
+        @horizon.saved,
+        coordinator_address,
+        record.store_count,
+        false,
+        Blame {},
       )
   }
 
@@ -341,6 +347,10 @@ export fn Coordinator.receive(edit self, message: Message) -> List<Action> fails
       (:no, :voting) => run == message.run
         and @has_just_reached(run, :decided(:abort))
         and @blames(run, message.from, message.refusal)
+      (:done, :voting) => run == message.run
+        and message.blamed_for is not :unstated
+        and @has_just_reached(run, :decided(:abort))
+        and @blames(run, message.blamed_store, message.blamed_for)
       (:done, _) => @has_counted_done(old self, run, message.run, message.from)
       else => false
     }
@@ -375,7 +385,11 @@ export fn Coordinator.receive(edit self, message: Message) -> List<Action> fails
     (:ask, :decided(outcome)) => [seat.send(outcome.message_kind(), run, message.from)]
     (:ask, _) => []
     (:done, :decided(_)) => @count_done(run, message.from)
-    // The store's `no` is late or lost. It'll say `done` again when it's told to abort.
+    // A `no` is late or lost. This store will say `done` again when it's told to abort.
+    (:done, :voting) if message.blamed_for is not :unstated => {
+      @decide(seat, run, :abort, cause_of_no(message.blamed_for, message.blamed_store))
+    }
+    // This one doesn't know who refused, and another may yet say.
     (:done, :voting) => []
   }
 }
@@ -826,6 +840,7 @@ pub spec fn Coordinator.may_ask(self, action: Action) -> Bool {
         :promised | :aborted => false
       }
     :send(message) => is_sent_by(message, coordinator_address)
+      and message.blame() == Blame {}
       and (message.kind is :release or message.store_count == @stores_in(message.run))
       and match message.kind {
         :prepare => @stage(message.run) is :voting
@@ -927,6 +942,7 @@ pub spec fn Coordinator.has_handled(
   match (kind, before.stage(run)) {
     (:yes, :voting) => @has_heard(before, run, from)
     (:no, :voting) => @stage(run) is :decided(:abort)
+    (:done, :voting) => message.blamed_for is :unstated or @stage(run) is :decided(:abort)
     (:ask, :decided(:commit)) => @tells(actions, :commit, run, from)
     (:ask, :decided(:abort)) => @tells(actions, :abort, run, from)
     (:done, :decided(_)) => @has_heard(before, run, from) and @has_closed_all_it_can()

@@ -294,6 +294,25 @@ test "a `done` isn't a vote" {
   expect node.stage(7) == :voting
 }
 
+test "a `done` that says who refused abandons the run, and has to be said again" {
+  (blamed_for, cause) =
+    each((Refusal.voted_no, Cause.refused(2)), (:gave_up, :given_up(2)), (:canceled, :canceled(2)))
+
+  var node = voting()
+  expect node.receive(Message { ..from(each(1, 2), :done), blamed_store: 2, blamed_for })
+    == [to(1, :abort), to(2, :abort), :abort(7), :set_timer(7)]
+  expect node.waiting_for(7) == [1, 2]
+
+  _ = node.receive(Message { ..from(1, :done), blamed_store: 1, blamed_for: :gave_up })
+  expect node.cause(7) == cause and node.waiting_for(7) == [2]
+}
+
+test "a message can only blame one of the run's stores" {
+  var node = voting()
+  done = Message { ..from(1, :done), blamed_store: each(-1, 0, 3), blamed_for: :canceled }
+  expect node.receive(done) fails :bad_address
+}
+
 test "only a decided run can be applied, and only once" {
   var node = each(voting(), saving_commit())
   expect node.applied(each(7, 8)) fails :not_asked

@@ -1,7 +1,7 @@
 // The node that speaks for one store. It votes on each run, and carries out the decision.
 import sorted { SortedMap }
 import ./protocol {
-  Action, Horizon, Message, MessageKind, Outcome, Patience, Problem, Record, Refusal, Seat,
+  Action, Blame, Horizon, Message, MessageKind, Outcome, Patience, Problem, Record, Refusal, Seat,
   agrees_with_log, check_run, coordinator_address, has_record, is_addressed_to, is_sent_by,
   tells_every_store, writes,
 }
@@ -27,6 +27,8 @@ data Progress {
   phase: Phase,
   // It's `unstated` unless the store itself has refused the run, given up on it or canceled it.
   refusal: Refusal = :unstated,
+  // The first refusal that another store has told it of. It isn't logged, so a restart forgets it.
+  hearsay: Blame = Blame {},
   // This comes from the `prepare` or the `promised` record, and only matters until the outcome.
   patience: Patience = Patience {},
 }
@@ -44,6 +46,7 @@ pub type Participant {
       and entry.value.seat.address == @address
   }
   claim every entry in @runs.entries() { may_have_refusal(entry.value.phase, entry.value.refusal) }
+  claim every entry in @runs.entries() { entry.value.hearsay.fits(entry.value.seat.store_count) }
 
 // A store's node, and the first things to do for it.
 pub data StartedParticipant { node: Participant, actions: List<Action> }
@@ -294,8 +297,8 @@ export fn Participant.receive(edit self, message: Message) -> List<Action> fails
   match message.kind {
     :prepare if message.from == coordinator_address =>
       @prepare(seat, run, Patience.of(message.patience))
-    :commit => @learn(seat, run, :commit)
-    :abort => @learn(seat, run, :abort)
+    :commit => @learn_commit(seat, run)
+    :abort => @learn_abort(seat, run, message.blame())
     :ask if message.from != coordinator_address => @answer(seat, message)
     :release if message.from == coordinator_address => @close_old_runs(seat, run)
     :prepare | :yes | :no | :ask | :done | :release => fail :wrong_role
@@ -327,7 +330,7 @@ export fn Participant.applied(edit self, run: Int) -> List<Action> fails Problem
   check_run(run)
   Progress { seat, phase, .. } = @runs.get(run) else fail :not_asked
   :applying(outcome) = phase else fail :not_asked
-  @enter(seat, run, :finished(outcome), [tell_coordinator(seat, :done, run), :set_timer(run)])
+  @enter(seat, run, :finished(outcome), [@say_done(seat, run), :set_timer(run)])
 }
 
 // Reports that a run's timer has gone off. A store that hasn't voted gives up, unless the timeout
@@ -390,7 +393,7 @@ export fn Participant.timeout(edit self, run: Int) -> List<Action> fails Problem
   match phase {
     :preparing => if is_patient { [:set_timer(run)] } else { @refuse(seat, run, :gave_up) }
     :in_doubt => ask_everyone(seat, run, is_patient)
-    :finished(_) => [tell_coordinator(seat, :done, run), :set_timer(run)]
+    :finished(_) => [@say_done(seat, run), :set_timer(run)]
     :unknown | :refusing | :promising | :saving(_) | :applying(_) | :released => []
   }
 }
@@ -431,7 +434,7 @@ fn Participant.resume(self) -> List<Action> {
         or @resumes(earlier, actions, @patience_in(earlier).limit > 0)
     }
 
-    Progress { seat, phase, patience, refusal } = @progress(run)
+    Progress { seat, phase, patience, refusal, .. } = @progress(run)
     if phase is :applying(outcome) {
       // The crash may have come before anybody was told of the store's refusal.
       if refusal is not :unstated { actions.append(@announce_refusal(seat, run)) }
@@ -473,27 +476,51 @@ fn Participant.refuse(edit self, seat: Seat, run: Int, refusal: Refusal) -> List
 
 // A refusal settles the run, so the other stores hear of it too, in case the coordinator is down.
 fn Participant.announce_refusal(self, seat: Seat, run: Int) -> List<Action> {
-  seat.send_to_stores(:abort, run) + [@say_no(seat, run)]
+  proved require @stores_in(run) == seat.store_count
+
+  seat.send_to_stores(:abort, run, blame: @blame(run)) + [@say_no(seat, run)]
 }
 
 fn Participant.say_no(self, seat: Seat, run: Int) -> Action {
   :send(Message { ..seat.message(:no, run, coordinator_address), refusal: @refusal(run) })
 }
 
-fn Participant.learn(edit self, seat: Seat, run: Int, outcome: Outcome) -> List<Action>
-    fails Problem {
+// This says who refused the run, in case the coordinator missed that store's `no`.
+fn Participant.say_done(self, seat: Seat, run: Int) -> Action {
+  :send(seat.message(:done, run, coordinator_address).blaming(@blame(run)))
+}
+
+fn Participant.learn_commit(edit self, seat: Seat, run: Int) -> List<Action> fails Problem {
   proved require run >= 1 and seat.address == @address
 
-  match (outcome, @checked_phase(seat, run)) {
-    (:commit, :in_doubt) => @enter(seat, run, :saving(:commit), [seat.write(:committed, run)])
-    (:abort, :unknown | :preparing | :promising | :in_doubt) => {
-      @enter(seat, run, :saving(:abort), [seat.write(:aborted, run)])
-    }
-    (:abort, :refusing) | (_, :released) => []
-    (_, :saving(known) | :applying(known)) if known == outcome => []
-    (_, :finished(known)) if known == outcome => [tell_coordinator(seat, :done, run)]
+  match @checked_phase(seat, run) {
+    :in_doubt => @enter(seat, run, :saving(:commit), [seat.write(:committed, run)])
+    :saving(:commit) | :applying(:commit) | :released => []
+    :finished(:commit) => [@say_done(seat, run)]
     else => fail :contradiction
   }
+}
+
+fn Participant.learn_abort(edit self, seat: Seat, run: Int, blame: Blame) -> List<Action>
+    fails Problem {
+  proved require run >= 1 and seat.address == @address and blame.fits(seat.store_count)
+
+  phase = @checked_phase(seat, run)
+  actions = match phase {
+    :unknown | :preparing | :promising | :in_doubt => {
+      @enter(seat, run, :saving(:abort), [seat.write(:aborted, run)])
+    }
+    :refusing | :saving(:abort) | :applying(:abort) | :finished(:abort) => []
+    :saving(:commit) | :applying(:commit) | :finished(:commit) => fail :contradiction
+    :released => return []
+  }
+
+  // The store may have heard the outcome first from a node that couldn't say who had refused.
+  if edit @runs.get(run) is some(progress) and progress.hearsay.refusal is :unstated {
+    progress.hearsay = blame
+  }
+
+  if phase is :finished(_) { [@say_done(seat, run)] } else { actions }
 }
 
 fn ask_everyone(seat: Seat, run: Int, is_patient: Bool) -> List<Action> {
@@ -509,7 +536,9 @@ fn Participant.answer(edit self, seat: Seat, question: Message) -> List<Action> 
   Message { run, from, is_patient, .. } = question
   match @checked_phase(seat, run) {
     :unknown | :preparing => if is_patient { [] } else { @refuse(seat, run, :gave_up) }
-    :applying(outcome) | :finished(outcome) => [seat.send(outcome.message_kind(), run, from)]
+    :applying(outcome) | :finished(outcome) => {
+      [:send(seat.message(outcome.message_kind(), run, from).blaming(@blame(run)))]
+    }
     :refusing | :promising | :in_doubt | :saving(_) => []
     // Every store has finished a released run, so the question is an old one.
     :released => []
@@ -570,6 +599,12 @@ fn Participant.progress(self, run: Int) -> Progress {
 
 fn Participant.refusal(self, run: Int) -> Refusal { @runs.get(run)?.refusal else :unstated }
 
+// Returns who refused a run, as far as this store knows. Its own refusal comes first.
+fn Participant.blame(self, run: Int) -> Blame {
+  Progress { refusal, hearsay, .. } = @runs.get(run) else return Blame {}
+  if refusal is :unstated { hearsay } else { Blame { store: @address, refusal } }
+}
+
 // Returns a run's phase, for a record or a message that gives this seat. It's refused if the run is
 // open with other stores.
 fn Participant.checked_phase(self, seat: Seat, run: Int) -> Phase fails Problem {
@@ -603,6 +638,19 @@ pub spec fn Participant.is_patient(self, run: Int) -> Bool { @patience_in(run).l
 pub spec fn Participant.refusal_in(self, run: Int) -> Refusal {
   progress = @runs.get(run) else return :unstated
   progress.refusal
+}
+
+pub spec fn Participant.hearsay_in(self, run: Int) -> Blame {
+  progress = @runs.get(run) else return Blame {}
+  progress.hearsay
+}
+
+// Whom this kind of message from the store has to blame.
+pub spec fn Participant.blame_in(self, kind: MessageKind, run: Int) -> Blame {
+  if kind is not (:commit | :abort | :done) { return Blame {} }
+
+  refusal = @refusal_in(run)
+  if refusal is :unstated { @hearsay_in(run) } else { Blame { store: @address, refusal } }
 }
 
 spec fn may_have_refusal(phase: Phase, refusal: Refusal) -> Bool {
@@ -681,11 +729,12 @@ pub spec fn Participant.tells(
 ) -> Bool {
   refusal = if kind is :no { @refusal_in(run) } else { :unstated }
   store_count = @stores_in(run)
-  actions.has(:send(Message { kind, refusal, run, from: @address, to, store_count }))
+  message = Message { kind, refusal, run, from: @address, to, store_count }
+  actions.has(:send(message.blaming(@blame_in(kind, run))))
 }
 
 pub spec fn Participant.tells_peers(self, actions: [Action], kind: MessageKind, run: Int) -> Bool {
-  tells_every_store(actions, kind, run, @address, @stores_in(run), false)
+  tells_every_store(actions, kind, run, @address, @stores_in(run), false, @blame_in(kind, run))
 }
 
 // The actions ask the coordinator and the run's other stores for its outcome.
@@ -701,7 +750,7 @@ pub spec fn Participant.asks_all(self, actions: [Action], run: Int, is_patient: 
   }
 
   actions.has(:send(question))
-    and tells_every_store(actions, :ask, run, @address, store_count, is_patient)
+    and tells_every_store(actions, :ask, run, @address, store_count, is_patient, Blame {})
 }
 
 // What a store may ask of its caller, given where its runs stand.
@@ -720,6 +769,7 @@ pub spec fn Participant.may_ask(self, action: Action) -> Bool {
       }
     :send(message) => is_sent_by(message, @address)
       and message.store_count == @stores_in(message.run)
+      and message.blame() == @blame_in(message.kind, message.run)
       and suits_a_store(message)
       and match message.kind {
         :yes | :ask => @phase(message.run) is :in_doubt

@@ -23,6 +23,25 @@ fn no(refusal: Refusal, store_count: Int = 3) -> Action {
   :send(Message { kind: :no, run: 7, from: 1, to: 0, store_count, refusal })
 }
 
+fn blaming(message: Message, store: Int, refusal: Refusal) -> Message {
+  Message { ..message, blamed_store: store, blamed_for: refusal }
+}
+
+fn to_blaming(
+  address: Int,
+  kind: MessageKind,
+  store: Int,
+  refusal: Refusal,
+  store_count: Int = 3,
+) -> Action {
+  :send(blaming(Message { kind, run: 7, from: 1, to: address, store_count }, store, refusal))
+}
+
+// What the store does once its own refusal is logged.
+fn announcement(refusal: Refusal) -> List<Action> {
+  [2, 3].map(peer => to_blaming(peer, :abort, 1, refusal)) + [no(refusal), :abort(7)]
+}
+
 fn fresh() -> Participant { Participant.start(1, []).node }
 
 fn preparing() -> Participant {
@@ -62,8 +81,7 @@ test "a refusal is logged, and then everyone is told" {
   var node = preparing()
   expect node.vote(7, :no) == [:write(aborted(:voted_no))]
   expect node.receive(from(0, :prepare)) == []
-  expect node.written(aborted(:voted_no))
-    == [to(2, :abort), to(3, :abort), no(:voted_no), :abort(7)]
+  expect node.written(aborted(:voted_no)) == announcement(:voted_no)
 }
 
 test "a store that's asked again repeats its yes only while it's in doubt" {
@@ -98,6 +116,37 @@ test "a store that was only told the outcome never says no" {
   expect node.receive(from(0, :prepare)) == []
   _ = node.applied(7)
   expect node.receive(from(0, :prepare)) == []
+}
+
+test "a store that restarts with its own refusal tells everyone again" {
+  refusal = each(Refusal.voted_no, :gave_up, :canceled)
+  expect Participant.start(1, [aborted(refusal)]).actions == announcement(refusal)
+}
+
+test "a store passes on the first refusal that it hears of, and never as its own" {
+  var node = each(fresh(), preparing(), promising(), in_doubt())
+  if each(false, true) { _ = node.receive(from(0, :abort)) }
+  _ = node.receive(blaming(from(3, :abort), 2, :canceled))
+  _ = node.receive(each(from(0, :abort), blaming(from(3, :abort), 3, :gave_up)))
+  expect node.written(record(:aborted)) == [:abort(7)]
+  expect node.receive(from(3, :ask)) == [to_blaming(3, :abort, 2, :canceled)]
+
+  done = to_blaming(0, :done, 2, :canceled)
+  expect node.applied(7) == [done, :set_timer(7)] and node.timeout(7) == [done, :set_timer(7)]
+  expect node.receive(from(0, :prepare)) == []
+}
+
+test "a store that restarts forgets who refused, until it's told again" {
+  var node = Participant.start(1, [record(:aborted)]).node
+  expect node.applied(7) == [to(0, :done), :set_timer(7)]
+  expect node.receive(blaming(from(2, :abort), 2, :voted_no))
+    == [to_blaming(0, :done, 2, :voted_no)]
+}
+
+test "a store that has refused a run blames itself" {
+  var node = Participant.start(1, [aborted(:canceled)]).node
+  _ = node.receive(blaming(from(2, :abort), 2, :gave_up))
+  expect node.applied(7) == [to_blaming(0, :done, 1, :canceled), :set_timer(7)]
 }
 
 test "a commit is logged before it's carried out" {
@@ -145,7 +194,7 @@ test "a peer that hasn't voted ends the doubt by refusing" {
   var node = each(fresh(), preparing())
   expect node.receive(from(2, :ask)) == [:write(aborted(:gave_up))]
   expect node.receive(from(0, :prepare)) == []
-  expect node.written(aborted(:gave_up)).has(to(2, :abort))
+  expect node.written(aborted(:gave_up)) == announcement(:gave_up)
 }
 
 fn prepare(patience: Int) -> Message { Message { ..from(0, :prepare), patience } }
@@ -280,8 +329,7 @@ test "a cancel is logged, and then everyone is told, whatever vote follows it" {
   expect node.cancel(7) == [:write(aborted(:canceled))]
   expect node.vote(7, each(Vote.all)) == []
   expect node.receive(from(0, :prepare)) == [] and node.receive(from(2, :ask)) == []
-  expect node.written(aborted(:canceled))
-    == [to(2, :abort), to(3, :abort), no(:canceled), :abort(7)]
+  expect node.written(aborted(:canceled)) == announcement(:canceled)
 
   if each(false, true) { node = Participant.start(1, [aborted(:canceled)]).node }
   expect node.receive(from(0, :prepare)) == [no(:canceled)]
@@ -294,7 +342,7 @@ test "a cancel that overtakes a promise stops the yes, whichever is confirmed fi
   var actions = List<Action>()
   log = each([record(:promised), aborted(:canceled)], [aborted(:canceled), record(:promised)])
   for confirmed in log { actions += node.written(confirmed) }
-  expect actions == [to(2, :abort), to(3, :abort), no(:canceled), :abort(7)]
+  expect actions == announcement(:canceled)
 
   if each(false, true) { node = Participant.start(1, log).node }
   expect node.receive(from(0, :prepare)) == [no(:canceled)]
@@ -361,6 +409,7 @@ test "reports that make no sense are refused" {
   expect node.written(record(:begun)) fails :wrong_role
   expect node.receive(from(2, :prepare)) fails :wrong_role
   expect node.receive(from(each(-1, 1, 4), :abort)) fails :bad_address
+  expect node.receive(blaming(from(2, :abort), each(0, 4), :canceled)) fails :bad_address
   expect Participant.start(each(-1, 0), []) fails :bad_address
   expect Participant.start(4, [record(:promised)]) fails :bad_address
 }
@@ -378,7 +427,7 @@ test "a store that first hears of a run from a peer learns its stores from the q
   gave_up = aborted(:gave_up, store_count: 2)
   expect node.receive(from(2, :ask, store_count: 2)) == [:write(gave_up)]
   expect node.written(gave_up)
-    == [to(2, :abort, store_count: 2), no(:gave_up, store_count: 2), :abort(7)]
+    == [to_blaming(2, :abort, 1, :gave_up, store_count: 2), no(:gave_up, store_count: 2), :abort(7)]
 }
 
 test "a `released` record needn't be from a run with this store in it" {

@@ -22,6 +22,9 @@ pub type Refusal =
   | gave_up   // It stopped waiting before it had voted, at its own timeout or a peer's question.
   | canceled  // The run was canceled there, before any yes had been sent.
 
+// Which store refused a run, and how. If that's `unstated`, nobody is blamed.
+pub data Blame { store: Int = 0, refusal: Refusal = :unstated }
+
 // A message may be lost, delayed, repeated or overtaken, but it has to arrive as it was sent. The
 // small fields are together, which keeps a long list of actions smaller.
 pub data Message {
@@ -30,6 +33,8 @@ pub data Message {
   refusal: Refusal = :unstated,
   // In an `ask`, this says that a store that hasn't voted may go on waiting.
   is_patient: Bool = false,
+  // In a store's `abort` or `done`, this says how `blamed_store` refused, if the sender knows.
+  blamed_for: Refusal = :unstated,
   run: Int,
   from: Int,
   to: Int,
@@ -37,6 +42,15 @@ pub data Message {
   store_count: Int,
   // In a `prepare`, this is the run's patience.
   patience: Int = 0,
+  // The store that refused the run, gave up on it or canceled it, unless `blamed_for` is
+  // `unstated`.
+  blamed_store: Int = 0,
+}
+
+pub fn Message.blame(self) -> Blame { Blame { store: @blamed_store, refusal: @blamed_for } }
+
+pub fn Message.blaming(self, blame: Blame) -> Message {
+  Message { ..self, blamed_store: blame.store, blamed_for: blame.refusal }
 }
 
 pub type RecordKind =
@@ -136,6 +150,10 @@ pub fn Seat.of_message(address: Int, message: Message) -> Seat fails Problem {
   seat = Seat.of(address, message.store_count)
   is_from_another = 0 <= message.from <= seat.store_count and message.from != address
   if message.to != address or not is_from_another { fail :bad_address }
+
+  blames_a_stranger =
+    message.blamed_for is not :unstated and not 1 <= message.blamed_store <= seat.store_count
+  if blames_a_stranger { fail :bad_address }
   seat
 }
 
@@ -159,7 +177,9 @@ pub fn Seat.send_to_stores(
   kind: MessageKind,
   run: Int,
   is_patient: Bool = false,
+  blame: Blame = Blame {},
 ) -> List<Action> {
+  proved require blame.fits(@store_count)
   claim every action in result {
     action is :send(message)
       and message.kind == kind
@@ -167,15 +187,16 @@ pub fn Seat.send_to_stores(
       and message.to != coordinator_address
       and message.store_count == @store_count
       and message.is_patient == is_patient
+      and message.blame() == blame
       and is_sent_by(message, @address)
   }
 
-  claim tells_every_store(result, kind, run, @address, @store_count, is_patient)
+  claim tells_every_store(result, kind, run, @address, @store_count, is_patient, blame)
 
   var actions = List<Action>()
   for store in 1..=@store_count {
     if store != @address {
-      actions.push(:send(Message { ..@message(kind, run, store), is_patient }))
+      actions.push(:send(Message { ..@message(kind, run, store).blaming(blame), is_patient }))
     }
   }
 
@@ -263,10 +284,18 @@ pub spec fn Patience.is_next_after(self, before: Patience) -> Bool {
   @limit == before.limit and @left == before.left - 1
 }
 
-// The message passes between two of the nodes that it says its run has.
+// If anybody is blamed, it's one of these stores.
+pub spec fn Blame.fits(self, store_count: Int) -> Bool {
+  @refusal is :unstated or 1 <= @store <= store_count
+}
+
+// The message passes between two of the nodes that it says its run has, and blames no other.
 spec fn stays_in_run(message: Message) -> Bool {
   Message { from, to, store_count, .. } = message
-  from != to and 0 <= from <= store_count and 0 <= to <= store_count
+  from != to
+    and 0 <= from <= store_count
+    and 0 <= to <= store_count
+    and message.blame().fits(store_count)
 }
 
 pub spec fn is_sent_by(message: Message, address: Int) -> Bool {
@@ -285,9 +314,11 @@ pub spec fn tells_every_store(
   from: Int,
   store_count: Int,
   is_patient: Bool,
+  blame: Blame,
 ) -> Bool {
   every to in 1..=store_count {
-    to == from or actions.has(:send(Message { kind, run, from, to, store_count, is_patient }))
+    to == from
+      or actions.has(:send(Message { kind, run, from, to, store_count, is_patient }.blaming(blame)))
   }
 }
 

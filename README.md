@@ -233,9 +233,12 @@ It's proved of the whole group that:
   restarted, some node had more timeouts for it than its patience, or it was canceled.
 - A store only says no if it has refused, given up or canceled the run itself, and has logged that.
   Unless it canceled, it has no promise in its log.
+- Once that record is confirmed, or read at a restart, the store has sent word to the coordinator
+  and each of its peers since its last restart, unless it has released the run.
 - A run's cause did happen. A node that's named as having refused, given up or canceled did just
-  that. The cause is `timed_out` only if the coordinator ran out of patience, and `restart` only if
-  it restarted. Several stores may say no, but the cause names one at most.
+  that, whoever brought the news. The cause is `timed_out` only if the coordinator ran out of
+  patience, and `restart` only if it restarted. Several stores may say no, but the cause names one
+  at most.
 - A yes vote or a commit decision is sent only once its record is on the sender's disk.
 - Once the coordinator has logged a run, no node releases it until the coordinator and all of the
   run's stores have carried out its outcome.
@@ -252,6 +255,9 @@ It's also proved of each call, in a group of any size, that:
 - A coordinator that cancels a run asks for no more votes. It tells each store to abandon the run as
   soon as `begun` is confirmed. A store that cancels tells the coordinator and its peers once its
   record is confirmed, and not before.
+- Until it restarts or releases the run, a store remembers the first refusal that an `abort` tells
+  it of. Each `abort` and `done` that it sends names that one, unless it has its own to name. A
+  coordinator that's gathering votes abandons the run at such a `done`, with that as the cause.
 - A timeout never moves a run that the store has voted yes on. Only a message ends its doubt.
 - At a patient timeout, a coordinator that's gathering votes asks just the stores whose yes it lacks
   and sets its timer, and a store that's staging only sets its timer. A patient question does

@@ -3,10 +3,12 @@
 part proofs/invariant
 
 import ./src/coordinator { Coordinator, fits_coordinator_log }
-import ./src/participant { Participant, Phase, Vote, fits_store_log, suits_a_store }
+import ./src/participant {
+  Participant, Phase, Vote, fits_store_log, suits_a_store, tells_of_refusal,
+}
 import ./src/protocol {
-  Action, Horizon, Message, MessageKind, Outcome, Record, RecordKind, Refusal, agrees_with_log,
-  has_record, is_sent_by, writes,
+  Action, Blame, Horizon, Message, MessageKind, Outcome, Record, RecordKind, Refusal,
+  agrees_with_log, has_record, is_sent_by, writes,
 }
 
 // ---- What's assumed of the machines and the network ----
@@ -135,15 +137,25 @@ fn Conduct.note(edit self, event: Event, run: Int, before: Phase, after: Phase) 
   }
 }
 
-pub data Store { node: Participant, machine: Machine, conduct: Conduct = Conduct {} }
+pub data Store {
+  node: Participant,
+  machine: Machine,
+  conduct: Conduct = Conduct {},
+  // The blame in each message about the claims' run that it has received.
+  heard: List<Blame> = [],
+}
 
 fn Store.step(edit self, event: Event, run: Int, facts: ProofOnly<Facts>) {
   proved require @is_sound(run, facts)
   proved require event is not :deliver(message) or is_honest(message, run, facts)
-  claim @extends(old self, run)
-  claim @is_sound(run, facts.with_news_from(self, run))
-  claim if (old self).is_attended(run) { @is_attended(run) }
-  claim if (old self).accepts_reports(run) { @accepts_reports(run) }
+  claim @extends(old self, run) by { cases event }
+  claim @is_sound(run, facts.with_news_from(self, run)) by { cases event }
+  claim if (old self).is_attended(run) { @is_attended(run) } by { cases event }
+  claim if (old self).accepts_reports(run) { @accepts_reports(run) } by { cases event }
+  claim if (old self).has_spoken_up(run) { @has_spoken_up(run) } by { cases event }
+  claim every blame in @heard {
+    (old @heard).has(blame) or event is :deliver(mail) and mail.run == run and mail.blame() == blame
+  }
 
   if event is :confirm(record) and not @machine.disk.has(record) { return }
 
@@ -164,7 +176,11 @@ fn Store.step(edit self, event: Event, run: Int, facts: ProofOnly<Facts>) {
       return
     }
     :confirm(record) => @node.written(record)
-    :deliver(message) => @node.receive(message)
+    :deliver(message) => {
+      actions = @node.receive(message)
+      if message.run == run { @heard.push(message.blame()) }
+      actions
+    }
     :restart(log, _) => {
       if not @machine.could_read(log) { return }
       started = Participant.start(@node.address, log)
@@ -175,25 +191,34 @@ fn Store.step(edit self, event: Event, run: Int, facts: ProofOnly<Facts>) {
     }
   }
 
+  spec earlier = @machine.recent
   @machine.note(actions)
   @conduct.note(event, run, before, @node.phase(run))
 
   // The invariant is much quicker to prove a part at a time.
   spec news = facts.with_news_from(self, run)
-  prove @machine.supports(@node.horizon)
-  prove @has_sound_phase(run, news)
-  prove @has_sound_log(run, news)
-  prove @node.phase(run) is :unknown | :released or @node.stores_in(run) == facts.store_count
-  prove @counts_timeouts(run, news)
-  prove @has_sound_refusal(run, news)
-  prove every record in @machine.disk { @may_write(record, run, news) }
+  prove @machine.supports(@node.horizon) by { cases event }
+  prove @has_sound_phase(run, news) by { cases event }
+  prove @has_sound_log(run, news) by { cases event }
+  prove @node.phase(run) is :unknown | :released or @node.stores_in(run) == facts.store_count by {
+    cases event
+  }
+
+  prove @counts_timeouts(run, news) by { cases event }
+  prove @has_sound_refusal(run, news) by { cases event }
+  prove every record in @machine.disk { @may_write(record, run, news) } by { cases event }
   prove every action in @machine.recent {
     action is not :write(record) or @may_write(record, run, news)
   }
 
-  prove @logs_true_details(run, news)
-  prove every action in @machine.history { @stays_in_run(action, run, news) }
-  prove every action in @machine.history { @backs(action, run) }
+  prove @logs_true_details(run, news) by { cases event }
+  prove every action in @machine.history { @stays_in_run(action, run, news) } by { cases event }
+  prove every action in @machine.history { @backs(action, run) } by { cases event }
+  prove @blames_fairly(run) by { cases event }
+  prove if (old self).has_spoken_up(run) { @has_spoken_up(run) } by {
+    stays_told(earlier, actions, run, @node.address, @node.stores_in(run), @node.refusal_in(run))
+    cases event
+  }
 }
 
 fn Hub.step(edit self, event: Event, run: Int, stores: [Store]) {
@@ -204,6 +229,10 @@ fn Hub.step(edit self, event: Event, run: Int, stores: [Store]) {
     or message.kind is not :no
     or message.run != run
     or @may_abandon(stores) and is_done_by(message.from, message.refusal, run, stores)
+  proved require event is not :deliver(message)
+    or message.blamed_for is :unstated
+    or message.run != run
+    or @may_abandon(stores) and is_true(message.blame(), run, stores)
 
   // Taking one kind of event at a time keeps these searches short.
   claim @is_sound(run, stores) by { cases event }
@@ -344,8 +373,10 @@ fn Group.new(store_count: Int, run: ProofOnly<Int>) -> Group {
           is_excused: false,
         })
         and not store.has_refused(run)
+        and store.heard.is_empty()
         and store.is_attended(run)
         and store.accepts_reports(run)
+        and store.has_spoken_up(run)
     }
 
     joined = Participant.start(at + 1, [])
@@ -446,15 +477,31 @@ pub fn live_through(store_count: Int, events: [(Int, Event)], run: Int) -> Group
     }
   }
 
+  // A store only blames a store that did just that, through however many peers the news came.
+  claim if succeeds {
+    every store in result.stores {
+      every action in store.machine.history {
+        action is not :send(message)
+          or message.run != run
+          or is_true(message.blame(), run, result.stores)
+      }
+    }
+  }
+
   // Once a store's own refusal is on its disk, it's waiting to be told of that, or it has told the
   // coordinator and its peers since it last restarted.
   claim if succeeds {
-    every store in result.stores {
+    every at, store in result.stores {
       not store.has_done(store.conduct.refusal, run)
         or store.machine.is_writing(:aborted, run)
         or store.node.phase(run) is :released
-        or store.node.tells(store.machine.recent, :no, run, 0)
-          and store.node.tells_peers(store.machine.recent, :abort, run)
+        or tells_of_refusal(
+          store.machine.recent,
+          run,
+          at + 1,
+          result.hub.stores_in(run),
+          store.conduct.refusal,
+        )
     }
   }
 
@@ -532,6 +579,10 @@ spec fn Hub.has_true_cause(self, run: Int, stores: [Store]) -> Bool {
   }
 }
 
+spec fn is_true(blame: Blame, run: Int, stores: [Store]) -> Bool {
+  blame.refusal is :unstated or is_done_by(blame.store, blame.refusal, run, stores)
+}
+
 spec fn is_done_by(address: Int, refusal: Refusal, run: Int, stores: [Store]) -> Bool {
   1 <= address <= stores.size and stores[address - 1].has_done(refusal, run)
 }
@@ -607,17 +658,20 @@ spec fn Store.has_readable_log(self, run: Int) -> Bool {
 }
 
 spec fn Group.keeps_going(self, run: Int) -> Bool {
-  @hub.is_attended(run)
-    and @hub.accepts_reports(run)
-    and every store in @stores { store.is_attended(run) and store.accepts_reports(run) }
+  @hub.is_attended(run) and @hub.accepts_reports(run) and every store in @stores {
+    store.is_attended(run) and store.accepts_reports(run) and store.has_spoken_up(run)
+  }
 }
 
-// Whatever the run is waiting for, the caller has been asked for it, or has a timer running. A
-// store that has refused it has said so.
+spec fn Store.has_spoken_up(self, run: Int) -> Bool {
+  opaque
+  @node.announces(run, @machine.recent)
+}
+
+// Whatever the run is waiting for, the caller has been asked for it, or has a timer running.
 spec fn Store.is_attended(self, run: Int) -> Bool {
   pending = @machine.pending
-  is_announced = @node.announces(run, @machine.recent)
-  @machine.is_releasing(@node.horizon) and is_announced and match @node.phase(run) {
+  @machine.is_releasing(@node.horizon) and match @node.phase(run) {
     :unknown | :released => true
     :preparing => pending.has(:prepare(run)) and pending.has(:set_timer(run))
     :promising => @machine.is_writing(:promised, run)

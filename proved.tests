@@ -124,6 +124,19 @@ test "in the model, a store's cancel may overtake its promise, and a crash may l
   expect group.hub.node.cause(7) == :canceled(1)
 }
 
+test "in the model, a cancel that's announced at a restart can reach the coordinator by a peer" {
+  aborted = Record { ..record(:aborted), refusal: :canceled }
+  var events = at(0, :begin(7, 0)) + write(0, :begun) + deliver(:prepare, 0, 1) + at(1, :cancel(7))
+  events += at(1, :save(aborted)) + at(1, :restart([aborted], 2))
+
+  blame = Blame { store: 1, refusal: :canceled }
+  abort = Message { kind: :abort, run: 7, from: 1, to: 2, store_count: 2 }.blaming(blame)
+  events += at(2, :deliver(abort)) + write(2, :aborted) + at(2, :apply(7))
+  events += at(0, :deliver(Message { ..abort, kind: :done, from: 2, to: 0 }))
+  group = live_through(2, events, 7)
+  expect group.stores[1].heard == [blame] and group.hub.node.cause(7) == :canceled(1)
+}
+
 test "in the model, only a restart since a run was begun counts against it" {
   restart = at(0, :restart([], 2))
   expect not live_through(2, restart + at(0, :begin(7, 1)), 7).hub.has_restarted

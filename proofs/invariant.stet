@@ -97,6 +97,7 @@ spec fn Store.is_sound(self, run: Int, facts: Facts) -> Bool {
     and @counts_timeouts(run, facts)
     and @has_sound_refusal(run, facts)
     and @logs_true_details(run, facts)
+    and @blames_fairly(run)
     and (@node.phase(run) is :unknown | :released or @node.stores_in(run) == facts.store_count)
     and (every record in @machine.disk { @may_write(record, run, facts) })
     and (every action in @machine.recent {
@@ -122,6 +123,33 @@ spec fn Store.has_sound_refusal(self, run: Int, facts: Facts) -> Bool {
     and (not @machine.may_have(:aborted, run)
       or facts.is_excused
         and (@conduct.refusal is :unstated | :canceled or not @machine.may_have(:promised, run)))
+}
+
+// The store only blames itself for what it did, and others for what it has heard.
+spec fn Store.blames_fairly(self, run: Int) -> Bool {
+  opaque
+  hearsay = @node.hearsay_in(run)
+  (hearsay.refusal is :unstated or @heard.has(hearsay)) and every action in @machine.history {
+    action is not :send(message)
+      or message.run != run
+      or message.blamed_for is :unstated
+      or @heard.has(message.blame())
+      or message.blamed_store == @node.address and @has_done(message.blamed_for, run)
+  }
+}
+
+proof fn stays_told(
+  earlier: [Action],
+  later: [Action],
+  run: Int,
+  from: Int,
+  store_count: Int,
+  refusal: Refusal,
+) {
+  claim if tells_of_refusal(earlier, run, from, store_count, refusal)
+      or tells_of_refusal(later, run, from, store_count, refusal) {
+    tells_of_refusal(earlier + later, run, from, store_count, refusal)
+  }
 }
 
 // So there's only one version of each of the run's records.
@@ -344,13 +372,15 @@ spec fn Hub.has_sound_view(self, run: Int, address: Int, store: Store) -> Bool {
 
 spec fn Hub.backs(self, action: Action, run: Int) -> Bool {
   match action {
-    :send(message) => is_sent_by(message, 0) and match message.kind {
-      :commit => message.run != run or @has_committed(run)
-      :abort => message.run != run or @has_abandoned(run)
-      :release => message.run <= @node.horizon.saved
-      :prepare => message.patience >= 0 and (message.run != run or message.patience == @patience)
-      :yes | :no | :ask | :done => false
-    }
+    :send(message) => is_sent_by(message, 0)
+      and message.blamed_for is :unstated
+      and match message.kind {
+        :commit => message.run != run or @has_committed(run)
+        :abort => message.run != run or @has_abandoned(run)
+        :release => message.run <= @node.horizon.saved
+        :prepare => message.patience >= 0 and (message.run != run or message.patience == @patience)
+        :yes | :no | :ask | :done => false
+      }
     :commit(posted) => posted != run or @machine.has(:committed, run)
     :abort(abandoned) => abandoned != run or @has_abandoned(run)
     else => true
@@ -381,6 +411,8 @@ spec fn Group.facts(self, run: Int) -> Facts {
 
 spec fn Group.is_sound(self, run: Int) -> Bool {
   @hub.is_sound(run, @stores) and every at, store in @stores {
-    store.node.address == at + 1 and store.is_sound(run, @facts(run))
+    store.node.address == at + 1
+      and store.is_sound(run, @facts(run))
+      and every blame in store.heard { is_true(blame, run, @stores) }
   }
 }

@@ -47,6 +47,9 @@ pub type Participant {
   }
   claim every entry in @runs.entries() { may_have_refusal(entry.value.phase, entry.value.refusal) }
   claim every entry in @runs.entries() { entry.value.hearsay.fits(entry.value.seat.store_count) }
+  claim every entry in @runs.entries() {
+    is_abandoning(entry.value.phase) or entry.value.hearsay == Blame {}
+  }
 
 // A store's node, and the first things to do for it.
 pub data StartedParticipant { node: Participant, actions: List<Action> }
@@ -129,7 +132,7 @@ export fn Participant.phase(self, run: Int) -> Phase {
 // vote is ignored.
 export fn Participant.vote(edit self, run: Int, vote: Vote) -> List<Action> fails Problem {
   claim if fails { identical(self, old self) }
-  claim @keeps_stores(old self)
+  claim @keeps_stores(old self) and @keeps_hearsay(old self)
   claim if succeeds {
     every action in result { @may_ask(action) }
   }
@@ -168,7 +171,7 @@ export fn Participant.vote(edit self, run: Int, vote: Vote) -> List<Action> fail
 // being abandoned is left as it is. The store can't cancel once its promise is confirmed.
 export fn Participant.cancel(edit self, run: Int) -> List<Action> fails Problem {
   claim if fails { identical(self, old self) }
-  claim @keeps_stores(old self)
+  claim @keeps_stores(old self) and @keeps_hearsay(old self)
   claim if succeeds {
     every action in result { @may_ask(action) }
   }
@@ -207,7 +210,7 @@ export fn Participant.cancel(edit self, run: Int) -> List<Action> fails Problem 
 // Reports that a `write` action's record is safely on disk.
 export fn Participant.written(edit self, record: Record) -> List<Action> fails Problem {
   claim if fails { identical(self, old self) }
-  claim @keeps_stores(old self)
+  claim @keeps_stores(old self) and @keeps_hearsay(old self)
   claim if succeeds {
     every action in result { @may_ask(action) }
   }
@@ -237,8 +240,7 @@ export fn Participant.written(edit self, record: Record) -> List<Action> fails P
   claim if succeeds {
     match (record.kind, (old self).phase(record.run)) {
       (:promised, :promising) => @tells(result, :yes, record.run, coordinator_address)
-      (:aborted, :refusing) => @tells(result, :no, record.run, coordinator_address)
-        and @tells_peers(result, :abort, record.run)
+      (:aborted, :refusing) => @announces(record.run, result)
       (:released, _) => @horizon.saved >= record.run and result.has(:release(@horizon.saved))
       // The release may have come too soon to delete this record.
       (:promised, :released) => record.run > @horizon.saved or result.has(:release(@horizon.saved))
@@ -271,6 +273,7 @@ export fn Participant.written(edit self, record: Record) -> List<Action> fails P
 export fn Participant.receive(edit self, message: Message) -> List<Action> fails Problem {
   claim if fails { identical(self, old self) }
   claim @keeps_stores(old self)
+  claim if succeeds { @notes_hearsay(old self, message) }
   claim if succeeds {
     every action in result { @may_ask(action) }
   }
@@ -308,7 +311,7 @@ export fn Participant.receive(edit self, message: Message) -> List<Action> fails
 // Reports that a `commit` or `abort` action has been carried out, and would survive a power cut.
 export fn Participant.applied(edit self, run: Int) -> List<Action> fails Problem {
   claim if fails { identical(self, old self) }
-  claim @keeps_stores(old self)
+  claim @keeps_stores(old self) and @keeps_hearsay(old self)
   claim if succeeds {
     every action in result { @may_ask(action) }
   }
@@ -338,7 +341,7 @@ export fn Participant.applied(edit self, run: Int) -> List<Action> fails Problem
 // outcome.
 export fn Participant.timeout(edit self, run: Int) -> List<Action> fails Problem {
   claim if fails { identical(self, old self) }
-  claim @keeps_stores(old self)
+  claim @keeps_stores(old self) and @keeps_hearsay(old self)
   claim if succeeds {
     every action in result { @may_ask(action) }
   }
@@ -574,11 +577,13 @@ fn Participant.enter(
   proved require run > @horizon.closed and is_open(phase) and seat.address == @address
   proved require not is_open(@phase(run)) or @stores_in(run) == seat.store_count
   proved require may_have_refusal(phase, @refusal_in(run))
+  proved require is_abandoning(phase) or @hearsay_in(run) == Blame {}
   claim @differs_only_in(old self, run) and @phase(run) == phase and result == old actions
   claim @stores_in(run) == seat.store_count
   claim every any_run: Int {
     @patience_in(any_run) == (old self).patience_in(any_run)
       and @refusal_in(any_run) == (old self).refusal_in(any_run)
+      and @hearsay_in(any_run) == (old self).hearsay_in(any_run)
   }
 
   if edit @runs.get(run) is some(progress) {
@@ -621,6 +626,10 @@ fn tell_coordinator(seat: Seat, kind: MessageKind, run: Int) -> Action {
 
 spec fn is_open(phase: Phase) -> Bool { phase is not (:unknown | :released) }
 
+spec fn is_abandoning(phase: Phase) -> Bool {
+  phase is :refusing | :saving(:abort) | :applying(:abort) | :finished(:abort)
+}
+
 // An open run's stores are 1 to this. It's 0 for any other run.
 pub spec fn Participant.stores_in(self, run: Int) -> Int {
   progress = @runs.get(run) else return 0
@@ -647,6 +656,7 @@ pub spec fn Participant.hearsay_in(self, run: Int) -> Blame {
 
 // Whom this kind of message from the store has to blame.
 pub spec fn Participant.blame_in(self, kind: MessageKind, run: Int) -> Blame {
+  opaque
   if kind is not (:commit | :abort | :done) { return Blame {} }
 
   refusal = @refusal_in(run)
@@ -681,10 +691,25 @@ pub spec fn Participant.notes_refusals(self, before: Participant, refusal: Refus
   }
 }
 
+pub spec fn Participant.keeps_hearsay(self, before: Participant) -> Bool {
+  opaque
+  every run: Int { @hearsay_in(run) == before.hearsay_in(run) }
+}
+
+// Until its release, a run has the first blame that any `abort` has brought.
+pub spec fn Participant.notes_hearsay(self, before: Participant, message: Message) -> Bool {
+  opaque
+  every run: Int {
+    known = before.hearsay_in(run)
+    is_news = run == message.run and message.kind is :abort and known.refusal is :unstated
+    @phase(run) is :released or @hearsay_in(run) == if is_news { message.blame() } else { known }
+  }
+}
+
 // A run that's in doubt has all the patience that its promise gives it, and an abandoned one has
-// the refusal that was logged.
+// the refusal that was logged. No other store is blamed.
 pub spec fn Participant.recalls(self, log: [Record], run: Int) -> Bool {
-  match @phase(run) {
+  @hearsay_in(run) == Blame {} and match @phase(run) {
     :in_doubt => any record in log {
       record.kind is :promised and record.run == run and @patience_in(run).is_fresh(record.patience)
     }
@@ -731,10 +756,6 @@ pub spec fn Participant.tells(
   store_count = @stores_in(run)
   message = Message { kind, refusal, run, from: @address, to, store_count }
   actions.has(:send(message.blaming(@blame_in(kind, run))))
-}
-
-pub spec fn Participant.tells_peers(self, actions: [Action], kind: MessageKind, run: Int) -> Bool {
-  tells_every_store(actions, kind, run, @address, @stores_in(run), false, @blame_in(kind, run))
 }
 
 // The actions ask the coordinator and the run's other stores for its outcome.
@@ -847,9 +868,26 @@ pub spec fn Participant.follows_up(self, before: Participant, run: Int, actions:
 
 // If the store has logged its own refusal, the actions tell all of the run's other nodes.
 pub spec fn Participant.announces(self, run: Int, actions: [Action]) -> Bool {
+  opaque
   @refusal_in(run) is :unstated
     or @phase(run) is :refusing
-    or @tells(actions, :no, run, coordinator_address) and @tells_peers(actions, :abort, run)
+    or tells_of_refusal(actions, run, @address, @stores_in(run), @refusal_in(run))
+}
+
+// The actions send this store's `no` to the coordinator, and an `abort` that blames it to each
+// peer.
+pub spec fn tells_of_refusal(
+  actions: [Action],
+  run: Int,
+  from: Int,
+  store_count: Int,
+  refusal: Refusal,
+) -> Bool {
+  opaque
+  no = Message { kind: :no, refusal, run, from, to: coordinator_address, store_count }
+  blame = Blame { store: from, refusal }
+  actions.has(:send(no))
+    and tells_every_store(actions, :abort, run, from, store_count, false, blame)
 }
 
 // The run is pursued. Its other nodes are asked for its outcome if it's in doubt, and are told if

@@ -97,6 +97,19 @@ expect "the stores finish without a coordinator that's lost after some timeouts"
   "$(attempt d 6 --patience 2 --miss tax 2 --lose-coordinator) $(echo d/*/6.*)" \
   "0 d/payslip/6.posted d/pension/6.posted d/tax/6.posted"
 
+expect "a crash leaves run 1 half posted" "$(attempt data 1 --crash-after 30) $(echo data/*/1.p*)" \
+  "3 data/coordinator/1.posted data/payslip/1.posted"
+mkdir empty
+for folder in dta 7 empty; do
+  before=$(find . | LC_ALL=C sort)
+  expect "a recovery of $folder is an error" "$(attempt $folder | cut -d : -f 1)" "1 $folder"
+  expect "it creates nothing" "$(find . | LC_ALL=C sort)" "$before"
+done
+
+expect "the right folder is recovered" "$(attempt data) $(echo data/*/1.*)" \
+  "0 $(echo $(printf 'data/%s/1.posted ' coordinator payslip pension tax))"
+expect "naming a run creates its folder" "$(attempt fresh 7) $(files fresh)" "0 $posted"
+
 # These are the folders that a crash left before records had a number of stores.
 mkdir -p begun/coordinator/log
 touch begun/coordinator/log/1.begun

@@ -99,16 +99,50 @@ expect "the stores finish without a coordinator that's lost after some timeouts"
 
 expect "a crash leaves run 1 half posted" "$(attempt data 1 --crash-after 30) $(echo data/*/1.p*)" \
   "3 data/coordinator/1.posted data/payslip/1.posted"
-mkdir empty
-for folder in dta 7 empty; do
+
+# The arguments are a path that has no node's folder in it, and any options.
+expect_no_recovery() {
   before=$(find . | LC_ALL=C sort)
-  expect "a recovery of $folder is an error" "$(attempt $folder | cut -d : -f 1)" "1 $folder"
+  expect "a recovery of $* is an error" "$(attempt "$@" | cut -d : -f 1)" "1 $1"
   expect "it creates nothing" "$(find . | LC_ALL=C sort)" "$before"
-done
+}
+
+mkdir empty
+for folder in dta 7 empty; do expect_no_recovery $folder; done
 
 expect "the right folder is recovered" "$(attempt data) $(echo data/*/1.*)" \
   "0 $(echo $(printf 'data/%s/1.posted ' coordinator payslip pension tax))"
 expect "naming a run creates its folder" "$(attempt fresh 7) $(files fresh)" "0 $posted"
+
+# A recovery goes ahead just when some node's folder is there, whatever else has a node's name.
+for coordinator in : touch mkdir; do
+  for payslip in : "ln -s nowhere" mkdir; do
+    for tax in : touch mkdir; do
+      for pension in : "ln -s ../empty" mkdir; do
+        rm -rf drawn empty
+        mkdir -p drawn/log empty
+        (cd drawn && $coordinator coordinator && $payslip payslip && $tax tax && $pension pension)
+        if [ -d drawn/coordinator ] || [ -d drawn/payslip ] || [ -d drawn/tax ] ||
+          [ -d drawn/pension ]; then
+          case "$coordinator $payslip $tax" in *touch* | *nowhere*) status=1 ;; *) status=0 ;; esac
+          expect "a recovery of $(echo drawn/*)" "$(attempt drawn | cut -d ' ' -f 1)" $status
+          expect "it goes ahead" "$(echo drawn/lock*)" drawn/lock
+        else
+          expect_no_recovery drawn
+        fi
+      done
+    done
+  done
+done
+
+ln -s nowhere dangling
+for path in . data/.. data/tax data/tax/log data/lock data/data no/data dangling; do
+  expect_no_recovery $path
+done
+
+for options in "--crash-after 1" "--patience 2" "--refuse tax" "--miss tax 1" --lose-coordinator; do
+  expect_no_recovery dta $options
+done
 
 # These are the folders that a crash left before records had a number of stores.
 mkdir -p begun/coordinator/log

@@ -29,6 +29,8 @@ store's vote.
 [hosts/c/payroll.c](hosts/c/payroll.c) is the caller to start from, and out/twophase.h describes
 each call. That caller locks its folder, so a second process on the same one stops with an error.
 It also stops if a node's log has lost a run that another has released, as an old backup would have.
+Only naming a run creates the folder. A recovery of one that's missing, or that has no node's folder
+in it, is an error and creates nothing.
 
 | Exit status | Meaning |
 |-|-|

@@ -356,6 +356,23 @@ static void start_nodes(int root) {
   }
 }
 
+// A recovery of a mistyped folder would find nothing to do, and would look like a success.
+static void check_has_a_node(const char *folder) {
+  int root = open(folder, O_RDONLY | O_DIRECTORY);
+  check(root >= 0, folder);
+
+  bool has_a_node = false;
+  for (int address = 0; address < NODE_COUNT; address++) {
+    struct stat status;
+    has_a_node |= fstatat(root, node_names[address], &status, 0) == 0 && S_ISDIR(status.st_mode);
+  }
+
+  close(root);
+  if (has_a_node) return;
+  fprintf(stderr, "%s: there's no node's folder in it, so nothing was recovered\n", folder);
+  exit(STATUS_ERROR);
+}
+
 // ---- The command line ----
 
 static void print_cause(twophase_Cause cause) {
@@ -435,6 +452,8 @@ int main(int argc, char **argv) {
       stop_with_usage();
     }
   }
+
+  if (named_run == 0) check_has_a_node(argv[1]);
 
   // Two processes on one log would be two nodes with one address.
   int root = open_folder(AT_FDCWD, argv[1]);

@@ -216,6 +216,23 @@ static bool is_posted_anywhere(void) {
   return false;
 }
 
+static bool has_node_folder(void) {
+  for (int address = 0; address < NODE_COUNT; address++) {
+    if (exists(node_folder(address).text)) return true;
+  }
+
+  return false;
+}
+
+// The fault came before any node had a folder, so there's no recovery, and run 7 starts afresh.
+static void expect_fresh_start(void) {
+  int status = wait_for(start_payroll((Fault){NO_FAULT, 0}, NULL, NULL));
+  bool is_refused = status == 1 && strncmp(last_errors(), "disk/data: ", 11) == 0;
+  expect(is_refused && !has_node_folder(), "there's nothing to recover", last_errors());
+  run_to_end("7", NULL);
+  expect_ending(POSTED, false);
+}
+
 // ---- The tests ----
 
 // Stops the program at each sync in turn, so that the next process finds work that isn't synced.
@@ -228,6 +245,11 @@ static void test_stopping(FaultKind kind, char *refuser) {
       expect(at > 30, "the program syncs as it goes", "");
       expect_ending(refuser ? ABANDONED : POSTED, false);
       return;
+    }
+
+    if (!has_node_folder()) {
+      expect_fresh_start();
+      continue;
     }
 
     Ending ending = ending_on_disk();
@@ -253,6 +275,11 @@ static void test_power_cuts(int loss_percent, char *refuser, bool follows_run_6)
     Ending ending = ending_on_disk();
     expect(!was_posted || ending == POSTED, "a run that was posted anywhere stays posted", "");
     expect(was_cut_short || ending == (refuser ? ABANDONED : POSTED), "a finished run is kept", "");
+    if (!has_node_folder()) {
+      expect(!follows_run_6, "run 6 is kept", "");
+      expect_fresh_start();
+      continue;
+    }
 
     run_into((Fault){KILL, 1 + rand() % 50}, NULL, NULL);
     cut_power("disk", loss_percent);

@@ -47,6 +47,8 @@ data Machine {
   is_stopped: Bool = false,
   // Until its next restart, its messages are those of the library from before they had a blame.
   is_older: Bool = false,
+  // It's gone for good, and no new store has its address yet. Only the checks can read its disk.
+  is_lost: Bool = false,
 }
 
 // An action that hasn't been carried out yet. A `send` stands for a message on its way.
@@ -88,6 +90,8 @@ data Group {
   causes: Map<Int, Cause> = Map(),
   // The messages that stores have sent while they knew who had refused the run.
   news: Set<Message> = Set(),
+  // The outcome of each run that staff have to repair, by the lost store and the run.
+  repairs: Map<(Int, Int), Outcome> = Map(),
 }
 
 fn start_node(address: Int, store_count: Int, log: [Record]) -> (Node, List<Action>) {
@@ -1242,4 +1246,79 @@ test "the news of a refusal reaches the coordinator by any route" (seed: u64) {
   group.work_losing(message => message.to != 0)
   expect group.coordinator().cause(1) == cause
   group.expect_ending(:abort)
+}
+
+// ---- When a store is lost for good ----
+
+fn Group.lose(edit self, store: Int) {
+  @chores.retain(chore => chore.address != store or chore.action is :send(_))
+  @machines[store].is_stopped = true
+  @machines[store].is_lost = true
+}
+
+// Takes README.md's steps to write off a lost store, as far as they go without waiting. It has
+// none.
+fn Group.write_off(edit self, _store: Int) {}
+
+// Takes its steps to put a new store in, which are those for adding one.
+fn Group.replace(edit self, store: Int) {
+  @machines[store].disk = []
+  @machines[store].is_lost = false
+  @crash(store)
+}
+
+test "a lost store that missed a commit is written off, and later runs are released" {
+  var group = three_stores(0, 0)
+  group.work_losing(message => message.kind is :commit and message.to == 3)
+  group.lose(3)
+  group.restart_with(2)
+  for run in 2..=1001 {
+    group.begin_run(run)
+    group.work_skipping(chore => chore.action is :set_timer(_))
+  }
+
+  for address in 0..=2 { expect group.machines[address].disk.size == 2002 }
+
+  group.write_off(3)
+  while group.work() {}
+  for address in 0..=2 { expect group.machines[address].disk.size == 1 }
+  expect group.repairs == Map.of_pairs([((3, 1), Outcome.commit)])
+
+  group.replace(3)
+  group.restart_with(3)
+  for message in group.sent.filter(sent => sent.to == 3) { group.deliver(message) }
+  while group.work() {}
+  expect group.machines[3].asked.is_empty() and group.machines[3].node.open_runs() == []
+
+  group.begin_run(1002)
+  while group.work() {}
+  expect group.outcomes.get(1002) == :commit
+  group.expect_all_released()
+}
+
+test "a write-off that a crash cuts short can be done again" (seed: u64) {
+  var group = three_stores(seed, 0)
+  group.work_losing(message => message.kind is :commit and message.to != 2)
+  group.lose(1)
+  group.begin_run(2, 359)
+  while group.work() {}
+  expect group.coordinator().waiting_for(2) == [1]
+
+  group.write_off(1)
+  for _ in 0..group.rng.below(30) { _ = group.work() }
+  group.crash(0)
+  group.write_off(1)
+  while group.work() {}
+  for address in [0, 2, 3] {
+    expect group.machines[address].finished == Set.of([1, 2])
+    expect group.machines[address].node.open_runs() == []
+  }
+
+  expect group.repairs == Map.of_pairs([((1, 1), Outcome.commit), ((1, 2), :abort)])
+
+  group.replace(1)
+  group.begin_run(3)
+  while group.work() {}
+  expect group.outcomes == Map.of_pairs([(1, Outcome.commit), (2, :abort), (3, :commit)])
+  group.expect_all_released()
 }

@@ -63,6 +63,8 @@ data Group {
   refusal_chance: F64 = 0.0,
   // The chance at each step that somebody tries to cancel a run.
   cancel_chance: F64 = 0.0,
+  // The chance at each step that a store is lost for good.
+  loss_chance: F64 = 0.0,
   // `begin` gives each run a patience of up to this.
   most_patience: Int = 0,
   machines: List<Machine> = [],
@@ -357,6 +359,8 @@ fn Group.carry_out(edit self, at: Int) {
 
 // Cuts a machine's power and restarts it. Each of its writes and deletions may be half done.
 fn Group.crash(edit self, address: Int) {
+  if @machines[address].is_lost { return }
+
   for chore in copy @chores {
     if chore.address != address { continue }
     if chore.action is :write(record) and @rng.chance(0.5) { @save(address, record) }
@@ -453,7 +457,7 @@ fn Group.endure_faults(edit self, fault_chance: F64) {
   var echoes = List<Chore>()
   for _ in 0..max(300, 100 * (@most_stores else @store_count)) {
     if @chores.all(chore => chore.action is :set_timer(_)) or @rng.chance(0.02) {
-      if @logged_runs.size < 12 { @begin() }
+      if @logged_runs.size < 12 and @lost_stores().all(lost => lost > @store_count) { @begin() }
     }
 
     for chore in @chores {
@@ -462,6 +466,7 @@ fn Group.endure_faults(edit self, fault_chance: F64) {
 
     if @most_stores is some(most) { @change_stores(most) }
     if @cancel_chance > 0.0 and @rng.chance(@cancel_chance) { @try_to_cancel() }
+    if @loss_chance > 0.0 { @lose_stores() }
     if not @rng.chance(fault_chance) {
       _ = @work()
       continue
@@ -486,6 +491,7 @@ fn Group.endure_faults(edit self, fault_chance: F64) {
   }
 
   @start_needed_stores()
+  @replace_lost_stores()
   @settle()
   @expect_all_released()
 
@@ -1265,6 +1271,62 @@ fn Group.replace(edit self, store: Int) {
   @machines[store].disk = []
   @machines[store].is_lost = false
   @crash(store)
+}
+
+fn Group.lost_stores(self) -> List<Int> {
+  var stores = List<Int>()
+  for address, machine in @machines {
+    if machine.is_lost { stores.push(address) }
+  }
+
+  stores
+}
+
+// The runs in the coordinator's log that have this store.
+fn Group.begun_with(self, store: Int) -> List<Record> {
+  @machines[0].disk.filter(record => record.kind is :begun and record.store_count >= store)
+}
+
+// The coordinator has no run with this store in its log, and none on its way there.
+fn Group.is_written_off(self, store: Int) -> Bool {
+  @begun_with(store).is_empty() and not @chores.any(chore => {
+    chore.action is :write(record) and record.kind is :begun and record.store_count >= store
+  })
+}
+
+// Now and then, loses a store. Each one is written off and replaced some time later.
+fn Group.lose_stores(edit self) {
+  if @rng.chance(@loss_chance) { @lose(1 + @rng.below(@machines.size - 1)) }
+  for store in @lost_stores() {
+    if @rng.chance(0.2) { @write_off(store) }
+    if @rng.chance(0.2) and @is_written_off(store) { @replace(store) }
+  }
+}
+
+fn Group.replace_lost_stores(edit self) {
+  for _ in 0..10_000 {
+    for store in @lost_stores() {
+      @write_off(store)
+      if @is_written_off(store) { @replace(store) }
+    }
+
+    if @lost_stores().is_empty() { return }
+    if not @work() and not @chores.is_empty() { @carry_out(0) }
+  }
+
+  panic("a lost store was never written off")
+}
+
+test "the rules hold while any stores are lost, written off and replaced" (seed: u64) {
+  var group = Group { ..Group.new(seed, each(1, 3)), loss_chance: 0.02, most_patience: 3 }
+  if each(false, true) {
+    (group.most_stores, group.refusal_chance, group.cancel_chance) = (4, 0.05, 0.05)
+  }
+
+  group.endure_faults(each(0.05, 0.3))
+  for (store, run), outcome in group.repairs {
+    expect group.outcomes.get(run) == outcome and store <= group.stores_in(run)
+  }
 }
 
 test "a lost store that missed a commit is written off, and later runs are released" {

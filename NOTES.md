@@ -12,7 +12,8 @@ patience is.
 4. A store that voted yes never gives up merely because time has passed.
 5. No record is released while anybody could still need it.
 6. Once the crashes and lost messages stop, every run ends at each of its own stores, and its
-   records go. Its release waits for all of those stores, and for no other.
+   records go. Its release waits for all of those stores, and for no other. At a store that's
+   written off, a run ends when it's listed for staff to repair.
 7. A run's own stores are 1 to the number that the coordinator had when it began the run, through
    every restart of any node. Only they vote on it, are asked about it, or are told its outcome.
 8. A run with a patience p above 0 is abandoned only if a store's program votes no, the coordinator
@@ -23,6 +24,8 @@ patience is.
     `aborted` record is confirmed.
 11. If no message is lost and the coordinator stays up, a cancel on a store's disk abandons the run
     everywhere with no timeout, however that store restarts.
+12. Writing off a store never makes two stores reach opposite outcomes, or posts a run that it
+    hadn't promised.
 
 ## Other rules that a user would notice
 - A run goes to every one of its stores, and one with nothing to post votes yes.
@@ -72,7 +75,8 @@ patience is.
 - A record or a message that gives an open run another number of stores is refused, as a
   `contradiction`. A store won't start from a log with an open run that it isn't in.
 - A store refuses a `prepare`, or an open run's record, whose patience is negative.
-- A log goes with its address, and a retired store is stopped by README.md's steps.
+- A log goes with its address, and a retired store is stopped by README.md's steps. A lost one is
+  written off and replaced by its steps too, which cancel any of its runs that still lack a vote.
 - The library doesn't remember a released run's outcome. The coordinator's caller has to record it.
 - The coordinator refuses a message about a run that it has no record of, and doesn't answer
   "abort", so that a lost log gets noticed while a store has an open run. Messages about released

@@ -101,7 +101,9 @@ The guarantees depend on your program doing its part:
   files as well as their folder. Don't report on actions from before the restart.
 - Make `prepare`, `commit` and `abort` safe to repeat. Finish or cancel a run's `prepare` before you
   report its `abort` as applied.
-- Keep a retired store's log for whichever store has its address next.
+- Keep a retired store's log for whichever store has its address next. If a store's log is lost,
+  [write the store off](#writing-off-and-replacing-a-lost-store). That's the only time to make up a
+  message or a log.
 - Use each node from one thread at a time.
 
 ## Canceling a run
@@ -167,7 +169,49 @@ To retire the highest store:
 4. Keep its log, which is down to one `released` record.
 
 To bring it back, add it with that log. Give the log to a different store too, if one takes over the
-address. With an empty log, it would take a late message to the old store for a new run.
+address. With an empty log, it would take a late message to the old store for a new run. If that log
+is lost, take the steps below.
+
+## Writing off and replacing a lost store
+
+A store that has lost its log holds back the release of its open runs, and of all later ones. Don't
+start it with an empty log or an old copy, since it could tell a peer to abandon a run that's posted
+elsewhere. These steps are for a store at any address.
+
+To write it off:
+1. Make sure that it can never run again, and start nothing at its address. Begin no more runs that
+   have it. If it's the highest store, you can restart the coordinator with a lower number and carry
+   on. Otherwise payroll has to wait for the new store.
+2. Let the coordinator's `begun` records be confirmed. *Its runs* are those that have one in the
+   coordinator's log, with a `store_count` of at least the lost store's address.
+3. Call the coordinator's `cancel` for each of its runs. `too_late` and `not_open` are fine. Wait
+   until the `stage` of each is `decided` or `released`.
+4. Each of its runs whose `waiting_for` has the lost store needs repair. Add it to a list on disk,
+   with the outcome that its `stage` gives, where `commit` means posted and `abort` abandoned. Sync
+   the list, since the coordinator forgets an outcome once it's released.
+5. For each of those runs, give the coordinator's `receive` a `done` in the lost store's name, and
+   carry out the actions. The run then counts as done at that store.
+
+       twophase_Message done = {.kind = twophase_MessageKind_done, .run = begun.run,
+                                .from = lost_address, .to = 0, .store_count = begun.store_count};
+
+6. Wait until its runs are released, and their `begun` records are gone from the coordinator's log.
+   That needs their other stores, and those of earlier runs, to be running. If several stores are
+   lost, take steps 1 to 5 for each before you wait.
+7. Mark the list as complete, and sync it.
+
+After a crash, keep the list and start again at step 1, unless the list is complete. A run's outcome
+never changes, but the list may gain runs, since a restart forgets who had said `done`.
+
+Once the list is complete, put a new store in. These steps are safe to repeat too:
+1. Restore the store's data, but not its log. Have staff repair each run on the list: a posted one
+   has to be in the data exactly once, and an abandoned one not at all. Look first, since the old
+   store may have got that far. It had finished all of its other runs, so check any that are later
+   than your backup against the outcomes that your coordinator has recorded.
+2. Unless the new store has a log by now, give it one with just a copy of the coordinator's highest
+   `released` record, if there is one, and sync that. So it ignores late messages to the old store.
+3. Start it. If you lowered the coordinator's number, restart that with the higher one. Runs can
+   now be begun again.
 
 ## Carrying over an older log
 
@@ -302,8 +346,9 @@ Which problem a refused call gives is only tested too.
 The tests simulate groups of up to five stores under random faults, with several runs at once, both
 with a fixed number and while stores are added, retired, stopped and brought back, and with and
 without patience and cancels. In a group of six, each store in turn is the only one to hear a
-decision, or misses a run altogether. The steps above for retiring a store and for carrying over a
-log are only tested too. No test runs the older library itself: its records and its `no` are written
+decision, or misses a run altogether. Others lose any of their stores for good at any moment, which
+are then written off and replaced. The steps above for that, for retiring a store and for carrying
+over a log are only tested too. No test runs the older library itself: its records and its `no` are written
 out by hand.
 
 The C interface is only tested. The built library is tried with a million open runs, and with

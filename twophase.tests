@@ -49,6 +49,8 @@ data Machine {
   is_older: Bool = false,
   // It's gone for good, and no new store has its address yet. Only the checks can read its disk.
   is_lost: Bool = false,
+  // If it has replaced a lost store, this is the run in the `released` record that it began with.
+  first_release: Int? = none,
 }
 
 // An action that hasn't been carried out yet. A `send` stands for a message on its way.
@@ -182,6 +184,7 @@ fn Group.accept(edit self, address: Int, actions: [Action]) {
 fn Group.expect_own_stores(self, address: Int, action: Action) {
   match action {
     :send(Message { kind: :release, run, to, .. }) => expect @runs_of(to).any(own => own <= run)
+    :release(run) if run == @machines[address].first_release => {}
     :send(Message { run, to, .. }) => expect max(address, to) <= @stores_in(run)
     :write(Record { run, .. })
       | :prepare(run)
@@ -440,10 +443,8 @@ fn Group.only_run(self) -> Int {
 fn Group.expect_all_released(self) {
   for address, machine in @machines {
     runs = @runs_of(address)
-    left: List<(RecordKind, Int)> = match runs.max() {
-      some(run) => [(:released, run)]
-      none => []
-    }
+    last = max(runs.max() else 0, machine.first_release else 0)
+    left: List<(RecordKind, Int)> = if last == 0 { [] } else { [(:released, last)] }
 
     expect machine.finished == Set.of(runs)
     expect machine.disk.map(record => (record.kind, record.run)) == left
@@ -1262,13 +1263,30 @@ fn Group.lose(edit self, store: Int) {
   @machines[store].is_lost = true
 }
 
-// Takes README.md's steps to write off a lost store, as far as they go without waiting. It has
-// none.
-fn Group.write_off(edit self, _store: Int) {}
+// Takes README.md's steps to write off a lost store, as far as they go without waiting.
+fn Group.write_off(edit self, store: Int) {
+  for Record { run, store_count, .. } in @begun_with(store) {
+    _ = @cancel(0, run) catch problem { expect problem is :too_late | :not_open }
+    :decided(outcome) = @coordinator().stage(run) else continue
+    if not @coordinator().waiting_for(run).has(store) { continue }
 
-// Takes its steps to put a new store in, which are those for adding one.
+    expect @repairs.get_or_insert((store, run), outcome) == outcome
+    expect outcome is :abort or @has_logged(store, :promised, run)
+    @machines[store].finished.add(run)
+    @report(0, :received(Message { kind: :done, run, from: store, to: 0, store_count }))
+  }
+}
+
+// Takes its steps to put a new store in.
 fn Group.replace(edit self, store: Int) {
+  expect @is_written_off(store)
   @machines[store].disk = []
+  releases = @machines[0].disk.filter(record => record.kind is :released)
+  if releases.max_by(record => record.run) is some(highest) {
+    @machines[store].disk.push(highest)
+    @machines[store].first_release = highest.run
+  }
+
   @machines[store].is_lost = false
   @crash(store)
 }

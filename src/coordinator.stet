@@ -328,7 +328,8 @@ export fn Coordinator.written(edit self, record: Record) -> List<Action> fails P
   }
 }
 
-// Reports that a message has arrived from a store.
+// Reports that a message has arrived from a store. To write off a store that's lost for good, the
+// caller says `done` in its name, by README.md's steps.
 export fn Coordinator.receive(edit self, message: Message) -> List<Action> fails Problem {
   claim if fails { identical(self, old self) }
   claim @highest_run() == (old self).highest_run() and @keeps_stores(old self)

@@ -264,6 +264,11 @@ messages. The coordinator may have any number of stores at each start, and a run
 those that it had at `begin`. A run may have any patience. The proof assumes the duties above, and
 that every node has this library.
 
+Any store may also be written off for any decided run, and be replaced once the coordinator's latest
+confirmed `released` record covers all of its runs. The rules below count the old store and the new
+as one, and count a run that's listed for repair as carried out there, with the listed outcome. So
+they say that a write-off never splits a run, or posts one that the lost store hadn't promised.
+
 A node that restarts forgets any run that it has no record of, along with any cancel of it there. A
 store may then be asked to vote afresh. At the coordinator, the run's number can be begun again, and
 the rules below count that as a new run.
@@ -347,8 +352,8 @@ The tests simulate groups of up to five stores under random faults, with several
 with a fixed number and while stores are added, retired, stopped and brought back, and with and
 without patience and cancels. In a group of six, each store in turn is the only one to hear a
 decision, or misses a run altogether. Others lose any of their stores for good at any moment, which
-are then written off and replaced. The steps above for that, for retiring a store and for carrying
-over a log are only tested too. No test runs the older library itself: its records and its `no` are written
+are then written off and replaced. That a write-off gets to its end and lists the right runs is only
+tested, and so are the steps above for retiring a store and for carrying over a log. No test runs the older library itself: its records and its `no` are written
 out by hand.
 
 The C interface is only tested. The built library is tried with a million open runs, and with

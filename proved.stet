@@ -32,6 +32,11 @@ pub type Event =
   // The node loses its memory and its unsaved writes, and starts again from this log. The
   // coordinator is given this number of stores.
   | restart(List<Record>, Int)
+  // This store's run is listed for repair, and the coordinator is given a `done` in its name. The
+  // store needn't be down, so this covers whatever it did before it was lost.
+  | write_off(Int)
+  // A new store takes this one's address, with only this `released` record in its log.
+  | replace(Record)
 
 fn Event.reports_on(self, action: Action) -> Bool {
   match self {
@@ -40,6 +45,7 @@ fn Event.reports_on(self, action: Action) -> Bool {
     :time_out(run) => action == :set_timer(run)
     :confirm(record) => action == :write(record)
     :begin(..) | :cancel(_) | :save(_) | :deliver(_) | :restart(..) => false
+    :write_off(_) | :replace(_) => false
   }
 }
 
@@ -52,7 +58,7 @@ pub data Machine {
   pending: List<Action> = [],
   // Every record that has ever reached the disk, including those that were deleted.
   disk: List<Record> = [],
-  // The runs whose outcomes have been carried out.
+  // The runs whose outcomes have been carried out, or listed for repair.
   applied: List<Int> = [],
 }
 
@@ -160,9 +166,15 @@ fn Store.step(edit self, event: Event, run: Int, facts: ProofOnly<Facts>) {
   if event is :confirm(record) and not @machine.disk.has(record) { return }
 
   @machine.tick_off(event)
+
+  // A record has only one version, so its confirmation leaves no other write of it pending.
+  prove if event is :confirm(record) and record.run == run and record.kind is not :released {
+    not (old self).accepts_reports(run) or not @machine.is_writing(record.kind, run)
+  }
+
   before = @node.phase(run)
   actions = match event {
-    :begin(..) => return
+    :begin(..) | :write_off(_) | :replace(_) => return
     :vote(voted, vote) => @node.vote(voted, vote)
     :cancel(canceled) => @node.cancel(canceled)
     :apply(finished) => {
@@ -198,6 +210,7 @@ fn Store.step(edit self, event: Event, run: Int, facts: ProofOnly<Facts>) {
   // The invariant is much quicker to prove a part at a time.
   spec news = facts.with_news_from(self, run)
   prove @machine.supports(@node.horizon) by { cases event }
+  prove @node.horizon.closed <= facts.released_through by { cases event }
   prove @has_sound_phase(run, news) by { cases event }
   prove @has_sound_log(run, news) by { cases event }
   prove @node.phase(run) is :unknown | :released or @node.stores_in(run) == facts.store_count by {
@@ -206,7 +219,7 @@ fn Store.step(edit self, event: Event, run: Int, facts: ProofOnly<Facts>) {
 
   prove @counts_timeouts(run, news) by { cases event }
   prove @has_sound_refusal(run, news) by { cases event }
-  prove every record in @machine.disk { @may_write(record, run, news) } by { cases event }
+  prove every record in @machine.disk { @may_hold(record, run, news) } by { cases event }
   prove every action in @machine.recent {
     action is not :write(record) or @may_write(record, run, news)
   }
@@ -214,11 +227,40 @@ fn Store.step(edit self, event: Event, run: Int, facts: ProofOnly<Facts>) {
   prove @logs_true_details(run, news) by { cases event }
   prove every action in @machine.history { @stays_in_run(action, run, news) } by { cases event }
   prove every action in @machine.history { @backs(action, run) } by { cases event }
-  prove @blames_fairly(run) by { cases event }
+  prove @extends(old self, run) by { cases event }
+  prove every action in @machine.history { @has_grounds_for(action, run, news) } by { cases event }
+  prove every action in actions { @node.may_ask(action) } by { cases event }
+  prove if (old self).is_attended(run) { @is_attended(run) } by { cases event }
+  prove if (old self).accepts_reports(run) { @accepts_reports(run) } by {
+    cases event
+    cases before
+  }
+
+  prove @has_heard_its_hearsay(run) by { cases event }
+  prove @blames_fairly(run) by { stays_fair(old self, self, actions, run, news) }
   prove if (old self).has_spoken_up(run) { @has_spoken_up(run) } by {
-    stays_told(earlier, actions, run, @node.address, @node.stores_in(run), @node.refusal_in(run))
+    stays_told((old self).node, @node, earlier, actions, run)
     cases event
   }
+}
+
+// The old store's records and messages stay in the model, so the rules cover both stores as one.
+fn Store.replace(edit self, record: Record, run: ProofOnly<Int>, facts: ProofOnly<Facts>) {
+  proved require @is_sound(run, facts)
+  proved require record.kind is :released and record.is_bare() and record.store_count >= 1
+  proved require record.run >= 1 and record.run == facts.released_through
+  proved require run <= record.run or @node.address > facts.store_count
+  claim succeeds
+  claim @extends(old self, run) and @heard == old @heard
+  claim @is_sound(run, facts.with_news_from(self, run))
+  claim @is_attended(run) and @accepts_reports(run) and @has_spoken_up(run)
+
+  started = Participant.start(@node.address, [record])
+  @node = started.node
+  @machine.disk.push(record)
+  @machine.recent = []
+  @machine.pending = []
+  @machine.note(started.actions)
 }
 
 fn Hub.step(edit self, event: Event, run: Int, stores: [Store]) {
@@ -255,7 +297,7 @@ fn Hub.step(edit self, event: Event, run: Int, stores: [Store]) {
 
       actions
     }
-    :vote(..) => return
+    :vote(..) | :write_off(_) | :replace(_) => return
     :cancel(canceled) => {
       actions = @node.cancel(canceled)
       if canceled == run { @has_canceled = true }
@@ -349,7 +391,12 @@ fn Hub.restart(edit self, log: [Record], store_count: Int, run: ProofOnly<Int>, 
 
 // The store at address n is `stores[n - 1]`. These are all the stores that there will ever be, and
 // nothing happens at one while it isn't running.
-pub data Group { hub: Hub, stores: List<Store> }
+pub data Group {
+  hub: Hub,
+  stores: List<Store>,
+  // Each outcome that staff have been told to carry out by hand, at a store that's written off.
+  repairs: List<Action> = [],
+}
 
 fn Group.new(store_count: Int, run: ProofOnly<Int>) -> Group {
   proved require run >= 1
@@ -368,7 +415,7 @@ fn Group.new(store_count: Int, run: ProofOnly<Int>) -> Group {
           store_count: 0,
           is_committed: false,
           is_doomed: false,
-          is_released: false,
+          released_through: 0,
           patience: 0,
           is_excused: false,
         })
@@ -398,12 +445,45 @@ fn Group.step(edit self, address: Int, event: Event, run: Int) {
 
   if event is :deliver(message) and not @has_sent(message) { return }
 
+  prove event is not :deliver(mail) or mail.run != run or is_true(mail.blame(), run, @stores)
   if address == 0 {
     @hub.step(event, run, @stores)
   } else if 1 <= address <= @stores.size {
     spec facts = @facts(run)
-    @stores[address - 1].step(event, run, proof_only(facts))
+    match event {
+      :write_off(listed) => @write_off(address, listed, run)
+      :replace(record) => if @hub.lets_replace(address, record) {
+        @stores[address - 1].replace(record, proof_only(run), proof_only(facts))
+      }
+      else => @stores[address - 1].step(event, run, proof_only(facts))
+    }
   }
+}
+
+fn Group.write_off(edit self, address: Int, listed: Int, run: Int) {
+  proved require @is_sound(run) and 1 <= address <= @stores.size
+  claim @is_sound(run)
+  claim if (old self).keeps_going(run) { @keeps_going(run) }
+
+  :decided(outcome) = @hub.node.stage(listed) else return
+  store_count = @hub.store_counts.get(listed) else return
+
+  @repairs.push(outcome.apply(listed))
+  @stores[address - 1].machine.applied.push(listed)
+  prove @is_sound(run)
+
+  done = Message { kind: :done, run: listed, from: address, to: 0, store_count }
+  @hub.step(:deliver(done), run, @stores)
+}
+
+// The record is the coordinator's latest release, which covers every run that has this store.
+fn Hub.lets_replace(self, address: Int, record: Record) -> Bool {
+  @machine.disk.has(record)
+    and record.kind is :released
+    and record.run == @node.horizon.saved
+    and @machine.disk.all(other => {
+      other.kind is not :begun or other.store_count < address or other.run <= record.run
+    })
 }
 
 // ---- The rules ----
@@ -415,7 +495,8 @@ pub fn live_through(store_count: Int, events: [(Int, Event)], run: Int) -> Group
   require run >= 1
   claim succeeds == (store_count >= 1)
 
-  // No two nodes reach opposite outcomes, and no node reaches both.
+  // No two nodes reach opposite outcomes, and no node reaches both. Here and below, a repair by
+  // hand counts as carrying an outcome out.
   claim if succeeds {
     not (result.has_ordered(:commit(run)) and result.has_ordered(:abort(run)))
   }
@@ -606,7 +687,9 @@ spec fn Group.has_released(self, run: Int) -> Bool {
 }
 
 spec fn Group.has_ordered(self, action: Action) -> Bool {
-  @hub.machine.history.has(action) or any store in @stores { store.machine.history.has(action) }
+  @hub.machine.history.has(action)
+    or @repairs.has(action)
+    or any store in @stores { store.machine.history.has(action) }
 }
 
 spec fn Group.have_all_promised(self, run: Int) -> Bool {
@@ -663,10 +746,7 @@ spec fn Group.keeps_going(self, run: Int) -> Bool {
   }
 }
 
-spec fn Store.has_spoken_up(self, run: Int) -> Bool {
-  opaque
-  @node.announces(run, @machine.recent)
-}
+spec fn Store.has_spoken_up(self, run: Int) -> Bool { @node.announces(run, @machine.recent) }
 
 // Whatever the run is waiting for, the caller has been asked for it, or has a timer running.
 spec fn Store.is_attended(self, run: Int) -> Bool {

@@ -150,3 +150,20 @@ test "in the model, a run keeps its stores when the coordinator is restarted wit
   expect group.stores.map(store => store.node.phase(7)) == [:in_doubt, :saving(:commit), :unknown]
   expect group.hub.store_counts.get(7) == 2 and group.hub.store_counts.get(8) is some(1 | 3)
 }
+
+test "in the model, a store can be written off, and only then replaced by one that goes on" {
+  released = record(:released)
+  var events = all_promise() + at(1, :write_off(7)) + write(0, :committed) + at(0, :apply(7))
+  events += deliver(:commit, 0, 2) + write(2, :committed) + at(2, :apply(7)) + deliver(:done, 2, 0)
+  var group = live_through(2, events + at(1, :replace(released)), 7)
+  expect group.repairs == [] and group.stores[0].node.phase(7) == :in_doubt
+
+  events += at(1, :write_off(7)) + write(0, :released) + at(1, :replace(released))
+  events += at(1, :restart([released], 2)) + deliver(:commit, 0, 1)
+  request = Message { kind: :prepare, run: 8, from: 0, to: 1, store_count: 2 }
+  begun = Record { ..record(:begun), run: 8 }
+  events += at(0, :begin(8, 0)) + at(0, :save(begun)) + at(0, :confirm(begun))
+  group = live_through(2, events + at(1, :deliver(request)), 7)
+  expect group.repairs == [:commit(7)]
+  expect group.stores[0].machine.recent == [:release(7), :prepare(8), :set_timer(8)]
+}

@@ -11,8 +11,8 @@ spec data Facts {
   is_committed: Bool,
   // That can never happen.
   is_doomed: Bool,
-  // The coordinator has logged a release that covers the run.
-  is_released: Bool,
+  // The coordinator has logged a release of the runs up to this one. It may still rise.
+  released_through: Int,
   // The patience that it was begun with. It's 0 for as long as `store_count` is.
   patience: Int,
   // Something has happened that lets the run be abandoned.
@@ -48,7 +48,7 @@ spec fn Machine.supports(self, horizon: Horizon) -> Bool {
 }
 
 spec fn is_honest(message: Message, run: Int, facts: Facts) -> Bool {
-  if message.kind is :release { return message.run < run or facts.is_released }
+  if message.kind is :release { return message.run <= facts.released_through }
 
   message.run != run
     or message.store_count == facts.store_count and match message.kind {
@@ -92,16 +92,21 @@ spec fn Store.extends(self, before: Store, run: Int) -> Bool {
 spec fn Store.is_sound(self, run: Int, facts: Facts) -> Bool {
   run >= 1
     and @machine.supports(@node.horizon)
+    and @node.horizon.closed <= facts.released_through
     and @has_sound_log(run, facts)
     and @has_sound_phase(run, facts)
     and @counts_timeouts(run, facts)
     and @has_sound_refusal(run, facts)
     and @logs_true_details(run, facts)
+    and @has_heard_its_hearsay(run)
     and @blames_fairly(run)
     and (@node.phase(run) is :unknown | :released or @node.stores_in(run) == facts.store_count)
-    and (every record in @machine.disk { @may_write(record, run, facts) })
+    and (every record in @machine.disk { @may_hold(record, run, facts) })
     and (every action in @machine.recent {
       action is not :write(record) or @may_write(record, run, facts)
+    })
+    and (every action in @machine.pending {
+      action is not :write(record) or record.store_count >= @node.address
     })
     and (every action in @machine.history { @stays_in_run(action, run, facts) })
     and (every action in @machine.history { @has_grounds_for(action, run, facts) })
@@ -125,11 +130,15 @@ spec fn Store.has_sound_refusal(self, run: Int, facts: Facts) -> Bool {
         and (@conduct.refusal is :unstated | :canceled or not @machine.may_have(:promised, run)))
 }
 
+spec fn Store.has_heard_its_hearsay(self, run: Int) -> Bool {
+  hearsay = @node.hearsay_in(run)
+  hearsay.refusal is :unstated or @heard.has(hearsay)
+}
+
 // The store only blames itself for what it did, and others for what it has heard.
 spec fn Store.blames_fairly(self, run: Int) -> Bool {
   opaque
-  hearsay = @node.hearsay_in(run)
-  (hearsay.refusal is :unstated or @heard.has(hearsay)) and every action in @machine.history {
+  every action in @machine.history {
     action is not :send(message)
       or message.run != run
       or message.blamed_for is :unstated
@@ -138,17 +147,34 @@ spec fn Store.blames_fairly(self, run: Int) -> Bool {
   }
 }
 
+proof fn stays_fair(before: Store, after: Store, actions: [Action], run: Int, facts: Facts) {
+  require before.blames_fairly(run) and after.extends(before, run)
+  require after.machine.history == before.machine.history + actions
+  require every action in actions { after.node.may_ask(action) }
+  require every blame in before.heard { after.heard.has(blame) }
+  require after.has_heard_its_hearsay(run)
+  require after.has_sound_phase(run, facts) and after.has_sound_refusal(run, facts)
+  claim after.blames_fairly(run)
+}
+
+// A refusal has been announced if the latest actions do that, or if nothing about it has changed.
 proof fn stays_told(
+  before: Participant,
+  after: Participant,
   earlier: [Action],
-  later: [Action],
+  actions: [Action],
   run: Int,
-  from: Int,
-  store_count: Int,
-  refusal: Refusal,
 ) {
-  claim if tells_of_refusal(earlier, run, from, store_count, refusal)
-      or tells_of_refusal(later, run, from, store_count, refusal) {
-    tells_of_refusal(earlier + later, run, from, store_count, refusal)
+  spec is_unchanged = before.phase(run) is not :refusing
+    and after.address == before.address
+    and after.stores_in(run) == before.stores_in(run)
+    and after.refusal_in(run) == before.refusal_in(run)
+
+  claim if after.refusal_in(run) is :unstated
+      or after.phase(run) is :refusing
+      or after.announces(run, actions)
+      or is_unchanged and before.announces(run, earlier) {
+    after.announces(run, earlier + actions)
   }
 }
 
@@ -184,6 +210,12 @@ spec fn Store.may_write(self, record: Record, run: Int, facts: Facts) -> Bool {
     and has_store_count(record, run, facts.store_count)
 }
 
+// A new store's first record is the coordinator's, and needn't be from a run that has this store.
+spec fn Store.may_hold(self, record: Record, run: Int, facts: Facts) -> Bool {
+  @may_write(record, run, facts)
+    or record.kind is :released and record.is_bare() and fits_coordinator_log(record)
+}
+
 // The store only acts on a run that it's in, and passes on the right number of stores.
 spec fn Store.stays_in_run(self, action: Action, run: Int, facts: Facts) -> Bool {
   match action {
@@ -215,7 +247,7 @@ spec fn Store.has_sound_phase(self, run: Int, facts: Facts) -> Bool {
     :saving(:abort) => facts.is_doomed
     :applying(outcome) => @machine.has(outcome_record(outcome), run)
     :finished(outcome) => @machine.has(outcome_record(outcome), run) and @machine.applied.has(run)
-    :released => facts.is_released
+    :released => true
   }
 }
 
@@ -403,14 +435,18 @@ spec fn Group.facts(self, run: Int) -> Facts {
     store_count: if @hub.has_announced(run) { @hub.stores_in(run) } else { 0 },
     is_committed: @hub.has_committed(run),
     is_doomed: @hub.has_abandoned(run) or any store in @stores { store.has_refused(run) },
-    is_released: @hub.node.horizon.saved >= run,
+    released_through: @hub.node.horizon.saved,
     patience: if @hub.has_announced(run) { @hub.patience } else { 0 },
     is_excused: @hub.has_announced(run) and @hub.may_abandon(@stores),
   }
 }
 
 spec fn Group.is_sound(self, run: Int) -> Bool {
-  @hub.is_sound(run, @stores) and every at, store in @stores {
+  are_repairs_sound = every repair in @repairs {
+    @hub.backs(repair, run) and repair is not :send(_)
+  }
+
+  @hub.is_sound(run, @stores) and are_repairs_sound and every at, store in @stores {
     store.node.address == at + 1
       and store.is_sound(run, @facts(run))
       and every blame in store.heard { is_true(blame, run, @stores) }

@@ -283,6 +283,7 @@ export fn Participant.receive(edit self, message: Message) -> List<Action> fails
   }
 
   claim @horizon.follows_closing(old @horizon)
+  claim @horizon == old @horizon or message.kind is :release and @horizon.closed <= message.run
   claim every run: Int { may_move((old self).phase(run), @phase(run), run, message) }
   claim if (old self).phase(message.run) is :unknown and is_open(@phase(message.run)) {
     @stores_in(message.run) == message.store_count

@@ -144,6 +144,16 @@ for options in "--crash-after 1" "--patience 2" "--refuse tax" "--miss tax 1" --
   expect_no_recovery dta $options
 done
 
+expect "a run is posted, but not released" "$(attempt archived 1 --lose-coordinator)" 0
+mv archived/tax/1.posted 1.posted
+expect "a file that's taken too soon is named" "$(attempt archived 2)" \
+  "1 tax: can't post run 1, as it has neither 1.staged nor 1.posted"
+expect "no run is begun without it" "$(find archived -name '2.*')" ""
+mv 1.posted archived/tax
+expect "it can be put back" "$(attempt archived 2)" 0
+rm archived/tax/2.posted
+expect "a released run's file can be taken" "$(attempt archived 3)" 0
+
 # These are the folders that a crash left before records had a number of stores.
 mkdir -p begun/coordinator/log
 touch begun/coordinator/log/1.begun

@@ -253,6 +253,43 @@ for options in "" "--refuse pension" "--patience 1 --miss tax 1"; do
   [ $step -gt 30 ]
 done
 
+# Takes away each of run 7's files, after each action in turn. That may only stop the program while
+# the node's log still has the run, and it then has to say what to put back.
+step=0
+ending=3
+while [ "$ending" = 3 ]; do
+  step=$((step + 1))
+  rm -rf current
+  ending=$(attempt current 7 --crash-after $step)
+  for file in $(cd current && find . -maxdepth 2 -name '7.*'); do
+    node=$(basename "$(dirname "$file")")
+    rm -rf taken
+    cp -R current taken
+    mv "taken/$file" file
+    result=$(attempt taken)
+    if [ "$result" = 0 ]; then continue; fi
+
+    scenario="without $file, after action $step"
+    expect "$scenario" "$result" "1 $node: can't post run 7, as it has neither 7.staged nor 7.posted"
+    expect "$scenario, the log has it" "$(ls current/$node/log | grep -c promised)" 1
+    mv file "taken/$file"
+    expect "$scenario, once it's back" "$(attempt taken) $(files taken)" "0 $posted"
+  done
+done
+
+# Any other trouble with a node's files names the node too. Each of these is in the way.
+for node in coordinator payslip tax pension; do
+  if [ $node = coordinator ]; then own=8.posted; else own=8.staged; fi
+  for obstacle in $own log/stray log/7.released log; do
+    rm -rf blocked
+    cp -R plain blocked
+    rm -rf "blocked/$node/$obstacle"
+    if [ $obstacle = log ]; then touch blocked/$node/log; else mkdir blocked/$node/$obstacle; fi
+    expect "$node/$obstacle is named" "$(attempt blocked 8 | tr -d : | cut -d ' ' -f 1-3)" \
+      "1 $node ${obstacle#log/}"
+  done
+done
+
 # Puts back each earlier state of each node's folder, at each point in run 7. The program may stop,
 # but it can't hang, abandon a run that's posted somewhere, or succeed while the nodes disagree.
 try_old_copy() {

@@ -32,6 +32,11 @@ It also stops if a node's log has lost a run that another has released, as an ol
 Only naming a run creates the folder. A recovery of one that's missing, or that has no node's folder
 in it, is an error and creates nothing.
 
+A run's `.posted` or `.abandoned` file may be taken away once that node's log folder has no record
+of the run, other than a `released` one. A status of 0 isn't enough, since `--lose-coordinator`
+leaves the run unreleased until the next start. Never take a `.staged` file. If a store needs a file
+that's gone, the program names the store and the files, and begins no run until it's put back.
+
 | Exit status | Meaning |
 |-|-|
 | 0 | The run on the command line was posted. If none was named, the recovery finished |
@@ -363,7 +368,7 @@ with runs that are canceled at the coordinator or at a store.
 
 So is the payroll program, which is crashed after each action in turn, and started with each old
 copy of each node's folder. After each crash, a further run's exit status and cause are checked
-against what the stores did.
+against what the stores did, and each of the run's files is taken away in turn.
 [hosts/c/payroll_disk_test.c](hosts/c/payroll_disk_test.c) also runs it on a disk that only keeps
 what was synced, and checks that whatever it reports to the library is safe there. At each sync in
 turn, it kills the program, fails the sync, cuts the power or starts a second process. That disk is

@@ -46,6 +46,9 @@ static bool loses_coordinator, is_coordinator_lost;
 static int64_t actions_until_crash;
 static int64_t requests_to_miss[NODE_COUNT];  // By address.
 
+// The node whose files are being worked on, if any. Every node's files have the same names.
+static const char *working_node;
+
 #define COUNT_OF(array) (sizeof(array) / sizeof *(array))
 
 // Calls the function of this name for whichever kind of node is at the address.
@@ -57,7 +60,9 @@ static int64_t requests_to_miss[NODE_COUNT];  // By address.
 // to restart from the log.
 static void check(bool is_ok, const char *what) {
   if (is_ok) return;
-  perror(what);
+  const char *reason = strerror(errno);
+  if (working_node) fprintf(stderr, "%s: ", working_node);
+  fprintf(stderr, "%s: %s\n", what, reason);
   exit(STATUS_ERROR);
 }
 
@@ -126,7 +131,7 @@ static twophase_Record parse_record(const char *name) {
     }
   }
 
-  fprintf(stderr, "%s isn't a log record\n", name);
+  fprintf(stderr, "%s: %s isn't a log record\n", working_node, name);
   exit(STATUS_ERROR);
 }
 
@@ -171,7 +176,14 @@ static void apply(int address, int64_t run, bool is_commit) {
   } else if (!is_commit) {
     check(unlinkat(folder, staged.text, 0) == 0 || errno == ENOENT, staged.text);
   } else if (faccessat(folder, final.text, F_OK, 0) != 0) {
-    check(renameat(folder, staged.text, folder, final.text) == 0, staged.text);
+    bool is_posted = renameat(folder, staged.text, folder, final.text) == 0;
+    if (!is_posted && errno == ENOENT) {
+      fprintf(stderr, "%s: can't post run %" PRId64 ", as it has neither %s nor %s\n",
+              node_names[address], run, staged.text, final.text);
+      exit(STATUS_ERROR);
+    }
+
+    check(is_posted, staged.text);
   }
 
   sync_file(folder);
@@ -250,6 +262,7 @@ static void prepare(int address, int64_t run) {
 }
 
 static void carry_out(int address, twophase_Action action) {
+  working_node = node_names[address];
   switch (action.kind) {
     case twophase_Action_write:
       write_record(address, action.write);
@@ -281,6 +294,8 @@ static void carry_out(int address, twophase_Action action) {
       release_records(address, action.release);
       break;
   }
+
+  working_node = NULL;
 }
 
 // Works until there's nothing left to do. Stores wait forever for a lost coordinator to release
@@ -304,6 +319,7 @@ static void work(void) {
 // Returns the last run that the node has released, or 0 if there's none.
 static int64_t start_node(int root, int address) {
   folders[address] = open_folder(root, node_names[address]);
+  working_node = node_names[address];
   logs[address] = open_folder(folders[address], "log");
 
   // The library counts these records as confirmed, and the last process may not have synced them.
@@ -332,6 +348,7 @@ static int64_t start_node(int root, int address) {
   }
 
   free(records);
+  working_node = NULL;
   return released;
 }
 

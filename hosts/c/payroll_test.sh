@@ -270,7 +270,8 @@ while [ "$ending" = 3 ]; do
     if [ "$result" = 0 ]; then continue; fi
 
     scenario="without $file, after action $step"
-    expect "$scenario" "$result" "1 $node: can't post run 7, as it has neither 7.staged nor 7.posted"
+    expect "$scenario" "$result" \
+      "1 $node: can't post run 7, as it has neither 7.staged nor 7.posted"
     expect "$scenario, the log has it" "$(ls current/$node/log | grep -c promised)" 1
     mv file "taken/$file"
     expect "$scenario, once it's back" "$(attempt taken) $(files taken)" "0 $posted"

@@ -363,8 +363,9 @@ out by hand.
 
 The C interface is only tested. The built library is tried with a million open runs, and with
 100,000 stores, the last of which catches up after a restart that retires it, and after each kind of
-timeout. Both sizes are also tried with runs that wait for a store that missed its `prepare`, and
-with runs that are canceled at the coordinator or at a store.
+timeout. Both sizes are also tried with runs that wait for a store that missed its `prepare`, with
+runs that are canceled at the coordinator, at a store or in the log of a store that restarts, and
+with a store that's written off and replaced.
 
 So is the payroll program, which is crashed after each action in turn, and started with each old
 copy of each node's folder. After each crash, a further run's exit status and cause are checked

@@ -66,6 +66,13 @@ static void carry_out(int64_t address, twophase_ActionList actions) {
   twophase_drop_ActionList(&actions);
 }
 
+static void start_store(int64_t address, twophase_RecordSlice log) {
+  twophase_StartedParticipantOrProblem started = twophase_Participant_start(address, log);
+  EXPECT(started.kind == twophase_StartedParticipantOrProblem_ok);
+  stores[address] = started.ok.node;
+  carry_out(address, started.ok.actions);
+}
+
 static void start_coordinator(int64_t store_count, twophase_RecordSlice log) {
   twophase_StartedCoordinatorOrProblem started = twophase_Coordinator_start(store_count, log);
   EXPECT(started.kind == twophase_StartedCoordinatorOrProblem_ok);
@@ -85,11 +92,7 @@ static void start_group(int64_t store_count, twophase_MessageKind kind) {
   lost_kind = kind;
   start_coordinator(store_count, (twophase_RecordSlice){NULL, 0});
   for (int64_t store = 1; store <= store_count; store++) {
-    twophase_StartedParticipantOrProblem started =
-        twophase_Participant_start(store, (twophase_RecordSlice){NULL, 0});
-    EXPECT(started.kind == twophase_StartedParticipantOrProblem_ok);
-    stores[store] = started.ok.node;
-    carry_out(store, started.ok.actions);
+    start_store(store, (twophase_RecordSlice){NULL, 0});
   }
 }
 
@@ -198,6 +201,65 @@ static void test_cancel(int64_t store_count, int64_t run_count, int64_t address)
   end_group(store_count, run_count, began);
 }
 
+// The last store restarts with a cancel of every run in its log. Its peers are told first, so the
+// coordinator hears from one of them.
+static void test_restart_after_cancel(int64_t store_count, int64_t run_count) {
+  clock_t began = clock();
+  twophase_Record *log = calloc(run_count, sizeof *log);
+  EXPECT(log);
+
+  start_group(store_count, twophase_MessageKind_abort);
+  slow_store = store_count;
+  for (int64_t run = 1; run <= run_count; run++) {
+    follow(0, twophase_Coordinator_begin_with_patience(&coordinator, run, INT64_MAX));
+    log[run - 1] = (twophase_Record){.kind = twophase_RecordKind_aborted,
+                                     .refusal = twophase_Refusal_canceled,
+                                     .run = run,
+                                     .store_count = store_count};
+  }
+
+  twophase_drop_Participant(&stores[store_count]);
+  start_store(store_count, (twophase_RecordSlice){log, run_count});
+  EXPECT(commit_count == 0);
+  free(log);
+  end_group(store_count, run_count, began);
+}
+
+// The last store misses every commit and is lost. It's written off and replaced as README.md says.
+static void test_write_off(int64_t store_count, int64_t run_count) {
+  clock_t began = clock();
+  start_group(store_count, twophase_MessageKind_commit);
+  for (int64_t run = 1; run <= run_count; run++) {
+    follow(0, twophase_Coordinator_begin(&coordinator, run));
+  }
+
+  twophase_drop_Participant(&stores[store_count]);
+  lost_kind = twophase_MessageKind_release;
+  for (int64_t run = run_count; run >= 1; run--) {
+    expect_problem(twophase_Coordinator_cancel(&coordinator, run), twophase_Problem_too_late);
+    twophase_Stage stage = twophase_Coordinator_stage(&coordinator, run);
+    EXPECT(stage.kind == twophase_Stage_decided && stage.decided == twophase_Outcome_commit);
+    twophase_IntList missing = twophase_Coordinator_waiting_for(&coordinator, run);
+    EXPECT(missing.size == 1 && missing.data[0] == store_count);
+    twophase_drop_IntList(&missing);
+
+    twophase_Message done = {.kind = twophase_MessageKind_done, .run = run,
+                             .from = store_count, .to = 0, .store_count = store_count};
+    REPORT(0, receive, &done);
+  }
+
+  EXPECT(released_through[0] == run_count);
+  twophase_Record released = {
+      .kind = twophase_RecordKind_released, .run = run_count, .store_count = store_count};
+  start_store(store_count, (twophase_RecordSlice){&released, 1});
+
+  commit_count = 0;
+  unreachable_store = -1;
+  follow(0, twophase_Coordinator_begin(&coordinator, run_count + 1));
+  EXPECT(commit_count == store_count + 1);
+  end_group(store_count, run_count + 1, began);
+}
+
 static void test_bad_messages(void) {
   start_coordinator(3, (twophase_RecordSlice){NULL, 0});
 
@@ -232,4 +294,8 @@ int main(void) {
   test_cancel(3, 1000000, 3);
   test_cancel(100000, 2, 0);
   test_cancel(100000, 2, 100000);
+  test_restart_after_cancel(3, 1000000);
+  test_restart_after_cancel(100000, 2);
+  test_write_off(3, 1000000);
+  test_write_off(100000, 2);
 }

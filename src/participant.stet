@@ -33,6 +33,27 @@ data Progress {
   patience: Patience = Patience {},
 }
 
+// Returns who refused the run, as far as this store knows. Its own refusal comes first.
+fn Progress.blame(self) -> Blame {
+  if @refusal is :unstated { @hearsay } else { Blame { store: @seat.address, refusal: @refusal } }
+}
+
+// This says who refused the run, in case the coordinator missed that store's `no`.
+fn Progress.say_done(self, run: Int) -> Action {
+  :send(@seat.message(:done, run, coordinator_address).blaming(@blame()))
+}
+
+fn Progress.say_no(self, run: Int) -> Action {
+  :send(Message { ..@seat.message(:no, run, coordinator_address), refusal: @refusal })
+}
+
+// A refusal settles the run, so the other stores hear of it too, in case the coordinator is down.
+fn Progress.announce_refusal(self, run: Int) -> List<Action> {
+  proved require @blame().fits(@seat.store_count)
+
+  @seat.send_to_stores(:abort, run, blame: @blame()) + [@say_no(run)]
+}
+
 pub type Participant {
   pub readonly address: Int,
   pub readonly horizon: Horizon,
@@ -262,7 +283,7 @@ export fn Participant.written(edit self, record: Record) -> List<Action> fails P
     (:committed, :saving(:commit)) => @enter(seat, run, :applying(:commit), [:commit(run)])
     (:aborted, :saving(:abort)) => @enter(seat, run, :applying(:abort), [:abort(run)])
     (:aborted, :refusing) => {
-      @enter(seat, run, :applying(:abort), @announce_refusal(seat, run) + [:abort(run)])
+      @enter(seat, run, :applying(:abort), @progress(run).announce_refusal(run) + [:abort(run)])
     }
     (:released, _) => [@horizon.save(run)]
     else => fail :not_asked
@@ -332,9 +353,9 @@ export fn Participant.applied(edit self, run: Int) -> List<Action> fails Problem
   claim if succeeds { @pursues(run, result) and asks_nobody(result) }
 
   check_run(run)
-  Progress { seat, phase, .. } = @runs.get(run) else fail :not_asked
-  :applying(outcome) = phase else fail :not_asked
-  @enter(seat, run, :finished(outcome), [@say_done(seat, run), :set_timer(run)])
+  progress = @runs.get(run) else fail :not_asked
+  :applying(outcome) = progress.phase else fail :not_asked
+  @enter(progress.seat, run, :finished(outcome), [progress.say_done(run), :set_timer(run)])
 }
 
 // Reports that a run's timer has gone off. A store that hasn't voted gives up, unless the timeout
@@ -397,7 +418,7 @@ export fn Participant.timeout(edit self, run: Int) -> List<Action> fails Problem
   match phase {
     :preparing => if is_patient { [:set_timer(run)] } else { @refuse(seat, run, :gave_up) }
     :in_doubt => ask_everyone(seat, run, is_patient)
-    :finished(_) => [@say_done(seat, run), :set_timer(run)]
+    :finished(_) => [progress.say_done(run), :set_timer(run)]
     :unknown | :refusing | :promising | :saving(_) | :applying(_) | :released => []
   }
 }
@@ -438,10 +459,11 @@ fn Participant.resume(self) -> List<Action> {
         or @resumes(earlier, actions, @patience_in(earlier).limit > 0)
     }
 
-    Progress { seat, phase, patience, refusal, .. } = @progress(run)
+    progress = @progress(run)
+    Progress { seat, phase, patience, refusal, .. } = progress
     if phase is :applying(outcome) {
       // The crash may have come before anybody was told of the store's refusal.
-      if refusal is not :unstated { actions.append(@announce_refusal(seat, run)) }
+      if refusal is not :unstated { actions.append(progress.announce_refusal(run)) }
       actions.push(outcome.apply(run))
     }
 
@@ -464,7 +486,9 @@ fn Participant.prepare(edit self, seat: Seat, run: Int, patience: Patience) -> L
       [:prepare(run), :set_timer(run)]
     }
     :in_doubt => [tell_coordinator(seat, :yes, run)]
-    :applying(:abort) | :finished(:abort) if @refusal(run) is not :unstated => [@say_no(seat, run)]
+    :applying(:abort) | :finished(:abort) if @progress(run).refusal is not :unstated => {
+      [@progress(run).say_no(run)]
+    }
     :preparing | :refusing | :promising | :saving(_) | :applying(_) | :finished(_) | :released => []
   }
 }
@@ -478,29 +502,13 @@ fn Participant.refuse(edit self, seat: Seat, run: Int, refusal: Refusal) -> List
   [:write(Record { ..seat.record(:aborted, run), refusal })]
 }
 
-// A refusal settles the run, so the other stores hear of it too, in case the coordinator is down.
-fn Participant.announce_refusal(self, seat: Seat, run: Int) -> List<Action> {
-  proved require @stores_in(run) == seat.store_count
-
-  seat.send_to_stores(:abort, run, blame: @blame(run)) + [@say_no(seat, run)]
-}
-
-fn Participant.say_no(self, seat: Seat, run: Int) -> Action {
-  :send(Message { ..seat.message(:no, run, coordinator_address), refusal: @refusal(run) })
-}
-
-// This says who refused the run, in case the coordinator missed that store's `no`.
-fn Participant.say_done(self, seat: Seat, run: Int) -> Action {
-  :send(seat.message(:done, run, coordinator_address).blaming(@blame(run)))
-}
-
 fn Participant.learn_commit(edit self, seat: Seat, run: Int) -> List<Action> fails Problem {
   proved require run >= 1 and seat.address == @address
 
   match @checked_phase(seat, run) {
     :in_doubt => @enter(seat, run, :saving(:commit), [seat.write(:committed, run)])
     :saving(:commit) | :applying(:commit) | :released => []
-    :finished(:commit) => [@say_done(seat, run)]
+    :finished(:commit) => [@progress(run).say_done(run)]
     else => fail :contradiction
   }
 }
@@ -508,6 +516,9 @@ fn Participant.learn_commit(edit self, seat: Seat, run: Int) -> List<Action> fai
 fn Participant.learn_abort(edit self, seat: Seat, run: Int, blame: Blame) -> List<Action>
     fails Problem {
   proved require run >= 1 and seat.address == @address and blame.fits(seat.store_count)
+  claim if succeeds {
+    every action in result { @may_ask(action) }
+  }
 
   phase = @checked_phase(seat, run)
   actions = match phase {
@@ -520,11 +531,27 @@ fn Participant.learn_abort(edit self, seat: Seat, run: Int, blame: Blame) -> Lis
   }
 
   // The store may have heard the outcome first from a node that couldn't say who had refused.
-  if edit @runs.get(run) is some(progress) and progress.hearsay.refusal is :unstated {
-    progress.hearsay = blame
+  if blame.refusal is not :unstated { @hear(run, blame) }
+  if phase is :finished(_) { [@progress(run).say_done(run)] } else { actions }
+}
+
+// Notes who refused a run, unless the store has already heard of a refusal.
+fn Participant.hear(edit self, run: Int, blame: Blame) {
+  proved require is_abandoning(@phase(run)) and blame.fits(@stores_in(run))
+  claim never panics
+  claim @address == old @address and @horizon == old @horizon
+  claim every any_run: Int {
+    known = (old self).hearsay_in(any_run)
+    @phase(any_run) == (old self).phase(any_run)
+      and @stores_in(any_run) == (old self).stores_in(any_run)
+      and @patience_in(any_run) == (old self).patience_in(any_run)
+      and @refusal_in(any_run) == (old self).refusal_in(any_run)
+      and @hearsay_in(any_run)
+        == if any_run == run and known.refusal is :unstated { blame } else { known }
   }
 
-  if phase is :finished(_) { [@say_done(seat, run)] } else { actions }
+  edit progress = @runs.get(run) else panic("a run that's being abandoned is open")
+  if progress.hearsay.refusal is :unstated { progress.hearsay = blame }
 }
 
 fn ask_everyone(seat: Seat, run: Int, is_patient: Bool) -> List<Action> {
@@ -541,7 +568,7 @@ fn Participant.answer(edit self, seat: Seat, question: Message) -> List<Action> 
   match @checked_phase(seat, run) {
     :unknown | :preparing => if is_patient { [] } else { @refuse(seat, run, :gave_up) }
     :applying(outcome) | :finished(outcome) => {
-      [:send(seat.message(outcome.message_kind(), run, from).blaming(@blame(run)))]
+      [:send(seat.message(outcome.message_kind(), run, from).blaming(@progress(run).blame()))]
     }
     :refusing | :promising | :in_doubt | :saving(_) => []
     // Every store has finished a released run, so the question is an old one.
@@ -601,14 +628,6 @@ fn Participant.progress(self, run: Int) -> Progress {
   claim never panics
 
   @runs.get(run) else panic("an open run is in the map")
-}
-
-fn Participant.refusal(self, run: Int) -> Refusal { @runs.get(run)?.refusal else :unstated }
-
-// Returns who refused a run, as far as this store knows. Its own refusal comes first.
-fn Participant.blame(self, run: Int) -> Blame {
-  Progress { refusal, hearsay, .. } = @runs.get(run) else return Blame {}
-  if refusal is :unstated { hearsay } else { Blame { store: @address, refusal } }
 }
 
 // Returns a run's phase, for a record or a message that gives this seat. It's refused if the run is
@@ -702,7 +721,11 @@ pub spec fn Participant.notes_hearsay(self, before: Participant, message: Messag
   opaque
   every run: Int {
     known = before.hearsay_in(run)
-    is_news = run == message.run and message.kind is :abort and known.refusal is :unstated
+    is_news = run == message.run
+      and message.kind is :abort
+      and message.blamed_for is not :unstated
+      and known.refusal is :unstated
+
     @phase(run) is :released or @hearsay_in(run) == if is_news { message.blame() } else { known }
   }
 }

@@ -154,11 +154,11 @@ pub data Store {
 fn Store.step(edit self, event: Event, run: Int, facts: ProofOnly<Facts>) {
   proved require @is_sound(run, facts)
   proved require event is not :deliver(message) or is_honest(message, run, facts)
-  claim @extends(old self, run) by { cases event }
-  claim @is_sound(run, facts.with_news_from(self, run)) by { cases event }
-  claim if (old self).is_attended(run) { @is_attended(run) } by { cases event }
-  claim if (old self).accepts_reports(run) { @accepts_reports(run) } by { cases event }
-  claim if (old self).has_spoken_up(run) { @has_spoken_up(run) } by { cases event }
+  claim @extends(old self, run)
+  claim @is_sound(run, facts.with_news_from(self, run))
+  claim if (old self).is_attended(run) { @is_attended(run) }
+  claim if (old self).accepts_reports(run) { @accepts_reports(run) }
+  claim if (old self).has_spoken_up(run) { @has_spoken_up(run) }
   claim every blame in @heard {
     (old @heard).has(blame) or event is :deliver(mail) and mail.run == run and mail.blame() == blame
   }
@@ -209,38 +209,28 @@ fn Store.step(edit self, event: Event, run: Int, facts: ProofOnly<Facts>) {
 
   // The invariant is much quicker to prove a part at a time.
   spec news = facts.with_news_from(self, run)
-  prove @machine.supports(@node.horizon) by { cases event }
-  prove @node.horizon.closed <= facts.released_through by { cases event }
-  prove @has_sound_phase(run, news) by { cases event }
-  prove @has_sound_log(run, news) by { cases event }
-  prove @node.phase(run) is :unknown | :released or @node.stores_in(run) == facts.store_count by {
-    cases event
-  }
+  prove @machine.supports(@node.horizon)
+  prove @has_sound_phase(run, news)
+  prove @has_sound_log(run, news)
+  prove @node.phase(run) is :unknown | :released or @node.stores_in(run) == facts.store_count
 
-  prove @counts_timeouts(run, news) by { cases event }
-  prove @has_sound_refusal(run, news) by { cases event }
-  prove every record in @machine.disk { @may_hold(record, run, news) } by { cases event }
+  prove @counts_timeouts(run, news)
+  prove @has_sound_refusal(run, news)
+  prove every record in @machine.disk { @may_hold(record, run, news) }
   prove every action in @machine.recent {
     action is not :write(record) or @may_write(record, run, news)
   }
 
-  prove @logs_true_details(run, news) by { cases event }
-  prove every action in @machine.history { @stays_in_run(action, run, news) } by { cases event }
-  prove every action in @machine.history { @backs(action, run) } by { cases event }
-  prove @extends(old self, run) by { cases event }
-  prove every action in @machine.history { @has_grounds_for(action, run, news) } by { cases event }
-  prove every action in actions { @node.may_ask(action) } by { cases event }
-  prove if (old self).is_attended(run) { @is_attended(run) } by { cases event }
-  prove if (old self).accepts_reports(run) { @accepts_reports(run) } by {
-    cases event
-    cases before
-  }
+  prove @logs_true_details(run, news)
+  prove every action in @machine.history { @stays_in_run(action, run, news) }
+  prove every action in @machine.history { @backs(action, run) }
+  prove @extends(old self, run)
+  prove every action in actions { @node.may_ask(action) }
+  prove if (old self).is_attended(run) { @is_attended(run) }
 
-  prove @has_heard_its_hearsay(run) by { cases event }
   prove @blames_fairly(run) by { stays_fair(old self, self, actions, run, news) }
   prove if (old self).has_spoken_up(run) { @has_spoken_up(run) } by {
     stays_told((old self).node, @node, earlier, actions, run)
-    cases event
   }
 }
 

@@ -79,8 +79,8 @@ patience is.
   written off and replaced by its steps too, which cancel any of its runs that still lack a vote.
 - The library doesn't remember a released run's outcome. The coordinator's caller has to record it.
 - The coordinator refuses a message about a run that it has no record of, and doesn't answer
-  "abort", so that a lost log gets noticed while a store has an open run. Messages about released
-  runs are ignored, so after that only the caller can notice, as the payroll program does when it
-  starts.
+  "abort", so that a lost log gets noticed if a store asks before another run is begun. Messages
+  about released runs are ignored, so after that only the caller can notice, as the payroll program
+  does when it starts.
 - The payroll program's `--miss` may be given once for each store, and its N may be 0.
 - Open runs are independent. If two touch the same data, the stores have to keep them apart.

@@ -151,8 +151,9 @@ restarts counts from zero again, but a restart of the coordinator abandons the r
   lost message holds a run up.
 - Make the stores' timers at least as long. A run is only sure of p + 1 times the shortest timer of
   any node, and if the coordinator runs out first, the cause names every store that was missing.
-- Choose p so that this time covers the slowest staging that you'll accept, a store's restart, and
-  that staging over again. With timers of 10 seconds, a patience of 11 waits for two minutes.
+- Choose p so that this time covers the slowest staging that you'll accept, a store's restart, one
+  timer until it's asked again, and that staging over again. With timers of 10 seconds, a patience
+  of 11 waits for two minutes.
 - Each vote is asked for up to p + 1 times. If 1% of messages are lost, a request or its answer is
   lost 2% of the time, so with three stores a patience of 2 loses about 1 run in 40,000 that way.
 - Don't make p larger than you need. While a store is down, the others keep the run staged for all
@@ -220,8 +221,8 @@ Once the list is complete, put a new store in. These steps are safe to repeat to
 
 ## Carrying over an older log
 
-Logs from before messages said who had refused need no change. A message has two new fields,
-`blamed_store` and `blamed_for`, and no record has any.
+Logs from before stores passed on who had refused need no change. Only a message has new fields,
+which are `blamed_store` and `blamed_for`.
 - Compile against the new header, and send both fields from now on. Leave them as 0 in each message
   that comes without them.
 - The nodes can be upgraded one at a time, in any order, with runs open. Leave both fields out of
@@ -358,8 +359,9 @@ with a fixed number and while stores are added, retired, stopped and brought bac
 without patience and cancels. In a group of six, each store in turn is the only one to hear a
 decision, or misses a run altogether. Others lose any of their stores for good at any moment, which
 are then written off and replaced. That a write-off gets to its end and lists the right runs is only
-tested, and so are the steps above for retiring a store and for carrying over a log. No test runs the older library itself: its records and its `no` are written
-out by hand.
+tested, and so are the steps above for retiring a store and for carrying over a log. No test runs
+an older library itself: its records and its `no` are written out by hand, and messages to and from
+a node that isn't upgraded just have their blame left out.
 
 The C interface is only tested. The built library is tried with a million open runs, and with
 100,000 stores, the last of which catches up after a restart that retires it, and after each kind of

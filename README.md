@@ -32,6 +32,9 @@ It also stops if a node's log has lost a run that another has released, as an ol
 Only naming a run creates the folder. A recovery of one that's missing, or that has no node's folder
 in it, is an error and creates nothing.
 
+Its recovery is slow with hundreds of open runs, and took 1.3 seconds with 500 and 19 with 2,000. It
+never leaves more than one open itself, but a caller that's copied from it may.
+
 A run's `.posted` or `.abandoned` file may be taken away once that node's log folder has no record
 of the run, other than a `released` one. A status of 0 isn't enough, since `--lose-coordinator`
 leaves the run unreleased until the next start. Never take a `.staged` file. If a store needs a file
@@ -138,6 +141,9 @@ timeout is needed unless a message is lost, or a node other than the one that ca
 | `too_late` | Every store has voted yes, and the commit is logged or being logged |
 | `not_open` | This node hasn't heard of the run, forgot it in a restart, or has released it. Try the coordinator |
 | `bad_run` | The number is below 1 |
+
+`too_late` at the coordinator doesn't mean that the run will be posted. A crash that loses its
+`committed` record still abandons it, so wait for the `commit` action before you tell your staff.
 
 ## Choosing timers and a patience
 

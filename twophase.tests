@@ -1112,6 +1112,33 @@ test "canceling one run leaves another that's waiting for the same store" (seed:
   group.expect_all_released()
 }
 
+test "a crash can still abandon a run that it was too late to cancel" (seed: u64) {
+  var group = three_stores(seed, 0)
+  committed = Record { kind: :committed, run: 1, store_count: 3 }
+  group.work_skipping(chore => chore.action == :write(committed))
+  expect group.coordinator().stage(1) == :saving_commit
+  expect group.cancel(0, 1) fails :too_late
+
+  outcome = each(Outcome.all)
+  if outcome is :commit { group.save(0, committed) }
+  group.crash(0)
+  expect group.coordinator().cause(1) == if outcome is :abort { Cause.restart } else { none }
+  group.expect_ending(outcome)
+}
+
+test "a store that restarts while it's staging can cancel once it's asked again" (seed: u64) {
+  var group = staging_at_store_2(seed, 5)
+  group.crash(2)
+  expect group.cancel(2, 1) fails :not_open
+
+  expect group.time_out(0) == asks_for_votes([2], 5)
+  expect group.work() and group.chores.has(Chore { address: 2, action: :prepare(1) })
+  _ = group.cancel(2, 1)
+  while group.work() {}
+  expect group.outcomes.values() == [:abort] and group.causes.get(1) == :canceled(2)
+  group.expect_all_released()
+}
+
 // ---- How the news of a refusal gets around ----
 
 // Has a store that's staging run 1 refuse it, and returns the cause that names that.
@@ -1252,6 +1279,21 @@ test "the news of a refusal reaches the coordinator by any route" (seed: u64) {
   _ = group.time_out(route[route.size - 1])
   group.work_losing(message => message.to != 0)
   expect group.coordinator().cause(1) == cause
+  group.expect_ending(:abort)
+}
+
+test "of two refusals, the cause is the one whose news arrives first" (seed: u64) {
+  var group = three_stores(seed, 5)
+  group.work_skipping(chore => chore.address != 3 and chore.action is :prepare(_))
+  expect group.coordinator().waiting_for(1) == [1, 2]
+
+  _ = group.refuse(1, :canceled)
+  _ = group.refuse(2, :voted_no)
+  group.work_losing(message => (message.from, message.to) is not ((2, 3) | (3, 0)))
+  expect group.coordinator().cause(1) == :refused(2)
+
+  expect group.machines[0].node.report(:received(group.sent_by(1, :no, 1)[0])) == []
+  expect group.coordinator().cause(1) == :refused(2)
   group.expect_ending(:abort)
 }
 
@@ -1400,5 +1442,28 @@ test "a write-off that a crash cuts short can be done again" (seed: u64) {
   group.begin_run(3)
   while group.work() {}
   expect group.outcomes == Map.of_pairs([(1, Outcome.commit), (2, :abort), (3, :commit)])
+  group.expect_all_released()
+}
+
+test "a run waits for each of two lost stores to be written off" (seed: u64) {
+  var group = three_stores(seed, 0)
+  group.work_losing(message => message.kind is :commit and message.to != 2)
+  for store in [1, 3] { group.lose(store) }
+  expect group.coordinator().waiting_for(1) == [1, 3]
+
+  chores = group.chores
+  group.write_off(1)
+  expect group.chores == chores and group.coordinator().waiting_for(1) == [3]
+
+  group.write_off(3)
+  while group.work() {}
+  for address in [0, 2] {
+    expect group.machines[address].disk == [Record { kind: :released, run: 1, store_count: 3 }]
+  }
+
+  for store in [1, 3] { group.replace(store) }
+  group.begin_run(2)
+  while group.work() {}
+  expect group.outcomes.values() == [:commit, :commit]
   group.expect_all_released()
 }

@@ -164,6 +164,23 @@ test "a run that's over waits for the earlier ones to be released" {
   expect node.open_runs() == []
 }
 
+test "releases that are confirmed out of order both give the later one" {
+  var node = Coordinator.start(3, []).node
+  for run in [1, 2] {
+    _ = node.begin(run)
+    _ = node.written(record(:begun, run, store_count: 3))
+    for store in 1..=3 { _ = node.receive(from(store, :yes, run, store_count: 3)) }
+    _ = node.written(record(:committed, run, store_count: 3))
+    for store in 1..=3 { _ = node.receive(from(store, :done, run, store_count: 3)) }
+    expect node.applied(run) == [write(:released, run, store_count: 3)]
+  }
+
+  to_stores = [1, 2, 3].map(store => to(store, :release, run: 2, store_count: 3))
+  for run in [2, 1] {
+    expect node.written(record(:released, run, store_count: 3)) == [:release(2)] + to_stores
+  }
+}
+
 test "a run waits for the missing votes, and then for the stores that aren't done, lowest first" {
   var node = Coordinator.start(4, []).node
   expect node.waiting_for(7) == []
@@ -311,6 +328,17 @@ test "a message can only blame one of the run's stores" {
   var node = voting()
   done = Message { ..from(1, :done), blamed_store: each(-1, 0, 3), blamed_for: :canceled }
   expect node.receive(done) fails :bad_address
+}
+
+test "a message's `blamed_store` is ignored unless it's blamed for something" {
+  var node = Coordinator.start(3, []).node
+  _ = node.begin(1)
+  _ = node.written(record(:begun, run: 1, store_count: 3))
+  for store in [1, 3] { _ = node.receive(from(store, :yes, run: 1, store_count: 3)) }
+
+  done = Message { ..from(1, :done, run: 1, store_count: 3), blamed_store: 9 }
+  expect node.receive(done) == [] and node.stage(1) == :voting
+  expect node.receive(Message { ..done, blamed_for: :canceled }) fails :bad_address
 }
 
 test "only a decided run can be applied, and only once" {

@@ -282,8 +282,31 @@ static void test_bad_messages(void) {
   twophase_drop_Coordinator(&coordinator);
 }
 
+// Each of these stops the call, while run 1 is waiting for store 2's vote.
+static void test_bad_refusals(void) {
+  twophase_Message messages[] = {
+      {.kind = twophase_MessageKind_done, .blamed_for = 200, .blamed_store = 9},
+      {.kind = twophase_MessageKind_no, .refusal = 200},
+  };
+
+  for (size_t i = 0; i < sizeof messages / sizeof *messages; i++) {
+    start_group(3, twophase_MessageKind_prepare);
+    unreachable_store = 2;
+    follow(0, twophase_Coordinator_begin(&coordinator, 1));
+
+    twophase_Message message = messages[i];
+    message.run = 1;
+    message.from = 1;
+    message.store_count = 3;
+    EXPECT(twophase_TRY(NULL, twophase_Coordinator_receive(&coordinator, &message)) !=
+           twophase_RETURNED);
+    end_group(3, 0, clock());
+  }
+}
+
 int main(void) {
   test_bad_messages();
+  test_bad_refusals();
   test_backlog(3, 1000000, BY_RESTART);
   test_backlog(100000, 10, BY_RESTART);
   test_backlog(100000, 2, BY_COORDINATOR_TIMER);

@@ -88,6 +88,13 @@ for options in "--patience -1" --patience "--patience 1x" "--miss tax" "--miss t
 done
 
 expect "so is an empty patience" "$(attempt d 4 --patience '' | cut -d : -f 1)" "2 usage"
+for arguments in "" "new 0" "new 1 2" "new 1 --refuse coordinator" "new 1 --crash-after 0" \
+  "new 9223372036854775808"; do
+  before=$(find . | LC_ALL=C sort)
+  expect "[$arguments] is bad usage" "$(attempt $arguments | cut -d : -f 1)" "2 usage"
+  expect "it creates nothing" "$(find . | LC_ALL=C sort)" "$before"
+done
+
 expect "every missing store is named" \
   "$(attempt d 4 --miss pension 1 --miss tax 0 --miss payslip 1)" \
   "4 run 4 was abandoned: it timed out waiting for payslip, pension"

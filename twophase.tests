@@ -327,11 +327,10 @@ fn Group.save(edit self, address: Int, record: Record) {
   if record.kind is :begun { @logged_runs.add(record.run) }
 }
 
-fn Group.vote(edit self, address: Int, run: Int) {
-  is_yes = not @rng.chance(@refusal_chance)
-  if is_yes { @yes_votes.add((address, run)) } else { @refused_runs.add(run) }
+fn Group.vote(edit self, address: Int, run: Int, vote: Vote) {
+  if vote is :yes { @yes_votes.add((address, run)) } else { @refused_runs.add(run) }
   :store(node) = edit @machines[address].node else panic("only a store votes")
-  actions = node.vote(run, if is_yes { :yes } else { :no })
+  actions = node.vote(run, vote)
   @note_refusals(address, actions, :voted_no)
   @accept(address, actions)
 }
@@ -349,7 +348,10 @@ fn Group.carry_out(edit self, at: Int) {
       @report(address, :written(record))
     }
     :send(message) => if @is_running(message.to) { @deliver(message) }
-    :prepare(run) => @vote(address, run)
+    :prepare(run) => {
+      vote: Vote = if @rng.chance(@refusal_chance) { :no } else { :yes }
+      @vote(address, run, vote)
+    }
     :commit(run) | :abort(run) => {
       @machines[address].finished.add(run)
       @report(address, :applied(run))
@@ -408,18 +410,15 @@ fn Group.settle(edit self) {
   panic("the group never came to rest")
 }
 
-// Works, lets each timer go off once, and works again, while one machine is cut off.
-fn Group.work_without(edit self, address: Int) {
-  @work_around(address)
+// Lets each timer go off once. All the other work has to be done.
+fn Group.fire_timers(edit self) {
   for timer in replace(edit @chores, []) {
     :set_timer(run) = timer.action else panic("only timers are left")
     @report(timer.address, :timeout(run))
   }
-
-  @work_around(address)
 }
 
-fn Group.work_around(edit self, address: Int) {
+fn Group.work_cutting_off(edit self, address: Int) {
   @work_losing(message => message.from == address or message.to == address)
 }
 
@@ -427,6 +426,7 @@ fn Group.work_losing(edit self, is_lost: fn(Message) -> Bool) {
   @work_skipping(chore => chore.action is :send(message) and is_lost(message))
 }
 
+// Works until only timers are left. The chores that are skipped are never carried out.
 fn Group.work_skipping(edit self, is_skipped: fn(Chore) -> Bool) {
   loop {
     @chores.retain(chore => not is_skipped(chore))
@@ -632,7 +632,9 @@ test "a store in doubt learns the outcome from a peer while the coordinator is d
   }
 
   group.report(told, :received(commit))
-  group.work_without(0)
+  group.work_cutting_off(0)
+  group.fire_timers()
+  group.work_cutting_off(0)
 
   expect group.outcomes.values() == [:commit]
   for store in 1..=group.store_count { expect group.machines[store].finished == group.logged_runs }
@@ -643,7 +645,9 @@ test "a store that missed a whole run is told its outcome once it's back" (seed:
   var group = Group.new(seed, each(3, 6))
   absent = each(1..=group.store_count)
   group.begin()
-  group.work_without(absent)
+  group.work_cutting_off(absent)
+  group.fire_timers()
+  group.work_cutting_off(absent)
   for address, machine in group.machines {
     expect machine.finished.has(group.only_run()) == (address != absent)
   }
@@ -668,7 +672,7 @@ fn Group.has_asked_to_write(self, address: Int, kind: RecordKind) -> Bool {
 }
 
 // Three stores have promised run 1, and it's committed, but none has heard.
-fn three_in_doubt(seed: u64) -> Group {
+fn run_1_in_doubt(seed: u64) -> Group {
   var group = Group.new(seed, 3)
   group.begin_run(1)
   group.work_losing(message => message.kind is :commit)
@@ -691,12 +695,12 @@ test "a store in doubt doesn't ask a store that isn't in the run" (seed: u64) {
 }
 
 test "a retired store finishes the run that it promised, and has no part in the next" (seed: u64) {
-  var group = three_in_doubt(seed)
+  var group = run_1_in_doubt(seed)
   group.restart_with(2)
   expect group.recipients(0, :commit, 1) == [1, 2, 3]
 
   group.begin_run(2)
-  group.work_around(3)
+  group.work_cutting_off(3)
   for store in 1..=2 { expect group.machines[store].finished == Set.of([1, 2]) }
   for address in 0..=3 { expect not group.has_asked_to_write(address, :released) }
 
@@ -707,7 +711,7 @@ test "a retired store finishes the run that it promised, and has no part in the 
 }
 
 test "a new store has no part in an open run, and a full part in the next" (seed: u64) {
-  var group = three_in_doubt(seed)
+  var group = run_1_in_doubt(seed)
   group.restart_with(4)
   while group.work() {}
   group.expect_all_released()
@@ -777,7 +781,7 @@ test "a run whose `begun` record was lost can be begun again with other stores" 
   group.chores.clear()
   group.restart_with(2)
   group.begin_run(1)
-  group.work_around(3)
+  group.work_cutting_off(3)
 
   expect group.outcomes.values() == [:commit]
   group.expect_all_released()
@@ -787,9 +791,9 @@ test "a run whose `begun` record was lost can be begun again with other stores" 
 test "a retired store that never heard of its run is still needed to release it" (seed: u64) {
   var group = Group.new(seed, 3)
   group.begin_run(1)
-  group.work_around(3)
+  group.work_cutting_off(3)
   group.restart_with(2)
-  group.work_around(3)
+  group.work_cutting_off(3)
   expect group.machines[3].node.open_runs() == [] and group.machines[0].node.open_runs() == [1]
 
   group.settle()
@@ -826,21 +830,21 @@ test "logs from before records had a number of stores can be carried over" (seed
 
 // ---- Patience, and why a run was abandoned ----
 
-fn three_stores(seed: u64, patience: Int) -> Group {
+fn run_1_begun(seed: u64, patience: Int) -> Group {
   var group = Group.new(seed, 3)
   group.begin_run(1, patience)
   group
 }
 
-// Lets a node's timer for run 1 go off, and returns what the node asks for.
-fn Group.time_out(edit self, address: Int) -> List<Action> {
-  @chores.retain(chore => chore != Chore { address, action: :set_timer(1) })
+// Lets a node's timer for a run go off, and returns what the node asks for.
+fn Group.time_out(edit self, address: Int, run: Int) -> List<Action> {
+  @chores.retain(chore => chore != Chore { address, action: :set_timer(run) })
   earlier = @chores.size
-  @report(address, :timeout(1))
+  @report(address, :timeout(run))
   @chores[earlier..].map(chore => chore.action)
 }
 
-fn asks_for_votes(stores: [Int], patience: Int) -> List<Action> {
+fn asks_for_run_1_votes(stores: [Int], patience: Int) -> List<Action> {
   stores.map(to => {
     Action.send(Message { kind: :prepare, run: 1, from: 0, to, store_count: 3, patience })
   }) + [:set_timer(1)]
@@ -851,40 +855,41 @@ fn Group.expect_untouched(self, store: Int) {
   expect @sent.all(message => message.from != store)
 }
 
-fn Group.expect_ending(edit self, outcome: Outcome) {
+// Lets the group come to rest, and expects this to be the only run that has ended.
+fn Group.expect_ending(edit self, run: Int, outcome: Outcome) {
   @settle()
-  expect @outcomes.values() == [outcome]
+  expect @outcomes == Map.of_pairs([(run, outcome)])
   @expect_all_released()
-  expect @coordinator().cause(1) == none and @coordinator().waiting_for(1) == []
+  expect @coordinator().cause(run) == none and @coordinator().waiting_for(run) == []
 }
 
 test "a store that missed its `prepare` ignores a patient question, and is asked again" (
   seed: u64,
 ) {
-  var group = three_stores(seed, 2)
-  group.work_around(3)
+  var group = run_1_begun(seed, patience: 2)
+  group.work_cutting_off(3)
   expect group.coordinator().waiting_for(1) == [3]
 
-  _ = group.time_out(1)
+  _ = group.time_out(1, run: 1)
   while group.work() {}
   expect group.recipients(1, :ask, 1) == [0, 2, 3]
   group.expect_untouched(3)
 
-  expect group.time_out(0) == asks_for_votes([3], 2)
+  expect group.time_out(0, run: 1) == asks_for_run_1_votes([3], patience: 2)
   while group.work() { expect group.coordinator().cause(1) == none }
   group.expect_all_released()
-  group.expect_ending(:commit)
+  group.expect_ending(run: 1, outcome: :commit)
 }
 
 test "a run outlasts a lost yes, and a store that restarts while it's staging" (seed: u64) {
-  var group = three_stores(seed, 2)
+  var group = run_1_begun(seed, patience: 2)
   group.work_skipping(chore => {
     chore == Chore { address: 3, action: :prepare(1) }
       or chore.action is :send(Message { kind: :yes, from: 1, .. })
   })
 
-  for _ in 0..2 { expect group.time_out(3) == [:set_timer(1)] }
-  expect group.time_out(0) == asks_for_votes([1, 3], 2)
+  for _ in 0..2 { expect group.time_out(3, run: 1) == [:set_timer(1)] }
+  expect group.time_out(0, run: 1) == asks_for_run_1_votes([1, 3], patience: 2)
 
   // The group fails the test if a store asks for the same write or staging twice.
   group.sent.clear()
@@ -892,21 +897,21 @@ test "a run outlasts a lost yes, and a store that restarts while it's staging" (
   expect group.sent == [Message { kind: :yes, run: 1, from: 1, to: 0, store_count: 3 }]
 
   group.crash(3)
-  expect group.time_out(0) == asks_for_votes([3], 2)
+  expect group.time_out(0, run: 1) == asks_for_run_1_votes([3], patience: 2)
   while group.work() {}
   group.expect_all_released()
-  group.expect_ending(:commit)
+  group.expect_ending(run: 1, outcome: :commit)
 }
 
 test "a run times out once its patience is spent, and a restart replaces that cause" (seed: u64) {
-  var group = three_stores(seed, 2)
+  var group = run_1_begun(seed, patience: 2)
   for _ in 0..2 {
     group.work_losing(message => message.to > 1)
-    expect group.time_out(0) == asks_for_votes([2, 3], 2)
+    expect group.time_out(0, run: 1) == asks_for_run_1_votes([2, 3], patience: 2)
     expect group.coordinator().cause(1) == none
   }
 
-  _ = group.time_out(0)
+  _ = group.time_out(0, run: 1)
   expect group.coordinator().cause(1) == :timed_out([2, 3])
   expect group.coordinator().waiting_for(1) == [1, 2, 3]
   group.work_losing(message => message.to > 1)
@@ -915,57 +920,56 @@ test "a run times out once its patience is spent, and a restart replaces that ca
   group.crash(0)
   expect group.coordinator().cause(1) == :restart
   expect group.coordinator().waiting_for(1) == [1, 2, 3]
-  group.expect_ending(:abort)
+  group.expect_ending(run: 1, outcome: :abort)
 }
 
 test "a store gives up only at the question of a peer that's out of patience" (seed: u64) {
-  var group = three_stores(seed, 1)
-  group.work_around(3)
+  var group = run_1_begun(seed, patience: 1)
+  group.work_cutting_off(3)
   for question in 1..=3 {
-    if question == 2 { group.crash(1) } else { _ = group.time_out(1) }
-    group.work_around(0)
+    if question == 2 { group.crash(1) } else { _ = group.time_out(1, run: 1) }
+    group.work_cutting_off(0)
     expect group.recipients(1, :ask, 1).count(to => to == 3) == question
     group.expect_untouched(3)
   }
 
-  _ = group.time_out(1)
-  group.work_around(0)
+  _ = group.time_out(1, run: 1)
+  group.work_cutting_off(0)
   for store in 1..=3 { expect group.machines[store].finished.has(1) }
 
-  expect group.time_out(0) == asks_for_votes([3], 1)
+  expect group.time_out(0, run: 1) == asks_for_run_1_votes([3], patience: 1)
   group.work_losing(message => message.kind is :done)
   expect group.coordinator().cause(1) == :given_up(3)
-  group.expect_ending(:abort)
+  group.expect_ending(run: 1, outcome: :abort)
 }
 
 test "after every store restarts, only the one that refused says no" (seed: u64) {
-  var group = three_stores(seed, 5)
+  var group = run_1_begun(seed, patience: 5)
   group.work_skipping(chore => {
     chore == Chore { address: 2, action: :prepare(1) }
       or chore.action is :send(Message { to: 0 | 3, .. })
   })
 
   expect group.has_asked_to_write(1, :promised)
-  group.refusal_chance = 1.0
-  group.vote(2, 1)
-  group.work_around(0)
+  group.vote(2, 1, :no)
+  group.work_cutting_off(0)
   for store in 1..=3 {
     expect group.machines[store].finished.has(1)
     group.crash(store)
   }
 
   group.sent.clear()
-  expect group.time_out(0) == asks_for_votes([1, 2, 3], 5)
+  expect group.time_out(0, run: 1) == asks_for_run_1_votes([1, 2, 3], patience: 5)
   group.work_losing(message => message.kind is :done)
   expect group.sent.filter(message => message.kind is :yes | :no)
     == [Message { kind: :no, run: 1, from: 2, to: 0, store_count: 3, refusal: :voted_no }]
   expect group.coordinator().cause(1) == :refused(2)
-  group.expect_ending(:abort)
+  group.expect_ending(run: 1, outcome: :abort)
 }
 
 test "timeouts before `begun` is confirmed use up a run's patience" (seed: u64) {
-  var group = three_stores(seed, 1)
-  expect group.time_out(0) == []
+  var group = run_1_begun(seed, patience: 1)
+  expect group.time_out(0, run: 1) == []
   while group.work() {}
   expect group.recipients(0, :prepare, 1) == [1, 2, 3]
 
@@ -981,115 +985,114 @@ test "timeouts before `begun` is confirmed use up a run's patience" (seed: u64) 
 }
 
 test "with no patience, a store that's staging gives up at the first question" (seed: u64) {
-  var group = three_stores(seed, 0)
+  var group = run_1_begun(seed, patience: 0)
   group.work_skipping(chore => chore == Chore { address: 3, action: :prepare(1) })
-  _ = group.time_out(1)
+  _ = group.time_out(1, run: 1)
   group.work_losing(message => message.kind is :done)
   expect group.coordinator().cause(1) == :given_up(3)
   expect group.coordinator().cause(2) == none
-  group.expect_ending(:abort)
+  group.expect_ending(run: 1, outcome: :abort)
 }
 
 // ---- Canceling ----
 
-fn abandons_at_three_stores() -> List<Action> {
+fn abandons_run_1() -> List<Action> {
   [1, 2, 3].map(to => Action.send(Message { kind: :abort, run: 1, from: 0, to, store_count: 3 }))
     + [:abort(1), :set_timer(1)]
 }
 
 test "one cancel abandons a patient run that's waiting for a store that's cut off" (seed: u64) {
-  var group = three_stores(seed, 359)
-  group.work_around(3)
+  var group = run_1_begun(seed, patience: 359)
+  group.work_cutting_off(3)
   expect group.coordinator().waiting_for(1) == [3]
 
   group.sent.clear()
-  expect group.cancel(0, 1) == abandons_at_three_stores()
+  expect group.cancel(0, 1) == abandons_run_1()
   expect group.coordinator().cause(1) == :canceled(0)
-  group.work_around(3)
+  group.work_cutting_off(3)
   for store in 1..=3 { expect group.machines[store].finished.has(1) == (store != 3) }
 
-  group.expect_ending(:abort)
+  group.expect_ending(run: 1, outcome: :abort)
   expect group.sent_by(0, :prepare, 1) == []
 }
 
 test "a run that's canceled before `begun` is confirmed asks for no vote" (seed: u64) {
-  var group = three_stores(seed, 5)
+  var group = run_1_begun(seed, patience: 5)
   expect group.cancel(0, 1) == []
   expect group.work()
-  expect group.chores.map(chore => chore.action) == abandons_at_three_stores()
+  expect group.chores.map(chore => chore.action) == abandons_run_1()
   expect group.coordinator().cause(1) == :canceled(0)
 
   group.crash(0)
   expect group.coordinator().cause(1) == :restart
-  group.expect_ending(:abort)
+  group.expect_ending(run: 1, outcome: :abort)
   expect group.sent_by(0, :prepare, 1) == []
 }
 
 // The coordinator has the yes of stores 1 and 3. Store 2 was staging, and has canceled the run.
-fn canceled_at_store_2(seed: u64) -> Group {
-  var group = staging_at_store_2(seed, 5)
+fn run_1_canceled_at_store_2(seed: u64) -> Group {
+  var group = run_1_staging_at_store_2(seed, patience: 5)
   expect group.cancel(2, 1)
     == [:write(Record { kind: :aborted, refusal: :canceled, run: 1, store_count: 3 })]
 
   // Its program votes yes before the record is confirmed.
   chores = group.chores
-  group.vote(2, 1)
+  group.vote(2, 1, :yes)
   expect group.chores == chores and group.sent.all(message => message.from != 2)
   group
 }
 
 test "a store that's staging cancels a run, and the cause names it" (seed: u64) {
-  var group = canceled_at_store_2(seed)
+  var group = run_1_canceled_at_store_2(seed)
   group.work_losing(message => message.kind is :done)
   for store in 1..=3 { expect group.machines[store].finished.has(1) }
   expect group.coordinator().cause(1) == :canceled(2)
-  group.expect_ending(:abort)
+  group.expect_ending(run: 1, outcome: :abort)
 }
 
 test "a store's cancel reaches its peers, and is repeated after a restart" (seed: u64) {
-  var group = canceled_at_store_2(seed)
-  group.work_around(0)
+  var group = run_1_canceled_at_store_2(seed)
+  group.work_cutting_off(0)
   for store in 1..=3 { expect group.machines[store].finished.has(1) }
 
   group.crash(2)
   group.sent.clear()
-  expect group.time_out(0) == asks_for_votes([2], 5)
+  expect group.time_out(0, run: 1) == asks_for_run_1_votes([2], patience: 5)
   group.work_losing(message => message.kind is :done)
   expect group.sent.filter(message => message.kind is :yes | :no)
     == [Message { kind: :no, run: 1, from: 2, to: 0, store_count: 3, refusal: :canceled }]
   expect group.coordinator().cause(1) == :canceled(2)
-  group.expect_ending(:abort)
+  group.expect_ending(run: 1, outcome: :abort)
 }
 
 test "canceling a run that a store has refused does nothing, and leaves its cause" (seed: u64) {
-  var group = three_stores(seed, each(0, 5))
+  var group = run_1_begun(seed, patience: each(0, 5))
   group.work_skipping(chore => {
     chore == Chore { address: 2, action: :prepare(1) }
       or chore.action is :send(Message { to: 3, .. })
   })
 
-  group.refusal_chance = 1.0
-  group.vote(2, 1)
-  group.work_around(3)
+  group.vote(2, 1, :no)
+  group.work_cutting_off(3)
   for address in 0..=2 {
     expect group.machines[address].finished.has(1)
     expect group.cancel(address, 1) == []
   }
 
   expect group.coordinator().cause(1) == :refused(2)
-  group.expect_ending(:abort)
+  group.expect_ending(run: 1, outcome: :abort)
 }
 
 test "a cancel of a run that a node doesn't have open is refused, and leaves no trace" (seed: u64) {
-  var group = three_stores(seed, 0)
-  group.expect_ending(:commit)
+  var group = run_1_begun(seed, patience: 0)
+  group.expect_ending(run: 1, outcome: :commit)
   for address in 0..=1 {
     expect group.cancel(address, 0) fails :bad_run
     for run in [1, 2] { expect group.cancel(address, run) fails :not_open }
   }
 
   group.begin_run(2, 1)
-  group.work_around(3)
+  group.work_cutting_off(3)
   expect group.cancel(3, 2) fails :not_open
 
   group.report(0, :timeout(2))
@@ -1100,20 +1103,20 @@ test "a cancel of a run that a node doesn't have open is refused, and leaves no 
 }
 
 test "canceling one run leaves another that's waiting for the same store" (seed: u64) {
-  var group = three_stores(seed, 2)
+  var group = run_1_begun(seed, patience: 2)
   group.begin_run(2, 2)
   group.work_skipping(chore => chore.address == 3 and chore.action is :prepare(_))
   for run in [1, 2] { expect group.coordinator().waiting_for(run) == [3] }
 
-  expect group.cancel(0, 1) == abandons_at_three_stores()
-  group.vote(3, 2)
+  expect group.cancel(0, 1) == abandons_run_1()
+  group.vote(3, 2, :yes)
   while group.work() {}
   expect group.outcomes == Map.of_pairs([(1, Outcome.abort), (2, :commit)])
   group.expect_all_released()
 }
 
 test "a crash can still abandon a run that it was too late to cancel" (seed: u64) {
-  var group = three_stores(seed, 0)
+  var group = run_1_begun(seed, patience: 0)
   committed = Record { kind: :committed, run: 1, store_count: 3 }
   group.work_skipping(chore => chore.action == :write(committed))
   expect group.coordinator().stage(1) == :saving_commit
@@ -1123,15 +1126,15 @@ test "a crash can still abandon a run that it was too late to cancel" (seed: u64
   if outcome is :commit { group.save(0, committed) }
   group.crash(0)
   expect group.coordinator().cause(1) == if outcome is :abort { Cause.restart } else { none }
-  group.expect_ending(outcome)
+  group.expect_ending(run: 1, outcome: outcome)
 }
 
 test "a store that restarts while it's staging can cancel once it's asked again" (seed: u64) {
-  var group = staging_at_store_2(seed, 5)
+  var group = run_1_staging_at_store_2(seed, patience: 5)
   group.crash(2)
   expect group.cancel(2, 1) fails :not_open
 
-  expect group.time_out(0) == asks_for_votes([2], 5)
+  expect group.time_out(0, run: 1) == asks_for_run_1_votes([2], patience: 5)
   expect group.work() and group.chores.has(Chore { address: 2, action: :prepare(1) })
   _ = group.cancel(2, 1)
   while group.work() {}
@@ -1141,21 +1144,19 @@ test "a store that restarts while it's staging can cancel once it's asked again"
 
 // ---- How the news of a refusal gets around ----
 
-// Has a store that's staging run 1 refuse it, and returns the cause that names that.
-fn Group.refuse(edit self, store: Int, refusal: Refusal) -> Cause {
+// Has a store that's staging a run refuse it, and returns the cause that names that.
+fn Group.refuse(edit self, store: Int, refusal: Refusal, run: Int) -> Cause {
   match refusal {
     :canceled => {
-      _ = @cancel(store, 1)
+      _ = @cancel(store, run)
       :canceled(store)
     }
     :voted_no => {
-      chance = replace(edit @refusal_chance, 1.0)
-      @vote(store, 1)
-      @refusal_chance = chance
+      @vote(store, run, :no)
       :refused(store)
     }
     :gave_up => {
-      while not @has_run_out(store, 1) { _ = @time_out(store) }
+      while not @has_run_out(store, run) { _ = @time_out(store, run) }
       :given_up(store)
     }
     :unstated => panic("a store knows why it refuses")
@@ -1163,8 +1164,8 @@ fn Group.refuse(edit self, store: Int, refusal: Refusal) -> Cause {
 }
 
 // The coordinator has the yes of stores 1 and 3, and store 2 is staging.
-fn staging_at_store_2(seed: u64, patience: Int) -> Group {
-  var group = three_stores(seed, patience)
+fn run_1_staging_at_store_2(seed: u64, patience: Int) -> Group {
+  var group = run_1_begun(seed, patience)
   group.work_skipping(chore => chore == Chore { address: 2, action: :prepare(1) })
   expect group.coordinator().waiting_for(1) == [2]
   group
@@ -1181,8 +1182,8 @@ fn Group.crash_after_writing(edit self, store: Int) {
 }
 
 test "a store that restarts with its refusal unconfirmed ends the run with no timeout" (seed: u64) {
-  var group = staging_at_store_2(seed, 0)
-  cause = group.refuse(2, each(Refusal.canceled, :voted_no, :gave_up))
+  var group = run_1_staging_at_store_2(seed, patience: 0)
+  cause = group.refuse(2, each(Refusal.canceled, :voted_no, :gave_up), run: 1)
   group.crash_after_writing(2)
   while group.work() {}
 
@@ -1199,7 +1200,7 @@ test "a refusal on a store's disk needs no timeout, however that store restarts"
 
   group.chores.retain(chore => chore != staging)
   for _ in 0..group.rng.below(20) { _ = group.work() }
-  cause = group.refuse(store, each(Refusal.canceled, :voted_no, :gave_up))
+  cause = group.refuse(store, each(Refusal.canceled, :voted_no, :gave_up), run: 1)
 
   // Each crash may come at any point from the write to the release.
   for _ in 0..1 + group.rng.below(3) {
@@ -1214,13 +1215,13 @@ test "a refusal on a store's disk needs no timeout, however that store restarts"
 
 test "the coordinator learns of a refusal from the peers of a store that's down" (seed: u64) {
   (patience, refusal) = each((359, Refusal.canceled), (0, :voted_no), (0, :gave_up))
-  var group = staging_at_store_2(seed, patience)
-  cause = group.refuse(2, refusal)
+  var group = run_1_staging_at_store_2(seed, patience)
+  cause = group.refuse(2, refusal, run: 1)
   group.work_losing(message => message.to == 2 or message.from == 2 and message.to == 0)
   expect group.coordinator().cause(1) == cause
 
-  for store in [1, 3] { _ = group.time_out(store) }
-  group.work_around(2)
+  for store in [1, 3] { _ = group.time_out(store, run: 1) }
+  group.work_cutting_off(2)
   expect group.coordinator().waiting_for(1) == [2]
 
   group.crash(2)
@@ -1229,32 +1230,32 @@ test "the coordinator learns of a refusal from the peers of a store that's down"
 }
 
 test "a coordinator that was cut off learns of a cancel at a peer's next timeout" (seed: u64) {
-  var group = staging_at_store_2(seed, 359)
+  var group = run_1_staging_at_store_2(seed, patience: 359)
   _ = group.cancel(2, 1)
-  group.work_around(0)
+  group.work_cutting_off(0)
   for store in [1, 3] { expect group.machines[store].finished.has(1) }
   expect group.coordinator().stage(1) == :voting
 
-  _ = group.time_out(1)
-  group.work_around(2)
+  _ = group.time_out(1, run: 1)
+  group.work_cutting_off(2)
   expect group.coordinator().cause(1) == :canceled(2)
-  group.expect_ending(:abort)
+  group.expect_ending(run: 1, outcome: :abort)
 }
 
 test "stores that pass on the coordinator's cancel aren't blamed for it" (seed: u64) {
-  var group = three_stores(seed, 5)
+  var group = run_1_begun(seed, patience: 5)
   group.work_skipping(chore => chore == Chore { address: 3, action: :prepare(1) })
   _ = group.cancel(0, 1)
   group.work_losing(message => message.to > 1)
 
-  _ = group.time_out(2)
+  _ = group.time_out(2, run: 1)
   group.work_losing(message => message.to == 3 or message.from == 2 and message.to == 0)
   expect group.machines[2].finished.has(1) and not group.machines[3].finished.has(1)
 
   group.crash(2)
-  group.work_around(3)
+  group.work_cutting_off(3)
   expect group.coordinator().cause(1) == :canceled(0)
-  group.expect_ending(:abort)
+  group.expect_ending(run: 1, outcome: :abort)
   for store in [1, 2] { expect group.sent_by(store, :no, 1) == [] }
 }
 
@@ -1267,34 +1268,34 @@ test "the news of a refusal reaches the coordinator by any route" (seed: u64) {
   group.rng.shuffle(edit route)
   route.truncate(each(1..=4))
   group.work_skipping(chore => chore == Chore { address: route[0], action: :prepare(1) })
-  cause = group.refuse(route[0], each(Refusal.canceled, :voted_no, :gave_up))
+  cause = group.refuse(route[0], each(Refusal.canceled, :voted_no, :gave_up), run: 1)
   group.work_losing(_ => true)
 
   for at in 1..route.size {
-    _ = group.time_out(route[at])
+    _ = group.time_out(route[at], run: 1)
     link = [route[at - 1], route[at]]
     group.work_losing(message => not link.has(message.from) or not link.has(message.to))
   }
 
-  _ = group.time_out(route[route.size - 1])
+  _ = group.time_out(route[route.size - 1], run: 1)
   group.work_losing(message => message.to != 0)
   expect group.coordinator().cause(1) == cause
-  group.expect_ending(:abort)
+  group.expect_ending(run: 1, outcome: :abort)
 }
 
 test "of two refusals, the cause is the one whose news arrives first" (seed: u64) {
-  var group = three_stores(seed, 5)
+  var group = run_1_begun(seed, patience: 5)
   group.work_skipping(chore => chore.address != 3 and chore.action is :prepare(_))
   expect group.coordinator().waiting_for(1) == [1, 2]
 
-  _ = group.refuse(1, :canceled)
-  _ = group.refuse(2, :voted_no)
+  _ = group.refuse(1, :canceled, run: 1)
+  _ = group.refuse(2, :voted_no, run: 1)
   group.work_losing(message => (message.from, message.to) is not ((2, 3) | (3, 0)))
   expect group.coordinator().cause(1) == :refused(2)
 
   expect group.machines[0].node.report(:received(group.sent_by(1, :no, 1)[0])) == []
   expect group.coordinator().cause(1) == :refused(2)
-  group.expect_ending(:abort)
+  group.expect_ending(run: 1, outcome: :abort)
 }
 
 // ---- When a store is lost for good ----
@@ -1390,7 +1391,7 @@ test "the rules hold while any stores are lost, written off and replaced" (seed:
 }
 
 test "a lost store that missed a commit is written off, and later runs are released" {
-  var group = three_stores(0, 0)
+  var group = run_1_begun(0, patience: 0)
   group.work_losing(message => message.kind is :commit and message.to == 3)
   group.lose(3)
   group.restart_with(2)
@@ -1419,7 +1420,7 @@ test "a lost store that missed a commit is written off, and later runs are relea
 }
 
 test "a write-off that a crash cuts short can be done again" (seed: u64) {
-  var group = three_stores(seed, 0)
+  var group = run_1_begun(seed, patience: 0)
   group.work_losing(message => message.kind is :commit and message.to != 2)
   group.lose(1)
   group.begin_run(2, 359)
@@ -1446,7 +1447,7 @@ test "a write-off that a crash cuts short can be done again" (seed: u64) {
 }
 
 test "a run waits for each of two lost stores to be written off" (seed: u64) {
-  var group = three_stores(seed, 0)
+  var group = run_1_begun(seed, patience: 0)
   group.work_losing(message => message.kind is :commit and message.to != 2)
   for store in [1, 3] { group.lose(store) }
   expect group.coordinator().waiting_for(1) == [1, 3]

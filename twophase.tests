@@ -60,15 +60,8 @@ data Group {
   rng: Rng,
   // The number that the coordinator was last started with.
   store_count: Int,
-  // If this is set, the faults include changing that number to any up to this.
-  most_stores: Int? = none,
-  refusal_chance: F64 = 0.0,
-  // The chance at each step that somebody tries to cancel a run.
-  cancel_chance: F64 = 0.0,
-  // The chance at each step that a store is lost for good.
-  loss_chance: F64 = 0.0,
-  // `begin` gives each run a patience of up to this.
-  most_patience: Int = 0,
+  // How likely a store's program is to vote no, when the group carries out its `prepare`.
+  refusal_chance: F64,
   machines: List<Machine> = [],
   chores: List<Chore> = [],
   // Every message that has been sent, whether or not it arrived.
@@ -108,8 +101,8 @@ fn start_node(address: Int, store_count: Int, log: [Record]) -> (Node, List<Acti
   }
 }
 
-fn Group.new(seed: u64, store_count: Int) -> Group {
-  var group = Group { rng: random.new(seed), store_count }
+fn Group.new(seed: u64, store_count: Int, refusal_chance: F64 = 0.0) -> Group {
+  var group = Group { rng: random.new(seed), store_count, refusal_chance }
   for address in 0..=store_count {
     group.machines.push(Machine { node: start_node(address, store_count, []).0 })
   }
@@ -278,9 +271,10 @@ fn Group.report(edit self, address: Int, report: Report) {
   @accept(address, actions)
 }
 
-fn Group.begin(edit self) {
+// Begins a run with the next number or the one after, and a patience of up to this.
+fn Group.begin_next(edit self, most_patience: Int = 0) {
   run = @coordinator().highest_run() + 1 + @rng.below(2)
-  @begin_run(run, @rng.below(@most_patience + 1))
+  @begin_run(run, @rng.below(most_patience + 1))
 }
 
 fn Group.begin_run(edit self, run: Int, patience: Int = 0) {
@@ -452,43 +446,38 @@ fn Group.expect_all_released(self) {
   }
 }
 
+// What may happen to a group. Each chance is for one step.
+data Faults {
+  // The chance of a crash, a timeout, or a message that's lost or repeated.
+  mishap_chance: F64,
+  // The chance that somebody tries to cancel a run.
+  cancel_chance: F64 = 0.0,
+  // The chance that a store is lost for good.
+  loss_chance: F64 = 0.0,
+  // If this is set, the coordinator is restarted with any number of stores up to it.
+  most_stores: Int? = none,
+  // Each run has a patience of up to this.
+  most_patience: Int = 0,
+}
+
 // Works through random faults, and then expects every run to end once they've stopped.
-fn Group.endure_faults(edit self, fault_chance: F64) {
+fn Group.endure(edit self, faults: Faults) {
   // Copies of messages, which may turn up again at any time, even after their runs are released.
   var echoes = List<Chore>()
-  for _ in 0..max(300, 100 * (@most_stores else @store_count)) {
+  for _ in 0..max(300, 100 * (faults.most_stores else @store_count)) {
     if @chores.all(chore => chore.action is :set_timer(_)) or @rng.chance(0.02) {
-      if @logged_runs.size < 12 and @lost_stores().all(lost => lost > @store_count) { @begin() }
+      has_every_store = @lost_stores().all(lost => lost > @store_count)
+      if @logged_runs.size < 12 and has_every_store { @begin_next(faults.most_patience) }
     }
 
     for chore in @chores {
       if chore.action is :send(_) { echoes.push_unique(chore) }
     }
 
-    if @most_stores is some(most) { @change_stores(most) }
-    if @cancel_chance > 0.0 and @rng.chance(@cancel_chance) { @try_to_cancel() }
-    if @loss_chance > 0.0 { @lose_stores() }
-    if not @rng.chance(fault_chance) {
-      _ = @work()
-      continue
-    }
-
-    match @rng.below(5) {
-      0 => @crash(@rng.below(@machines.size))
-      1 => if @rng.choice(echoes) is some(echo) { @chores.push(echo) }
-      2 => if @chores.find_where(chore => chore.action is :send(_)) is some(at) {
-        _ = @chores.swap_remove(at)
-      }
-      // A timeout is safe at any moment, even for a run that has no timer or hasn't begun.
-      3 => {
-        run = max(1, (@logged_runs.keys().max() else 0) + 2 - @rng.below(4))
-        address = @rng.below(@machines.size)
-        if @is_running(address) { @report(address, :timeout(run)) }
-      }
-      else => if @chores.find_where(chore => chore.action is :set_timer(_)) is some(at) {
-        @carry_out(at)
-      }
-    }
+    if faults.most_stores is some(most) { @change_stores(most) }
+    if faults.cancel_chance > 0.0 and @rng.chance(faults.cancel_chance) { @try_to_cancel() }
+    if faults.loss_chance > 0.0 { @lose_stores(faults.loss_chance) }
+    if @rng.chance(faults.mishap_chance) { @have_mishap(echoes) } else { _ = @work() }
   }
 
   @start_needed_stores()
@@ -499,6 +488,25 @@ fn Group.endure_faults(edit self, fault_chance: F64) {
   @chores = echoes
   @settle()
   @expect_all_released()
+}
+
+fn Group.have_mishap(edit self, echoes: [Chore]) {
+  match @rng.below(5) {
+    0 => @crash(@rng.below(@machines.size))
+    1 => if @rng.choice(echoes) is some(echo) { @chores.push(echo) }
+    2 => if @chores.find_where(chore => chore.action is :send(_)) is some(at) {
+      _ = @chores.swap_remove(at)
+    }
+    // A timeout is safe at any moment, even for a run that has no timer or hasn't begun.
+    3 => {
+      run = max(1, (@logged_runs.keys().max() else 0) + 2 - @rng.below(4))
+      address = @rng.below(@machines.size)
+      if @is_running(address) { @report(address, :timeout(run)) }
+    }
+    else => if @chores.find_where(chore => chore.action is :set_timer(_)) is some(at) {
+      @carry_out(at)
+    }
+  }
 }
 
 // Now and then, changes the coordinator's number. Stores are started and stopped some time later.
@@ -535,7 +543,7 @@ fn Group.start_needed_stores(edit self) {
 
 test "with no faults, every run is posted without waiting for a timer" (seed: u64) {
   var group = Group.new(seed, each(1, 3, 6))
-  for _ in 0..4 { group.begin() }
+  for _ in 0..4 { group.begin_next() }
   while group.work() {}
 
   expect group.outcomes.values() == [:commit, :commit, :commit, :commit]
@@ -543,35 +551,36 @@ test "with no faults, every run is posted without waiting for a timer" (seed: u6
 }
 
 test "the rules hold through any faults, and every run ends once they stop" (seed: u64) {
-  var group = Group { ..Group.new(seed, each(1, 2, 3, 5)), refusal_chance: 0.05 }
-  group.endure_faults(each(0.05, 0.2, 0.5))
+  var group = Group.new(seed, each(1, 2, 3, 5), refusal_chance: 0.05)
+  group.endure(Faults { mishap_chance: each(0.05, 0.2, 0.5) })
 
   // So filling that number in is all it takes to understand a node that has the older library.
   expect group.sent.all(message => message.store_count == group.store_count)
 }
 
 test "they hold while stores are added, retired and brought back" (seed: u64) {
-  var group = Group { ..Group.new(seed, each(1, 3)), refusal_chance: 0.05, most_stores: 5 }
-  group.endure_faults(each(0.05, 0.2, 0.5))
+  var group = Group.new(seed, each(1, 3), refusal_chance: 0.05)
+  group.endure(Faults { mishap_chance: each(0.05, 0.2, 0.5), most_stores: 5 })
 }
 
 test "they hold whatever patience each run has" (seed: u64) {
-  var group = Group { ..Group.new(seed, each(1, 3)), refusal_chance: 0.05, most_patience: 3 }
-  if each(false, true) { group.most_stores = 4 }
-  group.endure_faults(each(0.2, 0.5))
+  var group = Group.new(seed, each(1, 3), refusal_chance: 0.05)
+  var faults = Faults { mishap_chance: each(0.2, 0.5), most_patience: 3 }
+  if each(false, true) { faults.most_stores = 4 }
+  group.endure(faults)
 }
 
 test "they hold while runs are canceled at any node, at any moment" (seed: u64) {
-  var group = Group { ..Group.new(seed, each(1, 3)), cancel_chance: 0.2, most_patience: 3 }
-  if each(false, true) { (group.most_stores, group.refusal_chance) = (4, 0.05) }
-  group.endure_faults(each(0.2, 0.5))
+  var group = Group.new(seed, each(1, 3))
+  var faults = Faults { mishap_chance: each(0.2, 0.5), cancel_chance: 0.2, most_patience: 3 }
+  if each(false, true) { (faults.most_stores, group.refusal_chance) = (4, 0.05) }
+  group.endure(faults)
 }
 
 test "they hold while nodes are upgraded one at a time to say who refused" (seed: u64) {
-  var group = Group { ..Group.new(seed, 3), cancel_chance: 0.2, refusal_chance: 0.05 }
-  group.most_patience = 3
+  var group = Group.new(seed, 3, refusal_chance: 0.05)
   for edit machine in group.machines { machine.is_older = true }
-  group.endure_faults(0.2)
+  group.endure(Faults { mishap_chance: 0.2, cancel_chance: 0.2, most_patience: 3 })
 }
 
 test "one cancel ends its run at every node without a timer, and no other run" (seed: u64) {
@@ -617,7 +626,7 @@ test "lost messages and stores' restarts don't abandon runs that have the patien
 
 test "a store in doubt learns the outcome from a peer while the coordinator is down" (seed: u64) {
   var group = Group.new(seed, each(3, 6))
-  group.begin()
+  group.begin_next()
   while group.outcomes.is_empty() { expect group.work() }
 
   // The coordinator tells only one store, and is never heard from again.
@@ -644,7 +653,7 @@ test "a store in doubt learns the outcome from a peer while the coordinator is d
 test "a store that missed a whole run is told its outcome once it's back" (seed: u64) {
   var group = Group.new(seed, each(3, 6))
   absent = each(1..=group.store_count)
-  group.begin()
+  group.begin_next()
   group.work_cutting_off(absent)
   group.fire_timers()
   group.work_cutting_off(absent)
@@ -1356,8 +1365,8 @@ fn Group.is_written_off(self, store: Int) -> Bool {
 }
 
 // Now and then, loses a store. Each one is written off and replaced some time later.
-fn Group.lose_stores(edit self) {
-  if @rng.chance(@loss_chance) { @lose(1 + @rng.below(@machines.size - 1)) }
+fn Group.lose_stores(edit self, chance: F64) {
+  if @rng.chance(chance) { @lose(1 + @rng.below(@machines.size - 1)) }
   for store in @lost_stores() {
     if @rng.chance(0.2) { @write_off(store) }
     if @rng.chance(0.2) and @is_written_off(store) { @replace(store) }
@@ -1379,12 +1388,13 @@ fn Group.replace_lost_stores(edit self) {
 }
 
 test "the rules hold while any stores are lost, written off and replaced" (seed: u64) {
-  var group = Group { ..Group.new(seed, each(1, 3)), loss_chance: 0.02, most_patience: 3 }
+  var group = Group.new(seed, each(1, 3))
+  var faults = Faults { mishap_chance: each(0.05, 0.3), loss_chance: 0.02, most_patience: 3 }
   if each(false, true) {
-    (group.most_stores, group.refusal_chance, group.cancel_chance) = (4, 0.05, 0.05)
+    (faults.most_stores, faults.cancel_chance, group.refusal_chance) = (4, 0.05, 0.05)
   }
 
-  group.endure_faults(each(0.05, 0.3))
+  group.endure(faults)
   for (store, run), outcome in group.repairs {
     expect group.outcomes.get(run) == outcome and store <= group.stores_in(run)
   }

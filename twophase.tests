@@ -2,56 +2,8 @@
 // A call that a node refuses fails the test, since these machines never lie to it. Only a cancel
 // may come at the wrong time.
 import random { Rng }
-
-type Node = coordinator(Coordinator) | store(Participant)
-
-// What a machine can report to its node.
-type Report = written(Record) | received(Message) | applied(Int) | timeout(Int) | cancel(Int)
-
-fn Node.report(edit self, report: Report) -> List<Action> {
-  match edit self {
-    :coordinator(node) => match report {
-      :written(record) => node.written(record)
-      :received(message) => node.receive(message)
-      :applied(run) => node.applied(run)
-      :timeout(run) => node.timeout(run)
-      :cancel(run) => node.cancel(run)
-    }
-    :store(node) => match report {
-      :written(record) => node.written(record)
-      :received(message) => node.receive(message)
-      :applied(run) => node.applied(run)
-      :timeout(run) => node.timeout(run)
-      :cancel(run) => node.cancel(run)
-    }
-  }
-}
-
-fn Node.open_runs(self) -> List<Int> {
-  match self {
-    :coordinator(node) => node.open_runs()
-    :store(node) => node.open_runs()
-  }
-}
-
-data Machine {
-  node: Node,
-  disk: List<Record> = [],
-  // The runs whose outcomes have been carried out, which no crash undoes.
-  finished: Set<Int> = Set(),
-  // The writes, votes and outcomes that the node has asked for since its last restart.
-  asked: Set<Action> = Set(),
-  // The runs for which some `news` has reached it since then.
-  heard: Set<Int> = Set(),
-  // It has been retired and switched off.
-  is_stopped: Bool = false,
-  // Until its next restart, its messages are those of the library from before they had a blame.
-  is_older: Bool = false,
-  // It's gone for good, and no new store has its address yet. Only the checks can read its disk.
-  is_lost: Bool = false,
-  // If it has replaced a lost store, this is the run in the `released` record that it began with.
-  first_release: Int? = none,
-}
+import ./tests/simulator/machine { Machine, Report, start_node }
+import ./tests/simulator/referee { Referee }
 
 // An action that hasn't been carried out yet. A `send` stands for a message on its way.
 data Chore { address: Int, action: Action }
@@ -64,41 +16,9 @@ data Group {
   refusal_chance: F64,
   machines: List<Machine> = [],
   chores: List<Chore> = [],
-  // Every message that has been sent, whether or not it arrived.
-  sent: List<Message> = [],
-  // The number that the coordinator had when it began each run.
-  store_counts: Map<Int, Int> = Map(),
-  // The first outcome that any node was given for each run.
-  outcomes: Map<Int, Outcome> = Map(),
-  // Each store that voted yes, with the run.
-  yes_votes: Set<(Int, Int)> = Set(),
-  // The runs that have been in the coordinator's log.
-  logged_runs: Set<Int> = Set(),
-  patiences: Map<Int, Int> = Map(),
-  // How many timeouts each node has had for each run.
-  timeouts: Map<(Int, Int), Int> = Map(),
-  // The runs that a store's program has voted against.
-  refused_runs: Set<Int> = Set(),
-  // What last made each store ask for an `aborted` record of each run.
-  refusals: Map<(Int, Int), Refusal> = Map(),
-  // Each node at which a cancel has succeeded, with the run.
-  cancels: Set<(Int, Int)> = Set(),
-  // The cause that the coordinator last gave for each run that it abandoned.
-  causes: Map<Int, Cause> = Map(),
-  // The messages that stores have sent while they knew who had refused the run.
-  news: Set<Message> = Set(),
   // The outcome of each run that staff have to repair, by the lost store and the run.
   repairs: Map<(Int, Int), Outcome> = Map(),
-}
-
-fn start_node(address: Int, store_count: Int, log: [Record]) -> (Node, List<Action>) {
-  if address == 0 {
-    started = Coordinator.start(store_count, log)
-    (:coordinator(started.node), started.actions)
-  } else {
-    started = Participant.start(address, log)
-    (:store(started.node), started.actions)
-  }
+  referee: Referee = Referee {},
 }
 
 fn Group.new(seed: u64, store_count: Int, refusal_chance: F64 = 0.0) -> Group {
@@ -119,155 +39,29 @@ fn Group.is_running(self, address: Int) -> Bool {
   address < @machines.size and not @machines[address].is_stopped
 }
 
-fn Group.stores_in(self, run: Int) -> Int {
-  @store_counts.get(run) else panic("nobody began run {run}")
-}
-
-// The logged runs that this node takes part in.
-fn Group.runs_of(self, address: Int) -> List<Int> {
-  @logged_runs.keys().filter(run => address <= @stores_in(run))
-}
-
-// Checks a node's actions against the rules, and queues them.
+// Has the referee check a node's actions, and queues them.
 fn Group.accept(edit self, address: Int, actions: [Action]) {
   for action in actions {
-    if action is :write(_) | :prepare(_) | :commit(_) | :abort(_) {
-      expect not @machines[address].asked.has(action)
-      @machines[address].asked.add(action)
-    }
-
-    @expect_own_stores(address, action)
-    disk = @machines[address].disk
+    @referee.check(@machines, address, action)
     match action {
-      :send(Message { kind: :yes, run, .. }) => {
-        patience = @patiences.get(run) else panic("nobody began run {run}")
-        expect disk.has(Record { kind: :promised, run, store_count: @stores_in(run), patience })
-      }
-      :send(Message { kind: :commit, run, .. }) =>
-        expect disk.has(Record { kind: :committed, run, store_count: @stores_in(run) })
-      :commit(run) => {
-        expect @outcomes.get_or_insert(run, :commit) == :commit
-        for store in 1..=@stores_in(run) { expect @yes_votes.has((store, run)) }
-        expect not @is_canceled(run)
-      }
-      :abort(run) => {
-        expect @outcomes.get_or_insert(run, :abort) == :abort
-        expect @may_abandon(run)
-        if address == 0 { @causes[run] = @expect_true_cause(run) }
-      }
-      :release(through) => for run in @logged_runs {
-        if run > through { continue }
-        for node in 0..=@stores_in(run) { expect @machines[node].finished.has(run) }
-      }
+      :write(_) | :prepare(_) | :commit(_) | :abort(_) => @machines[address].asked.add(action)
       :set_timer(_) => @chores.retain(chore => chore != Chore { address, action })
-      else => {}
-    }
-
-    if action is :send(message) {
-      @sent.push(message)
-      if @knows_who_refused(address, message.run) { @news.add(message) }
+      :send(_) | :release(_) => {}
     }
 
     @chores.push(Chore { address, action })
   }
 }
 
-// Only a run's own stores hear of it or work on it. A release is for the stores of any run up to
-// it.
-fn Group.expect_own_stores(self, address: Int, action: Action) {
-  match action {
-    :send(Message { kind: :release, run, to, .. }) => expect @runs_of(to).any(own => own <= run)
-    :release(run) if run == @machines[address].first_release => {}
-    :send(Message { run, to, .. }) => expect max(address, to) <= @stores_in(run)
-    :write(Record { run, .. })
-      | :prepare(run)
-      | :commit(run)
-      | :abort(run)
-      | :set_timer(run)
-      | :release(run) => expect address <= @stores_in(run)
-  }
-}
-
-fn Group.coordinator(self) -> read Coordinator {
-  :coordinator(node) = @machines[0].node else panic("machine 0 is the coordinator's")
-  node
-}
-
-fn Group.has_restarted_since(self, run: Int) -> Bool {
-  not @machines[0].asked.has(:write(Record { kind: :begun, run, store_count: @stores_in(run) }))
-}
-
-fn Group.has_run_out(self, address: Int, run: Int) -> Bool {
-  (@timeouts.get((address, run)) else 0) > (@patiences.get(run) else 0)
-}
-
-fn Group.has_logged(self, address: Int, kind: RecordKind, run: Int) -> Bool {
-  @machines[address].disk.any(record => record.kind == kind and record.run == run)
-}
-
-// A cancel has succeeded, and if that was at a store, its record is on the disk.
-fn Group.is_canceled(self, run: Int) -> Bool {
-  @cancels.any(((address, canceled)) => {
-    canceled == run and (address == 0 or @has_logged(address, :aborted, run))
-  })
-}
-
-fn Group.knows_who_refused(self, address: Int, run: Int) -> Bool {
-  has_refused = (@refusals.get((address, run)) else :unstated) is not :unstated
-  @machines[address].heard.has(run) or has_refused and @has_logged(address, :aborted, run)
-}
-
-fn Group.may_abandon(self, run: Int) -> Bool {
-  @patiences.get(run) == 0
-    or @cancels.any(cancel => cancel.1 == run)
-    or @refused_runs.has(run)
-    or @has_restarted_since(run)
-    or @timeouts.any((key, _) => key.1 == run and @has_run_out(key.0, run))
-}
-
-fn Group.expect_true_cause(self, run: Int) -> Cause {
-  cause = @coordinator().cause(run) else panic("run {run} was abandoned with no cause")
-  expect (cause is :restart) == @has_restarted_since(run)
-  match cause {
-    :refused(store) => expect @refusals.get((store, run)) == :voted_no
-    :given_up(store) => expect @refusals.get((store, run)) == :gave_up
-    :timed_out(stores) => {
-      expect @has_run_out(0, run) and stores.is_sorted()
-      expect stores.is_empty() == @sent_by(0, :prepare, run).is_empty()
-    }
-    :restart => {}
-    :said_no(_) => panic("every store here says why")
-    :canceled(address) => {
-      expect @cancels.has((address, run))
-      expect address == 0 or @refusals.get((address, run)) == :canceled
-    }
-  }
-
-  cause
-}
-
-fn Group.note_refusals(edit self, address: Int, actions: [Action], refusal: Refusal) {
-  for action in actions {
-    if action is :write(Record { kind: :aborted, run, .. }) { @refusals[(address, run)] = refusal }
-  }
-}
-
-// The coordinator never goes on waiting once it has heard from a store that knows who refused.
-fn Group.note_news(edit self, message: Message) {
-  if message.to == 0 {
-    expect @coordinator().stage(message.run) is :decided(:abort) | :released
-  } else {
-    @machines[message.to].heard.add(message.run)
-  }
-}
+fn Group.coordinator(self) -> read Coordinator { @machines[0].coordinator() }
 
 fn Group.report(edit self, address: Int, report: Report) {
-  if report is :timeout(run) { @timeouts.increment((address, run)) }
+  if report is :timeout(run) { @referee.note_timeout(address, run) }
   actions = @machines[address].node.report(report)
-  if report is :received(message) and @news.has(message) { @note_news(message) }
+  if report is :received(message) { @referee.note_receipt(@machines, message) }
 
   may_give_up = report is :timeout(_) | :received(Message { kind: :ask, .. })
-  @note_refusals(address, actions, if may_give_up { :gave_up } else { :unstated })
+  @referee.note_refusals(address, actions, if may_give_up { :gave_up } else { :unstated })
   @accept(address, actions)
 }
 
@@ -280,52 +74,40 @@ fn Group.begin_next(edit self, most_patience: Int = 0) {
 fn Group.begin_run(edit self, run: Int, patience: Int = 0) {
   :coordinator(node) = edit @machines[0].node else panic("machine 0 is the coordinator's")
   actions = if patience == 0 { node.begin(run) } else { node.begin_with_patience(run, patience) }
-  @patiences[run] = patience
-  @store_counts[run] = @store_count
-
-  // The number may have been used before, for a run whose `begun` record was lost.
-  @cancels.swap_remove((0, run))
+  @referee.note_begin(run, @store_count, patience)
   @accept(0, actions)
 }
 
 // Cancels a run at a node, and returns what the node asks for.
 fn Group.cancel(edit self, address: Int, run: Int) -> List<Action> {
   actions = @machines[address].node.report(:cancel(run))
-  expect @outcomes.get(run) != :commit
-  @cancels.add((address, run))
-  @note_refusals(address, actions, :canceled)
+  @referee.note_cancel(address, run)
+  @referee.note_refusals(address, actions, :canceled)
   @accept(address, actions)
   actions
 }
 
-// Tries to cancel one of the latest runs, or the next, at any node. It may only be refused if the
-// run isn't open there, or if the node can no longer stop it from being posted.
+// Tries to cancel one of the latest runs, or the next, at any node.
 fn Group.try_to_cancel(edit self) {
   run = max(1, @coordinator().highest_run() + 1 - @rng.below(4))
   address = @rng.below(@machines.size)
   if not @is_running(address) { return }
 
   _ = @cancel(address, run) catch problem {
-    expect (problem is :not_open) == not @machines[address].node.open_runs().has(run)
-    expect match problem {
-      :not_open => true
-      :in_doubt => @has_logged(address, :promised, run) and not @has_logged(address, :aborted, run)
-      :too_late => @yes_votes.count(vote => vote.1 == run) == @stores_in(run)
-      else => false
-    }
+    @referee.expect_fair_problem(@machines[address], run, problem)
   }
 }
 
 fn Group.save(edit self, address: Int, record: Record) {
   @machines[address].disk.push(record)
-  if record.kind is :begun { @logged_runs.add(record.run) }
+  @referee.note_save(record)
 }
 
 fn Group.vote(edit self, address: Int, run: Int, vote: Vote) {
-  if vote is :yes { @yes_votes.add((address, run)) } else { @refused_runs.add(run) }
+  @referee.note_vote(address, run, vote)
   :store(node) = edit @machines[address].node else panic("only a store votes")
   actions = node.vote(run, vote)
-  @note_refusals(address, actions, :voted_no)
+  @referee.note_refusals(address, actions, :voted_no)
   @accept(address, actions)
 }
 
@@ -375,9 +157,9 @@ fn Group.crash(edit self, address: Int) {
   (node, actions) = start_node(address, @store_count, @machines[address].disk)
   @machines[address].node = node
   @machines[address].asked = Set()
-  @machines[address].heard = Set()
   @machines[address].is_stopped = false
   @machines[address].is_older = false
+  @referee.note_restart(address)
   @accept(address, actions)
 }
 
@@ -429,22 +211,11 @@ fn Group.work_skipping(edit self, is_skipped: fn(Chore) -> Bool) {
 }
 
 fn Group.only_run(self) -> Int {
-  [run] = @logged_runs.keys() else panic("this test has one run")
+  [run] = @referee.logged_runs.keys() else panic("this test has one run")
   run
 }
 
-// Every run has ended at its own stores and no others, and each log is down to one record.
-fn Group.expect_all_released(self) {
-  for address, machine in @machines {
-    runs = @runs_of(address)
-    last = max(runs.max() else 0, machine.first_release else 0)
-    left: List<(RecordKind, Int)> = if last == 0 { [] } else { [(:released, last)] }
-
-    expect machine.finished == Set.of(runs)
-    expect machine.disk.map(record => (record.kind, record.run)) == left
-    expect machine.node.open_runs() == []
-  }
-}
+fn Group.expect_all_released(self) { @referee.expect_all_released(@machines) }
 
 // What may happen to a group. Each chance is for one step.
 data Faults {
@@ -467,7 +238,7 @@ fn Group.endure(edit self, faults: Faults) {
   for _ in 0..max(300, 100 * (faults.most_stores else @store_count)) {
     if @chores.all(chore => chore.action is :set_timer(_)) or @rng.chance(0.02) {
       has_every_store = @lost_stores().all(lost => lost > @store_count)
-      if @logged_runs.size < 12 and has_every_store { @begin_next(faults.most_patience) }
+      if @referee.logged_runs.size < 12 and has_every_store { @begin_next(faults.most_patience) }
     }
 
     for chore in @chores {
@@ -499,7 +270,7 @@ fn Group.have_mishap(edit self, echoes: [Chore]) {
     }
     // A timeout is safe at any moment, even for a run that has no timer or hasn't begun.
     3 => {
-      run = max(1, (@logged_runs.keys().max() else 0) + 2 - @rng.below(4))
+      run = max(1, (@referee.logged_runs.keys().max() else 0) + 2 - @rng.below(4))
       address = @rng.below(@machines.size)
       if @is_running(address) { @report(address, :timeout(run)) }
     }
@@ -523,7 +294,8 @@ fn Group.change_stores(edit self, most: Int) {
 
 // Whether the coordinator has an open run with this store, or would give it the next one.
 fn Group.needs(self, store: Int) -> Bool {
-  store <= @store_count or @machines[0].node.open_runs().any(run => store <= @stores_in(run))
+  store <= @store_count
+    or @machines[0].node.open_runs().any(run => store <= @referee.stores_in(run))
 }
 
 // As README.md says, a retired store may be stopped once neither it nor the coordinator has one of
@@ -546,7 +318,7 @@ test "with no faults, every run is posted without waiting for a timer" (seed: u6
   for _ in 0..4 { group.begin_next() }
   while group.work() {}
 
-  expect group.outcomes.values() == [:commit, :commit, :commit, :commit]
+  expect group.referee.outcomes.values() == [:commit, :commit, :commit, :commit]
   group.expect_all_released()
 }
 
@@ -555,7 +327,7 @@ test "the rules hold through any faults, and every run ends once they stop" (see
   group.endure(Faults { mishap_chance: each(0.05, 0.2, 0.5) })
 
   // So filling that number in is all it takes to understand a node that has the older library.
-  expect group.sent.all(message => message.store_count == group.store_count)
+  expect group.referee.sent.all(message => message.store_count == group.store_count)
 }
 
 test "they hold while stores are added, retired and brought back" (seed: u64) {
@@ -594,13 +366,13 @@ test "one cancel ends its run at every node without a timer, and no other run" (
   is_late = if address == 0 {
     group.machines[0].asked.has(:write(Record { kind: :committed, run: 1, store_count: 3 }))
   } else {
-    not group.sent_by(address, :yes, 1).is_empty()
+    not group.referee.sent_by(address, :yes, 1).is_empty()
   }
 
   if is_late { expect group.cancel(address, 1) fails _ } else { _ = group.cancel(address, 1) }
   while group.work() {}
   outcome: Outcome = if is_late { :commit } else { :abort }
-  expect group.outcomes == Map.of_pairs([(1, outcome), (2, :commit)])
+  expect group.referee.outcomes == Map.of_pairs([(1, outcome), (2, :commit)])
   group.expect_all_released()
 }
 
@@ -620,14 +392,14 @@ test "lost messages and stores' restarts don't abandon runs that have the patien
   }
 
   group.settle()
-  expect group.outcomes.values() == [:commit, :commit, :commit]
+  expect group.referee.outcomes.values() == [:commit, :commit, :commit]
   group.expect_all_released()
 }
 
 test "a store in doubt learns the outcome from a peer while the coordinator is down" (seed: u64) {
   var group = Group.new(seed, each(3, 6))
   group.begin_next()
-  while group.outcomes.is_empty() { expect group.work() }
+  while group.referee.outcomes.is_empty() { expect group.work() }
 
   // The coordinator tells only one store, and is never heard from again.
   told = each(1..=group.store_count)
@@ -645,8 +417,10 @@ test "a store in doubt learns the outcome from a peer while the coordinator is d
   group.fire_timers()
   group.work_cutting_off(0)
 
-  expect group.outcomes.values() == [:commit]
-  for store in 1..=group.store_count { expect group.machines[store].finished == group.logged_runs }
+  expect group.referee.outcomes.values() == [:commit]
+  for store in 1..=group.store_count {
+    expect group.machines[store].finished == group.referee.logged_runs
+  }
 }
 
 // This store has no timer of its own, so nothing but the coordinator's reminder can reach it.
@@ -662,30 +436,18 @@ test "a store that missed a whole run is told its outcome once it's back" (seed:
   }
 
   group.settle()
-  expect group.outcomes.values() == [:abort]
+  expect group.referee.outcomes.values() == [:abort]
   group.expect_all_released()
 }
 
 // ---- When the number of stores changes ----
-
-fn Group.sent_by(self, from: Int, kind: MessageKind, run: Int) -> List<Message> {
-  @sent.filter(message => message.from == from and message.kind == kind and message.run == run)
-}
-
-fn Group.recipients(self, from: Int, kind: MessageKind, run: Int) -> List<Int> {
-  @sent_by(from, kind, run).map(message => message.to).sorted()
-}
-
-fn Group.has_asked_to_write(self, address: Int, kind: RecordKind) -> Bool {
-  @machines[address].asked.any(action => action is :write(record) and record.kind == kind)
-}
 
 // Three stores have promised run 1, and it's committed, but none has heard.
 fn run_1_in_doubt(seed: u64) -> Group {
   var group = Group.new(seed, 3)
   group.begin_run(1)
   group.work_losing(message => message.kind is :commit)
-  group.sent.clear()
+  group.referee.sent.clear()
   group
 }
 
@@ -695,10 +457,10 @@ test "a store in doubt doesn't ask a store that isn't in the run" (seed: u64) {
   group.begin_run(1)
   group.work_losing(message => message.kind is :commit and message.to == 2)
   if each(false, true) { group.crash(2) } else { group.report(2, :timeout(1)) }
-  expect group.recipients(2, :ask, 1) == [0, 1]
+  expect group.referee.recipients(2, :ask, 1) == [0, 1]
 
   group.settle()
-  expect group.outcomes.values() == [:commit]
+  expect group.referee.outcomes.values() == [:commit]
   group.expect_all_released()
   expect group.machines[3].asked.is_empty()
 }
@@ -706,15 +468,17 @@ test "a store in doubt doesn't ask a store that isn't in the run" (seed: u64) {
 test "a retired store finishes the run that it promised, and has no part in the next" (seed: u64) {
   var group = run_1_in_doubt(seed)
   group.restart_with(2)
-  expect group.recipients(0, :commit, 1) == [1, 2, 3]
+  expect group.referee.recipients(0, :commit, 1) == [1, 2, 3]
 
   group.begin_run(2)
   group.work_cutting_off(3)
   for store in 1..=2 { expect group.machines[store].finished == Set.of([1, 2]) }
-  for address in 0..=3 { expect not group.has_asked_to_write(address, :released) }
+  for address in 0..=3 {
+    expect not group.machines[address].has_asked_to_write(:released)
+  }
 
   group.settle()
-  expect group.outcomes.values() == [:commit, :commit]
+  expect group.referee.outcomes.values() == [:commit, :commit]
   expect group.machines[3].finished == Set.of([1])
   group.expect_all_released()
 }
@@ -724,21 +488,21 @@ test "a new store has no part in an open run, and a full part in the next" (seed
   group.restart_with(4)
   while group.work() {}
   group.expect_all_released()
-  expect group.sent.all(message => message.to != 4)
+  expect group.referee.sent.all(message => message.to != 4)
 
   group.add_store()
   group.begin_run(2)
   late = each(1..=4)
   group.work_losing(message => message.kind is :yes and message.from == late)
-  expect group.recipients(0, :prepare, 2) == [1, 2, 3, 4]
-  expect not group.has_asked_to_write(0, :committed)
+  expect group.referee.recipients(0, :prepare, 2) == [1, 2, 3, 4]
+  expect not group.machines[0].has_asked_to_write(:committed)
 
   group.report(1, :timeout(2))
-  expect group.recipients(1, :ask, 2) == [0, 2, 3, 4]
+  expect group.referee.recipients(1, :ask, 2) == [0, 2, 3, 4]
 
-  group.report(0, :received(group.sent_by(late, :yes, 2)[0]))
+  group.report(0, :received(group.referee.sent_by(late, :yes, 2)[0]))
   group.settle()
-  expect group.outcomes.values() == [:commit, :commit]
+  expect group.referee.outcomes.values() == [:commit, :commit]
   group.expect_all_released()
 }
 
@@ -746,16 +510,16 @@ test "a restart with fewer stores abandons an open run at all of its own" (seed:
   var group = Group.new(seed, 3)
   group.begin_run(1)
   group.work_losing(message => message.kind is :prepare and message.to != 3)
-  expect group.has_asked_to_write(3, :promised)
+  expect group.machines[3].has_asked_to_write(:promised)
 
   group.restart_with(1)
   late = each(1..=3)
   group.work_losing(message => message.kind is :done and message.from == late)
   for machine in group.machines { expect machine.finished.has(1) }
-  expect not group.has_asked_to_write(0, :released)
+  expect not group.machines[0].has_asked_to_write(:released)
 
   group.settle()
-  expect group.outcomes.values() == [:abort]
+  expect group.referee.outcomes.values() == [:abort]
   group.expect_all_released()
 }
 
@@ -776,10 +540,10 @@ test "a retired store is told of a release that it missed, and can come back" (s
   group.restart_with(3)
   group.begin_run(3)
   while group.work() {}
-  expect group.outcomes.values() == [:commit, :commit, :commit]
+  expect group.referee.outcomes.values() == [:commit, :commit, :commit]
   group.expect_all_released()
 
-  late_copy = group.sent_by(0, :prepare, 1)[2]
+  late_copy = group.referee.sent_by(0, :prepare, 1)[2]
   expect late_copy.to == 3
   expect group.machines[3].node.report(:received(late_copy)) == []
 }
@@ -792,9 +556,9 @@ test "a run whose `begun` record was lost can be begun again with other stores" 
   group.begin_run(1)
   group.work_cutting_off(3)
 
-  expect group.outcomes.values() == [:commit]
+  expect group.referee.outcomes.values() == [:commit]
   group.expect_all_released()
-  expect group.sent.all(message => message.to != 3)
+  expect group.referee.sent.all(message => message.to != 3)
 }
 
 test "a retired store that never heard of its run is still needed to release it" (seed: u64) {
@@ -824,16 +588,16 @@ test "logs from before records had a number of stores can be carried over" (seed
     group.machines[address].finished.add(1)
     for (kind, run) in log {
       group.machines[address].disk.push(Record { kind, run, store_count: 3 })
-      group.store_counts[run] = 3
-      group.logged_runs.add(run)
-      if address > 0 and run < 3 { group.yes_votes.add((address, run)) }
+      group.referee.store_counts[run] = 3
+      group.referee.logged_runs.add(run)
+      if address > 0 and run < 3 { group.referee.yes_votes.add((address, run)) }
     }
   }
 
   group.restart_with(each(2, 3, 4))
   for store in 1..=3 { group.crash(store) }
   group.settle()
-  expect group.outcomes == Map.of_pairs([(1, Outcome.commit), (2, :commit), (3, :abort)])
+  expect group.referee.outcomes == Map.of_pairs([(1, Outcome.commit), (2, :commit), (3, :abort)])
   group.expect_all_released()
 }
 
@@ -861,13 +625,13 @@ fn asks_for_run_1_votes(stores: [Int], patience: Int) -> List<Action> {
 
 fn Group.expect_untouched(self, store: Int) {
   expect @machines[store].node.open_runs() == [] and @machines[store].asked.is_empty()
-  expect @sent.all(message => message.from != store)
+  expect @referee.sent.all(message => message.from != store)
 }
 
 // Lets the group come to rest, and expects this to be the only run that has ended.
 fn Group.expect_ending(edit self, run: Int, outcome: Outcome) {
   @settle()
-  expect @outcomes == Map.of_pairs([(run, outcome)])
+  expect @referee.outcomes == Map.of_pairs([(run, outcome)])
   @expect_all_released()
   expect @coordinator().cause(run) == none and @coordinator().waiting_for(run) == []
 }
@@ -881,7 +645,7 @@ test "a store that missed its `prepare` ignores a patient question, and is asked
 
   _ = group.time_out(1, run: 1)
   while group.work() {}
-  expect group.recipients(1, :ask, 1) == [0, 2, 3]
+  expect group.referee.recipients(1, :ask, 1) == [0, 2, 3]
   group.expect_untouched(3)
 
   expect group.time_out(0, run: 1) == asks_for_run_1_votes([3], patience: 2)
@@ -901,9 +665,9 @@ test "a run outlasts a lost yes, and a store that restarts while it's staging" (
   expect group.time_out(0, run: 1) == asks_for_run_1_votes([1, 3], patience: 2)
 
   // The group fails the test if a store asks for the same write or staging twice.
-  group.sent.clear()
+  group.referee.sent.clear()
   while group.work() {}
-  expect group.sent == [Message { kind: :yes, run: 1, from: 1, to: 0, store_count: 3 }]
+  expect group.referee.sent == [Message { kind: :yes, run: 1, from: 1, to: 0, store_count: 3 }]
 
   group.crash(3)
   expect group.time_out(0, run: 1) == asks_for_run_1_votes([3], patience: 2)
@@ -938,7 +702,7 @@ test "a store gives up only at the question of a peer that's out of patience" (s
   for question in 1..=3 {
     if question == 2 { group.crash(1) } else { _ = group.time_out(1, run: 1) }
     group.work_cutting_off(0)
-    expect group.recipients(1, :ask, 1).count(to => to == 3) == question
+    expect group.referee.recipients(1, :ask, 1).count(to => to == 3) == question
     group.expect_untouched(3)
   }
 
@@ -959,7 +723,7 @@ test "after every store restarts, only the one that refused says no" (seed: u64)
       or chore.action is :send(Message { to: 0 | 3, .. })
   })
 
-  expect group.has_asked_to_write(1, :promised)
+  expect group.machines[1].has_asked_to_write(:promised)
   group.vote(2, 1, :no)
   group.work_cutting_off(0)
   for store in 1..=3 {
@@ -967,10 +731,10 @@ test "after every store restarts, only the one that refused says no" (seed: u64)
     group.crash(store)
   }
 
-  group.sent.clear()
+  group.referee.sent.clear()
   expect group.time_out(0, run: 1) == asks_for_run_1_votes([1, 2, 3], patience: 5)
   group.work_losing(message => message.kind is :done)
-  expect group.sent.filter(message => message.kind is :yes | :no)
+  expect group.referee.sent.filter(message => message.kind is :yes | :no)
     == [Message { kind: :no, run: 1, from: 2, to: 0, store_count: 3, refusal: :voted_no }]
   expect group.coordinator().cause(1) == :refused(2)
   group.expect_ending(run: 1, outcome: :abort)
@@ -980,7 +744,7 @@ test "timeouts before `begun` is confirmed use up a run's patience" (seed: u64) 
   var group = run_1_begun(seed, patience: 1)
   expect group.time_out(0, run: 1) == []
   while group.work() {}
-  expect group.recipients(0, :prepare, 1) == [1, 2, 3]
+  expect group.referee.recipients(0, :prepare, 1) == [1, 2, 3]
 
   group.begin_run(2, 1)
   for _ in 0..2 { group.report(0, :timeout(2)) }
@@ -990,7 +754,7 @@ test "timeouts before `begun` is confirmed use up a run's patience" (seed: u64) 
   expect group.begin_run(3, -1) fails :bad_patience
   group.begin_run(3, 0)
   group.settle()
-  expect group.outcomes == Map.of_pairs([(1, Outcome.commit), (2, :abort), (3, :commit)])
+  expect group.referee.outcomes == Map.of_pairs([(1, Outcome.commit), (2, :abort), (3, :commit)])
 }
 
 test "with no patience, a store that's staging gives up at the first question" (seed: u64) {
@@ -1015,14 +779,14 @@ test "one cancel abandons a patient run that's waiting for a store that's cut of
   group.work_cutting_off(3)
   expect group.coordinator().waiting_for(1) == [3]
 
-  group.sent.clear()
+  group.referee.sent.clear()
   expect group.cancel(0, 1) == abandons_run_1()
   expect group.coordinator().cause(1) == :canceled(0)
   group.work_cutting_off(3)
   for store in 1..=3 { expect group.machines[store].finished.has(1) == (store != 3) }
 
   group.expect_ending(run: 1, outcome: :abort)
-  expect group.sent_by(0, :prepare, 1) == []
+  expect group.referee.sent_by(0, :prepare, 1) == []
 }
 
 test "a run that's canceled before `begun` is confirmed asks for no vote" (seed: u64) {
@@ -1035,7 +799,7 @@ test "a run that's canceled before `begun` is confirmed asks for no vote" (seed:
   group.crash(0)
   expect group.coordinator().cause(1) == :restart
   group.expect_ending(run: 1, outcome: :abort)
-  expect group.sent_by(0, :prepare, 1) == []
+  expect group.referee.sent_by(0, :prepare, 1) == []
 }
 
 // The coordinator has the yes of stores 1 and 3. Store 2 was staging, and has canceled the run.
@@ -1047,7 +811,7 @@ fn run_1_canceled_at_store_2(seed: u64) -> Group {
   // Its program votes yes before the record is confirmed.
   chores = group.chores
   group.vote(2, 1, :yes)
-  expect group.chores == chores and group.sent.all(message => message.from != 2)
+  expect group.chores == chores and group.referee.sent.all(message => message.from != 2)
   group
 }
 
@@ -1065,10 +829,10 @@ test "a store's cancel reaches its peers, and is repeated after a restart" (seed
   for store in 1..=3 { expect group.machines[store].finished.has(1) }
 
   group.crash(2)
-  group.sent.clear()
+  group.referee.sent.clear()
   expect group.time_out(0, run: 1) == asks_for_run_1_votes([2], patience: 5)
   group.work_losing(message => message.kind is :done)
-  expect group.sent.filter(message => message.kind is :yes | :no)
+  expect group.referee.sent.filter(message => message.kind is :yes | :no)
     == [Message { kind: :no, run: 1, from: 2, to: 0, store_count: 3, refusal: :canceled }]
   expect group.coordinator().cause(1) == :canceled(2)
   group.expect_ending(run: 1, outcome: :abort)
@@ -1105,9 +869,9 @@ test "a cancel of a run that a node doesn't have open is refused, and leaves no 
   expect group.cancel(3, 2) fails :not_open
 
   group.report(0, :timeout(2))
-  expect group.recipients(0, :prepare, 2) == [1, 2, 3, 3]
+  expect group.referee.recipients(0, :prepare, 2) == [1, 2, 3, 3]
   while group.work() {}
-  expect group.outcomes.values() == [:commit, :commit]
+  expect group.referee.outcomes.values() == [:commit, :commit]
   group.expect_all_released()
 }
 
@@ -1120,7 +884,7 @@ test "canceling one run leaves another that's waiting for the same store" (seed:
   expect group.cancel(0, 1) == abandons_run_1()
   group.vote(3, 2, :yes)
   while group.work() {}
-  expect group.outcomes == Map.of_pairs([(1, Outcome.abort), (2, :commit)])
+  expect group.referee.outcomes == Map.of_pairs([(1, Outcome.abort), (2, :commit)])
   group.expect_all_released()
 }
 
@@ -1147,7 +911,7 @@ test "a store that restarts while it's staging can cancel once it's asked again"
   expect group.work() and group.chores.has(Chore { address: 2, action: :prepare(1) })
   _ = group.cancel(2, 1)
   while group.work() {}
-  expect group.outcomes.values() == [:abort] and group.causes.get(1) == :canceled(2)
+  expect group.referee.outcomes.values() == [:abort] and group.referee.causes.get(1) == :canceled(2)
   group.expect_all_released()
 }
 
@@ -1165,7 +929,7 @@ fn Group.refuse(edit self, store: Int, refusal: Refusal, run: Int) -> Cause {
       :refused(store)
     }
     :gave_up => {
-      while not @has_run_out(store, run) { _ = @time_out(store, run) }
+      while not @referee.has_run_out(store, run) { _ = @time_out(store, run) }
       :given_up(store)
     }
     :unstated => panic("a store knows why it refuses")
@@ -1196,7 +960,7 @@ test "a store that restarts with its refusal unconfirmed ends the run with no ti
   group.crash_after_writing(2)
   while group.work() {}
 
-  expect group.causes.get(1) == cause
+  expect group.referee.causes.get(1) == cause
   group.expect_all_released()
 }
 
@@ -1218,7 +982,7 @@ test "a refusal on a store's disk needs no timeout, however that store restarts"
   }
 
   while group.work() {}
-  expect group.causes.get(1) == cause
+  expect group.referee.causes.get(1) == cause
   group.expect_all_released()
 }
 
@@ -1265,7 +1029,7 @@ test "stores that pass on the coordinator's cancel aren't blamed for it" (seed: 
   group.work_cutting_off(3)
   expect group.coordinator().cause(1) == :canceled(0)
   group.expect_ending(run: 1, outcome: :abort)
-  for store in [1, 2] { expect group.sent_by(store, :no, 1) == [] }
+  for store in [1, 2] { expect group.referee.sent_by(store, :no, 1) == [] }
 }
 
 test "the news of a refusal reaches the coordinator by any route" (seed: u64) {
@@ -1302,7 +1066,7 @@ test "of two refusals, the cause is the one whose news arrives first" (seed: u64
   group.work_losing(message => (message.from, message.to) is not ((2, 3) | (3, 0)))
   expect group.coordinator().cause(1) == :refused(2)
 
-  expect group.machines[0].node.report(:received(group.sent_by(1, :no, 1)[0])) == []
+  expect group.machines[0].node.report(:received(group.referee.sent_by(1, :no, 1)[0])) == []
   expect group.coordinator().cause(1) == :refused(2)
   group.expect_ending(run: 1, outcome: :abort)
 }
@@ -1323,7 +1087,7 @@ fn Group.write_off(edit self, store: Int) {
     if not @coordinator().waiting_for(run).has(store) { continue }
 
     expect @repairs.get_or_insert((store, run), outcome) == outcome
-    expect outcome is :abort or @has_logged(store, :promised, run)
+    expect outcome is :abort or @machines[store].has_logged(:promised, run)
     @machines[store].finished.add(run)
     @report(0, :received(Message { kind: :done, run, from: store, to: 0, store_count }))
   }
@@ -1396,7 +1160,7 @@ test "the rules hold while any stores are lost, written off and replaced" (seed:
 
   group.endure(faults)
   for (store, run), outcome in group.repairs {
-    expect group.outcomes.get(run) == outcome and store <= group.stores_in(run)
+    expect group.referee.outcomes.get(run) == outcome and store <= group.referee.stores_in(run)
   }
 }
 
@@ -1419,13 +1183,13 @@ test "a lost store that missed a commit is written off, and later runs are relea
 
   group.replace(3)
   group.restart_with(3)
-  for message in group.sent.filter(sent => sent.to == 3) { group.deliver(message) }
+  for message in group.referee.sent.filter(sent => sent.to == 3) { group.deliver(message) }
   while group.work() {}
   expect group.machines[3].asked.is_empty() and group.machines[3].node.open_runs() == []
 
   group.begin_run(1002)
   while group.work() {}
-  expect group.outcomes.get(1002) == :commit
+  expect group.referee.outcomes.get(1002) == :commit
   group.expect_all_released()
 }
 
@@ -1452,7 +1216,7 @@ test "a write-off that a crash cuts short can be done again" (seed: u64) {
   group.replace(1)
   group.begin_run(3)
   while group.work() {}
-  expect group.outcomes == Map.of_pairs([(1, Outcome.commit), (2, :abort), (3, :commit)])
+  expect group.referee.outcomes == Map.of_pairs([(1, Outcome.commit), (2, :abort), (3, :commit)])
   group.expect_all_released()
 }
 
@@ -1475,6 +1239,6 @@ test "a run waits for each of two lost stores to be written off" (seed: u64) {
   for store in [1, 3] { group.replace(store) }
   group.begin_run(2)
   while group.work() {}
-  expect group.outcomes.values() == [:commit, :commit]
+  expect group.referee.outcomes.values() == [:commit, :commit]
   group.expect_all_released()
 }

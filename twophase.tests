@@ -1,91 +1,5 @@
-// Runs whole groups on simulated machines. Every action is carried out late and in a random order.
-// A call that a node refuses fails the test, since these machines never lie to it. Only a cancel
-// may come at the wrong time.
-import random { Rng }
-import ./tests/simulator/machine { Machine, Report, start_node }
-import ./tests/simulator/referee { Referee }
-
-// An action that hasn't been carried out yet. A `send` stands for a message on its way.
-data Chore { address: Int, action: Action }
-
-data Group {
-  rng: Rng,
-  // The number that the coordinator was last started with.
-  store_count: Int,
-  // How likely a store's program is to vote no, when the group carries out its `prepare`.
-  refusal_chance: F64,
-  machines: List<Machine> = [],
-  chores: List<Chore> = [],
-  // The outcome of each run that staff have to repair, by the lost store and the run.
-  repairs: Map<(Int, Int), Outcome> = Map(),
-  referee: Referee = Referee {},
-}
-
-fn Group.new(seed: u64, store_count: Int, refusal_chance: F64 = 0.0) -> Group {
-  var group = Group { rng: random.new(seed), store_count, refusal_chance }
-  for address in 0..=store_count {
-    group.machines.push(Machine { node: start_node(address, store_count, []).0 })
-  }
-
-  group
-}
-
-fn Group.add_store(edit self) {
-  address = @machines.size
-  @machines.push(Machine { node: start_node(address, @store_count, []).0 })
-}
-
-fn Group.is_running(self, address: Int) -> Bool {
-  address < @machines.size and not @machines[address].is_stopped
-}
-
-// Has the referee check a node's actions, and queues them.
-fn Group.accept(edit self, address: Int, actions: [Action]) {
-  for action in actions {
-    @referee.check(@machines, address, action)
-    match action {
-      :write(_) | :prepare(_) | :commit(_) | :abort(_) => @machines[address].asked.add(action)
-      :set_timer(_) => @chores.retain(chore => chore != Chore { address, action })
-      :send(_) | :release(_) => {}
-    }
-
-    @chores.push(Chore { address, action })
-  }
-}
-
-fn Group.coordinator(self) -> read Coordinator { @machines[0].coordinator() }
-
-fn Group.report(edit self, address: Int, report: Report) {
-  if report is :timeout(run) { @referee.note_timeout(address, run) }
-  actions = @machines[address].node.report(report)
-  if report is :received(message) { @referee.note_receipt(@machines, message) }
-
-  may_give_up = report is :timeout(_) | :received(Message { kind: :ask, .. })
-  @referee.note_refusals(address, actions, if may_give_up { :gave_up } else { :unstated })
-  @accept(address, actions)
-}
-
-// Begins a run with the next number or the one after, and a patience of up to this.
-fn Group.begin_next(edit self, most_patience: Int = 0) {
-  run = @coordinator().highest_run() + 1 + @rng.below(2)
-  @begin_run(run, @rng.below(most_patience + 1))
-}
-
-fn Group.begin_run(edit self, run: Int, patience: Int = 0) {
-  :coordinator(node) = edit @machines[0].node else panic("machine 0 is the coordinator's")
-  actions = if patience == 0 { node.begin(run) } else { node.begin_with_patience(run, patience) }
-  @referee.note_begin(run, @store_count, patience)
-  @accept(0, actions)
-}
-
-// Cancels a run at a node, and returns what the node asks for.
-fn Group.cancel(edit self, address: Int, run: Int) -> List<Action> {
-  actions = @machines[address].node.report(:cancel(run))
-  @referee.note_cancel(address, run)
-  @referee.note_refusals(address, actions, :canceled)
-  @accept(address, actions)
-  actions
-}
+// Tests whole groups, on the simulator in tests/simulator.
+import ./tests/simulator/group { Chore, Group }
 
 // Tries to cancel one of the latest runs, or the next, at any node.
 fn Group.try_to_cancel(edit self) {
@@ -98,124 +12,10 @@ fn Group.try_to_cancel(edit self) {
   }
 }
 
-fn Group.save(edit self, address: Int, record: Record) {
-  @machines[address].disk.push(record)
-  @referee.note_save(record)
-}
-
-fn Group.vote(edit self, address: Int, run: Int, vote: Vote) {
-  @referee.note_vote(address, run, vote)
-  :store(node) = edit @machines[address].node else panic("only a store votes")
-  actions = node.vote(run, vote)
-  @referee.note_refusals(address, actions, :voted_no)
-  @accept(address, actions)
-}
-
-fn Group.deliver(edit self, message: Message) {
-  loses_blame = @machines[message.from].is_older or @machines[message.to].is_older
-  @report(message.to, :received(if loses_blame { message.blaming(Blame {}) } else { message }))
-}
-
-fn Group.carry_out(edit self, at: Int) {
-  Chore { address, action } = @chores.swap_remove(at)
-  match action {
-    :write(record) => {
-      @save(address, record)
-      @report(address, :written(record))
-    }
-    :send(message) => if @is_running(message.to) { @deliver(message) }
-    :prepare(run) => {
-      vote: Vote = if @rng.chance(@refusal_chance) { :no } else { :yes }
-      @vote(address, run, vote)
-    }
-    :commit(run) | :abort(run) => {
-      @machines[address].finished.add(run)
-      @report(address, :applied(run))
-    }
-    :set_timer(run) => @report(address, :timeout(run))
-    :release(through) =>
-      @machines[address].disk.retain(record => not record.is_released_by(through))
-  }
-}
-
-// Cuts a machine's power and restarts it. Each of its writes and deletions may be half done.
-fn Group.crash(edit self, address: Int) {
-  if @machines[address].is_lost { return }
-
-  for chore in copy @chores {
-    if chore.address != address { continue }
-    if chore.action is :write(record) and @rng.chance(0.5) { @save(address, record) }
-    if chore.action is :release(through) {
-      @machines[address].disk.retain(
-        record => not record.is_released_by(through) or @rng.chance(0.5)
-      )
-    }
-  }
-
-  @chores.retain(chore => chore.address != address or chore.action is :send(_))
-  @rng.shuffle(edit @machines[address].disk)
-  (node, actions) = start_node(address, @store_count, @machines[address].disk)
-  @machines[address].node = node
-  @machines[address].asked = Set()
-  @machines[address].is_stopped = false
-  @machines[address].is_older = false
-  @referee.note_restart(address)
-  @accept(address, actions)
-}
-
-fn Group.restart_with(edit self, store_count: Int) {
-  @store_count = store_count
-  @crash(0)
-}
-
-// Carries out one chore at random, other than a timer. Returns false if there's none.
-fn Group.work(edit self) -> Bool {
-  @rng.shuffle(edit @chores)
-  at = @chores.find_where(chore => chore.action is not :set_timer(_)) else return false
-  @carry_out(at)
-  true
-}
-
-// Works until there's nothing left to do. A timer only goes off when all else is done.
-fn Group.settle(edit self) {
-  for _ in 0..10_000 {
-    if @chores.is_empty() { return }
-    if not @work() { @carry_out(0) }
-  }
-
-  panic("the group never came to rest")
-}
-
-// Lets each timer go off once. All the other work has to be done.
-fn Group.fire_timers(edit self) {
-  for timer in replace(edit @chores, []) {
-    :set_timer(run) = timer.action else panic("only timers are left")
-    @report(timer.address, :timeout(run))
-  }
-}
-
-fn Group.work_cutting_off(edit self, address: Int) {
-  @work_losing(message => message.from == address or message.to == address)
-}
-
-fn Group.work_losing(edit self, is_lost: fn(Message) -> Bool) {
-  @work_skipping(chore => chore.action is :send(message) and is_lost(message))
-}
-
-// Works until only timers are left. The chores that are skipped are never carried out.
-fn Group.work_skipping(edit self, is_skipped: fn(Chore) -> Bool) {
-  loop {
-    @chores.retain(chore => not is_skipped(chore))
-    if not @work() { return }
-  }
-}
-
 fn Group.only_run(self) -> Int {
   [run] = @referee.logged_runs.keys() else panic("this test has one run")
   run
 }
-
-fn Group.expect_all_released(self) { @referee.expect_all_released(@machines) }
 
 // What may happen to a group. Each chance is for one step.
 data Faults {
@@ -609,14 +409,6 @@ fn run_1_begun(seed: u64, patience: Int) -> Group {
   group
 }
 
-// Lets a node's timer for a run go off, and returns what the node asks for.
-fn Group.time_out(edit self, address: Int, run: Int) -> List<Action> {
-  @chores.retain(chore => chore != Chore { address, action: :set_timer(run) })
-  earlier = @chores.size
-  @report(address, :timeout(run))
-  @chores[earlier..].map(chore => chore.action)
-}
-
 fn asks_for_run_1_votes(stores: [Int], patience: Int) -> List<Action> {
   stores.map(to => {
     Action.send(Message { kind: :prepare, run: 1, from: 0, to, store_count: 3, patience })
@@ -626,14 +418,6 @@ fn asks_for_run_1_votes(stores: [Int], patience: Int) -> List<Action> {
 fn Group.expect_untouched(self, store: Int) {
   expect @machines[store].node.open_runs() == [] and @machines[store].asked.is_empty()
   expect @referee.sent.all(message => message.from != store)
-}
-
-// Lets the group come to rest, and expects this to be the only run that has ended.
-fn Group.expect_ending(edit self, run: Int, outcome: Outcome) {
-  @settle()
-  expect @referee.outcomes == Map.of_pairs([(run, outcome)])
-  @expect_all_released()
-  expect @coordinator().cause(run) == none and @coordinator().waiting_for(run) == []
 }
 
 test "a store that missed its `prepare` ignores a patient question, and is asked again" (
@@ -917,41 +701,12 @@ test "a store that restarts while it's staging can cancel once it's asked again"
 
 // ---- How the news of a refusal gets around ----
 
-// Has a store that's staging a run refuse it, and returns the cause that names that.
-fn Group.refuse(edit self, store: Int, refusal: Refusal, run: Int) -> Cause {
-  match refusal {
-    :canceled => {
-      _ = @cancel(store, run)
-      :canceled(store)
-    }
-    :voted_no => {
-      @vote(store, run, :no)
-      :refused(store)
-    }
-    :gave_up => {
-      while not @referee.has_run_out(store, run) { _ = @time_out(store, run) }
-      :given_up(store)
-    }
-    :unstated => panic("a store knows why it refuses")
-  }
-}
-
 // The coordinator has the yes of stores 1 and 3, and store 2 is staging.
 fn run_1_staging_at_store_2(seed: u64, patience: Int) -> Group {
   var group = run_1_begun(seed, patience)
   group.work_skipping(chore => chore == Chore { address: 2, action: :prepare(1) })
   expect group.coordinator().waiting_for(1) == [2]
   group
-}
-
-// Restarts a store whose writes have all reached its disk, and which hasn't sent what it was to.
-fn Group.crash_after_writing(edit self, store: Int) {
-  for chore in copy @chores {
-    if chore.address == store and chore.action is :write(record) { @save(store, record) }
-  }
-
-  @chores.retain(chore => chore.address != store)
-  @crash(store)
 }
 
 test "a store that restarts with its refusal unconfirmed ends the run with no timeout" (seed: u64) {
@@ -1073,40 +828,6 @@ test "of two refusals, the cause is the one whose news arrives first" (seed: u64
 
 // ---- When a store is lost for good ----
 
-fn Group.lose(edit self, store: Int) {
-  @chores.retain(chore => chore.address != store or chore.action is :send(_))
-  @machines[store].is_stopped = true
-  @machines[store].is_lost = true
-}
-
-// Takes README.md's steps to write off a lost store, as far as they go without waiting.
-fn Group.write_off(edit self, store: Int) {
-  for Record { run, store_count, .. } in @begun_with(store) {
-    _ = @cancel(0, run) catch problem { expect problem is :too_late | :not_open }
-    :decided(outcome) = @coordinator().stage(run) else continue
-    if not @coordinator().waiting_for(run).has(store) { continue }
-
-    expect @repairs.get_or_insert((store, run), outcome) == outcome
-    expect outcome is :abort or @machines[store].has_logged(:promised, run)
-    @machines[store].finished.add(run)
-    @report(0, :received(Message { kind: :done, run, from: store, to: 0, store_count }))
-  }
-}
-
-// Takes its steps to put a new store in.
-fn Group.replace(edit self, store: Int) {
-  expect @is_written_off(store)
-  @machines[store].disk = []
-  releases = @machines[0].disk.filter(record => record.kind is :released)
-  if releases.max_by(record => record.run) is some(highest) {
-    @machines[store].disk.push(highest)
-    @machines[store].first_release = highest.run
-  }
-
-  @machines[store].is_lost = false
-  @crash(store)
-}
-
 fn Group.lost_stores(self) -> List<Int> {
   var stores = List<Int>()
   for address, machine in @machines {
@@ -1114,18 +835,6 @@ fn Group.lost_stores(self) -> List<Int> {
   }
 
   stores
-}
-
-// The runs in the coordinator's log that have this store.
-fn Group.begun_with(self, store: Int) -> List<Record> {
-  @machines[0].disk.filter(record => record.kind is :begun and record.store_count >= store)
-}
-
-// The coordinator has no run with this store in its log, and none on its way there.
-fn Group.is_written_off(self, store: Int) -> Bool {
-  @begun_with(store).is_empty() and not @chores.any(chore => {
-    chore.action is :write(record) and record.kind is :begun and record.store_count >= store
-  })
 }
 
 // Now and then, loses a store. Each one is written off and replaced some time later.

@@ -178,8 +178,8 @@ export fn Participant.vote(edit self, run: Int, vote: Vote) -> List<Action> fail
   match (vote, @phase(run)) {
     (:yes, :preparing) => {
       Progress { seat, patience, .. } = @progress(run)
-      promise = Record { ..seat.record(:promised, run), patience: patience.limit }
-      @enter(seat, run, :promising, [:write(promise)])
+      @enter(seat, run, :promising)
+      [:write(Record { ..seat.record(:promised, run), patience: patience.limit })]
     }
     (:no, :preparing) => @refuse(@progress(run).seat, run, :voted_no)
     (_, :refusing | :saving(:abort) | :applying(:abort) | :finished(:abort) | :released) => []
@@ -275,15 +275,23 @@ export fn Participant.written(edit self, record: Record) -> List<Action> fails P
   match (record.kind, @checked_phase(seat, run)) {
     (:begun, _) => fail :wrong_role
     (:promised, :promising) => {
-      @enter(seat, run, :in_doubt, [tell_coordinator(seat, :yes, run), :set_timer(run)])
+      @enter(seat, run, :in_doubt)
+      [tell_coordinator(seat, :yes, run), :set_timer(run)]
     }
     // A cancel or an abort overtook the write, so there's no vote to send.
     (:promised, :refusing | :saving(:abort) | :applying(:abort) | :finished(:abort)) => []
     (:promised, :released) => if run <= @horizon.saved { [:release(@horizon.saved)] } else { [] }
-    (:committed, :saving(:commit)) => @enter(seat, run, :applying(:commit), [:commit(run)])
-    (:aborted, :saving(:abort)) => @enter(seat, run, :applying(:abort), [:abort(run)])
+    (:committed, :saving(:commit)) => {
+      @enter(seat, run, :applying(:commit))
+      [:commit(run)]
+    }
+    (:aborted, :saving(:abort)) => {
+      @enter(seat, run, :applying(:abort))
+      [:abort(run)]
+    }
     (:aborted, :refusing) => {
-      @enter(seat, run, :applying(:abort), @progress(run).announce_refusal(run) + [:abort(run)])
+      @enter(seat, run, :applying(:abort))
+      @progress(run).announce_refusal(run) + [:abort(run)]
     }
     (:released, _) => [@horizon.save(run)]
     else => fail :not_asked
@@ -355,7 +363,8 @@ export fn Participant.applied(edit self, run: Int) -> List<Action> fails Problem
   check_run(run)
   progress = @runs.get(run) else fail :not_asked
   :applying(outcome) = progress.phase else fail :not_asked
-  @enter(progress.seat, run, :finished(outcome), [progress.say_done(run), :set_timer(run)])
+  @enter(progress.seat, run, :finished(outcome))
+  [progress.say_done(run), :set_timer(run)]
 }
 
 // Reports that a run's timer has gone off. A store that hasn't voted gives up, unless the timeout
@@ -506,7 +515,10 @@ fn Participant.learn_commit(edit self, seat: Seat, run: Int) -> List<Action> fai
   proved require run >= 1 and seat.address == @address
 
   match @checked_phase(seat, run) {
-    :in_doubt => @enter(seat, run, :saving(:commit), [seat.write(:committed, run)])
+    :in_doubt => {
+      @enter(seat, run, :saving(:commit))
+      [seat.write(:committed, run)]
+    }
     :saving(:commit) | :applying(:commit) | :released => []
     :finished(:commit) => [@progress(run).say_done(run)]
     else => fail :contradiction
@@ -520,19 +532,24 @@ fn Participant.learn_abort(edit self, seat: Seat, run: Int, blame: Blame) -> Lis
     every action in result { @may_ask(action) }
   }
 
-  phase = @checked_phase(seat, run)
-  actions = match phase {
+  // The blame is noted in every phase, since the outcome may have come first without one.
+  match @checked_phase(seat, run) {
     :unknown | :preparing | :promising | :in_doubt => {
-      @enter(seat, run, :saving(:abort), [seat.write(:aborted, run)])
+      @enter(seat, run, :saving(:abort))
+      @hear(run, blame)
+      [seat.write(:aborted, run)]
     }
-    :refusing | :saving(:abort) | :applying(:abort) | :finished(:abort) => []
+    :refusing | :saving(:abort) | :applying(:abort) => {
+      @hear(run, blame)
+      []
+    }
+    :finished(:abort) => {
+      @hear(run, blame)
+      [@progress(run).say_done(run)]
+    }
     :saving(:commit) | :applying(:commit) | :finished(:commit) => fail :contradiction
-    :released => return []
+    :released => []
   }
-
-  // The store may have heard the outcome first from a node that couldn't say who had refused.
-  if blame.refusal is not :unstated { @hear(run, blame) }
-  if phase is :finished(_) { [@progress(run).say_done(run)] } else { actions }
 }
 
 // Notes who refused a run, unless the store has already heard of a refusal.
@@ -542,13 +559,15 @@ fn Participant.hear(edit self, run: Int, blame: Blame) {
   claim @address == old @address and @horizon == old @horizon
   claim every any_run: Int {
     known = (old self).hearsay_in(any_run)
+    is_news = any_run == run and known.refusal is :unstated and blame.refusal is not :unstated
     @phase(any_run) == (old self).phase(any_run)
       and @stores_in(any_run) == (old self).stores_in(any_run)
       and @patience_in(any_run) == (old self).patience_in(any_run)
       and @refusal_in(any_run) == (old self).refusal_in(any_run)
-      and @hearsay_in(any_run)
-        == if any_run == run and known.refusal is :unstated { blame } else { known }
+      and @hearsay_in(any_run) == if is_news { blame } else { known }
   }
+
+  if blame.refusal is :unstated { return }
 
   edit progress = @runs.get(run) else panic("a run that's being abandoned is open")
   if progress.hearsay.refusal is :unstated { progress.hearsay = blame }
@@ -594,19 +613,13 @@ fn Participant.close_old_runs(edit self, seat: Seat, through: Int) -> List<Actio
   if @horizon.closed == was_closed { [] } else { [seat.write(:released, @horizon.closed)] }
 }
 
-// Moves a run to its next phase, and passes on the actions that go with that.
-fn Participant.enter(
-  edit self,
-  seat: Seat,
-  run: Int,
-  phase: Phase,
-  take actions: List<Action>,
-) -> List<Action> {
+// Moves a run to its next phase, and opens it if it's new.
+fn Participant.enter(edit self, seat: Seat, run: Int, phase: Phase) {
   proved require run > @horizon.closed and is_open(phase) and seat.address == @address
   proved require not is_open(@phase(run)) or @stores_in(run) == seat.store_count
   proved require may_have_refusal(phase, @refusal_in(run))
   proved require is_abandoning(phase) or @hearsay_in(run) == Blame {}
-  claim @differs_only_in(old self, run) and @phase(run) == phase and result == old actions
+  claim @differs_only_in(old self, run) and @phase(run) == phase
   claim @stores_in(run) == seat.store_count
   claim every any_run: Int {
     @patience_in(any_run) == (old self).patience_in(any_run)
@@ -619,8 +632,6 @@ fn Participant.enter(
   } else {
     _ = @runs.put(run, Progress { seat, phase })
   }
-
-  actions
 }
 
 fn Participant.progress(self, run: Int) -> Progress {

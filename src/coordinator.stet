@@ -300,15 +300,13 @@ export fn Coordinator.written(edit self, record: Record) -> List<Action> fails P
   claim if succeeds and record.kind is :released {
     @horizon.saved >= record.run
       and result.has(:release(@horizon.saved))
-      and tells_every_store(
-        result,
-        :release,
-        @horizon.saved,
-        coordinator_address,
-        record.store_count,
-        false,
-        Blame {},
-      )
+      and tells_every_store(result, Message {
+        kind: :release,
+        run: @horizon.saved,
+        from: coordinator_address,
+        to: coordinator_address,
+        store_count: record.store_count,
+      })
   }
 
   claim if succeeds {
@@ -322,7 +320,7 @@ export fn Coordinator.written(edit self, record: Record) -> List<Action> fails P
     (:begun, :starting) => @start_voting(run)
     (:begun, :canceling) => @decide(seat, run, :abort, @progress(run).cause)
     (:committed, :saving_commit) => @decide(seat, run, :commit, none)
-    (:released, _) => [@horizon.save(run)] + seat.send_to_stores(:release, @horizon.saved)
+    (:released, _) => [@horizon.save(run)] + seat.message(:release, @horizon.saved).send_to_stores()
     (:promised | :aborted, _) => fail :wrong_role
     else => fail :not_asked
   }
@@ -376,14 +374,14 @@ export fn Coordinator.receive(edit self, message: Message) -> List<Action> fails
     // The store missed the release. It's only sent once it's logged, since after a crash the
     // coordinator would otherwise wait for answers that the stores could no longer give.
     (:done, :released) if run <= @horizon.saved => {
-      [seat.send(:release, @horizon.saved, message.from)]
+      [seat.message(:release, @horizon.saved).send_to(message.from)]
     }
     (_, :released) => []
     (:yes, :voting) => @count_promise(run, message.from)
     (:yes, _) | (:no, :decided(:abort)) => []
     (:no, :voting) => @decide(seat, run, :abort, cause_of_no(message.refusal, message.from))
     (:no, :saving_commit | :decided(:commit)) | (:done, :saving_commit) => fail :contradiction
-    (:ask, :decided(outcome)) => [seat.send(outcome.message_kind(), run, message.from)]
+    (:ask, :decided(outcome)) => [seat.message(outcome.message_kind(), run).send_to(message.from)]
     (:ask, _) => []
     (:done, :decided(_)) => @count_done(run, message.from)
     // A `no` is late or lost. This store will say `done` again when it's told to abort.
@@ -547,25 +545,27 @@ fn Coordinator.start_voting(edit self, run: Int) -> List<Action> {
 fn Progress.ask_for_votes(self, run: Int) -> List<Action> {
   claim result.has(:set_timer(run))
   claim every store in 1..=@seat.store_count {
-    not @waiting_for.has(store) or result.has(:send(@request(run, store)))
+    not @waiting_for.has(store) or result.has(@request(run).send_to(store))
   }
 
   claim every action in result {
     action == :set_timer(run)
-      or action is :send(sent) and @waiting_for.has(sent.to) and sent == @request(run, sent.to)
+      or action is :send(sent)
+        and @waiting_for.has(sent.to)
+        and action == @request(run).send_to(sent.to)
   }
 
   var actions = List<Action>()
   for store in 1..=@seat.store_count {
-    if @waiting_for.has(store) { actions.push(:send(@request(run, store))) }
+    if @waiting_for.has(store) { actions.push(@request(run).send_to(store)) }
   }
 
   actions.push(:set_timer(run))
   actions
 }
 
-fn Progress.request(self, run: Int, store: Int) -> Message {
-  Message { ..@seat.message(:prepare, run, store), patience: @patience.limit }
+fn Progress.request(self, run: Int) -> Message {
+  Message { ..@seat.message(:prepare, run), patience: @patience.limit }
 }
 
 // Counts a timeout for a run whose votes aren't all in, and returns whether it's a patient one.
@@ -623,7 +623,8 @@ fn Coordinator.decide(
 }
 
 fn announce(seat: Seat, run: Int, outcome: Outcome) -> List<Action> {
-  seat.send_to_stores(outcome.message_kind(), run) + [outcome.apply(run), :set_timer(run)]
+  decision = seat.message(outcome.message_kind(), run)
+  decision.send_to_stores() + [outcome.apply(run), :set_timer(run)]
 }
 
 fn Coordinator.remind(self, run: Int, outcome: Outcome) -> List<Action> {
@@ -633,8 +634,8 @@ fn Coordinator.remind(self, run: Int, outcome: Outcome) -> List<Action> {
   progress = @runs.get(run) else panic("a decided run is open")
   if progress.waiting_for.is_empty() { return [] }
 
-  progress.waiting_for.map(store => progress.seat.send(outcome.message_kind(), run, store))
-    + [:set_timer(run)]
+  decision = progress.seat.message(outcome.message_kind(), run)
+  progress.waiting_for.map(store => decision.send_to(store)) + [:set_timer(run)]
 }
 
 fn Coordinator.count_done(edit self, run: Int, store: Int) -> List<Action> {

@@ -38,20 +38,16 @@ fn Progress.blame(self) -> Blame {
   if @refusal is :unstated { @hearsay } else { Blame { store: @seat.address, refusal: @refusal } }
 }
 
-// This says who refused the run, in case the coordinator missed that store's `no`.
-fn Progress.say_done(self, run: Int) -> Action {
-  :send(@seat.message(:done, run, coordinator_address).blaming(@blame()))
-}
-
-fn Progress.say_no(self, run: Int) -> Action {
-  :send(Message { ..@seat.message(:no, run, coordinator_address), refusal: @refusal })
+// Returns a message about the run's outcome, with what the store knows of a refusal. So the news
+// gets around even if the coordinator has missed the `no`.
+fn Progress.message(self, kind: MessageKind, run: Int) -> Message {
+  message = @seat.message(kind, run)
+  if kind is :no { Message { ..message, refusal: @refusal } } else { message.blaming(@blame()) }
 }
 
 // A refusal settles the run, so the other stores hear of it too, in case the coordinator is down.
 fn Progress.announce_refusal(self, run: Int) -> List<Action> {
-  proved require @blame().fits(@seat.store_count)
-
-  @seat.send_to_stores(:abort, run, blame: @blame()) + [@say_no(run)]
+  @message(:abort, run).send_to_stores() + [@message(:no, run).send_to(coordinator_address)]
 }
 
 pub type Participant {
@@ -276,7 +272,7 @@ export fn Participant.written(edit self, record: Record) -> List<Action> fails P
     (:begun, _) => fail :wrong_role
     (:promised, :promising) => {
       @enter(seat, run, :in_doubt)
-      [tell_coordinator(seat, :yes, run), :set_timer(run)]
+      [seat.message(:yes, run).send_to(coordinator_address), :set_timer(run)]
     }
     // A cancel or an abort overtook the write, so there's no vote to send.
     (:promised, :refusing | :saving(:abort) | :applying(:abort) | :finished(:abort)) => []
@@ -364,7 +360,7 @@ export fn Participant.applied(edit self, run: Int) -> List<Action> fails Problem
   progress = @runs.get(run) else fail :not_asked
   :applying(outcome) = progress.phase else fail :not_asked
   @enter(progress.seat, run, :finished(outcome))
-  [progress.say_done(run), :set_timer(run)]
+  [progress.message(:done, run).send_to(coordinator_address), :set_timer(run)]
 }
 
 // Reports that a run's timer has gone off. A store that hasn't voted gives up, unless the timeout
@@ -427,7 +423,7 @@ export fn Participant.timeout(edit self, run: Int) -> List<Action> fails Problem
   match phase {
     :preparing => if is_patient { [:set_timer(run)] } else { @refuse(seat, run, :gave_up) }
     :in_doubt => ask_everyone(seat, run, is_patient)
-    :finished(_) => [progress.say_done(run), :set_timer(run)]
+    :finished(_) => [progress.message(:done, run).send_to(coordinator_address), :set_timer(run)]
     :unknown | :refusing | :promising | :saving(_) | :applying(_) | :released => []
   }
 }
@@ -494,9 +490,9 @@ fn Participant.prepare(edit self, seat: Seat, run: Int, patience: Patience) -> L
       _ = @runs.put(run, Progress { seat, phase: :preparing, patience })
       [:prepare(run), :set_timer(run)]
     }
-    :in_doubt => [tell_coordinator(seat, :yes, run)]
+    :in_doubt => [seat.message(:yes, run).send_to(coordinator_address)]
     :applying(:abort) | :finished(:abort) if @progress(run).refusal is not :unstated => {
-      [@progress(run).say_no(run)]
+      [@progress(run).message(:no, run).send_to(coordinator_address)]
     }
     :preparing | :refusing | :promising | :saving(_) | :applying(_) | :finished(_) | :released => []
   }
@@ -520,7 +516,7 @@ fn Participant.learn_commit(edit self, seat: Seat, run: Int) -> List<Action> fai
       [seat.write(:committed, run)]
     }
     :saving(:commit) | :applying(:commit) | :released => []
-    :finished(:commit) => [@progress(run).say_done(run)]
+    :finished(:commit) => [@progress(run).message(:done, run).send_to(coordinator_address)]
     else => fail :contradiction
   }
 }
@@ -545,7 +541,7 @@ fn Participant.learn_abort(edit self, seat: Seat, run: Int, blame: Blame) -> Lis
     }
     :finished(:abort) => {
       @hear(run, blame)
-      [@progress(run).say_done(run)]
+      [@progress(run).message(:done, run).send_to(coordinator_address)]
     }
     :saving(:commit) | :applying(:commit) | :finished(:commit) => fail :contradiction
     :released => []
@@ -574,8 +570,8 @@ fn Participant.hear(edit self, run: Int, blame: Blame) {
 }
 
 fn ask_everyone(seat: Seat, run: Int, is_patient: Bool) -> List<Action> {
-  question = Message { ..seat.message(:ask, run, coordinator_address), is_patient }
-  seat.send_to_stores(:ask, run, is_patient) + [:send(question), :set_timer(run)]
+  question = Message { ..seat.message(:ask, run), is_patient }
+  question.send_to_stores() + [question.send_to(coordinator_address), :set_timer(run)]
 }
 
 // Answers a store that's in doubt. If this one hasn't voted, it can end the doubt by giving up,
@@ -587,7 +583,7 @@ fn Participant.answer(edit self, seat: Seat, question: Message) -> List<Action> 
   match @checked_phase(seat, run) {
     :unknown | :preparing => if is_patient { [] } else { @refuse(seat, run, :gave_up) }
     :applying(outcome) | :finished(outcome) => {
-      [:send(seat.message(outcome.message_kind(), run, from).blaming(@progress(run).blame()))]
+      [@progress(run).message(outcome.message_kind(), run).send_to(from)]
     }
     :refusing | :promising | :in_doubt | :saving(_) => []
     // Every store has finished a released run, so the question is an old one.
@@ -647,10 +643,6 @@ fn Participant.checked_phase(self, seat: Seat, run: Int) -> Phase fails Problem 
   progress = @runs.get(run) else return @phase(run)
   if progress.seat != seat { fail :contradiction }
   progress.phase
-}
-
-fn tell_coordinator(seat: Seat, kind: MessageKind, run: Int) -> Action {
-  seat.send(kind, run, coordinator_address)
 }
 
 // ---- The terms that the claims use ----
@@ -805,8 +797,7 @@ pub spec fn Participant.asks_all(self, actions: [Action], run: Int, is_patient: 
     store_count,
   }
 
-  actions.has(:send(question))
-    and tells_every_store(actions, :ask, run, @address, store_count, is_patient, Blame {})
+  actions.has(:send(question)) and tells_every_store(actions, question)
 }
 
 // What a store may ask of its caller, given where its runs stand.
@@ -920,9 +911,15 @@ pub spec fn tells_of_refusal(
 ) -> Bool {
   opaque
   no = Message { kind: :no, refusal, run, from, to: coordinator_address, store_count }
-  blame = Blame { store: from, refusal }
-  actions.has(:send(no))
-    and tells_every_store(actions, :abort, run, from, store_count, false, blame)
+  abort = Message {
+    ..no,
+    kind: :abort,
+    refusal: :unstated,
+    blamed_store: from,
+    blamed_for: refusal,
+  }
+
+  actions.has(:send(no)) and tells_every_store(actions, abort)
 }
 
 // The run is pursued. Its other nodes are asked for its outcome if it's in doubt, and are told if

@@ -163,41 +163,28 @@ pub fn Seat.record(self, kind: RecordKind, run: Int) -> Record {
 
 pub fn Seat.write(self, kind: RecordKind, run: Int) -> Action { :write(@record(kind, run)) }
 
-pub fn Seat.message(self, kind: MessageKind, run: Int, to: Int) -> Message {
-  Message { kind, run, from: @address, to, store_count: @store_count }
+// Every message starts as one of these, and gets its real address from `send_to` or
+// `send_to_stores`.
+pub fn Seat.message(self, kind: MessageKind, run: Int) -> Message {
+  Message { kind, run, from: @address, to: coordinator_address, store_count: @store_count }
 }
 
-pub fn Seat.send(self, kind: MessageKind, run: Int, to: Int) -> Action {
-  :send(@message(kind, run, to))
-}
+pub fn Message.send_to(self, to: Int) -> Action { :send(Message { ..self, to }) }
 
-// Sends a message to each of the run's stores, other than this node.
-pub fn Seat.send_to_stores(
-  self,
-  kind: MessageKind,
-  run: Int,
-  is_patient: Bool = false,
-  blame: Blame = Blame {},
-) -> List<Action> {
-  proved require blame.fits(@store_count)
+// Sends a copy to each of the run's stores, other than the sender.
+pub fn Message.send_to_stores(self) -> List<Action> {
   claim every action in result {
-    action is :send(message)
-      and message.kind == kind
-      and message.run == run
-      and message.to != coordinator_address
-      and message.store_count == @store_count
-      and message.is_patient == is_patient
-      and message.blame() == blame
-      and is_sent_by(message, @address)
+    action is :send(sent)
+      and sent == Message { ..self, to: sent.to }
+      and 1 <= sent.to <= @store_count
+      and sent.to != @from
   }
 
-  claim tells_every_store(result, kind, run, @address, @store_count, is_patient, blame)
+  claim tells_every_store(result, self)
 
   var actions = List<Action>()
   for store in 1..=@store_count {
-    if store != @address {
-      actions.push(:send(Message { ..@message(kind, run, store).blaming(blame), is_patient }))
-    }
+    if store != @from { actions.push(@send_to(store)) }
   }
 
   actions
@@ -306,19 +293,10 @@ pub spec fn is_addressed_to(message: Message, address: Int) -> Bool {
   message.run >= 1 and message.to == address and stays_in_run(message)
 }
 
-// The actions send this message to stores 1 to `store_count`, apart from its sender.
-pub spec fn tells_every_store(
-  actions: [Action],
-  kind: MessageKind,
-  run: Int,
-  from: Int,
-  store_count: Int,
-  is_patient: Bool,
-  blame: Blame,
-) -> Bool {
-  every to in 1..=store_count {
-    to == from
-      or actions.has(:send(Message { kind, run, from, to, store_count, is_patient }.blaming(blame)))
+// The actions send a copy of this message to each of its run's stores, apart from its sender.
+pub spec fn tells_every_store(actions: [Action], message: Message) -> Bool {
+  every to in 1..=message.store_count {
+    to == message.from or actions.has(:send(Message { ..message, to }))
   }
 }
 

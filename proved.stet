@@ -8,7 +8,7 @@ import ./src/participant {
 }
 import ./src/protocol {
   Action, Blame, Horizon, Message, MessageKind, Outcome, Record, RecordKind, Refusal,
-  agrees_with_log, has_record, is_sent_by, writes,
+  agrees_with_log, has_record, is_sent_by, nobody, writes,
 }
 
 // ---- What's assumed of the machines and the network ----
@@ -262,7 +262,7 @@ fn Hub.step(edit self, event: Event, run: Int, stores: [Store]) {
     or message.run != run
     or @may_abandon(stores) and is_done_by(message.from, message.refusal, run, stores)
   proved require event is not :deliver(message)
-    or message.blamed_for is :unstated
+    or message.blame() == nobody
     or message.run != run
     or @may_abandon(stores) and is_true(message.blame(), run, stores)
 
@@ -651,7 +651,7 @@ spec fn Hub.has_true_cause(self, run: Int, stores: [Store]) -> Bool {
 }
 
 spec fn is_true(blame: Blame, run: Int, stores: [Store]) -> Bool {
-  blame.refusal is :unstated or is_done_by(blame.store, blame.refusal, run, stores)
+  blame == nobody or is_done_by(blame.store, blame.refusal, run, stores)
 }
 
 spec fn is_done_by(address: Int, refusal: Refusal, run: Int, stores: [Store]) -> Bool {

@@ -132,7 +132,7 @@ spec fn Store.has_sound_refusal(self, run: Int, facts: Facts) -> Bool {
 
 spec fn Store.has_heard_its_hearsay(self, run: Int) -> Bool {
   hearsay = @node.hearsay_in(run)
-  hearsay.refusal is :unstated or @heard.has(hearsay)
+  hearsay == nobody or @heard.has(hearsay)
 }
 
 // The store only blames itself for what it did, and others for what it has heard.
@@ -141,7 +141,7 @@ spec fn Store.blames_fairly(self, run: Int) -> Bool {
   every action in @machine.history {
     action is not :send(message)
       or message.run != run
-      or message.blamed_for is :unstated
+      or message.blame() == nobody
       or @heard.has(message.blame())
       or message.blamed_store == @node.address and @has_done(message.blamed_for, run)
   }
@@ -404,15 +404,13 @@ spec fn Hub.has_sound_view(self, run: Int, address: Int, store: Store) -> Bool {
 
 spec fn Hub.backs(self, action: Action, run: Int) -> Bool {
   match action {
-    :send(message) => is_sent_by(message, 0)
-      and message.blamed_for is :unstated
-      and match message.kind {
-        :commit => message.run != run or @has_committed(run)
-        :abort => message.run != run or @has_abandoned(run)
-        :release => message.run <= @node.horizon.saved
-        :prepare => message.patience >= 0 and (message.run != run or message.patience == @patience)
-        :yes | :no | :ask | :done => false
-      }
+    :send(message) => is_sent_by(message, 0) and message.blame() == nobody and match message.kind {
+      :commit => message.run != run or @has_committed(run)
+      :abort => message.run != run or @has_abandoned(run)
+      :release => message.run <= @node.horizon.saved
+      :prepare => message.patience >= 0 and (message.run != run or message.patience == @patience)
+      :yes | :no | :ask | :done => false
+    }
     :commit(posted) => posted != run or @machine.has(:committed, run)
     :abort(abandoned) => abandoned != run or @has_abandoned(run)
     else => true

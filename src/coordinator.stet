@@ -1,8 +1,8 @@
 // The node that gathers the stores' promises and makes the final decision.
 import sorted { SortedMap }
 import ./protocol {
-  Action, Blame, Horizon, Message, MessageKind, Outcome, Patience, Problem, Record, Refusal, Seat,
-  agrees_with_log, check_run, coordinator_address, has_record, is_addressed_to, is_sent_by,
+  Action, Horizon, Message, MessageKind, Outcome, Patience, Problem, Record, Refusal, Seat,
+  agrees_with_log, check_run, coordinator_address, has_record, is_addressed_to, is_sent_by, nobody,
   tells_every_store, writes,
 }
 
@@ -347,7 +347,7 @@ export fn Coordinator.receive(edit self, message: Message) -> List<Action> fails
         and @has_just_reached(run, :decided(:abort))
         and @blames(run, message.from, message.refusal)
       (:done, :voting) => run == message.run
-        and message.blamed_for is not :unstated
+        and message.blame() != nobody
         and @has_just_reached(run, :decided(:abort))
         and @blames(run, message.blamed_store, message.blamed_for)
       (:done, _) => @has_counted_done(old self, run, message.run, message.from)
@@ -385,7 +385,7 @@ export fn Coordinator.receive(edit self, message: Message) -> List<Action> fails
     (:ask, _) => []
     (:done, :decided(_)) => @count_done(run, message.from)
     // A `no` is late or lost. This store will say `done` again when it's told to abort.
-    (:done, :voting) if message.blamed_for is not :unstated => {
+    (:done, :voting) if message.blame() != nobody => {
       @decide(seat, run, :abort, cause_of_no(message.blamed_for, message.blamed_store))
     }
     // This one doesn't know who refused, and another may yet say.
@@ -842,7 +842,7 @@ pub spec fn Coordinator.may_ask(self, action: Action) -> Bool {
         :promised | :aborted => false
       }
     :send(message) => is_sent_by(message, coordinator_address)
-      and message.blame() == Blame {}
+      and message.blame() == nobody
       and (message.kind is :release or message.store_count == @stores_in(message.run))
       and match message.kind {
         :prepare => @stage(message.run) is :voting
@@ -944,7 +944,7 @@ pub spec fn Coordinator.has_handled(
   match (kind, before.stage(run)) {
     (:yes, :voting) => @has_heard(before, run, from)
     (:no, :voting) => @stage(run) is :decided(:abort)
-    (:done, :voting) => message.blamed_for is :unstated or @stage(run) is :decided(:abort)
+    (:done, :voting) => message.blame() == nobody or @stage(run) is :decided(:abort)
     (:ask, :decided(:commit)) => @tells(actions, :commit, run, from)
     (:ask, :decided(:abort)) => @tells(actions, :abort, run, from)
     (:done, :decided(_)) => @has_heard(before, run, from) and @has_closed_all_it_can()

@@ -2,7 +2,7 @@
 import sorted { SortedMap }
 import ./protocol {
   Action, Blame, Horizon, Message, MessageKind, Outcome, Patience, Problem, Record, Refusal, Seat,
-  agrees_with_log, check_run, coordinator_address, has_record, is_addressed_to, is_sent_by,
+  agrees_with_log, check_run, coordinator_address, has_record, is_addressed_to, is_sent_by, nobody,
   tells_every_store, writes,
 }
 
@@ -28,7 +28,7 @@ data Progress {
   // It's `unstated` unless the store itself has refused the run, given up on it or canceled it.
   refusal: Refusal = :unstated,
   // The first refusal that another store has told it of. It isn't logged, so a restart forgets it.
-  hearsay: Blame = Blame {},
+  hearsay: Blame = nobody,
   // This comes from the `prepare` or the `promised` record, and only matters until the outcome.
   patience: Patience = Patience {},
 }
@@ -65,7 +65,7 @@ pub type Participant {
   claim every entry in @runs.entries() { may_have_refusal(entry.value.phase, entry.value.refusal) }
   claim every entry in @runs.entries() { entry.value.hearsay.fits(entry.value.seat.store_count) }
   claim every entry in @runs.entries() {
-    is_abandoning(entry.value.phase) or entry.value.hearsay == Blame {}
+    is_abandoning(entry.value.phase) or entry.value.hearsay == nobody
   }
 
 // A store's node, and the first things to do for it.
@@ -555,18 +555,18 @@ fn Participant.hear(edit self, run: Int, blame: Blame) {
   claim @address == old @address and @horizon == old @horizon
   claim every any_run: Int {
     known = (old self).hearsay_in(any_run)
-    is_news = any_run == run and known.refusal is :unstated and blame.refusal is not :unstated
     @phase(any_run) == (old self).phase(any_run)
       and @stores_in(any_run) == (old self).stores_in(any_run)
       and @patience_in(any_run) == (old self).patience_in(any_run)
       and @refusal_in(any_run) == (old self).refusal_in(any_run)
-      and @hearsay_in(any_run) == if is_news { blame } else { known }
+      and @hearsay_in(any_run) == if any_run == run and known == nobody { blame } else { known }
   }
 
-  if blame.refusal is :unstated { return }
+  // This only saves looking the run up again.
+  if blame == nobody { return }
 
   edit progress = @runs.get(run) else panic("a run that's being abandoned is open")
-  if progress.hearsay.refusal is :unstated { progress.hearsay = blame }
+  if progress.hearsay == nobody { progress.hearsay = blame }
 }
 
 fn ask_everyone(seat: Seat, run: Int, is_patient: Bool) -> List<Action> {
@@ -614,7 +614,7 @@ fn Participant.enter(edit self, seat: Seat, run: Int, phase: Phase) {
   proved require run > @horizon.closed and is_open(phase) and seat.address == @address
   proved require not is_open(@phase(run)) or @stores_in(run) == seat.store_count
   proved require may_have_refusal(phase, @refusal_in(run))
-  proved require is_abandoning(phase) or @hearsay_in(run) == Blame {}
+  proved require is_abandoning(phase) or @hearsay_in(run) == nobody
   claim @differs_only_in(old self, run) and @phase(run) == phase
   claim @stores_in(run) == seat.store_count
   claim every any_run: Int {
@@ -673,14 +673,14 @@ pub spec fn Participant.refusal_in(self, run: Int) -> Refusal {
 }
 
 pub spec fn Participant.hearsay_in(self, run: Int) -> Blame {
-  progress = @runs.get(run) else return Blame {}
+  progress = @runs.get(run) else return nobody
   progress.hearsay
 }
 
 // Whom this kind of message from the store has to blame.
 pub spec fn Participant.blame_in(self, kind: MessageKind, run: Int) -> Blame {
   opaque
-  if kind is not (:commit | :abort | :done) { return Blame {} }
+  if kind is not (:commit | :abort | :done) { return nobody }
 
   refusal = @refusal_in(run)
   if refusal is :unstated { @hearsay_in(run) } else { Blame { store: @address, refusal } }
@@ -724,11 +724,7 @@ pub spec fn Participant.notes_hearsay(self, before: Participant, message: Messag
   opaque
   every run: Int {
     known = before.hearsay_in(run)
-    is_news = run == message.run
-      and message.kind is :abort
-      and message.blamed_for is not :unstated
-      and known.refusal is :unstated
-
+    is_news = run == message.run and message.kind is :abort and known == nobody
     @phase(run) is :released or @hearsay_in(run) == if is_news { message.blame() } else { known }
   }
 }
@@ -736,7 +732,7 @@ pub spec fn Participant.notes_hearsay(self, before: Participant, message: Messag
 // A run that's in doubt has all the patience that its promise gives it, and an abandoned one has
 // the refusal that was logged. No other store is blamed.
 pub spec fn Participant.recalls(self, log: [Record], run: Int) -> Bool {
-  @hearsay_in(run) == Blame {} and match @phase(run) {
+  @hearsay_in(run) == nobody and match @phase(run) {
     :in_doubt => any record in log {
       record.kind is :promised and record.run == run and @patience_in(run).is_fresh(record.patience)
     }

@@ -22,8 +22,10 @@ pub type Refusal =
   | gave_up   // It stopped waiting before it had voted, at its own timeout or a peer's question.
   | canceled  // The run was canceled there, before any yes had been sent.
 
-// Which store refused a run, and how. If that's `unstated`, nobody is blamed.
-pub data Blame { store: Int = 0, refusal: Refusal = :unstated }
+// Which store refused a run, and how. The only one that doesn't say how is `nobody`.
+pub data Blame { store: Int, refusal: Refusal } where refusal is not :unstated or store == 0
+
+pub const nobody = Blame { store: 0, refusal: :unstated }
 
 // A message may be lost, delayed, repeated or overtaken, but it has to arrive as it was sent. The
 // small fields are together, which keeps a long list of actions smaller.
@@ -47,7 +49,13 @@ pub data Message {
   blamed_store: Int = 0,
 }
 
-pub fn Message.blame(self) -> Blame { Blame { store: @blamed_store, refusal: @blamed_for } }
+pub fn Message.blame(self) -> Blame {
+  claim result.refusal == @blamed_for
+  claim result == nobody or result.store == @blamed_store
+
+  if @blamed_for is :unstated { return nobody }
+  Blame { store: @blamed_store, refusal: @blamed_for }
+}
 
 pub fn Message.blaming(self, blame: Blame) -> Message {
   Message { ..self, blamed_store: blame.store, blamed_for: blame.refusal }
@@ -151,9 +159,8 @@ pub fn Seat.of_message(address: Int, message: Message) -> Seat fails Problem {
   is_from_another = 0 <= message.from <= seat.store_count and message.from != address
   if message.to != address or not is_from_another { fail :bad_address }
 
-  blames_a_stranger =
-    message.blamed_for is not :unstated and not 1 <= message.blamed_store <= seat.store_count
-  if blames_a_stranger { fail :bad_address }
+  blame = message.blame()
+  if blame != nobody and not 1 <= blame.store <= seat.store_count { fail :bad_address }
   seat
 }
 
@@ -273,7 +280,7 @@ pub spec fn Patience.is_next_after(self, before: Patience) -> Bool {
 
 // If anybody is blamed, it's one of these stores.
 pub spec fn Blame.fits(self, store_count: Int) -> Bool {
-  @refusal is :unstated or 1 <= @store <= store_count
+  self == nobody or 1 <= @store <= store_count
 }
 
 // The message passes between two of the nodes that it says its run has, and blames no other.
@@ -285,8 +292,11 @@ spec fn stays_in_run(message: Message) -> Bool {
     and message.blame().fits(store_count)
 }
 
+// A node ignores the `blamed_store` of a message that blames nobody, but always sends it as 0.
 pub spec fn is_sent_by(message: Message, address: Int) -> Bool {
-  message.from == address and stays_in_run(message)
+  message.from == address
+    and stays_in_run(message)
+    and (message.blame() != nobody or message.blamed_store == 0)
 }
 
 pub spec fn is_addressed_to(message: Message, address: Int) -> Bool {

@@ -2,7 +2,7 @@
 // A call that a node refuses fails the test, since these machines never lie to it. Only a cancel
 // may come at the wrong time.
 import random { Rng }
-import /src/protocol { Blame }
+import /src/protocol { nobody }
 import /twophase { Action, Cause, Coordinator, Message, Outcome, Record, Refusal, Vote }
 import ./machine { Machine, Report, start_node }
 import ./referee { Referee }
@@ -105,7 +105,7 @@ pub fn Group.time_out(edit self, address: Int, run: Int) -> List<Action> {
 
 pub fn Group.deliver(edit self, message: Message) {
   loses_blame = @machines[message.from].is_older or @machines[message.to].is_older
-  @report(message.to, :received(if loses_blame { message.blaming(Blame {}) } else { message }))
+  @report(message.to, :received(if loses_blame { message.blaming(nobody) } else { message }))
 }
 
 pub fn Group.report(edit self, address: Int, report: Report) {

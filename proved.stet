@@ -49,6 +49,7 @@ fn Event.reports_on(self, action: Action) -> Bool {
   }
 }
 
+// What either kind of node has asked for, and what its disk holds.
 pub data Machine {
   // Every action that the node has ever returned.
   history: List<Action> = [],
@@ -92,6 +93,7 @@ fn Machine.save(edit self, record: Record) {
   if @recent.has(:write(record)) { @disk.push(record) }
 }
 
+// The coordinator's machine, with its node and what has happened there.
 pub data Hub {
   node: Coordinator,
   machine: Machine,
@@ -143,6 +145,7 @@ fn Conduct.note(edit self, event: Event, run: Int, before: Phase, after: Phase) 
   }
 }
 
+// A store's machine, with its node and what has happened there.
 pub data Store {
   node: Participant,
   machine: Machine,
@@ -222,7 +225,7 @@ fn Store.step(edit self, event: Event, run: Int, facts: ProofOnly<Facts>) {
   }
 
   prove @logs_true_details(run, news)
-  prove every action in @machine.history { @stays_in_run(action, run, news) }
+  prove every action in @machine.history { @acts_only_in_own_run(action, run, news) }
   prove every action in @machine.history { @backs(action, run) }
   prove @extends(old self, run)
   prove every action in actions { @node.may_ask(action) }
@@ -264,7 +267,7 @@ fn Hub.step(edit self, event: Event, run: Int, stores: [Store]) {
   proved require event is not :deliver(message)
     or message.blame() == nobody
     or message.run != run
-    or @may_abandon(stores) and is_true(message.blame(), run, stores)
+    or @may_abandon(stores) and is_true_blame(message.blame(), run, stores)
 
   // Taking one kind of event at a time keeps these searches short.
   claim @is_sound(run, stores) by { cases event }
@@ -345,7 +348,7 @@ fn Hub.step(edit self, event: Event, run: Int, stores: [Store]) {
     cases event
   }
 
-  prove every action in @machine.history { @stays_in_run(action, run, stores.size) } by {
+  prove every action in @machine.history { @sends_only_logged_run(action, run, stores.size) } by {
     cases event
   }
 
@@ -376,7 +379,7 @@ fn Hub.restart(edit self, log: [Record], store_count: Int, run: ProofOnly<Int>, 
 
   prove every other: Int { @node.stores_in(other) <= stores.size }
   prove @has_sound_counts(run, stores.size)
-  prove every action in @machine.history { @stays_in_run(action, run, stores.size) }
+  prove every action in @machine.history { @sends_only_logged_run(action, run, stores.size) }
 }
 
 // The store at address n is `stores[n - 1]`. These are all the stores that there will ever be, and
@@ -435,7 +438,7 @@ fn Group.step(edit self, address: Int, event: Event, run: Int) {
 
   if event is :deliver(message) and not @has_sent(message) { return }
 
-  prove event is not :deliver(mail) or mail.run != run or is_true(mail.blame(), run, @stores)
+  prove event is not :deliver(mail) or mail.run != run or is_true_blame(mail.blame(), run, @stores)
   if address == 0 {
     @hub.step(event, run, @stores)
   } else if 1 <= address <= @stores.size {
@@ -525,7 +528,7 @@ pub fn live_through(store_count: Int, events: [(Int, Event)], run: Int) -> Group
   claim if succeeds and result.hub.patience > 0 and result.has_ordered(:abort(run)) {
     result.hub.has_restarted
       or result.hub.has_canceled
-      or result.hub.timeouts > result.hub.patience
+      or result.hub.has_run_out()
       or any store in result.stores {
         store.conduct.has_voted_no
           or store.conduct.has_canceled
@@ -554,7 +557,7 @@ pub fn live_through(store_count: Int, events: [(Int, Event)], run: Int) -> Group
       every action in store.machine.history {
         action is not :send(message)
           or message.run != run
-          or is_true(message.blame(), run, result.stores)
+          or is_true_blame(message.blame(), run, result.stores)
       }
     }
   }
@@ -642,7 +645,7 @@ spec fn Hub.has_true_cause(self, run: Int, stores: [Store]) -> Bool {
     none => true
     some(:refused(named)) => is_done_by(named, :voted_no, run, stores)
     some(:given_up(named)) => is_done_by(named, :gave_up, run, stores)
-    some(:timed_out(_)) => @timeouts > @patience
+    some(:timed_out(_)) => @has_run_out()
     some(:restart) => @has_restarted
     some(:said_no(_)) => false
     some(:canceled(0)) => @has_canceled
@@ -650,7 +653,8 @@ spec fn Hub.has_true_cause(self, run: Int, stores: [Store]) -> Bool {
   }
 }
 
-spec fn is_true(blame: Blame, run: Int, stores: [Store]) -> Bool {
+// The store that's blamed, if any, did refuse the run in that way.
+spec fn is_true_blame(blame: Blame, run: Int, stores: [Store]) -> Bool {
   blame == nobody or is_done_by(blame.store, blame.refusal, run, stores)
 }
 

@@ -2,7 +2,8 @@
 // true, and the rules follow from it. It's stated for one run at a time.
 part of proved
 
-// What's true of one run across the group. Once one of these is set, it never changes.
+// What's true of one run across the group. `released_through` only rises, and each of the others
+// never changes once it's set.
 spec data Facts {
   // The stores from 1 to this may hear of the run. It's 0 until the coordinator knows that its
   // `begun` record is on its disk.
@@ -11,7 +12,7 @@ spec data Facts {
   is_committed: Bool,
   // That can never happen.
   is_doomed: Bool,
-  // The coordinator has logged a release of the runs up to this one. It may still rise.
+  // The coordinator has logged a release of the runs up to this one.
   released_through: Int,
   // The patience that it was begun with. It's 0 for as long as `store_count` is.
   patience: Int,
@@ -108,7 +109,7 @@ spec fn Store.is_sound(self, run: Int, facts: Facts) -> Bool {
     and (every action in @machine.pending {
       action is not :write(record) or record.store_count >= @node.address
     })
-    and (every action in @machine.history { @stays_in_run(action, run, facts) })
+    and (every action in @machine.history { @acts_only_in_own_run(action, run, facts) })
     and (every action in @machine.history { @has_grounds_for(action, run, facts) })
     and every action in @machine.history { @backs(action, run) }
 }
@@ -217,7 +218,7 @@ spec fn Store.may_hold(self, record: Record, run: Int, facts: Facts) -> Bool {
 }
 
 // The store only acts on a run that it's in, and passes on the right number of stores.
-spec fn Store.stays_in_run(self, action: Action, run: Int, facts: Facts) -> Bool {
+spec fn Store.acts_only_in_own_run(self, action: Action, run: Int, facts: Facts) -> Bool {
   match action {
     :send(message) => message.run != run or message.store_count == facts.store_count
     :write(record) => @may_write(record, run, facts)
@@ -317,7 +318,7 @@ spec fn Hub.is_sound(self, run: Int, stores: [Store]) -> Bool {
       action is not :write(record) or @may_write(record, run, stores.size)
     })
     and (every at, store in stores { at >= @stores_in(run) or @has_sound_view(run, at + 1, store) })
-    and (every action in @machine.history { @stays_in_run(action, run, stores.size) })
+    and (every action in @machine.history { @sends_only_logged_run(action, run, stores.size) })
     and every action in @machine.history { @backs(action, run) }
 }
 
@@ -337,7 +338,9 @@ spec fn Hub.may_write(self, record: Record, run: Int, most: Int) -> Bool {
     and has_store_count(record, run, @stores_in(run))
 }
 
-spec fn Hub.stays_in_run(self, action: Action, run: Int, most: Int) -> Bool {
+// The coordinator only sends to stores that exist, and only tells them of a run that it has logged,
+// with the right number of stores.
+spec fn Hub.sends_only_logged_run(self, action: Action, run: Int, most: Int) -> Bool {
   action is not :send(message)
     or message.to <= most
       and (message.run != run
@@ -370,13 +373,13 @@ spec fn Hub.counts_timeouts(self, run: Int) -> Bool {
 spec fn Hub.may_abandon(self, stores: [Store]) -> Bool {
   @has_restarted
     or @has_canceled
-    or @timeouts > @patience
+    or @has_run_out()
     or any store in stores { store.conduct.excuses(@patience) }
 }
 
 spec fn Hub.abandons_fairly(self, run: Int, stores: [Store]) -> Bool {
   match @node.stage(run) {
-    :canceling => @has_canceled or @timeouts > @patience
+    :canceling => @has_canceled or @has_run_out()
     :decided(:abort) => @may_abandon(stores)
     :released =>
       not @machine.may_have(:begun, run) or @machine.has(:committed, run) or @may_abandon(stores)
@@ -447,6 +450,6 @@ spec fn Group.is_sound(self, run: Int) -> Bool {
   @hub.is_sound(run, @stores) and are_repairs_sound and every at, store in @stores {
     store.node.address == at + 1
       and store.is_sound(run, @facts(run))
-      and every blame in store.heard { is_true(blame, run, @stores) }
+      and every blame in store.heard { is_true_blame(blame, run, @stores) }
   }
 }

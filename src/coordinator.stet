@@ -183,7 +183,7 @@ export fn Coordinator.begin(edit self, run: Int) -> List<Action> fails Problem {
   }
 
   claim if succeeds {
-    every action in result { @has_cause_for(old self, action) }
+    every action in result { @has_moved_on_for(old self, action) }
   }
 
   claim @differs_only_in(old self, run) and @horizon == old @horizon
@@ -208,7 +208,7 @@ export fn Coordinator.begin_with_patience(edit self, run: Int, patience: Int) ->
   }
 
   claim if succeeds {
-    every action in result { @has_cause_for(old self, action) }
+    every action in result { @has_moved_on_for(old self, action) }
   }
 
   claim @differs_only_in(old self, run) and @horizon == old @horizon
@@ -243,7 +243,7 @@ export fn Coordinator.cancel(edit self, run: Int) -> List<Action> fails Problem 
   }
 
   claim if succeeds {
-    every action in result { @has_cause_for(old self, action) }
+    every action in result { @has_moved_on_for(old self, action) }
   }
 
   claim @differs_only_in(old self, run) and @horizon == old @horizon
@@ -281,7 +281,7 @@ export fn Coordinator.written(edit self, record: Record) -> List<Action> fails P
   }
 
   claim if succeeds {
-    every action in result { @has_cause_for(old self, action) }
+    every action in result { @has_moved_on_for(old self, action) }
   }
 
   claim @differs_only_in(old self, record.run) and @horizon.follows_write(old @horizon, record)
@@ -336,7 +336,7 @@ export fn Coordinator.receive(edit self, message: Message) -> List<Action> fails
   }
 
   claim if succeeds {
-    every action in result { @has_cause_for(old self, action) }
+    every action in result { @has_moved_on_for(old self, action) }
   }
 
   claim @horizon.follows_closing(old @horizon)
@@ -402,7 +402,7 @@ export fn Coordinator.applied(edit self, run: Int) -> List<Action> fails Problem
   }
 
   claim if succeeds {
-    every action in result { @has_cause_for(old self, action) }
+    every action in result { @has_moved_on_for(old self, action) }
   }
 
   claim @horizon.follows_closing(old @horizon)
@@ -443,7 +443,7 @@ export fn Coordinator.timeout(edit self, run: Int) -> List<Action> fails Problem
 
   claim if succeeds {
     every action in result {
-      action == :set_timer(run) or @has_cause_for(old self, action)
+      action == :set_timer(run) or @has_moved_on_for(old self, action)
     }
   }
 
@@ -659,7 +659,7 @@ fn Coordinator.close_old_runs(edit self) -> List<Action> {
   }
 
   claim @has_closed_all_it_can() and @horizon.logs_closing(old @horizon, result)
-  claim every action in result { action is :write(_) and @has_cause_for(old self, action) }
+  claim every action in result { action is :write(_) and @has_moved_on_for(old self, action) }
 
   was_closed = @horizon.closed
   var store_count = 0
@@ -872,7 +872,7 @@ pub spec fn may_repeat(action: Action) -> Bool {
 
 // Work is only asked for, and a timer only set, for a run that has just moved on. Otherwise the
 // caller would do the work twice, or a stream of messages could keep the timer from going off.
-pub spec fn Coordinator.has_cause_for(self, before: Coordinator, action: Action) -> Bool {
+pub spec fn Coordinator.has_moved_on_for(self, before: Coordinator, action: Action) -> Bool {
   match action {
     :write(Record { kind: :released, run, store_count, .. }) =>
       run > before.horizon.closed and before.has_at_most(store_count, through: run)

@@ -155,7 +155,7 @@ export fn Participant.vote(edit self, run: Int, vote: Vote) -> List<Action> fail
   }
 
   claim if succeeds {
-    every action in result { @has_cause_for(old self, action) }
+    every action in result { @has_moved_on_for(old self, action) }
   }
 
   claim @differs_only_in(old self, run)
@@ -194,7 +194,7 @@ export fn Participant.cancel(edit self, run: Int) -> List<Action> fails Problem 
   }
 
   claim if succeeds {
-    every action in result { @has_cause_for(old self, action) }
+    every action in result { @has_moved_on_for(old self, action) }
   }
 
   claim @differs_only_in(old self, run)
@@ -233,7 +233,7 @@ export fn Participant.written(edit self, record: Record) -> List<Action> fails P
   }
 
   claim if succeeds {
-    every action in result { @has_cause_for(old self, action) }
+    every action in result { @has_moved_on_for(old self, action) }
   }
 
   claim @horizon.follows_write(old @horizon, record)
@@ -304,7 +304,7 @@ export fn Participant.receive(edit self, message: Message) -> List<Action> fails
   }
 
   claim if succeeds {
-    every action in result { @has_cause_for(old self, action) }
+    every action in result { @has_moved_on_for(old self, action) }
   }
 
   claim @horizon.follows_closing(old @horizon)
@@ -343,7 +343,7 @@ export fn Participant.applied(edit self, run: Int) -> List<Action> fails Problem
   }
 
   claim if succeeds {
-    every action in result { @has_cause_for(old self, action) }
+    every action in result { @has_moved_on_for(old self, action) }
   }
 
   claim @differs_only_in(old self, run)
@@ -375,7 +375,7 @@ export fn Participant.timeout(edit self, run: Int) -> List<Action> fails Problem
 
   claim if succeeds {
     every action in result {
-      action == :set_timer(run) or @has_cause_for(old self, action)
+      action == :set_timer(run) or @has_moved_on_for(old self, action)
     }
   }
 
@@ -858,7 +858,7 @@ pub spec fn fits_store_log(record: Record, address: Int, log: [Record]) -> Bool 
 
 // Work is only asked for, and a timer only set, for a run that has just moved on. Otherwise the
 // caller would do the work twice, or a stream of messages could keep the timer from going off.
-pub spec fn Participant.has_cause_for(self, before: Participant, action: Action) -> Bool {
+pub spec fn Participant.has_moved_on_for(self, before: Participant, action: Action) -> Bool {
   match action {
     :write(Record { kind: :released, run, .. }) => run > before.horizon.closed
     :write(Record { run, .. }) | :prepare(run) | :commit(run) | :abort(run) | :set_timer(run) =>

@@ -284,7 +284,7 @@ pub spec fn Blame.fits(self, store_count: Int) -> Bool {
 }
 
 // The message passes between two of the nodes that it says its run has, and blames no other.
-spec fn stays_in_run(message: Message) -> Bool {
+spec fn is_between_its_nodes(message: Message) -> Bool {
   Message { from, to, store_count, .. } = message
   from != to
     and 0 <= from <= store_count
@@ -295,12 +295,12 @@ spec fn stays_in_run(message: Message) -> Bool {
 // A node ignores the `blamed_store` of a message that blames nobody, but always sends it as 0.
 pub spec fn is_sent_by(message: Message, address: Int) -> Bool {
   message.from == address
-    and stays_in_run(message)
+    and is_between_its_nodes(message)
     and (message.blame() != nobody or message.blamed_store == 0)
 }
 
 pub spec fn is_addressed_to(message: Message, address: Int) -> Bool {
-  message.run >= 1 and message.to == address and stays_in_run(message)
+  message.run >= 1 and message.to == address and is_between_its_nodes(message)
 }
 
 // The actions send a copy of this message to each of its run's stores, apart from its sender.

@@ -2,8 +2,8 @@
 // events. It isn't part of the built library.
 //
 // proofs/model.stet says what a group is, and what can happen to it. Its `hub` is the coordinator's
-// machine. proofs/invariant.stet only says why the rules hold.
-part proofs/model, proofs/invariant
+// machine. The other parts only say why the rules hold.
+part proofs/model, proofs/invariant, proofs/steps
 
 import ./src/coordinator { Coordinator, fits_coordinator_log }
 import ./src/participant {

@@ -114,6 +114,26 @@ spec fn Store.is_sound(self, run: Int, facts: Facts) -> Bool {
     and every action in @machine.history { @backs(action, run) }
 }
 
+// What's true of a store before anything has happened.
+spec fn Store.is_new(self, address: Int, run: Int) -> Bool {
+  facts = Facts {
+    store_count: 0,
+    is_committed: false,
+    is_doomed: false,
+    released_through: 0,
+    patience: 0,
+    is_excused: false,
+  }
+
+  @node.address == address
+    and @is_sound(run, facts)
+    and not @has_refused(run)
+    and @heard.is_empty()
+    and @is_attended(run)
+    and @accepts_reports(run)
+    and @has_spoken_up(run)
+}
+
 // The store has the run's patience, and only its own timeouts have used any up.
 spec fn Store.counts_timeouts(self, run: Int, facts: Facts) -> Bool {
   patience = @node.patience_in(run)

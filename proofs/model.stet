@@ -1,4 +1,5 @@
-// What the rules in proved.stet assume of the machines and the network.
+// What the rules in proved.stet assume of the machines and the network. An event at a machine goes
+// to its `react`, by way of its `step` in proofs/steps.stet. The claims here only serve the proof.
 part of proved
 
 // Something that happens at one machine. An event that couldn't happen is skipped.
@@ -142,30 +143,14 @@ pub data Store {
   heard: List<Blame> = [],
 }
 
-fn Store.step(edit self, event: Event, run: Int, facts: ProofOnly<Facts>) {
-  proved require @is_sound(run, facts)
-  proved require event is not :deliver(message) or is_honest(message, run, facts)
-  claim @extends(old self, run)
-  claim @is_sound(run, facts.with_news_from(self, run))
-  claim if (old self).is_attended(run) { @is_attended(run) }
-  claim if (old self).accepts_reports(run) { @accepts_reports(run) }
-  claim if (old self).has_spoken_up(run) { @has_spoken_up(run) }
-  claim every blame in @heard {
-    (old @heard).has(blame) or event is :deliver(mail) and mail.run == run and mail.blame() == blame
-  }
-
-  if event is :confirm(record) and not @machine.disk.has(record) { return }
+// Passes an event on to the node, and returns its actions. That's none if it wasn't called.
+fn Store.react(edit self, event: Event, run: Int) -> List<Action>? {
+  if event is :confirm(record) and not @machine.disk.has(record) { return none }
 
   @machine.tick_off(event)
-
-  // A record has only one version, so its confirmation leaves no other write of it pending.
-  prove if event is :confirm(record) and record.run == run and record.kind is not :released {
-    not (old self).accepts_reports(run) or not @machine.is_writing(record.kind, run)
-  }
-
   before = @node.phase(run)
   actions = match event {
-    :begin(..) | :write_off(_) | :replace(_) => return
+    :begin(..) | :write_off(_) | :replace(_) => return none
     :vote(voted, vote) => @node.vote(voted, vote)
     :cancel(canceled) => @node.cancel(canceled)
     :apply(finished) => {
@@ -176,7 +161,7 @@ fn Store.step(edit self, event: Event, run: Int, facts: ProofOnly<Facts>) {
     :time_out(late) => @node.timeout(late)
     :save(record) => {
       @machine.save(record)
-      return
+      return none
     }
     :confirm(record) => @node.written(record)
     :deliver(message) => {
@@ -185,7 +170,7 @@ fn Store.step(edit self, event: Event, run: Int, facts: ProofOnly<Facts>) {
       actions
     }
     :restart(log, _) => {
-      if not @machine.could_read(log) { return }
+      if not @machine.could_read(log) { return none }
       started = Participant.start(@node.address, log)
       @node = started.node
       @machine.recent = []
@@ -194,35 +179,9 @@ fn Store.step(edit self, event: Event, run: Int, facts: ProofOnly<Facts>) {
     }
   }
 
-  spec earlier = @machine.recent
   @machine.note(actions)
   @conduct.note(event, run, before, @node.phase(run))
-
-  // The invariant is much quicker to prove a part at a time.
-  spec news = facts.with_news_from(self, run)
-  prove @machine.supports(@node.horizon)
-  prove @has_sound_phase(run, news)
-  prove @has_sound_log(run, news)
-  prove @node.phase(run) is :unknown | :released or @node.stores_in(run) == facts.store_count
-
-  prove @counts_timeouts(run, news)
-  prove @has_sound_refusal(run, news)
-  prove every record in @machine.disk { @may_hold(record, run, news) }
-  prove every action in @machine.recent {
-    action is not :write(record) or @may_write(record, run, news)
-  }
-
-  prove @logs_true_details(run, news)
-  prove every action in @machine.history { @acts_only_in_own_run(action, run, news) }
-  prove every action in @machine.history { @backs(action, run) }
-  prove @extends(old self, run)
-  prove every action in actions { @node.may_ask(action) }
-  prove if (old self).is_attended(run) { @is_attended(run) }
-
-  prove @blames_fairly(run) by { stays_fair(old self, self, actions, run, news) }
-  prove if (old self).has_spoken_up(run) { @has_spoken_up(run) } by {
-    stays_told((old self).node, @node, earlier, actions, run)
-  }
+  actions
 }
 
 // The old store's records and messages stay in the model, so the rules cover both stores as one.
@@ -244,25 +203,8 @@ fn Store.replace(edit self, record: Record, run: ProofOnly<Int>, facts: ProofOnl
   @machine.note(started.actions)
 }
 
-fn Hub.step(edit self, event: Event, run: Int, stores: [Store]) {
-  proved require @is_sound(run, stores)
-  proved require event is not :deliver(message)
-    or message.from <= stores.size and is_true_of_sender(message, run, stores)
-  proved require event is not :deliver(message)
-    or message.kind is not :no
-    or message.run != run
-    or @may_abandon(stores) and is_done_by(message.from, message.refusal, run, stores)
-  proved require event is not :deliver(message)
-    or message.blame() == nobody
-    or message.run != run
-    or @may_abandon(stores) and is_true_blame(message.blame(), run, stores)
-
-  // Taking one kind of event at a time keeps these searches short.
-  claim @is_sound(run, stores) by { cases event }
-  claim @extends(old self, run) by { cases event }
-  claim if (old self).is_attended(run) { @is_attended(run) } by { cases event }
-  claim if (old self).accepts_reports(run) { @accepts_reports(run) } by { cases event }
-
+// Passes an event on to the node.
+fn Hub.react(edit self, event: Event, run: Int, most_stores: Int) {
   if event is :confirm(record) and not @machine.disk.has(record) { return }
 
   @machine.tick_off(event)
@@ -300,56 +242,15 @@ fn Hub.step(edit self, event: Event, run: Int, stores: [Store]) {
     :confirm(record) => @node.written(record)
     :deliver(message) => @node.receive(message)
     :restart(log, store_count) => {
-      if @machine.could_read(log) and store_count <= stores.size {
-        @restart(log, store_count, proof_only(run), stores)
-      }
-
+      if @machine.could_read(log) and store_count <= most_stores { @restart(log, store_count) }
       return
     }
   }
 
   @machine.note(actions)
-
-  // The invariant is much quicker to prove a part at a time.
-  prove @machine.supports(@node.horizon) by { cases event }
-  prove @has_sound_counts(run, stores.size) by { cases event }
-  prove @has_sound_stage(run) by { cases event }
-  prove @counts_timeouts(run) by { cases event }
-  prove @honors_cancel(run) by { cases event }
-  prove @abandons_fairly(run, stores) by { cases event }
-  prove @node.stage(run) is :canceling | :decided(:abort) or @node.cause_in(run) is none
-  prove @has_true_cause(run, stores) by {
-    cases event
-    cases (old self).node.stage(run)
-  }
-
-  prove every record in @machine.disk { @may_write(record, run, stores.size) } by { cases event }
-  prove every action in @machine.recent {
-    action is not :write(record) or @may_write(record, run, stores.size)
-  } by {
-    cases event
-  }
-
-  prove every at, store in stores {
-    at >= @stores_in(run) or @has_sound_view(run, at + 1, store)
-  } by {
-    cases event
-  }
-
-  prove every action in @machine.history { @sends_only_logged_run(action, run, stores.size) } by {
-    cases event
-  }
-
-  prove every action in @machine.history { @backs(action, run) } by { cases event }
 }
 
-fn Hub.restart(edit self, log: [Record], store_count: Int, run: ProofOnly<Int>, stores: [Store]) {
-  proved require @is_sound(run, stores) and @machine.could_read(log) and store_count <= stores.size
-  claim if fails { identical(self, old self) }
-  claim @is_sound(run, stores)
-  claim @extends(old self, run)
-  claim if succeeds { @is_attended(run) and @accepts_reports(run) }
-
+fn Hub.restart(edit self, log: [Record], store_count: Int) {
   started = Coordinator.start(store_count, log)
   @store_count = store_count
   @has_restarted = true
@@ -357,17 +258,6 @@ fn Hub.restart(edit self, log: [Record], store_count: Int, run: ProofOnly<Int>, 
   @machine.recent = []
   @machine.pending = []
   @machine.note(started.actions)
-
-  // Each open run comes from a record, so it has no more stores than that record does.
-  prove every other: Int {
-    @node.stage(other) is :unknown | :released
-      or has_record(log, :begun, other)
-      or has_record(log, :committed, other)
-  }
-
-  prove every other: Int { @node.stores_in(other) <= stores.size }
-  prove @has_sound_counts(run, stores.size)
-  prove every action in @machine.history { @sends_only_logged_run(action, run, stores.size) }
 }
 
 // The store at address n is `stores[n - 1]`. These are all the stores that there will ever be, and
@@ -390,22 +280,7 @@ fn Group.new(store_count: Int, run: ProofOnly<Int>) -> Group {
   var stores = List<Store>()
   for at in 0..store_count {
     invariant stores.size == at
-    invariant every i, store in stores {
-      store.node.address == i + 1
-        and store.is_sound(run, Facts {
-          store_count: 0,
-          is_committed: false,
-          is_doomed: false,
-          released_through: 0,
-          patience: 0,
-          is_excused: false,
-        })
-        and not store.has_refused(run)
-        and store.heard.is_empty()
-        and store.is_attended(run)
-        and store.accepts_reports(run)
-        and store.has_spoken_up(run)
-    }
+    invariant every i, store in stores { store.is_new(i + 1, run) }
 
     joined = Participant.start(at + 1, [])
     stores.push(Store { node: joined.node, machine: Machine.new(joined.actions) })

@@ -10,13 +10,14 @@
 #include <errno.h>
 #include <fcntl.h>
 #include <inttypes.h>
+#include <stdarg.h>
 #include <stdio.h>
 #include <stdlib.h>
 #include <string.h>
 #include <sys/stat.h>
 #include <unistd.h>
 
-enum { STORE_COUNT = 3, NODE_COUNT = 4, COORDINATOR = twophase_coordinator_address };
+enum { STORE_COUNT = 3, NODE_COUNT = 4, COORDINATOR = twophase_coordinator_address, NO_NODE = -1 };
 enum { STATUS_OK, STATUS_ERROR, STATUS_USAGE, STATUS_CRASHED, STATUS_ABANDONED };
 
 static const char *const node_names[NODE_COUNT] = {"coordinator", "payslip", "tax", "pension"};
@@ -46,9 +47,6 @@ static bool loses_coordinator, is_coordinator_lost;
 static int64_t actions_until_crash;
 static int64_t requests_to_miss[NODE_COUNT];  // By address.
 
-// The node whose files are being worked on, if any. Every node's files have the same names.
-static const char *working_node;
-
 #define COUNT_OF(array) (sizeof(array) / sizeof *(array))
 
 // Calls the function of this name for whichever kind of node is at the address.
@@ -56,20 +54,30 @@ static const char *working_node;
   ((address) == COORDINATOR ? twophase_Coordinator_##event(&coordinator, argument) \
                             : twophase_Participant_##event(&stores[address], argument))
 
+// ---- Errors ----
+
+// Every error ends here. Each node's files have the same names, so the message begins with the
+// node's own, unless the address is NO_NODE.
+static _Noreturn void stop(int address, const char *format, ...) {
+  if (address != NO_NODE) fprintf(stderr, "%s: ", node_names[address]);
+
+  va_list arguments;
+  va_start(arguments, format);
+  vfprintf(stderr, format, arguments);
+  va_end(arguments);
+  fputc('\n', stderr);
+  exit(STATUS_ERROR);
+}
+
 // A failed write or sync may still have reached the disk, so the only safe answer is to stop, and
 // to restart from the log.
-static void check(bool is_ok, const char *what) {
-  if (is_ok) return;
-  const char *reason = strerror(errno);
-  if (working_node) fprintf(stderr, "%s: ", working_node);
-  fprintf(stderr, "%s: %s\n", what, reason);
-  exit(STATUS_ERROR);
+static void check(int address, bool is_ok, const char *what) {
+  if (!is_ok) stop(address, "%s: %s", what, strerror(errno));
 }
 
 static void stop_for(int address, twophase_Problem problem) {
   twophase_Str text = twophase_explain(problem);
-  fprintf(stderr, "%s: %.*s\n", node_names[address], (int)text.size, text.data);
-  exit(STATUS_ERROR);
+  stop(address, "%.*s", (int)text.size, text.data);
 }
 
 // ---- Files ----
@@ -82,24 +90,24 @@ static FileName file_name(int64_t run, const char *extension) {
   return name;
 }
 
-static void sync_file(int file) { check(fsync(file) == 0, "sync"); }
+static void sync_file(int address, int file) { check(address, fsync(file) == 0, "sync"); }
 
-static int open_folder(int parent, const char *name) {
-  check(mkdirat(parent, name, 0777) == 0 || errno == EEXIST, name);
+static int open_folder(int address, int parent, const char *name) {
+  check(address, mkdirat(parent, name, 0777) == 0 || errno == EEXIST, name);
   int folder = openat(parent, name, O_RDONLY | O_DIRECTORY);
-  check(folder >= 0, name);
+  check(address, folder >= 0, name);
   int above = openat(folder, "..", O_RDONLY | O_DIRECTORY);
-  sync_file(above);
+  sync_file(address, above);
   close(above);
   return folder;
 }
 
-static void create_file(int folder, FileName name) {
+static void create_file(int address, int folder, FileName name) {
   int file = openat(folder, name.text, O_WRONLY | O_CREAT, 0666);
-  check(file >= 0, name.text);
-  sync_file(file);
+  check(address, file >= 0, name.text);
+  sync_file(address, file);
   close(file);
-  sync_file(folder);
+  sync_file(address, folder);
 }
 
 // A refusal or a patience goes at the end of the name, as in 7.aborted.voted_no or 7.promised.2.
@@ -118,10 +126,10 @@ static FileName record_name(twophase_Record record) {
 }
 
 static void write_record(int address, twophase_Record record) {
-  create_file(logs[address], record_name(record));
+  create_file(address, logs[address], record_name(record));
 }
 
-static twophase_Record parse_record(const char *name) {
+static twophase_Record parse_record(int address, const char *name) {
   twophase_Record record = {.run = strtoll(name, NULL, 10), .store_count = STORE_COUNT};
   const char *last_dot = strrchr(name, '.');
   if (last_dot) record.patience = strtoll(last_dot + 1, NULL, 10);
@@ -131,25 +139,24 @@ static twophase_Record parse_record(const char *name) {
     }
   }
 
-  fprintf(stderr, "%s: %s isn't a log record\n", working_node, name);
-  exit(STATUS_ERROR);
+  stop(address, "%s isn't a log record", name);
 }
 
 // Returns a node's records, for the caller to free.
 static twophase_Record *read_log(int address, size_t *count) {
   DIR *folder = fdopendir(openat(logs[address], ".", O_RDONLY | O_DIRECTORY));
-  check(folder != NULL, "log");
+  check(address, folder != NULL, "log");
 
   twophase_Record *records = NULL;
   *count = 0;
   for (struct dirent *entry; errno = 0, (entry = readdir(folder)) != NULL;) {
     if (entry->d_name[0] == '.') continue;
     records = realloc(records, (*count + 1) * sizeof *records);
-    check(records != NULL, "log");
-    records[(*count)++] = parse_record(entry->d_name);
+    check(address, records != NULL, "log");
+    records[(*count)++] = parse_record(address, entry->d_name);
   }
 
-  check(errno == 0, "log");
+  check(address, errno == 0, "log");
   closedir(folder);
   return records;
 }
@@ -160,7 +167,7 @@ static void release_records(int address, int64_t through) {
   for (size_t i = 0; i < count; i++) {
     if (!twophase_Record_is_released_by(&records[i], through)) continue;
     FileName name = record_name(records[i]);
-    check(unlinkat(logs[address], name.text, 0) == 0, name.text);
+    check(address, unlinkat(logs[address], name.text, 0) == 0, name.text);
   }
 
   free(records);
@@ -172,21 +179,20 @@ static void apply(int address, int64_t run, bool is_commit) {
   const char *outcome = is_commit ? "posted" : "abandoned";
   FileName staged = file_name(run, "staged"), final = file_name(run, outcome);
   if (address == COORDINATOR) {
-    create_file(folder, final);
+    create_file(address, folder, final);
   } else if (!is_commit) {
-    check(unlinkat(folder, staged.text, 0) == 0 || errno == ENOENT, staged.text);
+    check(address, unlinkat(folder, staged.text, 0) == 0 || errno == ENOENT, staged.text);
   } else if (faccessat(folder, final.text, F_OK, 0) != 0) {
     bool is_posted = renameat(folder, staged.text, folder, final.text) == 0;
     if (!is_posted && errno == ENOENT) {
-      fprintf(stderr, "%s: can't post run %" PRId64 ", as it has neither %s nor %s\n",
-              node_names[address], run, staged.text, final.text);
-      exit(STATUS_ERROR);
+      stop(address, "can't post run %" PRId64 ", as it has neither %s nor %s", run, staged.text,
+           final.text);
     }
 
-    check(is_posted, staged.text);
+    check(address, is_posted, staged.text);
   }
 
-  sync_file(folder);
+  sync_file(address, folder);
   printf("%s: %s run %" PRId64 "\n", node_names[address], outcome, run);
 }
 
@@ -197,12 +203,13 @@ typedef struct { Job *first, *last; } Queue;
 
 static Queue jobs, timers;
 
-static void push(Queue *queue, int address, twophase_Action action) {
-  Job *job = malloc(sizeof *job);
-  check(job != NULL, "queue");
-  *job = (Job){.address = address, .action = action};
-  if (queue->first) queue->last->next = job; else queue->first = job;
-  queue->last = job;
+// Here and below, `worker` is the node whose work led to the job. It's named if memory runs out.
+static void push(int worker, Queue *queue, Job job) {
+  Job *last = malloc(sizeof *last);
+  check(worker, last != NULL, "queue");
+  *last = job;
+  if (queue->first) queue->last->next = last; else queue->first = last;
+  queue->last = last;
 }
 
 static bool pop(Queue *queue, Job *job) {
@@ -218,17 +225,25 @@ static void set_timer(int address, twophase_Action action) {
     if (timer->address == address && timer->action.set_timer == action.set_timer) return;
   }
 
-  push(&timers, address, action);
+  push(address, &timers, (Job){.address = address, .action = action});
 }
 
-static void queue_actions(int address, twophase_ActionList actions) {
-  for (size_t i = 0; i < actions.size; i++) push(&jobs, address, actions.data[i]);
+static void queue_actions(int worker, int address, twophase_ActionList actions) {
+  for (size_t i = 0; i < actions.size; i++) {
+    push(worker, &jobs, (Job){.address = address, .action = actions.data[i]});
+  }
+
   twophase_drop_ActionList(&actions);
 }
 
-static void queue_result(int address, twophase_ActionListOrProblem result) {
+static void queue_result(int worker, int address, twophase_ActionListOrProblem result) {
   if (result.kind == twophase_ActionListOrProblem_failed) stop_for(address, result.failed);
-  queue_actions(address, result.ok);
+  queue_actions(worker, address, result.ok);
+}
+
+// Queues a node's answer to a report of its own work.
+static void queue_own(int address, twophase_ActionListOrProblem result) {
+  queue_result(address, address, result);
 }
 
 static bool is_up(int address) { return address != COORDINATOR || !is_coordinator_lost; }
@@ -246,7 +261,7 @@ static void send_message(twophase_Message message) {
            message.run);
   }
 
-  queue_result(to, REPORT(to, receive, &message));
+  queue_result((int)message.from, to, REPORT(to, receive, &message));
   if (loses_coordinator && message.from == COORDINATOR &&
       message.kind == twophase_MessageKind_commit) {
     printf("coordinator: lost after telling only %s\n", node_names[to]);
@@ -256,17 +271,16 @@ static void send_message(twophase_Message message) {
 
 static void prepare(int address, int64_t run) {
   bool can_finish = strcmp(node_names[address], refusing_store) != 0;
-  if (can_finish) create_file(folders[address], file_name(run, "staged"));
+  if (can_finish) create_file(address, folders[address], file_name(run, "staged"));
   twophase_Vote vote = can_finish ? twophase_Vote_yes : twophase_Vote_no;
-  queue_result(address, twophase_Participant_vote(&stores[address], run, vote));
+  queue_own(address, twophase_Participant_vote(&stores[address], run, vote));
 }
 
 static void carry_out(int address, twophase_Action action) {
-  working_node = node_names[address];
   switch (action.kind) {
     case twophase_Action_write:
       write_record(address, action.write);
-      queue_result(address, REPORT(address, written, &action.write));
+      queue_own(address, REPORT(address, written, &action.write));
       break;
     case twophase_Action_send:
       send_message(action.send);
@@ -276,7 +290,7 @@ static void carry_out(int address, twophase_Action action) {
       break;
     case twophase_Action_commit:
       apply(address, action.commit, true);
-      queue_result(address, REPORT(address, applied, action.commit));
+      queue_own(address, REPORT(address, applied, action.commit));
       break;
     case twophase_Action_abort:
       apply(address, action.abort, false);
@@ -285,7 +299,7 @@ static void carry_out(int address, twophase_Action action) {
         named_run_cause = twophase_Coordinator_cause(&coordinator, named_run);
       }
 
-      queue_result(address, REPORT(address, applied, action.abort));
+      queue_own(address, REPORT(address, applied, action.abort));
       break;
     case twophase_Action_set_timer:
       set_timer(address, action);
@@ -294,8 +308,6 @@ static void carry_out(int address, twophase_Action action) {
       release_records(address, action.release);
       break;
   }
-
-  working_node = NULL;
 }
 
 // Works until there's nothing left to do. Stores wait forever for a lost coordinator to release
@@ -311,16 +323,16 @@ static void work(void) {
     is_last_round = is_coordinator_lost;
     for (Job timer; pop(&timers, &timer);) {
       int address = timer.address;
-      if (is_up(address)) queue_result(address, REPORT(address, timeout, timer.action.set_timer));
+      if (!is_up(address)) continue;
+      queue_result(NO_NODE, address, REPORT(address, timeout, timer.action.set_timer));
     }
   }
 }
 
 // Returns the last run that the node has released, or 0 if there's none.
 static int64_t start_node(int root, int address) {
-  folders[address] = open_folder(root, node_names[address]);
-  working_node = node_names[address];
-  logs[address] = open_folder(folders[address], "log");
+  folders[address] = open_folder(NO_NODE, root, node_names[address]);
+  logs[address] = open_folder(address, folders[address], "log");
 
   // The library counts these records as confirmed, and the last process may not have synced them.
   // Syncing the folder would only save their names, so each one is written again.
@@ -333,12 +345,12 @@ static int64_t start_node(int root, int address) {
     twophase_StartedCoordinatorOrProblem started = twophase_Coordinator_start(STORE_COUNT, log);
     if (started.kind != twophase_StartedCoordinatorOrProblem_ok) stop_for(address, started.failed);
     coordinator = started.ok.node;
-    queue_actions(address, started.ok.actions);
+    queue_actions(address, address, started.ok.actions);
   } else {
     twophase_StartedParticipantOrProblem started = twophase_Participant_start(address, log);
     if (started.kind != twophase_StartedParticipantOrProblem_ok) stop_for(address, started.failed);
     stores[address] = started.ok.node;
-    queue_actions(address, started.ok.actions);
+    queue_actions(address, address, started.ok.actions);
   }
 
   int64_t released = 0;
@@ -348,14 +360,11 @@ static int64_t start_node(int root, int address) {
   }
 
   free(records);
-  working_node = NULL;
   return released;
 }
 
 static void stop_for_lost_records(int address) {
-  fprintf(stderr, "%s: its log is missing records, so its folder was lost or is an old copy\n",
-          node_names[address]);
-  exit(STATUS_ERROR);
+  stop(address, "its log is missing records, so its folder was lost or is an old copy");
 }
 
 // Nodes ignore messages about released runs, so the library can't notice that a log has lost one.
@@ -376,7 +385,7 @@ static void start_nodes(int root) {
 // A recovery of a mistyped folder would find nothing to do, and would look like a success.
 static void check_has_a_node(const char *folder) {
   int root = open(folder, O_RDONLY | O_DIRECTORY);
-  check(root >= 0, folder);
+  check(NO_NODE, root >= 0, folder);
 
   bool has_a_node = false;
   for (int address = 0; address < NODE_COUNT; address++) {
@@ -386,8 +395,7 @@ static void check_has_a_node(const char *folder) {
 
   close(root);
   if (has_a_node) return;
-  fprintf(stderr, "%s: there's no node's folder in it, so nothing was recovered\n", folder);
-  exit(STATUS_ERROR);
+  stop(NO_NODE, "%s: there's no node's folder in it, so nothing was recovered", folder);
 }
 
 // ---- The command line ----
@@ -473,23 +481,24 @@ int main(int argc, char **argv) {
   if (named_run == 0) check_has_a_node(argv[1]);
 
   // Two processes on one log would be two nodes with one address.
-  int root = open_folder(AT_FDCWD, argv[1]);
+  int root = open_folder(NO_NODE, AT_FDCWD, argv[1]);
   int lock = openat(root, "lock", O_WRONLY | O_CREAT, 0666);
-  check(lock >= 0 && fcntl(lock, F_SETLK, &(struct flock){.l_type = F_WRLCK}) == 0, "lock");
+  struct flock whole_file = {.l_type = F_WRLCK};
+  check(NO_NODE, lock >= 0 && fcntl(lock, F_SETLK, &whole_file) == 0, "lock");
 
   start_nodes(root);
   work();
 
   if (named_run != 0) {
     loses_coordinator = asks_to_lose_coordinator;
-    queue_result(COORDINATOR,
+    queue_result(NO_NODE, COORDINATOR,
                  twophase_Coordinator_begin_with_patience(&coordinator, named_run, patience));
     work();
   }
 
   twophase_drop_Coordinator(&coordinator);
   for (int store = 1; store <= STORE_COUNT; store++) twophase_drop_Participant(&stores[store]);
-  check(fflush(stdout) == 0 && !ferror(stdout), "output");
+  check(NO_NODE, fflush(stdout) == 0 && !ferror(stdout), "output");
   if (!named_run_cause.is_some) return STATUS_OK;
 
   print_cause(named_run_cause.value);

@@ -142,35 +142,35 @@ static twophase_Record parse_record(int address, const char *name) {
   stop(address, "%s isn't a log record", name);
 }
 
-// Returns a node's records, for the caller to free.
-static twophase_Record *read_log(int address, size_t *count) {
+typedef struct { twophase_Record *records; size_t count; } Log;
+
+// Returns a node's log, whose records the caller has to free.
+static Log read_log(int address) {
   DIR *folder = fdopendir(openat(logs[address], ".", O_RDONLY | O_DIRECTORY));
   check(address, folder != NULL, "log");
 
-  twophase_Record *records = NULL;
-  *count = 0;
+  Log log = {0};
   for (struct dirent *entry; errno = 0, (entry = readdir(folder)) != NULL;) {
     if (entry->d_name[0] == '.') continue;
-    records = realloc(records, (*count + 1) * sizeof *records);
-    check(address, records != NULL, "log");
-    records[(*count)++] = parse_record(address, entry->d_name);
+    log.records = realloc(log.records, (log.count + 1) * sizeof *log.records);
+    check(address, log.records != NULL, "log");
+    log.records[log.count++] = parse_record(address, entry->d_name);
   }
 
   check(address, errno == 0, "log");
   closedir(folder);
-  return records;
+  return log;
 }
 
 static void release_records(int address, int64_t through) {
-  size_t count;
-  twophase_Record *records = read_log(address, &count);
-  for (size_t i = 0; i < count; i++) {
-    if (!twophase_Record_is_released_by(&records[i], through)) continue;
-    FileName name = record_name(records[i]);
+  Log log = read_log(address);
+  for (size_t i = 0; i < log.count; i++) {
+    if (!twophase_Record_is_released_by(&log.records[i], through)) continue;
+    FileName name = record_name(log.records[i]);
     check(address, unlinkat(logs[address], name.text, 0) == 0, name.text);
   }
 
-  free(records);
+  free(log.records);
 }
 
 // Posts or abandons a run. A restart may ask for this again, so it has to be safe to repeat.
@@ -329,57 +329,70 @@ static void work(void) {
   }
 }
 
-// Returns the last run that the node has released, or 0 if there's none.
-static int64_t start_node(int root, int address) {
+// ---- Starting ----
+
+// Opens a node's folders, and returns its log, whose records the caller has to free.
+static Log open_log(int root, int address) {
   folders[address] = open_folder(NO_NODE, root, node_names[address]);
   logs[address] = open_folder(address, folders[address], "log");
 
   // The library counts these records as confirmed, and the last process may not have synced them.
   // Syncing the folder would only save their names, so each one is written again.
-  size_t count;
-  twophase_Record *records = read_log(address, &count);
-  for (size_t i = 0; i < count; i++) write_record(address, records[i]);
+  Log log = read_log(address);
+  for (size_t i = 0; i < log.count; i++) write_record(address, log.records[i]);
+  return log;
+}
 
-  twophase_RecordSlice log = {records, count};
+static void start_node(int address, Log log) {
+  twophase_RecordSlice records = {log.records, log.count};
   if (address == COORDINATOR) {
-    twophase_StartedCoordinatorOrProblem started = twophase_Coordinator_start(STORE_COUNT, log);
+    twophase_StartedCoordinatorOrProblem started = twophase_Coordinator_start(STORE_COUNT, records);
     if (started.kind != twophase_StartedCoordinatorOrProblem_ok) stop_for(address, started.failed);
     coordinator = started.ok.node;
     queue_actions(address, address, started.ok.actions);
   } else {
-    twophase_StartedParticipantOrProblem started = twophase_Participant_start(address, log);
+    twophase_StartedParticipantOrProblem started = twophase_Participant_start(address, records);
     if (started.kind != twophase_StartedParticipantOrProblem_ok) stop_for(address, started.failed);
     stores[address] = started.ok.node;
     queue_actions(address, address, started.ok.actions);
   }
-
-  int64_t released = 0;
-  for (size_t i = 0; i < count; i++) {
-    bool is_release = records[i].kind == twophase_RecordKind_released;
-    if (is_release && records[i].run > released) released = records[i].run;
-  }
-
-  free(records);
-  return released;
 }
 
-static void stop_for_lost_records(int address) {
-  stop(address, "its log is missing records, so its folder was lost or is an old copy");
+// Returns the last run that the log has released, or 0 if there's none.
+static int64_t last_release(Log log) {
+  int64_t released = 0;
+  for (size_t i = 0; i < log.count; i++) {
+    twophase_Record record = log.records[i];
+    if (record.kind == twophase_RecordKind_released && record.run > released) released = record.run;
+  }
+
+  return released;
 }
 
 // Nodes ignore messages about released runs, so the library can't notice that a log has lost one.
 // But the coordinator releases a run after every store has logged its outcome, and before any
-// store releases it. The check of the stores relies on every store being in every run.
-static void start_nodes(int root) {
-  int64_t released = start_node(root, COORDINATOR);
-  for (int store = 1; store <= STORE_COUNT; store++) {
-    if (start_node(root, store) > released) stop_for_lost_records(COORDINATOR);
+// store releases it. The check of the store relies on every store being in every run.
+static void check_for_lost_records(Log coordinator_log, int store, Log store_log) {
+  const char *error = "its log is missing records, so its folder was lost or is an old copy";
+  int64_t released = last_release(coordinator_log);
+  if (last_release(store_log) > released) stop(COORDINATOR, "%s", error);
 
-    twophase_Phase phase = twophase_Participant_phase(&stores[store], released);
-    bool has_outcome =
-        phase.kind == twophase_Phase_applying || phase.kind == twophase_Phase_released;
-    if (released > 0 && !has_outcome) stop_for_lost_records(store);
+  twophase_Phase phase = twophase_Participant_phase(&stores[store], released);
+  bool has_outcome = phase.kind == twophase_Phase_applying || phase.kind == twophase_Phase_released;
+  if (released > 0 && !has_outcome) stop(store, "%s", error);
+}
+
+static void start_nodes(int root) {
+  Log coordinator_log = open_log(root, COORDINATOR);
+  start_node(COORDINATOR, coordinator_log);
+  for (int store = 1; store <= STORE_COUNT; store++) {
+    Log store_log = open_log(root, store);
+    start_node(store, store_log);
+    check_for_lost_records(coordinator_log, store, store_log);
+    free(store_log.records);
   }
+
+  free(coordinator_log.records);
 }
 
 // A recovery of a mistyped folder would find nothing to do, and would look like a success.

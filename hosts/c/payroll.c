@@ -37,15 +37,24 @@ static twophase_Coordinator coordinator;
 static twophase_Participant stores[NODE_COUNT];  // By address, so the first isn't used.
 static int folders[NODE_COUNT], logs[NODE_COUNT];
 
-// The run that the command line names, or 0 if it names none.
-static int64_t named_run;
-static twophase_CauseOrNone named_run_cause;  // Why it was abandoned, if it was.
+// What the command line asks for. A number is 0 if it isn't given.
+typedef struct {
+  const char *folder;
+  int64_t run, patience;
+  int refusing_store;
+  int64_t requests_to_miss[NODE_COUNT];  // By address.
+  bool loses_coordinator;
+  int64_t crash_after;
+} Options;
 
-// The faults that the command line asks for.
-static const char *refusing_store = "";
-static bool loses_coordinator, is_coordinator_lost;
-static int64_t actions_until_crash;
-static int64_t requests_to_miss[NODE_COUNT];  // By address.
+static Options options;
+
+// How far the faults that it asks for have got.
+static int64_t requests_missed[NODE_COUNT], actions_taken;
+static enum { STAYS_UP, UP_UNTIL_COMMIT, LOST } coordinator_fate;
+
+// Why its run was abandoned, if it was.
+static twophase_CauseOrNone named_run_cause;
 
 #define COUNT_OF(array) (sizeof(array) / sizeof *(array))
 
@@ -246,13 +255,14 @@ static void queue_own(int address, twophase_ActionListOrProblem result) {
   queue_result(address, address, result);
 }
 
-static bool is_up(int address) { return address != COORDINATOR || !is_coordinator_lost; }
+static bool is_up(int address) { return address != COORDINATOR || coordinator_fate != LOST; }
 
 static void send_message(twophase_Message message) {
   int to = (int)message.to;
   if (!is_up(to)) return;
-  if (message.kind == twophase_MessageKind_prepare && requests_to_miss[to] > 0) {
-    requests_to_miss[to]--;
+  if (message.kind == twophase_MessageKind_prepare &&
+      requests_missed[to] < options.requests_to_miss[to]) {
+    requests_missed[to]++;
     return;
   }
 
@@ -262,15 +272,15 @@ static void send_message(twophase_Message message) {
   }
 
   queue_result((int)message.from, to, REPORT(to, receive, &message));
-  if (loses_coordinator && message.from == COORDINATOR &&
+  if (coordinator_fate == UP_UNTIL_COMMIT && message.from == COORDINATOR &&
       message.kind == twophase_MessageKind_commit) {
     printf("coordinator: lost after telling only %s\n", node_names[to]);
-    is_coordinator_lost = true;
+    coordinator_fate = LOST;
   }
 }
 
 static void prepare(int address, int64_t run) {
-  bool can_finish = strcmp(node_names[address], refusing_store) != 0;
+  bool can_finish = address != options.refusing_store;
   if (can_finish) create_file(address, folders[address], file_name(run, "staged"));
   twophase_Vote vote = can_finish ? twophase_Vote_yes : twophase_Vote_no;
   queue_own(address, twophase_Participant_vote(&stores[address], run, vote));
@@ -295,8 +305,8 @@ static void carry_out(int address, twophase_Action action) {
     case twophase_Action_abort:
       apply(address, action.abort, false);
       // The cause goes when the run is released, which can't be until this has been reported.
-      if (address == COORDINATOR && action.abort == named_run) {
-        named_run_cause = twophase_Coordinator_cause(&coordinator, named_run);
+      if (address == COORDINATOR && action.abort == options.run) {
+        named_run_cause = twophase_Coordinator_cause(&coordinator, options.run);
       }
 
       queue_own(address, REPORT(address, applied, action.abort));
@@ -316,11 +326,11 @@ static void work(void) {
   for (bool is_last_round = false;;) {
     for (Job job; pop(&jobs, &job);) {
       if (is_up(job.address)) carry_out(job.address, job.action);
-      if (actions_until_crash > 0 && --actions_until_crash == 0) exit(STATUS_CRASHED);
+      if (++actions_taken == options.crash_after) exit(STATUS_CRASHED);
     }
 
     if (!timers.first || is_last_round) return;
-    is_last_round = is_coordinator_lost;
+    is_last_round = !is_up(COORDINATOR);
     for (Job timer; pop(&timers, &timer);) {
       int address = timer.address;
       if (!is_up(address)) continue;
@@ -411,10 +421,20 @@ static void check_has_a_node(const char *folder) {
   stop(NO_NODE, "%s: there's no node's folder in it, so nothing was recovered", folder);
 }
 
+// Opens the folder, and locks it until the process ends. Two processes on one log would be two
+// nodes with one address.
+static int open_root(const char *folder) {
+  int root = open_folder(NO_NODE, AT_FDCWD, folder);
+  int lock = openat(root, "lock", O_WRONLY | O_CREAT, 0666);
+  struct flock whole_file = {.l_type = F_WRLCK};
+  check(NO_NODE, lock >= 0 && fcntl(lock, F_SETLK, &whole_file) == 0, "lock");
+  return root;
+}
+
 // ---- The command line ----
 
 static void print_cause(twophase_Cause cause) {
-  fprintf(stderr, "run %" PRId64 " was abandoned: ", named_run);
+  fprintf(stderr, "run %" PRId64 " was abandoned: ", options.run);
   switch (cause.kind) {
     case twophase_Cause_refused:
       fprintf(stderr, "%s refused", node_names[cause.refused]);
@@ -443,7 +463,7 @@ static void print_cause(twophase_Cause cause) {
   fputc('\n', stderr);
 }
 
-static void stop_with_usage(void) {
+static _Noreturn void stop_with_usage(void) {
   fputs("usage: payroll FOLDER [RUN] [--patience P] [--refuse STORE] [--miss STORE N]\n"
         "               [--lose-coordinator] [--crash-after N]\n",
         stderr);
@@ -464,50 +484,53 @@ static int parse_store(const char *name) {
   }
 
   stop_with_usage();
-  return 0;
 }
 
-int main(int argc, char **argv) {
+static Options parse_options(int argc, char **argv) {
   if (argc < 2 || argv[1][0] == '-') stop_with_usage();
 
-  bool asks_to_lose_coordinator = false;
-  int64_t patience = 0;
+  Options parsed = {.folder = argv[1]};
   for (int i = 2; i < argc; i++) {
     if (strcmp(argv[i], "--lose-coordinator") == 0) {
-      asks_to_lose_coordinator = true;
+      parsed.loses_coordinator = true;
     } else if (strcmp(argv[i], "--refuse") == 0 && i + 1 < argc) {
-      refusing_store = node_names[parse_store(argv[++i])];
+      parsed.refusing_store = parse_store(argv[++i]);
     } else if (strcmp(argv[i], "--patience") == 0 && i + 1 < argc) {
-      patience = parse_at_least(0, argv[++i]);
+      parsed.patience = parse_at_least(0, argv[++i]);
     } else if (strcmp(argv[i], "--miss") == 0 && i + 2 < argc) {
       int store = parse_store(argv[++i]);
-      requests_to_miss[store] = parse_at_least(0, argv[++i]);
+      parsed.requests_to_miss[store] = parse_at_least(0, argv[++i]);
     } else if (strcmp(argv[i], "--crash-after") == 0 && i + 1 < argc) {
-      actions_until_crash = parse_at_least(1, argv[++i]);
-    } else if (named_run == 0) {
-      named_run = parse_at_least(1, argv[i]);
+      parsed.crash_after = parse_at_least(1, argv[++i]);
+    } else if (parsed.run == 0) {
+      parsed.run = parse_at_least(1, argv[i]);
     } else {
       stop_with_usage();
     }
   }
 
-  if (named_run == 0) check_has_a_node(argv[1]);
+  return parsed;
+}
 
-  // Two processes on one log would be two nodes with one address.
-  int root = open_folder(NO_NODE, AT_FDCWD, argv[1]);
-  int lock = openat(root, "lock", O_WRONLY | O_CREAT, 0666);
-  struct flock whole_file = {.l_type = F_WRLCK};
-  check(NO_NODE, lock >= 0 && fcntl(lock, F_SETLK, &whole_file) == 0, "lock");
+// ---- The program ----
 
-  start_nodes(root);
+static void post_named_run(void) {
+  // This is only set now, so that the coordinator isn't lost while it finishes an earlier run.
+  if (options.loses_coordinator) coordinator_fate = UP_UNTIL_COMMIT;
+
+  twophase_ActionListOrProblem result =
+      twophase_Coordinator_begin_with_patience(&coordinator, options.run, options.patience);
+  queue_result(NO_NODE, COORDINATOR, result);
   work();
+}
 
-  if (named_run != 0) {
-    loses_coordinator = asks_to_lose_coordinator;
-    queue_result(NO_NODE, COORDINATOR,
-                 twophase_Coordinator_begin_with_patience(&coordinator, named_run, patience));
-    work();
-  }
+int main(int argc, char **argv) {
+  options = parse_options(argc, argv);
+  if (options.run == 0) check_has_a_node(options.folder);
+
+  start_nodes(open_root(options.folder));
+  work();
+  if (options.run != 0) post_named_run();
 
   twophase_drop_Coordinator(&coordinator);
   for (int store = 1; store <= STORE_COUNT; store++) twophase_drop_Participant(&stores[store]);

@@ -15,8 +15,16 @@
 
 static twophase_Coordinator coordinator;
 static twophase_Participant *stores;  // By address, so the first isn't used.
-static int64_t *released_through, commit_count, unreachable_store, slow_store;
-static twophase_MessageKind lost_kind;
+static int64_t *released_through, commit_count;
+
+// Every action succeeds at once, except for these. An address of 0 stands for no store.
+typedef struct {
+  int64_t unreachable_store;  // This one misses each message of `lost_kind`.
+  twophase_MessageKind lost_kind;
+  int64_t slow_store;  // This one never finishes staging.
+} Faults;
+
+static Faults faults;
 
 static void carry_out(int64_t address, twophase_ActionList actions);
 
@@ -29,8 +37,15 @@ static void follow(int64_t address, twophase_ActionListOrProblem result) {
   follow(address, (address) == 0 ? twophase_Coordinator_##event(&coordinator, argument) \
                                  : twophase_Participant_##event(&stores[address], argument))
 
-// Every action succeeds at once, except that the unreachable store misses one kind of message, and
-// the slow one never finishes staging.
+static void expect_problem(twophase_ActionListOrProblem result, twophase_Problem problem) {
+  EXPECT(result.kind == twophase_ActionListOrProblem_failed && result.failed == problem);
+}
+
+static bool is_lost(twophase_Message message) {
+  return message.to != 0 && message.to == faults.unreachable_store &&
+         message.kind == faults.lost_kind;
+}
+
 static void carry_out(int64_t address, twophase_ActionList actions) {
   for (size_t i = 0; i < actions.size; i++) {
     twophase_Action action = actions.data[i];
@@ -39,12 +54,10 @@ static void carry_out(int64_t address, twophase_ActionList actions) {
         REPORT(address, written, &action.write);
         break;
       case twophase_Action_send:
-        if (action.send.to != unreachable_store || action.send.kind != lost_kind) {
-          REPORT(action.send.to, receive, &action.send);
-        }
+        if (!is_lost(action.send)) REPORT(action.send.to, receive, &action.send);
         break;
       case twophase_Action_prepare:
-        if (address == slow_store) break;
+        if (address == faults.slow_store) break;
         follow(address,
                twophase_Participant_vote(&stores[address], action.prepare, twophase_Vote_yes));
         break;
@@ -80,20 +93,23 @@ static void start_coordinator(int64_t store_count, twophase_RecordSlice log) {
   carry_out(0, started.ok.actions);
 }
 
-// Starts a group whose last store misses this kind of message.
-static void start_group(int64_t store_count, twophase_MessageKind kind) {
+// Starts a group that has no faults.
+static void start_group(int64_t store_count) {
   stores = calloc(store_count + 1, sizeof *stores);
   released_through = calloc(store_count + 1, sizeof *released_through);
   EXPECT(stores && released_through);
 
   commit_count = 0;
-  unreachable_store = store_count;
-  slow_store = -1;
-  lost_kind = kind;
+  faults = (Faults){0};
   start_coordinator(store_count, (twophase_RecordSlice){NULL, 0});
   for (int64_t store = 1; store <= store_count; store++) {
     start_store(store, (twophase_RecordSlice){NULL, 0});
   }
+}
+
+static void cut_off(int64_t store, twophase_MessageKind lost_kind) {
+  faults.unreachable_store = store;
+  faults.lost_kind = lost_kind;
 }
 
 // Expects every run to have been released, and frees the group.
@@ -116,7 +132,8 @@ static void test_backlog(int64_t store_count, int64_t run_count, Recovery recove
   twophase_Record *log = calloc(2 * run_count, sizeof *log);
   EXPECT(log);
 
-  start_group(store_count, twophase_MessageKind_commit);
+  start_group(store_count);
+  cut_off(store_count, twophase_MessageKind_commit);
   for (int64_t run = 1; run <= run_count; run++) {
     follow(0, twophase_Coordinator_begin(&coordinator, run));
     twophase_Record *pair = &log[2 * (run_count - run)];
@@ -130,7 +147,7 @@ static void test_backlog(int64_t store_count, int64_t run_count, Recovery recove
   for (int64_t node = 0; node <= store_count; node++) EXPECT(released_through[node] == 0);
 
   commit_count = 0;
-  unreachable_store = -1;
+  faults = (Faults){0};
   if (recovery == BY_RESTART) {
     // The last store is retired too, which makes no difference to the runs that it's in.
     twophase_drop_Coordinator(&coordinator);
@@ -149,7 +166,8 @@ static void test_backlog(int64_t store_count, int64_t run_count, Recovery recove
 // The last store misses every request for its vote, until the last run has run out of patience.
 static void test_patience(int64_t store_count, int64_t run_count) {
   clock_t began = clock();
-  start_group(store_count, twophase_MessageKind_prepare);
+  start_group(store_count);
+  cut_off(store_count, twophase_MessageKind_prepare);
   for (int64_t run = 1; run <= run_count; run++) {
     follow(0, twophase_Coordinator_begin_with_patience(&coordinator, run, 1));
     twophase_IntList missing = twophase_Coordinator_waiting_for(&coordinator, run);
@@ -165,22 +183,17 @@ static void test_patience(int64_t store_count, int64_t run_count) {
   EXPECT(cause.value.timed_out.size == 1 && cause.value.timed_out.data[0] == store_count);
   twophase_drop_CauseOrNone(&cause);
 
-  unreachable_store = -1;
+  faults = (Faults){0};
   for (int64_t run = 1; run < run_count; run++) REPORT(0, timeout, run);
   EXPECT(commit_count == (store_count + 1) * (run_count - 1));
   end_group(store_count, run_count, began);
 }
 
-static void expect_problem(twophase_ActionListOrProblem result, twophase_Problem problem) {
-  EXPECT(result.kind == twophase_ActionListOrProblem_failed && result.failed == problem);
-}
-
 // The last store is still staging every run, and each is canceled at this address, newest first.
 static void test_cancel(int64_t store_count, int64_t run_count, int64_t address) {
   clock_t began = clock();
-  start_group(store_count, twophase_MessageKind_prepare);
-  slow_store = store_count;
-  unreachable_store = -1;
+  start_group(store_count);
+  faults.slow_store = store_count;
   for (int64_t run = 1; run <= run_count; run++) {
     follow(0, twophase_Coordinator_begin_with_patience(&coordinator, run, INT64_MAX));
   }
@@ -208,8 +221,9 @@ static void test_restart_after_cancel(int64_t store_count, int64_t run_count) {
   twophase_Record *log = calloc(run_count, sizeof *log);
   EXPECT(log);
 
-  start_group(store_count, twophase_MessageKind_abort);
-  slow_store = store_count;
+  start_group(store_count);
+  cut_off(store_count, twophase_MessageKind_abort);
+  faults.slow_store = store_count;
   for (int64_t run = 1; run <= run_count; run++) {
     follow(0, twophase_Coordinator_begin_with_patience(&coordinator, run, INT64_MAX));
     log[run - 1] = (twophase_Record){.kind = twophase_RecordKind_aborted,
@@ -228,13 +242,14 @@ static void test_restart_after_cancel(int64_t store_count, int64_t run_count) {
 // The last store misses every commit and is lost. It's written off and replaced as README.md says.
 static void test_write_off(int64_t store_count, int64_t run_count) {
   clock_t began = clock();
-  start_group(store_count, twophase_MessageKind_commit);
+  start_group(store_count);
+  cut_off(store_count, twophase_MessageKind_commit);
   for (int64_t run = 1; run <= run_count; run++) {
     follow(0, twophase_Coordinator_begin(&coordinator, run));
   }
 
   twophase_drop_Participant(&stores[store_count]);
-  lost_kind = twophase_MessageKind_release;
+  cut_off(store_count, twophase_MessageKind_release);
   for (int64_t run = run_count; run >= 1; run--) {
     expect_problem(twophase_Coordinator_cancel(&coordinator, run), twophase_Problem_too_late);
     twophase_Stage stage = twophase_Coordinator_stage(&coordinator, run);
@@ -254,7 +269,7 @@ static void test_write_off(int64_t store_count, int64_t run_count) {
   start_store(store_count, (twophase_RecordSlice){&released, 1});
 
   commit_count = 0;
-  unreachable_store = -1;
+  faults = (Faults){0};
   follow(0, twophase_Coordinator_begin(&coordinator, run_count + 1));
   EXPECT(commit_count == store_count + 1);
   end_group(store_count, run_count + 1, began);
@@ -263,50 +278,38 @@ static void test_write_off(int64_t store_count, int64_t run_count) {
 static void test_bad_messages(void) {
   start_coordinator(3, (twophase_RecordSlice){NULL, 0});
 
-  twophase_Message message = {
+  twophase_Message yes = {
       .kind = twophase_MessageKind_yes, .run = 1, .from = INT64_MIN, .store_count = 3};
-  twophase_ActionListOrProblem result = twophase_Coordinator_receive(&coordinator, &message);
-  EXPECT(result.kind == twophase_ActionListOrProblem_failed);
-  EXPECT(result.failed == twophase_Problem_bad_address);
+  expect_problem(twophase_Coordinator_receive(&coordinator, &yes), twophase_Problem_bad_address);
 
   // A caller that was written before there was a `store_count` leaves it as 0.
-  message = (twophase_Message){.kind = twophase_MessageKind_yes, .run = 1, .from = 1};
-  result = twophase_Coordinator_receive(&coordinator, &message);
-  EXPECT(result.kind == twophase_ActionListOrProblem_failed);
-  EXPECT(result.failed == twophase_Problem_no_stores);
-
-  // A kind that doesn't exist stops the call, which would end the process without twophase_TRY.
-  message = (twophase_Message){.kind = 200, .run = 1, .from = 1, .store_count = 3};
-  EXPECT(twophase_TRY(NULL, twophase_Coordinator_receive(&coordinator, &message)) !=
-         twophase_RETURNED);
+  yes = (twophase_Message){.kind = twophase_MessageKind_yes, .run = 1, .from = 1};
+  expect_problem(twophase_Coordinator_receive(&coordinator, &yes), twophase_Problem_no_stores);
   twophase_drop_Coordinator(&coordinator);
 }
 
-// Each of these stops the call, while run 1 is waiting for store 2's vote.
-static void test_bad_refusals(void) {
-  twophase_Message messages[] = {
-      {.kind = twophase_MessageKind_done, .blamed_for = 200, .blamed_store = 9},
-      {.kind = twophase_MessageKind_no, .refusal = 200},
-  };
+// Store 1 sends this while run 1 is waiting for store 2's vote. A value that doesn't exist stops
+// the call, which would end the process without twophase_TRY.
+static void test_unknown_value(twophase_Message message) {
+  clock_t began = clock();
+  start_group(3);
+  faults.slow_store = 2;
+  follow(0, twophase_Coordinator_begin(&coordinator, 1));
 
-  for (size_t i = 0; i < sizeof messages / sizeof *messages; i++) {
-    start_group(3, twophase_MessageKind_prepare);
-    unreachable_store = 2;
-    follow(0, twophase_Coordinator_begin(&coordinator, 1));
-
-    twophase_Message message = messages[i];
-    message.run = 1;
-    message.from = 1;
-    message.store_count = 3;
-    EXPECT(twophase_TRY(NULL, twophase_Coordinator_receive(&coordinator, &message)) !=
-           twophase_RETURNED);
-    end_group(3, 0, clock());
-  }
+  message.run = 1;
+  message.from = 1;
+  message.store_count = 3;
+  EXPECT(twophase_TRY(NULL, twophase_Coordinator_receive(&coordinator, &message)) !=
+         twophase_RETURNED);
+  end_group(3, 0, began);
 }
 
 int main(void) {
   test_bad_messages();
-  test_bad_refusals();
+  test_unknown_value((twophase_Message){.kind = 200});
+  test_unknown_value((twophase_Message){.kind = twophase_MessageKind_no, .refusal = 200});
+  test_unknown_value(
+      (twophase_Message){.kind = twophase_MessageKind_done, .blamed_for = 200, .blamed_store = 9});
   test_backlog(3, 1000000, BY_RESTART);
   test_backlog(100000, 10, BY_RESTART);
   test_backlog(100000, 2, BY_COORDINATOR_TIMER);

@@ -90,7 +90,7 @@ cause goes when the run is released. Free the answers with `twophase_drop_IntLis
 | `given_up` | This store stopped waiting before it had voted, at its own timeout or a peer's question | Allow more time |
 | `timed_out` | These stores were asked, and their votes were missing. There are none if `begun` wasn't confirmed in time | Check that they can be reached, or allow more time |
 | `restart` | The coordinator restarted before it had logged a commit. Any earlier cause is lost | |
-| `said_no` | This store has the older library, and didn't say whether it refused or gave up | Upgrade it |
+| `said_no` | This store's library is from before patience, so it didn't say whether it refused or gave up | Upgrade it |
 | `canceled` | The run was canceled at the node with this address, which is 0 for the coordinator | Ask what was wrong with it |
 
 `timed_out` and `restart` can still hide a cancel, so check with your staff before you try again.
@@ -225,48 +225,64 @@ Once the list is complete, put a new store in. These steps are safe to repeat to
 3. Start it. If you lowered the coordinator's number, restart that with the higher one. Runs can
    now be begun again.
 
-## Carrying over an older log
+## Upgrading from an earlier library
 
-Logs from before stores passed on who had refused need no change. Only a message has new fields,
-which are `blamed_store` and `blamed_for`.
-- Compile against the new header, and send both fields from now on. Leave them as 0 in each message
-  that comes without them.
-- The nodes can be upgraded one at a time, in any order, with runs open. Leave both fields out of
-  messages to a node that has an older library.
-- The news only passes between upgraded nodes, starting with the store that refused, and only an
-  upgraded store announces its refusal at a restart. Until then a run may wait for a timeout.
+There have been four earlier libraries. To find yours, look in your twophase.h, and use the first
+row that's true of it.
 
-Logs from before runs could be canceled need no change either. Compile against the new header, save
-and send the new `refusal`, `canceled`, and handle the cause of that name. The coordinator can
-cancel as soon as it has been upgraded. Only cancel at a store once the coordinator has been too,
-since that `refusal` doesn't exist in the earlier library, and would end its process.
+| Your header has no | Your library is from | Take these steps |
+|-|-|-|
+| `store_count` in `twophase_Record` | [before `store_count`](#1-from-before-store_count) | 1, 2, 3 and 4 |
+| `patience` in `twophase_Record` | [before patience](#2-from-before-patience) | 2, 3 and 4 |
+| `twophase_Coordinator_cancel` | [before `cancel`](#3-from-before-cancel) | 3 and 4 |
+| `blamed_for` in `twophase_Message` | [before blame](#4-from-before-blame) | 4 |
 
-Before runs had a patience, a record had no `patience` or `refusal`, and a message had neither of
-those nor `is_patient`.
-- Leave those fields as 0 in each old record, and in each message that comes without them. Save and
-  send them from now on. An old `aborted` record then counts as an outcome that the store was told,
-  so it doesn't say no again.
-- Compile against the new header, and name the fields in your initializers, since their order has
-  changed.
-- The nodes can be upgraded one at a time, with runs open. Leave the new fields out of messages to a
-  node that has the older library. Its `no` still abandons a run, with the cause `said_no`.
-- Only give a run a patience once every node has been upgraded, since an older store won't wait.
+Take all of your steps in one upgrade, and compile against the new header. The nodes can be upgraded
+one at a time, in any order, with runs open. Leave each new field out of messages to a node whose
+library doesn't have it.
 
-The payroll program's folders need no change. It adds a patience or a refusal to the end of a new
-record's name, as in log/7.promised.2, which the older program can't read.
+The payroll program's folders need no change from any version. It now adds a patience or a refusal
+to the end of a record's name, as in log/7.promised.2, which the program from before patience can't
+read.
 
-Further back, before runs had their own stores, a record or a message had no `store_count`, and
-every node was started with the same number. Call that number n.
+### 1. From before `store_count`
+
+A record or a message had no `store_count`, and every node was started with the same number of
+stores. Call that number n.
 - Give each old record a `store_count` of n when you pass it to `start`. That goes for open runs and
   `released` records alike, and it stays n whatever number the coordinator has later. Save the
   `store_count` of each new record.
-- The nodes can be upgraded one at a time, with runs open. Give a `store_count` of n to each message
-  that comes without one, and leave it out of those to a node that has the older library.
+- Give a `store_count` of n to each message that comes without one. One that's left as 0 is refused,
+  with `no_stores`.
 - Only change the number once every node has been upgraded.
+- If the old nodes didn't all have the same number for a run that's still open, it may be half
+  posted already, and has to be checked by hand.
 
-A `store_count` that's left as 0 is refused, with `no_stores`. If the old nodes didn't all have the
-same number for a run that's still open, it may be half posted already, and has to be checked by
-hand. The payroll program always has three stores, so its folders need no change.
+### 2. From before patience
+
+A record had no `patience` or `refusal`, and a message had neither of those nor `is_patient`.
+- Leave those fields as 0 in each old record, and in each message that comes without them. Save and
+  send them from now on. An old `aborted` record then counts as an outcome that the store was told,
+  so it doesn't say no again.
+- Name the fields in your initializers, since their order has changed.
+- A `no` from a store that hasn't been upgraded still abandons a run, with the cause `said_no`.
+- Only give a run a patience once every node has been upgraded, since a store from before patience
+  won't wait.
+
+### 3. From before `cancel`
+
+A run couldn't be canceled. This step needs no change to a log.
+- Save and send the new `refusal`, which is `canceled`, and handle the cause of that name.
+- The coordinator can cancel as soon as it has been upgraded. Only cancel at a store once the
+  coordinator has been too, since that `refusal` would end the process of one from before `cancel`.
+
+### 4. From before blame
+
+A message had no `blamed_store` or `blamed_for`, so stores didn't pass on who had refused a run.
+This step needs no change to a log.
+- Send both fields from now on, and leave them as 0 in each message that comes without them.
+- The news only passes between upgraded nodes, starting with the store that refused, and only an
+  upgraded store announces its refusal at a restart. Until then a run may wait for a timeout.
 
 ## What's proved
 
@@ -366,8 +382,8 @@ without patience and cancels. In a group of six, each store in turn is the only 
 decision, or misses a run altogether. Others lose any of their stores for good at any moment, which
 are then written off and replaced. That a write-off gets to its end and lists the right runs is only
 tested, and so are the steps above for retiring a store and for carrying over a log. No test runs
-an older library itself: its records and its `no` are written out by hand, and messages to and from
-a node that isn't upgraded just have their blame left out.
+an earlier library itself. Records from before `store_count` and a `no` from before patience are
+written out by hand, and a node from before blame just has that left out of its messages.
 
 The C interface is only tested. The built library is tried with a million open runs, and with
 100,000 stores, the last of which catches up after a restart that retires it, and after each kind of

@@ -22,7 +22,7 @@ pub type Cause =
   | given_up(Int)         // This store stopped waiting before it had voted.
   | timed_out(List<Int>)  // These stores were asked, and their votes were missing. Lowest first.
   | restart               // The coordinator found the run in its log, with no `committed` record.
-  | said_no(Int)          // This store has the older library, whose `no` doesn't say why.
+  | said_no(Int)          // This store's library is from before patience, and doesn't say why.
   | canceled(Int)         // It was canceled at the node with this address.
 
 fn cause_of_no(refusal: Refusal, store: Int) -> Cause {

@@ -17,7 +17,7 @@ pub type MessageKind =
 
 // Why a store won't promise a run.
 pub type Refusal =
-  | unstated  // This is for any other message or record, and for one from the older library.
+  | unstated  // This is for any other message or record, and for any from before patience.
   | voted_no  // Its program voted no.
   | gave_up   // It stopped waiting before it had voted, at its own timeout or a peer's question.
   | canceled  // The run was canceled there, before any yes had been sent.

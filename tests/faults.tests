@@ -5,7 +5,7 @@ test "the rules hold through any faults, and every run ends once they stop" (see
   var group = Group.new(seed, each(1, 2, 3, 5), refusal_chance: 0.05)
   group.endure(Faults { mishap_chance: each(0.05, 0.2, 0.5) })
 
-  // So filling that number in is all it takes to understand a node that has the older library.
+  // So filling that number in is all it takes to understand a node from before `store_count`.
   expect group.referee.sent.all(message => message.store_count == group.store_count)
 }
 
@@ -30,7 +30,7 @@ test "they hold while runs are canceled at any node, at any moment" (seed: u64) 
 
 test "they hold while nodes are upgraded one at a time to say who refused" (seed: u64) {
   var group = Group.new(seed, 3, refusal_chance: 0.05)
-  for edit machine in group.machines { machine.is_older = true }
+  for edit machine in group.machines { machine.is_before_blame = true }
   group.endure(Faults { mishap_chance: 0.2, cancel_chance: 0.2, most_patience: 3 })
 }
 

@@ -133,7 +133,7 @@ test "a retired store that never heard of its run is still needed to release it"
   group.expect_all_released()
 }
 
-test "logs from before records had a number of stores can be carried over" (seed: u64) {
+test "logs from before `store_count` can be carried over" (seed: u64) {
   // Run 1 is released, though store 3 missed that. Run 2 is committed, and only store 1 has heard.
   // Only store 3 has promised run 3.
   old_logs: List<List<(RecordKind, Int)>> = [

@@ -104,7 +104,7 @@ pub fn Group.time_out(edit self, address: Int, run: Int) -> List<Action> {
 }
 
 pub fn Group.deliver(edit self, message: Message) {
-  loses_blame = @machines[message.from].is_older or @machines[message.to].is_older
+  loses_blame = @machines[message.from].is_before_blame or @machines[message.to].is_before_blame
   @report(message.to, :received(if loses_blame { message.blaming(nobody) } else { message }))
 }
 
@@ -235,7 +235,7 @@ pub fn Group.crash(edit self, address: Int) {
   @machines[address].node = node
   @machines[address].asked = Set()
   @machines[address].is_stopped = false
-  @machines[address].is_older = false
+  @machines[address].is_before_blame = false
   @referee.note_restart(address)
   @accept(address, actions)
 }

@@ -51,8 +51,8 @@ pub data Machine {
   asked: Set<Action> = Set(),
   // It has been retired and switched off.
   is_stopped: Bool = false,
-  // Until its next restart, its messages are those of the library from before they had a blame.
-  is_older: Bool = false,
+  // Until its next restart, it has the library from before blame, whose messages lack those fields.
+  is_before_blame: Bool = false,
   // It's gone for good, and no new store has its address yet. Only the checks can read its disk.
   is_lost: Bool = false,
   // If it has replaced a lost store, this is the run in the `released` record that it began with.

@@ -6,6 +6,7 @@ set -eu
 program=$1
 mkdir "$2"
 top=$(cd "$2" && pwd)
+readme=$(cd "$(dirname "$0")/../.." && pwd)/README.md
 
 nodes="coordinator payslip pension tax"
 
@@ -73,6 +74,20 @@ after_each_action() {
 }
 
 # ---- Outcomes and statuses ----
+
+# Replays the commands under "Try it", which have to print just what's shown there.
+test_readme_example() {
+  shown=$(sed -n '/^## Try it/,/^## What/s/^    //p' "$readme" | sed -n '/^\$ /,$p')
+  expect "there's an example" "$(echo "$shown" | head -n 1)" '$ out/payroll out/data 1'
+
+  mkdir out
+  printed=$(echo "$shown" | sed -n 's|^\$ out/payroll ||p' | while read -r arguments; do
+    echo "\$ out/payroll $arguments"
+    attempt $arguments >/dev/null
+    cat "$top/output" "$top/errors"
+  done)
+  expect "it runs as shown" "$printed" "$shown"
+}
 
 test_posting() {
   expect "a run is posted everywhere" "$(attempt d 7) $(files d)" "0 $posted"

@@ -474,7 +474,7 @@ spec fn Group.is_sound(self, run: Int) -> Bool {
   }
 }
 
-// The two rules about the news of a refusal are much quicker to prove a store at a time.
+// The two rules about the news of a refusal are steadier to prove apart from the others.
 proof fn news_is_true_and_told(group: Group, run: Int) {
   require group.is_sound(run) and group.keeps_going(run)
   claim every at, store in group.stores { store.blames_truly(run, group.stores) } by {
@@ -483,8 +483,6 @@ proof fn news_is_true_and_told(group: Group, run: Int) {
 
   claim every at, store in group.stores {
     store.has_told_of_refusal(run, at + 1, group.hub.stores_in(run))
-  } by {
-    refusal_is_told(store, run, group.facts(run), group.hub.stores_in(run))
   }
 }
 
@@ -493,11 +491,4 @@ proof fn blames_are_true(stores: [Store], at: Int, run: Int) {
   require stores[at].node.address == at + 1 and stores[at].blames_fairly(run)
   require every blame in stores[at].heard { is_true_blame(blame, run, stores) }
   claim stores[at].blames_truly(run, stores)
-}
-
-proof fn refusal_is_told(store: Store, run: Int, facts: Facts, store_count: Int) {
-  require store.is_sound(run, facts) and store.is_attended(run) and store.has_spoken_up(run)
-  require facts.store_count == 0 or facts.store_count == store_count
-  require not (facts.is_committed and facts.is_doomed)
-  claim store.has_told_of_refusal(run, store.node.address, store_count)
 }

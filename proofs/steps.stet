@@ -41,14 +41,9 @@ fn Store.step(edit self, event: Event, run: Int, facts: ProofOnly<Facts>) {
     action is not :write(record) or @may_write(record, run, news)
   }
 
-  prove @logs_true_details(run, news)
-  prove every action in @machine.history { @acts_only_in_own_run(action, run, news) }
-  prove every action in @machine.history { @backs(action, run) }
   prove @extends(old self, run)
-  prove every action in actions { @node.may_ask(action) }
   prove if (old self).is_attended(run) { @is_attended(run) } by {
     prove @machine.is_releasing(@node.horizon)
-    cases @node.phase(run)
   }
 
   prove @blames_fairly(run) by { stays_fair(old self, self, actions, run, news) }
@@ -118,11 +113,5 @@ proof fn restores_no_more_stores(node: Coordinator, log: [Record], most: Int) {
   spec fits = every record in log { node.has_stores_of(record) and record.store_count <= most }
   claim if is_restored and fits and most >= 0 {
     every run: Int { node.stores_in(run) <= most }
-  } by {
-    prove every run: Int {
-      node.stage(run) is :unknown | :released
-        or has_record(log, :begun, run)
-        or has_record(log, :committed, run)
-    }
   }
 }

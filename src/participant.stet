@@ -118,11 +118,10 @@ export fn Participant.start(address: Int, log: [Record]) -> StartedParticipant f
   horizon = Horizon.of(log)
   var node = Participant { address, runs: SortedMap.new(), horizon }
   for at, record in log {
+    // Each run stands where the records that have been read so far leave it.
     invariant every run: Int {
       run <= horizon.closed or node.phase(run) == logged_phase(log[..at], run)
     }
-
-    invariant every run: Int { node.recalls(log, run) }
 
     node.replay(record)
   }

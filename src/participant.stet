@@ -123,6 +123,9 @@ export fn Participant.start(address: Int, log: [Record]) -> StartedParticipant f
       run <= horizon.closed or node.phase(run) == logged_phase(log[..at], run)
     }
 
+    // It also has the patience or the refusal that its record gives it.
+    invariant every run: Int { node.recalls(log, run) }
+
     node.replay(record)
   }
 
